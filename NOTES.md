@@ -1,0 +1,48 @@
+# Notes
+
+## Open questions
+- **How far back does "shares an ancestor" go?** As far as the catalog does. If someone records that
+  English and Latin both come from Proto-Indo-European, then nobody who knows English is handed a
+  daughter of Latin. The catalog starts empty, so each group chooses how deep to go.
+- **Can a language have two parents, as a creole might?** The brief says "any parent language", so it
+  has one or none.
+- **What if a player turns out to know a relative of a text that they already hold?** The rule is
+  applied at the moment of handing over. People may still correct the catalog afterward, and the
+  relay then warns the player and the host, either of whom can end that turn.
+- **What if a host disappears?** Only the host can end a relay, since ending it shows every passage.
+  An abandoned relay stays sealed.
+
+## Rules that always hold
+Matching
+1. Nobody is handed a passage in a language that shares an ancestor with one they know. A language
+   counts as its own ancestor, so that covers the language itself, its parents and its daughters.
+2. Everyone knows the languages that they invented.
+3. No language is its own parent, grandparent and so on.
+4. The app suggests only a player who is waiting and eligible, and says so when there is none.
+
+Turns
+
+5. The text goes only to someone who signed up, and they write in a language that they invented.
+6. Nobody has two turns in one relay.
+7. One player holds the text at a time, and what they get is the newest passage that was passed on.
+8. Only its author writes a passage or passes it on. Once it's passed on, it never changes.
+9. Only the host ends a relay. After that, nothing in it changes.
+
+Secrets
+
+10. Until the relay ends, a player sees only their own passage and the one they received. That goes
+    for the host, staff and admins too.
+11. Until then, nobody sees what someone else's passage means, not even the player who received it.
+12. When it ends, everyone who is signed in sees every passage that was passed on. A draft that
+    wasn't passed on stays with its author for good.
+
+## Who may do what
+| Who | May see | May do |
+|-|-|-|
+| A visitor | The welcome page | Join, and sign in |
+| Anyone signed in | The catalog, who knows which language, each relay's players and progress, and ended relays in full | Add languages, correct those they keep, say which they know, sign up for a relay or leave its queue, and host one |
+| The player who holds the text | The passage they received, with its word list and notes, and their own | Write their passage, pass it on, or give the turn up |
+| The host | No more than any other player | Write the opening, hand on a passage that nobody holds, take the text back from a player, remove someone from the queue, and end the relay |
+| Staff and admins | No more of a relay than anyone else. Accounts, at /people | Correct any language, and invite or disable people. Admins give roles |
+
+## Other rules that you'd notice

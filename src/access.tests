@@ -13,6 +13,9 @@ test "each route keeps users apart" with scenarios {
     :shared("/_calls/account/join"),
     :shared("/_calls/reset/*"),
     :shared("/_calls/languages/catalog"),
+    :shared("/_calls/languages/entry"),
+    :shared_input("/_calls/languages/add", "parent_id"),
+    :shared_input("/_calls/languages/update", "parent_id"),
   ])
 }
 

@@ -1,17 +1,28 @@
 // The catalog of languages, which everyone shares.
-import calls
+import calls { Edit }
 import unicode
 import server/backend { Tx, User }
 import ./access
 import ./account
+import ./kinship
 import ./state { Blurb, Language, State, Title }
 
 const max_languages_kept = 200
 
-pub data Details { name: Title, about: Blurb = "" }
+pub data Details { name: Title, about: Blurb = "", parent_id: Text? = none }
 
 // `inventor` is none for a natural language, or one whose inventor isn't here.
-pub data Listed { key id: Text, name: Text, inventor: Text? }
+pub data Listed { key id: Text, name: Text, inventor: Text?, parent_id: Text? }
+
+// `ancestors` begins with the parent, and ends with the oldest.
+pub data Entry {
+  id: Text,
+  details: Details,
+  is_invention: Bool,
+  keeper: Text,
+  ancestors: List<Listed>,
+  may_change: Bool,
+}
 
 // Lists every language by name.
 export query catalog(user: User, db: State) -> List<Listed> {
@@ -27,7 +38,24 @@ fn listed(db: State, id: Str, language: Language) -> Listed {
     none
   }
 
-  Listed { id, name: language.name, inventor }
+  Listed { id, name: language.name, inventor, parent_id: language.parent_id }
+}
+
+export query entry(user: User, db: State, id: Text) -> Entry {
+  language = access.language(db, user, id)
+  elders = kinship.lineage(db.languages, id)
+  Entry {
+    id,
+    details: details_of(language),
+    is_invention: language.is_invention,
+    keeper: account.name_of(db, language.keeper_id),
+    ancestors: elders[1..].map(elder => listed(db, elder, access.language(db, user, elder))),
+    may_change: access.may_change_language(user, language),
+  }
+}
+
+fn details_of(language: Language) -> Details {
+  Details { name: language.name, about: language.about, parent_id: language.parent_id }
 }
 
 // Returns the new language's id.
@@ -43,12 +71,37 @@ export mutation add(
   }
 
   id = tx.new_id()
-  name = free_name(db, id, details.name)
-  db.languages.insert(id, Language { name, about: details.about, keeper_id: user.id, is_invention })
+  Details { name, about, parent_id } = checked(db, id, details)
+  db.languages.insert(id, Language { name, about, keeper_id: user.id, is_invention, parent_id })
   id
 }
 
-// Returns the name as it's to be saved, unless another language has it.
+export mutation update(user: User, edit db: State, id: Text, change: Edit<Details>) -> Details {
+  saved = access.language_to_change(db, user, id)
+  Details { name, about, parent_id } = checked(db, id, change.over(details_of(saved)))
+  db.languages.put(id, Language { ..saved, name, about, parent_id })
+  Details { name, about, parent_id }
+}
+
+// Returns the details as they're to be saved for the language `id`, unless they don't fit in.
+fn checked(db: State, id: Str, typed: Details) -> Details {
+  if typed.parent_id is some(parent_id) { check_parent(db, id, parent_id) }
+  Details { ..typed, name: free_name(db, id, typed.name) }
+}
+
+fn check_parent(db: State, id: Str, parent_id: Str) {
+  if not db.languages.has(parent_id) {
+    fail calls.invalid("That parent isn't in the catalog.", field: "parent_id")
+  }
+
+  if kinship.lineage(db.languages, parent_id).has(id) {
+    fail calls.invalid(
+      "A language can't evolve from itself, or from one of its own descendants.",
+      field: "parent_id",
+    )
+  }
+}
+
 fn free_name(db: State, id: Str, typed: Title) -> Title {
   name = Title.of(unicode.trim(typed)) else panic("a title isn't blank")
   if db.languages.find(it => it.name, state.name_key(name)) is some((other_id, other))

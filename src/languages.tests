@@ -1,18 +1,23 @@
 import test_tabs { css }
 import server/scenarios { TestClient }
-import ./account { joined }
+import ./account { joined, signed_in }
 import ./main { play }
 
 with scenarios
 
 // Registers a player's own language, and returns its id.
-pub fn invent(player: TestClient, name: Title) -> Text {
-  player.send(Server.languages.add(true, Details { name }))
+pub fn invent(player: TestClient, name: Title, parent_id: Text? = none) -> Text {
+  player.send(Server.languages.add(true, Details { name, parent_id }))
 }
 
 // Adds a natural language, and returns its id.
-pub fn add_natural(player: TestClient, name: Title) -> Text {
-  player.send(Server.languages.add(false, Details { name }))
+pub fn add_natural(player: TestClient, name: Title, parent_id: Text? = none) -> Text {
+  player.send(Server.languages.add(false, Details { name, parent_id }))
+}
+
+pub fn set_parent(player: TestClient, id: Str, parent_id: Text?) {
+  seen = player.send(Server.languages.entry(id)).details
+  _ = player.send(Server.languages.update(id, Edit.of(seen, Details { ..seen, parent_id })))
 }
 
 test "the catalog lists everyone's languages by name" with test_tabs {
@@ -28,5 +33,38 @@ test "a language is listed once, however its name is typed" {
     _ = add_natural(joined("ann"), "Latin")
     expect invent(joined("bo"), each("Latin", " LATIN ", "La\u{200b}tin")) fails e
       and e.message == "Latin is already in the catalog."
+  })
+}
+
+test "an entry lists a language's ancestors, whoever keeps them" {
+  play(() => {
+    (ann, bo) = (joined("ann"), joined("bo"))
+    norman = add_natural(ann, "Norman", add_natural(ann, "Latin"))
+    ancestors = ann.send(Server.languages.entry(invent(bo, "Oru", norman))).ancestors
+    expect ancestors.map(it => it.name) == ["Norman", "Latin"]
+  })
+}
+
+test "a language can't descend from itself, or from one that isn't there" {
+  play(() => {
+    ann = joined("ann")
+    first = invent(ann, "Old Velish")
+    third = invent(ann, "Velish", invent(ann, "Middle Velish", first))
+    for parent_id in [copy first, third] {
+      expect set_parent(ann, first, parent_id) fails e and e.message.contains("evolve from itself")
+    }
+
+    expect set_parent(ann, first, "nothing") fails e and e.message.contains("isn't in the catalog")
+  })
+}
+
+test "a language is corrected by its keeper or by staff, and by nobody else" {
+  play(() => {
+    ann = joined("ann")
+    (latin, french) = (add_natural(ann, "Latin"), add_natural(ann, "French"))
+    expect set_parent(joined("bo"), french, latin) fails e and e.kind is :forbidden
+    set_parent(signed_in(each("ann", "admin")), french, latin)
+    corrected = ann.send(Server.languages.entry(french))
+    expect corrected.details.parent_id == latin and corrected.keeper == "ann"
   })
 }

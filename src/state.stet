@@ -4,6 +4,7 @@ import unicode
 import server/members
 import server/saved_state
 import server/store
+import ./kinship
 import ./roles { Role }
 
 // A form shows the message that follows each `where`.
@@ -19,15 +20,26 @@ pub type Blurb = Text where it.char_count() <= 1_000, "Keep this to 1,000 charac
 
 // A language's keeper is whoever looks after its entry. If it isn't their invention, it's a natural
 // language or the work of someone who isn't here.
-pub data Language { name: Title, about: Blurb = "", keeper_id: Text, is_invention: Bool }
+pub data Language {
+  name: Title,
+  about: Blurb = "",
+  keeper_id: Text,
+  is_invention: Bool,
+  parent_id: Text? = none,
+}
 
-pub data LanguageIndexes { name: store.Index<Text>, keeper: store.Index<Text> }
+pub data LanguageIndexes {
+  name: store.Index<Text>,
+  keeper: store.Index<Text>,
+  parent: store.Index<Text>,
+}
 
 pub LanguageIndexes is store.Indexes<Text, Language> {
   fn add_keys(edit self, _id: Text, language: Language) {
     // Two entries for one language would look unrelated, so each name is listed once.
     @name.add_unique(name_key(language.name))
     @keeper.add(language.keeper_id)
+    if language.parent_id is some(parent_id) { @parent.add(parent_id) }
   }
 }
 
@@ -84,5 +96,12 @@ pub State is saved_state.Stored {
     })
 
     tx.guard_rule("only its keeper or staff can change a language", only_own_languages or is_staff)
+
+    has_no_loop = languages.all_changes(before.languages, (id, _, now) => {
+      parent_id = now?.parent_id else return true
+      languages.has(parent_id) and not kinship.lineage(languages, parent_id).has(id)
+    })
+
+    tx.guard_rule("a parent is in the catalog, and no language descends from itself", has_no_loop)
   }
 }

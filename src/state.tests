@@ -30,3 +30,12 @@ test "only its keeper or staff can change a language" {
   expect not is_allowed("bo", current => current.languages.put("oru", invention("Oru", "ann")))
   expect is_allowed("bo", Role.staff.rank(), current => current.languages.put("velish", renamed))
 }
+
+test "a parent is in the catalog, and no language descends from itself" {
+  daughter = Language { ..invention("Oru", "ann"), parent_id: "velish" }
+  expect is_allowed("ann", current => current.languages.put("oru", daughter))
+  expect not is_allowed("ann", current => {
+    current.languages.put("oru", daughter)
+    _ = current.languages.update("velish", it => it.parent_id = each("velish", "oru", "nothing"))
+  })
+}

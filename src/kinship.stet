@@ -1,0 +1,66 @@
+// Which languages are related. A language counts as one of its own ancestors.
+import ./state { Languages }
+
+spec fn parent_of(languages: Languages, id: Text) -> Text? {
+  languages.contents().get(id)?.parent_id
+}
+
+// What the claims mean by an ancestor: the language that is so many generations above `id`.
+spec fn ancestor(languages: Languages, id: Text, generations: Size) -> Text? {
+  if generations == 0 { return id }
+  parent_of(languages, try ancestor(languages, id, generations - 1))
+}
+
+pub spec fn descends_from(languages: Languages, id: Text, elder: Text) -> Bool {
+  any generations: Size { ancestor(languages, id, generations) == elder }
+}
+
+pub spec fn are_related(languages: Languages, first: Text, second: Text) -> Bool {
+  any elder: Text {
+    descends_from(languages, first, elder) and descends_from(languages, second, elder)
+  }
+}
+
+// Returns `id`, its parent, that one's parent and so on. It would end even if they formed a loop.
+pub fn lineage(languages: Languages, id: Text) -> List<Text> {
+  claim result.first() == id
+  claim every elder: Text { result.has(elder) == descends_from(languages, id, elder) }
+
+  var line: List<Text> = [id]
+  while languages.get(line[line.size - 1])?.parent_id is some(parent_id) {
+    invariant line.first() == id
+    invariant every i in 0..line.size { ancestor(languages, id, i) == line[i] }
+    invariant every i in 1..line.size { parent_of(languages, line[i - 1]) == line[i] }
+
+    if line.has(parent_id) { break }
+    line.push(parent_id)
+  }
+
+  prove every generations: Size {
+    if ancestor(languages, id, generations) is some(elder) { line.has(elder) }
+  } by {
+    has_every_ancestor(languages, line, id, generations)
+  }
+
+  line
+}
+
+// A list that has a language, and the parent of everything in it, has all of its ancestors.
+proof fn has_every_ancestor(languages: Languages, line: [Text], id: Text, generations: Size) {
+  require line.has(id)
+  require every child in line {
+    if parent_of(languages, child) is some(parent) { line.has(parent) }
+  }
+
+  claim if ancestor(languages, id, generations) is some(elder) { line.has(elder) }
+
+  if generations > 0 { has_every_ancestor(languages, line, id, generations - 1) }
+}
+
+// Returns the nearest ancestor that two languages share, or none if they're unrelated.
+pub fn shared_ancestor(languages: Languages, first: Text, second: Text) -> Text? {
+  claim (result is none) == not are_related(languages, first, second)
+
+  elders = lineage(languages, second)
+  lineage(languages, first).first_where(id => elders.has(id))
+}

@@ -14,6 +14,8 @@ test "each route keeps users apart" with scenarios {
     :shared("/_calls/reset/*"),
     :shared("/_calls/languages/catalog"),
     :shared("/_calls/languages/entry"),
+    :shared("/_calls/knowledge/speakers"),
+    :shared("/_calls/knowledge/set_known"),
     :shared_input("/_calls/languages/add", "parent_id"),
     :shared_input("/_calls/languages/update", "parent_id"),
   ])

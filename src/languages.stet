@@ -31,7 +31,7 @@ export query catalog(user: User, db: State) -> List<Listed> {
     .sorted_by(language => state.name_key(language.name))
 }
 
-fn listed(db: State, id: Str, language: Language) -> Listed {
+pub fn listed(db: State, id: Str, language: Language) -> Listed {
   inventor = if language.is_invention {
     some(account.name_of(db, language.keeper_id))
   } else {
@@ -73,6 +73,7 @@ export mutation add(
   id = tx.new_id()
   Details { name, about, parent_id } = checked(db, id, details)
   db.languages.insert(id, Language { name, about, keeper_id: user.id, is_invention, parent_id })
+  if is_invention { db.known.insert((user.id, id), tx.now) }
   id
 }
 

@@ -28,6 +28,10 @@ pub data Language {
   parent_id: Text? = none,
 }
 
+pub fn Language.is_invention_of(self, player_id: Str) -> Bool {
+  @is_invention and @keeper_id == player_id
+}
+
 pub data LanguageIndexes {
   name: store.Index<Text>,
   keeper: store.Index<Text>,
@@ -55,12 +59,25 @@ pub fn name_key(name: Str) -> Text {
 
 pub type Languages = store.Table<Text, Language, store.InMemory, LanguageIndexes>
 
+pub data KnownIndexes { language: store.Index<Text> }
+
+pub KnownIndexes is store.Indexes<(Text, Text), Moment> {
+  fn add_keys(edit self, key: (Text, Text), _since: Moment) { @language.add(key.1) }
+}
+
+pub fn State.speakers_of(self, language_id: Str) -> List<Text> {
+  @known.all_with_key(it => it.language, language_id).keys().map(key => key.0)
+}
+
 // ## The store
 
 pub type State {
   // By user id. Show these to others, and not email addresses.
   pub names: store.Table<Text, UserName> = store.Table(),
   pub languages: Languages = store.Table(),  // by id
+
+  // When each player said that they know each language, by player and language.
+  pub known: store.Table<(Text, Text), Moment, store.InMemory, KnownIndexes> = store.Table(),
 }
 
 pub State is store.Tables
@@ -85,7 +102,7 @@ pub State is saved_state.Stored {
   // This runs after every change, whichever mutation, job or sign-up made it. If a rule is broken,
   // nothing is saved.
   fn rules(before: State, after: State, edit tx: saved_state.Tx) {
-    State { names, languages } = after
+    State { names, languages, known } = after
     is_staff = tx.role >= Role.staff.rank()
 
     only_own_name = names.all_changes(before.names, (member_id, _, _) => member_id == tx.user_id)
@@ -103,5 +120,17 @@ pub State is saved_state.Stored {
     })
 
     tx.guard_rule("a parent is in the catalog, and no language descends from itself", has_no_loop)
+
+    only_own_knowledge = known.all_changes(before.known, (key, _, _) => key.0 == tx.user_id)
+    tx.guard_rule("only a player says which languages they know", only_own_knowledge)
+
+    inventors_know = languages.all_changes(before.languages, (id, _, _) => after.inventor_knows(id))
+      and known.all_changes(before.known, (key, _, _) => after.inventor_knows(key.1))
+    tx.guard_rule("everyone knows the languages that they invented", inventors_know)
   }
+}
+
+fn State.inventor_knows(self, language_id: Str) -> Bool {
+  language = @languages.get(language_id) else return true
+  not language.is_invention or @known.has((language.keeper_id, language_id))
 }

@@ -1,0 +1,35 @@
+import server/scenarios { TestClient }
+import ./account { joined }
+import ./languages { add_natural, invent }
+import ./main { play }
+
+with scenarios
+
+pub fn learn(player: TestClient, language_id: Str) {
+  player.send(Server.knowledge.set_known(language_id, true))
+}
+
+test "a player knows what they invented and what they say, but not all that they add" {
+  play(() => {
+    (ann, bo) = (joined("ann"), joined("bo"))
+    _ = (invent(ann, "Velish"), add_natural(ann, "Latin"))
+    oru = invent(bo, "Oru")
+    learn(ann, oru)
+    learn(ann, oru)
+    known = ann.send(Server.knowledge.mine())
+    expect known.invented.map(it => it.name) == ["Velish"]
+    expect known.learned.map(it => it.name) == ["Oru"]
+    expect bo.send(Server.knowledge.speakers(oru)).map(it => it.name) == ["ann", "bo"]
+
+    ann.send(Server.knowledge.set_known(oru, false))
+    expect ann.send(Server.knowledge.mine()).learned.is_empty()
+  })
+}
+
+test "nobody can say that they don't know their own language" {
+  play(() => {
+    ann = joined("ann")
+    expect ann.send(Server.knowledge.set_known(invent(ann, "Velish"), false)) fails e
+      and e.message == "You invented it, so you know it."
+  })
+}

@@ -1,0 +1,26 @@
+// Who may be handed a passage in which language.
+import ./kinship
+import ./state { State }
+
+// A player knows `known_id`, which shares the ancestor `ancestor_id` with a passage's language.
+pub data Clash { known_id: Text, ancestor_id: Text }
+
+pub spec fn knows_a_relative(db: State, player_id: Text, language_id: Text) -> Bool {
+  any known_id: Text {
+    db.known.contents().has((player_id, known_id))
+      and kinship.are_related(db.languages, known_id, language_id)
+  }
+}
+
+// Returns why a player can't be handed a passage in this language, or none if they can.
+pub fn clash(db: State, player_id: Text, language_id: Text) -> Clash? {
+  claim (result is not none) == knows_a_relative(db, player_id, language_id)
+
+  for (_, known_id) in db.known.all().under(player_id).keys() {
+    if kinship.shared_ancestor(db.languages, known_id, language_id) is some(ancestor_id) {
+      return Clash { known_id, ancestor_id }
+    }
+  }
+
+  none
+}

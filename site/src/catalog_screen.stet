@@ -1,14 +1,11 @@
 // The catalog of languages.
 import ../../src/languages
-import ./layout { Layout }
+import ./layout { Shell }
 
-view CatalogScreen() at "/" in Layout {
+view CatalogScreen() at "/" in Shell {
   live catalog = await Server.languages.catalog()
 
-  <header>
-    <h1>"Languages"</h1>
-    <button on.click={Server.sign_out("/")}>"Sign out"</button>
-  </header>
+  <h1>"Languages"</h1>
   <ul class="list">
     for language in @catalog {
       <li>

@@ -19,6 +19,9 @@
 /* Words in an invented language. */
 .foreign { font-family: var(--font-serif); font-size: 1.25rem }
 
+/* What someone typed, with its line breaks. */
+.written { white-space: pre-wrap; overflow-wrap: anywhere }
+
 .short-form { max-width: 36rem }
 
 .sign-in { width: 100%; max-width: 24rem; margin-inline: auto }

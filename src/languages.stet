@@ -9,7 +9,9 @@ import ./state { Blurb, Language, State, Title }
 
 const max_languages_kept = 200
 
-pub data Details { name: Title, about: Blurb = "", parent_id: Text? = none }
+pub type Name = Title
+
+pub data Details { name: Name, about: Blurb = "", parent_id: Text? = none }
 
 // `inventor` is none for a natural language, or one whose inventor isn't here.
 pub data Listed { key id: Text, name: Text, inventor: Text?, parent_id: Text? }
@@ -19,6 +21,7 @@ pub data Entry {
   id: Text,
   details: Details,
   is_invention: Bool,
+  is_my_invention: Bool,
   keeper: Text,
   ancestors: List<Listed>,
   may_change: Bool,
@@ -48,6 +51,7 @@ export query entry(user: User, db: State, id: Text) -> Entry {
     id,
     details: details_of(language),
     is_invention: language.is_invention,
+    is_my_invention: language.is_invention_of(user.id),
     keeper: account.name_of(db, language.keeper_id),
     ancestors: elders[1..].map(elder => listed(db, elder, access.language(db, user, elder))),
     may_change: access.may_change_language(user, language),

@@ -1,17 +1,125 @@
-// The catalog of languages.
-import ../../src/languages
+// The catalog: every language in its family tree, beside the entry of the one that's chosen.
+import icons { Icon }
+import router
+import text_search
+import extra/tree_view
+import extra/viewers/trees
+import ../../src/knowledge
+import ../../src/languages { Entry, Listed }
+import ./language_forms { EditLanguage, NewLanguage }
 import ./layout { Shell }
 
-view CatalogScreen() at "/" in Shell {
+view Catalog(children: view()) in Shell {
   live catalog = await Server.languages.catalog()
+  var search = ""
+  var is_adding = false
+  live outline = family_trees(@catalog, @search)
+  live tree = tree_view.tree(
+    @outline,
+    selected: router.segments().get(1),
+    selects_branches: true,
+    on.select: router.push("/languages/{value}"),
+  )
 
-  <h1>"Languages"</h1>
-  <ul class="list">
-    for language in @catalog {
-      <li>
-        {language.name}
-        if language.inventor is some(inventor) { " by {inventor}" }
-      </li>
+  <title>"Catalog"</title>
+  <header>
+    <hgroup>
+      <h1>"Catalog"</h1>
+      <p>"Languages in the same tree are related, however far apart they sit."</p>
+    </hgroup>
+    <button on.click={@is_adding = true}><Icon name={icons.plus}/>"Add a natural language"</button>
+  </header>
+  <div class="catalog">
+    <div class="card stack">
+      <input type="search" aria-label="Search" placeholder="Search" value={edit @search}/>
+      if @catalog.any(language => text_search.contains(language.name, @search)) {
+        <tree_view.Rows tree={@tree} label="Language families" class="families"/>
+      } else {
+        <p class="muted">
+          if @catalog.is_empty() { "There are no languages yet." } else { "No language matches." }
+        </p>
+      }
+    </div>
+    children()
+  </div>
+  if @is_adding {
+    <NewLanguage is_invention={false} on.close={@is_adding = false}/>
+  }
+}
+
+// A search gives a flat list, since a match's parent may not match.
+fn family_trees(catalog: [Listed], search: Str) -> trees.Tree {
+  trees.from_records(
+    catalog.filter(language => text_search.contains(language.name, search)),
+    language => trees.Item {
+      id: language.id,
+      label: language.name,
+      detail: language.inventor else "",
+      starts_open: true,
+    },
+    language => if search.is_blank() { language.parent_id } else { none },
+  )
+}
+
+view NothingChosen() at "/languages" in Catalog {
+  <p class="empty">"Choose a language to see where it comes from, and who knows it."</p>
+}
+
+view LanguageScreen(id: Text) at "/languages/{id}" in Catalog {
+  live entry = await Server.languages.entry(id)
+  live speakers = await Server.knowledge.speakers(id)
+  live is_known = Server.knowledge.set_known.pending_for(id)?.is_known
+    else @speakers.any(speaker => speaker.is_me)
+  var is_editing = false
+
+  <title>{@entry.details.name}</title>
+  <article class="card stack">
+    <div class="row">
+      <hgroup>
+        <h2 class="language-name">{@entry.details.name}</h2>
+        <p class="muted">
+          if @entry.is_invention { "Invented by " } else { "Added to the catalog by " }
+          {@entry.keeper}
+        </p>
+      </hgroup>
+      if @entry.may_change {
+        <button class="end" on.click={@is_editing = true}><Icon name={icons.pencil}/>"Edit"</button>
+      }
+    </div>
+    if not @entry.details.about.is_blank() { <p class="written">{@entry.details.about}</p> }
+    <h3>"Descent"</h3>
+    <Descent entry={@entry}/>
+    <h3>"Known by"</h3>
+    if @speakers.is_empty() { <p class="muted">"Nobody has said that they know it."</p> }
+    <ul class="speakers">
+      for speaker in @speakers { <li class="badge">{speaker.name}</li> }
+    </ul>
+    if not @entry.is_my_invention {
+      <label>
+        <input
+          type="checkbox"
+          role="switch"
+          checked={@is_known}
+          on.change={Server.knowledge.set_known(id, checked)}
+        />
+        "I know this language"
+      </label>
     }
-  </ul>
+  </article>
+  if @is_editing {
+    <EditLanguage entry={@entry} on.close={@is_editing = false}/>
+  }
+}
+
+view Descent(entry: Entry) {
+  if entry.ancestors.is_empty() {
+    <p class="muted">"It has no parent in the catalog."</p>
+  } else {
+    <ol class="descent">
+      for elder in entry.ancestors.reversed() {
+        <li><a href="/languages/{elder.id}">{elder.name}</a></li>
+      }
+      <li><strong>{entry.details.name}</strong></li>
+    </ol>
+  }
 }

@@ -1,0 +1,125 @@
+// The dialogs that add a language to the catalog and correct one.
+import editing { Draft }
+import text_search
+import widgets/combobox { Option }
+import widgets/dialog
+import widgets/toasts
+import ../../src/languages { Details, Entry, Listed }
+import ./layout { Field }
+
+pub view NewLanguage(is_invention: Bool, on.close) {
+  var draft = Draft<Details>.blank()
+  live heading = if is_invention { "Register your language" } else { "Add a natural language" }
+
+  <dialog.Dialog aria-label={@heading} on.close={on.close()}>
+    <form
+      edits={edit @draft}
+      key={is_invention}
+      on.submit={
+        _ = await Server.languages.add(is_invention, form)
+        form.reset()
+        toasts.show("It's in the catalog.", kind: :success)
+        on.close()
+      }
+    >
+      <h2>{@heading}</h2>
+      if not is_invention {
+        <p class="muted">
+          "This is also the place for an invented language whose maker isn't here."
+        </p>
+      }
+      <LanguageFields details={edit @draft}/>
+      <footer>
+        <button class="primary">"Add to the catalog"</button>
+        <button type="button" on.click={on.close()}>"Cancel"</button>
+      </footer>
+    </form>
+  </dialog.Dialog>
+}
+
+pub view EditLanguage(entry: Entry, on.close) {
+  var draft = Draft.of(entry.details)
+
+  <dialog.Dialog aria-label="Edit language" on.close={on.close()}>
+    <form
+      edits={edit @draft}
+      key={entry.id}
+      on.submit={
+        await Server.languages.update(entry.id, form)
+        on.close()
+      }
+    >
+      <h2>"Edit {entry.details.name}"</h2>
+      <LanguageFields details={edit @draft}/>
+      <footer>
+        <button class="primary">"Save"</button>
+        <button type="button" on.click={on.close()}>"Cancel"</button>
+      </footer>
+    </form>
+  </dialog.Dialog>
+}
+
+view LanguageFields(edit details: Draft<Details>) {
+  <Field label="Name" value={edit @details.name} required autofocus autocomplete="off"/>
+  <ParentField parent_id={edit @details.parent_id}/>
+  <div>
+    <label>"About it" <textarea rows="3" value={edit @details.about}></textarea></label>
+  </div>
+}
+
+// A parent that isn't listed yet can be added here, without leaving the form.
+view ParentField(edit parent_id: Draft<Text?>) {
+  live loaded = Server.languages.catalog()
+  live catalog = @loaded else []
+  var search = ""
+  live chosen = @catalog.first_where(language => language.id == @parent_id.text())
+
+  <div class="stack" style.--gap="0.375rem">
+    <label for="parent">"Evolved from"</label>
+    <div class="row">
+      <div style.flex="1">
+        <combobox.SelectField
+          id="parent"
+          placeholder="Nothing: it has no parent"
+          value={edit @parent_id}
+          options={options_for(@catalog, @search)}
+          saved={@chosen.map(option_of)}
+          not_an_option="Choose a language from the list, or add this one first."
+          on.search={@search = value}
+        />
+      </div>
+      if unlisted_name(@catalog, @search) is some(name) {
+        <button
+          type="button"
+          on.click={
+            id = await Server.languages.add(false, Details { name })
+            @parent_id.set(id)
+          }
+        >
+          "Add “{name}”"
+        </button>
+      }
+    </div>
+    <small class="muted">"Its parent may be natural or invented, and anyone's."</small>
+  </div>
+}
+
+const max_options = 50
+
+pub fn option_of(language: Listed) -> Option { Option { value: language.id, label: language.name } }
+
+pub fn options_for(catalog: [Listed], search: Str) -> List<Option> {
+  var found = catalog.filter(language => text_search.contains(language.name, search.trim()))
+
+  // Short names go first, so that one which is typed in full is never cut off.
+  if not search.is_blank() { found.sort_by(language => language.name.size) }
+  found.truncate(max_options)
+  found.map(option_of)
+}
+
+// Returns what was typed, if it could be the name of a new language.
+pub fn unlisted_name(catalog: [Listed], search: Str) -> languages.Name? {
+  typed = search.trim()
+  if catalog.any(language => text_search.equals_no_case(language.name, typed)) { return none }
+  languages.Name.of(typed)
+}

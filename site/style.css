@@ -16,11 +16,20 @@
 .brand svg { color: var(--torch) }
 .shell .brand svg { color: #ffd9a8; background: #5b3f94 }
 
+main.flow section { border-top: 1px solid var(--border) }
+
 /* Words in an invented language. */
 .foreign { font-family: var(--font-serif); font-size: 1.25rem }
 
 /* What someone typed, with its line breaks. */
 .written { white-space: pre-wrap; overflow-wrap: anywhere }
+
+.tiles { display: grid; grid-template-columns: repeat(auto-fill, minmax(min(17rem, 100%), 1fr)); gap: 1rem; padding: 0; list-style: none }
+.tiles:empty { display: none }
+.tiles > li { display: grid; margin: 0 }
+.tile { display: flex; flex-direction: column; gap: .375rem; color: inherit; text-decoration: none; overflow-wrap: anywhere }
+.tile:hover { border-color: var(--primary) }
+.tile > strong { font: 700 1.3rem/1.25 var(--font-serif) }
 
 .short-form { max-width: 36rem }
 

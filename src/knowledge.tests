@@ -1,3 +1,4 @@
+import test_tabs { css }
 import server/scenarios { TestClient }
 import ./account { joined }
 import ./languages { add_natural, invent }
@@ -31,5 +32,30 @@ test "nobody can say that they don't know their own language" {
     ann = joined("ann")
     expect ann.send(Server.knowledge.set_known(invent(ann, "Velish"), false)) fails e
       and e.message == "You invented it, so you know it."
+  })
+}
+
+test "a player registers a language, and lists others that they know" with test_tabs {
+  play(() => {
+    (ann, bo) = (joined("ann"), joined("bo"))
+    _ = invent(bo, "Oru")
+    tab = ann.open_tab("/my-languages")
+    tab.click("Register a language")
+    tab.type("Name", "Velish")
+    tab.type("Evolved from", "Oru")
+    tab.click("Add to the catalog")
+    expect tab.texts(css(".tile > *")) == ["Velish", "Evolved from Oru"]
+
+    tab.type("Languages that you know", "oru")
+    tab.click(css("[role=option]", text: "Oru"))
+    tab.type("Languages that you know", "Welsh")
+    tab.click("Add “Welsh” to the catalog")
+    expect tab.value("Name") == "Welsh"
+    tab.click("Add to the catalog")
+    expect ann.send(Server.knowledge.mine()).learned.map(it => it.name) == ["Oru", "Welsh"]
+
+    tab.click("Remove: Oru")
+    expect ann.send(Server.knowledge.mine()).learned.map(it => it.name) == ["Welsh"]
+    expect tab.count(css(".chip")) == 1
   })
 }

@@ -6,6 +6,7 @@ import ./layout { Layout }
 import ./account_screen
 import ./catalog_screen
 import ./home_screen
+import ./my_languages_screen
 import ./people_screen
 import ./reset_screens
 import ./welcome { Welcome }

@@ -7,8 +7,11 @@ import widgets/toasts
 import ../../src/languages { Details, Entry, Listed }
 import ./layout { Field }
 
-pub view NewLanguage(is_invention: Bool, on.close) {
-  var draft = Draft<Details>.blank()
+pub view NewLanguage(is_invention: Bool, name: languages.Name? = none, on.add: Text, on.close) {
+  var draft = Draft<Details>.blank().preset((edit new) => {
+    if name is some(typed) { new.name.set(typed) }
+  })
+
   live heading = if is_invention { "Register your language" } else { "Add a natural language" }
 
   <dialog.Dialog aria-label={@heading} on.close={on.close()}>
@@ -16,8 +19,9 @@ pub view NewLanguage(is_invention: Bool, on.close) {
       edits={edit @draft}
       key={is_invention}
       on.submit={
-        _ = await Server.languages.add(is_invention, form)
+        id = await Server.languages.add(is_invention, form)
         form.reset()
+        await on.add(id)
         toasts.show("It's in the catalog.", kind: :success)
         on.close()
       }
@@ -77,7 +81,7 @@ view ParentField(edit parent_id: Draft<Text?>) {
   <div class="stack" style.--gap="0.375rem">
     <label for="parent">"Evolved from"</label>
     <div class="row">
-      <div style.flex="1">
+      <div style.flex="1" style.display="grid">
         <combobox.SelectField
           id="parent"
           placeholder="Nothing: it has no parent"

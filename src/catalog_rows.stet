@@ -1,0 +1,82 @@
+// The catalog's rows, and the rules about how they change.
+part of state
+
+// A language's keeper is whoever looks after its entry. If it isn't their invention, it's a natural
+// language or the work of someone who isn't here.
+pub data Language {
+  name: Title,
+  about: Blurb = "",
+  keeper_id: Text,
+  is_invention: Bool,
+  parent_id: Text? = none,
+}
+
+pub fn Language.is_invention_of(self, player_id: Str) -> Bool {
+  @is_invention and @keeper_id == player_id
+}
+
+pub data LanguageIndexes {
+  name: store.Index<Text>,
+  keeper: store.Index<Text>,
+  parent: store.Index<Text>,
+}
+
+pub LanguageIndexes is store.Indexes<Text, Language> {
+  fn add_keys(edit self, _id: Text, language: Language) {
+    // Two entries for one language would look unrelated, so each name is listed once.
+    @name.add_unique(name_key(language.name))
+    @keeper.add(language.keeper_id)
+    if language.parent_id is some(parent_id) { @parent.add(parent_id) }
+  }
+}
+
+// Two names have the same key if they differ only in case, or in characters that can't be seen.
+pub fn name_key(name: Str) -> Text {
+  var visible = ""
+  for c in name.chars {
+    if not unicode.is_default_ignorable(c) { visible.push_char(c) }
+  }
+
+  unicode.name_key(visible)
+}
+
+pub type Languages = store.Table<Text, Language, store.InMemory, LanguageIndexes>
+
+pub data KnownIndexes { language: store.Index<Text> }
+
+pub KnownIndexes is store.Indexes<(Text, Text), Moment> {
+  fn add_keys(edit self, key: (Text, Text), _since: Moment) { @language.add(key.1) }
+}
+
+pub fn State.speakers_of(self, language_id: Str) -> List<Text> {
+  @known.all_with_key(it => it.language, language_id).keys().map(key => key.0)
+}
+
+// ## Rules
+
+fn only_keepers_change_languages(before: State, after: State, user_id: Str) -> Bool {
+  after.languages.all_changes(before.languages, (_, was, now) => {
+    (was else now else return true).keeper_id == user_id
+  })
+}
+
+fn families_are_trees(before: State, after: State) -> Bool {
+  after.languages.all_changes(before.languages, (id, _, now) => {
+    parent_id = now?.parent_id else return true
+    after.languages.has(parent_id) and not kinship.lineage(after.languages, parent_id).has(id)
+  })
+}
+
+fn players_say_what_they_know(before: State, after: State, user_id: Str) -> Bool {
+  after.known.all_changes(before.known, (key, _, _) => key.0 == user_id)
+}
+
+fn inventors_know_their_languages(before: State, after: State) -> Bool {
+  after.languages.all_changes(before.languages, (id, _, _) => after.inventor_knows(id))
+    and after.known.all_changes(before.known, (key, _, _) => after.inventor_knows(key.1))
+}
+
+fn State.inventor_knows(self, language_id: Str) -> Bool {
+  language = @languages.get(language_id) else return true
+  not language.is_invention or @known.has((language.keeper_id, language_id))
+}

@@ -1,0 +1,126 @@
+// The rows of a relay, and the rules about how they change. A player's rows are keyed by the
+// relay's id and then their own.
+part of state
+
+pub data Relay {
+  title: Title,
+  about: Blurb = "",
+  host_id: Text,
+  began_at: Moment,
+  ended_at: Moment? = none,
+}
+
+// A player who is waiting for a turn, and the language that they'll write in.
+pub data Entrant { language_id: Text, joined_at: Moment }
+
+// A turn is dropped if it's given up, taken back, or still open when the relay ends.
+pub type TurnStatus = writing | passed | dropped
+
+// The host's opening is number 1, and is the only turn with no source. Any other received the
+// passage of the player `source_id`.
+pub data Turn {
+  number: Size,
+  language_id: Text,
+  source_id: Text?,
+  began_at: Moment,
+  status: TurnStatus = :writing,
+  ended_at: Moment? = none,
+}
+
+pub data EntrantIndexes { language: store.Index<Text> }
+
+pub EntrantIndexes is store.Indexes<(Text, Text), Entrant> {
+  fn add_keys(edit self, _key: (Text, Text), entrant: Entrant) {
+    @language.add(entrant.language_id)
+  }
+}
+
+pub data TurnIndexes { place: store.Index<(Text, Int)>, language: store.Index<Text> }
+
+pub TurnIndexes is store.Indexes<(Text, Text), Turn> {
+  fn add_keys(edit self, key: (Text, Text), turn: Turn) {
+    // Each turn follows one that has been passed on, and no two share a place. So the chain never
+    // forks, and only its last player can be writing.
+    if turn.status != :dropped { @place.add_unique((key.0, turn.number)) }
+    @language.add(turn.language_id)
+  }
+}
+
+pub fn State.has_ended(self, relay_id: Str) -> Bool { @relays.get(relay_id)?.ended_at is not none }
+
+pub fn State.is_host(self, relay_id: Str, player_id: Str) -> Bool {
+  @relays.get(relay_id) is some(relay) and relay.host_id == player_id
+}
+
+pub fn State.is_inventor(self, language_id: Str, player_id: Str) -> Bool {
+  @languages.get(language_id) is some(language) and language.is_invention_of(player_id)
+}
+
+// ## Rules
+
+fn only_hosts_change_relays(before: State, after: State, user_id: Str) -> Bool {
+  after.relays.all_changes(before.relays, (id, was, _) => {
+    after.is_host(id, user_id) and (was is none or before.is_host(id, user_id))
+  })
+}
+
+fn ended_relays_are_fixed(before: State, after: State) -> Bool {
+  after.relays.all_changes(before.relays, (id, _, _) => not before.has_ended(id))
+    and after.waiting.all_changes(before.waiting, (key, _, _) => not before.has_ended(key.0))
+    and after.turns.all_changes(before.turns, (key, _, _) => not before.has_ended(key.0))
+}
+
+fn players_sign_themselves_up(before: State, after: State, user_id: Str) -> Bool {
+  after.waiting.all_changes(before.waiting, (key, _, now) => {
+    (relay_id, player_id) = key
+    if now is some(entrant) {
+      player_id == user_id
+        and after.is_inventor(entrant.language_id, player_id)
+        and not after.turns.has(key)
+    } else {
+      player_id == user_id or before.is_host(relay_id, user_id) or after.turns.has(key)
+    }
+  })
+}
+
+fn nobody_is_handed_a_relative(before: State, after: State) -> Bool {
+  after.turns.all_changes(before.turns, (key, was, now) => {
+    (relay_id, player_id) = key
+    if was is not none { return true }
+    source_id = now?.source_id else return true
+    source = after.turns.get((relay_id, source_id)) else return false
+    matching.clash(after, player_id, source.language_id) is none
+  })
+}
+
+fn turns_begin_in_order(before: State, after: State, user_id: Str) -> Bool {
+  after.turns.all_changes(before.turns, (key, was, now) => {
+    (relay_id, player_id) = key
+    if was is not none { return true }
+    turn = now else return true
+    if turn.status != :writing { return false }
+    source_id = turn.source_id
+      else return turn.number == 1
+        and after.is_host(relay_id, player_id)
+        and player_id == user_id
+        and after.is_inventor(turn.language_id, player_id)
+
+    source = after.turns.get((relay_id, source_id)) else return false
+    source.status == :passed
+      and turn.number == source.number + 1
+      and before.waiting.get(key)?.language_id == turn.language_id
+      and not after.waiting.has(key)
+      and (source_id == user_id or before.is_host(relay_id, user_id))
+  })
+}
+
+fn turns_end_once(before: State, after: State, user_id: Str) -> Bool {
+  after.turns.all_changes(before.turns, (key, was, now) => {
+    (relay_id, player_id) = key
+    open = was else return true
+    ended = now else return false
+    open.status == :writing
+      and ended == Turn { ..open, status: ended.status, ended_at: ended.ended_at }
+      and (player_id == user_id or (ended.status == :dropped and before.is_host(relay_id, user_id)))
+  })
+}

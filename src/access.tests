@@ -16,6 +16,11 @@ test "each route keeps users apart" with scenarios {
     :shared("/_calls/languages/entry"),
     :shared("/_calls/knowledge/speakers"),
     :shared("/_calls/knowledge/set_known"),
+    :shared("/_calls/relays/one"),
+    :shared("/_calls/relays/running"),
+    :shared("/_calls/relays/ended"),
+    :shared_input("/_calls/queue/sign_up", "relay_id"),
+    :shared_input("/_calls/queue/remove", "relay_id"),
     :shared_input("/_calls/languages/add", "parent_id"),
     :shared_input("/_calls/languages/update", "parent_id"),
   ])

@@ -27,6 +27,18 @@ pub data Turn {
   ended_at: Moment? = none,
 }
 
+pub data RelayIndexes { running_by_host: store.Index<Text>, ended: store.Index<Moment> }
+
+pub RelayIndexes is store.Indexes<Text, Relay> {
+  fn add_keys(edit self, _id: Text, relay: Relay) {
+    if relay.ended_at is some(time) {
+      @ended.add(time)
+    } else {
+      @running_by_host.add(relay.host_id)
+    }
+  }
+}
+
 pub data EntrantIndexes { language: store.Index<Text> }
 
 pub EntrantIndexes is store.Indexes<(Text, Text), Entrant> {
@@ -44,6 +56,22 @@ pub TurnIndexes is store.Indexes<(Text, Text), Turn> {
     if turn.status != :dropped { @place.add_unique((key.0, turn.number)) }
     @language.add(turn.language_id)
   }
+}
+
+// Returns each turn with its player's id, in the order that they began.
+pub fn State.turns_in(self, relay_id: Str) -> List<(Text, Turn)> {
+  @turns.all()
+    .under(relay_id)
+    .map(row => (row.key().1, row.value()))
+    .sorted_by(((_, turn)) => (turn.number, turn.status != :dropped, turn.began_at))
+}
+
+// Returns each waiting player with their id, longest wait first.
+pub fn State.queue_of(self, relay_id: Str) -> List<(Text, Entrant)> {
+  @waiting.all()
+    .under(relay_id)
+    .map(row => (row.key().1, row.value()))
+    .sorted_by(((_, entrant)) => entrant.joined_at)
 }
 
 pub fn State.has_ended(self, relay_id: Str) -> Bool { @relays.get(relay_id)?.ended_at is not none }

@@ -6,6 +6,8 @@ import ./account_mail
 import ./knowledge
 import ./languages
 import ./people
+import ./queue
+import ./relays
 import ./reset
 import ./state { database }
 
@@ -22,6 +24,8 @@ pub fn add(edit router: backend.Router) {
   knowledge.add_routes(edit router)
   languages.add_routes(edit router)
   people.add_routes(edit router)
+  queue.add_routes(edit router)
+  relays.add_routes(edit router)
   reset.add_routes(edit router)
   backend.add_sign_out(edit router, database)
   router.background(() => account_mail.send_codes(database))

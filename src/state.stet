@@ -28,7 +28,7 @@ pub type State {
   // When each player said that they know each language, by player and language.
   pub known: store.Table<(Text, Text), Moment, store.InMemory, KnownIndexes> = store.Table(),
 
-  pub relays: store.Table<Text, Relay> = store.Table(),  // by id, which puts the oldest first
+  pub relays: store.Table<Text, Relay, store.InMemory, RelayIndexes> = store.Table(),
   pub waiting: store.Table<(Text, Text), Entrant, store.InMemory, EntrantIndexes> = store.Table(),
   pub turns: store.Table<(Text, Text), Turn, store.InMemory, TurnIndexes> = store.Table(),
 }

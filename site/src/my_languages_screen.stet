@@ -41,7 +41,9 @@ view MyLanguages() at "/my-languages" in Shell {
       catalog={@catalog}
     />
   </section>
-  if @is_adding { <NewLanguage is_invention={true} on.close={@is_adding = false}/> }
+  if @is_adding {
+    <NewLanguage is_invention={true} on.close={@is_adding = false}/>
+  }
 }
 
 view Invention(language: Listed, catalog: [Listed]) {

@@ -1,0 +1,44 @@
+// A small club for the scenes to share. Each player has one language:
+//
+//     Latin ─┬─ Spanish       Proto-Oru ── Oru (Bo)       Kethri (Cy)       Tal (Di)
+//            └─ Velish (Ann)
+//
+// Di also knows Spanish, and so can't be handed Velish.
+import server/scenarios { TestClient }
+import ./account { joined }
+import ./knowledge { learn }
+import ./languages { add_natural, invent }
+import ./relays { Progress, RelayDetails }
+import ./state { Title }
+import ./queue
+
+pub data Member { client: TestClient, id: Text, language_id: Text }
+
+// `relay` is the id of one that Ann has just started.
+pub data Club { ann: Member, bo: Member, cy: Member, di: Member, relay: Text }
+
+pub fn member(name: Str, language: Title, parent_id: Text? = none) -> Member {
+  client = joined(name)
+  language_id = invent(client, language, parent_id)
+  id = client.send(Server.knowledge.speakers(language_id))[0].id
+  Member { client, id, language_id }
+}
+
+pub fn new_club() -> Club {
+  scholar = joined("Scholar")
+  latin = add_natural(scholar, "Latin")
+  (ann, bo) =
+    (member("Ann", "Velish", latin), member("Bo", "Oru", add_natural(scholar, "Proto-Oru")))
+  (cy, di) = (member("Cy", "Kethri"), member("Di", "Tal"))
+  learn(di.client, add_natural(scholar, "Spanish", latin))
+  relay = ann.start("The Fox")
+  Club { ann, bo, cy, di, relay }
+}
+
+pub fn Member.start(self, title: Title) -> Text {
+  @client.send(Server.relays.start(@language_id, RelayDetails { title }))
+}
+
+pub fn Member.sign_up(self, relay: Str) { @client.send(Server.queue.sign_up(relay, @language_id)) }
+
+pub fn Member.progress(self, relay: Str) -> Progress { @client.send(Server.relays.one(relay)) }

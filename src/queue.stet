@@ -1,0 +1,34 @@
+// Signing up for a relay, and leaving its queue.
+import calls
+import server/backend { Now, User }
+import ./access
+import ./state { Entrant, State }
+
+// The planner keeps a set of waiting players in the bits of one number.
+pub const max_waiting = 60
+
+// Someone who is already waiting changes their language, and keeps their place.
+export mutation sign_up(user: User, edit db: State, now: Now, relay_id: Text, language_id: Text) {
+  _ = access.running_relay(db, user, relay_id)
+  access.check_inventor(db, user, language_id)
+  key = (relay_id, user.id)
+  if db.turns.has(key) {
+    fail calls.invalid("You've already been given your turn in this relay.")
+  }
+
+  earlier = db.waiting.get(key)
+  if earlier is none and db.waiting.count_under(relay_id) >= max_waiting {
+    fail calls.invalid("{max_waiting} people are waiting already. Try again after the next turn.")
+  }
+
+  db.waiting.put(key, Entrant { language_id, joined_at: earlier?.joined_at else now })
+}
+
+export mutation remove(user: User, edit db: State, relay_id: Text, player_id: Text) {
+  access.check_may_withdraw(db, user, relay_id, player_id)
+  if db.turns.has((relay_id, player_id)) {
+    fail calls.invalid("That turn has already begun, so it's too late to leave the queue.")
+  }
+
+  db.waiting.remove((relay_id, player_id))
+}

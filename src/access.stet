@@ -2,8 +2,9 @@
 // test the user themselves.
 import calls
 import server/backend { User }
+import server/private_rows
 import ./roles { Role }
-import ./state { Language, Relay, State }
+import ./state { Language, Passage, Relay, State, Turn }
 
 // ## Languages
 // Everyone who is signed in may read the whole catalog.
@@ -58,4 +59,43 @@ pub fn check_may_withdraw(db: State, user: User, relay_id: Str, player_id: Str) 
   if user.id != player_id and user.id != saved.host_id {
     fail calls.forbidden("Only the host can do that for someone else.")
   }
+}
+
+// Returns the user's turn, if they hold the text.
+pub fn open_turn(db: State, user: User, relay_id: Str) -> Turn {
+  _ = running_relay(db, user, relay_id)
+  turn = db.turns.get((relay_id, user.id)) else fail calls.forbidden("It isn't your turn.")
+  match turn.status {
+    :writing => turn
+    :passed => fail calls.invalid("You've passed your passage on, so it's locked.")
+    :dropped => fail calls.invalid("Your turn has been given up or taken back.")
+  }
+}
+
+// ## Passages
+// These two functions are the only ways to look inside a passage, as main.stet claims.
+
+// Returns a whole passage, if it's the user's own or has been revealed.
+pub fn passage(db: State, user: User, relay_id: Str, author_id: Str) -> Passage? {
+  claim if result is not none and author_id != user.id {
+    db.relays.row(relay_id)?.ended_at is not none
+      and db.turns.row((relay_id, author_id))?.status == :passed
+  }
+
+  key = (relay_id, author_id)
+  is_revealed = db.has_ended(relay_id) and db.turns.get(key)?.status == :passed
+  if author_id != user.id and not is_revealed { return none }
+  stored = try db.passages.get(key)
+  stored.read(private_rows.read_as(author_id))
+}
+
+// What a player is given to decipher, which is all of a passage but its meaning.
+pub data Clue { text: Text, word_list: Text, notes: Text }
+
+// Returns what the user was handed in this relay, if anything.
+pub fn received(db: State, user: User, relay_id: Str) -> Clue? {
+  source_id = try db.turns.get((relay_id, user.id))?.source_id
+  stored = try db.passages.get((relay_id, source_id))
+  source = try stored.read(private_rows.read_as(source_id))
+  Clue { text: source.text, word_list: source.word_list, notes: source.notes }
 }

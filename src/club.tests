@@ -4,12 +4,14 @@
 //            └─ Velish (Ann)
 //
 // Di also knows Spanish, and so can't be handed Velish.
+import calls { Edit }
 import server/scenarios { TestClient }
 import ./account { joined }
 import ./knowledge { learn }
 import ./languages { add_natural, invent }
 import ./relays { Progress, RelayDetails }
 import ./state { Title }
+import ./passages { Desk, Writing }
 import ./queue
 
 pub data Member { client: TestClient, id: Text, language_id: Text }
@@ -42,3 +44,9 @@ pub fn Member.start(self, title: Title) -> Text {
 pub fn Member.sign_up(self, relay: Str) { @client.send(Server.queue.sign_up(relay, @language_id)) }
 
 pub fn Member.progress(self, relay: Str) -> Progress { @client.send(Server.relays.one(relay)) }
+
+pub fn Member.desk(self, relay: Str) -> Desk { @client.send(Server.passages.desk(relay)) }
+
+pub fn Member.write(self, relay: Str, writing: Writing) {
+  _ = @client.send(Server.passages.save(relay, Edit.of(@desk(relay).own, writing)))
+}

@@ -27,6 +27,12 @@ pub data Turn {
   ended_at: Moment? = none,
 }
 
+pub type ShortText = Text where it.char_count() <= 5_000, "Keep this to 5,000 characters."
+pub type LongText = Text where it.char_count() <= 20_000, "Keep this to 20,000 characters."
+
+// `text` is in the author's language, and `meaning` says the same in plain words.
+pub data Passage { text: ShortText, word_list: LongText, notes: LongText, meaning: ShortText }
+
 pub data RelayIndexes { running_by_host: store.Index<Text>, ended: store.Index<Moment> }
 
 pub RelayIndexes is store.Indexes<Text, Relay> {
@@ -96,6 +102,7 @@ fn ended_relays_are_fixed(before: State, after: State) -> Bool {
   after.relays.all_changes(before.relays, (id, _, _) => not before.has_ended(id))
     and after.waiting.all_changes(before.waiting, (key, _, _) => not before.has_ended(key.0))
     and after.turns.all_changes(before.turns, (key, _, _) => not before.has_ended(key.0))
+    and after.passages.all_changes(before.passages, (key, _, _) => not before.has_ended(key.0))
 }
 
 fn players_sign_themselves_up(before: State, after: State, user_id: Str) -> Bool {
@@ -150,5 +157,11 @@ fn turns_end_once(before: State, after: State, user_id: Str) -> Bool {
     open.status == :writing
       and ended == Turn { ..open, status: ended.status, ended_at: ended.ended_at }
       and (player_id == user_id or (ended.status == :dropped and before.is_host(relay_id, user_id)))
+  })
+}
+
+fn passages_lock_when_passed_on(before: State, after: State, user_id: Str) -> Bool {
+  after.passages.all_changes(before.passages, (key, _, now) => {
+    key.1 == user_id and now?.owner == user_id and before.turns.get(key)?.status == :writing
   })
 }

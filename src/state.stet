@@ -5,6 +5,7 @@ part relay_rows
 
 import unicode
 import server/members
+import server/private_rows { Private }
 import server/saved_state
 import server/store
 import ./kinship
@@ -31,6 +32,9 @@ pub type State {
   pub relays: store.Table<Text, Relay, store.InMemory, RelayIndexes> = store.Table(),
   pub waiting: store.Table<(Text, Text), Entrant, store.InMemory, EntrantIndexes> = store.Table(),
   pub turns: store.Table<(Text, Text), Turn, store.InMemory, TurnIndexes> = store.Table(),
+
+  // These are the only secrets. Each is owned by its author, and only access.stet can look inside.
+  pub passages: store.Table<(Text, Text), Private<Passage>> = store.Table(),
 }
 
 pub State is store.Tables
@@ -56,7 +60,7 @@ pub State is saved_state.Stored {
   // nothing is saved.
   fn rules(before: State, after: State, edit tx: saved_state.Tx) {
     // A new table won't compile until it's listed here, as a reminder to give it a rule.
-    State { names, languages: _, known: _, relays: _, waiting: _, turns: _ } = after
+    State { names, languages: _, known: _, relays: _, waiting: _, turns: _, passages: _ } = after
     user_id = copy tx.user_id
     is_staff = tx.role >= Role.staff.rank()
 
@@ -103,6 +107,10 @@ pub State is saved_state.Stored {
     tx.guard_rule(
       "a turn ends once, and only its player can pass it on",
       turns_end_once(before, after, user_id),
+    )
+    tx.guard_rule(
+      "only its author changes a passage, and only until it's passed on",
+      passages_lock_when_passed_on(before, after, user_id),
     )
   }
 }

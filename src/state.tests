@@ -115,6 +115,7 @@ test "nothing changes in a relay that has ended" {
     "ann",
     db => _ = db.relays.update("r", it => it.ended_at = none),
   )
+  expect not is_allowed_from(ended, "bo", db => put_passage(edit db, "bo", "bo"))
   expect not is_allowed_from(ended, "cy", db => db.waiting.remove(("r", "cy")))
   expect not is_allowed_from(ended, "bo", db => set_status(edit db, "bo", :passed))
 }
@@ -174,4 +175,25 @@ test "a turn ends once, and only its player can pass it on" {
   expect not is_allowed("ann", db => set_status(edit db, "ann", each(:writing, :dropped)))
   expect not is_allowed("bo", db => db.turns.remove(("r", "bo")))
   expect not is_allowed("bo", db => db.turns.put(("r", "bo"), turn(2, "oru", "cy")))
+}
+
+fn put_passage(edit db: State, author_id: Str, owner_id: Str) {
+  passage = Passage { text: "Puka", word_list: "puka = dog", notes: "", meaning: "A dog" }
+  db.passages.put(("r", author_id), Private(owner_id, passage))
+}
+
+test "only its author changes a passage, and only until it's passed on" {
+  expect is_allowed("bo", db => put_passage(edit db, "bo", "bo"))
+  expect not is_allowed("bo", db => put_passage(edit db, "bo", "ann"))
+  expect not is_allowed(
+    "ann",
+    Role.admin.rank(),
+    db => put_passage(edit db, "bo", each("ann", "bo")),
+  )
+  expect not is_allowed("ann", db => put_passage(edit db, "ann", "ann"))
+  expect not is_allowed("cy", db => put_passage(edit db, "cy", "cy"))
+
+  var locked = sample()
+  put_passage(edit locked, "ann", "ann")
+  expect not is_allowed_from(locked, "ann", db => db.passages.remove(("r", "ann")))
 }

@@ -1,0 +1,41 @@
+// A word list is typed or pasted as text, with a line for each word, such as "miren = fox".
+
+pub data Entry { word: Text, meaning: Text }
+
+// A tab is what a spreadsheet pastes. The spaced sign comes before the bare one, since linguists
+// write a clitic as "=ka".
+const separators: [Str] = ["\t", " = ", "="]
+
+fn parse_line(line: Str) -> Entry? {
+  separator = try separators.first_where(it => line.contains(it))
+  (word, rest) = line.cut_text(separator)
+  meaning = try rest
+  if word.is_blank() or meaning.is_blank() { return none }
+  Entry { word: word.trim(), meaning: meaning.trim() }
+}
+
+// Leaves out any line that isn't an entry.
+pub fn parse(text: Str) -> List<Entry> { text.lines().filter_map(parse_line) }
+
+// Says what keeps the list from being fit to pass on, or returns none if it's fit.
+pub fn problem(text: Str) -> Text? {
+  if text.is_blank() {
+    return "Add a word list, so that the next player can decipher your passage."
+  }
+
+  index = try text.lines().find_where(line => not line.is_blank() and parse_line(line) is none)
+  "Line {index + 1} of the word list needs a word and its meaning, as in “miren = fox”."
+}
+
+expect parse("miren = fox\r\n\n-an=plural\ntolu\tsteal\n=ka = and = also") == [
+  Entry { word: "miren", meaning: "fox" },
+  Entry { word: "-an", meaning: "plural" },
+  Entry { word: "tolu", meaning: "steal" },
+  Entry { word: "=ka", meaning: "and = also" },
+]
+
+expect problem("miren = fox\n\ntolu = steal\n") is none
+expect problem(" \n") is some(why) and why.starts_with("Add a word list")
+
+expect problem("miren = fox\n\n{each("tolu", "tolu = ", " = steal")}") is some(why)
+  and why.starts_with("Line 3 ")

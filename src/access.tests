@@ -16,6 +16,7 @@ test "each route keeps users apart" with scenarios {
     :shared("/_calls/languages/entry"),
     :shared("/_calls/knowledge/speakers"),
     :shared("/_calls/knowledge/set_known"),
+    :shared("/_calls/lineup/next"),
     :shared("/_calls/relays/one"),
     :shared("/_calls/relays/running"),
     :shared("/_calls/relays/ended"),

@@ -48,6 +48,10 @@ pub KnownIndexes is store.Indexes<(Text, Text), Moment> {
   fn add_keys(edit self, key: (Text, Text), _since: Moment) { @language.add(key.1) }
 }
 
+pub fn State.language_name(self, id: Str) -> Text {
+  @languages.get(id)?.name else panic("a language that's in use isn't removed")
+}
+
 pub fn State.speakers_of(self, language_id: Str) -> List<Text> {
   @known.all_with_key(it => it.language, language_id).keys().map(key => key.0)
 }

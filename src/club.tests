@@ -11,6 +11,7 @@ import ./knowledge { learn }
 import ./languages { add_natural, invent }
 import ./relays { Progress, RelayDetails }
 import ./state { Title }
+import ./lineup { Lineup }
 import ./passages { Desk, Writing }
 import ./queue
 
@@ -49,4 +50,8 @@ pub fn Member.desk(self, relay: Str) -> Desk { @client.send(Server.passages.desk
 
 pub fn Member.write(self, relay: Str, writing: Writing) {
   _ = @client.send(Server.passages.save(relay, Edit.of(@desk(relay).own, writing)))
+}
+
+pub fn Member.lineup(self, relay: Str) -> Lineup {
+  @client.send(Server.lineup.next(relay)) else panic("the relay has ended")
 }

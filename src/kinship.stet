@@ -57,6 +57,11 @@ proof fn has_every_ancestor(languages: Languages, line: [Text], id: Text, genera
   if generations > 0 { has_every_ancestor(languages, line, id, generations - 1) }
 }
 
+// Returns the oldest ancestor, which stands for the whole family.
+pub fn family(languages: Languages, id: Text) -> Text {
+  lineage(languages, id).last() else panic("a lineage has the language itself")
+}
+
 // Returns the nearest ancestor that two languages share, or none if they're unrelated.
 pub fn shared_ancestor(languages: Languages, first: Text, second: Text) -> Text? {
   claim (result is none) == not are_related(languages, first, second)

@@ -24,6 +24,7 @@ fn romance() -> Languages {
 
 expect lineage(romance(), "French") == ["French", "Old French", "Latin"]
 expect lineage(romance(), "Basque") == ["Basque"]
+expect family(romance(), each("French", "Spanish", "Latin")) == "Latin"
 
 test "sisters, cousins, a parent and the language itself all share an ancestor" {
   expect shared_ancestor(romance(), "French", "Norman") == "Old French"

@@ -24,3 +24,26 @@ pub fn clash(db: State, player_id: Text, language_id: Text) -> Clash? {
 
   none
 }
+
+pub spec fn is_eligible(db: State, relay_id: Text, language_id: Text, player_id: Text) -> Bool {
+  db.waiting.contents().has((relay_id, player_id))
+    and not knows_a_relative(db, player_id, language_id)
+}
+
+// Returns whom to hand a passage in this language to, which is `preferred` if they're eligible.
+pub fn suggestion(db: State, relay_id: Text, language_id: Text, preferred: Text?) -> Text? {
+  claim if result is some(player_id) {
+    is_eligible(db, relay_id, language_id, player_id)
+  } else {
+    every player_id: Text { not is_eligible(db, relay_id, language_id, player_id) }
+  }
+
+  var found: Text? = none
+  for (_, player_id) in db.waiting.all().under(relay_id).keys() {
+    if (found is none or player_id == preferred) and clash(db, player_id, language_id) is none {
+      found = player_id
+    }
+  }
+
+  found
+}

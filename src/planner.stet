@@ -59,6 +59,8 @@ fn Search.extend(edit self, left: u64, eligible: u64) {
     rest = left & ~only(player)
     if not @tried.add((rest, player)) { continue }
     @order.push(player)
+
+    // allow(may-not-terminate): each call has one player fewer left, so it goes at most 60 deep.
     @extend(rest, copy @receivers[player])
     _ = @order.pop()
   }

@@ -2,10 +2,10 @@
 import calls
 import server/backend { Now, User }
 import ./access
+import ./planner
 import ./state { Entrant, State }
 
-// The planner keeps a set of waiting players in the bits of one number.
-pub const max_waiting = 60
+const max_waiting = planner.max_players
 
 // Someone who is already waiting changes their language, and keeps their place.
 export mutation sign_up(user: User, edit db: State, now: Now, relay_id: Text, language_id: Text) {

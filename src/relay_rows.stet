@@ -72,6 +72,11 @@ pub fn State.turns_in(self, relay_id: Str) -> List<(Text, Turn)> {
     .sorted_by(((_, turn)) => (turn.number, turn.status != :dropped, turn.began_at))
 }
 
+// Returns the turn at the end of the chain, with its player's id.
+pub fn State.latest_turn(self, relay_id: Str) -> (Text, Turn)? {
+  @turns_in(relay_id).last_where(((_, turn)) => turn.status != :dropped)
+}
+
 // Returns each waiting player with their id, longest wait first.
 pub fn State.queue_of(self, relay_id: Str) -> List<(Text, Entrant)> {
   @waiting.all()

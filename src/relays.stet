@@ -95,7 +95,7 @@ fn shown_turn(user: User, db: State, player_id: Str, turn: Turn) -> ShownTurn {
 }
 
 pub fn player(user: User, db: State, id: Str, language_id: Str) -> Player {
-  language = access.language(db, user, language_id).name
+  language = db.language_name(language_id)
   Player { id, name: account.name_of(db, id), language_id, language, is_me: id == user.id }
 }
 

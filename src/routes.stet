@@ -5,6 +5,7 @@ import ./account
 import ./account_mail
 import ./knowledge
 import ./languages
+import ./lineup
 import ./passages
 import ./people
 import ./queue
@@ -24,6 +25,7 @@ pub fn add(edit router: backend.Router) {
   account.add_routes(edit router)
   knowledge.add_routes(edit router)
   languages.add_routes(edit router)
+  lineup.add_routes(edit router)
   passages.add_routes(edit router)
   people.add_routes(edit router)
   queue.add_routes(edit router)

@@ -53,8 +53,9 @@ pub fn hosted_relay(db: State, user: User, id: Str) -> Relay {
   saved
 }
 
-// A player may withdraw themselves from a relay, and its host may withdraw anyone.
-pub fn check_may_withdraw(db: State, user: User, relay_id: Str, player_id: Str) {
+// A player may leave the queue, give up their turn or hand on their locked passage. The host may do
+// any of those for them.
+pub fn check_acts_for(db: State, user: User, relay_id: Str, player_id: Str) {
   saved = running_relay(db, user, relay_id)
   if user.id != player_id and user.id != saved.host_id {
     fail calls.forbidden("Only the host can do that for someone else.")

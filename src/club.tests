@@ -4,16 +4,30 @@
 //            └─ Velish (Ann)
 //
 // Di also knows Spanish, and so can't be handed Velish.
-import calls { Edit }
+import calls { Edit, Seen }
 import server/scenarios { TestClient }
 import ./account { joined }
 import ./knowledge { learn }
 import ./languages { add_natural, invent }
-import ./relays { Progress, RelayDetails }
-import ./state { Title }
 import ./lineup { Lineup }
 import ./passages { Desk, Writing }
 import ./queue
+import ./relays { Progress, RelayDetails }
+import ./state { Title }
+import ./turns
+
+pub const fox = Writing {
+  text: "Sa miren tolu-ek sa ketha.",
+  word_list: "sa = the\nmiren = fox\ntolu = steal\n-ek = past\nketha = moon",
+  notes: "The verb follows its subject.",
+  meaning: "The fox stole the moon.",
+}
+
+pub const dog = Writing {
+  text: "Puka nawa hemi.",
+  word_list: "puka = dog\nnawa = took\nhemi = moon",
+  meaning: "The dog took the moon.",
+}
 
 pub data Member { client: TestClient, id: Text, language_id: Text }
 
@@ -54,4 +68,22 @@ pub fn Member.write(self, relay: Str, writing: Writing) {
 
 pub fn Member.lineup(self, relay: Str) -> Lineup {
   @client.send(Server.lineup.next(relay)) else panic("the relay has ended")
+}
+
+// Writes a passage and passes it on.
+pub fn Member.pass(self, relay: Str, writing: Writing, next_id: Text?) {
+  @write(relay, writing)
+  @client.send(Server.turns.pass_on(relay, Seen.of(writing), next_id))
+}
+
+pub fn Member.hand_on(self, relay: Str, source_id: Str, next_id: Str) {
+  @client.send(Server.turns.hand_on(relay, source_id, next_id))
+}
+
+pub fn Member.drop(self, relay: Str, player_id: Str) {
+  @client.send(Server.turns.drop(relay, player_id))
+}
+
+pub fn Member.end(self, relay: Str, holder_id: Text?) {
+  @client.send(Server.turns.end_relay(relay, Seen.of(holder_id)))
 }

@@ -25,7 +25,7 @@ export mutation sign_up(user: User, edit db: State, now: Now, relay_id: Text, la
 }
 
 export mutation remove(user: User, edit db: State, relay_id: Text, player_id: Text) {
-  access.check_may_withdraw(db, user, relay_id, player_id)
+  access.check_acts_for(db, user, relay_id, player_id)
   if db.turns.has((relay_id, player_id)) {
     fail calls.invalid("That turn has already begun, so it's too late to leave the queue.")
   }

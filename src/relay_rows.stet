@@ -77,6 +77,12 @@ pub fn State.latest_turn(self, relay_id: Str) -> (Text, Turn)? {
   @turns_in(relay_id).last_where(((_, turn)) => turn.status != :dropped)
 }
 
+// Returns the id of the player who is writing, if anyone is.
+pub fn State.holder_of(self, relay_id: Str) -> Text? {
+  (player_id, turn) = try @latest_turn(relay_id)
+  if turn.status == :writing { player_id } else { none }
+}
+
 // Returns each waiting player with their id, longest wait first.
 pub fn State.queue_of(self, relay_id: Str) -> List<(Text, Entrant)> {
   @waiting.all()

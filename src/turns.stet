@@ -1,0 +1,126 @@
+// Moving the text along: passing it on, taking it back, and ending the relay.
+import calls { Seen }
+import server/backend { Tx, User }
+import ../share/readiness
+import ./access
+import ./account
+import ./matching
+import ./passages { Writing }
+import ./state { Relay, State, Turn }
+
+// Locks the user's passage, and hands it to `next_id`. That's none only if no eligible player
+// remains, and then the passage waits for one to sign up, or for the relay to end.
+export mutation pass_on(
+  user: User,
+  edit db: State,
+  edit tx: Tx,
+  relay_id: Text,
+  seen: Seen<Writing>,
+  next_id: Text?,
+) {
+  turn = access.open_turn(db, user, relay_id)
+  writing = passages.own_writing(db, user, relay_id)
+  seen.check_unchanged(writing)
+  if readiness.problem(writing.text, writing.word_list, writing.meaning) is some(problem) {
+    fail calls.invalid(problem)
+  }
+
+  if next_id is none and matching.suggestion(db, relay_id, turn.language_id, none) is not none {
+    fail calls.invalid("Someone can take your passage now. Choose who goes next.")
+  }
+
+  db.turns.put((relay_id, user.id), Turn { ..turn, status: :passed, ended_at: tx.now })
+  if next_id is some(player_id) { begin_turn(edit db, tx.now, relay_id, user.id, player_id) }
+}
+
+// Hands on a locked passage that nobody holds. It's named by its author, so that a screen which is
+// out of date can't hand on a later one.
+export mutation hand_on(
+  user: User,
+  edit db: State,
+  edit tx: Tx,
+  relay_id: Text,
+  source_id: Text,
+  next_id: Text,
+) {
+  access.check_acts_for(db, user, relay_id, source_id)
+  begin_turn(edit db, tx.now, relay_id, source_id, next_id)
+}
+
+fn begin_turn(edit db: State, now: Moment, relay_id: Str, source_id: Str, player_id: Str) {
+  source = free_passage(db, relay_id, source_id)
+  key = (relay_id, player_id)
+  if not db.waiting.has(key) or db.turns.has(key) {
+    fail calls.invalid("That player isn't waiting for a turn any more.")
+  }
+
+  if matching.clash(db, player_id, source.language_id) is some(clash) {
+    (name, known) = (account.name_of(db, player_id), db.language_name(clash.known_id))
+    fail calls.invalid(
+      "{name} knows {known}, and so can't be handed {db.language_name(source.language_id)}."
+    )
+  }
+
+  entrant = db.waiting.get(key) else panic("they were just found")
+  db.waiting.remove(key)
+  db.turns.insert(key, Turn {
+    number: source.number + 1,
+    language_id: entrant.language_id,
+    source_id,
+    began_at: now,
+  })
+}
+
+// Returns the turn whose passage is to be handed on, unless it's unfinished or someone has it.
+fn free_passage(db: State, relay_id: Str, source_id: Str) -> Turn {
+  source = db.turns.get((relay_id, source_id)) else fail calls.not_found("There's no such passage.")
+  if source.status != :passed {
+    fail calls.invalid("Its author hasn't passed that passage on.")
+  }
+
+  if db.turns.find(it => it.place, (relay_id, source.number + 1)) is not none {
+    fail calls.invalid("That passage has already been handed to someone.")
+  }
+
+  source
+}
+
+// Ends a turn without its passage, so that the one before can go to someone else. The player has
+// seen the story, so they don't get another turn.
+export mutation drop(user: User, edit db: State, edit tx: Tx, relay_id: Text, player_id: Text) {
+  access.check_acts_for(db, user, relay_id, player_id)
+  turn = db.turns.get((relay_id, player_id)) else fail calls.invalid("They don't hold the text.")
+  if turn.status == :dropped { return }
+  if turn.status == :passed {
+    fail calls.invalid("That passage has been passed on, so it stays.")
+  }
+
+  if turn.source_id is none {
+    fail calls.invalid("A relay can't go on without its opening. End the relay instead.")
+  }
+
+  db.turns.put((relay_id, player_id), Turn { ..turn, status: :dropped, ended_at: tx.now })
+}
+
+// `seen_holder` is the id of whoever the host saw holding the text, whose turn this cuts short.
+export mutation end_relay(
+  user: User,
+  edit db: State,
+  edit tx: Tx,
+  relay_id: Text,
+  seen_holder: Seen<Text?>,
+) {
+  relay = access.hosted_relay(db, user, relay_id)
+  holder_id = db.holder_of(relay_id)
+  seen_holder.check_unchanged(
+    holder_id,
+    "The text has moved on. Look again before you end the relay.",
+  )
+  if holder_id is some(id)
+      and db.turns.get((relay_id, id)) is some(turn)
+      and turn.status == :writing {
+    db.turns.put((relay_id, id), Turn { ..turn, status: :dropped, ended_at: tx.now })
+  }
+
+  db.relays.put(relay_id, Relay { ..relay, ended_at: tx.now })
+}

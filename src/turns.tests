@@ -1,0 +1,138 @@
+import server/scenarios
+import ./access { Clue }
+import ./club { Club, dog, fox, new_club }
+import ./knowledge { learn }
+import ./main { play }
+import ./queue
+import ./relays
+
+with scenarios
+
+test "the next player gets the passage and its word list, and the author can't change it" {
+  play(() => {
+    Club { ann, bo, relay, .. } = new_club()
+    bo.sign_up(relay)
+    ann.pass(relay, fox, bo.id)
+    expect bo.desk(relay).received
+      == Clue { text: fox.text, word_list: fox.word_list, notes: fox.notes }
+    expect bo.progress(relay).my_part is :writing and bo.progress(relay).waiting.is_empty()
+    expect ann.write(relay, dog) fails e and e.message.contains("so it's locked")
+    expect ann.desk(relay).own == fox
+  })
+}
+
+test "a player who knows a relative can't be handed it, and the passage stays a draft" {
+  play(() => {
+    Club { ann, di, relay, .. } = new_club()
+    di.sign_up(relay)
+    expect ann.pass(relay, fox, di.id) fails e
+      and e.message == "Di knows Spanish, and so can't be handed Velish."
+    expect ann.progress(relay).my_part is :writing and di.desk(relay).received is none
+
+    ann.pass(relay, fox, none)
+    expect ann.hand_on(relay, ann.id, di.id) fails e and e.message.contains("Di knows Spanish")
+  })
+}
+
+test "a suggestion that has gone out of date is refused" {
+  play(() => {
+    Club { ann, bo, cy, relay, .. } = new_club()
+    bo.sign_up(relay)
+    cy.sign_up(relay)
+    learn(bo.client, ann.language_id)
+    cy.client.send(Server.queue.remove(relay, cy.id))
+    expect ann.pass(relay, fox, bo.id) fails e and e.message.contains("Bo knows Velish")
+    expect ann.pass(relay, fox, cy.id) fails e and e.message.contains("isn't waiting")
+  })
+}
+
+test "an unfinished passage isn't passed on, and nor is one that its author hasn't seen" {
+  play(() => {
+    Club { ann, relay, .. } = new_club()
+    for (unfinished, words) in [
+      (Writing { ..fox, text: " " }, "Write your passage"),
+      (Writing { ..fox, meaning: "" }, "Say what your passage means"),
+      (Writing { ..fox, word_list: "" }, "Add a word list"),
+      (Writing { ..fox, word_list: "sa = the\nmiren =" }, "Line 2"),
+    ] {
+      expect ann.pass(relay, unfinished, none) fails e and e.message.starts_with(words)
+    }
+
+    ann.write(relay, dog)
+    expect ann.client.send(Server.turns.pass_on(relay, Seen.of(fox), none)) fails e
+      and e.code == "changed_elsewhere"
+  })
+}
+
+test "a passage waits only while nobody can take it, and then its author or the host hands it on" {
+  play(() => {
+    Club { ann, bo, cy, di, relay } = new_club()
+    bo.sign_up(relay)
+    expect ann.pass(relay, fox, none) fails e and e.message.contains("Someone can take")
+    ann.pass(relay, fox, bo.id)
+    cy.sign_up(relay)
+    expect ann.hand_on(relay, bo.id, cy.id) fails e and e.message.contains("hasn't passed")
+    cy.client.send(Server.queue.remove(relay, cy.id))
+    bo.pass(relay, dog, none)
+
+    cy.sign_up(relay)
+    di.sign_up(relay)
+    expect cy.hand_on(relay, bo.id, cy.id) fails e and e.kind is :forbidden
+    expect ann.hand_on(relay, ann.id, cy.id) fails e and e.message.contains("already been handed")
+    (if each(true, false) { copy ann } else { copy bo }).hand_on(relay, bo.id, cy.id)
+    expect cy.desk(relay).received?.text == dog.text
+    expect ann.hand_on(relay, bo.id, di.id) fails e and e.message.contains("already been handed")
+  })
+}
+
+test "after a turn is dropped, the same passage goes to someone else" {
+  play(() => {
+    Club { ann, bo, cy, relay, .. } = new_club()
+    bo.sign_up(relay)
+    cy.sign_up(relay)
+    ann.pass(relay, fox, bo.id)
+    bo.write(relay, dog)
+    expect cy.drop(relay, bo.id) fails e and e.kind is :forbidden
+    (if each(true, false) { copy ann } else { copy bo }).drop(relay, bo.id)
+
+    expect bo.pass(relay, dog, cy.id) fails e and e.message.contains("given up or taken back")
+    expect bo.sign_up(relay) fails e and e.message.contains("already been given your turn")
+    expect ann.hand_on(relay, bo.id, cy.id) fails e and e.message.contains("hasn't passed")
+    ann.hand_on(relay, ann.id, cy.id)
+    expect cy.desk(relay).received?.text == fox.text and bo.desk(relay).own == dog
+    expect ann.progress(relay).turns.map(it => (it.player.name, it.number, it.status))
+      == [("Ann", 1, :passed), ("Bo", 2, :dropped), ("Cy", 2, :writing)]
+  })
+}
+
+test "neither the opening nor a passage that was passed on can be dropped" {
+  play(() => {
+    Club { ann, bo, relay, .. } = new_club()
+    expect ann.drop(relay, ann.id) fails e and e.message.contains("End the relay instead")
+    bo.sign_up(relay)
+    ann.pass(relay, fox, bo.id)
+    bo.pass(relay, dog, none)
+    expect ann.drop(relay, bo.id) fails e and e.message.contains("so it stays")
+  })
+}
+
+test "only the host ends a relay, knowing whose turn it cuts short, and then nothing moves" {
+  play(() => {
+    Club { ann, bo, cy, di, relay } = new_club()
+    bo.sign_up(relay)
+    cy.sign_up(relay)
+    ann.pass(relay, fox, bo.id)
+    expect bo.end(relay, bo.id) fails e and e.kind is :forbidden
+    expect ann.end(relay, none) fails e and e.message.contains("The text has moved on")
+    ann.end(relay, bo.id)
+
+    ended = "The host has ended this relay."
+    expect bo.write(relay, dog) fails e and e.message == ended
+    expect ann.hand_on(relay, ann.id, cy.id) fails e and e.message == ended
+    expect di.sign_up(relay) fails e and e.message == ended
+    expect ann.end(relay, none) fails e and e.message == ended
+    expect bo.progress(relay).my_part is :dropped
+    expect bo.client.send(Server.relays.running()).is_empty()
+    expect bo.client.send(Server.relays.ended(none)).relays.map(it => it.id) == [relay]
+  })
+}

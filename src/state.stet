@@ -71,46 +71,63 @@ pub State is saved_state.Stored {
       "only its keeper or staff can change a language",
       is_staff or only_keepers_change_languages(before, after, user_id),
     )
+
     tx.guard_rule(
       "a parent is in the catalog, and no language descends from itself",
       families_are_trees(before, after),
     )
-    tx.guard_rule(
+
+    kept_knowledge = tx.keeps_rule(
       "only a player says which languages they know",
       players_say_what_they_know(before, after, user_id),
     )
+    proved require kept_knowledge
+
     tx.guard_rule(
       "everyone knows the languages that they invented",
       inventors_know_their_languages(before, after),
     )
 
-    tx.guard_rule(
+    kept_hosts = tx.keeps_rule(
       "only its host can change or end a relay",
       only_hosts_change_relays(before, after, user_id),
     )
-    tx.guard_rule(
+    proved require kept_hosts
+
+    kept_endings = tx.keeps_rule(
       "nothing changes in a relay that has ended",
       ended_relays_are_fixed(before, after),
     )
-    tx.guard_rule(
+    proved require kept_endings
+
+    kept_sign_ups = tx.keeps_rule(
       "players sign themselves up, with a language of their own",
       players_sign_themselves_up(before, after, user_id),
     )
-    tx.guard_rule(
+    proved require kept_sign_ups
+
+    kept_matches = tx.keeps_rule(
       "nobody is handed a relative of a language that they know",
       nobody_is_handed_a_relative(before, after),
     )
-    tx.guard_rule(
+    proved require kept_matches
+
+    kept_order = tx.keeps_rule(
       "a turn goes to a waiting player, after one that was passed on",
       turns_begin_in_order(before, after, user_id),
     )
-    tx.guard_rule(
+    proved require kept_order
+
+    kept_turns = tx.keeps_rule(
       "a turn ends once, and only its player can pass it on",
       turns_end_once(before, after, user_id),
     )
-    tx.guard_rule(
+    proved require kept_turns
+
+    kept_locks = tx.keeps_rule(
       "only its author changes a passage, and only until it's passed on",
       passages_lock_when_passed_on(before, after, user_id),
     )
+    proved require kept_locks
   }
 }

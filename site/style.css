@@ -24,6 +24,11 @@ main.flow section { border-top: 1px solid var(--border) }
 /* What someone typed, with its line breaks. */
 .written { white-space: pre-wrap; overflow-wrap: anywhere }
 
+/* Something that's waiting for the reader to act. */
+.callout { display: flex; flex-wrap: wrap; gap: .75rem 1rem; align-items: center; padding: 1rem 1.25rem; border: 1px solid var(--paper-edge); border-radius: var(--radius); background: var(--paper) }
+.callout > svg { width: 1.5rem; height: 1.5rem; color: var(--torch) }
+.callout > p { flex: 1 1 14rem; max-width: none; margin: 0; overflow-wrap: anywhere }
+
 .tiles { display: grid; grid-template-columns: repeat(auto-fill, minmax(min(17rem, 100%), 1fr)); gap: 1rem; padding: 0; list-style: none }
 .tiles:empty { display: none }
 .tiles > li { display: grid; margin: 0 }

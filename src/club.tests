@@ -53,7 +53,7 @@ pub fn new_club() -> Club {
 }
 
 pub fn Member.start(self, title: Title) -> Text {
-  @client.send(Server.relays.start(@language_id, RelayDetails { title }))
+  @client.send(Server.relays.start(RelayDetails { title }, @language_id))
 }
 
 pub fn Member.sign_up(self, relay: Str) { @client.send(Server.queue.sign_up(relay, @language_id)) }

@@ -104,8 +104,8 @@ export mutation start(
   user: User,
   edit db: State,
   edit tx: Tx,
-  language_id: Text,
   details: RelayDetails,
+  language_id: Text,
 ) -> Text {
   access.check_inventor(db, user, language_id)
   if db.relays.count_by(it => it.running_by_host, user.id) >= max_running_per_host {

@@ -1,5 +1,8 @@
-import server/scenarios { anonymous }
-import ./club { Club, new_club }
+import test_tabs { css }
+import server/scenarios { anonymous, becomes_true }
+import ./account { joined }
+import ./club { Club, dog, fox, new_club }
+import ./languages { invent }
 import ./main { play }
 
 with scenarios
@@ -18,9 +21,8 @@ test "a relay begins with its host's turn, and anyone who is signed in can watch
 test "a host opens in a language that they invented, and runs at most ten relays" {
   play(() => {
     Club { ann, bo, .. } = new_club()
-    expect ann.client.send(Server.relays.start(bo.language_id, RelayDetails {
-      title: "Owl",
-    })) fails e and e.message == "Choose a language that you invented."
+    in_oru = Server.relays.start(RelayDetails { title: "Owl" }, bo.language_id)
+    expect ann.client.send(in_oru) fails e and e.message == "Choose a language that you invented."
 
     for _ in 2..=10 { _ = ann.start("Owl") }
     expect ann.start("Owl") fails e and e.message.contains("End one first")
@@ -39,5 +41,67 @@ test "only the host can retitle a relay" {
     expect bo.client.send(retitle) fails e and e.message == "Only the host can do that."
     _ = ann.client.send(retitle)
     expect bo.progress(relay).details.title == "Owl"
+  })
+}
+
+test "finished stories come a page at a time, last ended first" {
+  play(() => {
+    Club { ann, relay, .. } = new_club()
+    for number in 1..=25 { ann.end(ann.start(Title.of("{number}") else never), ann.id) }
+    ann.end(relay, ann.id)
+    first = ann.client.send(Server.relays.ended(none))
+    expect first.relays.size == 24 and first.relays[0].id == relay
+    expect ann.client.send(Server.relays.ended(first.next)).relays.map(it => it.details.title)
+      == ["2", "1"]
+  })
+}
+
+// ## Through the page
+
+test "a newcomer is asked to register a language before they start a relay" with test_tabs {
+  play(() => {
+    tab = joined("ann").open_tab("/")
+    expect tab.is_visible("No relay is under way.") and not tab.is_visible("Start a relay")
+    tab.click("Register your language")
+    expect tab.address() == "/my-languages"
+  })
+}
+
+test "a host starts a relay in one of their languages" with test_tabs {
+  play(() => {
+    bo = new_club().bo
+    second = invent(bo.client, "Deep Oru")
+    tab = bo.client.open_tab("/")
+    tab.click("Start a relay")
+    tab.type("Title", "The Owl")
+    tab.type("You'll write the opening in", second)
+    tab.click("Start")
+    started = copy bo.client.send(Server.relays.running())[0]
+    expect started.details.title == "The Owl" and started.turns[0].player.language == "Deep Oru"
+    expect tab.address() == "/relays/{started.id}"
+  })
+}
+
+test "each relay's tile counts the passages that were passed on, and says who has the text"
+    with test_tabs {
+  play(() => {
+    Club { ann, bo, cy, di, relay } = new_club()
+    for player in [copy bo, copy cy, copy di] { player.sign_up(relay) }
+    ann.pass(relay, fox, bo.id)
+    ann.drop(relay, bo.id)
+    tab = cy.client.open_tab("/")
+    expect tab.texts(css("#running .summary")) == ["1 passage · 2 waiting · nobody holds it"]
+    expect tab.texts(css(".tile .badge")) == ["You're waiting"]
+
+    ann.hand_on(relay, ann.id, cy.id)
+    expect becomes_true(15s, () => tab.is_visible("It's your turn in The Fox."))
+    expect tab.texts(css("#running .summary")) == ["1 passage · 1 waiting · with Cy"]
+    expect tab.count(css(".beads i")) == 3
+
+    cy.pass(relay, dog, di.id)
+    ann.end(relay, di.id)
+    tab.reload()
+    expect tab.texts(css("#ended .summary")) == ["2 passages"]
+      and tab.count(css("#running li")) == 0
   })
 }

@@ -1,0 +1,54 @@
+// The dialog that starts a relay.
+import editing { Draft }
+import router
+import widgets/dialog
+import ../../src/languages { Listed }
+import ../../src/relays { RelayDetails }
+import ./layout { Field }
+
+pub view NewRelay(invented: [Listed], on.close) {
+  var draft = Draft<RelayDetails>.blank()
+
+  <dialog.Dialog aria-label="Start a relay" on.close={on.close()}>
+    <form
+      edits={edit @draft}
+      key={1}
+      on.submit={
+        id = await Server.relays.start(form)
+        form.reset()
+        router.push("/relays/{id}")
+      }
+    >
+      <h2>"Start a relay"</h2>
+      <RelayFields details={edit @draft}/>
+      <LanguageChoice label="You'll write the opening in" invented={invented}/>
+      <footer>
+        <button class="primary">"Start"</button>
+        <button type="button" on.click={on.close()}>"Cancel"</button>
+      </footer>
+    </form>
+  </dialog.Dialog>
+}
+
+view RelayFields(edit details: Draft<RelayDetails>) {
+  <Field label="Title" value={edit @details.title} required autofocus autocomplete="off"/>
+  <div>
+    <label>
+      "Note to players"
+      <textarea rows="3" value={edit @details.about}></textarea>
+      <small>"Everyone sees the title and this note, so don't give the story away."</small>
+    </label>
+  </div>
+}
+
+// Chooses among the user's own languages, in a field that's named `language_id`.
+pub view LanguageChoice(label: Str, invented: [Listed], current_id: Str? = none) {
+  <div>
+    <label>
+      {label}
+      <select name="language_id" value={current_id else invented.first()?.id else ""}>
+        for language in invented { <option value={language.id}>{language.name}</option> }
+      </select>
+    </label>
+  </div>
+}

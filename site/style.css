@@ -36,6 +36,13 @@ main.flow section { border-top: 1px solid var(--border) }
 .tile:hover { border-color: var(--primary) }
 .tile > strong { font: 700 1.3rem/1.25 var(--font-serif) }
 
+.with-aside { display: grid; grid-template-columns: minmax(0, 1fr) 21rem; gap: 1.5rem; align-items: start }
+
+@media (width < 56rem) {
+  .with-aside { grid-template-columns: minmax(0, 1fr) }
+  .with-aside > aside { order: -1 }
+}
+
 .short-form { max-width: 36rem }
 
 .sign-in { width: 100%; max-width: 24rem; margin-inline: auto }

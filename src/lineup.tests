@@ -1,5 +1,6 @@
-import server/scenarios
-import ./club { Club, member, new_club }
+import test_tabs { css }
+import server/scenarios { becomes_true }
+import ./club { Club, fox, member, new_club }
 import ./knowledge { learn }
 import ./languages { set_parent }
 import ./main { play }
@@ -52,5 +53,52 @@ test "the suggestion follows a correction to the catalog" {
     di.sign_up(relay)
     set_parent(ann.client, ann.language_id, none)
     expect ann.lineup(relay).suggested_id == di.id
+  })
+}
+
+// ## Through the page
+
+test "a player signs up, sees where they stand, and leaves" with test_tabs {
+  play(() => {
+    Club { bo, di, relay, .. } = new_club()
+    tab = di.client.open_tab("/relays/{relay}")
+    expect tab.is_visible("No eligible player remains. Nobody is waiting.")
+    tab.click("Sign up")
+    expect tab.is_visible(
+      "No eligible player remains. Everyone who is waiting knows Velish or a relative of it."
+    )
+    expect tab.texts(css("#left-out small"))
+      == ["Can't go next: knows Spanish, which shares the ancestor Latin with Velish"]
+
+    bo.sign_up(relay)
+    expect becomes_true(
+      15s,
+      () => tab.is_visible("We suggest Bo, who knows nothing related to Velish."),
+    )
+    expect tab.texts(css("#planned .who")) == ["Bo in Oru", "Di (you) in Tal"]
+    expect not tab.is_visible("Remove Bo") and not tab.is_visible("Edit")
+    tab.click("Leave the queue")
+    expect tab.texts(css("#planned .who")) == ["Bo in Oru"]
+  })
+}
+
+test "the host takes the text back, and the places in the plan move up" with test_tabs {
+  play(() => {
+    Club { ann, bo, cy, di, relay } = new_club()
+    for player in [copy bo, cy, di] { player.sign_up(relay) }
+    ann.pass(relay, fox, bo.id)
+    tab = ann.client.open_tab("/relays/{relay}")
+    expect tab.texts(css("#turns .who")) == ["Ann (you) in Velish", "Bo in Oru"]
+    expect tab.texts(css("#planned .stop")) == ["3", "4"]
+    expect tab.texts(css("#planned small")) == ["Can take Oru", "Can take Oru"]
+
+    tab.click("Take it back")
+    tab.click(css("dialog button", text: "Take it back"))
+    expect tab.texts(css("#turns .dropped .who")) == ["Bo in Oru"]
+    expect tab.texts(css("#planned .stop")) == ["2", "3"]
+
+    tab.click("Remove Cy")
+    tab.click(css("dialog button", text: "Remove"))
+    expect tab.texts(css("#left-out .who")) == ["Di in Tal"] and tab.count(css("#planned")) == 0
   })
 }

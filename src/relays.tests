@@ -105,3 +105,14 @@ test "each relay's tile counts the passages that were passed on, and says who ha
       and tab.count(css("#running li")) == 0
   })
 }
+
+test "the host retitles a relay" with test_tabs {
+  play(() => {
+    Club { ann, relay, .. } = new_club()
+    tab = ann.client.open_tab("/relays/{relay}")
+    tab.click("Edit")
+    tab.type("Title", "The Owl")
+    tab.click("Save")
+    expect tab.texts(css("h1")) == ["The Owl"]
+  })
+}

@@ -8,6 +8,7 @@ import ./catalog_screen
 import ./home_screen
 import ./my_languages_screen
 import ./people_screen
+import ./relay_screen
 import ./reset_screens
 import ./welcome { Welcome }
 

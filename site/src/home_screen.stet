@@ -57,7 +57,9 @@ view Home(before: Text? = none) at "/" in Shell {
       if @archive.next is some(next) { <a href="/?before={next}" class="end">"Older stories"</a> }
     </nav>
   </section>
-  if @is_starting { <NewRelay invented={@mine.invented} on.close={@is_starting = false}/> }
+  if @is_starting {
+    <NewRelay invented={@mine.invented} on.close={@is_starting = false}/>
+  }
 }
 
 view RelayTile(relay: Progress) {

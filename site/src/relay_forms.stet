@@ -1,9 +1,9 @@
-// The dialog that starts a relay.
+// The dialogs that start a relay and retitle one.
 import editing { Draft }
 import router
 import widgets/dialog
 import ../../src/languages { Listed }
-import ../../src/relays { RelayDetails }
+import ../../src/relays { Progress, RelayDetails }
 import ./layout { Field }
 
 pub view NewRelay(invented: [Listed], on.close) {
@@ -24,6 +24,28 @@ pub view NewRelay(invented: [Listed], on.close) {
       <LanguageChoice label="You'll write the opening in" invented={invented}/>
       <footer>
         <button class="primary">"Start"</button>
+        <button type="button" on.click={on.close()}>"Cancel"</button>
+      </footer>
+    </form>
+  </dialog.Dialog>
+}
+
+pub view EditRelay(relay: Progress, on.close) {
+  var draft = Draft.of(relay.details)
+
+  <dialog.Dialog aria-label="Edit relay" on.close={on.close()}>
+    <form
+      edits={edit @draft}
+      key={relay.id}
+      on.submit={
+        await Server.relays.update(relay.id, form)
+        on.close()
+      }
+    >
+      <h2>"Edit relay"</h2>
+      <RelayFields details={edit @draft}/>
+      <footer>
+        <button class="primary">"Save"</button>
         <button type="button" on.click={on.close()}>"Cancel"</button>
       </footer>
     </form>

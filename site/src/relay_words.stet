@@ -1,7 +1,40 @@
 // Facts about a relay that several screens show.
-import ../../src/relays { Progress, ShownTurn }
+import ../../src/lineup { Conflict, Lineup }
+import ../../src/relays { Player, Progress, ShownTurn }
 
 // Returns the turn of whoever holds the text.
-pub fn holder(relay: Progress) -> ShownTurn? { relay.turns.first_where(turn => turn.status is :writing) }
+pub fn holder(relay: Progress) -> ShownTurn? {
+  relay.turns.first_where(turn => turn.status is :writing)
+}
 
 pub fn passage_count(relay: Progress) -> Int { relay.turns.count(turn => turn.status is :passed) }
+
+pub fn suggested(upcoming: Lineup) -> Player? {
+  candidates(upcoming).first_where(it => it.player.id == upcoming.suggested_id)?.player
+}
+
+pub fn candidates(upcoming: Lineup) -> List<lineup.Candidate> {
+  upcoming.planned + upcoming.left_out
+}
+
+pub fn no_player_text(upcoming: Lineup) -> Text {
+  if upcoming.left_out.is_empty() { return "No eligible player remains. Nobody is waiting." }
+  "No eligible player remains. Everyone who is waiting knows {upcoming.latest.language} or a relative of it."
+}
+
+// Says how what someone knows is related to `language`, in words that can follow "knows".
+pub fn conflict_text(conflict: Conflict, language: Str) -> Text {
+  Conflict { known, ancestor } = conflict
+  if known == language { return "{language} itself" }
+  if known == ancestor { return "{known}, an ancestor of {language}" }
+  if language == ancestor { return "{known}, a descendant of {language}" }
+  "{known}, which shares the ancestor {ancestor} with {language}"
+}
+
+test "a conflict says how the two languages are related" {
+  expect conflict_text(Conflict { known: "Oru", ancestor: "Oru" }, "Oru") == "Oru itself"
+  expect conflict_text(Conflict { known: "Latin", ancestor: "Latin" }, "Velish")
+    == "Latin, an ancestor of Velish"
+  expect conflict_text(Conflict { known: "New Oru", ancestor: "Oru" }, "Oru")
+    == "New Oru, a descendant of Oru"
+}

@@ -1,0 +1,47 @@
+const words = """
+  sa = the
+  miren = fox
+  tolu = steal
+  tolu = borrow
+  ke'a = moon
+  qa = fire
+  Qa = water
+  -an = PL
+  -ek = PAST
+  na- = not
+  =ka = and
+  """
+
+fn glosses(text: Str) -> List<Text> {
+  gloss(text, word_list.parse(words)).flat_map(line => line.map(token => token.gloss else "?"))
+}
+
+test "punctuation and a sentence's capital don't hide a word" {
+  expect glosses("“Sa miren!”\n(ke'a)…") == ["the", "fox", "moon"]
+}
+
+test "words that differ only in case are kept apart" {
+  expect glosses("qa Qa") == ["fire", "water"]
+}
+
+test "a word that's listed twice has both meanings" { expect glosses("tolu") == ["steal / borrow"] }
+
+test "affixes are found in order, with hyphens or without" {
+  expect glosses(each("namirenanek", "na-miren-an-ek")) == ["not-fox-PL-PAST"]
+  expect glosses("miren=ka qa-miren-an") == ["fox-and", "fire-fox-PL"]
+}
+
+test "an affix alone doesn't explain a word" { expect glosses("vorlan an") == ["?", "?"] }
+
+test "each unexplained word is listed once, and bare punctuation isn't a word" {
+  expect unexplained("Vorl sa — vorl, mirenan dun.", word_list.parse(words)) == ["Vorl", "dun"]
+}
+
+test "affixes that match in endless ways don't stall it" {
+  expect unexplained("a".repeat(500), word_list.parse("-a = x\na- = y\n- = z")).size == 1
+}
+
+test "glossing keeps every word of any passage" (text: Text, list: Text) {
+  shown = gloss(text, word_list.parse(list)).flat_map(line => line.map(token => token.shown))
+  expect shown.join(" ") == text.words().list().join(" ")
+}

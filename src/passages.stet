@@ -5,10 +5,12 @@ import server/private_rows { Private }
 import ./access { Clue }
 import ./state { LongText, Passage, ShortText, State }
 
+pub type WordList = LongText
+
 // A passage as its author sees it. While it's a draft, any part may be blank.
 pub data Writing {
   text: ShortText = "",
-  word_list: LongText = "",
+  word_list: WordList = "",
   notes: LongText = "",
   meaning: ShortText = "",
 }

@@ -1,5 +1,6 @@
-import server/scenarios
-import ./club { Club, new_club }
+import test_tabs { css }
+import server/scenarios { becomes_true }
+import ./club { Club, fox, new_club }
 import ./main { play }
 
 with scenarios
@@ -29,5 +30,44 @@ test "a draft from another device isn't overwritten" {
       Server.passages.save(relay, Edit.of(Writing {}, Writing { text: "From the phone" }))
     expect ann.client.send(from_phone) fails _
     expect ann.desk(relay).own.text == "From the laptop"
+  })
+}
+
+// ## Through the page
+
+test "a player reads what they received with its glosses, and never its meaning" with test_tabs {
+  play(() => {
+    Club { ann, bo, relay, .. } = new_club()
+    bo.sign_up(relay)
+    ann.pass(relay, Writing { ..fox, text: "Sa miren tolu-ek sa ketha dun." }, bo.id)
+    tab = bo.client.open_tab("/relays/{relay}")
+    expect tab.is_visible("From Ann, in Velish") and tab.is_visible("The verb follows its subject.")
+    expect tab.texts(css("#received .gloss")) == ["the", "fox", "steal-past", "the", "moon", "?"]
+    expect not tab.received_text().contains("stole")
+
+    tab.type("Find a word", "moon")
+    expect becomes_true(2s, () => tab.texts(css("#received td")) == ["ketha", "moon"])
+    tab.click("Glosses")
+    expect tab.is_visible("Sa miren tolu-ek sa ketha dun.")
+  })
+}
+
+test "a writer is helped to finish their word list, and their draft is kept" with test_tabs {
+  play(() => {
+    Club { ann, relay, .. } = new_club()
+    tab = ann.client.open_tab("/relays/{relay}")
+    tab.type("In Velish", "Sa miren, sa ketha.")
+    tab.type("Your word list", "sa = the")
+    expect tab.texts(css("#missing strong")) == ["miren, ketha"]
+    tab.click("Add them")
+    expect not tab.is_visible("Add them")
+
+    // What hasn't been saved lasts through a look at the other tab, and a reload.
+    tab.click("Route")
+    tab.click("Your desk")
+    tab.reload()
+    tab.click("Save draft")
+    expect ann.desk(relay).own
+      == Writing { text: "Sa miren, sa ketha.", word_list: "sa = the\nmiren = \nketha = " }
   })
 }

@@ -55,9 +55,12 @@ pub fn hosted_relay(db: State, user: User, id: Str) -> Relay {
 
 // A player may leave the queue, give up their turn or hand on their locked passage. The host may do
 // any of those for them.
+pub fn acts_for(user: User, saved: Relay, player_id: Str) -> Bool {
+  user.id == player_id or user.id == saved.host_id
+}
+
 pub fn check_acts_for(db: State, user: User, relay_id: Str, player_id: Str) {
-  saved = running_relay(db, user, relay_id)
-  if user.id != player_id and user.id != saved.host_id {
+  if not acts_for(user, running_relay(db, user, relay_id), player_id) {
     fail calls.forbidden("Only the host can do that for someone else.")
   }
 }

@@ -20,6 +20,7 @@ pub data Lineup {
   suggested_id: Text?,       // This is none if no eligible player remains.
   planned: List<Candidate>,  // These are in the order that would reach the most of them.
   left_out: List<Candidate>,
+  may_hand_on: Bool,  // The passage is locked, nobody holds it, and the user may choose who does.
 
   // For a text that's being held, if the catalog has changed since it was handed over.
   holder_conflict: Conflict?,
@@ -27,7 +28,8 @@ pub data Lineup {
 
 // Returns none if the relay has ended.
 export query next(user: User, db: State, relay_id: Text) -> Lineup? {
-  if access.relay(db, user, relay_id).ended_at is not none { return none }
+  relay = access.relay(db, user, relay_id)
+  if relay.ended_at is not none { return none }
   (latest_id, turn) = db.latest_turn(relay_id) else panic("the opening is only dropped at the end")
   candidates = db.queue_of(relay_id).map(((id, entrant)) => Candidate {
     player: relays.player(user, db, id, entrant.language_id),
@@ -40,6 +42,7 @@ export query next(user: User, db: State, relay_id: Text) -> Lineup? {
     suggested_id: matching.suggestion(db, relay_id, turn.language_id, planned.first()?.player.id),
     planned,
     left_out: candidates.filter(candidate => not planned.has(candidate)),
+    may_hand_on: turn.status == :passed and access.acts_for(user, relay, latest_id),
     holder_conflict: holder_conflict(db, relay_id, latest_id, turn),
   }
 }

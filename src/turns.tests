@@ -1,10 +1,12 @@
-import server/scenarios
+import test_tabs { BrowserTab, css }
+import server/scenarios { becomes_true, wait }
 import ./access { Clue }
 import ./club { Club, dog, fox, new_club }
 import ./knowledge { learn }
 import ./main { play }
 import ./queue
 import ./relays
+import ./languages
 
 with scenarios
 
@@ -134,5 +136,90 @@ test "only the host ends a relay, knowing whose turn it cuts short, and then not
     expect bo.progress(relay).my_part is :dropped
     expect bo.client.send(Server.relays.running()).is_empty()
     expect bo.client.send(Server.relays.ended(none)).relays.map(it => it.id) == [relay]
+  })
+}
+
+// ## Through the page
+
+fn type_opening(tab: BrowserTab, writing: Writing) {
+  tab.type("The story, in plain words", writing.meaning)
+  tab.type("In Velish", writing.text)
+  tab.type("Your word list", writing.word_list)
+}
+
+test "an author passes it to the suggested player, or picks another" with test_tabs {
+  play(() => {
+    Club { ann, bo, cy, di, relay } = new_club()
+    for player in [di, copy bo, copy cy] { player.sign_up(relay) }
+    tab = ann.client.open_tab("/relays/{relay}")
+    tab.click("Pass it on…")
+    expect tab.screen().contains("isn't ready. Say what your passage means")
+
+    type_opening(tab, fox)
+    tab.click("Pass it on…")
+    expect tab.is_checked("Bo") and tab.is_disabled("Di")
+    next = if each(true, false) {
+      bo
+    } else {
+      tab.click("Cy")
+      cy
+    }
+
+    tab.click(css("dialog button.primary", showing: "Pass it to"))
+    expect next.desk(relay).received?.text == fox.text
+
+    tab.click("Your desk")
+    expect tab.is_visible("Locked") and tab.count(css("textarea")) == 0
+  })
+}
+
+test "a passage that nobody can take is locked, and handed on when someone signs up"
+    with test_tabs {
+  play(() => {
+    Club { ann, bo, di, relay, .. } = new_club()
+    di.sign_up(relay)
+    tab = ann.client.open_tab("/relays/{relay}")
+    type_opening(tab, fox)
+    tab.click("Pass it on…")
+    expect tab.has_text(css("dialog[open]"), "No eligible player remains.")
+    tab.click("Lock my passage")
+
+    bo.sign_up(relay)
+    expect becomes_true(15s, () => tab.is_visible("Hand it to Bo"))
+    expect not bo.client.open_tab("/relays/{relay}").is_visible("Hand it to Bo")
+    tab.click("Hand it to Bo")
+    expect bo.progress(relay).my_part is :writing
+      and not tab.is_visible("Nobody holds Ann's passage.")
+  })
+}
+
+test "a player who turns out to know a relative is warned, and gives up the turn" with test_tabs {
+  play(() => {
+    Club { ann, bo, relay, .. } = new_club()
+    bo.sign_up(relay)
+    ann.pass(relay, fox, bo.id)
+    tab = bo.client.open_tab("/relays/{relay}")
+    expect not tab.screen().contains("it has turned out")
+    learn(bo.client, ann.client.send(Server.languages.entry(ann.language_id)).ancestors[0].id)
+    expect becomes_true(15s, () => tab.screen().contains("Bo knows Latin, an ancestor of Velish."))
+    tab.click("Give up my turn")
+    tab.click("Give it up")
+    expect bo.progress(relay).my_part is :dropped and not tab.screen().contains("it has turned out")
+  })
+}
+
+test "a passage is passed on once, whatever the network does" with test_tabs {
+  play(() => {
+    Club { ann, bo, cy, relay, .. } = new_club()
+    bo.sign_up(relay)
+    cy.sign_up(relay)
+    tab = ann.client.open_tab("/relays/{relay}")
+    type_opening(tab, fox)
+    tab.click("Pass it on…")
+    tab.set_network(each(:lost_request(1), :lost_reply(1), :repeat(5s)))
+    tab.click("Pass it to Bo")
+    wait(45s)
+    expect tab.texts(css("#turns .who")) == ["Ann (you) in Velish", "Bo in Oru"]
+    expect cy.progress(relay).my_part is :waiting and not tab.screen().contains("so it's locked")
   })
 }

@@ -1,12 +1,15 @@
 // A player's desk: the passage that they received, beside their own.
 import icons { Icon }
 import ../../src/access { Clue }
+import ../../src/lineup { Lineup }
 import ../../src/passages { Desk, Writing }
 import ../../src/relays { Progress, ShownTurn }
 import ./editor { Editor }
+import ./handing { PassOn }
 import ./passage_views { Aids, GlossSwitch, Manuscript }
 
-pub view MyDesk(relay: Progress, turn: ShownTurn, desk: Desk) {
+pub view MyDesk(relay: Progress, turn: ShownTurn, desk: Desk, upcoming: Lineup?) {
+  var is_passing = false
   live source = relay.turns.first_where(it => it.number == turn.number - 1 and it.status is :passed)
 
   <div class="desk">
@@ -18,7 +21,10 @@ pub view MyDesk(relay: Progress, turn: ShownTurn, desk: Desk) {
     <div class="card stack" id="own">
       if turn.status is :writing {
         <h2>"Your passage"</h2>
-        <Editor relay_id={relay.id} turn={turn} saved={desk.own}/>
+        <Editor relay_id={relay.id} turn={turn} saved={desk.own} on.pass={@is_passing = true}/>
+        if @is_passing and upcoming is some(next) {
+          <PassOn relay_id={relay.id} own={desk.own} upcoming={next} on.close={@is_passing = false}/>
+        }
       } else {
         <Closed turn={turn} own={desk.own}/>
       }

@@ -2,21 +2,31 @@
 import calls
 import drafts
 import editing { Draft }
+import widgets/dialog
 import widgets/toasts
+import ../../share/readiness
 import ../../share/word_list
 import ../../src/passages { Writing }
 import ../../src/relays { ShownTurn }
+import ../../src/turns
 import ./glossing
 
-pub view Editor(relay_id: Text, turn: ShownTurn, saved: Writing) {
+// `on.pass` is called once a passage that the player wants to pass on is saved, and is ready.
+pub view Editor(relay_id: Text, turn: ShownTurn, saved: Writing, on.pass) {
   var draft = Draft.of(saved)
+  var is_passing = false  // which button sent the form
 
   <form
     edits={edit @draft}
     key={relay_id}
     on.submit={
       await Server.passages.save(relay_id, form)
-      toasts.show("Your draft is saved.", kind: :success)
+      if @is_passing {
+        check_ready(@draft)
+        await on.pass()
+      } else {
+        toasts.show("Your draft is saved.", kind: :success)
+      }
     }
   >
     <Area
@@ -38,9 +48,28 @@ pub view Editor(relay_id: Text, turn: ShownTurn, saved: Writing) {
     <Area label="Your grammar notes" hint="Word order, and anything else that they'll need." rows="3" value={edit @draft.notes}/>
     <drafts.Autosave name="passage"/>
     <footer>
-      <button>"Save draft"</button>
+      <button class="primary" on.click={@is_passing = true}>"Pass it on…"</button>
+      <button on.click={@is_passing = false}>"Save draft"</button>
+      if turn.number > 1 {
+        <button type="button" class="ghost end" on.click={await give_up(relay_id, turn.player.id)}>
+          "Give up my turn"
+        </button>
+      }
     </footer>
   </form>
+}
+
+fn check_ready(draft: Draft<Writing>) {
+  if readiness.problem(draft.text.text(), draft.word_list.text(), draft.meaning.text()) is some(problem) {
+    fail calls.invalid("Your draft is saved, but isn't ready. {problem}")
+  }
+}
+
+fn give_up(relay_id: Text, player_id: Text) {
+  detail = "The passage that you received goes to someone else, and you can't rejoin this relay."
+  if await dialog.confirm("Give up your turn?", detail, accept: "Give it up", is_destructive: true) {
+    await Server.turns.drop(relay_id, player_id)
+  }
 }
 
 view Area(label: Str, hint: Str = "", ...textarea) {

@@ -2,12 +2,13 @@
 import icons { Icon }
 import widgets/tabs
 import ../../src/knowledge
-import ../../src/lineup
+import ../../src/lineup { Lineup }
 import ../../src/passages
 import ../../src/relays { Progress }
 import ./desk { MyDesk }
 import ./layout { Shell }
 import ./relay_forms { EditRelay }
+import ./relay_words { conflict_text }
 import ./route { Route }
 import ./standing { Standing }
 
@@ -49,6 +50,7 @@ view RelayScreen(id: Text, edit tab: Tab? = none) at "/relays/{id}" in Shell {
     }
   </header>
   if not @relay.details.about.is_blank() { <p class="written">{@relay.details.about}</p> }
+  if @upcoming is some(next) { <LateConflict relay={@relay} upcoming={next}/> }
   <tabs.Tabs id="relay" aria-label="This relay" items={@offered} selected={@shown} on.select={@tab = value}>
     view label(it) { {it.label} }
   </tabs.Tabs>
@@ -63,11 +65,20 @@ view RelayScreen(id: Text, edit tab: Tab? = none) at "/relays/{id}" in Shell {
         </div>
       :desk =>
         if @relay.turns.first_where(turn => turn.player.is_me) is some(turn) {
-          <MyDesk relay={@relay} turn={turn} desk={@desk}/>
+          <MyDesk relay={@relay} turn={turn} desk={@desk} upcoming={@upcoming}/>
         }
     }
   </tabs.Panel>
   if @is_editing {
     <EditRelay relay={@relay} on.close={@is_editing = false}/>
   }
+}
+
+// The catalog can be corrected after a text is handed over, which may show that it shouldn't have been.
+view LateConflict(relay: Progress, upcoming: Lineup) {
+  conflict = upcoming.holder_conflict else return
+  source = relay.turns.last_where(turn => turn.status is :passed) else return
+  <p class="alert warning">
+    "Since the text was handed over, it has turned out that {upcoming.latest.name} knows {conflict_text(conflict, source.player.language)}. They can give up the turn, or the host can take it back."
+  </p>
 }

@@ -3,6 +3,7 @@ import ../../src/languages { Listed }
 import ../../src/lineup { Lineup }
 import ../../src/queue
 import ../../src/relays { Player, Progress }
+import ./handing { HandOn }
 import ./relay_forms { LanguageChoice }
 import ./relay_words { no_player_text, suggested }
 
@@ -10,7 +11,10 @@ pub view Standing(relay: Progress, upcoming: Lineup, invented: [Listed]) {
   <aside class="stack">
     <div class="card stack" id="next">
       <h2>"Who's next"</h2>
-      if suggested(upcoming) is some(player) {
+      if upcoming.may_hand_on and upcoming.suggested_id is not none {
+        <p>"Nobody holds {upcoming.latest.name}'s passage."</p>
+        <HandOn relay_id={relay.id} upcoming={upcoming}/>
+      } else if suggested(upcoming) is some(player) {
         <p>
           "We suggest " <strong>{player.name}</strong>
           ", who knows nothing related to {upcoming.latest.language}."

@@ -20,6 +20,7 @@ test "each route keeps users apart" with scenarios {
     :shared("/_calls/relays/one"),
     :shared("/_calls/relays/running"),
     :shared("/_calls/relays/ended"),
+    :shared("/_calls/story/chapters"),
     :shared_input("/_calls/queue/sign_up", "relay_id"),
     :shared_input("/_calls/queue/remove", "relay_id"),
     :shared_input("/_calls/languages/add", "parent_id"),

@@ -12,6 +12,7 @@ import ./queue
 import ./relays
 import ./reset
 import ./state { database }
+import ./story
 import ./turns
 
 // To keep one user from filling the server, add `calls_per_tenant` (`stet doc OVERLOAD`).
@@ -32,6 +33,7 @@ pub fn add(edit router: backend.Router) {
   queue.add_routes(edit router)
   relays.add_routes(edit router)
   reset.add_routes(edit router)
+  story.add_routes(edit router)
   turns.add_routes(edit router)
   backend.add_sign_out(edit router, database)
   router.background(() => account_mail.send_codes(database))

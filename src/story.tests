@@ -1,0 +1,81 @@
+import test_tabs { css }
+import server/scenarios { anonymous, becomes_true }
+import ./account { joined }
+import ./club { Club, dog, fox, new_club }
+import ./main { play }
+
+with scenarios
+
+const wolf = Writing {
+  text: "Vrok zhel.",
+  word_list: "vrok = wolf\nzhel = howl",
+  meaning: "A wolf howls at a moon.",
+}
+
+test "nobody reads the story until the end, and then everyone reads what was passed on" {
+  play(() => {
+    Club { ann, bo, cy, di, relay } = new_club()
+    for player in [copy bo, copy cy, copy di] { player.sign_up(relay) }
+    ann.pass(relay, fox, bo.id)
+    bo.write(relay, wolf)
+    bo.drop(relay, bo.id)
+    ann.hand_on(relay, ann.id, cy.id)
+    cy.pass(relay, dog, di.id)
+    di.write(relay, wolf)
+    reader = each(copy ann.client, copy bo.client, copy di.client, joined("Onlooker"))
+    expect reader.send(Server.story.chapters(relay)).is_empty()
+
+    ann.end(relay, di.id)
+    expect reader.send(Server.story.chapters(relay))
+        .map(it => (it.number, it.player.name, it.writing))
+      == [(1, "Ann", fox), (2, "Cy", dog)]
+    expect anonymous().send(Server.story.chapters(relay)) fails e and e.kind is :signed_out
+  })
+}
+
+// ## Through the page
+
+test "the host ends the relay, and a player's page shows how the story changed" with test_tabs {
+  play(() => {
+    Club { ann, bo, cy, di, relay } = new_club()
+    for player in [copy bo, copy cy, copy di] { player.sign_up(relay) }
+    ann.pass(relay, fox, bo.id)
+    bo.pass(relay, dog, cy.id)
+    cy.pass(relay, wolf, di.id)
+    (host, tab) = (ann.client.open_tab("/relays/{relay}"), bo.client.open_tab("/relays/{relay}"))
+    expect not tab.is_visible("End the relay") and not tab.received_text().contains("Vrok")
+    host.click("End the relay")
+    expect host.screen().contains("Di is still writing")
+    host.click("End it and show the story")
+    expect becomes_true(15s, () => tab.is_visible("It began as"))
+    expect tab.texts(css("#comparison blockquote")) == [fox.meaning, wolf.meaning]
+
+    // The opening's words are the, fox, stole and moon.
+    expect tab.texts(css("#drift .number")) == ["100%", "50%", "25%"]
+    expect tab.attribute(css("#drift li:last-child .bar"), "style")?.contains("25%") == true
+    expect tab.texts(css("#survivors strong")) == ["moon"]
+    expect tab.texts(css("article h3")) == ["1. Velish by Ann", "2. Oru by Bo", "3. Kethri by Cy"]
+    expect tab.texts(css("article:nth-of-type(2) del")) == ["fox stole"]
+    expect tab.texts(css("article:nth-of-type(2) ins")) == ["dog took"]
+    expect tab.texts(css("article:nth-of-type(3) del")).join(" ").contains("dog")
+
+    tab.type("It became", "1")
+    expect tab.texts(css("#comparison blockquote")) == [fox.meaning, dog.meaning]
+    tab.click("Mark changes")
+    expect tab.texts(css("article .meaning")) == [fox.meaning, dog.meaning, wolf.meaning]
+    tab.click("Word list and notes for Kethri")
+    expect tab.texts(css("article td")) == ["vrok", "wolf", "zhel", "howl"]
+  })
+}
+
+test "a relay that ends with one passage, or none, says so plainly" with test_tabs {
+  play(() => {
+    Club { ann, relay, .. } = new_club()
+    has_opening = each(true, false)
+    if has_opening { ann.pass(relay, fox, none) }
+    ann.end(relay, if has_opening { none } else { ann.id })
+    tab = ann.client.open_tab("/relays/{relay}")
+    expect tab.is_visible(fox.meaning) == has_opening and not tab.is_visible("How far it drifted")
+    expect tab.screen().contains("so there's no story") != has_opening
+  })
+}

@@ -90,7 +90,8 @@ test "the host takes the text back, and the places in the plan move up" with tes
     tab = ann.client.open_tab("/relays/{relay}")
     expect tab.texts(css("#turns .who")) == ["Ann (you) in Velish", "Bo in Oru"]
     expect tab.texts(css("#planned .stop")) == ["3", "4"]
-    expect tab.texts(css("#planned small")) == ["Can take Oru", "Can take Oru"]
+    expect tab.is_visible("We suggest Cy, who knows nothing related to Oru.")
+    expect tab.texts(css("#planned small")) == ["Could go next", "Could go next"]
 
     tab.click("Take it back")
     tab.click(css("dialog button", text: "Take it back"))

@@ -92,6 +92,8 @@ test "each relay's tile counts the passages that were passed on, and says who ha
     tab = cy.client.open_tab("/")
     expect tab.texts(css("#running .summary")) == ["1 passage · 2 waiting · nobody holds it"]
     expect tab.texts(css(".tile .badge")) == ["You're waiting"]
+    stalled = "Nobody holds the text in The Fox."
+    expect ann.client.open_tab("/").is_visible(stalled) and not tab.is_visible(stalled)
 
     ann.hand_on(relay, ann.id, cy.id)
     expect becomes_true(15s, () => tab.is_visible("It's your turn in The Fox."))

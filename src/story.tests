@@ -9,7 +9,7 @@ with scenarios
 const wolf = Writing {
   text: "Vrok zhel.",
   word_list: "vrok = wolf\nzhel = howl",
-  meaning: "A wolf howls at a moon.",
+  meaning: "A wolf stole a moon.",
 }
 
 test "nobody reads the story until the end, and then everyone reads what was passed on" {
@@ -50,9 +50,9 @@ test "the host ends the relay, and a player's page shows how the story changed" 
     expect becomes_true(15s, () => tab.is_visible("It began as"))
     expect tab.texts(css("#comparison blockquote")) == [fox.meaning, wolf.meaning]
 
-    // The opening's words are the, fox, stole and moon.
-    expect tab.texts(css("#drift .number")) == ["100%", "50%", "25%"]
-    expect tab.attribute(css("#drift li:last-child .bar"), "style")?.contains("25%") == true
+    // The opening's words are fox, stole and moon.
+    expect tab.texts(css("#drift .number")) == ["100%", "33%", "66%"]
+    expect tab.attribute(css("#drift li:last-child .bar"), "style")?.contains("66%") == true
     expect tab.texts(css("#survivors strong")) == ["moon"]
     expect tab.texts(css("article h3")) == ["1. Velish by Ann", "2. Oru by Bo", "3. Kethri by Cy"]
     expect tab.texts(css("article:nth-of-type(2) del")) == ["fox stole"]

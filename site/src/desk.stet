@@ -23,7 +23,12 @@ pub view MyDesk(relay: Progress, turn: ShownTurn, desk: Desk, upcoming: Lineup?)
         <h2>"Your passage"</h2>
         <Editor relay_id={relay.id} turn={turn} saved={desk.own} on.pass={@is_passing = true}/>
         if @is_passing and upcoming is some(next) {
-          <PassOn relay_id={relay.id} own={desk.own} upcoming={next} on.close={@is_passing = false}/>
+          <PassOn
+            relay_id={relay.id}
+            own={desk.own}
+            upcoming={next}
+            on.close={@is_passing = false}
+          />
         }
       } else {
         <Closed turn={turn} own={desk.own}/>
@@ -52,6 +57,7 @@ view OpeningAdvice() {
     <p>
       "The next player gets your passage, your word list and your notes. They don't get what it means, and nobody else sees any of it until you end the relay."
     </p>
+    <p>"Players can sign up while you write, so send them this page's address."</p>
   </div>
 }
 
@@ -64,10 +70,14 @@ view Closed(turn: ShownTurn, own: Writing) {
     </span>
   </div>
   if turn.status is :dropped { <p class="muted">"Only you can see this draft."</p> }
-  if not own.text.is_blank() { <Manuscript text={own.text} words={own.word_list} shows_glosses={false}/> }
+  if not own.text.is_blank() {
+    <Manuscript text={own.text} words={own.word_list} shows_glosses={false}/>
+  }
   if not own.meaning.is_blank() {
     <h3>"What it means"</h3>
     <p class="written">{own.meaning}</p>
   }
-  if not own.word_list.is_blank() or not own.notes.is_blank() { <Aids words={own.word_list} notes={own.notes}/> }
+  if not own.word_list.is_blank() or not own.notes.is_blank() {
+    <Aids words={own.word_list} notes={own.notes}/>
+  }
 }

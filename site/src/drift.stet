@@ -1,7 +1,14 @@
 // Measures how far a story has drifted, by the words that its plain versions have in common.
 import unicode
 
-// Returns each different word once, in lower case, in the order that they first appear.
+// These survive any retelling in English, so counting them would flatter a relay.
+const small_words: [Str] = [
+  "a", "an", "and", "are", "as", "at", "be", "but", "by", "for", "from", "had", "has", "he", "her",
+  "his", "i", "in", "is", "it", "its", "of", "on", "or", "she", "so", "that", "the", "their",
+  "they", "this", "to", "was", "were", "with",
+]
+
+// Returns each word but the small ones once, in lower case, in the order that they first appear.
 fn words_of(text: Str) -> Set<Text> {
   var spaced = ""
   for c in unicode.lower(text).replace("’", "'").chars {
@@ -12,7 +19,7 @@ fn words_of(text: Str) -> Set<Text> {
   for quoted in spaced.words() {
     opened = quoted.strip_prefix("'") else quoted
     word = opened.strip_suffix("'") else opened
-    if not word.is_empty() { _ = words.add(word) }
+    if not word.is_empty() and not small_words.has(word) { _ = words.add(word) }
   }
 
   words
@@ -42,9 +49,9 @@ pub fn survivors(versions: [Text]) -> List<Text> {
   found
 }
 
-expect percent_kept("The fox stole the moon.", "the MOON, the moon!") == 50
+expect percent_kept("The fox stole the moon.", "the MOON, the moon!") == 33
 expect percent_kept("one two three", "one two") == 66
 expect percent_kept("It’s a 'fox'.", "it's a fox") == 100
 expect percent_kept("…", "anything") == 100
-expect survivors(["The fox and the moon", "A fox, a sun", "Moon fox"]) == ["fox"]
+expect survivors(["The fox and the moon", "The fox, a sun", "The moon fox"]) == ["fox"]
 expect survivors([]).is_empty()

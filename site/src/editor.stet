@@ -32,20 +32,28 @@ pub view Editor(relay_id: Text, turn: ShownTurn, saved: Writing, on.pass) {
     <Area
       label={if turn.number == 1 { "The story, in plain words" } else { "What you think it says" }}
       hint="Nobody else sees this until the relay ends."
-      rows="4"
       value={edit @draft.meaning}
     />
-    <Area label="In {turn.player.language}" class="foreign" rows="3" dir="auto" spellcheck="false" value={edit @draft.text}/>
+    <Area
+      label="In {turn.player.language}"
+      class="foreign"
+      dir="auto"
+      spellcheck="false"
+      value={edit @draft.text}
+    />
     <Area
       label="Your word list"
       hint="One to a line, as in “miren = fox”. Write a suffix as “-an”, and a prefix as “ka-”."
-      rows="5"
       spellcheck="false"
       autocapitalize="off"
       value={edit @draft.word_list}
     />
     <MissingWords text={@draft.text.text()} words={edit @draft.word_list}/>
-    <Area label="Your grammar notes" hint="Word order, and anything else that they'll need." rows="3" value={edit @draft.notes}/>
+    <Area
+      label="Your grammar notes"
+      hint="Word order, and anything else that they'll need."
+      value={edit @draft.notes}
+    />
     <drafts.Autosave name="passage"/>
     <footer>
       <button class="primary" on.click={@is_passing = true}>"Pass it on…"</button>
@@ -60,14 +68,20 @@ pub view Editor(relay_id: Text, turn: ShownTurn, saved: Writing, on.pass) {
 }
 
 fn check_ready(draft: Draft<Writing>) {
-  if readiness.problem(draft.text.text(), draft.word_list.text(), draft.meaning.text()) is some(problem) {
+  if readiness.problem(draft.text.text(), draft.word_list.text(), draft.meaning.text())
+      is some(problem) {
     fail calls.invalid("Your draft is saved, but isn't ready. {problem}")
   }
 }
 
 fn give_up(relay_id: Text, player_id: Text) {
   detail = "The passage that you received goes to someone else, and you can't rejoin this relay."
-  if await dialog.confirm("Give up your turn?", detail, accept: "Give it up", is_destructive: true) {
+  if await dialog.confirm(
+    "Give up your turn?",
+    detail,
+    accept: "Give it up",
+    is_destructive: true,
+  ) {
     await Server.turns.drop(relay_id, player_id)
   }
 }
@@ -85,12 +99,16 @@ view Area(label: Str, hint: Str = "", ...textarea) {
 // Offers to begin a line of the word list for each word that it doesn't explain.
 view MissingWords(text: Str, edit words: Draft<passages.WordList>) {
   live missing = glossing.unexplained(text, word_list.parse(@words.text()))
-  live new_lines = @missing.map(word => "{word} =").filter(line => not @words.text().lines().any(it => it.trim() == line))
+  live new_lines = @missing
+    .map(word => "{word} =")
+    .filter(line => not @words.text().lines().any(it => it.trim() == line))
 
   fn add_lines() {
     lines = @new_lines.map(line => "{line} ").join("\n")
     longer = if @words.text().is_blank() { lines } else { "{@words.text().trim_end()}\n{lines}" }
-    @words.set(passages.WordList.of(longer) else fail calls.invalid("The word list has no room for them."))
+    @words.set(
+      passages.WordList.of(longer) else fail calls.invalid("The word list has no room for them.")
+    )
   }
 
   if not @missing.is_empty() {

@@ -7,8 +7,15 @@ pub data Token { shown: Text, word: Text, gloss: Text? }
 
 // Returns the tokens on each line of a passage.
 pub fn gloss(text: Str, entries: [Entry]) -> List<List<Token>> {
-  lexicon = Lexicon(entries)
-  text.lines().map(line => line.words().list().map(shown => lexicon.token(shown)))
+  exact = Lexicon(entries)
+  loose = Lexicon(entries.map(entry => Entry { ..entry, word: unicode.name_key(entry.word) }))
+  text.lines().map(line => line.words().list().map(shown => token_of(shown, exact, loose)))
+}
+
+// A word is tried as it's written first, since some languages tell "q" from "Q".
+fn token_of(shown: Str, exact: Lexicon, loose: Lexicon) -> Token {
+  word = without_punctuation(shown)
+  Token { shown, word, gloss: exact.explain(word) else loose.explain(unicode.name_key(word)) }
 }
 
 // Returns each word that the list doesn't explain, once.
@@ -16,7 +23,9 @@ pub fn unexplained(text: Str, entries: [Entry]) -> List<Text> {
   var seen = Set<Text>(), words = List<Text>()
   for line in gloss(text, entries) {
     for token in line {
-      if token.gloss is none and not token.word.is_empty() and seen.add(unicode.lower(token.word)) {
+      if token.gloss is none
+          and not token.word.is_empty()
+          and seen.add(unicode.name_key(token.word)) {
         words.push(token.word)
       }
     }
@@ -63,12 +72,6 @@ fn Lexicon.new(entries: [Entry]) -> Lexicon {
   }
 
   lexicon
-}
-
-// Case is tried as written first, since some languages tell "q" from "Q".
-fn Lexicon.token(self, shown: Str) -> Token {
-  word = without_punctuation(shown)
-  Token { shown, word, gloss: @explain(word) else @explain(unicode.lower(word)) }
 }
 
 // Part of a word, with the glosses of the affixes that have been taken off each end.

@@ -24,6 +24,10 @@ test "words that differ only in case are kept apart" {
   expect glosses("qa Qa") == ["fire", "water"]
 }
 
+test "a word is found if it's listed with a capital, or its accent was typed another way" {
+  expect unexplained("kuri khu\u{302}m", word_list.parse("Kuri = dog\nkhûm = sky")).is_empty()
+}
+
 test "a word that's listed twice has both meanings" { expect glosses("tolu") == ["steal / borrow"] }
 
 test "affixes are found in order, with hyphens or without" {

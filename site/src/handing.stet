@@ -24,13 +24,17 @@ pub view PassOn(relay_id: Text, own: Writing, upcoming: Lineup, on.close) {
       }
     >
       <h2>"Pass it on"</h2>
-      <p class="muted">"This locks your passage for good. Here's how the next player will see it."</p>
+      <p class="muted">
+        "This locks your passage for good. Here's how the next player will see it."
+      </p>
       <Manuscript text={own.text} words={own.word_list} shows_glosses={true}/>
       if @next is some(player) {
         <Choices upcoming={upcoming} chosen_id={player.id} on.pick={@picked_id = value}/>
       } else {
         <p class="alert warning">{no_player_text(upcoming)}</p>
-        <p>"You can lock it now. It waits for someone eligible to sign up, or for the relay to end."</p>
+        <p>
+          "You can lock it now. It waits for someone eligible to sign up, or for the relay to end."
+        </p>
       }
       <footer>
         <button class="primary">
@@ -76,7 +80,9 @@ view Choices(upcoming: Lineup, chosen_id: Text, on.pick: Text) {
         />
         <span>
           {player.name}
-          if player.id == upcoming.suggested_id { " " <span class="badge primary">"Suggested"</span> }
+          if player.id == upcoming.suggested_id {
+            " " <span class="badge primary">"Suggested"</span>
+          }
           <small>
             if candidate.conflict is some(conflict) {
               "Knows {conflict_text(conflict, upcoming.latest.language)}"

@@ -37,6 +37,13 @@ view Home(before: Text? = none) at "/" in Shell {
       <a class="button" href="/relays/{relay.id}">"Go to your desk"</a>
     </div>
   }
+  for relay in @running if relay.is_host and holder(relay) is none {
+    <div class="callout">
+      <Icon name={icons.hourglass}/>
+      <p>"Nobody holds the text in " <strong>{relay.details.title}</strong> "."</p>
+      <a class="button" href="/relays/{relay.id}">"Hand it on, or end it"</a>
+    </div>
+  }
   <section id="running">
     <h2>"Under way"</h2>
     if @running.is_empty() { <p class="empty">"No relay is under way."</p> }

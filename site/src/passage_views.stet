@@ -1,6 +1,6 @@
 // The parts of a passage, as they're read.
-import extra/data_table
 import fields
+import extra/data_table
 import ../../share/word_list
 import ./glossing
 
@@ -47,7 +47,8 @@ WordRow is fields.Fields
 
 view WordTable(words: Str) {
   live columns = [data_table.column("word", "Word"), data_table.column("meaning", "Meaning")]
-  live table = data_table.table(word_rows(words), row => "{row.position}", @columns, is_paged: false)
+  live table =
+    data_table.table(word_rows(words), row => "{row.position}", @columns, is_paged: false)
 
   <div class="row">
     <h3>"Word list"</h3>

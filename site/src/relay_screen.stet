@@ -19,9 +19,9 @@ import ./route { Route }
 import ./standing { Standing }
 
 table Tab | label: Str {
-  story | "The story"
-  route | "Route"
-  desk | "Your desk"
+  story   | "The story"
+  route   | "Route"
+  desk    | "Your desk"
 }
 
 // The first is the one that's open until the reader chooses.
@@ -65,23 +65,27 @@ view RelayScreen(id: Text, edit tab: Tab? = none) at "/relays/{id}" in Shell {
   </header>
   if not @relay.details.about.is_blank() { <p class="written">{@relay.details.about}</p> }
   if @upcoming is some(next) { <LateConflict relay={@relay} upcoming={next}/> }
-  <tabs.Tabs id="relay" aria-label="This relay" items={@offered} selected={@shown} on.select={@tab = value}>
+  <tabs.Tabs
+    id="relay"
+    aria-label="This relay"
+    items={@offered}
+    selected={@shown}
+    on.select={@tab = value}
+  >
     view label(it) { {it.label} }
   </tabs.Tabs>
   <tabs.Panel id="relay">
     match @shown {
       :story => <Reveal chapters={@chapters}/>
-      :route =>
-        <div class="with-aside">
-          <Route relay={@relay} upcoming={@upcoming}/>
-          if @upcoming is some(next) {
-            <Standing relay={@relay} upcoming={next} invented={@mine.invented}/>
-          }
-        </div>
-      :desk =>
-        if @relay.turns.first_where(turn => turn.player.is_me) is some(turn) {
-          <MyDesk relay={@relay} turn={turn} desk={@desk} upcoming={@upcoming}/>
+      :route => <div class="with-aside">
+        <Route relay={@relay} upcoming={@upcoming}/>
+        if @upcoming is some(next) {
+          <Standing relay={@relay} upcoming={next} invented={@mine.invented}/>
         }
+      </div>
+      :desk => if @relay.turns.first_where(turn => turn.player.is_me) is some(turn) {
+        <MyDesk relay={@relay} turn={turn} desk={@desk} upcoming={@upcoming}/>
+      }
     }
   </tabs.Panel>
   if @is_editing {
@@ -89,10 +93,12 @@ view RelayScreen(id: Text, edit tab: Tab? = none) at "/relays/{id}" in Shell {
   }
 }
 
-// The catalog can be corrected after a text is handed over, which may show that it shouldn't have been.
+// The catalog can be corrected after a text is handed over, which may show that it shouldn't have
+// been.
 view LateConflict(relay: Progress, upcoming: Lineup) {
   conflict = upcoming.holder_conflict else return
   source = relay.turns.last_where(turn => turn.status is :passed) else return
+
   <p class="alert warning">
     "Since the text was handed over, it has turned out that {upcoming.latest.name} knows {conflict_text(conflict, source.player.language)}. They can give up the turn, or the host can take it back."
   </p>
@@ -103,7 +109,11 @@ view EndButton(relay: Progress, on.end) {
 
   <button
     on.click={
-      if await dialog.confirm("End this relay?", consequences(relay), accept: "End it and show the story") {
+      if await dialog.confirm(
+        "End this relay?",
+        consequences(relay),
+        accept: "End it and show the story",
+      ) {
         await Server.turns.end_relay(relay.id, @decision.seen)
         await on.end()
       }

@@ -17,10 +17,12 @@ pub view Reveal(chapters: [Chapter]) {
         <Comparison chapters={chapters}/>
         <DriftChart chapters={chapters}/>
       }
-      <div class="row">
+      <div class="row" style.--gap="1.25rem">
         <h2>"Passage by passage"</h2>
         <GlossSwitch is_on={edit @shows_glosses}/>
-        <label><input type="checkbox" role="switch" checked={edit @marks_changes}/> "Mark changes"</label>
+        <label>
+          <input type="checkbox" role="switch" checked={edit @marks_changes}/> "Mark changes"
+        </label>
       </div>
       for i, chapter in chapters key chapter.number {
         <ChapterCard
@@ -64,7 +66,9 @@ view DriftChart(chapters: [Chapter]) {
   <div class="card stack">
     <hgroup>
       <h2>"How far it drifted"</h2>
-      <p class="muted">"How many of the opening's words are in each player's plain version."</p>
+      <p class="muted">
+        "How many of the opening's words each player kept, not counting small ones such as “the”."
+      </p>
     </hgroup>
     <ol id="drift">
       for chapter in chapters {
@@ -113,6 +117,8 @@ view ChapterCard(chapter: Chapter, previous: Text?, shows_glosses: Bool) {
     <button class="link" aria-expanded={@shows_aids} on.click={@shows_aids = not @shows_aids}>
       "Word list and notes for {chapter.player.language}"
     </button>
-    if @shows_aids { <Aids words={@writing.word_list} notes={@writing.notes}/> }
+    if @shows_aids {
+      <Aids words={@writing.word_list} notes={@writing.notes}/>
+    }
   </article>
 }

@@ -42,14 +42,11 @@ view TurnRow(relay: Progress, turn: ShownTurn) {
       <Who player={turn.player}/>
       <small>
         match turn.status {
-          :passed => "Passed it on "
-          :writing => if turn.number == 1 {
-            "Writing the opening, begun "
-          } else {
-            "Holds the text, received "
-          }
-          :dropped => "Turn ended without a passage "
+          :passed => "Passed it on"
+          :writing => if turn.number == 1 { "Writing the opening" } else { "Holds the text" }
+          :dropped => "Turn ended without a passage"
         }
+        " · "
         <RelativeTime at={@time} is_past={true}/>
       </small>
     </div>
@@ -116,7 +113,7 @@ view CandidateRow(relay: Progress, candidate: Candidate, language: Str, children
         if candidate.conflict is some(conflict) {
           "Can't go next: knows {conflict_text(conflict, language)}"
         } else {
-          "Can take {language}"
+          "Could go next"
         }
       </small>
     </div>

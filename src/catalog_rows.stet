@@ -56,6 +56,13 @@ pub fn State.speakers_of(self, language_id: Str) -> List<Text> {
   @known.all_with_key(it => it.language, language_id).keys().map(key => key.0)
 }
 
+// Returns whether a language is another's parent, or has a part in any relay.
+pub fn State.is_in_use(self, language_id: Str) -> Bool {
+  @languages.count_by(it => it.parent, language_id) > 0
+    or @waiting.count_by(it => it.language, language_id) > 0
+    or @turns.count_by(it => it.language, language_id) > 0
+}
+
 // ## Rules
 
 fn only_keepers_change_languages(before: State, after: State, user_id: Str) -> Bool {
@@ -71,8 +78,16 @@ fn families_are_trees(before: State, after: State) -> Bool {
   })
 }
 
+fn used_languages_stay(before: State, after: State) -> Bool {
+  after.languages.all_changes(before.languages, (id, _, now) => {
+    now is not none or not (after.is_in_use(id) or after.known.count_by(it => it.language, id) > 0)
+  })
+}
+
 fn players_say_what_they_know(before: State, after: State, user_id: Str) -> Bool {
-  after.known.all_changes(before.known, (key, _, _) => key.0 == user_id)
+  after.known.all_changes(before.known, (key, _, now) => {
+    key.0 == user_id or (now is none and not after.languages.has(key.1))
+  })
 }
 
 fn inventors_know_their_languages(before: State, after: State) -> Bool {

@@ -1,5 +1,5 @@
 // The catalog of languages, which everyone shares.
-import calls { Edit }
+import calls { Edit, Seen }
 import unicode
 import server/backend { Tx, User }
 import ./access
@@ -86,6 +86,34 @@ export mutation update(user: User, edit db: State, id: Text, change: Edit<Detail
   Details { name, about, parent_id } = checked(db, id, change.over(details_of(saved)))
   db.languages.put(id, Language { ..saved, name, about, parent_id })
   Details { name, about, parent_id }
+}
+
+export mutation remove(user: User, edit db: State, id: Text, seen: Seen<Details>) {
+  saved = access.language_to_change(db, user, id)
+  seen.check_unchanged(details_of(saved))
+  if db.is_in_use(id) {
+    fail calls.invalid(
+      "It can't be removed, since it's in a relay or is another language's parent."
+    )
+  }
+
+  if db.speakers_of(id).any(speaker_id => speaker_id != saved.keeper_id) {
+    fail calls.invalid("It can't be removed, since someone else has said that they know it.")
+  }
+
+  db.known.remove((saved.keeper_id, id))
+  db.languages.remove(id)
+}
+
+// For a language that was listed before its inventor joined. They take over its entry.
+export mutation credit(user: User, edit db: State, id: Text, inventor_id: Text) {
+  saved = access.language_to_change(db, user, id)
+  if saved.is_invention { fail calls.invalid("This language already has an inventor.") }
+  if not db.known.has((inventor_id, id)) {
+    fail calls.invalid("Its inventor first has to say that they know it.")
+  }
+
+  db.languages.put(id, Language { ..saved, keeper_id: inventor_id, is_invention: true })
 }
 
 // Returns the details as they're to be saved for the language `id`, unless they don't fit in.

@@ -1,6 +1,8 @@
 import test_tabs { css }
 import server/scenarios { TestClient }
 import ./account { joined, signed_in }
+import ./club { Club, new_club }
+import ./knowledge { learn }
 import ./main { play }
 
 with scenarios
@@ -61,6 +63,43 @@ test "a language is corrected by its keeper or by staff, and by nobody else" {
   })
 }
 
+fn remove_as(player: TestClient, id: Str) {
+  player.send(Server.languages.remove(id, Seen.of(player.send(Server.languages.entry(id)).details)))
+}
+
+test "a language is removed only by its keeper or staff, and only if nobody relies on it" {
+  play(() => {
+    Club { ann, bo, cy, di, relay } = new_club()
+    bo.sign_up(relay)
+    _ = invent(bo.client, "New Kethri", cy.language_id)
+    for player in [ann, copy bo, cy] {
+      expect remove_as(player.client, player.language_id) fails e
+        and e.message.contains("in a relay")
+    }
+
+    learn(bo.client, di.language_id)
+    expect remove_as(di.client, di.language_id) fails e and e.message.contains("someone else")
+    bo.client.send(Server.knowledge.set_known(di.language_id, false))
+    expect remove_as(bo.client, di.language_id) fails e and e.kind is :forbidden
+    remove_as(signed_in(each("Di", "admin")), di.language_id)
+    expect di.client.send(Server.knowledge.mine()).invented.is_empty()
+  })
+}
+
+test "nobody takes the credit for a language, or is given it without knowing it" {
+  play(() => {
+    Club { ann, bo, .. } = new_club()
+    listed_early = add_natural(ann.client, "Kelen")
+    credit_bo = Server.languages.credit(listed_early, bo.id)
+    expect ann.client.send(credit_bo) fails e and e.message.contains("say that they know it")
+    learn(bo.client, listed_early)
+    expect bo.client.send(credit_bo) fails e and e.kind is :forbidden
+    learn(bo.client, ann.language_id)
+    expect ann.client.send(Server.languages.credit(ann.language_id, bo.id)) fails e
+      and e.message.contains("already has an inventor")
+  })
+}
+
 // ## Through the page
 
 test "the catalog shows each language under its parent, and can be searched" with test_tabs {
@@ -110,5 +149,24 @@ test "a keeper is told why a parent won't do, and can clear it" with test_tabs {
     tab.type("Evolved from", "")
     tab.click("Save")
     expect tab.is_visible("It has no parent in the catalog.")
+  })
+}
+
+test "a keeper credits an inventor who has joined since, and they remove it" with test_tabs {
+  play(() => {
+    (ann, bo) = (joined("ann"), joined("bo"))
+    kelen = add_natural(ann, "Kelen")
+    learn(bo, kelen)
+    anns_tab = ann.open_tab("/languages/{kelen}")
+    anns_tab.click("More")
+    anns_tab.click("Credit bo as its inventor")
+    anns_tab.click("Credit them")
+    expect anns_tab.is_visible("Invented by bo") and not anns_tab.is_visible("More")
+
+    tab = bo.open_tab("/languages/{kelen}")
+    tab.click("More")
+    tab.click("Remove from the catalog")
+    tab.click("Remove")
+    expect tab.address() == "/languages" and tab.is_visible("There are no languages yet.")
   })
 }

@@ -77,6 +77,8 @@ pub State is saved_state.Stored {
       families_are_trees(before, after),
     )
 
+    tx.guard_rule("a language that's in use isn't removed", used_languages_stay(before, after))
+
     kept_knowledge = tx.keeps_rule(
       "only a player says which languages they know",
       players_say_what_they_know(before, after, user_id),

@@ -73,6 +73,22 @@ test "a parent is in the catalog, and no language descends from itself" {
   })
 }
 
+test "a language that's in use isn't removed" {
+  expect not is_allowed("", Role.staff.rank(), db => {
+    id = each("velish", "proto", "kethri")
+    for speaker_id in db.speakers_of(id) { db.known.remove((speaker_id, id)) }
+    db.languages.remove(id)
+  })
+
+  var unused = sample()
+  unused.waiting.remove(("r", "cy"))
+  expect not is_allowed_from(unused, "cy", db => db.languages.remove("kethri"))
+  expect is_allowed_from(unused, "cy", db => {
+    db.known.remove(("cy", "kethri"))
+    db.languages.remove("kethri")
+  })
+}
+
 test "only a player says which languages they know" {
   expect is_allowed("bo", current => current.known.put(("bo", "velish"), noon))
   expect not is_allowed("ann", current => current.known.put(("bo", "velish"), noon))

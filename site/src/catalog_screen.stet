@@ -1,10 +1,13 @@
 // The catalog: every language in its family tree, beside the entry of the one that's chosen.
+import calls
 import icons { Icon }
 import router
 import text_search
 import extra/tree_view
 import extra/viewers/trees
-import ../../src/knowledge
+import widgets/dialog
+import widgets/menus
+import ../../src/knowledge { Speaker }
 import ../../src/languages { Entry, Listed }
 import ./language_forms { EditLanguage, NewLanguage }
 import ./layout { Shell }
@@ -84,6 +87,7 @@ view LanguageScreen(id: Text) at "/languages/{id}" in Catalog {
       </hgroup>
       if @entry.may_change {
         <button class="end" on.click={@is_editing = true}><Icon name={icons.pencil}/>"Edit"</button>
+        <KeeperMenu entry={@entry} speakers={@speakers}/>
       }
     </div>
     if not @entry.details.about.is_blank() { <p class="written">{@entry.details.about}</p> }
@@ -105,10 +109,55 @@ view LanguageScreen(id: Text) at "/languages/{id}" in Catalog {
         "I know this language"
       </label>
     }
+    if not @entry.is_invention and not @entry.may_change {
+      <p class="muted">
+        "Did you invent it? Say that you know it, and ask {@entry.keeper} to credit you."
+      </p>
+    }
   </article>
   if @is_editing {
     <EditLanguage entry={@entry} on.close={@is_editing = false}/>
   }
+}
+
+view KeeperMenu(entry: Entry, speakers: [Speaker]) {
+  live decision = calls.deciding_on(entry.details)
+
+  action remove() {
+    skip if running
+
+    if await dialog.confirm(
+      "Remove {entry.details.name}?",
+      accept: "Remove",
+      is_destructive: true,
+    ) {
+      await Server.languages.remove(entry.id, @decision.seen)
+      router.replace("/languages")
+    }
+  }
+
+  action credit(speaker: Speaker) {
+    skip if running
+
+    detail = "They'll keep its entry, and can play relays in it. This can't be undone."
+    if await dialog.confirm(
+      "Did {speaker.name} invent {entry.details.name}?",
+      detail,
+      accept: "Credit them",
+    ) {
+      await Server.languages.credit(entry.id, speaker.id)
+    }
+  }
+
+  <menus.Menu class="ghost icon" aria-label="More">
+    view label() { <Icon name={icons.ellipsis}/> }
+    for speaker in speakers if not entry.is_invention {
+      <menus.MenuItem on.click={credit(speaker)}>
+        "Credit {speaker.name} as its inventor"
+      </menus.MenuItem>
+    }
+    <menus.MenuItem on.click={remove()}>"Remove from the catalog"</menus.MenuItem>
+  </menus.Menu>
 }
 
 view Descent(entry: Entry) {

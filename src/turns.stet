@@ -5,6 +5,7 @@ import ../share/readiness
 import ./access
 import ./account
 import ./matching
+import ./notices
 import ./passages { Writing }
 import ./state { Relay, State, Turn }
 
@@ -30,7 +31,11 @@ export mutation pass_on(
   }
 
   db.turns.put((relay_id, user.id), Turn { ..turn, status: :passed, ended_at: tx.now })
-  if next_id is some(player_id) { begin_turn(edit db, tx.now, relay_id, user.id, player_id) }
+  if next_id is some(player_id) {
+    begin_turn(edit db, edit tx, relay_id, user.id, player_id)
+  } else {
+    tell_host(db, edit tx, relay_id)
+  }
 }
 
 // Hands on a locked passage that nobody holds. It's named by its author, so that a screen which is
@@ -44,10 +49,10 @@ export mutation hand_on(
   next_id: Text,
 ) {
   access.check_acts_for(db, user, relay_id, source_id)
-  begin_turn(edit db, tx.now, relay_id, source_id, next_id)
+  begin_turn(edit db, edit tx, relay_id, source_id, next_id)
 }
 
-fn begin_turn(edit db: State, now: Moment, relay_id: Str, source_id: Str, player_id: Str) {
+fn begin_turn(edit db: State, edit tx: Tx, relay_id: Str, source_id: Str, player_id: Str) {
   source = free_passage(db, relay_id, source_id)
   key = (relay_id, player_id)
   if not db.waiting.has(key) or db.turns.has(key) {
@@ -67,8 +72,16 @@ fn begin_turn(edit db: State, now: Moment, relay_id: Str, source_id: Str, player
     number: source.number + 1,
     language_id: entrant.language_id,
     source_id,
-    began_at: now,
+    began_at: tx.now,
   })
+
+  notices.tell(edit tx, relay_id, player_id, :your_turn)
+}
+
+fn tell_host(db: State, edit tx: Tx, relay_id: Str) {
+  if db.relays.get(relay_id) is some(relay) {
+    notices.tell(edit tx, relay_id, relay.host_id, :stalled)
+  }
 }
 
 // Returns the turn whose passage is to be handed on, unless it's unfinished or someone has it.
@@ -100,6 +113,7 @@ export mutation drop(user: User, edit db: State, edit tx: Tx, relay_id: Text, pl
   }
 
   db.turns.put((relay_id, player_id), Turn { ..turn, status: :dropped, ended_at: tx.now })
+  tell_host(db, edit tx, relay_id)
 }
 
 // `seen_holder` is the id of whoever the host saw holding the text, whose turn this cuts short.
@@ -123,4 +137,8 @@ export mutation end_relay(
   }
 
   db.relays.put(relay_id, Relay { ..relay, ended_at: tx.now })
+  for (_, player_id) in db.turns.all().under(relay_id).keys()
+      + db.waiting.all().under(relay_id).keys() {
+    notices.tell(edit tx, relay_id, player_id, :ended)
+  }
 }

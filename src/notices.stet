@@ -1,0 +1,58 @@
+// Mail that keeps a relay moving, since a turn can come weeks after signing up. It never has any of
+// a passage in it.
+import error
+import json { Json }
+import smtp
+import server/backend { Tx }
+import server/jobs
+import server/mail
+import ./mail_settings { Mailer }
+import ./state { database }
+
+pub table News | subject: Str                     | sentence: Str {
+  your_turn    | "It's your turn"                 | "The text has been handed to you."
+  stalled      | "Nobody holds your relay's text" | "You can hand the text on when someone is eligible, or end the relay."
+  ended        | "The relay has ended"            | "See how the story changed along the way."
+}
+
+News is Json { is_saved = true }
+
+data Notice { relay_id: Text, recipient_id: Text, news: News }
+
+Notice is Json { is_saved = true }
+
+data Notices {}
+
+Notices is jobs.Queue {
+  name = "notices"
+  Value = Notice
+}
+
+// The mail is sent if this change is saved. Nobody is told of what they did themselves.
+pub fn tell(edit tx: Tx, relay_id: Str, recipient_id: Str, news: News) {
+  if recipient_id == tx.user_id { return }
+  Notices {}.add(edit tx, relay_id, Notice { relay_id, recipient_id, news })
+}
+
+// Sends notices until the server stops. account_mail.stet logs what's wrong with the settings.
+pub fn send_all() {
+  (mailer, site_url) = (mail_settings.mailer(), mail_settings.site_url()) catch _ { return }
+  Notices {}.run_calls(database, :one_peer, job => send(mailer, site_url, job.value))
+}
+
+fn send(mailer: Mailer, site_url: Href, notice: Notice) {
+  recipient = database.members().get(notice.recipient_id) else return
+  if recipient.disabled { return }
+  address = smtp.Address.parse_international(recipient.name)
+    else fail jobs.give_up(error.other("bad address"))
+  relay = database.state().relays.get(notice.relay_id) else panic("a relay is never removed")
+  link: Href = "{site_url}/relays/{notice.relay_id}"
+  message = smtp.Mail {
+    sender: smtp.Mailbox { name: "", address: mailer.sender },
+    to: [smtp.Mailbox { name: "", address }],
+    subject: notice.news.subject,
+    text: "{relay.title}\n\n{notice.news.sentence}\n\n{link}\n",
+  }
+
+  with mail.Transport = mailer.relay { jobs.require_sent(mail.try_send("", message)) }
+}

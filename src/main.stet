@@ -13,12 +13,19 @@ import server/http
 import server/private_rows
 import server/saved_state
 import ./access
+import ./passages
 import ./people
 import ./routes
+import ./secrecy
 import ./state { database }
+import ./story
 
 // Nothing else can look inside a saved passage. This doesn't cover a copy that they've returned.
 claim never uses private_rows.read_as except [access.passage, access.received]
+
+// Only these queries send anything that those two return. secrecy.stet has their proofs.
+claim never uses access.received except [passages.desk]
+claim never uses access.passage except [passages.own_writing, story.chapters]
 
 fn main() {
   system.private_file_modes()  // so that this machine's other users can't read what it saves

@@ -9,6 +9,8 @@ pub data Chapter { key number: Int, player: Player, writing: Writing }
 
 // Returns the passages that were passed on, in order. There are none until the relay has ended.
 export query chapters(user: User, db: State, relay_id: Text) -> List<Chapter> {
+  claim if succeeds and not db.has_ended(relay_id) { result.is_empty() }
+
   if access.relay(db, user, relay_id).ended_at is none { return [] }
   db.turns_in(relay_id).filter(((_, turn)) => turn.status == :passed).map(((player_id, turn)) => {
     passage = access.passage(db, user, relay_id, player_id)

@@ -45,6 +45,7 @@ view SignUp(relay_id: Text, invented: [Listed]) {
     <p>"To play, you need a language of your own."</p>
     <a class="button primary" href="/my-languages">"Register your language"</a>
   } else {
+    // allow(unchecked-edit): the field only suggests the player's first language.
     <form on.submit={await Server.queue.sign_up(relay_id, form)}>
       <LanguageChoice label="You'll translate into" invented={invented}/>
       <p class="muted">
@@ -58,6 +59,7 @@ view SignUp(relay_id: Text, invented: [Listed]) {
 view Waiting(relay_id: Text, me: Player, invented: [Listed]) {
   <p>"You're waiting for a turn, and will translate into {me.language}."</p>
   if invented.size > 1 {
+    // allow(unchecked-edit): it has one field, which only this player changes.
     <form on.submit={await Server.queue.sign_up(relay_id, form)}>
       <LanguageChoice label="Translate into" invented={invented} current_id={me.language_id}/>
       <button>"Change language"</button>

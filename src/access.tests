@@ -1,9 +1,18 @@
+import calls { Edit, Seen }
 import server/access_test { Customer }
-import server/scenarios { anonymous }
+import server/request_search
+import server/scenarios { Reply, anonymous }
 import server/two_worlds
 import ./account { joined, signed_in }
+import ./club { Club, Member, dog, fox, member, new_club }
+import ./knowledge { learn }
+import ./languages { add_natural, remove_as, set_parent }
 import ./main { play }
+import ./passages { Writing }
 import ./people { invited }
+import ./state { Title }
+import ./turns
+import ./queue
 
 // This fails if a user can see or change what's another's, or use what's only for staff. It finds
 // each export by itself. What the app is meant to share is listed here.
@@ -28,7 +37,13 @@ test "each route keeps users apart" with scenarios {
   ])
 }
 
-// The test above lets a `:shared` route send anything. This one plays a scene twice, changing only
+// Each search takes a quarter of a minute, so this makes two and not the usual 128.
+test "no request breaks a rule or panics" with scenarios {
+  set_time_limit(5m)
+  request_search.run(play, each(1, 2), set_up_users)
+}
+
+// The first test lets a `:shared` route send anything. This one plays a scene twice, changing only
 // a secret, and fails if any route then sends an outsider something different. Copy it for each
 // thing that your app hides, such as a private title or a bid.
 test "only staff can tell what a member's email address is" with scenarios {
@@ -44,6 +59,66 @@ test "only staff can tell what a member's email address is" with scenarios {
   })
 }
 
+fn saving(author: Member, relay: Str, writing: Writing) -> Reply {
+  author.client.post_call(Server.passages.save(relay, Edit.of(author.desk(relay).own, writing)))
+}
+
+fn passing(author: Member, relay: Str, writing: Writing, next_id: Text?) -> Reply {
+  _ = saving(author, relay, writing)
+  author.client.post_call(Server.turns.pass_on(relay, Seen.of(writing), next_id))
+}
+
+// The host may end the relay, or take the text back and hand it to someone else, and both of those
+// are meant to show the passage.
+test "only the next player can tell what a passage says, and not the host or an admin"
+    with scenarios {
+  set_time_limit(5m)
+  two_worlds.run(
+    play,
+    worlds => {
+      Club { ann, bo, cy, di, relay } = new_club()
+      for player in [copy bo, copy cy, copy di] { player.sign_up(relay) }
+      ann.pass(relay, fox, bo.id)
+      _ = worlds.secretly_either(
+        owner: bo.client,
+        outsiders: [copy ann.client, copy di.client, signed_in("admin"), anonymous()],
+        () => passing(bo, relay, dog, cy.id),
+        () => passing(bo, relay, fox, cy.id),
+      )
+    },
+    except: ["POST /_calls/turns/end_relay", "POST /_calls/turns/hand_on"],
+  )
+}
+
+test "not even the next player can tell what a passage means" with scenarios {
+  set_time_limit(5m)
+  two_worlds.run(play, worlds => {
+    Club { ann, bo, relay, .. } = new_club()
+    bo.sign_up(relay)
+    _ = worlds.secretly_either(
+      owner: ann.client,
+      outsiders: [copy bo.client],
+      () => passing(ann, relay, fox, bo.id),
+      () => passing(ann, relay, Writing { ..fox, meaning: "Something else." }, bo.id),
+    )
+  })
+}
+
+test "a draft that wasn't passed on stays secret after the relay ends" with scenarios {
+  set_time_limit(5m)
+  two_worlds.run(play, worlds => {
+    Club { ann, bo, relay, .. } = new_club()
+    bo.sign_up(relay)
+    ann.pass(relay, fox, bo.id)
+    _ = worlds.secretly(
+      owner: bo.client,
+      outsiders: [copy ann.client, signed_in("admin")],
+      () => saving(bo, relay, dog),
+    )
+    ann.end(relay, bo.id)
+  })
+}
+
 // List what a lower role may use after `except`, so that a route that's added later is refused too.
 const only_for_admins = """
   /_calls/people/* except /_calls/people/list /_calls/people/invite /_calls/people/withdraw
@@ -53,15 +128,43 @@ const only_for_admins = """
 // This is called for each of two users, on one server. If the test can't make an export work, it
 // prints a line to add here, and a release waits for that.
 fn set_up_users(name: Str) -> Customer {
-  (user, signed_out, admin) = (joined(name), joined("old-{name}"), signed_in("admin"))
+  (host, player) =
+    (member(name, titled("High", name)), member("player-{name}", titled("Low", name)))
+  (signed_out, admin) = (joined("old-{name}"), signed_in("admin"))
   expect signed_out.post("/_calls/sign_out", "").status() == 204
   ((clerk, _), (leaver, leaver_id)) =
     (invited("clerk-{name}", :staff), invited("left-{name}", :staff))
+  play_relays(name, host, player)
   Customer {
-    people: [user],
+    people: [host.client, player.client],
     staff: [copy admin, copy clerk],  // They may see every user's data.
     staff_only: ["/_calls/people/*"],
     refused: [(signed_out, "/_calls/account/my_name"), (clerk, only_for_admins)],
     leavers: [(leaver, admin.new_call(Server.people.set_disabled(leaver_id, true)))],
   }
+}
+
+fn titled(word: Str, name: Str) -> Title { Title.of("{word} {name}") else panic("too long") }
+
+// Takes a relay through each of its steps, and leaves another with the player holding its text.
+fn play_relays(name: Str, host: Member, player: Member) {
+  parent = add_natural(host.client, titled("Old", name))
+  set_parent(host.client, host.language_id, parent)
+  learn(host.client, parent)
+  host.client.send(Server.languages.credit(parent, host.id))
+  remove_as(host.client, add_natural(host.client, titled("Mistaken", name)))
+  writing = Writing { ..fox, text: titled("Sa", name), meaning: titled("The", name) }
+
+  finished = host.start(titled("Finished", name))
+  host.pass(finished, writing, none)
+  player.sign_up(finished)
+  host.client.send(Server.queue.remove(finished, player.id))
+  player.sign_up(finished)
+  host.hand_on(finished, host.id, player.id)
+  player.drop(finished, player.id)
+  host.end(finished, none)
+
+  running = host.start(titled("Running", name))
+  player.sign_up(running)
+  host.pass(running, writing, player.id)
 }

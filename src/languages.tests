@@ -63,7 +63,7 @@ test "a language is corrected by its keeper or by staff, and by nobody else" {
   })
 }
 
-fn remove_as(player: TestClient, id: Str) {
+pub fn remove_as(player: TestClient, id: Str) {
   player.send(Server.languages.remove(id, Seen.of(player.send(Server.languages.entry(id)).details)))
 }
 

@@ -1,7 +1,9 @@
+import calls { ExportCall }
+import tasks
 import test_tabs { BrowserTab, css }
-import server/scenarios { becomes_true, wait }
+import server/scenarios { kill, start, becomes_true, wait }
 import ./access { Clue }
-import ./club { Club, dog, fox, new_club }
+import ./club { Club, Member, dog, fox, new_club }
 import ./knowledge { learn }
 import ./main { play }
 import ./queue
@@ -136,6 +138,69 @@ test "only the host ends a relay, knowing whose turn it cuts short, and then not
     expect bo.progress(relay).my_part is :dropped
     expect bo.client.send(Server.relays.running()).is_empty()
     expect bo.client.send(Server.relays.ended(none)).relays.map(it => it.id) == [relay]
+  })
+}
+
+// ## At the same moment
+
+// Sends the calls together, in whichever order the simulation picks, and says which were accepted.
+fn race(attempts: [(Member, ExportCall<()>)]) -> List<Bool> {
+  tasks.map_index(attempts.size, i => attempts[i].0.client.post_call(attempts[i].1).status() == 200)
+}
+
+test "if the host and the author hand a passage on at once, one player gets it" {
+  play(() => {
+    Club { ann, bo, cy, di, relay } = new_club()
+    bo.sign_up(relay)
+    ann.pass(relay, fox, bo.id)
+    bo.pass(relay, dog, none)
+    cy.sign_up(relay)
+    di.sign_up(relay)
+    accepted = simulate(only: [], () => race([
+      (ann, Server.turns.hand_on(relay, bo.id, cy.id)),
+      (bo, Server.turns.hand_on(relay, bo.id, di.id)),
+    ]))
+
+    expect accepted.count(it => it) == 1
+    expect [cy, di].map(player => player.desk(relay).received is not none) == accepted
+  })
+}
+
+test "if a turn is taken back as it's passed on, just one of those happens" {
+  play(() => {
+    Club { ann, bo, cy, relay, .. } = new_club()
+    bo.sign_up(relay)
+    cy.sign_up(relay)
+    ann.pass(relay, fox, bo.id)
+    bo.write(relay, dog)
+    cut_short =
+      each(Server.turns.drop(relay, bo.id), Server.turns.end_relay(relay, Seen.of(some(bo.id))))
+    accepted = simulate(only: [], () => race([
+      (bo, Server.turns.pass_on(relay, Seen.of(dog), cy.id)),
+      (ann, cut_short),
+    ]))
+    expect accepted.count(it => it) == 1
+    expect (cy.desk(relay).received is not none) == accepted[0]
+    expect bo.progress(relay).my_part == if accepted[0] { :passed } else { :dropped }
+  })
+}
+
+test "a passage is locked and handed over together, even if the server crashes" {
+  play(() => {
+    Club { ann, bo, relay, .. } = new_club()
+    bo.sign_up(relay)
+    ann.write(relay, fox)
+    (same_call, passing) = (
+      ann.client.with_header("idempotency-key", "k1"),
+      Server.turns.pass_on(relay, Seen.of(fox), bo.id),
+    )
+    _ = simulate(() => same_call.post_call(passing))
+    expect (ann.progress(relay).my_part is :passed) == (bo.progress(relay).my_part is :writing)
+
+    same_call.send(passing)
+    kill()
+    start([])
+    expect bo.desk(relay).received?.text == fox.text and bo.progress(relay).turns.size == 2
   })
 }
 

@@ -27,12 +27,15 @@ pub fn lineage(languages: Languages, id: Text) -> List<Text> {
   claim every elder: Text { result.has(elder) == descends_from(languages, id, elder) }
 
   var line: List<Text> = [id]
+  var seen = Set.of(line)
   while languages.get(line[line.size - 1])?.parent_id is some(parent_id) {
     invariant line.first() == id
     invariant every i in 0..line.size { ancestor(languages, id, i) == line[i] }
     invariant every i in 1..line.size { parent_of(languages, line[i - 1]) == line[i] }
 
-    if line.has(parent_id) { break }
+    invariant every other: Text { seen.has(other) == line.has(other) }
+
+    if not seen.add(parent_id) { break }
     line.push(parent_id)
   }
 
@@ -66,6 +69,6 @@ pub fn family(languages: Languages, id: Text) -> Text {
 pub fn shared_ancestor(languages: Languages, first: Text, second: Text) -> Text? {
   claim (result is none) == not are_related(languages, first, second)
 
-  elders = lineage(languages, second)
+  elders = Set.of(lineage(languages, second))
   lineage(languages, first).first_where(id => elders.has(id))
 }

@@ -1,0 +1,118 @@
+#!/usr/bin/env python3
+"""Plays the largest relay on the built server: a full queue, and passages of the greatest length.
+
+It follows each suggestion, and checks it against its own idea of who is related.
+"""
+import http.client
+import json
+import os
+import re
+import subprocess
+import time
+
+PORT = int(os.environ["PORT"])
+MAX_WAITING = 60
+LONGEST = {
+    "text": "ŋa " * 1_666,
+    "meaning": "é" * 5_000,
+    "word_list": "ŋa = word\n" * 2_000,
+    "notes": "ü" * 20_000,
+}
+
+
+class Refused(Exception):
+    pass
+
+
+class Player:
+    def __init__(self, number):
+        self.name, self.cookie = f"player{number}", ""
+
+    def call(self, export, /, **arguments):
+        connection = http.client.HTTPConnection("127.0.0.1", PORT, timeout=30)
+        headers = {"content-type": "application/json", "cookie": self.cookie}
+        connection.request("POST", f"/_calls/{export}", json.dumps(arguments), headers)
+        reply = connection.getresponse()
+        body = reply.read()
+        connection.close()
+        if reply.status != 200:
+            raise Refused(f"{export}: {reply.status} {body.decode()}")
+        self.cookie = (reply.getheader("set-cookie") or self.cookie).split(";")[0]
+        return json.loads(body)
+
+    def join(self):
+        account = {"name": self.name, "email": f"{self.name}@example.com", "password": "a-password"}
+        self.call("account/join", **account)
+        code = wait_for_log(rf"{self.name}@example\.com.*?\b(\w{{4}}-\w{{4}}-\w{{4}})\b").group(1)
+        self.call("account/join", code=code, **account)
+
+
+def wait_for_log(pattern):
+    for _ in range(1_500):
+        with open("server.log") as log:
+            if found := re.search(pattern, log.read(), re.S):
+                return found
+        time.sleep(0.02)
+    raise TimeoutError(f"the log never had {pattern}")
+
+
+def register(players):
+    """Two in three players have a daughter of Latin, so not everyone can be placed."""
+    latin = players[0].call("languages/add", is_invention=False, details={"name": "Latin"})
+    for number, player in enumerate(players):
+        player.is_romance = number % 3 != 0
+        details = {"name": f"Language {number}", "parent_id": latin if player.is_romance else None}
+        player.language = player.call("languages/add", is_invention=True, details=details)
+
+
+def play(host, waiting, latecomer):
+    relay = host.call("relays/start", details={"title": "Largest"}, language_id=host.language)
+    for player in waiting:
+        player.call("queue/sign_up", relay_id=relay, language_id=player.language)
+    try:
+        latecomer.call("queue/sign_up", relay_id=relay, language_id=latecomer.language)
+        raise AssertionError("a full queue took one more")
+    except Refused as refusal:
+        assert "60 people are waiting already" in str(refusal), refusal
+
+    by_name = {player.name: player for player in waiting}
+    holder, chain, slowest = host, [], 0
+    while holder:
+        chain.append(holder.name)
+        blank = holder.call("passages/desk", relay_id=relay)["own"]
+        holder.call("passages/save", relay_id=relay, change={"was": blank, "now": LONGEST})
+        began = time.monotonic()
+        lineup = holder.call("lineup/next", relay_id=relay)
+        slowest = max(slowest, time.monotonic() - began)
+        holder.call("turns/pass_on", relay_id=relay, seen=LONGEST, next_id=lineup.get("suggested_id"))
+        following = by_name.pop(lineup["planned"][0]["player"]["name"]) if lineup["planned"] else None
+        assert not (following and following.is_romance and holder.is_romance)
+        holder = following
+
+    # After the host, 20 others can each stand between two of 21 Romance players.
+    assert len(chain) == 42, len(chain)
+    host.call("turns/end_relay", relay_id=relay, seen_holder=None)
+    story = latecomer.call("story/chapters", relay_id=relay)
+    assert [(it["player"]["name"], it["writing"]) for it in story] == [(it, LONGEST) for it in chain]
+    print(f"{len(chain)} turns; the slowest suggestion took {slowest * 1000:.0f} ms")
+
+
+def main():
+    settings = {"SMTP": "log", "DATA": "data"}
+    with open("server.log", "w") as log:
+        server = subprocess.Popen(
+            [os.environ["PROGRAM"]], env=os.environ | settings, stdout=log, stderr=log
+        )
+    try:
+        wait_for_log(f"ready {PORT}")
+        players = [Player(number) for number in range(MAX_WAITING + 2)]
+        for player in players:
+            player.join()
+        register(players)
+        play(players[0], players[1:-1], players[-1])
+    finally:
+        server.terminate()
+        server.wait()
+
+
+main()

@@ -35,6 +35,20 @@ test "nobody can say that they don't know their own language" {
   })
 }
 
+test "a player keeps up to 200 languages, and lists up to 300" {
+  set_time_limit(2m)
+  play(() => {
+    (ann, bo) = (joined("ann"), joined("bo"))
+    for number in 1..=200 { _ = invent(ann, state.Title.of("Ann {number}") else never) }
+    expect invent(ann, "One more") fails e and e.message.contains("200 languages")
+    for number in 1..=100 {
+      learn(ann, invent(bo, state.Title.of("Bo {number}") else never))
+    }
+
+    expect learn(ann, invent(bo, "One more")) fails e and e.message.contains("up to 300")
+  })
+}
+
 test "a player registers a language, and lists others that they know" with test_tabs {
   play(() => {
     (ann, bo) = (joined("ann"), joined("bo"))

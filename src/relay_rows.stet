@@ -102,6 +102,8 @@ pub fn State.is_inventor(self, language_id: Str, player_id: Str) -> Bool {
 }
 
 // ## Rules
+// `State.rules` gives each of these its name. `was` is none for a row that's being added, and `now`
+// for one that's being removed.
 
 fn only_hosts_change_relays(before: State, after: State, user_id: Str) -> Bool {
   after.relays.all_changes(before.relays, (id, was, _) => {
@@ -145,12 +147,7 @@ fn turns_begin_in_order(before: State, after: State, user_id: Str) -> Bool {
     if was is not none { return true }
     turn = now else return true
     if turn.status != :writing { return false }
-    source_id = turn.source_id
-      else return turn.number == 1
-        and after.is_host(relay_id, player_id)
-        and player_id == user_id
-        and after.is_inventor(turn.language_id, player_id)
-
+    source_id = turn.source_id else return player_id == user_id and after.is_opening(key, turn)
     source = after.turns.get((relay_id, source_id)) else return false
     source.status == :passed
       and turn.number == source.number + 1
@@ -158,6 +155,11 @@ fn turns_begin_in_order(before: State, after: State, user_id: Str) -> Bool {
       and not after.waiting.has(key)
       and (source_id == user_id or before.is_host(relay_id, user_id))
   })
+}
+
+fn State.is_opening(self, key: (Text, Text), turn: Turn) -> Bool {
+  (relay_id, player_id) = key
+  turn.number == 1 and @is_host(relay_id, player_id) and @is_inventor(turn.language_id, player_id)
 }
 
 fn turns_end_once(before: State, after: State, user_id: Str) -> Bool {

@@ -112,7 +112,7 @@ export mutation drop(user: User, edit db: State, edit tx: Tx, relay_id: Text, pl
     fail calls.invalid("A relay can't go on without its opening. End the relay instead.")
   }
 
-  db.turns.put((relay_id, player_id), Turn { ..turn, status: :dropped, ended_at: tx.now })
+  cut_short(edit db, tx.now, relay_id, player_id)
   tell_host(db, edit tx, relay_id)
 }
 
@@ -130,15 +130,17 @@ export mutation end_relay(
     holder_id,
     "The text has moved on. Look again before you end the relay.",
   )
-  if holder_id is some(id)
-      and db.turns.get((relay_id, id)) is some(turn)
-      and turn.status == :writing {
-    db.turns.put((relay_id, id), Turn { ..turn, status: :dropped, ended_at: tx.now })
-  }
 
+  if holder_id is some(id) { cut_short(edit db, tx.now, relay_id, id) }
   db.relays.put(relay_id, Relay { ..relay, ended_at: tx.now })
-  for (_, player_id) in db.turns.all().under(relay_id).keys()
-      + db.waiting.all().under(relay_id).keys() {
-    notices.tell(edit tx, relay_id, player_id, :ended)
+  for (id, _) in db.turns_in(relay_id) { notices.tell(edit tx, relay_id, id, :ended) }
+  for (id, _) in db.queue_of(relay_id) { notices.tell(edit tx, relay_id, id, :ended) }
+}
+
+// Drops a player's turn if it's still open.
+fn cut_short(edit db: State, now: Moment, relay_id: Str, player_id: Str) {
+  key = (relay_id, player_id)
+  if db.turns.get(key) is some(turn) and turn.status == :writing {
+    db.turns.put(key, Turn { ..turn, status: :dropped, ended_at: now })
   }
 }

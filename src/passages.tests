@@ -52,6 +52,18 @@ test "a player reads what they received with its glosses, and never its meaning"
   })
 }
 
+test "a desk names the author of its passage, and not someone who dropped out" with test_tabs {
+  play(() => {
+    Club { ann, bo, cy, di, relay } = new_club()
+    for player in [copy bo, copy cy, copy di] { player.sign_up(relay) }
+    ann.pass(relay, fox, bo.id)
+    bo.drop(relay, bo.id)
+    ann.hand_on(relay, ann.id, cy.id)
+    cy.pass(relay, fox, di.id)
+    expect di.client.open_tab("/relays/{relay}").is_visible("From Cy, in Kethri")
+  })
+}
+
 test "a writer is helped to finish their word list, and their draft is kept" with test_tabs {
   play(() => {
     Club { ann, relay, .. } = new_club()

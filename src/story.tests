@@ -9,7 +9,7 @@ with scenarios
 const wolf = Writing {
   text: "Vrok zhel.",
   word_list: "vrok = wolf\nzhel = howl",
-  meaning: "A wolf stole a moon.",
+  meaning: "A hungry wolf stole a pale moon.",
 }
 
 test "nobody reads the story until the end, and then everyone reads what was passed on" {
@@ -65,6 +65,21 @@ test "the host ends the relay, and a player's page shows how the story changed" 
     expect tab.texts(css("article .meaning")) == [fox.meaning, dog.meaning, wolf.meaning]
     tab.click("Word list and notes for Kethri")
     expect tab.texts(css("article td")) == ["vrok", "wolf", "zhel", "howl"]
+  })
+}
+
+test "the host is told how many won't get a turn, and the route then names them" with test_tabs {
+  play(() => {
+    Club { ann, bo, cy, relay, .. } = new_club()
+    ann.pass(relay, fox, none)
+    bo.sign_up(relay)
+    cy.sign_up(relay)
+    tab = ann.client.open_tab("/relays/{relay}")
+    tab.click("End the relay")
+    expect tab.screen().contains("This can't be undone. 2 players won't get a turn.")
+    tab.click("End it and show the story")
+    tab.click("Route")
+    expect tab.is_visible("It ended before it reached Bo, Cy.")
   })
 }
 

@@ -91,19 +91,29 @@ pub fn State.queue_of(self, relay_id: Str) -> List<(Text, Entrant)> {
     .sorted_by(((_, entrant)) => entrant.joined_at)
 }
 
-pub fn State.has_ended(self, relay_id: Str) -> Bool { @relays.get(relay_id)?.ended_at is not none }
+// The rules and the code both call these, so only their own claims would notice a mistake in them.
+pub fn State.has_ended(self, relay_id: Str) -> Bool {
+  claim result == (@relays.row(relay_id) is some(relay) and relay.ended_at is not none)
 
-pub fn State.is_host(self, relay_id: Str, player_id: Str) -> Bool {
-  @relays.get(relay_id) is some(relay) and relay.host_id == player_id
+  @relays.get(relay_id)?.ended_at is not none
 }
 
 pub fn State.is_inventor(self, language_id: Str, player_id: Str) -> Bool {
+  claim result
+    == (@languages.row(language_id) is some(row)
+      and row.is_invention
+      and row.keeper_id == player_id)
+
   @languages.get(language_id) is some(language) and language.is_invention_of(player_id)
 }
 
 // ## Rules
 // `State.rules` gives each of these its name. `was` is none for a row that's being added, and `now`
 // for one that's being removed.
+
+fn State.is_host(self, relay_id: Str, player_id: Str) -> Bool {
+  @relays.get(relay_id) is some(relay) and relay.host_id == player_id
+}
 
 fn only_hosts_change_relays(before: State, after: State, user_id: Str) -> Bool {
   after.relays.all_changes(before.relays, (id, was, _) => {

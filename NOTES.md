@@ -46,3 +46,25 @@ Secrets
 | Staff and admins | No more of a relay than anyone else. Accounts, at /people | Correct any language, and invite or disable people. Admins give roles |
 
 ## Other rules that you'd notice
+- A language's name is listed once in the whole catalog, whatever its case. Its *keeper* is whoever
+  added it. If its inventor joins later, they say that they know it, and the keeper credits them.
+- A language can be removed only if it's in no relay, is nobody's parent, and only its keeper knows it.
+- An ended relay shows each language by its current name.
+- The host writes the opening in a language that they invented, so the matching rule covers it too.
+- The suggestion is the first player in the order that reaches the most waiting players. Where
+  several orders do, whoever is hardest to match goes first, and then whoever has waited longest.
+  The author may pick any other eligible player instead.
+- A passage needs its text, its meaning and a word list before it's passed on. Words that the list
+  leaves out are pointed out, but allowed.
+- A passage is locked with no next player only if nobody is eligible. It then waits until its author
+  or the host hands it on, which never happens by itself.
+- Someone whose turn is given up or taken back can't rejoin that relay, since they've seen its
+  story. They can still read the passage that they received, and their own draft.
+- Ending a relay cuts short a turn that's still open.
+- Mail goes to a player who is handed the text, to the host when a player leaves it with nobody, and
+  to everyone in a relay when it ends. None of it quotes a passage.
+- The drift chart counts the different words of the opening's meaning that a later meaning has,
+  leaving out small English words such as "the".
+- Limits: 60 players waiting in a relay, 10 running relays for a host, 200 languages added by a
+  player and up to 300 listed as known. A text or its meaning has up to 5,000 characters, and a word
+  list or notes up to 20,000.

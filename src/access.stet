@@ -77,7 +77,7 @@ pub fn open_turn(db: State, user: User, relay_id: Str) -> Turn {
 }
 
 // ## Passages
-// These two functions are the only ways to look inside a passage, as main.stet claims.
+// These two functions are the only ways for a reply to get at a passage, as main.stet claims.
 
 // Returns a whole passage, if it's the user's own or has been revealed.
 pub fn passage(db: State, user: User, relay_id: Str, author_id: Str) -> Passage? {

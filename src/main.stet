@@ -21,7 +21,12 @@ import ./state { database }
 import ./story
 
 // Nothing else can look inside a saved passage. This doesn't cover a copy that they've returned.
-claim never uses private_rows.read_as except [access.passage, access.received]
+// The invariants only test that a locked one is finished, and are proved never to refuse a request.
+claim never uses private_rows.read_as except [
+  access.passage,
+  access.received,
+  state.State.invariants,
+]
 
 // Only these queries send anything that those two return. secrecy.stet has their proofs.
 claim never uses access.received except [passages.desk]

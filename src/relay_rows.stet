@@ -66,19 +66,43 @@ pub TurnIndexes is store.Indexes<(Text, Text), Turn> {
 
 // Returns each turn with its player's id, in the order that they began.
 pub fn State.turns_in(self, relay_id: Str) -> List<(Text, Turn)> {
+  claim every (player_id, turn) in result { @turns.row((relay_id, player_id)) == turn }
+  claim every player_id: Text {
+    if @turns.row((relay_id, player_id)) is some(turn) { result.has((player_id, turn)) }
+  }
+
+  claim every i in 0..result.size, j in 0..i {
+    result[j].0 != result[i].0 and result[j].1.number <= result[i].1.number
+  }
+
   @turns.all()
     .under(relay_id)
-    .map(row => (row.key().1, row.value()))
+    .to_list()
+    .map(((key, turn)) => (key.1, turn))
     .sorted_by(((_, turn)) => (turn.number, turn.status != :dropped, turn.began_at))
 }
 
 // Returns the turn at the end of the chain, with its player's id.
 pub fn State.latest_turn(self, relay_id: Str) -> (Text, Turn)? {
+  claim if result is some((player_id, turn)) {
+    @link(relay_id, player_id) == turn and @is_newest(relay_id, player_id)
+  } else {
+    every player_id: Text { @link(relay_id, player_id) is none }
+  }
+
   @turns_in(relay_id).last_where(((_, turn)) => turn.status != :dropped)
 }
 
 // Returns the id of the player who is writing, if anyone is.
 pub fn State.holder_of(self, relay_id: Str) -> Text? {
+  claim if @is_valid() {
+    every player_id: Text {
+      (result == player_id) == (@turns.row((relay_id, player_id))?.status == :writing)
+    }
+  } by {
+    only_the_newest_turn_is_open(self, relay_id)
+  }
+
   (player_id, turn) = try @latest_turn(relay_id)
   if turn.status == :writing { player_id } else { none }
 }

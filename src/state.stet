@@ -2,6 +2,7 @@
 // and each change is synced to a log on disk before the reply is sent.
 part catalog_rows
 part relay_rows
+part validity
 
 import unicode
 import server/members
@@ -33,7 +34,7 @@ pub type State {
   pub waiting: store.Table<(Text, Text), Entrant, store.InMemory, EntrantIndexes> = store.Table(),
   pub turns: store.Table<(Text, Text), Turn, store.InMemory, TurnIndexes> = store.Table(),
 
-  // These are the only secrets. Each is owned by its author, and only access.stet can look inside.
+  // These are the only secrets. Each is owned by its author, and main.stet says who looks inside.
   pub passages: store.Table<(Text, Text), Private<Passage>> = store.Table(),
 }
 
@@ -131,5 +132,29 @@ pub State is saved_state.Stored {
       passages_lock_when_passed_on(before, after, user_id),
     )
     proved require kept_locks
+
+    // No change spoils valid rows, and so none is ever refused by the guards in `invariants`.
+    if not tx.skips_proof {
+      proved require if before.is_valid() { after.is_valid() }
+    }
+  }
+
+  // This runs after the rules, and on all of the rows when a release first starts.
+  fn invariants(before: State, after: State, edit checks: saved_state.Checks) {
+    checks.guard_rule("a running relay keeps its opening", openings_are_kept(before, after))
+    checks.guard_rule(
+      "a relay that has ended has no open turn",
+      no_turn_outlives_its_relay(before, after),
+    )
+    checks.guard_rule(
+      "a turn that was passed on has a finished passage",
+      passed_passages_are_finished(before, after),
+    )
+
+    has_valid_start = starts_valid(before, after)
+    checks.guard_rule("the rows that a release starts with are valid", has_valid_start)
+    proved require if before.is_valid() and checks.have_passed() and has_valid_start {
+      after.is_valid()
+    }
   }
 }

@@ -1,5 +1,6 @@
-// These tests break each rule in `State.rules` on purpose. The mutations never do, so nothing else
-// would notice if a rule were weakened or removed.
+// These tests break each rule and invariant on purpose. The mutations never do, so nothing else
+// would notice if one were weakened or removed. Each names its rule, so that another can't cover
+// for it.
 
 const noon = Moment.epoch()
 
@@ -17,6 +18,7 @@ fn sample() -> State {
   db.known.insert(("di", "proto"), noon)
   db.relays.insert("r", Relay { title: "Fox", host_id: "ann", began_at: noon })
   db.turns.insert(("r", "ann"), Turn { ..turn(1, "velish", none), status: :passed })
+  put_passage(edit db, "ann", "ann")
   db.turns.insert(("r", "bo"), turn(2, "oru", "ann"))
   db.waiting.insert(("r", "cy"), entrant("kethri"))
   db.waiting.insert(("r", "di"), entrant("tal"))
@@ -29,22 +31,23 @@ fn turn(number: Size, language_id: Str, source_id: Text?) -> Turn {
 
 fn entrant(language_id: Str) -> Entrant { Entrant { language_id, joined_at: noon } }
 
-// Returns whether the rules let `user_id` make this edit to the sample.
-fn is_allowed(user_id: Str, role: Int = 0, make_edit: fn(edit State)) -> Bool {
-  is_allowed_from(sample(), user_id, role, make_edit)
+// Returns the name of the first rule that's broken if `user_id` makes this edit to the sample.
+fn broken(user_id: Str, role: Int = 0, make_edit: fn(edit State)) -> Text? {
+  broken_from(sample(), user_id, role, make_edit)
 }
 
-fn is_allowed_from(before: State, user_id: Str, role: Int = 0, make_edit: fn(edit State)) -> Bool {
+fn broken_from(before: State, user_id: Str, role: Int = 0, make_edit: fn(edit State)) -> Text? {
   var after = copy before, tx = saved_state.fake_tx(user_id, noon, role)
   make_edit(edit after)
   saved_state.run_rules(before, after, edit tx)
-  tx.broken_rule is none
+  tx.broken_rule.map(it => "{it}")
 }
 
 test "only staff can set someone else's name" {
-  expect is_allowed("ann", current => current.names.put("ann", "Ann"))
-  expect not is_allowed("bo", current => current.names.put("ann", "Ann"))
-  expect is_allowed("bo", Role.staff.rank(), current => current.names.put("ann", "Ann"))
+  rule = "only staff can set someone else's name"
+  expect broken("ann", current => current.names.put("ann", "Ann")) is none
+  expect broken("bo", current => current.names.put("ann", "Ann")) == rule
+  expect broken("bo", Role.staff.rank(), current => current.names.put("ann", "Ann")) is none
 }
 
 fn invention(name: Title, keeper_id: Str) -> Language {
@@ -56,50 +59,61 @@ fn natural(name: Title, keeper_id: Str) -> Language {
 }
 
 test "only its keeper or staff can change a language" {
+  rule = "only its keeper or staff can change a language"
   renamed = natural("Velic", each("ann", "bo"))
-  expect is_allowed("ann", current => current.languages.put("velish", renamed))
-  expect not is_allowed("bo", current => current.languages.put("velish", renamed))
-  expect not is_allowed("bo", current => current.languages.remove("velish"))
-  expect not is_allowed("bo", current => current.languages.put("new", natural("New", "ann")))
-  expect is_allowed("bo", Role.staff.rank(), current => current.languages.put("velish", renamed))
+  expect broken("ann", current => current.languages.put("velish", renamed)) is none
+  expect broken("bo", current => current.languages.put("velish", renamed)) == rule
+  expect broken("bo", current => current.languages.remove("velish")) == rule
+  expect broken("bo", current => current.languages.put("new", natural("New", "ann"))) == rule
+  expect broken("bo", Role.staff.rank(), current => current.languages.put("velish", renamed))
+    is none
 }
 
 test "a parent is in the catalog, and no language descends from itself" {
+  rule = "a parent is in the catalog, and no language descends from itself"
   daughter = Language { ..natural("New", "ann"), parent_id: "velish" }
-  expect is_allowed("ann", current => current.languages.put("new", daughter))
-  expect not is_allowed("ann", current => {
+  expect broken("ann", current => current.languages.put("new", daughter)) is none
+  expect broken("ann", current => {
     current.languages.put("new", daughter)
     _ = current.languages.update("velish", it => it.parent_id = each("velish", "new", "nothing"))
-  })
+  }) == rule
 }
 
 test "a language that's in use isn't removed" {
-  expect not is_allowed("", Role.staff.rank(), db => {
+  rule = "a language that's in use isn't removed"
+  expect broken("", Role.staff.rank(), db => {
     id = each("velish", "proto", "kethri")
     for speaker_id in db.speakers_of(id) { db.known.remove((speaker_id, id)) }
     db.languages.remove(id)
-  })
+  }) == rule
 
   var unused = sample()
   unused.waiting.remove(("r", "cy"))
-  expect not is_allowed_from(unused, "cy", db => db.languages.remove("kethri"))
-  expect is_allowed_from(unused, "cy", db => {
+  expect broken_from(unused, "cy", db => db.languages.remove("kethri")) == rule
+  expect broken_from(unused, "cy", db => {
     db.known.remove(("cy", "kethri"))
     db.languages.remove("kethri")
-  })
+  }) is none
 }
 
 test "only a player says which languages they know" {
-  expect is_allowed("bo", current => current.known.put(("bo", "velish"), noon))
-  expect not is_allowed("ann", current => current.known.put(("bo", "velish"), noon))
+  rule = "only a player says which languages they know"
+  expect broken("bo", current => current.known.put(("bo", "velish"), noon)) is none
+  expect broken("ann", current => current.known.put(("bo", "velish"), noon)) == rule
 }
 
 test "everyone knows the languages that they invented" {
-  expect not is_allowed("ann", current => current.known.remove(("ann", "velish")))
-  expect not is_allowed("ann", current => current.languages.put("new", invention("New", "ann")))
+  rule = "everyone knows the languages that they invented"
+  expect broken("ann", current => current.known.remove(("ann", "velish"))) == rule
+  expect broken("ann", current => current.languages.put("new", invention("New", "ann"))) == rule
 }
 
-fn end_relay(edit db: State) { _ = db.relays.update("r", relay => relay.ended_at = noon) }
+fn end_relay(edit db: State) {
+  set_status(edit db, "bo", :dropped)
+  mark_ended(edit db)
+}
+
+fn mark_ended(edit db: State) { _ = db.relays.update("r", relay => relay.ended_at = noon) }
 
 fn set_status(edit db: State, player_id: Str, status: TurnStatus) {
   _ = db.turns.update(("r", player_id), it => it.status = status)
@@ -112,67 +126,67 @@ fn hand_to(edit db: State, player_id: Str, take next: Turn) {
 
 fn after_bo_passes() -> State {
   var db = sample()
+  put_passage(edit db, "bo", "bo")
   set_status(edit db, "bo", :passed)
   db
 }
 
 test "only its host can change or end a relay" {
-  expect is_allowed("ann", db => end_relay(edit db))
-  expect not is_allowed("bo", Role.admin.rank(), db => end_relay(edit db))
-  expect not is_allowed(each("ann", "bo"), db => _ = db.relays.update("r", it => it.host_id = "bo"))
-  expect not is_allowed("ann", db => db.relays.remove("r"))
+  rule = "only its host can change or end a relay"
+  expect broken("ann", db => end_relay(edit db)) is none
+  expect broken("bo", Role.admin.rank(), db => end_relay(edit db)) == rule
+  expect broken(each("ann", "bo"), db => _ = db.relays.update("r", it => it.host_id = "bo")) == rule
+  expect broken("ann", db => db.relays.remove("r")) == rule
 }
 
 test "nothing changes in a relay that has ended" {
+  rule = "nothing changes in a relay that has ended"
   var ended = sample()
-  end_relay(edit ended)
-  expect not is_allowed_from(
-    ended,
-    "ann",
-    db => _ = db.relays.update("r", it => it.ended_at = none),
-  )
-  expect not is_allowed_from(ended, "bo", db => put_passage(edit db, "bo", "bo"))
-  expect not is_allowed_from(ended, "cy", db => db.waiting.remove(("r", "cy")))
-  expect not is_allowed_from(ended, "bo", db => set_status(edit db, "bo", :passed))
+  mark_ended(edit ended)
+  expect broken_from(ended, "ann", db => _ = db.relays.update("r", it => it.ended_at = none))
+    == rule
+  expect broken_from(ended, "bo", db => put_passage(edit db, "bo", "bo")) == rule
+  expect broken_from(ended, "cy", db => db.waiting.remove(("r", "cy"))) == rule
+  expect broken_from(ended, "bo", db => set_status(edit db, "bo", :passed)) == rule
 }
 
 test "players sign themselves up, with a language of their own" {
-  expect is_allowed(each("ann", "cy"), db => db.waiting.remove(("r", "cy")))
-  expect not is_allowed("di", db => db.waiting.remove(("r", "cy")))
-  expect not is_allowed("cy", db => db.waiting.put(("r", "cy"), entrant("tal")))
-  expect not is_allowed("bo", db => db.waiting.put(("r", "bo"), entrant("oru")))
+  rule = "players sign themselves up, with a language of their own"
+  expect broken(each("ann", "cy"), db => db.waiting.remove(("r", "cy"))) is none
+  expect broken("di", db => db.waiting.remove(("r", "cy"))) == rule
+  expect broken("cy", db => db.waiting.put(("r", "cy"), entrant("tal"))) == rule
+  expect broken("bo", db => db.waiting.put(("r", "bo"), entrant("oru"))) == rule
 
   var without_cy = sample()
   without_cy.waiting.remove(("r", "cy"))
   for user_id in ["ann", "cy"] {
-    expect is_allowed_from(
-      without_cy,
-      user_id,
-      db => db.waiting.put(("r", "cy"), entrant("kethri")),
-    ) == (user_id == "cy")
+    expect broken_from(without_cy, user_id, db => db.waiting.put(("r", "cy"), entrant("kethri")))
+      == if user_id == "cy" { none } else { some(rule) }
   }
 }
 
 test "nobody is handed a relative of a language that they know" {
+  rule = "nobody is handed a relative of a language that they know"
   db = after_bo_passes()
-  expect is_allowed_from(db, "bo", it => hand_to(edit it, "cy", turn(3, "kethri", "bo")))
-  expect not is_allowed_from(db, "bo", it => hand_to(edit it, "di", turn(3, "tal", "bo")))
+  expect broken_from(db, "bo", it => hand_to(edit it, "cy", turn(3, "kethri", "bo"))) is none
+  expect broken_from(db, "bo", it => hand_to(edit it, "di", turn(3, "tal", "bo"))) == rule
 }
 
 test "a turn goes to a waiting player, after one that was passed on" {
+  rule = "a turn goes to a waiting player, after one that was passed on"
   (db, next) = (after_bo_passes(), turn(3, "kethri", "bo"))
-  expect is_allowed_from(db, "ann", it => hand_to(edit it, "cy", next))
-  expect not is_allowed("ann", it => hand_to(edit it, "cy", next))
-  expect not is_allowed_from(db, "cy", it => hand_to(edit it, "cy", next))
-  expect not is_allowed_from(db, "ann", it => hand_to(edit it, "ed", next))
-  expect not is_allowed_from(db, "ann", it => it.turns.put(("r", "cy"), next))
+  expect broken_from(db, "ann", it => hand_to(edit it, "cy", next)) is none
+  expect broken("ann", it => hand_to(edit it, "cy", next)) == rule
+  expect broken_from(db, "cy", it => hand_to(edit it, "cy", next)) == rule
+  expect broken_from(db, "ann", it => hand_to(edit it, "ed", next)) == rule
+  expect broken_from(db, "ann", it => it.turns.put(("r", "cy"), next)) == rule
 
   wrong = each(turn(4, "kethri", "bo"), turn(3, "tal", "bo"), turn(3, "kethri", none), Turn {
     ..next,
     status: :passed,
   })
 
-  expect not is_allowed_from(db, "ann", it => hand_to(edit it, "cy", wrong))
+  expect broken_from(db, "ann", it => hand_to(edit it, "cy", wrong)) == rule
 }
 
 test "the chain never forks" {
@@ -184,32 +198,96 @@ test "the chain never forks" {
 }
 
 test "a turn ends once, and only its player can pass it on" {
-  expect is_allowed("bo", db => set_status(edit db, "bo", each(:passed, :dropped)))
-  expect is_allowed("ann", db => set_status(edit db, "bo", :dropped))
-  expect not is_allowed("ann", db => set_status(edit db, "bo", :passed))
-  expect not is_allowed("cy", db => set_status(edit db, "bo", :dropped))
-  expect not is_allowed("ann", db => set_status(edit db, "ann", each(:writing, :dropped)))
-  expect not is_allowed("bo", db => db.turns.remove(("r", "bo")))
-  expect not is_allowed("bo", db => db.turns.put(("r", "bo"), turn(2, "oru", "cy")))
+  rule = "a turn ends once, and only its player can pass it on"
+  expect broken("bo", db => {
+    put_passage(edit db, "bo", "bo")
+    set_status(edit db, "bo", each(:passed, :dropped))
+  }) is none
+
+  expect broken("ann", db => set_status(edit db, "bo", :dropped)) is none
+  expect broken("ann", db => set_status(edit db, "bo", :passed)) == rule
+  expect broken("cy", db => set_status(edit db, "bo", :dropped)) == rule
+  expect broken("ann", db => set_status(edit db, "ann", each(:writing, :dropped))) == rule
+  expect broken("bo", db => db.turns.remove(("r", "bo"))) == rule
+  expect broken("bo", db => db.turns.put(("r", "bo"), turn(2, "oru", "cy"))) == rule
 }
 
-fn put_passage(edit db: State, author_id: Str, owner_id: Str) {
-  passage = Passage { text: "Puka", word_list: "puka = dog", notes: "", meaning: "A dog" }
+const puka = Passage { text: "Puka", word_list: "puka = dog", notes: "", meaning: "A dog" }
+
+fn put_passage(edit db: State, author_id: Str, owner_id: Str, passage: Passage = puka) {
   db.passages.put(("r", author_id), Private(owner_id, passage))
 }
 
 test "only its author changes a passage, and only until it's passed on" {
-  expect is_allowed("bo", db => put_passage(edit db, "bo", "bo"))
-  expect not is_allowed("bo", db => put_passage(edit db, "bo", "ann"))
-  expect not is_allowed(
-    "ann",
-    Role.admin.rank(),
-    db => put_passage(edit db, "bo", each("ann", "bo")),
-  )
-  expect not is_allowed("ann", db => put_passage(edit db, "ann", "ann"))
-  expect not is_allowed("cy", db => put_passage(edit db, "cy", "cy"))
+  rule = "only its author changes a passage, and only until it's passed on"
+  expect broken("bo", db => put_passage(edit db, "bo", "bo")) is none
+  expect broken("bo", db => put_passage(edit db, "bo", "ann")) == rule
+  expect broken("ann", Role.admin.rank(), db => put_passage(edit db, "bo", each("ann", "bo")))
+    == rule
+  expect broken("ann", db => put_passage(edit db, "ann", "ann", Passage { ..puka, notes: "P.S." }))
+    == rule
+  expect broken("cy", db => put_passage(edit db, "cy", "cy")) == rule
+  expect broken("ann", db => db.passages.remove(("r", "ann"))) == rule
+}
 
-  var locked = sample()
-  put_passage(edit locked, "ann", "ann")
-  expect not is_allowed_from(locked, "ann", db => db.passages.remove(("r", "ann")))
+// ## Invariants
+
+test "a running relay keeps its opening" {
+  rule = "a running relay keeps its opening"
+  relay = Relay { title: "Owl", host_id: "ann", began_at: noon }
+  expect broken("ann", db => db.relays.insert("owl", relay)) == rule
+
+  var begun = sample()
+  begun.relays.insert("owl", relay)
+  begun.turns.insert(("owl", "ann"), turn(1, "velish", none))
+  is_ended = each(true, false)
+  expect broken_from(begun, "ann", db => {
+    _ = db.turns.update(("owl", "ann"), it => it.status = :dropped)
+    if is_ended { _ = db.relays.update("owl", it => it.ended_at = noon) }
+  }) == if is_ended { none } else { some(rule) }
+}
+
+test "a relay that has ended has no open turn" {
+  rule = "a relay that has ended has no open turn"
+  expect broken("ann", db => mark_ended(edit db)) == rule
+  expect broken_from(after_bo_passes(), "ann", db => mark_ended(edit db)) is none
+  expect broken_from(after_bo_passes(), "ann", db => {
+    hand_to(edit db, "cy", turn(3, "kethri", "bo"))
+    mark_ended(edit db)
+  }) == rule
+}
+
+test "a turn that was passed on has a finished passage" {
+  rule = "a turn that was passed on has a finished passage"
+  expect broken("bo", db => set_status(edit db, "bo", :passed)) == rule
+
+  draft = each(
+    Passage { ..puka, text: " " },
+    Passage { ..puka, meaning: "" },
+    Passage { ..puka, word_list: "\n" },
+  )
+  expect broken("bo", db => put_passage(edit db, "bo", "bo", draft)) is none
+  expect broken("bo", db => {
+    put_passage(edit db, "bo", "bo", draft)
+    set_status(edit db, "bo", :passed)
+  }) == rule
+}
+
+// Returns whether a release would start on the sample, once it's been spoiled.
+fn would_start(spoil: fn(edit State)) -> Bool {
+  var db = sample()
+  spoil(edit db)
+  starts_valid(State {}, db)
+}
+
+test "a release starts only on valid rows" {
+  expect would_start(_ => {}) and would_start(db => end_relay(edit db))
+  expect not would_start(db => mark_ended(edit db))
+  expect not would_start(db => db.relays.remove("r"))
+  expect not would_start(db => db.turns.remove(("r", "ann")))
+  expect not would_start(db => db.passages.remove(("r", "ann")))
+  expect not would_start(db => put_passage(edit db, "bo", "ann"))
+
+  stray = each(turn(2, "kethri", "ann"), turn(3, "kethri", "ann"), turn(3, "kethri", "bo"))
+  expect not would_start(db => hand_to(edit db, "cy", stray))
 }

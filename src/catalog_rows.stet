@@ -58,6 +58,18 @@ pub fn State.speakers_of(self, language_id: Str) -> List<Text> {
 
 // Returns whether a language is another's parent, or has a part in any relay.
 pub fn State.is_in_use(self, language_id: Str) -> Bool {
+  claim if not result {
+    every id: Text { @languages.row(id)?.parent_id != language_id }
+  }
+
+  claim if not result {
+    every key: (Text, Text) { @waiting.row(key)?.language_id != language_id }
+  }
+
+  claim if not result {
+    every key: (Text, Text) { @turns.row(key)?.language_id != language_id }
+  }
+
   @languages.count_by(it => it.parent, language_id) > 0
     or @waiting.count_by(it => it.language, language_id) > 0
     or @turns.count_by(it => it.language, language_id) > 0

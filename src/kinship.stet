@@ -1,18 +1,30 @@
 // Which languages are related. A language counts as one of its own ancestors.
+part proofs/ancestry
+
 import ./state { Languages }
 
-spec fn parent_of(languages: Languages, id: Text) -> Text? {
+pub spec fn parent_of(languages: Languages, id: Text) -> Text? {
   languages.contents().get(id)?.parent_id
 }
 
 // What the claims mean by an ancestor: the language that is so many generations above `id`.
-spec fn ancestor(languages: Languages, id: Text, generations: Size) -> Text? {
-  if generations == 0 { return id }
+spec fn ancestor(languages: Languages, id: Text, generations: Int) -> Text? {
+  if generations <= 0 { return id }
   parent_of(languages, try ancestor(languages, id, generations - 1))
 }
 
+// This count has no limit, unlike a plain number's.
+spec data Generations { count: Int }
+
 pub spec fn descends_from(languages: Languages, id: Text, elder: Text) -> Bool {
-  any generations: Size { ancestor(languages, id, generations) == elder }
+  any generations: Generations { ancestor(languages, id, generations.count) == elder }
+}
+
+// No language is its own parent, grandparent and so on.
+pub spec fn has_no_loop(languages: Languages) -> Bool {
+  every id: Text {
+    if parent_of(languages, id) is some(parent_id) { not descends_from(languages, parent_id, id) }
+  }
 }
 
 pub spec fn are_related(languages: Languages, first: Text, second: Text) -> Bool {
@@ -39,25 +51,17 @@ pub fn lineage(languages: Languages, id: Text) -> List<Text> {
     line.push(parent_id)
   }
 
-  prove every generations: Size {
-    if ancestor(languages, id, generations) is some(elder) { line.has(elder) }
+  prove every generations: Generations {
+    if ancestor(languages, id, generations.count) is some(elder) { line.has(elder) }
   } by {
-    has_every_ancestor(languages, line, id, generations)
+    has_every_ancestor(languages, line, id, generations.count)
+  }
+
+  prove every i in 0..line.size { descends_from(languages, id, line[i]) } by {
+    is_an_ancestor(languages, id, i, line[i])
   }
 
   line
-}
-
-// A list that has a language, and the parent of everything in it, has all of its ancestors.
-proof fn has_every_ancestor(languages: Languages, line: [Text], id: Text, generations: Size) {
-  require line.has(id)
-  require every child in line {
-    if parent_of(languages, child) is some(parent) { line.has(parent) }
-  }
-
-  claim if ancestor(languages, id, generations) is some(elder) { line.has(elder) }
-
-  if generations > 0 { has_every_ancestor(languages, line, id, generations - 1) }
 }
 
 // Returns the oldest ancestor, which stands for the whole family.

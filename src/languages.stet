@@ -77,6 +77,7 @@ export mutation add(
   id = tx.new_id()
   Details { name, about, parent_id } = checked(db, id, details)
   db.languages.insert(id, Language { name, about, keeper_id: user.id, is_invention, parent_id })
+  proof kinship.a_safe_move_makes_no_loop(old db.languages, db.languages, id)
   if is_invention { db.known.insert((user.id, id), tx.now) }
   id
 }
@@ -85,6 +86,7 @@ export mutation update(user: User, edit db: State, id: Text, change: Edit<Detail
   saved = access.language_to_change(db, user, id)
   Details { name, about, parent_id } = checked(db, id, change.over(details_of(saved)))
   db.languages.put(id, Language { ..saved, name, about, parent_id })
+  proof kinship.a_safe_move_makes_no_loop(old db.languages, db.languages, id)
   Details { name, about, parent_id }
 }
 
@@ -103,6 +105,7 @@ export mutation remove(user: User, edit db: State, id: Text, seen: Seen<Details>
 
   db.known.remove((saved.keeper_id, id))
   db.languages.remove(id)
+  proof kinship.a_safe_move_makes_no_loop(old db.languages, db.languages, id)
 }
 
 // For a language that was listed before its inventor joined. They take over its entry.
@@ -114,6 +117,7 @@ export mutation credit(user: User, edit db: State, id: Text, inventor_id: Text) 
   }
 
   db.languages.put(id, Language { ..saved, keeper_id: inventor_id, is_invention: true })
+  proof kinship.a_safe_move_makes_no_loop(old db.languages, db.languages, id)
 }
 
 // Returns the details as they're to be saved for the language `id`, unless they don't fit in.

@@ -68,10 +68,11 @@ pub State is saved_state.Stored {
     only_own_name = names.all_changes(before.names, (member_id, _, _) => member_id == user_id)
     tx.guard_rule("only staff can set someone else's name", only_own_name or is_staff)
 
-    tx.guard_rule(
+    kept_keepers = tx.keeps_rule(
       "only its keeper or staff can change a language",
       is_staff or only_keepers_change_languages(before, after, user_id),
     )
+    proved require kept_keepers
 
     tx.guard_rule(
       "a parent is in the catalog, and no language descends from itself",

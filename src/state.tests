@@ -291,3 +291,16 @@ test "a release starts only on valid rows" {
   stray = each(turn(2, "kethri", "ann"), turn(3, "kethri", "ann"), turn(3, "kethri", "bo"))
   expect not would_start(db => hand_to(edit db, "cy", stray))
 }
+
+test "a release doesn't start on a catalog with a loop or a hole" {
+  parent_id = each("proto", "oru", "nothing")
+  expect not would_start(db => _ = db.languages.update("proto", it => it.parent_id = parent_id))
+  expect not would_start(db => db.known.remove(("ann", "velish")))
+  expect not would_start(db => db.known.put(("ann", "nothing"), noon))
+
+  (id, inventor_id) = each(("velish", "ann"), ("kethri", "cy"))
+  expect not would_start(db => {
+    db.known.remove((inventor_id, id))
+    db.languages.remove(id)
+  })
+}

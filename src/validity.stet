@@ -9,6 +9,9 @@ pub spec fn State.is_valid(self) -> Bool {
     and @open_turns_are_in_running_relays()
     and @passed_turns_have_passages()
     and @authors_own_their_passages()
+    and kinship.has_no_loop(@languages)
+    and @inventions_are_known()
+    and @languages_in_use_are_listed()
 }
 
 pub proof fn new_state_is_valid() { claim State {}.is_valid() }
@@ -82,6 +85,33 @@ pub spec fn State.authors_own_their_passages(self) -> Bool {
   every key: (Text, Text) {
     if @passages.row(key) is some(stored) { stored.owner == key.1 }
   }
+}
+
+pub spec fn State.inventions_are_known(self) -> Bool {
+  every id: Text {
+    if @languages.row(id) is some(language) and language.is_invention {
+      @known.row((language.keeper_id, id)) is not none
+    }
+  }
+}
+
+pub spec fn State.is_listed(self, language_id: Text) -> Bool {
+  @languages.row(language_id) is not none
+}
+
+pub spec fn State.languages_in_use_are_listed(self) -> Bool {
+  (every id: Text {
+    if @languages.row(id)?.parent_id is some(parent_id) { @is_listed(parent_id) }
+  })
+    and (every key: (Text, Text) {
+      if @known.row(key) is not none { @is_listed(key.1) }
+    })
+    and (every key: (Text, Text) {
+      if @waiting.row(key) is some(entrant) { @is_listed(entrant.language_id) }
+    })
+    and (every key: (Text, Text) {
+      if @turns.row(key) is some(turn) { @is_listed(turn.language_id) }
+    })
 }
 
 // ## What follows from those
@@ -178,11 +208,40 @@ fn starts_valid(before: State, after: State) -> Bool {
   claim result == (not before.is_empty() or after.is_valid())
 
   not before.is_empty()
-    or (after.has_valid_relays() and after.has_valid_turns() and after.has_valid_passages())
+    or (after.has_valid_relays()
+      and after.has_valid_turns()
+      and after.has_valid_passages()
+      and after.has_valid_languages()
+      and after.lists_its_languages())
 }
 
 fn State.is_empty(self) -> Bool {
-  @relays.size() == 0 and @turns.size() == 0 and @passages.size() == 0
+  @relays.size() == 0 and @turns.size() == 0 and @passages.size() == 0 and @languages.size() == 0
+}
+
+fn State.has_valid_languages(self) -> Bool {
+  claim result == (kinship.has_no_loop(@languages) and @inventions_are_known())
+
+  ids = @languages.all().keys()
+  ids.all(id => not @is_own_ancestor(id)) and ids.all(id => @inventor_knows(id))
+}
+
+fn State.is_own_ancestor(self, id: Text) -> Bool {
+  claim result
+    == (kinship.parent_of(@languages, id) is some(parent_id)
+      and kinship.descends_from(@languages, parent_id, id))
+
+  parent_id = @languages.get(id)?.parent_id else return false
+  kinship.lineage(@languages, parent_id).has(id)
+}
+
+fn State.lists_its_languages(self) -> Bool {
+  claim result == @languages_in_use_are_listed()
+
+  @languages.all().values().all(it => @languages.has(it.parent_id else return true))
+    and @known.all().keys().all(key => @languages.has(key.1))
+    and @waiting.all().values().all(it => @languages.has(it.language_id))
+    and @turns.all().values().all(it => @languages.has(it.language_id))
 }
 
 fn State.has_valid_relays(self) -> Bool {

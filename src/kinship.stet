@@ -37,6 +37,7 @@ pub spec fn are_related(languages: Languages, first: Text, second: Text) -> Bool
 pub fn lineage(languages: Languages, id: Text) -> List<Text> {
   claim result.first() == id
   claim every elder: Text { result.has(elder) == descends_from(languages, id, elder) }
+  claim if has_no_loop(languages) { parent_of(languages, result[result.size - 1]) is none }
 
   var line: List<Text> = [id]
   var seen = Set.of(line)
@@ -61,11 +62,46 @@ pub fn lineage(languages: Languages, id: Text) -> List<Text> {
     is_an_ancestor(languages, id, i, line[i])
   }
 
+  proof all_descend_from_the_last(languages, line)
   line
+}
+
+// `root` is an ancestor of `id` that has no parent.
+pub spec fn is_root_of(languages: Languages, id: Text, root: Text) -> Bool {
+  descends_from(languages, id, root) and parent_of(languages, root) is none
+}
+
+// The suggested order compares families, which comes to the same as looking for a shared ancestor.
+pub proof fn relatives_share_a_root(
+  languages: Languages,
+  first: Text,
+  first_root: Text,
+  second: Text,
+  second_root: Text,
+) {
+  claim if is_root_of(languages, first, first_root) and is_root_of(languages, second, second_root) {
+    are_related(languages, first, second) == (first_root == second_root)
+  }
+
+  prove every elder: Text {
+    if descends_from(languages, first, elder)
+        and descends_from(languages, second, elder)
+        and is_root_of(languages, first, first_root)
+        and is_root_of(languages, second, second_root) {
+      first_root == second_root
+    }
+  } by {
+    an_ancestor_has_the_same_root(languages, first, elder, first_root)
+    an_ancestor_has_the_same_root(languages, second, elder, second_root)
+    an_ancestor_has_the_same_root(languages, elder, first_root, second_root)
+    a_root_has_no_other_ancestor(languages, first_root, second_root)
+  }
 }
 
 // Returns the oldest ancestor, which stands for the whole family.
 pub fn family(languages: Languages, id: Text) -> Text {
+  claim if has_no_loop(languages) { is_root_of(languages, id, result) }
+
   lineage(languages, id).last() else panic("a lineage has the language itself")
 }
 

@@ -60,3 +60,34 @@ test "an order keeps to the links, repeats nobody, and is as long as any" (
 
   expect order.size == most_placed(links, starts, [])
 }
+
+// Works out who could be holding the text once each set of players has had it.
+fn most_placed_by_sets(links: [List<Bool>], starts: [Bool]) -> Int {
+  var holders = List.filled(1 << starts.size, List<Int>()), most = 0
+  for set in 0..holders.size {
+    for player in 0..starts.size {
+      if (set >> player) % 2 == 0 { continue }
+      earlier = set - (1 << player)
+      if if earlier == 0 { starts[player] } else { holders[earlier].any(it => links[it][player]) } {
+        holders[set].push(player)
+        most = max(most, Int(u64(set).count_ones()))
+      }
+    }
+  }
+
+  most
+}
+
+type LargerCount = Int where 9 <= it <= 12
+
+test "the order is still as long as any for up to 12 players" (
+  count: LargerCount,
+  density: Percent,
+  seed: u32,
+) {
+  var rng = random.new(seed)
+  starts = List.filled_by(count, _ => rng.below(100) < density)
+  links = List.filled_by(count, _ => List.filled_by(count, _ => rng.below(200) < density))
+  order = longest_order(count, player => starts[player], (from, to) => links[from][to])
+  expect order.size == most_placed_by_sets(links, starts)
+}

@@ -54,6 +54,57 @@ proof fn parents_are_ancestors(languages: Languages, id: Text, child: Text) {
   descent_carries_on(languages, id, child, parent)
 }
 
+proof fn all_descend_from_the_last(languages: Languages, line: [Text]) {
+  require line.size > 0 and every i in 1..line.size { parent_of(languages, line[i - 1]) == line[i] }
+  claim every id in line { descends_from(languages, id, line[line.size - 1]) }
+
+  last = line[line.size - 1]
+  is_an_ancestor(languages, last, 0, last)
+  if line.size == 1 { return }
+  all_descend_from_the_last(languages, line[..line.size - 1])
+  prove every id in line[..line.size - 1] { descends_from(languages, id, last) } by {
+    parents_are_ancestors(languages, id, line[line.size - 2])
+  }
+}
+
+proof fn nothing_is_above_a_root(languages: Languages, root: Text, generations: Int) {
+  require parent_of(languages, root) is none
+  claim generations <= 0 or ancestor(languages, root, generations) is none
+
+  if generations > 1 { nothing_is_above_a_root(languages, root, generations - 1) }
+}
+
+proof fn a_root_has_no_other_ancestor(languages: Languages, root: Text, elder: Text) {
+  require parent_of(languages, root) is none
+  claim if descends_from(languages, root, elder) { elder == root }
+
+  prove every up: Generations { up.count <= 0 or ancestor(languages, root, up.count) is none } by {
+    nothing_is_above_a_root(languages, root, up.count)
+  }
+}
+
+proof fn an_ancestor_has_the_same_root(languages: Languages, id: Text, elder: Text, root: Text) {
+  require descends_from(languages, id, elder) and is_root_of(languages, id, root)
+  claim is_root_of(languages, elder, root)
+
+  prove every to_elder: Generations, to_root: Generations {
+    if ancestor(languages, id, to_elder.count) == elder
+        and ancestor(languages, id, to_root.count) == root {
+      descends_from(languages, elder, root)
+    }
+  } by {
+    near = max(to_elder.count, 0)
+    far = max(to_root.count, 0)
+    if near <= far {
+      generations_add_up(languages, id, elder, near, far - near)
+      is_an_ancestor(languages, elder, far - near, root)
+    } else {
+      generations_add_up(languages, id, root, far, near - far)
+      nothing_is_above_a_root(languages, root, near - far)
+    }
+  }
+}
+
 // Only `moved` has a new parent, which didn't descend from it.
 spec fn is_a_safe_move(before: Languages, after: Languages, moved: Text) -> Bool {
   (every id: Text { id == moved or parent_of(after, id) == parent_of(before, id) })

@@ -86,6 +86,13 @@ pub fn passage(db: State, user: User, relay_id: Str, author_id: Str) -> Passage?
       and db.turns.row((relay_id, author_id))?.status == :passed
   }
 
+  claim if result is not none { result == db.written(relay_id, author_id) }
+  claim if db.is_valid()
+      and (author_id == user.id
+        or (db.has_ended(relay_id) and db.turns.row((relay_id, author_id))?.status == :passed)) {
+    result == db.written(relay_id, author_id)
+  }
+
   key = (relay_id, author_id)
   is_revealed = db.has_ended(relay_id) and db.turns.get(key)?.status == :passed
   if author_id != user.id and not is_revealed { return none }

@@ -17,6 +17,8 @@ spec fn ancestor(languages: Languages, id: Text, generations: Int) -> Text? {
 spec data Generations { count: Int }
 
 pub spec fn descends_from(languages: Languages, id: Text, elder: Text) -> Bool {
+  opaque
+
   any generations: Generations { ancestor(languages, id, generations.count) == elder }
 }
 
@@ -72,37 +74,38 @@ pub spec fn is_root_of(languages: Languages, id: Text, root: Text) -> Bool {
 }
 
 // The suggested order compares families, which comes to the same as looking for a shared ancestor.
-pub proof fn relatives_share_a_root(
-  languages: Languages,
-  first: Text,
-  first_root: Text,
-  second: Text,
-  second_root: Text,
-) {
-  claim if is_root_of(languages, first, first_root) and is_root_of(languages, second, second_root) {
-    are_related(languages, first, second) == (first_root == second_root)
-  }
+pub proof fn relatives_share_a_root(languages: Languages, id: Text, root: Text, other: Text) {
+  require is_root_of(languages, id, root)
+  claim are_related(languages, other, id) == is_root_of(languages, other, root)
 
   prove every elder: Text {
-    if descends_from(languages, first, elder)
-        and descends_from(languages, second, elder)
-        and is_root_of(languages, first, first_root)
-        and is_root_of(languages, second, second_root) {
-      first_root == second_root
+    if descends_from(languages, other, elder) and descends_from(languages, id, elder) {
+      descends_from(languages, other, root)
     }
   } by {
-    an_ancestor_has_the_same_root(languages, first, elder, first_root)
-    an_ancestor_has_the_same_root(languages, second, elder, second_root)
-    an_ancestor_has_the_same_root(languages, elder, first_root, second_root)
-    a_root_has_no_other_ancestor(languages, first_root, second_root)
+    an_ancestor_has_the_same_root(languages, id, elder, root)
+    descent_carries_on(languages, other, elder, root)
   }
 }
 
 // Returns the oldest ancestor, which stands for the whole family.
 pub fn family(languages: Languages, id: Text) -> Text {
   claim if has_no_loop(languages) { is_root_of(languages, id, result) }
+  claim if has_no_loop(languages) {
+    every root: Text {
+      if is_root_of(languages, id, root) { root == result }
+    }
+  }
 
-  lineage(languages, id).last() else panic("a lineage has the language itself")
+  oldest = lineage(languages, id).last() else panic("a lineage has the language itself")
+  prove every root: Text {
+    if has_no_loop(languages) and is_root_of(languages, id, root) { root == oldest }
+  } by {
+    an_ancestor_has_the_same_root(languages, id, oldest, root)
+    a_root_has_no_other_ancestor(languages, oldest, root)
+  }
+
+  oldest
 }
 
 // Returns the nearest ancestor that two languages share, or none if they're unrelated.

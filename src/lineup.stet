@@ -2,7 +2,7 @@
 import server/backend { User }
 import ./access
 import ./kinship
-import ./matching
+import ./matching { is_eligible, knows_a_relative }
 import ./planner
 import ./relays { Player }
 import ./state { State }
@@ -26,16 +26,87 @@ pub data Lineup {
   holder_conflict: Conflict?,
 }
 
+// ## What a lineup has to say
+
+// It's about the newest passage, and names that passage's language.
+spec fn Lineup.follows_the_newest(self, db: State, relay_id: Text) -> Bool {
+  db.is_newest(relay_id, @latest.id)
+    and db.link(relay_id, @latest.id)?.language_id == @latest.language_id
+}
+
+// The suggested player is waiting and eligible, and there's none only if nobody is.
+spec fn Lineup.suggests_fairly(self, db: State, relay_id: Text) -> Bool {
+  if @suggested_id is some(player_id) {
+    is_eligible(db, relay_id, @latest.language_id, player_id)
+  } else {
+    every player_id: Text {
+      not is_eligible(db, relay_id, @latest.language_id, player_id)
+    }
+  }
+}
+
+// Each waiting player is listed once with their language, and has a conflict just if they know a
+// relative of `language_id`. Nobody else is listed.
+spec fn lists_the_queue(listed: [Candidate], db: State, relay_id: Text, language_id: Text) -> Bool {
+  (every it in listed {
+    db.waiting.row((relay_id, it.player.id))?.language_id == it.player.language_id
+      and (it.conflict is not none) == knows_a_relative(db, it.player.id, language_id)
+  })
+    and (every player_id: Text {
+      if db.waiting.row((relay_id, player_id)) is not none {
+        any it in listed { it.player.id == player_id }
+      }
+    })
+    and repeats_nobody(listed)
+}
+
+spec fn repeats_nobody(listed: [Candidate]) -> Bool {
+  every i in 0..listed.size, j in 0..i { listed[j].player.id != listed[i].player.id }
+}
+
+// Nobody in the order knows a relative of the language that the player before them writes in.
+spec fn can_be_followed(order: [Candidate], db: State) -> Bool {
+  every i in 1..order.size {
+    not knows_a_relative(db, order[i].player.id, order[i - 1].player.language_id)
+  }
+}
+
+// The player is still writing, and knows a relative of the language that they were handed.
+spec fn holds_a_relative(db: State, relay_id: Text, player_id: Text) -> Bool {
+  turn = db.turns.row((relay_id, player_id)) else return false
+  source_id = turn.source_id else return false
+  source = db.turns.row((relay_id, source_id)) else return false
+  turn.status == :writing and knows_a_relative(db, player_id, source.language_id)
+}
+
+// ## Working it out
+
 // Returns none if the relay has ended.
 export query next(user: User, db: State, relay_id: Text) -> Lineup? {
+  claim succeeds == db.relays.has(relay_id)
+  claim if succeeds { (result is none) == db.has_ended(relay_id) }
+  claim if succeeds and result is some(lineup) { lineup.follows_the_newest(db, relay_id) }
+  claim if succeeds and result is some(lineup) { lineup.suggests_fairly(db, relay_id) }
+  claim if succeeds and result is some(lineup) {
+    lineup.suggested_id == lineup.planned.first()?.player.id
+  }
+
+  claim if succeeds and result is some(lineup) {
+    lists_the_queue(lineup.planned + lineup.left_out, db, relay_id, lineup.latest.language_id)
+  }
+
+  claim if succeeds and result is some(lineup) and db.is_valid() {
+    can_be_followed(lineup.planned, db)
+  }
+
+  claim if succeeds and result is some(lineup) {
+    (lineup.holder_conflict is not none) == holds_a_relative(db, relay_id, lineup.latest.id)
+  }
+
   relay = access.relay(db, user, relay_id)
   if relay.ended_at is not none { return none }
   (latest_id, turn) = db.latest_turn(relay_id) else panic("the opening is only dropped at the end")
-  candidates = db.queue_of(relay_id).map(((id, entrant)) => Candidate {
-    player: relays.player(user, db, id, entrant.language_id),
-    conflict: conflict(db, id, turn.language_id),
-  })
-
+  candidates = candidates_for(user, db, relay_id, turn.language_id)
   planned = plan(db, candidates)
   Lineup {
     latest: relays.player(user, db, latest_id, turn.language_id),
@@ -47,7 +118,18 @@ export query next(user: User, db: State, relay_id: Text) -> Lineup? {
   }
 }
 
+fn candidates_for(user: User, db: State, relay_id: Str, language_id: Str) -> List<Candidate> {
+  claim lists_the_queue(result, db, relay_id, language_id)
+
+  db.queue_of(relay_id).map(((id, entrant)) => Candidate {
+    player: relays.player(user, db, id, entrant.language_id),
+    conflict: conflict(db, id, language_id),
+  })
+}
+
 fn conflict(db: State, player_id: Str, language_id: Str) -> Conflict? {
+  claim (result is not none) == knows_a_relative(db, player_id, language_id)
+
   clash = try matching.clash(db, player_id, language_id)
   Conflict {
     known: db.language_name(clash.known_id),
@@ -63,6 +145,16 @@ fn holder_conflict(db: State, relay_id: Str, player_id: Str, turn: state.Turn) -
 
 // The plan compares every two players, so it finds each one's families just once.
 fn plan(db: State, candidates: [Candidate]) -> List<Candidate> {
+  claim every it in result { candidates.has(it) }
+  claim if repeats_nobody(candidates) { repeats_nobody(result) }
+  claim if result.first() is some(first) {
+    first.conflict is none
+  } else {
+    every it in candidates { it.conflict is not none }
+  }
+
+  claim if kinship.has_no_loop(db.languages) { can_be_followed(result, db) }
+
   writes_in = candidates.map(it => kinship.family(db.languages, it.player.language_id))
   knows = candidates.map(it => families_known(db, it.player.id))
   order = planner.longest_order(
@@ -75,5 +167,33 @@ fn plan(db: State, candidates: [Candidate]) -> List<Candidate> {
 }
 
 fn families_known(db: State, player_id: Str) -> Set<Text> {
-  Set.of(db.known.all().under(player_id).keys().map(key => kinship.family(db.languages, key.1)))
+  claim if kinship.has_no_loop(db.languages) {
+    every language_id: Text, root: Text {
+      if kinship.is_root_of(db.languages, language_id, root) {
+        result.has(root) == knows_a_relative(db, player_id, language_id)
+      }
+    }
+  }
+
+  roots =
+    Set.of(db.known.all().under(player_id).keys().map(key => kinship.family(db.languages, key.1)))
+  prove every root: Text {
+    if kinship.has_no_loop(db.languages) {
+      roots.has(root) == any known_id: Text {
+        db.known.contents().has((player_id, known_id))
+          and kinship.is_root_of(db.languages, known_id, root)
+      }
+    }
+  }
+
+  prove every language_id: Text, root: Text, known_id: Text {
+    if kinship.is_root_of(db.languages, language_id, root) {
+      kinship.are_related(db.languages, known_id, language_id)
+        == kinship.is_root_of(db.languages, known_id, root)
+    }
+  } by {
+    kinship.relatives_share_a_root(db.languages, language_id, root, known_id)
+  }
+
+  roots
 }

@@ -38,8 +38,20 @@ pub fn suggestion(db: State, relay_id: Text, language_id: Text, preferred: Text?
     every player_id: Text { not is_eligible(db, relay_id, language_id, player_id) }
   }
 
+  claim if preferred is some(player_id) and is_eligible(db, relay_id, language_id, player_id) {
+    result == player_id
+  }
+
   var found: Text? = none
-  for (_, player_id) in db.waiting.all().under(relay_id).keys() {
+  keys = db.waiting.all().under(relay_id).keys()
+  for done, (_, player_id) in keys {
+    invariant if found is some(id) { is_eligible(db, relay_id, language_id, id) }
+    invariant every (_, id) in keys[..done] {
+      if is_eligible(db, relay_id, language_id, id) {
+        found is not none and (id != preferred or found == id)
+      }
+    }
+
     if (found is none or player_id == preferred) and clash(db, player_id, language_id) is none {
       found = player_id
     }

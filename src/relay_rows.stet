@@ -82,6 +82,41 @@ pub fn State.turns_in(self, relay_id: Str) -> List<(Text, Turn)> {
     .sorted_by(((_, turn)) => (turn.number, turn.status != :dropped, turn.began_at))
 }
 
+// Returns the turns that were passed on, from the opening onward.
+pub fn State.passed_turns(self, relay_id: Str) -> List<(Text, Turn)> {
+  claim every (player_id, turn) in result {
+    @turns.row((relay_id, player_id)) == turn and turn.status == :passed
+  }
+
+  claim every player_id: Text {
+    if @turns.row((relay_id, player_id)) is some(turn) and turn.status == :passed {
+      result.has((player_id, turn))
+    }
+  }
+
+  claim if @is_valid() {
+    every i, (_, turn) in result {
+      turn.number == i + 1 and turn.source_id == if i == 0 { none } else { some(result[i - 1].0) }
+    }
+  }
+
+  passed = @turns_in(relay_id).filter(((_, turn)) => turn.status == :passed)
+  prove if @is_valid() {
+    every i in 0..passed.size, j in 0..i { passed[j].1.number < passed[i].1.number }
+  }
+
+  prove if @is_valid() {
+    every i in 0..passed.size {
+      passed[i].1.number == i + 1
+        and passed[i].1.source_id == if i == 0 { none } else { some(passed[i - 1].0) }
+    }
+  } by {
+    passed_turns_count_up(self, relay_id, passed, passed.size)
+  }
+
+  passed
+}
+
 // Returns the turn at the end of the chain, with its player's id.
 pub fn State.latest_turn(self, relay_id: Str) -> (Text, Turn)? {
   claim if result is some((player_id, turn)) {
@@ -109,9 +144,19 @@ pub fn State.holder_of(self, relay_id: Str) -> Text? {
 
 // Returns each waiting player with their id, longest wait first.
 pub fn State.queue_of(self, relay_id: Str) -> List<(Text, Entrant)> {
+  claim every (player_id, entrant) in result { @waiting.row((relay_id, player_id)) == entrant }
+  claim every player_id: Text {
+    if @waiting.row((relay_id, player_id)) is some(entrant) { result.has((player_id, entrant)) }
+  }
+
+  claim every i in 0..result.size, j in 0..i {
+    result[j].0 != result[i].0 and result[j].1.joined_at <= result[i].1.joined_at
+  }
+
   @waiting.all()
     .under(relay_id)
-    .map(row => (row.key().1, row.value()))
+    .to_list()
+    .map(((key, entrant)) => (key.1, entrant))
     .sorted_by(((_, entrant)) => entrant.joined_at)
 }
 

@@ -95,6 +95,8 @@ fn shown_turn(user: User, db: State, player_id: Str, turn: Turn) -> ShownTurn {
 }
 
 pub fn player(user: User, db: State, id: Str, language_id: Str) -> Player {
+  claim result.id == id and result.language_id == language_id
+
   language = db.language_name(language_id)
   Player { id, name: account.name_of(db, id), language_id, language, is_me: id == user.id }
 }

@@ -142,6 +142,55 @@ pub proof fn only_the_newest_turn_is_open(db: State, relay_id: Text) {
   }
 }
 
+// A turn's source is in the list and is one place earlier, so the numbers have no gap.
+proof fn passed_turns_count_up(db: State, relay_id: Text, passed: [(Text, Turn)], count: Size) {
+  require db.turns_follow_their_sources() and count <= passed.size
+  require every (player_id, turn) in passed { db.turns.row((relay_id, player_id)) == turn }
+  require every player_id: Text {
+    if db.turns.row((relay_id, player_id)) is some(turn) and turn.status == :passed {
+      passed.has((player_id, turn))
+    }
+  }
+
+  require every i in 0..passed.size, j in 0..i { passed[j].1.number < passed[i].1.number }
+  claim every i in 0..count {
+    passed[i].1.number == i + 1
+      and passed[i].1.source_id == if i == 0 { none } else { some(passed[i - 1].0) }
+  }
+
+  if count == 0 { return }
+  passed_turns_count_up(db, relay_id, passed, count - 1)
+  (player_id, turn) = passed[count - 1]
+  prove db.turns.row((relay_id, player_id)) == turn
+  prove count == 1 or passed[count - 2].1.number < turn.number
+  source_id = turn.source_id else return
+  source = db.turns.row((relay_id, source_id)) else return
+  prove passed.has((source_id, source))
+  at = passed.find((source_id, source)) else return
+  prove at == count - 2
+}
+
+// What the player who holds the text was handed is the newest passage that was passed on.
+pub proof fn the_holder_has_the_newest_passage(
+  db: State,
+  relay_id: Text,
+  holder_id: Text,
+  other_id: Text,
+) {
+  require db.is_valid()
+  claim if db.link(relay_id, holder_id) is some(turn)
+      and turn.status == :writing
+      and db.link(relay_id, other_id) is some(other)
+      and other_id != holder_id {
+    other.status == :passed
+      and turn.source_id is some(source_id)
+      and db.link(relay_id, source_id) is some(source)
+      and (other_id == source_id or other.number < source.number)
+  }
+
+  only_the_newest_turn_is_open(db, relay_id)
+}
+
 // Every place before a turn's is held by one that was passed on.
 pub proof fn chain_has_no_gap(db: State, relay_id: Text, player_id: Text, number: Size) {
   require db.turns_follow_their_sources()

@@ -9,6 +9,16 @@ const max_waiting = planner.max_players
 
 // Someone who is already waiting changes their language, and keeps their place.
 export mutation sign_up(user: User, edit db: State, now: Now, relay_id: Text, language_id: Text) {
+  claim succeeds
+    == ((old db).is_running(relay_id)
+      and (old db).is_inventor(language_id, user.id)
+      and not (old db).turns.has((relay_id, user.id))
+      and ((old db).waiting.has((relay_id, user.id))
+        or (old db).waiting.count_under(relay_id) < 60))
+  claim if succeeds {
+    db.waiting.row((relay_id, user.id))?.language_id == language_id
+  }
+
   _ = access.running_relay(db, user, relay_id)
   access.check_inventor(db, user, language_id)
   key = (relay_id, user.id)

@@ -125,6 +125,8 @@ pub fn State.latest_turn(self, relay_id: Str) -> (Text, Turn)? {
     every player_id: Text { @link(relay_id, player_id) is none }
   }
 
+  claim if @is_valid() and @is_running(relay_id) { result is not none }
+
   @turns_in(relay_id).last_where(((_, turn)) => turn.status != :dropped)
 }
 
@@ -207,6 +209,12 @@ fn players_sign_themselves_up(before: State, after: State, user_id: Str) -> Bool
     } else {
       player_id == user_id or before.is_host(relay_id, user_id) or after.turns.has(key)
     }
+  })
+}
+
+fn queues_fit_the_planner(before: State, after: State) -> Bool {
+  after.waiting.all_changes(before.waiting, (key, was, _) => {
+    was is not none or after.waiting.count_under(key.0) <= planner.max_players
   })
 }
 

@@ -11,6 +11,7 @@ import server/saved_state
 import server/store
 import ./kinship
 import ./matching
+import ./planner
 import ./roles { Role }
 
 // A form shows the message that follows each `where`.
@@ -109,6 +110,12 @@ pub State is saved_state.Stored {
       players_sign_themselves_up(before, after, user_id),
     )
     proved require kept_sign_ups
+
+    kept_queues = tx.keeps_rule(
+      "no more players wait than can be put in order",
+      queues_fit_the_planner(before, after),
+    )
+    proved require kept_queues
 
     kept_matches = tx.keeps_rule(
       "nobody is handed a relative of a language that they know",

@@ -165,6 +165,16 @@ test "players sign themselves up, with a language of their own" {
   }
 }
 
+test "no more players wait than can be put in order" {
+  rule = "no more players wait than can be put in order"
+  var db = sample()
+  db.waiting.remove(("r", "cy"))
+  already_waiting = each(59, 60)
+  for number in 1..already_waiting { db.waiting.put(("r", "player {number}"), entrant("tal")) }
+  expect broken_from(db, "cy", it => it.waiting.put(("r", "cy"), entrant("kethri")))
+    == if already_waiting == 59 { none } else { some(rule) }
+}
+
 test "nobody is handed a relative of a language that they know" {
   rule = "nobody is handed a relative of a language that they know"
   db = after_bo_passes()
@@ -287,6 +297,7 @@ test "a release starts only on valid rows" {
   expect not would_start(db => db.turns.remove(("r", "ann")))
   expect not would_start(db => db.passages.remove(("r", "ann")))
   expect not would_start(db => put_passage(edit db, "bo", "ann"))
+  expect not would_start(db => db.waiting.put(each(("r", "bo"), ("owl", "bo")), entrant("oru")))
 
   stray = each(turn(2, "kethri", "ann"), turn(3, "kethri", "ann"), turn(3, "kethri", "bo"))
   expect not would_start(db => hand_to(edit db, "cy", stray))

@@ -43,6 +43,8 @@ export query chapters(user: User, db: State, relay_id: Text) -> List<Chapter> {
 
   if access.relay(db, user, relay_id).ended_at is none { return [] }
   db.passed_turns(relay_id).map(((player_id, turn)) => {
+    // So valid rows never reach this panic.
+    prove if db.is_valid() { access.passage(db, user, relay_id, player_id) is not none }
     passage = access.passage(db, user, relay_id, player_id)
       else panic("it was saved before it was passed on")
     Chapter {

@@ -9,6 +9,35 @@ import ./notices
 import ./passages { Writing }
 import ./state { Relay, State, Turn }
 
+// Whether `player_id` is now writing, from the passage of `source_id`.
+spec fn holds_passage(db: State, relay_id: Text, player_id: Text, source_id: Text) -> Bool {
+  db.turns.row((relay_id, player_id)) is some(turn)
+    and turn.status == :writing
+    and turn.source_id == source_id
+}
+
+// The user holds the text, and has seen their passage, which is ready. They've chosen an eligible
+// player, or nobody if there's none.
+spec fn may_pass_on(
+  db: State,
+  user_id: Text,
+  relay_id: Text,
+  seen: Writing,
+  next_id: Text?,
+) -> Bool {
+  turn = db.turns.row((relay_id, user_id)) else return false
+  turn.status == :writing
+    and seen.is_saved_as(db, relay_id, user_id)
+    and readiness.problem(seen.text, seen.word_list, seen.meaning) is none
+    and if next_id is some(player_id) {
+      matching.is_eligible(db, relay_id, turn.language_id, player_id)
+    } else {
+      every player_id: Text {
+        not matching.is_eligible(db, relay_id, turn.language_id, player_id)
+      }
+    }
+}
+
 // Locks the user's passage, and hands it to `next_id`. That's none only if no eligible player
 // remains, and then the passage waits for one to sign up, or for the relay to end.
 export mutation pass_on(
@@ -19,9 +48,19 @@ export mutation pass_on(
   seen: Seen<Writing>,
   next_id: Text?,
 ) {
+  claim if (old db).is_valid() {
+    succeeds == may_pass_on(old db, user.id, relay_id, seen.value, next_id)
+  }
+
+  claim if succeeds { db.turns.row((relay_id, user.id))?.status == :passed }
+  claim if succeeds and next_id is some(player_id) {
+    holds_passage(db, relay_id, player_id, user.id)
+  }
+
   turn = access.open_turn(db, user, relay_id)
   writing = passages.own_writing(db, user, relay_id)
   seen.check_unchanged(writing)
+  proof state.only_the_newest_turn_is_open(db, relay_id)
   if readiness.problem(writing.text, writing.word_list, writing.meaning) is some(problem) {
     fail calls.invalid(problem)
   }
@@ -38,6 +77,22 @@ export mutation pass_on(
   }
 }
 
+// The newest passage is locked, the user is its author or the host, and the player is eligible.
+spec fn may_hand_on(
+  db: State,
+  user_id: Text,
+  relay_id: Text,
+  source_id: Text,
+  next_id: Text,
+) -> Bool {
+  db.is_running(relay_id)
+    and (user_id == source_id or db.relays.row(relay_id)?.host_id == user_id)
+    and db.is_newest(relay_id, source_id)
+    and db.turns.row((relay_id, source_id)) is some(source)
+    and source.status == :passed
+    and matching.is_eligible(db, relay_id, source.language_id, next_id)
+}
+
 // Hands on a locked passage that nobody holds. It's named by its author, so that a screen which is
 // out of date can't hand on a later one.
 export mutation hand_on(
@@ -48,6 +103,12 @@ export mutation hand_on(
   source_id: Text,
   next_id: Text,
 ) {
+  claim if (old db).is_valid() {
+    succeeds == may_hand_on(old db, user.id, relay_id, source_id, next_id)
+  }
+
+  claim if succeeds { holds_passage(db, relay_id, next_id, source_id) }
+
   access.check_acts_for(db, user, relay_id, source_id)
   begin_turn(edit db, edit tx, relay_id, source_id, next_id)
 }
@@ -86,6 +147,15 @@ fn tell_host(db: State, edit tx: Tx, relay_id: Str) {
 
 // Returns the turn whose passage is to be handed on, unless it's unfinished or someone has it.
 fn free_passage(db: State, relay_id: Str, source_id: Str) -> Turn {
+  claim if db.is_valid() {
+    succeeds
+      == (db.link(relay_id, source_id)?.status == :passed and db.is_newest(relay_id, source_id))
+  }
+
+  claim if succeeds {
+    db.turns.row((relay_id, source_id)) == result and result.status == :passed
+  }
+
   source = db.turns.get((relay_id, source_id)) else fail calls.not_found("There's no such passage.")
   if source.status != :passed {
     fail calls.invalid("Its author hasn't passed that passage on.")
@@ -93,6 +163,16 @@ fn free_passage(db: State, relay_id: Str, source_id: Str) -> Turn {
 
   if db.turns.find(it => it.place, (relay_id, source.number + 1)) is not none {
     fail calls.invalid("That passage has already been handed to someone.")
+  }
+
+  prove every other_id: Text {
+    if db.is_valid() and db.link(relay_id, other_id) is some(other) {
+      other.number <= source.number + 1
+    }
+  } by {
+    if db.link(relay_id, other_id) is some(other) and other.number > source.number + 1 {
+      state.chain_has_no_gap(db, relay_id, other_id, source.number + 1)
+    }
   }
 
   source
@@ -124,6 +204,8 @@ export mutation end_relay(
   relay_id: Text,
   seen_holder: Seen<Text?>,
 ) {
+  claim if succeeds { db.has_ended(relay_id) }
+
   relay = access.hosted_relay(db, user, relay_id)
   holder_id = db.holder_of(relay_id)
   seen_holder.check_unchanged(

@@ -9,6 +9,7 @@ pub spec fn State.is_valid(self) -> Bool {
     and @open_turns_are_in_running_relays()
     and @passed_turns_have_passages()
     and @authors_own_their_passages()
+    and @waiting_players_have_no_turn()
     and kinship.has_no_loop(@languages)
     and @inventions_are_known()
     and @languages_in_use_are_listed()
@@ -87,6 +88,12 @@ pub spec fn State.authors_own_their_passages(self) -> Bool {
   }
 }
 
+pub spec fn State.waiting_players_have_no_turn(self) -> Bool {
+  every key: (Text, Text) {
+    if @waiting.row(key) is not none { @relays.row(key.0) is not none and @turns.row(key) is none }
+  }
+}
+
 pub spec fn State.inventions_are_known(self) -> Bool {
   every id: Text {
     if @languages.row(id) is some(language) and language.is_invention {
@@ -115,6 +122,10 @@ pub spec fn State.languages_in_use_are_listed(self) -> Bool {
 }
 
 // ## What follows from those
+
+pub spec fn State.is_running(self, relay_id: Text) -> Bool {
+  @relays.row(relay_id) is some(relay) and relay.ended_at is none
+}
 
 // Whether a player's turn is at the end of the chain.
 pub spec fn State.is_newest(self, relay_id: Text, player_id: Text) -> Bool {
@@ -260,6 +271,7 @@ fn starts_valid(before: State, after: State) -> Bool {
     or (after.has_valid_relays()
       and after.has_valid_turns()
       and after.has_valid_passages()
+      and after.has_valid_queues()
       and after.has_valid_languages()
       and after.lists_its_languages())
 }
@@ -303,6 +315,12 @@ fn State.has_valid_passages(self) -> Bool {
   claim result == @authors_own_their_passages()
 
   @passages.all().keys().all(key => @passages.get(key)?.owner == key.1)
+}
+
+fn State.has_valid_queues(self) -> Bool {
+  claim result == @waiting_players_have_no_turn()
+
+  @waiting.all().keys().all(key => @relays.has(key.0) and not @turns.has(key))
 }
 
 fn State.has_valid_turns(self) -> Bool {

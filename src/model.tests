@@ -1,0 +1,275 @@
+// Plays random steps, fair and unfair, on the server and on a plain model of NOTES.md. They have to
+// agree on which are accepted, and on all that each player then sees.
+import calls { Edit, Seen }
+import random
+import server/scenarios { kill, start }
+import ./access { Clue }
+import ./club { Member, member }
+import ./languages { set_parent }
+import ./main { play }
+import ./passages { Desk, Writing }
+import ./state { TurnStatus }
+import ./knowledge
+import ./lineup
+import ./queue
+import ./story
+import ./turns
+
+// A player and their language have the same number.
+const players = 5
+const host = 0
+
+type Step =
+  | sign_up
+  | remove(player: Int)
+  | set_known(language: Int, is_known: Bool)
+  | set_parent(parent: Int?)
+  | write(Writing)
+  | pass_on(next: Int?)
+  | hand_on(source: Int, next: Int)
+  | drop(player: Int)
+  | end
+  | restart
+
+data Stop { player: Int, source: Int?, status: TurnStatus = :writing }
+
+data Model {
+  parents: List<Int?> = List.filled(players, none),
+  learned: Set<(Int, Int)> = Set(),
+  writings: List<Writing> = List.filled(players, Writing {}),
+  waiting: List<Int> = [],
+  stops: List<Stop> = [Stop { player: host, source: none }],
+  has_ended: Bool = false,
+}
+
+fn Model.ancestors(self, language: Int) -> List<Int> {
+  var found: List<Int> = [language]
+  while @parents[found[found.size - 1]] is some(parent) { found.push(parent) }
+  found
+}
+
+fn Model.knows_a_relative(self, player: Int, language: Int) -> Bool {
+  for known in 0..players {
+    if known != player and not @learned.has((player, known)) { continue }
+    if @ancestors(known).any(elder => @ancestors(language).has(elder)) { return true }
+  }
+
+  false
+}
+
+fn Model.eligible(self, language: Int) -> List<Int> {
+  @waiting.filter(player => not @knows_a_relative(player, language))
+}
+
+fn Model.with_status(self, status: TurnStatus) -> List<Int> {
+  @stops.filter(stop => stop.status == status).map(stop => stop.player)
+}
+
+fn Model.holder(self) -> Int? { @with_status(:writing).first() }
+
+fn Model.newest(self) -> Int { @holder() else (@with_status(:passed).last() else host) }
+
+fn Model.close_turn(edit self, status: TurnStatus) {
+  for edit stop in @stops {
+    if stop.status == :writing { stop.status = status }
+  }
+}
+
+fn Model.begin_turn(edit self, source: Int, player: Int) {
+  @waiting.retain(it => it != player)
+  @stops.push(Stop { player, source })
+}
+
+fn Model.allows(self, actor: Int, step: Step) -> Bool {
+  match step {
+    :restart => true
+    :set_known(language, is_known) => is_known or language != actor
+    :set_parent(parent) => not @ancestors(parent else return true).has(actor)
+    _ if @has_ended => false
+    :sign_up => not @stops.any(it => it.player == actor)
+    :remove(player) => [player, host].has(actor) and not @stops.any(it => it.player == player)
+    :write(_) => @holder() == actor
+    :pass_on(next) => {
+      own = @writings[actor]
+      is_ready = own.text != "" and own.meaning != "" and own.word_list != ""
+      is_fair = if next is some(it) {
+        @eligible(actor).has(it)
+      } else {
+        @eligible(actor).is_empty()
+      }
+
+      @holder() == actor and is_ready and is_fair
+    }
+    :hand_on(source, next) => [source, host].has(actor)
+      and @holder() is none
+      and @newest() == source
+      and @eligible(source).has(next)
+    :drop(player) => [player, host].has(actor)
+      and player != host
+      and (@holder() == player or @with_status(:dropped).has(player))
+    :end => actor == host
+  }
+}
+
+fn Model.apply(edit self, actor: Int, step: Step) {
+  match step {
+    :restart => {}
+    :set_known(language, true) => _ = @learned.add((actor, language))
+    :set_known(language, false) => _ = @learned.swap_remove((actor, language))
+    :set_parent(parent) => @parents[actor] = parent
+    :sign_up => if not @waiting.has(actor) { @waiting.push(actor) }
+    :remove(player) => @waiting.retain(it => it != player)
+    :write(writing) => @writings[actor] = writing
+    :pass_on(next) => {
+      @close_turn(:passed)
+      if next is some(player) { @begin_turn(actor, player) }
+    }
+    :hand_on(source, next) => @begin_turn(source, next)
+    :drop(player) => if @holder() == player { @close_turn(:dropped) }
+    :end => {
+      @close_turn(:dropped)
+      @has_ended = true
+    }
+  }
+}
+
+// Tries every order.
+fn Model.most_reached(self, language: Int, left: [Int]) -> Int {
+  takers = left.filter(player => not @knows_a_relative(player, language))
+  takers.map(player => 1 + @most_reached(player, left.filter(it => it != player))).max() else 0
+}
+
+// ## The real relay
+
+data Relay { id: Text, members: List<Member> }
+
+// Fails if the server refuses the step.
+fn Relay.send(self, model: Model, actor: Int, step: Step) {
+  (me, ids) = (@members[actor], @members.map(it => copy it.id))
+  match step {
+    :restart => {
+      kill()
+      start([])
+    }
+    :set_known(language, is_known) =>
+      me.client.send(Server.knowledge.set_known(@members[language].language_id, is_known))
+    :set_parent(parent) =>
+      set_parent(me.client, me.language_id, parent.map(it => copy @members[it].language_id))
+    :sign_up => me.sign_up(@id)
+    :remove(player) => me.client.send(Server.queue.remove(@id, ids[player]))
+    :write(writing) => me.write(@id, writing)
+    :pass_on(next) => me.client.send(
+      Server.turns.pass_on(@id, Seen.of(model.writings[actor]), next.map(it => copy ids[it]))
+    )
+    :hand_on(source, next) => me.hand_on(@id, ids[source], ids[next])
+    :drop(player) => me.drop(@id, ids[player])
+    :end => me.end(@id, model.holder().map(it => copy ids[it]))
+  }
+}
+
+fn Relay.number_of(self, id: Str) -> Int {
+  @members.find_where(it => it.id == id) else panic("a stranger")
+}
+
+fn Relay.compare(self, model: Model, viewer: Int) {
+  me = @members[viewer]
+  source =
+    model.stops.first_where(it => it.player == viewer)?.source.map(it => copy model.writings[it])
+  received = source.map(it => Clue { text: it.text, word_list: it.word_list, notes: it.notes })
+  expect me.desk(@id) == Desk { received, own: model.writings[viewer] }
+
+  progress = me.progress(@id)
+  expect progress.waiting.map(it => @number_of(it.id)) == model.waiting
+  expect progress.turns.map(it => (@number_of(it.player.id), it.status))
+    == model.stops.map(it => (it.player, it.status))
+
+  revealed = model.with_status(:passed).filter(_ => model.has_ended)
+  expect me.client.send(Server.story.chapters(@id))
+      .map(it => (@number_of(it.player.id), it.writing))
+    == revealed.map(it => (it, copy model.writings[it]))
+
+  upcoming = me.client.send(Server.lineup.next(@id))
+  expect (upcoming is none) == model.has_ended
+  if upcoming is some(it) { @compare_lineup(model, viewer, it) }
+}
+
+fn Relay.compare_lineup(self, model: Model, viewer: Int, upcoming: lineup.Lineup) {
+  newest = model.newest()
+  listed = (upcoming.planned + upcoming.left_out).map(
+    it => (@number_of(it.player.id), it.conflict is none)
+  )
+  expect listed.sorted() == model.waiting.sorted().map(it => (it, model.eligible(newest).has(it)))
+  expect @number_of(upcoming.latest.id) == newest
+  expect upcoming.planned.size == model.most_reached(newest, model.waiting)
+  expect upcoming.suggested_id == upcoming.planned.first()?.player.id
+  expect upcoming.may_hand_on == (model.holder() is none and [newest, host].has(viewer))
+
+  held = model.stops.first_where(it => it.status == :writing)?.source
+  expect (upcoming.holder_conflict is not none)
+    == (held is some(language) and model.knows_a_relative(newest, language))
+}
+
+// ## Choosing steps
+
+// Anyone may try anything, but steps that move the text along are the likeliest.
+fn Model.random_step(self, edit rng: random.Rng, number: Int, is_late: Bool) -> (Int, Step) {
+  (anyone, other) = (rng.below(players), rng.below(players))
+  author = if rng.below(4) == 0 { anyone } else { @newest() }
+  next = if rng.below(3) == 0 { some(other) } else { @eligible(author).first() }
+  match rng.below(20) {
+    0..=3 => (anyone, :sign_up)
+    4 => (anyone, :remove(other))
+    5..=6 => (anyone, :set_known(other, rng.below(2) == 0))
+    7..=8 => (anyone, :set_parent(if rng.below(2) == 0 { some(other) } else { none }))
+    9..=11 => (author, :write(random_writing(edit rng, number)))
+    12..=14 => (author, :pass_on(next))
+    15..=16 => ([anyone, author, host][rng.below(3)], :hand_on(author, next else other))
+    17 => ([anyone, author, host][rng.below(3)], :drop(author))
+    _ if is_late => (anyone, :end)
+    else => (anyone, if rng.below(4) == 0 { :restart } else { :sign_up })
+  }
+}
+
+// Each part is different from every other, and one may be missing.
+fn random_writing(edit rng: random.Rng, number: Int) -> Writing {
+  missing = rng.below(12)
+  parts = List.filled_by(
+    4,
+    part => state.ShortText.of(if part == missing { "" } else { "part {part} = step {number}" })
+      else panic("too long"),
+  )
+  Writing { text: parts[0], word_list: parts[1], notes: parts[2], meaning: parts[3] }
+}
+
+test "the server agrees with a plain model of a relay" (seed: u32) with scenarios {
+  set_time_limit(2m)
+  play(() => {
+    members: List<Member> = [
+      member("Ann", "Velish"), member("Bo", "Oru"), member("Cy", "Kethri"), member("Di", "Tal"),
+      member("Ed", "Yun"),
+    ]
+    relay = Relay { id: members[host].start("The Fox"), members }
+    var model = Model {}, rng = random.new(seed)
+    for number in 0..=70 {
+      (actor, step) = if number == 65 {
+        (host, Step.end)
+      } else {
+        model.random_step(edit rng, number, number > 50)
+      }
+
+      is_accepted = {
+        relay.send(model, actor, step)
+        true
+      } catch refusal {
+        expect refusal.kind is :invalid | :forbidden | :not_found
+        false
+      }
+
+      expect (number, actor, step, is_accepted) == (number, actor, step, model.allows(actor, step))
+      if is_accepted { model.apply(actor, step) }
+      relay.compare(model, number % players)
+    }
+
+    for viewer in 0..players { relay.compare(model, viewer) }
+  })
+}

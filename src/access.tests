@@ -1,7 +1,7 @@
 import calls { Edit, Seen }
 import server/access_test { Customer }
 import server/request_search
-import server/scenarios { Reply, anonymous }
+import server/scenarios { Reply, TestClient, anonymous }
 import server/two_worlds
 import ./account { joined, signed_in }
 import ./club { Club, Member, dog, fox, member, new_club }
@@ -13,6 +13,7 @@ import ./people { invited }
 import ./state { Title }
 import ./turns
 import ./queue
+import ./reset
 
 // This fails if a user can see or change what's another's, or use what's only for staff. It finds
 // each export by itself. What the app is meant to share is listed here.
@@ -37,10 +38,9 @@ test "each route keeps users apart" with scenarios {
   ])
 }
 
-// Each search takes a quarter of a minute, so this makes two and not the usual 128.
-test "no request breaks a rule or panics" with scenarios {
+test "no request breaks a rule or panics" (seed: request_search.Seed) with scenarios {
   set_time_limit(5m)
-  request_search.run(play, each(1, 2), set_up_users)
+  request_search.run(play, seed, set_up_users)
 }
 
 // The first test lets a `:shared` route send anything. This one plays a scene twice, changing only
@@ -49,14 +49,39 @@ test "no request breaks a rule or panics" with scenarios {
 test "only staff can tell what a member's email address is" with scenarios {
   set_time_limit(5m)
   two_worlds.run(play, worlds => {
-    (admin, (bo, _)) = (signed_in("admin"), invited("bo"))
+    (admin, (flo, _)) = (signed_in("admin"), invited("flo"))
+    Club { ann, di, relay, .. } = new_club()
+    outsiders: List<TestClient> = [flo, copy di.client, anonymous()]
     _ = worlds.secretly_either(
       owner: admin,
-      outsiders: [bo, anonymous()],
-      () => admin.post_call(Server.people.invite("Ann", "ann@example.com", :member)),
-      () => admin.post_call(Server.people.invite("Ann", "amy@example.com", :member)),
+      outsiders: outsiders,
+      () => admin.post_call(Server.people.invite("Eve", "eve@example.com", :member)),
+      () => admin.post_call(Server.people.invite("Eve", "eva@example.com", :member)),
     )
+    pry(outsiders, relay, ann.id, di.language_id)
   })
+}
+
+// Sends the writes that two_worlds can't make up by itself, aimed at the turn of `author_id`. It
+// compares whatever each outsider gets back.
+fn pry(outsiders: [TestClient], relay: Str, author_id: Str, language_id: Str) {
+  for outsider in outsiders {
+    _ = outsider.post_call(Server.queue.sign_up(relay, language_id))
+    _ = outsider.post_call(Server.turns.drop(relay, author_id))
+    _ = outsider.post_call(Server.reset.set_password(author_id, "another-password"))
+  }
+}
+
+// two_worlds only tries a write for which it has seen a request that works. So this club has given
+// up a turn and set a password.
+fn practiced_club() -> Club {
+  club = new_club()
+  _ = invited("flo")
+  other = club.ann.start("The Owl")
+  club.cy.sign_up(other)
+  club.ann.pass(other, dog, club.cy.id)
+  club.ann.drop(other, club.cy.id)
+  club
 }
 
 fn saving(author: Member, relay: Str, writing: Writing) -> Reply {
@@ -76,15 +101,22 @@ test "only the next player can tell what a passage says, and not the host or an 
   two_worlds.run(
     play,
     worlds => {
-      Club { ann, bo, cy, di, relay } = new_club()
+      Club { ann, bo, cy, di, relay } = practiced_club()
       for player in [copy bo, copy cy, copy di] { player.sign_up(relay) }
       ann.pass(relay, fox, bo.id)
+      outsiders: List<TestClient> = [
+        copy ann.client,
+        copy di.client,
+        signed_in("admin"),
+        anonymous(),
+      ]
       _ = worlds.secretly_either(
         owner: bo.client,
-        outsiders: [copy ann.client, copy di.client, signed_in("admin"), anonymous()],
+        outsiders: outsiders,
         () => passing(bo, relay, dog, cy.id),
         () => passing(bo, relay, fox, cy.id),
       )
+      pry(outsiders, relay, bo.id, di.language_id)
     },
     except: ["POST /_calls/turns/end_relay", "POST /_calls/turns/hand_on"],
   )
@@ -93,7 +125,7 @@ test "only the next player can tell what a passage says, and not the host or an 
 test "not even the next player can tell what a passage means" with scenarios {
   set_time_limit(5m)
   two_worlds.run(play, worlds => {
-    Club { ann, bo, relay, .. } = new_club()
+    Club { ann, bo, relay, .. } = practiced_club()
     bo.sign_up(relay)
     _ = worlds.secretly_either(
       owner: ann.client,
@@ -101,21 +133,40 @@ test "not even the next player can tell what a passage means" with scenarios {
       () => passing(ann, relay, fox, bo.id),
       () => passing(ann, relay, Writing { ..fox, meaning: "Something else." }, bo.id),
     )
+    pry([copy bo.client], relay, ann.id, bo.language_id)
   })
 }
 
 test "a draft that wasn't passed on stays secret after the relay ends" with scenarios {
   set_time_limit(5m)
   two_worlds.run(play, worlds => {
-    Club { ann, bo, relay, .. } = new_club()
+    Club { ann, bo, relay, .. } = practiced_club()
     bo.sign_up(relay)
     ann.pass(relay, fox, bo.id)
-    _ = worlds.secretly(
-      owner: bo.client,
-      outsiders: [copy ann.client, signed_in("admin")],
-      () => saving(bo, relay, dog),
-    )
+    outsiders: List<TestClient> = [copy ann.client, signed_in("admin")]
+    _ = worlds.secretly(owner: bo.client, outsiders: outsiders, () => saving(bo, relay, dog))
     ann.end(relay, bo.id)
+    pry(outsiders, relay, bo.id, ann.language_id)
+  })
+}
+
+// The invariants look inside a passage to see whether it's finished.
+test "nobody can tell whether a draft is finished, even by taking its turn back" with scenarios {
+  set_time_limit(5m)
+  two_worlds.run(play, worlds => {
+    Club { ann, bo, cy, relay, .. } = practiced_club()
+    bo.sign_up(relay)
+    ann.pass(relay, fox, bo.id)
+    outsiders: List<TestClient> = [copy cy.client, copy ann.client]
+    _ = worlds.secretly_either(
+      owner: bo.client,
+      outsiders: outsiders,
+      () => saving(bo, relay, dog),
+      () => saving(bo, relay, Writing { text: dog.text }),
+    )
+    pry(outsiders, relay, bo.id, cy.language_id)
+    expect bo.progress(relay).my_part is :dropped and cy.progress(relay).my_part is :waiting
+    ann.hand_on(relay, ann.id, cy.id)
   })
 }
 
@@ -134,6 +185,7 @@ fn set_up_users(name: Str) -> Customer {
   expect signed_out.post("/_calls/sign_out", "").status() == 204
   ((clerk, _), (leaver, leaver_id)) =
     (invited("clerk-{name}", :staff), invited("left-{name}", :staff))
+  admin.send(Server.people.set_role(invited("risen-{name}").1, :staff))
   play_relays(name, host, player)
   Customer {
     people: [host.client, player.client],

@@ -216,17 +216,23 @@ fn Model.random_step(self, edit rng: random.Rng, number: Int, is_late: Bool) -> 
   (anyone, other) = (rng.below(players), rng.below(players))
   author = if rng.below(4) == 0 { anyone } else { @newest() }
   next = if rng.below(3) == 0 { some(other) } else { @eligible(author).first() }
-  match rng.below(20) {
-    0..=3 => (anyone, :sign_up)
-    4 => (anyone, :remove(other))
-    5..=6 => (anyone, :set_known(other, rng.below(2) == 0))
-    7..=8 => (anyone, :set_parent(if rng.below(2) == 0 { some(other) } else { none }))
-    9..=11 => (author, :write(random_writing(edit rng, number)))
-    12..=14 => (author, :pass_on(next))
-    15..=16 => ([anyone, author, host][rng.below(3)], :hand_on(author, next else other))
-    17 => ([anyone, author, host][rng.below(3)], :drop(author))
-    _ if is_late => (anyone, :end)
-    else => (anyone, if rng.below(4) == 0 { :restart } else { :sign_up })
+  helper = [anyone, author, host][rng.below(3)]
+  writing = (author, Step.write(random_writing(edit rng, number)))
+  passing = (author, Step.pass_on(next))
+  handing = (helper, Step.hand_on(author, next else other))
+  match rng.below(24) {
+    0..=5 => (anyone, :sign_up)
+    6 => (anyone, :remove(other))
+    7..=8 => (anyone, :set_known(other, rng.below(3) == 0))
+    9..=10 => (anyone, :set_parent(if rng.below(3) == 0 { some(other) } else { none }))
+    11 => writing
+    12 => passing
+    13 => handing
+    14 => (helper, :drop(author))
+    15 => (anyone, if is_late { :end } else { :restart })
+    _ if @holder() is none => handing
+    _ if @writings[author] == Writing {} => writing
+    else => passing
   }
 }
 

@@ -3,6 +3,8 @@
 part catalog_rows
 part relay_rows
 part validity
+part validity_guards
+part proofs/chains
 
 import unicode
 import server/members

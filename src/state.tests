@@ -291,6 +291,8 @@ fn would_start(spoil: fn(edit State)) -> Bool {
 }
 
 test "a release starts only on valid rows" {
+  expect broken_from(State {}, "ann", db => db.known.put(("ann", "nothing"), noon))
+    == "the rows that a release starts with are valid"
   expect would_start(_ => {}) and would_start(db => end_relay(edit db))
   expect not would_start(db => mark_ended(edit db))
   expect not would_start(db => db.relays.remove("r"))

@@ -25,16 +25,18 @@ Turns
 5. The text goes only to someone who signed up, and they write in a language that they invented.
 6. Nobody has two turns in one relay.
 7. One player holds the text at a time, and what they get is the newest passage that was passed on.
-8. Only its author writes a passage or passes it on. Once it's passed on, it never changes.
-9. Only the host ends a relay. After that, nothing in it changes.
+   A running relay always has its opening.
+8. Only its author writes a passage or passes it on. Once it's passed on, it has a text, a meaning
+   and a word list, and never changes.
+9. Only the host ends a relay. After that, no turn is open, and nothing in it changes.
 
 Secrets
 
 10. Until the relay ends, a player sees only their own passage and the one they received. That goes
     for the host, staff and admins too.
 11. Until then, nobody sees what someone else's passage means, not even the player who received it.
-12. When it ends, everyone who is signed in sees every passage that was passed on. A draft that
-    wasn't passed on stays with its author for good.
+12. When it ends, everyone who is signed in sees every passage that was passed on, in order. A draft
+    that wasn't passed on stays with its author for good.
 
 ## Who may do what
 | Who | May see | May do |
@@ -54,8 +56,7 @@ Secrets
 - The suggestion is the first player in the order that reaches the most waiting players. Where
   several orders do, whoever is hardest to match goes first, and then whoever has waited longest.
   The author may pick any other eligible player instead.
-- A passage needs its text, its meaning and a word list before it's passed on. Words that the list
-  leaves out are pointed out, but allowed.
+- Words that a passage's word list leaves out are pointed out, but it can still be passed on.
 - A passage is locked with no next player only if nobody is eligible. It then waits until its author
   or the host hands it on, which never happens by itself.
 - Someone whose turn is given up or taken back can't rejoin that relay, since they've seen its

@@ -16,33 +16,60 @@ built server on your own machine, set SMTP=log, and it prints that code. NOTES.m
 the open questions.
 
 ## What's proved
-These hold for every mutation, including any that's added later, and are also checked on every save.
+The proofs are about the server's calls that return, and take the store's word for what it saves.
+
+**No mutation can break these,** including any that's added later. Each save also checks them.
 - At the moment that someone is handed a passage, its language shares no ancestor with any that
   they're listed as knowing, at any depth of the catalog. Only they can add to that list.
 - A turn goes only to a player who signed themselves up with a language of their own, and follows a
-  passage that was passed on. Nobody has two turns in one relay.
+  passage that was passed on. Nobody has two turns in one relay, and at most 60 wait.
 - Only its author writes a passage or passes it on, and it never changes after that.
 - Only the host ends a relay, and its turns, queue and passages never change after that.
+- Only its keeper or staff change a language.
 
-These hold for the queries.
-- For a given language, the suggested player is waiting and eligible, and there's no suggestion only
-  if nobody is. Finding the language of the newest passage is only tested.
-- A player's desk has nothing of any passage but their own and the one they received, and nothing of
-  what anyone else's means.
-- The story is empty until the relay has ended, and never has someone else's unfinished draft.
+**These are true of the saved data at every moment.** No mutation can spoil them, and a release
+won't start on data that breaks one. src/validity.stet has them all.
+- A running relay has its opening, and an ended one has no open turn.
+- The chain never forks. One player holds the text at a time, and what they were handed is the
+  newest passage that was passed on.
+- A turn that was passed on has a passage whose text, meaning and word list aren't blank. That each
+  line of the list is a word and its meaning is only tested.
+- No language descends from itself, inventors know their own, and one that's in use stays listed.
 
-The compiler checks that only the desk and the story can look inside someone else's passage.
+**The queries give these answers** from such data.
+- The lineup is for the newest passage's language. It lists each waiting player once, with a
+  conflict exactly when they know a relative of that language, and warns exactly when the holder
+  knows a relative of what they were handed. Which languages a conflict names is only tested.
+- The suggested player is waiting and eligible, and there's no suggestion only if nobody is. They're
+  first in the suggested order, in which nobody knows a relative of the language before theirs.
+- A desk has exactly the text, word list and notes that its player was handed, and what they've
+  saved. It has nothing of any other passage, and nothing of what anyone else's means.
+- The story is empty until the relay has ended. Then it has every passage that was passed on and no
+  other, as its author left it, and each follows the one that it was translated from.
+- The lineup always finds a newest turn, and the story always finds its passages. Other panics
+  aren't ruled out.
 
-## What's checked on every save, and tested
-One player holds the text at a time, and the chain never forks. Inventors know their own languages.
-No language descends from itself, or is removed while it's in use. Only its keeper or staff change it.
+**These requests are accepted exactly when they're fair:** signing up, passing a passage on, and
+handing on one that nobody holds. So any eligible player can be chosen, and then holds that
+passage. Whether a passage is ready is left to share/readiness.stet, which is only tested.
+
+The compiler checks that only the desk and the story can look inside someone else's passage, apart
+from the check that a locked one isn't blank. That check is proved never to refuse a request.
+
+## What's only checked on every save, and tested
+A language's name is listed once. Only staff set someone else's name.
 
 ## What's only tested
-- That a fair request is accepted, and saves what was typed.
+- That other fair requests are accepted, and that a draft is saved as it was typed. src/model.tests
+  plays random steps on the server and on a plain model, and compares what's accepted and shown.
 - That the suggested order reaches the most players. The search is complete for up to 12 who are
-  waiting, and is compared with trying every order for up to 8. Past 12, it's the best that was found.
-- That no other reply gives a passage away, to the host, an admin or a visitor.
-- Races, lost replies, crashes and mail, and a relay of the largest size (test/full_relay.py).
+  waiting, and is compared with a plain search that far. Past 12, it's the best that was found.
+- That no other reply gives a passage away, to the host, an admin or a visitor. The tests for leaks
+  try every route. One leaves out ending the relay and handing on, which are meant to show it.
+- That no request panics. A search sends generated requests from 128 seeds, which is about six
+  minutes of `stet test --thorough`. It can't withdraw an invitation, so a scene tests that.
+- Accounts, races, lost replies, crashes and mail, and a relay of the largest size
+  (test/full_relay.py).
 - All of the page, including the glosses and the drift chart.
 
 The app can't tell whether people are honest about what they know, or whether two differently named
@@ -50,7 +77,8 @@ entries are one language. Whoever runs the server can read its files, passages i
 
 ## Where things are
 - src/ is the server. Start at state.stet, which lists the rules, and access.stet, which says who may
-  see and do what. kinship.stet, matching.stet and planner.stet are the matcher.
+  see and do what. kinship.stet, matching.stet and planner.stet are the matcher, and src/proofs/ has
+  lemmas.
 - site/ is the page, which starts in site/src/app.stet. share/ has what both sides use.
 - The .tests files are the tests, and src/club.tests has the players that they share.
 - Admins give roles at /people, and can demote or disable each other. Staff can invite members and
@@ -62,7 +90,7 @@ data_table. It leaves extra/sortable, since the order is worked out and not drag
 since the desk's two halves scroll with the page and stack on a phone.
 
 ## Putting it online
-Stet's pages are experimental. After a change to the saved types, run `stet accept`.
+Stet's pages are experimental. After a change to the saved types, run `stet accept`. A new release may test the saved data as it first starts. If a row breaks a rule, it says so in its log, changes nothing and doesn't start (`stet doc STORE-RULES.invariants`).
 
 For a hosting service, run `stet release --verify --target x86_64-linux-gnu` and then `stet deploy docker`, which adds a Dockerfile and out/backup. Ship everything in out/, and give it these settings. `stet doc DEPLOY BACKUPS` has the rest.
 - HOST=0.0.0.0 serves other machines, and PORT is 8080 by default. HOSTS lists the names that people call it by, separated by commas, such as notes.example.com or a router's nas.lan or nas.fritz.box. The server refuses any other, apart from an address or a local name such as localhost.

@@ -65,7 +65,7 @@ A language's name is listed once. Only staff set someone else's name.
 - That the suggested order reaches the most players. The search is complete for up to 12 who are
   waiting, and is compared with a plain search that far. Past 12, it's the best that was found.
 - That no other reply gives a passage away, to the host, an admin or a visitor. The tests for leaks
-  try every route. One leaves out ending the relay and handing on, which are meant to show it.
+  try every export. One leaves out ending the relay and handing on, which are meant to show it.
 - That no request panics. A search sends generated requests from 128 seeds, which is about six
   minutes of `stet test --thorough`. It can't withdraw an invitation, so a scene tests that.
 - Accounts, races, lost replies, crashes and mail, and a relay of the largest size

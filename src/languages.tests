@@ -30,6 +30,22 @@ test "a language is listed once, however its name is typed" {
   })
 }
 
+test "a name isn't listed again with another space or apostrophe" {
+  play(() => {
+    (listed, typed): (Title, Title) =
+      each(("Old English", "Old  English"), ("Old English", "Old\u{a0}English"), ("Na'vi", "Na’vi"))
+    _ = add_natural(joined("ann"), listed)
+    expect add_natural(joined("bo"), typed) fails e
+      and e.message == "{listed} is already in the catalog."
+  })
+}
+
+test "a name can't be invisible" {
+  play(() => {
+    expect invent(joined("ann"), "\u{ad}") fails e and e.message == "Enter a name that can be seen."
+  })
+}
+
 test "an entry lists a language's ancestors, whoever keeps them" {
   play(() => {
     (ann, bo) = (joined("ann"), joined("bo"))

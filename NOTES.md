@@ -48,8 +48,10 @@ Secrets
 | Staff and admins | No more of a relay than anyone else. Accounts, at /people | Correct any language, and invite or disable people. Admins give roles |
 
 ## Other rules that you'd notice
-- A language's name is listed once in the whole catalog, whatever its case. Its *keeper* is whoever
-  added it. If its inventor joins later, they say that they know it, and the keeper credits them.
+- A language can't be given a name that's already in the catalog, whatever its case, its spacing or
+  the shape of its apostrophes and hyphens.
+- A language's *keeper* is whoever added it. If its inventor joins later, they say that they know
+  it, and the keeper credits them.
 - A language can be removed only if it's in no relay, is nobody's parent, and only its keeper knows it.
 - An ended relay shows each language by its current name.
 - The host writes the opening in a language that they invented, so the matching rule covers it too.

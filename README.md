@@ -57,7 +57,7 @@ The compiler checks that only the desk and the story can look inside someone els
 from the check that a locked one isn't blank. That check is proved never to refuse a request.
 
 ## What's only checked on every save, and tested
-A language's name is listed once. Only staff set someone else's name.
+A language isn't given a name that's already listed. Only staff set someone else's name.
 
 ## What's only tested
 - That other fair requests are accepted, and that a draft is saved as it was typed. src/model.tests

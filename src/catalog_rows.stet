@@ -23,21 +23,11 @@ pub data LanguageIndexes {
 
 pub LanguageIndexes is store.Indexes<Text, Language> {
   fn add_keys(edit self, _id: Text, language: Language) {
-    // Two entries for one language would look unrelated, so each name is listed once.
-    @name.add_unique(name_key(language.name))
+    // This isn't unique, so that a release still starts on names that an earlier one told apart.
+    @name.add(name_key(language.name))
     @keeper.add(language.keeper_id)
     if language.parent_id is some(parent_id) { @parent.add(parent_id) }
   }
-}
-
-// Two names have the same key if they differ only in case, or in characters that can't be seen.
-pub fn name_key(name: Str) -> Text {
-  var visible = ""
-  for c in name.chars {
-    if not unicode.is_default_ignorable(c) { visible.push_char(c) }
-  }
-
-  unicode.name_key(visible)
 }
 
 pub type Languages = store.Table<Text, Language, store.InMemory, LanguageIndexes>
@@ -81,6 +71,14 @@ fn only_keepers_change_languages(before: State, after: State, user_id: Str) -> B
   after.languages.all_changes(before.languages, (_, was, now) => {
     (was else now else return true).keeper_id == user_id
   })
+}
+
+fn new_names_are_free(before: State, after: State) -> Bool {
+  after.languages.all_new_values(
+    before.languages,
+    language => language.name,
+    name => after.languages.count_by(it => it.name, name_key(name)) == 1,
+  )
 }
 
 fn families_are_trees(before: State, after: State) -> Bool {

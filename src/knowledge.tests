@@ -73,3 +73,14 @@ test "a player registers a language, and lists others that they know" with test_
     expect tab.count(css(".chip")) == 1
   })
 }
+
+test "a language is found with the apostrophe that a phone types, and isn't offered as new"
+    with test_tabs {
+  play(() => {
+    ann = joined("ann")
+    _ = add_natural(ann, "Na'vi")
+    tab = ann.open_tab("/my-languages")
+    tab.type("Languages that you know", "na’vi")
+    expect tab.texts(css("[role=option]")) == ["Na'vi"]
+  })
+}

@@ -2,6 +2,7 @@
 import calls { Edit, Seen }
 import unicode
 import server/backend { Tx, User }
+import ../share/names { name_key }
 import ./access
 import ./account
 import ./kinship
@@ -31,7 +32,7 @@ pub data Entry {
 export query catalog(user: User, db: State) -> List<Listed> {
   access.catalog(db, user)
     .map(((id, language)) => listed(db, id, language))
-    .sorted_by(language => state.name_key(language.name))
+    .sorted_by(language => name_key(language.name))
 }
 
 pub fn listed(db: State, id: Str, language: Language) -> Listed {
@@ -141,9 +142,16 @@ fn check_parent(db: State, id: Str, parent_id: Str) {
 
 fn free_name(db: State, id: Str, typed: Title) -> Title {
   name = Title.of(unicode.trim(typed)) else panic("a title isn't blank")
-  if db.languages.find(it => it.name, state.name_key(name)) is some((other_id, other))
-      and other_id != id {
-    fail calls.invalid("{other.name} is already in the catalog.", field: "name")
+  if db.languages.get(id)?.name == name { return name }
+  key = name_key(name)
+  if key.is_empty() {
+    fail calls.invalid("Enter a name that can be seen.", field: "name")
+  }
+
+  for other_id in db.languages.all_with_key(it => it.name, key).keys() {
+    if other_id != id {
+      fail calls.invalid("{db.language_name(other_id)} is already in the catalog.", field: "name")
+    }
   }
 
   name

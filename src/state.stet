@@ -6,11 +6,11 @@ part validity
 part validity_guards
 part proofs/chains
 
-import unicode
 import server/members
 import server/private_rows { Private }
 import server/saved_state
 import server/store
+import ../share/names { name_key }
 import ./kinship
 import ./matching
 import ./planner
@@ -76,6 +76,11 @@ pub State is saved_state.Stored {
       is_staff or only_keepers_change_languages(before, after, user_id),
     )
     proved require kept_keepers
+
+    tx.guard_rule(
+      "a language isn't given a name that's already listed",
+      new_names_are_free(before, after),
+    )
 
     tx.guard_rule(
       "a parent is in the catalog, and no language descends from itself",

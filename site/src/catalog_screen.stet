@@ -2,14 +2,13 @@
 import calls
 import icons { Icon }
 import router
-import text_search
 import extra/tree_view
 import extra/viewers/trees
 import widgets/dialog
 import widgets/menus
 import ../../src/knowledge { Speaker }
 import ../../src/languages { Entry, Listed }
-import ./language_forms { EditLanguage, NewLanguage }
+import ./language_forms { EditLanguage, NewLanguage, matching }
 import ./layout { Shell }
 
 view Catalog(children: view()) in Shell {
@@ -35,7 +34,7 @@ view Catalog(children: view()) in Shell {
   <div class="catalog">
     <div class="card stack">
       <input type="search" aria-label="Search" placeholder="Search" value={edit @search}/>
-      if @catalog.any(language => text_search.contains(language.name, @search)) {
+      if not matching(@catalog, @search).is_empty() {
         <tree_view.Rows tree={@tree} label="Language families" class="families"/>
       } else {
         <p class="muted">
@@ -53,7 +52,7 @@ view Catalog(children: view()) in Shell {
 // A search gives a flat list, since a match's parent may not match.
 fn family_trees(catalog: [Listed], search: Str) -> trees.Tree {
   trees.from_records(
-    catalog.filter(language => text_search.contains(language.name, search)),
+    matching(catalog, search),
     language => trees.Item {
       id: language.id,
       label: language.name,

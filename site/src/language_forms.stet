@@ -4,6 +4,7 @@ import text_search
 import widgets/combobox { Option }
 import widgets/dialog
 import widgets/toasts
+import ../../share/names { name_key }
 import ../../src/languages { Details, Entry, Listed }
 import ./layout { Field }
 
@@ -112,8 +113,13 @@ const max_options = 50
 
 pub fn option_of(language: Listed) -> Option { Option { value: language.id, label: language.name } }
 
+pub fn matching(catalog: [Listed], search: Str) -> List<Listed> {
+  wanted = name_key(search)
+  catalog.filter(language => text_search.contains(name_key(language.name), wanted))
+}
+
 pub fn options_for(catalog: [Listed], search: Str) -> List<Option> {
-  var found = catalog.filter(language => text_search.contains(language.name, search.trim()))
+  var found = matching(catalog, search)
 
   // Short names go first, so that one which is typed in full is never cut off.
   if not search.is_blank() { found.sort_by(language => language.name.size) }
@@ -123,7 +129,7 @@ pub fn options_for(catalog: [Listed], search: Str) -> List<Option> {
 
 // Returns what was typed, if it could be the name of a new language.
 pub fn unlisted_name(catalog: [Listed], search: Str) -> languages.Name? {
-  typed = search.trim()
-  if catalog.any(language => text_search.equals_no_case(language.name, typed)) { return none }
-  languages.Name.of(typed)
+  key = name_key(search)
+  if key.is_empty() or catalog.any(language => name_key(language.name) == key) { return none }
+  languages.Name.of(search.trim())
 }

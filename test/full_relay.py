@@ -1,7 +1,8 @@
 #!/usr/bin/env python3
 """Plays the largest relay on the built server: a full queue, and passages of the greatest length.
 
-It follows each suggestion, and checks it against its own idea of who is related.
+It follows each suggestion, and checks it against its own idea of who is related. Then it asks for
+a suggestion from the deepest catalog that those players can make.
 """
 import http.client
 import json
@@ -12,6 +13,7 @@ import time
 
 PORT = int(os.environ["PORT"])
 MAX_WAITING = 60
+MAX_KEPT, MAX_KNOWN = 200, 300
 LONGEST = {
     "text": "ŋa " * 1_666,
     "meaning": "é" * 5_000,
@@ -97,6 +99,38 @@ def play(host, waiting, latecomer):
     print(f"{len(chain)} turns; the slowest suggestion took {slowest * 1000:.0f} ms")
 
 
+def deepen(players):
+    """Each player invents all that they may, in one long line, and knows as much as they may."""
+    lines = []
+    for player in players:
+        line = [None]
+        for number in range(MAX_KEPT - 1):
+            details = {"name": f"{player.name} {number}", "parent_id": line[-1]}
+            line.append(player.call("languages/add", is_invention=True, details=details))
+        lines.append(line[1:])
+
+    # Joining the lines last is quicker than adding each language to one that's already long.
+    for player, line, older in zip(players[1:], lines[1:], lines):
+        was = player.call("languages/entry", id=line[0])["details"]
+        player.call("languages/update", id=line[0], change={"was": was, "now": was | {"parent_id": older[-1]}})
+    for player in players:
+        for language in lines[-1][MAX_KEPT - MAX_KNOWN :]:
+            player.call("knowledge/set_known", language_id=language, is_known=True)
+    return [line[-1] for line in lines]
+
+
+def suggest_from_deep_catalog(host, waiting):
+    relay = host.call("relays/start", details={"title": "Deepest"}, language_id=host.language)
+    for player, language in zip(waiting, deepen(waiting)):
+        player.call("queue/sign_up", relay_id=relay, language_id=language)
+    began = time.monotonic()
+    lineup = host.call("lineup/next", relay_id=relay)
+
+    # Anyone can take the host's language, but after that they all know the family.
+    assert (len(lineup["planned"]), len(lineup["left_out"])) == (1, MAX_WAITING - 1), lineup
+    print(f"the deepest catalog's suggestion took {(time.monotonic() - began) * 1000:.0f} ms")
+
+
 def main():
     settings = {"SMTP": "log", "DATA": "data"}
     with open("server.log", "w") as log:
@@ -110,6 +144,7 @@ def main():
             player.join()
         register(players)
         play(players[0], players[1:-1], players[-1])
+        suggest_from_deep_catalog(players[0], players[1:-1])
     finally:
         server.terminate()
         server.wait()

@@ -4,6 +4,7 @@ import ./club { Club, fox, member, new_club }
 import ./knowledge { learn }
 import ./languages { set_parent }
 import ./main { play }
+import ./matching { Reach, catalog_readings, large_club }
 
 with scenarios
 
@@ -54,6 +55,16 @@ test "the suggestion follows a correction to the catalog" {
     set_parent(ann.client, ann.language_id, none)
     expect ann.lineup(relay).suggested_id == di.id
   })
+}
+
+test "placing a player costs a few readings of the catalog, whatever its shape" (
+  reach: Reach,
+  seed: u32,
+) {
+  db = large_club(reach, seed)
+  bo = Player { id: "bo", name: "Bo", language_id: "a399", language: "a399", is_me: false }
+  expect catalog_readings(db, () => { _ = plan(db, [Candidate { player: bo, conflict: none }]) })
+    <= 5
 }
 
 // ## Through the page

@@ -1,4 +1,7 @@
+import random
+import sim
 import ./kinship { catalog_of }
+import ./state { Title }
 
 // Bo knows Spanish and Oru, and Bob knows Basque.
 fn club() -> State {
@@ -22,3 +25,46 @@ expect clash(club(), "bo", "Brithenig") == Clash { known_id: "Spanish", ancestor
 expect clash(club(), "bo", "Oru") == Clash { known_id: "Oru", ancestor_id: "Oru" }
 expect clash(club(), "bo", "Basque") is none
 expect clash(club(), "someone who lists nothing", "Latin") is none
+
+// ## Large catalogs
+
+// Each language's parent is one of the `reach` before it, so a small reach makes a deep family.
+pub type Reach = Int where 1 <= it <= 20
+
+// Has the families "a0" to "a399" and "b0" to "b399". Bo knows about half of the first.
+pub fn large_club(reach: Reach, seed: u32) -> State {
+  var rng = random.new(seed), pairs = List<(Title, Text?)>()
+  for family in ["a", "b"] {
+    for number in 0..400 {
+      parent_id = if number == 0 {
+        none
+      } else {
+        some("{family}{max(0, number - 1 - rng.below(reach))}")
+      }
+
+      pairs.push((Title.of("{family}{number}") else panic("too long"), parent_id))
+    }
+  }
+
+  var db = State { languages: catalog_of(pairs) }
+  for number in 0..400 {
+    if rng.below(2) == 0 { db.known.put(("bo", "a{number}"), Moment.epoch()) }
+  }
+
+  db
+}
+
+// Returns how many times the whole catalog could be read for the cost of `work`. Reading a row
+// copies it, so bytes measure that, and unlike time they're the same on every machine.
+pub fn catalog_readings(db: State, work: fn()) -> Int {
+  ids = db.languages.all().keys()
+  sim.bytes_allocated(work) / sim.bytes_allocated(() => { _ = ids.map(id => db.languages.get(id)) })
+}
+
+test "looking for a clash costs a few readings of the catalog, whatever its shape" (
+  reach: Reach,
+  seed: u32,
+) {
+  db = large_club(reach, seed)
+  expect catalog_readings(db, () => { _ = clash(db, "bo", each("a399", "b399")) }) <= 5
+}

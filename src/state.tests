@@ -1,6 +1,7 @@
 // These tests break each rule and invariant on purpose. The mutations never do, so nothing else
 // would notice if one were weakened or removed. Each names its rule, so that another can't cover
 // for it.
+import ./matching { Reach, catalog_readings, large_club }
 
 const noon = Moment.epoch()
 
@@ -330,4 +331,9 @@ test "a release doesn't start on a catalog with a loop or a hole" {
     db.known.remove((inventor_id, id))
     db.languages.remove(id)
   })
+}
+
+test "a start costs a few readings of the catalog, whatever its shape" (reach: Reach, seed: u32) {
+  db = large_club(reach, seed)
+  expect catalog_readings(db, () => { expect starts_valid(State {}, db) }) <= 10
 }

@@ -108,10 +108,108 @@ pub fn family(languages: Languages, id: Text) -> Text {
   oldest
 }
 
-// Returns the nearest ancestor that two languages share, or none if they're unrelated.
-pub fn shared_ancestor(languages: Languages, first: Text, second: Text) -> Text? {
-  claim (result is none) == not are_related(languages, first, second)
+// Maps each ancestor of any of `ids` to one of them that descends from it. However many of them
+// share an ancestor, it's visited once.
+pub fn ancestry(languages: Languages, ids: [Text]) -> Map<Text, Text> {
+  claim traces_back(result, languages, ids)
+  claim every id in ids, elder: Text {
+    if descends_from(languages, id, elder) { result.has(elder) }
+  }
 
-  elders = Set.of(lineage(languages, second))
-  lineage(languages, first).first_where(id => elders.has(id))
+  var found = Map<Text, Text>()
+  for done, id in ids {
+    invariant traces_back(found, languages, ids) and has_parents(found, languages, none)
+    invariant every earlier in ids[..done] { found.has(earlier) }
+
+    var next: Text? = id
+    proof is_an_ancestor(languages, id, 0, id)
+    while copy next is some(elder) and not found.has(elder) {
+      invariant traces_back(found, languages, ids) and has_parents(found, languages, next)
+      invariant every earlier in ids[..done] { found.has(earlier) }
+      invariant found.has(id) or next == id
+      invariant if next is some(it) { descends_from(languages, id, it) }
+
+      proof parents_are_ancestors(languages, id, elder)
+      found[elder] = id
+      next = languages.get(elder)?.parent_id
+    }
+  }
+
+  prove every id in ids, generations: Generations {
+    if ancestor(languages, id, generations.count) is some(elder) { found.has(elder) }
+  } by {
+    has_every_ancestor(languages, found.keys(), id, generations.count)
+  }
+
+  found
+}
+
+spec fn traces_back(found: Map<Text, Text>, languages: Languages, ids: [Text]) -> Bool {
+  every elder, id in found { ids.has(id) and descends_from(languages, id, elder) }
+}
+
+// The parent of each language is there too, unless it's the next to be added.
+spec fn has_parents(found: Map<Text, Text>, languages: Languages, next: Text?) -> Bool {
+  every child, _ in found {
+    if parent_of(languages, child) is some(parent) { found.has(parent) or parent == next }
+  }
+}
+
+spec fn has_a_root(languages: Languages, id: Text) -> Bool {
+  any root: Text { is_root_of(languages, id, root) }
+}
+
+// Follows each language up to a root, or to one that's already known to have a root.
+pub fn is_free_of_loops(languages: Languages) -> Bool {
+  claim result == has_no_loop(languages)
+
+  var rooted = Set<Text>()
+  ids = languages.all().keys()
+  for done, id in ids {
+    invariant every it in rooted { has_a_root(languages, it) }
+    invariant every earlier in ids[..done] { rooted.has(earlier) }
+
+    var top = id, below = Set<Text>()
+    while not rooted.has(top) and languages.get(top)?.parent_id is some(parent_id) {
+      invariant top == id or below.has(id)
+      invariant every it in below { is_below(languages, it, top) }
+
+      if not below.add(top) { return false }
+      proof is_an_ancestor(languages, parent_id, 0, parent_id)
+      prove every it in below { is_below(languages, it, parent_id) } by {
+        if parent_of(languages, it) is some(parent) {
+          parents_are_ancestors(languages, parent, top)
+        }
+      }
+
+      top = parent_id
+    }
+
+    proof is_an_ancestor(languages, top, 0, top)
+    prove has_a_root(languages, top)
+    prove every it in below { has_a_root(languages, it) } by {
+      a_root_is_inherited(languages, it, top)
+    }
+
+    for it in below {
+      invariant every other in rooted { has_a_root(languages, other) }
+      invariant every earlier in ids[..done] { rooted.has(earlier) }
+      invariant top == id or rooted.has(id) or _rest.has(id)
+
+      _ = rooted.add(it)
+    }
+
+    _ = rooted.add(top)
+  }
+
+  prove every id in ids { not is_below(languages, id, id) } by {
+    a_root_rules_out_a_loop(languages, id)
+  }
+
+  true
+}
+
+// `elder` is the parent of `id`, its grandparent and so on.
+spec fn is_below(languages: Languages, id: Text, elder: Text) -> Bool {
+  parent_of(languages, id) is some(parent_id) and descends_from(languages, parent_id, elder)
 }

@@ -11,7 +11,7 @@ pub fn catalog_of(pairs: [(Title, Text?)]) -> Languages {
   languages
 }
 
-fn romance() -> Languages {
+pub fn romance() -> Languages {
   catalog_of([
     ("Latin", none),
     ("Old French", "Latin"),
@@ -26,16 +26,13 @@ expect lineage(romance(), "French") == ["French", "Old French", "Latin"]
 expect lineage(romance(), "Basque") == ["Basque"]
 expect family(romance(), each("French", "Spanish", "Latin")) == "Latin"
 
-test "sisters, cousins, a parent and the language itself all share an ancestor" {
-  expect shared_ancestor(romance(), "French", "Norman") == "Old French"
-  expect shared_ancestor(romance(), "French", "Spanish") == "Latin"
-  expect shared_ancestor(romance(), "Latin", "French") == "Latin"
-  expect shared_ancestor(romance(), "French", "Latin") == "Latin"
-  expect shared_ancestor(romance(), "Basque", "Basque") == "Basque"
-}
-
-test "two languages with no parent aren't related by that" {
-  expect shared_ancestor(romance(), "Basque", each("Latin", "French")) is none
+test "each ancestor is put down to the first language that descends from it" {
+  found = ancestry(romance(), ["French", "Spanish"])
+  expect found.map((elder, id) => "{elder}: {id}")
+    == ["French: French", "Old French: French", "Latin: French", "Spanish: Spanish"]
 }
 
 expect lineage(catalog_of([("Hen", "Egg"), ("Egg", "Hen")]), "Hen") == ["Hen", "Egg"]
+
+expect is_free_of_loops(romance())
+expect not is_free_of_loops(catalog_of([("Chick", "Hen"), ("Hen", "Egg"), ("Egg", "Hen")]))

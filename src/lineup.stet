@@ -166,23 +166,11 @@ fn plan(db: State, candidates: [Candidate]) -> List<Candidate> {
   order.map(position => candidates[position])
 }
 
-fn families_known(db: State, player_id: Str) -> Set<Text> {
-  claim if kinship.has_no_loop(db.languages) {
-    every language_id: Text, root: Text {
-      if kinship.is_root_of(db.languages, language_id, root) {
-        result.has(root) == knows_a_relative(db, player_id, language_id)
-      }
-    }
-  }
-
-  roots =
-    Set.of(db.known.all().under(player_id).keys().map(key => kinship.family(db.languages, key.1)))
-  prove every root: Text {
-    if kinship.has_no_loop(db.languages) {
-      roots.has(root) == any known_id: Text {
-        db.known.contents().has((player_id, known_id))
-          and kinship.is_root_of(db.languages, known_id, root)
-      }
+// A player knows a relative of a language just if its root is among these.
+fn families_known(db: State, player_id: Str) -> Map<Text, Text> {
+  claim every language_id: Text, root: Text {
+    if kinship.is_root_of(db.languages, language_id, root) {
+      result.has(root) == knows_a_relative(db, player_id, language_id)
     }
   }
 
@@ -195,5 +183,5 @@ fn families_known(db: State, player_id: Str) -> Set<Text> {
     kinship.relatives_share_a_root(db.languages, language_id, root, known_id)
   }
 
-  roots
+  matching.ancestors_known(db, player_id)
 }

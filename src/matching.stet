@@ -12,17 +12,36 @@ pub spec fn knows_a_relative(db: State, player_id: Text, language_id: Text) -> B
   }
 }
 
-// Returns why a player can't be handed a passage in this language, or none if they can.
+// Returns why a player can't be handed a passage in this language, or none if they can. It names
+// the nearest ancestor that the language shares with any that they know.
 pub fn clash(db: State, player_id: Text, language_id: Text) -> Clash? {
   claim (result is not none) == knows_a_relative(db, player_id, language_id)
+  claim if result is some(it) {
+    db.known.contents().has((player_id, it.known_id))
+      and kinship.descends_from(db.languages, it.known_id, it.ancestor_id)
+      and kinship.descends_from(db.languages, language_id, it.ancestor_id)
+  }
 
-  for (_, known_id) in db.known.all().under(player_id).keys() {
-    if kinship.shared_ancestor(db.languages, known_id, language_id) is some(ancestor_id) {
-      return Clash { known_id, ancestor_id }
+  known = ancestors_known(db, player_id)
+  ancestor_id = try kinship.lineage(db.languages, language_id).first_where(id => known.has(id))
+  Clash { known_id: known[ancestor_id], ancestor_id }
+}
+
+// Maps each ancestor of a language that the player knows to such a language.
+pub fn ancestors_known(db: State, player_id: Text) -> Map<Text, Text> {
+  claim every elder, known_id in result {
+    db.known.contents().has((player_id, known_id))
+      and kinship.descends_from(db.languages, known_id, elder)
+  }
+
+  claim every known_id: Text, elder: Text {
+    if db.known.contents().has((player_id, known_id))
+        and kinship.descends_from(db.languages, known_id, elder) {
+      result.has(elder)
     }
   }
 
-  none
+  kinship.ancestry(db.languages, db.known.all().under(player_id).keys().map(key => key.1))
 }
 
 pub spec fn is_eligible(db: State, relay_id: Text, language_id: Text, player_id: Text) -> Bool {

@@ -1,6 +1,6 @@
 import random
 import sim
-import ./kinship { catalog_of }
+import ./kinship { catalog_of, romance }
 import ./state { Title }
 
 // Bo knows Spanish and Oru, and Bob knows Basque.
@@ -25,6 +25,25 @@ expect clash(club(), "bo", "Brithenig") == Clash { known_id: "Spanish", ancestor
 expect clash(club(), "bo", "Oru") == Clash { known_id: "Oru", ancestor_id: "Oru" }
 expect clash(club(), "bo", "Basque") is none
 expect clash(club(), "someone who lists nothing", "Latin") is none
+
+// Returns the ancestor that keeps someone who knows `known_id` from being handed `language_id`.
+fn shared_ancestor(known_id: Text, language_id: Text) -> Text? {
+  var db = State { languages: romance() }
+  db.known.put(("bo", known_id), Moment.epoch())
+  clash(db, "bo", language_id)?.ancestor_id
+}
+
+test "sisters, cousins, a parent and the language itself all share an ancestor" {
+  expect shared_ancestor("French", "Norman") == "Old French"
+  expect shared_ancestor("French", "Spanish") == "Latin"
+  expect shared_ancestor("Latin", "French") == "Latin"
+  expect shared_ancestor("French", "Latin") == "Latin"
+  expect shared_ancestor("Basque", "Basque") == "Basque"
+}
+
+test "two languages with no parent aren't related by that" {
+  expect shared_ancestor("Basque", each("Latin", "French")) is none
+}
 
 // ## Large catalogs
 

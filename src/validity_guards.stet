@@ -68,17 +68,7 @@ fn State.is_empty(self) -> Bool {
 fn State.has_valid_languages(self) -> Bool {
   claim result == (kinship.has_no_loop(@languages) and @inventions_are_known())
 
-  ids = @languages.all().keys()
-  ids.all(id => not @is_own_ancestor(id)) and ids.all(id => @inventor_knows(id))
-}
-
-fn State.is_own_ancestor(self, id: Text) -> Bool {
-  claim result
-    == (kinship.parent_of(@languages, id) is some(parent_id)
-      and kinship.descends_from(@languages, parent_id, id))
-
-  parent_id = @languages.get(id)?.parent_id else return false
-  kinship.lineage(@languages, parent_id).has(id)
+  kinship.is_free_of_loops(@languages) and @languages.all().keys().all(id => @inventor_knows(id))
 }
 
 fn State.lists_its_languages(self) -> Bool {

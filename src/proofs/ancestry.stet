@@ -105,6 +105,39 @@ proof fn an_ancestor_has_the_same_root(languages: Languages, id: Text, elder: Te
   }
 }
 
+proof fn a_root_is_inherited(languages: Languages, id: Text, elder: Text) {
+  require is_below(languages, id, elder) and has_a_root(languages, elder)
+  claim has_a_root(languages, id)
+
+  parent = parent_of(languages, id) else return
+  is_an_ancestor(languages, id, 1, parent)
+  descent_carries_on(languages, id, parent, elder)
+  prove every root: Text {
+    if is_root_of(languages, elder, root) { is_root_of(languages, id, root) }
+  } by {
+    descent_carries_on(languages, id, elder, root)
+  }
+}
+
+// Going round a loop and then up to the root would end above the root.
+proof fn a_root_rules_out_a_loop(languages: Languages, id: Text) {
+  require has_a_root(languages, id)
+  claim not is_below(languages, id, id)
+
+  parent = parent_of(languages, id) else return
+  prove every round: Generations, up: Generations, root: Text {
+    not (ancestor(languages, parent, round.count) == id
+      and ancestor(languages, id, up.count) == root
+      and parent_of(languages, root) is none)
+  } by {
+    (around, above) = (1 + max(round.count, 0), max(up.count, 0))
+    generations_add_up(languages, id, parent, 1, around - 1)
+    generations_add_up(languages, id, id, around, above)
+    generations_add_up(languages, id, root, above, around)
+    nothing_is_above_a_root(languages, root, around)
+  }
+}
+
 // Only `moved` has a new parent, which didn't descend from it.
 spec fn is_a_safe_move(before: Languages, after: Languages, moved: Text) -> Bool {
   (every id: Text { id == moved or parent_of(after, id) == parent_of(before, id) })

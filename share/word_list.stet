@@ -39,3 +39,11 @@ expect problem(" \n") is some(why) and why.starts_with("Add a word list")
 
 expect problem("miren = fox\n\n{each("tolu", "tolu = ", " = steal")}") is some(why)
   and why.starts_with("Line 3 ")
+
+test "a tab that only lines the list up isn't taken for a column" {
+  line = each("miren\t=\tfox", "miren\t= fox", "\tmiren = fox", "miren = fox\t")
+  expect parse(line) == [Entry { word: "miren", meaning: "fox" }]
+}
+
+expect parse("miren = fox\t(noun)") == [Entry { word: "miren", meaning: "fox\t(noun)" }]
+expect problem("miren=ka =") is not none

@@ -1,17 +1,24 @@
 // A word list is typed or pasted as text, with a line for each word, such as "miren = fox".
+import unicode
 
 pub data Entry { word: Text, meaning: Text }
 
-// A tab is what a spreadsheet pastes. The spaced sign comes before the bare one, since linguists
-// write a clitic as "=ka".
-const separators: [Str] = ["\t", " = ", "="]
+// Returns the position of the sign or tab that ends a line's word. A tab is what a spreadsheet
+// pastes. A sign with space around it comes before a bare one, since linguists write a clitic as
+// "=ka".
+fn separator_in(line: Str) -> Int? {
+  tab = line.find('\t')
+  gap = "{line.replace("\t", " ")} ".find_bytes(" = ") else return tab else line.find('=')
+  is_in_later_column = tab is some(at) and at < gap and not line[at..gap].is_blank()
+  if is_in_later_column { tab } else { gap + 1 }
+}
 
-fn parse_line(line: Str) -> Entry? {
-  separator = try separators.first_where(it => line.contains(it))
-  (word, rest) = line.cut_text(separator)
-  meaning = try rest
+fn parse_line(typed: Str) -> Entry? {
+  line = unicode.trim(typed)
+  at = try separator_in(line)
+  (word, meaning) = (unicode.trim(line[..at]), unicode.trim(line[at + 1..]))
   if word.is_blank() or meaning.is_blank() { return none }
-  Entry { word: word.trim(), meaning: meaning.trim() }
+  Entry { word, meaning }
 }
 
 // Leaves out any line that isn't an entry.

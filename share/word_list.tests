@@ -27,3 +27,9 @@ test "a list reads back as it was meant, however it's spaced" (count: Count) {
   expect parse(list) == entries and problem(list) is none
   expect problem("{list}\n{typed(sim.one_of(words), "")}") is not none
 }
+
+test "a list that's fit to pass on has an entry for each line with anything on it" (list: Text) {
+  if problem(list) is none {
+    expect parse(list).size == list.lines().count(it => not it.is_blank())
+  }
+}

@@ -35,6 +35,24 @@ test "affixes are found in order, with hyphens or without" {
   expect glosses("miren=ka qa-miren-an") == ["fox-and", "fire-fox-PL"]
 }
 
+test "a mark that the list uses as a letter isn't taken for punctuation" {
+  entries = word_list.parse("ka = fire\nka: = water\n!xa = dog")
+  expect gloss("ka: ka, (!xa).", entries)[0].map(it => it.gloss else "?")
+    == ["water", "fire", "dog"]
+}
+
+test "a word with three affixes at each end is explained" {
+  list = "na- = A\nki- = B\nsu- = C\nmiren = fox\n-an = D\n-ek = E\n-ul = F"
+  expect gloss("nakisumirenanekul", word_list.parse(list))[0][0].gloss == "A-B-C-fox-D-E-F"
+}
+
+test "an affix that's listed twice has both meanings" {
+  expect gloss("mirena", word_list.parse("miren = fox\n-a = PL\n-a = ACC"))[0][0].gloss
+    == "fox-PL / ACC"
+}
+
+test "a word is found whichever apostrophe was typed" { expect glosses("ke’a") == ["moon"] }
+
 test "an affix alone doesn't explain a word" { expect glosses("vorlan an") == ["?", "?"] }
 
 test "each unexplained word is listed once, and bare punctuation isn't a word" {

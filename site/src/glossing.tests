@@ -1,3 +1,5 @@
+import sim
+
 const words = """
   sa = the
   miren = fox
@@ -66,4 +68,27 @@ test "affixes that match in endless ways don't stall it" {
 test "glossing keeps every word of any passage" (text: Text, list: Text) {
   shown = gloss(text, word_list.parse(list)).flat_map(line => line.map(token => token.shown))
   expect shown.join(" ") == text.words().list().join(" ")
+}
+
+// No affix is part of another, or of a stem, so a word that's built from these has one reading.
+const prefixes: List<Text> = ["bi", "do", "fu", "!g"]
+const stems: List<Text> = ["ka", "ka:", "!xa", ".ix", "x'x", "q?"]
+const suffixes: List<Text> = ["ly", "me", "np", "w:"]
+
+type AffixCount = Int where 0 <= it <= 4
+
+test "a word that's built from the list gets the meaning of each part" (
+  before: AffixCount,
+  after: AffixCount,
+) {
+  entries = prefixes.map(it => Entry { word: "{it}-", meaning: "<{it}>" })
+    + stems.map(it => Entry { word: it, meaning: "<{it}>" })
+    + suffixes.map(it => Entry { word: "-{it}", meaning: "<{it}>" })
+  parts = List.filled_by(before, _ => sim.one_of(prefixes))
+    + [sim.one_of(stems)]
+    + List.filled_by(after, _ => sim.one_of(suffixes))
+  word = parts.join(sim.one_of(["", "-"])).replace("'", sim.one_of(["'", "’"]))
+  shown = "{sim.one_of(["", "“", "(“"])}{word}{sim.one_of(["", ",", "!”", "…”)"])}"
+  expect gloss(shown, entries)[0][0].gloss == parts.map(it => "<{it}>").join("-")
+  expect unexplained(shown, entries).is_empty()
 }

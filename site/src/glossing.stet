@@ -1,5 +1,5 @@
 // Lines a passage's words up with its word list. "-an" in the list is a suffix, and "ka-" a prefix.
-import unicode
+import ../../share/names { name_key }
 import ../../share/word_list { Entry }
 
 // `shown` is `word` with the punctuation around it. `gloss` is none if the list doesn't explain it.
@@ -8,14 +8,29 @@ pub data Token { shown: Text, word: Text, gloss: Text? }
 // Returns the tokens on each line of a passage.
 pub fn gloss(text: Str, entries: [Entry]) -> List<List<Token>> {
   exact = Lexicon(entries)
-  loose = Lexicon(entries.map(entry => Entry { ..entry, word: unicode.name_key(entry.word) }))
+  loose = Lexicon(entries.map(entry => Entry { ..entry, word: name_key(entry.word) }))
   text.lines().map(line => line.words().list().map(shown => token_of(shown, exact, loose)))
 }
 
 // A word is tried as it's written first, since some languages tell "q" from "Q".
 fn token_of(shown: Str, exact: Lexicon, loose: Lexicon) -> Token {
-  word = without_punctuation(shown)
-  Token { shown, word, gloss: exact.explain(word) else loose.explain(unicode.name_key(word)) }
+  bare = without_punctuation(shown)
+  for word in spellings(shown, bare) {
+    meaning = exact.explain(word) else loose.explain(name_key(word)) else continue
+    return Token { shown, word, gloss: meaning }
+  }
+
+  Token { shown, word: bare, gloss: none }
+}
+
+// The mark next to a word may be one of its letters, as in "!xa" or "ka:", so that's tried first.
+fn spellings(shown: Str, bare: Str) -> Set<Text> {
+  if bare.is_empty() { return Set() }
+  (before, rest) = shown.cut_text(bare)
+  after = rest else panic("it's part of what's shown")
+  first = punctuation.first_where(mark => before.ends_with(mark)) else ""
+  last = punctuation.first_where(mark => after.starts_with(mark)) else ""
+  Set.of(["{first}{bare}{last}", "{first}{bare}", "{bare}{last}", "{bare}"])
 }
 
 // Returns each word that the list doesn't explain, once.
@@ -23,9 +38,7 @@ pub fn unexplained(text: Str, entries: [Entry]) -> List<Text> {
   var seen = Set<Text>(), words = List<Text>()
   for line in gloss(text, entries) {
     for token in line {
-      if token.gloss is none
-          and not token.word.is_empty()
-          and seen.add(unicode.name_key(token.word)) {
+      if token.gloss is none and not token.word.is_empty() and seen.add(name_key(token.word)) {
         words.push(token.word)
       }
     }
@@ -51,48 +64,63 @@ fn without_punctuation(shown: Str) -> Text {
 
 type Lexicon {
   stems: Map<Text, Text> = Map(),
-  prefixes: List<Entry> = [],
-  suffixes: List<Entry> = [],
+  prefixes: Map<Text, Text> = Map(),
+  suffixes: Map<Text, Text> = Map(),
 }
 
 fn Lexicon.new(entries: [Entry]) -> Lexicon {
   var lexicon = Lexicon {}
   for Entry { word, meaning } in entries {
     if (word.strip_prefix("-") else word.strip_prefix("=")) is some(suffix) {
-      lexicon.suffixes.push(Entry { word: suffix, meaning })
+      add_meaning(edit lexicon.suffixes, suffix, meaning)
     } else if word.strip_suffix("-") is some(prefix) {
-      lexicon.prefixes.push(Entry { word: prefix, meaning })
+      add_meaning(edit lexicon.prefixes, prefix, meaning)
     } else {
-      lexicon.stems[word] = if lexicon.stems.get(word) is some(other) {
-        "{other} / {meaning}"
-      } else {
-        meaning
-      }
+      add_meaning(edit lexicon.stems, word, meaning)
     }
   }
 
   lexicon
 }
 
+fn add_meaning(edit meanings: Map<Text, Text>, word: Str, meaning: Str) {
+  meanings[word] = if meanings.get(word) is some(other) { "{other} / {meaning}" } else { meaning }
+}
+
 // Part of a word, with the glosses of the affixes that have been taken off each end.
 data Reading { before: Text = "", stem: Text, after: Text = "" }
 
 // A list with many short affixes could otherwise keep the page busy.
-const max_readings = 40
+const max_readings = 64
 
-// Takes off as few affixes as it can.
+// Takes off as few affixes as it can. What's left is tried once, in whichever order they came off.
 fn Lexicon.explain(self, word: Str) -> Text? {
   var readings: List<Reading> = [Reading { stem: word }]
+  var stems = Set<Text>()
+  (prefixes, suffixes) = (found_in(word, @prefixes), found_in(word, @suffixes))
   for tried in 0..max_readings {
     reading = copy (try readings.get(tried))
     if @meaning_of(reading.stem) is some(meaning) {
       return "{reading.before}{meaning}{reading.after}"
     }
 
-    if readings.size < max_readings { readings.append(@shorter_readings(reading)) }
+    if readings.size >= max_readings { continue }
+    for shorter in shorter_readings(reading, prefixes, suffixes) {
+      if stems.add(shorter.stem) { readings.push(shorter) }
+    }
   }
 
   none
+}
+
+// So that a long list is gone through once for a word, and not for each of its readings.
+fn found_in(word: Str, affixes: Map<Text, Text>) -> List<Entry> {
+  var found = List<Entry>()
+  for affix, meaning in affixes {
+    if word.contains(affix) { found.push(Entry { word: affix, meaning }) }
+  }
+
+  found
 }
 
 // A compound such as "sun-dog" is explained if each of its parts is.
@@ -104,20 +132,20 @@ fn Lexicon.meaning_of(self, stem: Str) -> Text? {
 }
 
 // An affix may be written with its hyphen or without.
-fn Lexicon.shorter_readings(self, reading: Reading) -> List<Reading> {
+fn shorter_readings(reading: Reading, prefixes: [Entry], suffixes: [Entry]) -> List<Reading> {
   var found = List<Reading>()
-  for suffix in @suffixes {
-    rest = reading.stem.strip_suffix(suffix.word) else continue
+  for Entry { word: suffix, meaning } in suffixes {
+    rest = reading.stem.strip_suffix(suffix) else continue
     stem = rest.strip_suffix("-") else rest.strip_suffix("=") else rest
-    found.push(Reading { ..reading, stem, after: "-{suffix.meaning}{reading.after}" })
+    found.push(Reading { ..reading, stem, after: "-{meaning}{reading.after}" })
   }
 
-  for prefix in @prefixes {
-    rest = reading.stem.strip_prefix(prefix.word) else continue
+  for Entry { word: prefix, meaning } in prefixes {
+    rest = reading.stem.strip_prefix(prefix) else continue
     found.push(Reading {
       ..reading,
       stem: rest.strip_prefix("-") else rest,
-      before: "{reading.before}{prefix.meaning}-",
+      before: "{reading.before}{meaning}-",
     })
   }
 

@@ -49,9 +49,14 @@ won't start on data that breaks one. src/validity.stet has them all.
 - The lineup always finds a newest turn, and the story always finds its passages. Other panics
   aren't ruled out.
 
-**These requests are accepted exactly when they're fair:** signing up, passing a passage on, and
-handing on one that nobody holds. So any eligible player can be chosen, and then holds that
-passage. Whether a passage is ready is left to share/readiness.stet, which is only tested.
+**These requests are accepted exactly when they're fair:** signing up, passing a passage on, handing
+on one that nobody holds, and ending a relay. So any eligible player can be chosen, and then holds
+that passage, and the host can always show the story. What's locked is what its author saw. Whether
+a passage is ready is left to share/readiness.stet, which is only tested.
+
+**The matcher goes by what people entered.** A new language is saved with the parent that was given.
+Saying that you know a language, or don't, changes that and nothing else on anyone's list. That a
+later correction to a parent is saved is only tested.
 
 The compiler checks that only the desk and the story can look inside someone else's passage, apart
 from the check that a locked one isn't blank. That check is proved never to refuse a request.

@@ -32,6 +32,13 @@ export query speakers(user: User, db: State, language_id: Text) -> List<Speaker>
 }
 
 export mutation set_known(user: User, edit db: State, now: Now, language_id: Text, is_known: Bool) {
+  claim if succeeds { db.known.has((user.id, language_id)) == is_known }
+  claim if succeeds {
+    every key: (Text, Text) {
+      key == (user.id, language_id) or db.known.row(key) == (old db).known.row(key)
+    }
+  }
+
   language = access.language(db, user, language_id)
   key = (user.id, language_id)
   if is_known == db.known.has(key) { return }

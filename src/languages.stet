@@ -71,6 +71,9 @@ export mutation add(
   is_invention: Bool,
   details: Details,
 ) -> Text {
+  claim if succeeds { kinship.parent_of(db.languages, result) == details.parent_id }
+  claim if succeeds { db.is_inventor(result, user.id) == is_invention }
+
   if db.languages.count_by(it => it.keeper, user.id) >= max_languages_kept {
     fail calls.invalid("You've added {max_languages_kept} languages, which is the most we keep.")
   }

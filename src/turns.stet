@@ -53,6 +53,7 @@ export mutation pass_on(
   }
 
   claim if succeeds { db.turns.row((relay_id, user.id))?.status == :passed }
+  claim if succeeds and (old db).is_valid() { seen.value.is_saved_as(db, relay_id, user.id) }
   claim if succeeds and next_id is some(player_id) {
     holds_passage(db, relay_id, player_id, user.id)
   }
@@ -196,6 +197,17 @@ export mutation drop(user: User, edit db: State, edit tx: Tx, relay_id: Text, pl
   tell_host(db, edit tx, relay_id)
 }
 
+// The user hosts the relay, which is running, and has seen who holds the text, if anyone does.
+spec fn may_end(db: State, user_id: Text, relay_id: Text, seen_id: Text?) -> Bool {
+  db.is_running(relay_id)
+    and db.relays.row(relay_id)?.host_id == user_id
+    and if seen_id is some(player_id) {
+      db.turns.row((relay_id, player_id))?.status == :writing
+    } else {
+      every player_id: Text { db.turns.row((relay_id, player_id))?.status != :writing }
+    }
+}
+
 // `seen_holder` is the id of whoever the host saw holding the text, whose turn this cuts short.
 export mutation end_relay(
   user: User,
@@ -204,6 +216,10 @@ export mutation end_relay(
   relay_id: Text,
   seen_holder: Seen<Text?>,
 ) {
+  claim if (old db).is_valid() {
+    succeeds == may_end(old db, user.id, relay_id, seen_holder.value)
+  }
+
   claim if succeeds { db.has_ended(relay_id) }
 
   relay = access.hosted_relay(db, user, relay_id)

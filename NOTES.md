@@ -10,7 +10,22 @@
   applied at the moment of handing over. People may still correct the catalog afterward, and the
   relay then warns the player and the host, either of whom can end that turn.
 - **What if a host disappears?** Only the host can end a relay, since ending it shows every passage.
-  An abandoned relay stays sealed.
+  An abandoned relay stays sealed, even from an admin who has disabled its host. Staff could be
+  allowed to end such a relay.
+- **Should a disabled player leave the queue?** They stay, and can be suggested and handed the text,
+  though they can't sign in and get no mail. The host then has to take it back. Disabling could
+  remove them instead, if staff were allowed to change a queue.
+- **May anyone join?** They may, and nobody approves a sign-up. So someone with a second account can
+  be handed a passage, and a host can take the text back and hand it to theirs. One account can also
+  fill the server's memory by starting, writing in and ending relays, which nobody can delete.
+  Invitations (share/joining.stet) would limit both, and a daily quota the second.
+- **Should a keeper be trusted with an entry that others rely on?** They are. Whoever added English
+  can rename it or change its parent, which changes who is eligible in every relay, and nobody is
+  told. They can also credit anyone who knows it as its inventor, which that person can't refuse and
+  staff can't undo. Such changes could be left to staff once someone else knows the language.
+- **Should adding a parent ask for that one's parent?** A parent that's added from the "Evolved from"
+  field has none until its keeper edits it. Until then, a daughter of Old French looks unrelated to
+  Spanish. Asking would mean a second form on top of the first.
 
 ## Rules that always hold
 Matching
@@ -57,7 +72,11 @@ Secrets
 - The host writes the opening in a language that they invented, so the matching rule covers it too.
 - The suggestion is the first player in the order that reaches the most waiting players. Where
   several orders do, whoever is hardest to match goes first, and then whoever has waited longest.
-  The author may pick any other eligible player instead.
+  With over 12 waiting, the order may leave out someone for whom there was a place. The author may
+  pick any other eligible player instead.
+- A line of a word list is divided at its first "=" that has space on both sides, or at an earlier
+  tab that isn't just padding. With neither, it's divided at its first "=".
+- A mark next to a word is glossed as one of its letters, as in "!xa", if the word list spells it so.
 - Words that a passage's word list leaves out are pointed out, but it can still be passed on.
 - A passage is locked with no next player only if nobody is eligible. It then waits until its author
   or the host hands it on, which never happens by itself.
@@ -68,6 +87,6 @@ Secrets
   to everyone in a relay when it ends. None of it quotes a passage.
 - The drift chart counts the different words of the opening's meaning that a later meaning has,
   leaving out small English words such as "the".
-- Limits: 60 players waiting in a relay, 10 running relays for a host, 200 languages added by a
-  player and up to 300 listed as known. A text or its meaning has up to 5,000 characters, and a word
-  list or notes up to 20,000.
+- Limits: 60 players waiting in a relay, 10 running relays for a host, and 5,000 characters in a
+  text or its meaning, or 20,000 in a word list or notes. A player who keeps 200 languages can't add
+  another, and one who knows 300 can't list another, unless it's their own new invention.

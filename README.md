@@ -60,6 +60,7 @@ later correction to a parent is saved is only tested.
 
 The compiler checks that only the desk and the story can look inside someone else's passage, apart
 from the check that a locked one isn't blank. That check is proved never to refuse a request.
+It doesn't follow a copy that the desk or the story has returned.
 
 ## What's only checked on every save, and tested
 A language isn't given a name that's already listed. Only staff set someone else's name.
@@ -75,10 +76,14 @@ A language isn't given a name that's already listed. Only staff set someone else
   minutes of `stet test --thorough`. It can't withdraw an invitation, so a scene tests that.
 - Accounts, races, lost replies, crashes and mail, and a relay of the largest size
   (test/full_relay.py).
+- That matching a player, and a start's check for loops, cost only a few readings of the catalog,
+  however deep it is.
+- Which names count as the same, and how a word list's lines are read.
 - All of the page, including the glosses and the drift chart.
 
-The app can't tell whether people are honest about what they know, or whether two differently named
-entries are one language. Whoever runs the server can read its files, passages included.
+The app can't tell whether people are honest about what they know, whether two accounts are one
+person, or whether two differently named entries are one language. Whoever runs the server can read
+its files, passages included.
 
 ## Where things are
 - src/ is the server. Start at state.stet, which lists the rules, and access.stet, which says who may

@@ -67,7 +67,12 @@ test "affixes that match in endless ways don't stall it" {
 
 test "glossing keeps every word of any passage" (text: Text, list: Text) {
   shown = gloss(text, word_list.parse(list)).flat_map(line => line.map(token => token.shown))
-  expect shown.join(" ") == text.words().list().join(" ")
+  unmarked = text.strip_prefix("\u{feff}") else text
+  expect shown.join(" ") == unmarked.words().list().join(" ")
+}
+
+test "a pasted file's byte order mark isn't part of its first word" {
+  expect gloss("\u{feff}sa", []).flat_map(line => line.map(token => token.shown)) == ["sa"]
 }
 
 // No affix is part of another, or of a stem, so a word that's built from these has one reading.

@@ -1,7 +1,7 @@
-import test_tabs { css }
+import test_tabs { BrowserTab, css }
 import server/scenarios { TestClient }
 import ./account { joined, signed_in }
-import ./club { Club, new_club }
+import ./club { Club, Member, member, new_club }
 import ./knowledge { learn }
 import ./main { play }
 
@@ -150,6 +150,42 @@ test "a language is added along with a parent that wasn't listed" with test_tabs
     tab.click("Add to the catalog")
     expect tab.texts(css("[role=treeitem][aria-level='2']")) == ["Spanish"]
   })
+}
+
+// Offers `name` as the parent in the topmost form, which opens a form for it.
+fn add_parent(tab: BrowserTab, name: Str) {
+  tab.type("Evolved from", name)
+  tab.click("Add “{name}”")
+}
+
+test "a new parent is asked where it came from, so its family's speakers aren't eligible"
+    with test_tabs {
+  play(() => {
+    (ann, di) = (member("Ann", "Kethri"), member("Di", "Tal"))
+    learn(di.client, add_natural(di.client, "Spanish", add_natural(di.client, "Latin")))
+    tab = ann.client.open_tab("/my-languages")
+    tab.click("Register a language")
+    tab.type("Name", "Velish")
+    add_parent(tab, "Old French")
+    expect tab.value("Name") == "Old French"
+    add_parent(tab, "Vulgar Latin")
+    tab.type("Evolved from", "Latin")
+    tab.click("Add to the catalog")
+    tab.click("Add to the catalog")
+    expect tab.value("Name") == "Velish" and tab.value("Evolved from") == "Old French"
+    tab.click("Add to the catalog")
+
+    tab.click(css(".tile", showing: "Velish"))
+    expect tab.texts(css(".descent li")) == ["Latin", "Vulgar Latin", "Old French", "Velish"]
+    relay = Member { ..ann, language_id: id_named(ann.client, "Velish") }.start("The Fox")
+    di.sign_up(relay)
+    expect ann.lineup(relay).left_out.map(it => it.conflict?.ancestor else "") == ["Latin"]
+  })
+}
+
+fn id_named(player: TestClient, name: Str) -> Text {
+  catalog = player.send(Server.languages.catalog())
+  catalog.first_where(it => it.name == name)?.id else panic("it isn't listed")
 }
 
 test "a keeper is told why a parent won't do, and can clear it" with test_tabs {

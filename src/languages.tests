@@ -188,6 +188,76 @@ fn id_named(player: TestClient, name: Str) -> Text {
   catalog.first_where(it => it.name == name)?.id else panic("it isn't listed")
 }
 
+// Each form that has the field "Evolved from".
+type Form = invention | natural | known | correction
+
+// Opens a form for a language named Velish, and returns the label of the button that saves it.
+fn open_form(tab: BrowserTab, form: Form, player: TestClient) -> Str {
+  match form {
+    :invention => tab.click("Register a language")
+    :natural => {
+      tab.visit("/languages")
+      tab.click("Add a natural language")
+    }
+    :known => {
+      tab.type("Languages that you know", "Vel")
+      tab.click("Add “Vel” to the catalog")
+    }
+    :correction => {
+      tab.visit("/languages/{invent(player, "Vel")}")
+      tab.click("Edit")
+    }
+  }
+
+  tab.type("Name", "Velish")
+  if form is :correction { "Save" } else { "Add to the catalog" }
+}
+
+type Depth = Int where 1 <= it <= 3
+
+test "the catalog gets just the descent that was entered, from any form and at any depth" (
+  form: Form,
+  depth: Depth,
+  is_from_latin: Bool,
+  has_false_start: Bool,
+) with test_tabs {
+  set_time_limit(2m)
+  play(() => {
+    ann = joined("ann")
+    _ = add_natural(ann, "Latin")
+    tab = ann.open_tab("/my-languages")
+    save = open_form(tab, form, ann)
+    var line: List<Text> = ["Velish"]
+    for number in 1..=depth {
+      tab.type("About it", "Form {number}")
+      if has_false_start {
+        add_parent(tab, "Mistake")
+        if number == 2 { tab.press("escape") } else { tab.click("Cancel") }
+        expect tab.value("Evolved from") == "Mistake"
+      }
+
+      add_parent(tab, "Elder {number}")
+      line.push("Elder {number}")
+    }
+
+    if is_from_latin {
+      tab.type("Evolved from", "Latin")
+      line.push("Latin")
+    }
+
+    for number in reverse 1..=depth {
+      tab.click("Add to the catalog")
+      expect (tab.value("Name"), tab.value("Evolved from"), tab.value("About it"))
+        == (line[number - 1], line[number], "Form {number}")
+    }
+
+    tab.click(save)
+    ancestors = ann.send(Server.languages.entry(id_named(ann, "Velish"))).ancestors
+    expect ancestors.map(it => it.name) == line[1..]
+    expect ann.send(Server.languages.catalog()).size == depth + 2
+  })
+}
+
 test "a keeper is told why a parent won't do, and can clear it" with test_tabs {
   play(() => {
     ann = joined("ann")

@@ -23,9 +23,6 @@
   can rename it or change its parent, which changes who is eligible in every relay, and nobody is
   told. They can also credit anyone who knows it as its inventor, which that person can't refuse and
   staff can't undo. Such changes could be left to staff once someone else knows the language.
-- **Should adding a parent ask for that one's parent?** A parent that's added from the "Evolved from"
-  field has none until its keeper edits it. Until then, a daughter of Old French looks unrelated to
-  Spanish. Asking would mean a second form on top of the first.
 
 ## Rules that always hold
 Matching
@@ -65,6 +62,8 @@ Secrets
 ## Other rules that you'd notice
 - A language can't be given a name that's already in the catalog, whatever its case, its spacing or
   the shape of its apostrophes and hyphens.
+- Adding a parent from "Evolved from" opens a form for it, which asks what it evolved from in turn.
+  The form below keeps what was typed. A parent that was saved stays if that one is then canceled.
 - A language's *keeper* is whoever added it. If its inventor joins later, they say that they know
   it, and the keeper credits them.
 - A language can be removed only if it's in no relay, is nobody's parent, and only its keeper knows it.

@@ -148,6 +148,7 @@ test "a language is added along with a parent that wasn't listed" with test_tabs
     expect tab.is_visible("Choose a language from the list, or add this one first.")
     tab.click("Add “Latin”")
     tab.click("Add to the catalog")
+    tab.click("Add to the catalog")
     expect tab.texts(css("[role=treeitem][aria-level='2']")) == ["Spanish"]
   })
 }
@@ -186,6 +187,17 @@ test "a new parent is asked where it came from, so its family's speakers aren't 
 fn id_named(player: TestClient, name: Str) -> Text {
   catalog = player.send(Server.languages.catalog())
   catalog.first_where(it => it.name == name)?.id else panic("it isn't listed")
+}
+
+test "a new parent whose name is corrected in its own form is chosen by that name" with test_tabs {
+  play(() => {
+    tab = joined("ann").open_tab("/languages")
+    tab.click("Add a natural language")
+    add_parent(tab, "Latni")
+    tab.type("Name", "Latin")
+    tab.click("Add to the catalog")
+    expect tab.value("Evolved from") == "Latin" and not tab.is_visible("Add “Latni”")
+  })
 }
 
 // Each form that has the field "Evolved from".

@@ -1,5 +1,6 @@
 // The dialogs that add a language to the catalog and correct one.
 import editing { Draft }
+import page
 import text_search
 import widgets/combobox { Option }
 import widgets/dialog
@@ -8,12 +9,25 @@ import ../../share/names { name_key }
 import ../../src/languages { Details, Entry, Listed }
 import ./layout { Field }
 
-pub view NewLanguage(is_invention: Bool, name: languages.Name? = none, on.add: Text, on.close) {
+pub view NewLanguage(
+  is_invention: Bool,
+  name: languages.Name? = none,
+  is_parent: Bool = false,
+  on.add: Text,
+  on.close,
+) {
   var draft = Draft<Details>.blank().preset((edit new) => {
     if name is some(typed) { new.name.set(typed) }
   })
 
-  live heading = if is_invention { "Register your language" } else { "Add a natural language" }
+  var new_parent = NewParent {}
+  live heading = if is_invention {
+    "Register your language"
+  } else if is_parent {
+    "Add its parent"
+  } else {
+    "Add a natural language"
+  }
 
   <dialog.Dialog aria-label={@heading} on.close={on.close()}>
     <form
@@ -28,22 +42,28 @@ pub view NewLanguage(is_invention: Bool, name: languages.Name? = none, on.add: T
       }
     >
       <h2>{@heading}</h2>
-      if not is_invention {
+      if is_parent {
+        <p class="muted">
+          "Say what this one evolved from too, or it will look unrelated to its family."
+        </p>
+      } else if not is_invention {
         <p class="muted">
           "This is also the place for an invented language whose maker isn't here."
         </p>
       }
-      <LanguageFields details={edit @draft}/>
+      <LanguageFields details={edit @draft} new_parent={edit @new_parent}/>
       <footer>
         <button class="primary">"Add to the catalog"</button>
         <button type="button" on.click={on.close()}>"Cancel"</button>
       </footer>
     </form>
   </dialog.Dialog>
+  <ParentDialog new_parent={edit @new_parent} parent_id={edit @draft.parent_id}/>
 }
 
 pub view EditLanguage(entry: Entry, on.close) {
   var draft = Draft.of(entry.details)
+  var new_parent = NewParent {}
 
   <dialog.Dialog aria-label="Edit language" on.close={on.close()}>
     <form
@@ -55,36 +75,63 @@ pub view EditLanguage(entry: Entry, on.close) {
       }
     >
       <h2>"Edit {entry.details.name}"</h2>
-      <LanguageFields details={edit @draft}/>
+      <LanguageFields details={edit @draft} new_parent={edit @new_parent}/>
       <footer>
         <button class="primary">"Save"</button>
         <button type="button" on.click={on.close()}>"Cancel"</button>
       </footer>
     </form>
   </dialog.Dialog>
+  <ParentDialog new_parent={edit @new_parent} parent_id={edit @draft.parent_id}/>
 }
 
-view LanguageFields(edit details: Draft<Details>) {
+// `name` is that of an unlisted parent while its own form is open, and `id` is the last one added.
+data NewParent { name: languages.Name? = none, id: Text? = none }
+
+// This opens over the daughter's form, which keeps what was typed in it.
+view ParentDialog(edit new_parent: NewParent, edit parent_id: Draft<Text?>) {
+  if @new_parent.name is some(name) {
+    <NewLanguage
+      is_invention={false}
+      name={name}
+      is_parent={true}
+      on.add={
+        @parent_id.set(value)
+        @new_parent.id = value
+      }
+      on.close={@new_parent.name = none}
+    />
+  }
+}
+
+view LanguageFields(edit details: Draft<Details>, edit new_parent: NewParent) {
   <Field label="Name" value={edit @details.name} required autofocus autocomplete="off"/>
-  <ParentField parent_id={edit @details.parent_id}/>
+
+  // The field starts over with a new parent, which may have been saved under another name.
+  <ParentField
+    key={@new_parent.id}
+    parent_id={edit @details.parent_id}
+    on.new_parent={@new_parent.name = value}
+  />
   <div>
     <label>"About it" <textarea rows="3" value={edit @details.about}></textarea></label>
   </div>
 }
 
-// A parent that isn't listed yet can be added here, without leaving the form.
-view ParentField(edit parent_id: Draft<Text?>) {
+// `on.new_parent` asks for a form in which to add a parent that isn't listed yet.
+view ParentField(edit parent_id: Draft<Text?>, on.new_parent: languages.Name) {
+  var id = page.uuid()
   live loaded = Server.languages.catalog()
   live catalog = @loaded else []
   var search = ""
   live chosen = @catalog.first_where(language => language.id == @parent_id.text())
 
   <div class="stack" style.--gap="0.375rem">
-    <label for="parent">"Evolved from"</label>
+    <label for="parent-{@id}">"Evolved from"</label>
     <div class="row">
       <div style.flex="1" style.display="grid">
         <combobox.SelectField
-          id="parent"
+          id="parent-{@id}"
           placeholder="Nothing: it has no parent"
           value={edit @parent_id}
           options={options_for(@catalog, @search)}
@@ -94,15 +141,7 @@ view ParentField(edit parent_id: Draft<Text?>) {
         />
       </div>
       if unlisted_name(@catalog, @search) is some(name) {
-        <button
-          type="button"
-          on.click={
-            id = await Server.languages.add(false, Details { name })
-            @parent_id.set(id)
-          }
-        >
-          "Add “{name}”"
-        </button>
+        <button type="button" on.click={on.new_parent(name)}>"Add “{name}”"</button>
       }
     </div>
     <small class="muted">"Its parent may be natural or invented, and anyone's."</small>

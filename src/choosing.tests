@@ -1,9 +1,11 @@
 // Who is selected in the two forms that hand a passage over, while the queue changes under them.
-import test_tabs { BrowserTab, css }
+import random
+import test_tabs { BrowserTab, css, role }
 import server/scenarios { wait }
-import ./club { Club, Member, fox, new_club }
+import ./club { Club, Member, fox, member, new_club }
 import ./knowledge { learn }
 import ./main { play }
+import ./knowledge
 import ./queue
 
 with scenarios, test_tabs
@@ -53,5 +55,87 @@ test "a new suggestion doesn't move the selection" {
     wait(catching_up)
     expect tab.has_text(css(".choices label", showing: "Suggested"), "Cy")
     expect tab.is_checked("Bo") and tab.is_visible("Pass it to Bo")
+  })
+}
+
+const names: List<Text> = ["Bo", "Cy", "Ed"]
+
+// What a form should show. `lost` was selected until they couldn't take the passage.
+data Model { has_begun: Bool, selected: Int? = none, lost: Int? = none }
+
+fn Model.follow(edit self, eligible: [Int], suggested: Int?) {
+  if not @has_begun and suggested is not none {
+    self = Model { has_begun: true, selected: suggested }
+  }
+
+  if @selected is some(player) and not eligible.has(player) {
+    self = Model { has_begun: true, lost: player }
+  }
+}
+
+// Ann's passage, with the players who might take it.
+data Table { ann: Member, relay: Text, players: List<Member> }
+
+// A player comes or goes, or learns or forgets Ann's language or another player's.
+fn Table.stir(self, edit rng: random.Rng) {
+  player = @players[rng.below(@players.size)]
+  other = if rng.below(2) == 0 { @ann } else { @players[rng.below(@players.size)] }
+  if rng.below(3) == 0 and other.id != player.id {
+    is_known = player.client.send(Server.knowledge.speakers(other.language_id)).any(it => it.is_me)
+    player.client.send(Server.knowledge.set_known(other.language_id, not is_known))
+  } else if player.progress(@relay).my_part is :waiting {
+    leave(player, @relay)
+  } else {
+    player.sign_up(@relay)
+  }
+}
+
+// Returns who is eligible, and who is suggested.
+fn Table.offer(self) -> (List<Int>, Int?) {
+  lineup = @ann.lineup(@relay)
+  eligible = (lineup.planned + lineup.left_out)
+    .filter(it => it.conflict is none)
+    .filter_map(it => names.find(it.player.name))
+  (eligible, @players.find_where(it => it.id == lineup.suggested_id))
+}
+
+test "a passage goes to the first suggestion or to whoever was picked, and to nobody else" (
+  is_dialog: Bool,
+  seed: u32,
+) {
+  set_time_limit(2m)
+  play(() => {
+    Club { ann, bo, cy, relay, .. } = new_club()
+    table = Table { ann, relay, players: [bo, cy, member("Ed", "Yun")] }
+    var rng = random.new(seed), model = Model { has_begun: is_dialog }
+    if not is_dialog { ann.pass(relay, fox, none) }
+    for _ in 0..rng.below(4) { table.stir(edit rng) }
+    if is_dialog { model.selected = table.offer().1 }
+    tab = if is_dialog { open_pass_on(ann, relay) } else { ann.client.open_tab("/relays/{relay}") }
+    for step in 0..12 {
+      if step > 0 { table.stir(edit rng) }
+      wait(catching_up)
+      (eligible, suggested) = table.offer()
+      model.follow(eligible, suggested)
+      if not eligible.is_empty() and rng.below(4) == 0 {
+        picked = eligible[rng.below(eligible.size)]
+        tab.click(role(:radio, names[picked]))
+        model = Model { has_begun: true, selected: picked }
+      }
+
+      for player, name in names {
+        is_selected = tab.count(css(".choices [aria-label={name}]:checked")) == 1
+        is_named = tab.count(css("[role=alert]", showing: name)) == 1
+        expect (step, name, is_selected, is_named)
+          == (step, name, model.selected == player, model.lost == player)
+      }
+    }
+
+    is_stranded = table.offer().0.is_empty()
+    if not is_stranded { tab.click(css(submit)) } else if is_dialog { tab.click("Lock my passage") }
+
+    expect table.players.find_where(it => it.desk(relay).received is not none) == model.selected
+    expect (ann.progress(relay).my_part is :passed)
+      == (not is_dialog or is_stranded or model.selected is not none)
   })
 }

@@ -73,6 +73,10 @@ Secrets
   several orders do, whoever is hardest to match goes first, and then whoever has waited longest.
   With over 12 waiting, the order may leave out someone for whom there was a place. The author may
   pick any other eligible player instead.
+- Both forms that hand a passage over start on the suggested player, and then only their user selects
+  anyone. If that player leaves or becomes ineligible, the form names them and selects nobody, even
+  if they come back. A "Pass it on" dialog that opened with nobody to offer selects nobody either.
+  The form for a locked passage first appears when someone is eligible, and so starts on them.
 - A line of a word list is divided at its first "=" that has space on both sides, or at an earlier
   tab that isn't just padding. With neither, it's divided at its first "=".
 - A mark next to a word is glossed as one of its letters, as in "!xa", if the word list spells it so.

@@ -58,6 +58,43 @@ test "a new suggestion doesn't move the selection" {
   })
 }
 
+test "a dialog that had nobody to offer needs a choice, and can lock again if they're ruled out" {
+  play(() => {
+    Club { ann, bo, relay, .. } = new_club()
+    tab = open_pass_on(ann, relay)
+    bo.sign_up(relay)
+    wait(catching_up)
+    tab.click(css(submit))
+    expect ann.progress(relay).my_part is :writing and not tab.is_checked("Bo")
+
+    tab.click("Bo")
+    learn(bo.client, ann.language_id)
+    wait(catching_up)
+    expect tab.is_visible("Bo can't take it, and knows Velish itself.")
+    tab.click("Lock my passage")
+    expect ann.progress(relay).my_part is :passed and bo.progress(relay).my_part is :waiting
+  })
+}
+
+test "the form for a locked passage doesn't start over when its only player leaves" {
+  play(() => {
+    Club { ann, bo, cy, relay, .. } = new_club()
+    ann.pass(relay, fox, none)
+    bo.sign_up(relay)
+    tab = ann.client.open_tab("/relays/{relay}")
+    leave(bo, relay)
+    wait(catching_up)
+    expect tab.is_visible("Bo can't take it, and is no longer waiting.")
+
+    cy.sign_up(relay)
+    bo.sign_up(relay)
+    wait(catching_up)
+    expect tab.is_visible("Bo couldn't take it for a while, so choose again.")
+    tab.click("Hand it on")
+    expect ann.progress(relay).turns.size == 1 and tab.count(css(".choices :checked")) == 0
+  })
+}
+
 const names: List<Text> = ["Bo", "Cy", "Ed"]
 
 // What a form should show. `lost` was selected until they couldn't take the passage.

@@ -12,13 +12,13 @@ import ./relay_words { candidates, conflict_text, no_player_text, suggested }
 // For an author, whose passage this locks.
 pub view PassOn(relay_id: Text, own: Writing, upcoming: Lineup, on.close) {
   live decision = calls.deciding_on(own)
-  var picked_id: Text? = none
-  live next = next_player(upcoming, @picked_id)
+  live choice = choosing(upcoming)
 
   <dialog.Dialog aria-label="Pass it on" class="roomy" on.close={on.close()}>
     <form
       on.submit={
-        await Server.turns.pass_on(relay_id, @decision.seen, @next?.id)
+        next_id = if upcoming.suggested_id is none { none } else { some(@choice.required_id()) }
+        await Server.turns.pass_on(relay_id, @decision.seen, next_id)
         toasts.show("Your passage is locked.", kind: :success)
         on.close()
       }
@@ -28,17 +28,21 @@ pub view PassOn(relay_id: Text, own: Writing, upcoming: Lineup, on.close) {
         "This locks your passage for good. Here's how the next player will see it."
       </p>
       <Manuscript text={own.text} words={own.word_list} shows_glosses={true}/>
-      if @next is some(player) {
-        <Choices upcoming={upcoming} chosen_id={player.id} on.pick={@picked_id = value}/>
-      } else {
-        <p class="alert warning">{no_player_text(upcoming)}</p>
+      <Choices upcoming={upcoming} choice={@choice}/>
+      if upcoming.suggested_id is none {
         <p>
           "You can lock it now. It waits for someone eligible to sign up, or for the relay to end."
         </p>
       }
       <footer>
         <button class="primary">
-          if @next is some(player) { "Pass it to {player.name}" } else { "Lock my passage" }
+          if @choice.selected is some(player) {
+            "Pass it to {player.name}"
+          } else if upcoming.suggested_id is none {
+            "Lock my passage"
+          } else {
+            "Pass it on"
+          }
         </button>
         <button type="button" on.click={on.close()}>"Keep writing"</button>
       </footer>
@@ -46,25 +50,82 @@ pub view PassOn(relay_id: Text, own: Writing, upcoming: Lineup, on.close) {
   </dialog.Dialog>
 }
 
-// For a locked passage that nobody holds.
+// For a locked passage that nobody holds. Its form appears once someone is eligible, and then
+// stays, so that it doesn't start over on another suggestion.
 pub view HandOn(relay_id: Text, upcoming: Lineup) {
-  var picked_id: Text? = none
+  var has_appeared = false
 
-  if next_player(upcoming, @picked_id) is some(player) {
-    <form on.submit={await Server.turns.hand_on(relay_id, upcoming.latest.id, player.id)}>
-      <Choices upcoming={upcoming} chosen_id={player.id} on.pick={@picked_id = value}/>
-      <button class="primary">"Hand it to {player.name}"</button>
-    </form>
+  task keep_form {
+    run while upcoming.suggested_id is not none
+
+    @has_appeared = true
+  }
+
+  if @has_appeared or upcoming.suggested_id is not none {
+    <p>"Nobody holds {upcoming.latest.name}'s passage."</p>
+    <HandOnForm relay_id={relay_id} upcoming={upcoming}/>
+  } else {
+    <p class="alert warning">{no_player_text(upcoming)}</p>
   }
 }
 
-// The suggestion stands unless someone else has been picked, and is still eligible.
-fn next_player(upcoming: Lineup, picked_id: Text?) -> Player? {
-  picked = candidates(upcoming).first_where(it => it.player.id == picked_id and it.conflict is none)
-  if picked is some(candidate) { candidate.player } else { suggested(upcoming) }
+view HandOnForm(relay_id: Text, upcoming: Lineup) {
+  live choice = choosing(upcoming)
+
+  <form on.submit={await Server.turns.hand_on(relay_id, upcoming.latest.id, @choice.required_id())}>
+    <Choices upcoming={upcoming} choice={@choice}/>
+    if upcoming.suggested_id is not none {
+      <button class="primary">
+        if @choice.selected is some(player) { "Hand it to {player.name}" } else { "Hand it on" }
+      </button>
+    }
+  </form>
 }
 
-view Choices(upcoming: Lineup, chosen_id: Text, on.pick: Text) {
+// Starts on the suggested player, and then only `pick` selects anyone. A player who can't take the
+// passage is lost, and isn't selected again just because they come back.
+helper choosing(upcoming: Lineup) {
+  var picked = suggested(upcoming)
+  var was_lost = false
+
+  live can_take =
+    candidates(upcoming).any(it => it.player.id == @picked?.id and it.conflict is none)
+
+  pub live selected: Player? = if @can_take and not @was_lost { @picked } else { none }
+  pub live lost: Player? = if @selected is none { @picked } else { none }
+
+  task remember_loss {
+    run while not @can_take
+
+    @was_lost = true
+  }
+
+  pub fn pick(player: Player) {
+    @picked = player
+    @was_lost = false
+  }
+
+  pub fn required_id() -> Text {
+    @selected?.id else fail calls.invalid("Choose who goes next.")
+  }
+}
+
+fn loss_text(upcoming: Lineup, player: Player) -> Text {
+  candidate = candidates(upcoming).first_where(it => it.player.id == player.id)
+    else return "{player.name} can't take it, and is no longer waiting."
+  conflict =
+    candidate.conflict else return "{player.name} couldn't take it for a while, so choose again."
+  "{player.name} can't take it, and knows {conflict_text(conflict, upcoming.latest.language)}."
+}
+
+view Choices(upcoming: Lineup, choice: choosing) {
+  if choice.lost is some(player) {
+    <p class="alert warning" role="alert">{loss_text(upcoming, player)}</p>
+  }
+  if upcoming.suggested_id is none {
+    <p class="alert warning">{no_player_text(upcoming)}</p>
+    return
+  }
   <fieldset class="choices">
     <legend>"Who gets {upcoming.latest.language}?"</legend>
     for candidate in candidates(upcoming) key candidate.player.id {
@@ -74,9 +135,9 @@ view Choices(upcoming: Lineup, chosen_id: Text, on.pick: Text) {
           type="radio"
           name="next"
           aria-label={player.name}
-          checked={player.id == chosen_id}
+          checked={player.id == choice.selected?.id}
           disabled={candidate.conflict is not none}
-          on.change={on.pick(player.id)}
+          on.change={choice.pick(player)}
         />
         <span>
           {player.name}

@@ -11,8 +11,7 @@ pub view Standing(relay: Progress, upcoming: Lineup, invented: [Listed]) {
   <aside class="stack">
     <div class="card stack" id="next">
       <h2>"Who's next"</h2>
-      if upcoming.may_hand_on and upcoming.suggested_id is not none {
-        <p>"Nobody holds {upcoming.latest.name}'s passage."</p>
+      if upcoming.may_hand_on {
         <HandOn relay_id={relay.id} upcoming={upcoming}/>
       } else if suggested(upcoming) is some(player) {
         <p>

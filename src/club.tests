@@ -6,11 +6,12 @@
 // Di also knows Spanish, and so can't be handed Velish.
 import calls { Edit, Seen }
 import server/scenarios { TestClient }
-import ./account { joined }
+import ./account { joined, signed_in }
 import ./knowledge { learn }
 import ./languages { add_natural, invent }
 import ./lineup { Lineup }
 import ./passages { Desk, Writing }
+import ./people
 import ./queue
 import ./relays { Progress, RelayDetails }
 import ./state { Title }
@@ -86,4 +87,9 @@ pub fn Member.drop(self, relay: Str, player_id: Str) {
 
 pub fn Member.end(self, relay: Str, holder_id: Text?) {
   @client.send(Server.turns.end_relay(relay, Seen.of(holder_id)))
+}
+
+// The admin does this. A player who is enabled has to sign in again.
+pub fn Member.set_disabled(self, is_disabled: Bool) {
+  signed_in("admin").send(Server.people.set_disabled(@id, is_disabled))
 }

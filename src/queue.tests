@@ -1,5 +1,6 @@
 import server/scenarios
-import ./club { Club, new_club }
+import ./account { signed_in }
+import ./club { Club, Member, fox, new_club }
 import ./languages { invent }
 import ./main { play }
 
@@ -33,5 +34,27 @@ test "a player leaves the queue, or the host removes them, but nobody else can" 
     remover = if each(true, false) { ann } else { copy bo }
     remover.client.send(Server.queue.remove(relay, bo.id))
     expect bo.progress(relay).my_part is :watching
+  })
+}
+
+test "a disabled player leaves every queue, and has to sign up again once they're enabled" {
+  play(() => {
+    Club { ann, bo, cy, relay, .. } = new_club()
+    (other, third) = (cy.start("The Owl"), cy.start("The Hare"))
+    for id in [copy relay, copy other, copy third] { bo.sign_up(id) }
+    cy.end(third, cy.id)
+    bo.set_disabled(true)
+    expect ann.progress(relay).waiting.is_empty() and ann.progress(other).waiting.is_empty()
+    expect ann.progress(third).waiting.map(it => it.name) == ["Bo"]
+    expect ann.lineup(relay).suggested_id is none
+    expect ann.pass(relay, fox, bo.id) fails e and e.kind is :invalid
+    ann.pass(relay, fox, none)
+
+    bo.set_disabled(false)
+    expect ann.progress(relay).waiting.is_empty() and ann.progress(other).waiting.is_empty()
+    back = Member { ..bo, client: signed_in("Bo") }
+    back.sign_up(relay)
+    ann.hand_on(relay, ann.id, bo.id)
+    expect back.desk(relay).received?.text == fox.text
   })
 }

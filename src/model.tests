@@ -4,6 +4,7 @@ import calls { Edit, Seen }
 import random
 import server/scenarios { kill, start }
 import ./access { Clue }
+import ./account { signed_in }
 import ./club { Member, member }
 import ./languages { set_parent }
 import ./main { play }
@@ -11,6 +12,7 @@ import ./passages { Desk, Writing }
 import ./state { TurnStatus }
 import ./knowledge
 import ./lineup
+import ./people
 import ./queue
 import ./story
 import ./turns
@@ -18,6 +20,7 @@ import ./turns
 // A player and their language have the same number.
 const players = 5
 const host = 0
+const staff = 4
 
 type Step =
   | sign_up
@@ -29,6 +32,7 @@ type Step =
   | hand_on(source: Int, next: Int)
   | drop(player: Int)
   | end
+  | set_disabled(player: Int, is_disabled: Bool)
   | restart
 
 data Stop { player: Int, source: Int?, status: TurnStatus = :writing }
@@ -40,6 +44,7 @@ data Model {
   waiting: List<Int> = [],
   stops: List<Stop> = [Stop { player: host, source: none }],
   has_ended: Bool = false,
+  disabled: List<Int> = [],
 }
 
 fn Model.ancestors(self, language: Int) -> List<Int> {
@@ -83,6 +88,8 @@ fn Model.begin_turn(edit self, source: Int, player: Int) {
 fn Model.allows(self, actor: Int, step: Step) -> Bool {
   match step {
     :restart => true
+    _ if @disabled.has(actor) => false
+    :set_disabled(player, _) => actor == staff and player != staff
     :set_known(language, is_known) => is_known or language != actor
     :set_parent(parent) => not @ancestors(parent else return true).has(actor)
     _ if @has_ended => false
@@ -114,6 +121,11 @@ fn Model.allows(self, actor: Int, step: Step) -> Bool {
 fn Model.apply(edit self, actor: Int, step: Step) {
   match step {
     :restart => {}
+    :set_disabled(player, true) => {
+      @disabled.push(player)
+      if not @has_ended { @waiting.retain(it => it != player) }
+    }
+    :set_disabled(player, false) => @disabled.retain(it => it != player)
     :set_known(language, true) => _ = @learned.add((actor, language))
     :set_known(language, false) => _ = @learned.swap_remove((actor, language))
     :set_parent(parent) => @parents[actor] = parent
@@ -141,11 +153,13 @@ fn Model.most_reached(self, language: Int, left: [Int]) -> Int {
 
 // ## The real relay
 
+const names: List<Text> = ["Ann", "Bo", "Cy", "Di", "Ed"]
+
 data Relay { id: Text, members: List<Member> }
 
 // Fails if the server refuses the step.
-fn Relay.send(self, model: Model, actor: Int, step: Step) {
-  (me, ids) = (@members[actor], @members.map(it => copy it.id))
+fn Relay.send(edit self, model: Model, actor: Int, step: Step) {
+  (me, ids) = (copy @members[actor], @members.map(it => copy it.id))
   match step {
     :restart => {
       kill()
@@ -155,6 +169,12 @@ fn Relay.send(self, model: Model, actor: Int, step: Step) {
       me.client.send(Server.knowledge.set_known(@members[language].language_id, is_known))
     :set_parent(parent) =>
       set_parent(me.client, me.language_id, parent.map(it => copy @members[it].language_id))
+    :set_disabled(player, is_disabled) => {
+      me.client.send(Server.people.set_disabled(ids[player], is_disabled))
+      if model.disabled.has(player) and not is_disabled {
+        @members[player].client = signed_in(names[player])
+      }
+    }
     :sign_up => me.sign_up(@id)
     :remove(player) => me.client.send(Server.queue.remove(@id, ids[player]))
     :write(writing) => me.write(@id, writing)
@@ -172,6 +192,7 @@ fn Relay.number_of(self, id: Str) -> Int {
 }
 
 fn Relay.compare(self, model: Model, viewer: Int) {
+  if model.disabled.has(viewer) { return }
   me = @members[viewer]
   source =
     model.stops.first_where(it => it.player == viewer)?.source.map(it => copy model.writings[it])
@@ -220,7 +241,7 @@ fn Model.random_step(self, edit rng: random.Rng, number: Int, is_late: Bool) -> 
   writing = (author, Step.write(random_writing(edit rng, number)))
   passing = (author, Step.pass_on(next))
   handing = (helper, Step.hand_on(author, next else other))
-  match rng.below(24) {
+  match rng.below(27) {
     0..=5 => (anyone, :sign_up)
     6 => (anyone, :remove(other))
     7..=8 => (anyone, :set_known(other, rng.below(3) == 0))
@@ -230,6 +251,8 @@ fn Model.random_step(self, edit rng: random.Rng, number: Int, is_late: Bool) -> 
     13 => handing
     14 => (helper, :drop(author))
     15 => (anyone, if is_late { :end } else { :restart })
+    16 => (if rng.below(4) == 0 { anyone } else { staff }, :set_disabled(other, true))
+    17..=18 => (staff, :set_disabled(@disabled.first() else other, false))
     _ if @holder() is none => handing
     _ if @writings[author] == Writing {} => writing
     else => passing
@@ -254,7 +277,8 @@ test "the server agrees with a plain model of a relay" (seed: u32) with scenario
       member("Ann", "Velish"), member("Bo", "Oru"), member("Cy", "Kethri"), member("Di", "Tal"),
       member("Ed", "Yun"),
     ]
-    relay = Relay { id: members[host].start("The Fox"), members }
+    signed_in("admin").send(Server.people.set_role(members[staff].id, :staff))
+    var relay = Relay { id: members[host].start("The Fox"), members }
     var model = Model {}, rng = random.new(seed)
     for number in 0..=70 {
       (actor, step) = if number == 65 {
@@ -268,6 +292,7 @@ test "the server agrees with a plain model of a relay" (seed: u32) with scenario
         true
       } catch refusal {
         expect refusal.kind is :invalid | :forbidden | :not_found
+          or (refusal.kind is :signed_out and model.disabled.has(actor))
         false
       }
 

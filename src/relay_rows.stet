@@ -228,6 +228,12 @@ fn nobody_is_handed_a_relative(before: State, after: State) -> Bool {
   })
 }
 
+fn nobody_disabled_is_handed_a_passage(before: State, after: State, accounts: members.Members) -> Bool {
+  after.turns.all_changes(before.turns, (key, was, now) => {
+    was is not none or now?.source_id is none or not is_disabled(accounts, key.1)
+  })
+}
+
 fn turns_begin_in_order(before: State, after: State, user_id: Str) -> Bool {
   after.turns.all_changes(before.turns, (key, was, now) => {
     (relay_id, player_id) = key

@@ -55,6 +55,10 @@ pub const store_options: saved_state.Options = saved_state.Options {
   },
 }
 
+pub fn is_disabled(accounts: members.Members, user_id: Str) -> Bool {
+  accounts.get(user_id)?.disabled == true
+}
+
 pub State is saved_state.Stored {
   keeps_members = true
   keeps_jobs = true
@@ -129,6 +133,12 @@ pub State is saved_state.Stored {
       nobody_is_handed_a_relative(before, after),
     )
     proved require kept_matches
+
+    kept_accounts = tx.keeps_rule(
+      "nobody is handed a passage while their account is disabled",
+      nobody_disabled_is_handed_a_passage(before, after, tx.members),
+    )
+    proved require kept_accounts
 
     kept_order = tx.keeps_rule(
       "a turn goes to a waiting player, after one that was passed on",

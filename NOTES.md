@@ -12,9 +12,6 @@
 - **What if a host disappears?** Only the host can end a relay, since ending it shows every passage.
   An abandoned relay stays sealed, even from an admin who has disabled its host. Staff could be
   allowed to end such a relay.
-- **Should a disabled player leave the queue?** They stay, and can be suggested and handed the text,
-  though they can't sign in and get no mail. The host then has to take it back. Disabling could
-  remove them instead, if staff were allowed to change a queue.
 - **May anyone join?** They may, and nobody approves a sign-up. So someone with a second account can
   be handed a passage, and a host can take the text back and hand it to theirs. One account can also
   fill the server's memory by starting, writing in and ending relays, which nobody can delete.
@@ -31,6 +28,7 @@ Matching
 2. Everyone knows the languages that they invented.
 3. No language is its own parent, grandparent and so on.
 4. The app suggests only a player who is waiting and eligible, and says so when there is none.
+   Nobody is suggested or handed a passage while their account is disabled.
 
 Turns
 
@@ -85,6 +83,8 @@ Secrets
   or the host hands it on, which never happens by itself.
 - Someone whose turn is given up or taken back can't rejoin that relay, since they've seen its
   story. They can still read the passage that they received, and their own draft.
+- Disabling someone takes them out of every running relay's queue. Enabling them doesn't put them
+  back, but they may sign up again. A turn that they hold stays until it's taken back.
 - Ending a relay cuts short a turn that's still open.
 - Mail goes to a player who is handed the text, to the host when a player leaves it with nobody, and
   to everyone in a relay when it ends. None of it quotes a passage.

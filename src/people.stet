@@ -79,7 +79,8 @@ export mutation set_role(staff: Staff, edit _db: State, edit tx: Tx, id: Text, r
   members.set_role(edit tx, id, role.rank(), members.as_staff(staff), database)
 }
 
-// For someone who has left. They're signed out and can't sign in, and their rows stay.
+// For someone who has left. They're signed out, can't sign in, and stop waiting for any turn. Their
+// other rows stay, and so does a turn that they hold.
 export mutation set_disabled(
   staff: Staff,
   edit db: State,
@@ -88,12 +89,25 @@ export mutation set_disabled(
   is_disabled: Bool,
 ) {
   claim if succeeds and state.is_disabled(tx.members, id) {
-    every relay_id: Text { not (db.is_running(relay_id) and db.waiting.has((relay_id, id))) }
+    every relay_id: Text {
+      not (db.is_running(relay_id) and db.waiting.has((relay_id, id)))
+    }
   }
 
   if is_disabled {
     members.disable(edit tx, id, members.as_staff(staff), database)
   } else {
     members.enable(edit tx, id, members.as_staff(staff), database)
+  }
+
+  if state.is_disabled(tx.members, id) {
+    for relay_id in db.relays.all_by(it => it.running_by_host).keys() {
+      invariant every key: (Text, Text) {
+        db.waiting.row(key) == (old db).waiting.row(key)
+          or (key.1 == id and db.waiting.row(key) is none)
+      }
+
+      db.waiting.remove((relay_id, id))
+    }
   }
 }

@@ -186,6 +186,11 @@ fn State.is_host(self, relay_id: Str, player_id: Str) -> Bool {
   @relays.get(relay_id) is some(relay) and relay.host_id == player_id
 }
 
+// Whether the change is made by staff, while this player is disabled.
+fn stands_in_for(tx: saved_state.Tx, player_id: Str) -> Bool {
+  tx.role >= Role.staff.rank() and is_disabled(tx.members, player_id)
+}
+
 fn only_hosts_change_relays(before: State, after: State, user_id: Str) -> Bool {
   after.relays.all_changes(before.relays, (id, was, _) => {
     after.is_host(id, user_id) and (was is none or before.is_host(id, user_id))
@@ -199,7 +204,8 @@ fn ended_relays_are_fixed(before: State, after: State) -> Bool {
     and after.passages.all_changes(before.passages, (key, _, _) => not before.has_ended(key.0))
 }
 
-fn players_sign_themselves_up(before: State, after: State, user_id: Str) -> Bool {
+fn players_sign_themselves_up(before: State, after: State, tx: saved_state.Tx) -> Bool {
+  user_id = tx.user_id
   after.waiting.all_changes(before.waiting, (key, _, now) => {
     (relay_id, player_id) = key
     if now is some(entrant) {
@@ -207,7 +213,10 @@ fn players_sign_themselves_up(before: State, after: State, user_id: Str) -> Bool
         and after.is_inventor(entrant.language_id, player_id)
         and not after.turns.has(key)
     } else {
-      player_id == user_id or before.is_host(relay_id, user_id) or after.turns.has(key)
+      player_id == user_id
+        or before.is_host(relay_id, user_id)
+        or after.turns.has(key)
+        or stands_in_for(tx, player_id)
     }
   })
 }
@@ -228,7 +237,11 @@ fn nobody_is_handed_a_relative(before: State, after: State) -> Bool {
   })
 }
 
-fn nobody_disabled_is_handed_a_passage(before: State, after: State, accounts: members.Members) -> Bool {
+fn nobody_disabled_is_handed_a_passage(
+  before: State,
+  after: State,
+  accounts: members.Members,
+) -> Bool {
   after.turns.all_changes(before.turns, (key, was, now) => {
     was is not none or now?.source_id is none or not is_disabled(accounts, key.1)
   })

@@ -118,7 +118,7 @@ pub State is saved_state.Stored {
 
     kept_sign_ups = tx.keeps_rule(
       "players sign themselves up, with a language of their own",
-      players_sign_themselves_up(before, after, user_id),
+      players_sign_themselves_up(before, after, tx),
     )
     proved require kept_sign_ups
 

@@ -1,6 +1,9 @@
 // These tests break each rule and invariant on purpose. The mutations never do, so nothing else
 // would notice if one were weakened or removed. Each names its rule, so that another can't cover
 // for it.
+import calls
+import server/backend
+import ./turns
 import ./matching { Reach, catalog_readings, large_club }
 
 const noon = Moment.epoch()
@@ -38,10 +41,24 @@ fn broken(user_id: Str, role: Int = 0, make_edit: fn(edit State)) -> Text? {
 }
 
 fn broken_from(before: State, user_id: Str, role: Int = 0, make_edit: fn(edit State)) -> Text? {
-  var after = copy before, tx = saved_state.fake_tx(user_id, noon, role)
+  broken_in(saved_state.fake_tx(user_id, noon, role), before, make_edit)
+}
+
+fn broken_in(change: saved_state.Tx, before: State, make_edit: fn(edit State)) -> Text? {
+  var after = copy before, tx = copy change
   make_edit(edit after)
   saved_state.run_rules(before, after, edit tx)
   tx.broken_rule.map(it => "{it}")
+}
+
+// Adds an account to those that a change sees, and returns its id.
+fn add_account(edit tx: saved_state.Tx, is_disabled: Bool) -> Text {
+  id = members.add_account(edit tx, "ed@example.com", members.no_password(), database).id
+  if is_disabled {
+    members.disable(edit tx, id, members.allowed_by_app(), database)
+  }
+
+  id
 }
 
 test "only staff can set someone else's name" {
@@ -180,6 +197,16 @@ test "players sign themselves up, with a language of their own" {
   }
 }
 
+test "staff take a player out of a queue only while that player is disabled" {
+  rule = "players sign themselves up, with a language of their own"
+  (role, is_disabled) = (each(Role.member, Role.staff), each(true, false))
+  var tx = saved_state.fake_tx("flo", noon, role.rank()), db = sample()
+  ed = add_account(edit tx, is_disabled)
+  db.waiting.put(("r", ed), entrant("kethri"))
+  expect broken_in(tx, db, it => it.waiting.remove(("r", ed)))
+    == if role is :staff and is_disabled { none } else { some(rule) }
+}
+
 test "no more players wait than can be put in order" {
   rule = "no more players wait than can be put in order"
   var db = sample()
@@ -195,6 +222,31 @@ test "nobody is handed a relative of a language that they know" {
   db = after_bo_passes()
   expect broken_from(db, "bo", it => hand_to(edit it, "cy", turn(3, "kethri", "bo"))) is none
   expect broken_from(db, "bo", it => hand_to(edit it, "di", turn(3, "tal", "bo"))) == rule
+}
+
+test "nobody is handed a passage while their account is disabled" {
+  rule = "nobody is handed a passage while their account is disabled"
+  is_disabled = each(true, false)
+  var tx = saved_state.fake_tx("bo", noon), db = after_bo_passes()
+  ed = add_account(edit tx, is_disabled)
+  db.waiting.put(("r", ed), entrant("kethri"))
+  expect broken_in(tx, db, it => hand_to(edit it, ed, turn(3, "kethri", "bo")))
+    == if is_disabled { some(rule) } else { none }
+}
+
+test "a disabled player whom an earlier release left waiting is refused by name" {
+  var tx = saved_state.fake_tx("bo", noon), db = after_bo_passes()
+  ed = add_account(edit tx, true)
+  db.names.put(ed, "Ed")
+  db.waiting.put(("r", ed), entrant("kethri"))
+  expect turns.hand_on(
+    backend.fake_user("bo"),
+    edit db,
+    edit tx,
+    "r",
+    "bo",
+    ed,
+  ) fails calls.CallError(e) and e.message.starts_with("Ed's account is disabled.")
 }
 
 test "a turn goes to a waiting player, after one that was passed on" {

@@ -1,6 +1,7 @@
 // Moving the text along: passing it on, taking it back, and ending the relay.
 import calls { Seen }
 import server/backend { Tx, User }
+import server/members { Members }
 import ../share/readiness
 import ./access
 import ./account
@@ -17,9 +18,10 @@ spec fn holds_passage(db: State, relay_id: Text, player_id: Text, source_id: Tex
 }
 
 // The user holds the text, and has seen their passage, which is ready. They've chosen an eligible
-// player, or nobody if there's none.
+// player who isn't disabled, or nobody if none is eligible.
 spec fn may_pass_on(
   db: State,
+  accounts: Members,
   user_id: Text,
   relay_id: Text,
   seen: Writing,
@@ -31,6 +33,7 @@ spec fn may_pass_on(
     and readiness.problem(seen.text, seen.word_list, seen.meaning) is none
     and if next_id is some(player_id) {
       matching.is_eligible(db, relay_id, turn.language_id, player_id)
+        and not state.is_disabled(accounts, player_id)
     } else {
       every player_id: Text {
         not matching.is_eligible(db, relay_id, turn.language_id, player_id)
@@ -49,7 +52,7 @@ export mutation pass_on(
   next_id: Text?,
 ) {
   claim if (old db).is_valid() {
-    succeeds == may_pass_on(old db, user.id, relay_id, seen.value, next_id)
+    succeeds == may_pass_on(old db, (old tx).members, user.id, relay_id, seen.value, next_id)
   }
 
   claim if succeeds { db.turns.row((relay_id, user.id))?.status == :passed }
@@ -78,9 +81,11 @@ export mutation pass_on(
   }
 }
 
-// The newest passage is locked, the user is its author or the host, and the player is eligible.
+// The newest passage is locked, the user is its author or the host, and the player is eligible and
+// isn't disabled.
 spec fn may_hand_on(
   db: State,
+  accounts: Members,
   user_id: Text,
   relay_id: Text,
   source_id: Text,
@@ -92,6 +97,7 @@ spec fn may_hand_on(
     and db.turns.row((relay_id, source_id)) is some(source)
     and source.status == :passed
     and matching.is_eligible(db, relay_id, source.language_id, next_id)
+    and not state.is_disabled(accounts, next_id)
 }
 
 // Hands on a locked passage that nobody holds. It's named by its author, so that a screen which is
@@ -105,7 +111,7 @@ export mutation hand_on(
   next_id: Text,
 ) {
   claim if (old db).is_valid() {
-    succeeds == may_hand_on(old db, user.id, relay_id, source_id, next_id)
+    succeeds == may_hand_on(old db, (old tx).members, user.id, relay_id, source_id, next_id)
   }
 
   claim if succeeds { holds_passage(db, relay_id, next_id, source_id) }
@@ -119,6 +125,12 @@ fn begin_turn(edit db: State, edit tx: Tx, relay_id: Str, source_id: Str, player
   key = (relay_id, player_id)
   if not db.waiting.has(key) or db.turns.has(key) {
     fail calls.invalid("That player isn't waiting for a turn any more.")
+  }
+
+  // Disabling takes a player out of the queue, but one that an earlier release saved may have them.
+  if state.is_disabled(tx.members, player_id) {
+    name = account.name_of(db, player_id)
+    fail calls.invalid("{name}'s account is disabled. The host can remove them from the queue.")
   }
 
   if matching.clash(db, player_id, source.language_id) is some(clash) {

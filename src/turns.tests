@@ -3,9 +3,11 @@ import tasks
 import test_tabs { BrowserTab, css }
 import server/scenarios { kill, start, becomes_true, wait }
 import ./access { Clue }
+import ./account { signed_in }
 import ./club { Club, Member, dog, fox, new_club }
 import ./knowledge { learn }
 import ./main { play }
+import ./people
 import ./queue
 import ./relays
 import ./languages
@@ -109,6 +111,18 @@ test "after a turn is dropped, the same passage goes to someone else" {
   })
 }
 
+test "a player who is disabled keeps their turn until it's taken back" {
+  play(() => {
+    Club { ann, bo, relay, .. } = new_club()
+    bo.sign_up(relay)
+    ann.pass(relay, fox, bo.id)
+    bo.set_disabled(true)
+    expect ann.progress(relay).turns[1].status is :writing
+    ann.drop(relay, bo.id)
+    expect ann.progress(relay).turns[1].status is :dropped
+  })
+}
+
 test "neither the opening nor a passage that was passed on can be dropped" {
   play(() => {
     Club { ann, bo, relay, .. } = new_club()
@@ -182,6 +196,20 @@ test "if a turn is taken back as it's passed on, just one of those happens" {
     expect accepted.count(it => it) == 1
     expect (cy.desk(relay).received is not none) == accepted[0]
     expect bo.progress(relay).my_part == if accepted[0] { :passed } else { :dropped }
+  })
+}
+
+test "a player who signs up as they're disabled isn't left waiting" {
+  play(() => {
+    Club { ann, bo, relay, .. } = new_club()
+    admin = Member { ..ann, client: signed_in("admin") }
+    attempts: List<(Member, ExportCall<()>)> = [
+      (copy bo, Server.queue.sign_up(relay, bo.language_id)),
+      (admin, Server.people.set_disabled(bo.id, true)),
+    ]
+    ordered = if each(true, false) { attempts } else { attempts.reversed() }
+    _ = simulate(only: [], () => race(ordered))
+    expect ann.progress(relay).waiting.is_empty()
   })
 }
 

@@ -1,4 +1,4 @@
-import calls { ExportCall }
+import calls { Edit, ExportCall }
 import tasks
 import test_tabs { BrowserTab, css }
 import server/scenarios { kill, start, becomes_true, wait }
@@ -7,9 +7,11 @@ import ./account { signed_in }
 import ./club { Club, Member, dog, fox, new_club }
 import ./knowledge { learn }
 import ./main { play }
+import ./passages { Desk }
 import ./people
 import ./queue
-import ./relays
+import ./relays { RelayDetails }
+import ./story
 import ./languages
 
 with scenarios
@@ -152,6 +154,34 @@ test "only the host ends a relay, knowing whose turn it cuts short, and then not
     expect bo.progress(relay).my_part is :dropped
     expect bo.client.send(Server.relays.running()).is_empty()
     expect bo.client.send(Server.relays.ended(none)).relays.map(it => it.id) == [relay]
+  })
+}
+
+test "staff can end a relay while its host is disabled, and can do nothing else in it" {
+  play(() => {
+    Club { ann, bo, cy, di, relay } = new_club()
+    admin = Member { client: signed_in("admin"), id: "", language_id: "" }
+    bo.sign_up(relay)
+    di.sign_up(relay)
+    ann.pass(relay, fox, bo.id)
+    bo.write(relay, dog)
+    expect admin.end(relay, bo.id) fails e and e.kind is :forbidden
+
+    ann.set_disabled(true)
+    expect cy.end(relay, bo.id) fails e and e.kind is :forbidden
+    expect admin.desk(relay) == Desk { received: none, own: Writing {} }
+    expect admin.client.send(Server.story.chapters(relay)).is_empty()
+    expect admin.drop(relay, bo.id) fails e and e.kind is :forbidden
+    expect admin.hand_on(relay, ann.id, di.id) fails e and e.kind is :forbidden
+    expect admin.client.send(Server.queue.remove(relay, di.id)) fails e and e.kind is :forbidden
+    retitled = Edit.of(RelayDetails { title: "The Fox" }, RelayDetails { title: "Owl" })
+    expect admin.client.send(Server.relays.update(relay, retitled)) fails e and e.kind is :forbidden
+
+    admin.end(relay, bo.id)
+    for reader in [admin, copy bo, cy] {
+      expect reader.client.send(Server.story.chapters(relay)).map(it => it.writing) == [fox]
+      expect reader.desk(relay).own == if reader.id == bo.id { dog } else { Writing {} }
+    }
   })
 }
 

@@ -114,7 +114,7 @@ fn Model.allows(self, actor: Int, step: Step) -> Bool {
     :drop(player) => [player, host].has(actor)
       and player != host
       and (@holder() == player or @with_status(:dropped).has(player))
-    :end => actor == host
+    :end => actor == host or (actor == staff and @disabled.has(host))
   }
 }
 
@@ -281,10 +281,12 @@ test "the server agrees with a plain model of a relay" (seed: u32) with scenario
     var relay = Relay { id: members[host].start("The Fox"), members }
     var model = Model {}, rng = random.new(seed)
     for number in 0..=70 {
-      (actor, step) = if number == 65 {
-        (host, Step.end)
-      } else {
-        model.random_step(edit rng, number, number > 50)
+      (actor, step) = match number {
+        62 => (staff, Step.set_disabled(host, rng.below(2) == 0))
+        63 => (rng.below(players), Step.end)
+        64 => (staff, Step.end)
+        65 => (host, Step.end)
+        else => model.random_step(edit rng, number, number > 50)
       }
 
       is_accepted = {

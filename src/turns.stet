@@ -8,6 +8,7 @@ import ./account
 import ./matching
 import ./notices
 import ./passages { Writing }
+import ./roles { Role }
 import ./state { Relay, State, Turn }
 
 // Whether `player_id` is now writing, from the passage of `source_id`.
@@ -209,10 +210,12 @@ export mutation drop(user: User, edit db: State, edit tx: Tx, relay_id: Text, pl
   tell_host(db, edit tx, relay_id)
 }
 
-// The user hosts the relay, which is running, and has seen who holds the text, if anyone does.
-spec fn may_end(db: State, user_id: Text, relay_id: Text, seen_id: Text?) -> Bool {
+// The relay is running, and the user is its host, or is staff while its host is disabled. They've
+// seen who holds the text, if anyone does.
+spec fn may_end(db: State, accounts: Members, user: User, relay_id: Text, seen_id: Text?) -> Bool {
+  host_id = db.relays.row(relay_id)?.host_id else return false
   db.is_running(relay_id)
-    and db.relays.row(relay_id)?.host_id == user_id
+    and (user.id == host_id or (user.role >= Role.staff.rank() and state.is_disabled(accounts, host_id)))
     and if seen_id is some(player_id) {
       db.turns.row((relay_id, player_id))?.status == :writing
     } else {
@@ -229,7 +232,7 @@ export mutation end_relay(
   seen_holder: Seen<Text?>,
 ) {
   claim if (old db).is_valid() {
-    succeeds == may_end(old db, user.id, relay_id, seen_holder.value)
+    succeeds == may_end(old db, (old tx).members, user, relay_id, seen_holder.value)
   }
 
   claim if succeeds { db.has_ended(relay_id) }

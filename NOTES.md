@@ -9,9 +9,6 @@
 - **What if a player turns out to know a relative of a text that they already hold?** The rule is
   applied at the moment of handing over. People may still correct the catalog afterward, and the
   relay then warns the player and the host, either of whom can end that turn.
-- **What if a host disappears?** Only the host can end a relay, since ending it shows every passage.
-  An abandoned relay stays sealed, even from an admin who has disabled its host. Staff could be
-  allowed to end such a relay.
 - **May anyone join?** They may, and nobody approves a sign-up. So someone with a second account can
   be handed a passage, and a host can take the text back and hand it to theirs. One account can also
   fill the server's memory by starting, writing in and ending relays, which nobody can delete.
@@ -38,7 +35,8 @@ Turns
    A running relay always has its opening.
 8. Only its author writes a passage or passes it on. Once it's passed on, it has a text, a meaning
    and a word list, and never changes.
-9. Only the host ends a relay. After that, no turn is open, and nothing in it changes.
+9. A relay is ended only by its host, or by staff while its host is disabled. A host who is merely
+   silent still has the only right to end it. After that, no turn is open, and nothing in it changes.
 
 Secrets
 
@@ -55,7 +53,7 @@ Secrets
 | Anyone signed in | The catalog, who knows which language, each relay's players and progress, and ended relays in full | Add languages, correct those they keep, say which they know, sign up for a relay or leave its queue, and host one |
 | The player who holds the text | The passage they received, with its word list and notes, and their own | Write their passage, pass it on, or give the turn up |
 | The host | No more than any other player | Write the opening, hand on a passage that nobody holds, take the text back from a player, remove someone from the queue, and end the relay |
-| Staff and admins | No more of a relay than anyone else. Accounts, at /people | Correct any language, and invite or disable people. Admins give roles |
+| Staff and admins | No more of a relay than anyone else. Accounts, at /people | Correct any language, invite or disable people, and end a relay while its host is disabled. Admins give roles |
 
 ## Other rules that you'd notice
 - A language can't be given a name that's already in the catalog, whatever its case, its spacing or

@@ -2,6 +2,7 @@
 // test the user themselves.
 import calls
 import server/backend { User }
+import server/members { Members }
 import server/private_rows
 import ./roles { Role }
 import ./state { Language, Passage, Relay, State, Turn }
@@ -43,13 +44,25 @@ pub fn relay(db: State, _user: User, id: Str) -> Relay {
 
 pub fn running_relay(db: State, user: User, id: Str) -> Relay {
   saved = relay(db, user, id)
-  if saved.ended_at is not none { fail calls.invalid("The host has ended this relay.") }
+  if saved.ended_at is not none { fail calls.invalid("This relay has ended.") }
   saved
 }
 
 pub fn hosted_relay(db: State, user: User, id: Str) -> Relay {
   saved = running_relay(db, user, id)
   if saved.host_id != user.id { fail calls.forbidden("Only the host can do that.") }
+  saved
+}
+
+// This is the only power of a host's that staff can have.
+pub fn may_end_relay(user: User, saved: Relay, accounts: Members) -> Bool {
+  saved.host_id == user.id
+    or (user.role >= Role.staff.rank() and state.is_disabled(accounts, saved.host_id))
+}
+
+pub fn relay_to_end(db: State, user: User, accounts: Members, id: Str) -> Relay {
+  saved = running_relay(db, user, id)
+  if not may_end_relay(user, saved, accounts) { fail calls.forbidden("Only the host can do that.") }
   saved
 }
 

@@ -12,6 +12,8 @@ import ./passages { Writing }
 import ./people { invited }
 import ./state { Title }
 import ./turns
+import ./languages
+import ./people
 import ./queue
 import ./reset
 
@@ -28,6 +30,7 @@ test "each route keeps users apart" with scenarios {
     :shared("/_calls/knowledge/set_known"),
     :shared("/_calls/lineup/next"),
     :shared("/_calls/relays/one"),
+    :shared("/_calls/relays/may_end"),
     :shared("/_calls/relays/running"),
     :shared("/_calls/relays/ended"),
     :shared("/_calls/story/chapters"),
@@ -119,6 +122,31 @@ test "only the next player can tell what a passage says, and not the host or an 
       pry(outsiders, relay, bo.id, di.language_id)
     },
     except: ["POST /_calls/turns/end_relay", "POST /_calls/turns/hand_on"],
+  )
+}
+
+test "staff can't tell what a passage says while its host is disabled, short of ending the relay"
+    with scenarios {
+  set_time_limit(5m)
+  two_worlds.run(
+    play,
+    worlds => {
+      Club { ann, bo, cy, di, relay } = practiced_club()
+      for player in [copy bo, copy cy] { player.sign_up(relay) }
+      ann.pass(relay, fox, bo.id)
+      ann.set_disabled(true)
+      outsiders: List<TestClient> = [signed_in("admin")]
+      _ = worlds.secretly_either(
+        owner: bo.client,
+        outsiders: outsiders,
+        () => passing(bo, relay, dog, cy.id),
+        () => passing(bo, relay, fox, cy.id),
+      )
+      pry(outsiders, relay, cy.id, di.language_id)
+      _ = outsiders[0].post_call(Server.languages.credit(bo.language_id, cy.id))
+      _ = outsiders[0].post_call(Server.people.withdraw(bo.id))
+    },
+    except: ["POST /_calls/turns/end_relay"],
   )
 }
 

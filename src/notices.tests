@@ -1,5 +1,6 @@
 import server/scenarios { Checkpoint, checkpoint, last_as_reply, wait }
-import ./club { Club, dog, fox, new_club }
+import ./account { signed_in }
+import ./club { Club, Member, dog, fox, new_club }
 import ./main { play }
 
 with scenarios
@@ -39,7 +40,7 @@ test "the host is told when the text is left with nobody" {
   })
 }
 
-test "those who played or waited are told when the relay ends" {
+test "those who played or waited are told when the host or staff end the relay" {
   play(() => {
     Club { ann, bo, cy, relay, .. } = new_club()
     bo.sign_up(relay)
@@ -47,7 +48,13 @@ test "those who played or waited are told when the relay ends" {
     ann.pass(relay, fox, bo.id)
     wait(20s)
     since = checkpoint()
-    ann.end(relay, bo.id)
+    if each(true, false) {
+      ann.end(relay, bo.id)
+    } else {
+      ann.set_disabled(true)
+      Member { ..ann, client: signed_in("admin") }.end(relay, bo.id)
+    }
+
     expect mail_counts(since) == [0, 1, 1, 0]
       and last_mail(since, "Cy").contains("how the story changed")
   })

@@ -191,9 +191,15 @@ fn stands_in_for(tx: saved_state.Tx, player_id: Str) -> Bool {
   tx.role >= Role.staff.rank() and is_disabled(tx.members, player_id)
 }
 
-fn only_hosts_change_relays(before: State, after: State, user_id: Str) -> Bool {
-  after.relays.all_changes(before.relays, (id, was, _) => {
-    after.is_host(id, user_id) and (was is none or before.is_host(id, user_id))
+fn only_hosts_change_relays(before: State, after: State, tx: saved_state.Tx) -> Bool {
+  after.relays.all_changes(before.relays, (id, was, now) => {
+    if was is some(relay)
+        and now == Relay { ..relay, ended_at: tx.now }
+        and stands_in_for(tx, relay.host_id) {
+      return true
+    }
+
+    after.is_host(id, tx.user_id) and (was is none or before.is_host(id, tx.user_id))
   })
 }
 
@@ -273,9 +279,10 @@ fn turns_end_once(before: State, after: State, user_id: Str) -> Bool {
     (relay_id, player_id) = key
     open = was else return true
     ended = now else return false
+    may_cut_short = before.is_host(relay_id, user_id) or after.has_ended(relay_id)
     open.status == :writing
       and ended == Turn { ..open, status: ended.status, ended_at: ended.ended_at }
-      and (player_id == user_id or (ended.status == :dropped and before.is_host(relay_id, user_id)))
+      and (player_id == user_id or (ended.status == :dropped and may_cut_short))
   })
 }
 

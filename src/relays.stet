@@ -3,7 +3,7 @@ import calls { Edit }
 import server/backend { Tx, User }
 import ./access
 import ./account
-import ./state { Blurb, Relay, State, Title, Turn, TurnStatus }
+import ./state { database, Blurb, Relay, State, Title, Turn, TurnStatus }
 
 const max_running_per_host = 10
 const page_size = 24
@@ -41,6 +41,12 @@ pub data Archive { relays: List<Progress>, next: Text? }
 
 export query one(user: User, db: State, id: Text) -> Progress {
   progress(user, db, id, access.relay(db, user, id))
+}
+
+// This isn't part of `Progress`, since a query that takes `db` can't tell who is disabled.
+export query may_end(user: User, id: Text) -> Bool {
+  relay = access.relay(database.state(), user, id)
+  relay.ended_at is none and access.may_end_relay(user, relay, database.members())
 }
 
 // Gives the newest first.

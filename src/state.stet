@@ -105,8 +105,8 @@ pub State is saved_state.Stored {
     )
 
     kept_hosts = tx.keeps_rule(
-      "only its host can change or end a relay",
-      only_hosts_change_relays(before, after, user_id),
+      "only its host changes a relay, though staff may end a disabled host's",
+      only_hosts_change_relays(before, after, tx),
     )
     proved require kept_hosts
 

@@ -163,12 +163,36 @@ fn after_bo_passes() -> State {
   db
 }
 
-test "only its host can change or end a relay" {
-  rule = "only its host can change or end a relay"
+test "only its host can change or end a relay, while they aren't disabled" {
+  rule = "only its host changes a relay, though staff may end a disabled host's"
   expect broken("ann", db => end_relay(edit db)) is none
   expect broken("bo", Role.admin.rank(), db => end_relay(edit db)) == rule
   expect broken(each("ann", "bo"), db => _ = db.relays.update("r", it => it.host_id = "bo")) == rule
   expect broken("ann", db => db.relays.remove("r")) == rule
+}
+
+test "staff can end a relay while its host is disabled, and change nothing else in it" {
+  rule = "only its host changes a relay, though staff may end a disabled host's"
+  (role, is_disabled) = (each(Role.member, Role.staff), each(true, false))
+  var tx = saved_state.fake_tx("flo", noon, role.rank()), db = sample()
+  ed = add_account(edit tx, is_disabled)
+  (relay, opening) = (Relay { title: "Owl", host_id: ed, began_at: noon }, turn(1, "velish", none))
+  db.relays.insert("owl", relay)
+  db.turns.insert(("owl", ed), opening)
+
+  cut_short = Turn { ..opening, status: :dropped }
+  expect broken_in(tx, db, it => it.turns.put(("owl", ed), cut_short))
+    == "a turn ends once, and only its player can pass it on"
+
+  ended = Relay { ..relay, ended_at: noon }
+  expect broken_in(tx, db, it => {
+    it.turns.put(("owl", ed), cut_short)
+    it.relays.put("owl", ended)
+  }) == if role is :staff and is_disabled { none } else { some(rule) }
+
+  for changed in [Relay { ..relay, title: "Hare" }, Relay { ..ended, title: "Hare" }] {
+    expect broken_in(tx, db, it => it.relays.put("owl", changed)) == rule
+  }
 }
 
 test "nothing changes in a relay that has ended" {

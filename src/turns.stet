@@ -215,7 +215,8 @@ export mutation drop(user: User, edit db: State, edit tx: Tx, relay_id: Text, pl
 spec fn may_end(db: State, accounts: Members, user: User, relay_id: Text, seen_id: Text?) -> Bool {
   host_id = db.relays.row(relay_id)?.host_id else return false
   db.is_running(relay_id)
-    and (user.id == host_id or (user.role >= Role.staff.rank() and state.is_disabled(accounts, host_id)))
+    and (user.id == host_id
+      or (user.role >= Role.staff.rank() and state.is_disabled(accounts, host_id)))
     and if seen_id is some(player_id) {
       db.turns.row((relay_id, player_id))?.status == :writing
     } else {
@@ -223,7 +224,7 @@ spec fn may_end(db: State, accounts: Members, user: User, relay_id: Text, seen_i
     }
 }
 
-// `seen_holder` is the id of whoever the host saw holding the text, whose turn this cuts short.
+// `seen_holder` is the id of whoever the user saw holding the text, whose turn this cuts short.
 export mutation end_relay(
   user: User,
   edit db: State,
@@ -237,7 +238,7 @@ export mutation end_relay(
 
   claim if succeeds { db.has_ended(relay_id) }
 
-  relay = access.hosted_relay(db, user, relay_id)
+  relay = access.relay_to_end(db, user, tx.members, relay_id)
   holder_id = db.holder_of(relay_id)
   seen_holder.check_unchanged(
     holder_id,

@@ -8,7 +8,7 @@ import ./club { Club, Member, dog, fox, new_club }
 import ./knowledge { learn }
 import ./main { play }
 import ./passages { Desk }
-import ./people
+import ./people { invited }
 import ./queue
 import ./relays { RelayDetails }
 import ./story
@@ -146,7 +146,7 @@ test "only the host ends a relay, knowing whose turn it cuts short, and then not
     expect ann.end(relay, none) fails e and e.message.contains("The text has moved on")
     ann.end(relay, bo.id)
 
-    ended = "The host has ended this relay."
+    ended = "This relay has ended."
     expect bo.write(relay, dog) fails e and e.message == ended
     expect ann.hand_on(relay, ann.id, cy.id) fails e and e.message == ended
     expect di.sign_up(relay) fails e and e.message == ended
@@ -328,6 +328,26 @@ test "a player who turns out to know a relative is warned, and gives up the turn
     tab.click("Give up my turn")
     tab.click("Give it up")
     expect bo.progress(relay).my_part is :dropped and not tab.screen().contains("it has turned out")
+  })
+}
+
+test "staff are offered the end of a relay just while its host is disabled" with test_tabs {
+  play(() => {
+    Club { ann, bo, cy, relay, .. } = new_club()
+    bo.sign_up(relay)
+    ann.pass(relay, fox, bo.id)
+    tab = invited("flo", :staff).0.open_tab("/relays/{relay}")
+    expect not tab.is_visible("End the relay")
+    for is_disabled in [true, false, true] {
+      ann.set_disabled(is_disabled)
+      expect becomes_true(15s, () => tab.is_visible("End the relay") == is_disabled)
+    }
+
+    expect not tab.is_visible("Edit") and not tab.is_visible("Take it back")
+    expect not cy.client.open_tab("/relays/{relay}").is_visible("End the relay")
+    tab.click("End the relay")
+    tab.click("End it and show the story")
+    expect tab.screen().contains(fox.meaning) and not tab.is_visible("End the relay")
   })
 }
 

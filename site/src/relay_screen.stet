@@ -37,6 +37,7 @@ fn tabs_for(relay: Progress) -> List<Tab> {
 
 view RelayScreen(id: Text, edit tab: Tab? = none) at "/relays/{id}" in Shell {
   live relay = await Server.relays.one(id)
+  live may_end = await Server.relays.may_end(id)
   live upcoming = await Server.lineup.next(id)
   live mine = await Server.knowledge.mine()
   live desk = await Server.passages.desk(id)
@@ -54,11 +55,15 @@ view RelayScreen(id: Text, edit tab: Tab? = none) at "/relays/{id}" in Shell {
         if @relay.ended_at is some(time) { " · ended " <RelativeTime at={time} is_past={true}/> }
       </p>
     </hgroup>
-    if @relay.is_host and @relay.ended_at is none {
+    if @may_end {
       <div class="row">
-        <button class="ghost" on.click={@is_editing = true}>
-          <Icon name={icons.pencil}/>"Edit"
-        </button>
+        if @relay.is_host {
+          <button class="ghost" on.click={@is_editing = true}>
+            <Icon name={icons.pencil}/>"Edit"
+          </button>
+        } else {
+          <span class="muted">"Its host is disabled."</span>
+        }
         <EndButton relay={@relay} on.end={@tab = none}/>
       </div>
     }

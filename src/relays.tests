@@ -1,7 +1,7 @@
 import test_tabs { css }
-import server/scenarios { anonymous, becomes_true }
+import server/scenarios { anonymous, becomes_true, kill, wait }
 import ./account { joined }
-import ./club { Club, dog, fox, new_club }
+import ./club { Club, dog, fox, member, new_club }
 import ./languages { invent }
 import ./main { play }
 
@@ -28,6 +28,25 @@ test "a host opens in a language that they invented, and runs at most ten relays
     expect ann.start("Owl") fails e and e.message.contains("End one first")
     _ = bo.start("Hare")
     expect bo.client.send(Server.relays.running())[0].details.title == "Hare"
+  })
+}
+
+const too_many = "You can start 20 relays in any 24 hours. Try again later."
+
+test "an account starts 20 relays in 24 hours, even if it ends them" {
+  play(() => {
+    (ann, bo) = (member("Ann", "Velish"), member("Bo", "Oru"))
+    for _ in 1..=20 { ann.end(ann.start("Owl"), ann.id) }
+    expect ann.start("Owl") fails e and e.message == too_many
+    kill()
+    scenarios.start([])
+    expect ann.start("Owl") fails e and e.message == too_many
+    _ = bo.start("Hare")
+
+    wait(23h + 55m)
+    expect ann.start("Owl") fails e and e.message == too_many
+    wait(10m)
+    _ = ann.start("Owl")
   })
 }
 

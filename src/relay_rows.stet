@@ -33,10 +33,15 @@ pub type LongText = Text where it.char_count() <= 20_000, "Keep this to 20,000 c
 // `text` is in the author's language, and `meaning` says the same in plain words.
 pub data Passage { text: ShortText, word_list: LongText, notes: LongText, meaning: ShortText }
 
-pub data RelayIndexes { running_by_host: store.Index<Text>, ended: store.Index<Moment> }
+pub data RelayIndexes {
+  running_by_host: store.Index<Text>,
+  began_by_host: store.Index<(Text, Moment)>,
+  ended: store.Index<Moment>,
+}
 
 pub RelayIndexes is store.Indexes<Text, Relay> {
   fn add_keys(edit self, _id: Text, relay: Relay) {
+    @began_by_host.add((relay.host_id, relay.began_at))
     if relay.ended_at is some(time) {
       @ended.add(time)
     } else {
@@ -62,6 +67,13 @@ pub TurnIndexes is store.Indexes<(Text, Text), Turn> {
     if turn.status != :dropped { @place.add_unique((key.0, turn.number)) }
     @language.add(turn.language_id)
   }
+}
+
+pub const max_starts_a_day = 20
+
+// Counts the relays that a host has started in the last 24 hours, whether or not they've ended.
+pub fn State.recent_starts(self, host_id: Str, now: Moment) -> Int {
+  @relays.all_by(it => it.began_by_host).under(host_id).after((host_id, now - 24h)).count()
 }
 
 // Returns each turn with its player's id, in the order that they began.
@@ -200,6 +212,14 @@ fn only_hosts_change_relays(before: State, after: State, tx: saved_state.Tx) -> 
     }
 
     after.is_host(id, tx.user_id) and (was is none or before.is_host(id, tx.user_id))
+  })
+}
+
+fn starts_are_within_the_limit(before: State, after: State, time: Moment) -> Bool {
+  after.relays.all_changes(before.relays, (_, was, now) => {
+    relay = now else return true
+    if was is some(earlier) { return relay.began_at == earlier.began_at }
+    relay.began_at == time and after.recent_starts(relay.host_id, time) <= max_starts_a_day
   })
 }
 

@@ -1,4 +1,7 @@
+import random
 import test_tabs { css }
+import server/backend
+import server/saved_state
 import server/scenarios { anonymous, becomes_true, kill, wait }
 import ./account { joined }
 import ./club { Club, dog, fox, member, new_club }
@@ -48,6 +51,43 @@ test "an account starts 20 relays in 24 hours, even if it ends them" {
     wait(10m)
     _ = ann.start("Owl")
   })
+}
+
+// These often add up to a day exactly, or to a moment more or less.
+const gaps: [Duration] = [1ms, 12h - 1ms, 12h, 24h]
+
+test "a start is refused just if it would be an account's 21st in 24 hours" (seed: u32) {
+  var rng = random.new(seed), db = State {}, now = Moment.epoch()
+  var started = List<(Text, Moment)>()
+  for host_id in ["ann", "ann2"] {
+    db.languages.insert(host_id, state.Language {
+      name: "Oru",
+      keeper_id: host_id,
+      is_invention: true,
+    })
+  }
+
+  for number in 0..200 {
+    if rng.below(25) == 0 { now += gaps[rng.below(gaps.size)] }
+    host_id = if rng.below(3) == 0 { "ann2" } else { "ann" }
+    host = backend.fake_user(host_id)
+    var tx = saved_state.fake_tx(host_id, now)
+    id = some(start(host, edit db, edit tx, RelayDetails { title: "Owl" }, host_id)) catch _ {
+      none
+    }
+
+    expect (id is not none)
+      == (started.count(((who, time)) => who == host_id and now - time < 24h) < 20)
+    if id is some(relay) {
+      started.push((host_id, now))
+
+      // The relay is ended under another id, since fake changes at one moment get the same ids.
+      row = db.relays.get(relay) else panic("it was just started")
+      db.relays.insert("{number}", Relay { ..row, ended_at: now })
+      db.relays.remove(relay)
+      db.turns.remove((relay, host_id))
+    }
+  }
 }
 
 test "only the host can retitle a relay" {

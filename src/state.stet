@@ -110,6 +110,12 @@ pub State is saved_state.Stored {
     )
     proved require kept_hosts
 
+    kept_starts = tx.keeps_rule(
+      "an account starts at most 20 relays in any 24 hours",
+      starts_are_within_the_limit(before, after, tx.now),
+    )
+    proved require kept_starts
+
     kept_endings = tx.keeps_rule(
       "nothing changes in a relay that has ended",
       ended_relays_are_fixed(before, after),

@@ -195,6 +195,24 @@ test "staff can end a relay while its host is disabled, and change nothing else 
   }
 }
 
+test "an account starts at most 20 relays in any 24 hours" {
+  rule = "an account starts at most 20 relays in any 24 hours"
+  (relay, earlier) = (Relay { title: "Owl", host_id: "bo", began_at: noon }, each(19, 20))
+  var db = sample()
+  for number in 1..=earlier {
+    db.relays.insert("{number}", Relay { ..relay, ended_at: noon })
+  }
+
+  expect broken_from(db, "bo", it => {
+    it.relays.insert("owl", relay)
+    it.turns.insert(("owl", "bo"), turn(1, "oru", none))
+  }) == if earlier == 19 { none } else { some(rule) }
+
+  expect broken("bo", it => it.relays.insert("owl", Relay { ..relay, began_at: noon - 24h }))
+    == rule
+  expect broken("ann", it => _ = it.relays.update("r", row => row.began_at = noon - 24h)) == rule
+}
+
 test "nothing changes in a relay that has ended" {
   rule = "nothing changes in a relay that has ended"
   var ended = sample()

@@ -88,6 +88,8 @@ Secrets
   to everyone in a relay when it ends. None of it quotes a passage.
 - The drift chart counts the different words of the opening's meaning that a later meaning has,
   leaving out small English words such as "the".
-- Limits: 60 players waiting in a relay, 10 running relays for a host, and 5,000 characters in a
+- An account may start 20 relays in any 24 hours, whether or not they've ended. A start stops
+  counting exactly 24 hours later. A refusal gives the limit.
+- Other limits: 60 players waiting in a relay, 10 running relays for a host, and 5,000 characters in a
   text or its meaning, or 20,000 in a word list or notes. A player who keeps 200 languages can't add
   another, and one who knows 300 can't list another, unless it's their own new invention.

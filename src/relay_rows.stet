@@ -219,7 +219,9 @@ fn starts_are_within_the_limit(before: State, after: State, time: Moment) -> Boo
   after.relays.all_changes(before.relays, (_, was, now) => {
     relay = now else return true
     if was is some(earlier) { return relay.began_at == earlier.began_at }
-    relay.began_at == time and after.recent_starts(relay.host_id, time) <= max_starts_a_day
+    relay.began_at == time
+      and before.recent_starts(relay.host_id, time) < max_starts_a_day
+      and after.relays.size() == before.relays.size() + 1
   })
 }
 

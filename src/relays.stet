@@ -3,7 +3,7 @@ import calls { Edit }
 import server/backend { Tx, User }
 import ./access
 import ./account
-import ./state { database, Blurb, Relay, State, Title, Turn, TurnStatus }
+import ./state { Blurb, Relay, State, Title, Turn, TurnStatus, database, max_starts_a_day }
 
 const max_running_per_host = 10
 const page_size = 24
@@ -116,6 +116,10 @@ export mutation start(
   language_id: Text,
 ) -> Text {
   access.check_inventor(db, user, language_id)
+  if db.recent_starts(user.id, tx.now) >= max_starts_a_day {
+    fail calls.invalid("You can start {max_starts_a_day} relays in any 24 hours. Try again later.")
+  }
+
   if db.relays.count_by(it => it.running_by_host, user.id) >= max_running_per_host {
     fail calls.invalid("You're hosting {max_running_per_host} relays already. End one first.")
   }

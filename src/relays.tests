@@ -1,4 +1,5 @@
 import random
+import tasks
 import test_tabs { css }
 import server/backend
 import server/saved_state
@@ -50,6 +51,16 @@ test "an account starts 20 relays in 24 hours, even if it ends them" {
     expect ann.start("Owl") fails e and e.message == too_many
     wait(10m)
     _ = ann.start("Owl")
+  })
+}
+
+test "of several starts at once, only one gets an account's last place" {
+  play(() => {
+    ann = member("Ann", "Velish")
+    for _ in 1..=19 { ann.end(ann.start("Owl"), ann.id) }
+    starting = Server.relays.start(RelayDetails { title: "Hare" }, ann.language_id)
+    statuses = tasks.map_index(3, _ => ann.client.post_call(starting).status())
+    expect statuses.sorted() == [200, 400, 400]
   })
 }
 
@@ -106,7 +117,11 @@ test "only the host can retitle a relay" {
 test "finished stories come a page at a time, last ended first" {
   play(() => {
     Club { ann, relay, .. } = new_club()
-    for number in 1..=25 { ann.end(ann.start(Title.of("{number}") else never), ann.id) }
+    for number in 1..=25 {
+      if number == 20 { wait(24h) }
+      ann.end(ann.start(Title.of("{number}") else never), ann.id)
+    }
+
     ann.end(relay, ann.id)
     first = ann.client.send(Server.relays.ended(none))
     expect first.relays.size == 24 and first.relays[0].id == relay

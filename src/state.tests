@@ -208,6 +208,10 @@ test "an account starts at most 20 relays in any 24 hours" {
     it.turns.insert(("owl", "bo"), turn(1, "oru", none))
   }) == if earlier == 19 { none } else { some(rule) }
 
+  expect broken("bo", it => {
+    for id in ["owl", "hare"] { it.relays.insert(id, relay) }
+  }) == rule
+
   expect broken("bo", it => it.relays.insert("owl", Relay { ..relay, began_at: noon - 24h }))
     == rule
   expect broken("ann", it => _ = it.relays.update("r", row => row.began_at = noon - 24h)) == rule

@@ -304,3 +304,23 @@ test "a keeper credits an inventor who has joined since, and they remove it" wit
     expect tab.address() == "/languages" and tab.is_visible("There are no languages yet.")
   })
 }
+
+test "someone who was wrongly credited withdraws that, and can then say that they don't know it"
+    with test_tabs {
+  play(() => {
+    Club { ann, cy, relay, .. } = new_club()
+    english = add_natural(ann.client, "English")
+    learn(cy.client, english)
+    ann.client.send(Server.languages.credit(english, cy.id))
+    tab = cy.client.open_tab("/languages/{english}")
+    tab.click("More")
+    tab.click("Withdraw Cy's credit")
+    tab.click("Withdraw it")
+    expect tab.is_visible("Added to the catalog by Cy") and tab.is_checked("I know this language")
+    expect Member { ..cy, language_id: english }.sign_up(relay) fails e
+      and e.message == "Choose a language that you invented."
+
+    tab.click("I know this language")
+    expect cy.client.send(Server.knowledge.mine()).learned.is_empty()
+  })
+}

@@ -102,6 +102,11 @@ test "a language is removed only by its keeper or staff, and only if nobody reli
   })
 }
 
+pub fn withdraw_credit_as(player: TestClient, id: Str) {
+  reply = player.post("/_calls/languages/withdraw_credit", "\{\"id\": \"{id}\"}")
+  if reply.status() != 200 { fail calls.invalid("It was refused.") }
+}
+
 test "nobody takes the credit for a language, or is given it without knowing it" {
   play(() => {
     Club { ann, bo, .. } = new_club()

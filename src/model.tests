@@ -6,11 +6,12 @@ import server/scenarios { kill, start }
 import ./access { Clue }
 import ./account { signed_in }
 import ./club { Member, member }
-import ./languages { set_parent }
+import ./languages { set_parent, withdraw_credit_as }
 import ./main { play }
 import ./passages { Desk, Writing }
 import ./state { TurnStatus }
 import ./knowledge
+import ./languages
 import ./lineup
 import ./people
 import ./queue
@@ -27,6 +28,8 @@ type Step =
   | remove(player: Int)
   | set_known(language: Int, is_known: Bool)
   | set_parent(parent: Int?)
+  | withdraw_credit(language: Int)
+  | credit(language: Int)
   | write(Writing)
   | pass_on(next: Int?)
   | hand_on(source: Int, next: Int)
@@ -39,7 +42,8 @@ data Stop { player: Int, source: Int?, status: TurnStatus = :writing }
 
 data Model {
   parents: List<Int?> = List.filled(players, none),
-  learned: Set<(Int, Int)> = Set(),
+  known: Set<(Int, Int)> = Set.of(List.filled_by(players, it => (Int(it), Int(it)))),
+  is_invention: List<Bool> = List.filled(players, true),
   writings: List<Writing> = List.filled(players, Writing {}),
   waiting: List<Int> = [],
   stops: List<Stop> = [Stop { player: host, source: none }],
@@ -55,7 +59,7 @@ fn Model.ancestors(self, language: Int) -> List<Int> {
 
 fn Model.knows_a_relative(self, player: Int, language: Int) -> Bool {
   for known in 0..players {
-    if known != player and not @learned.has((player, known)) { continue }
+    if not @known.has((player, known)) { continue }
     if @ancestors(known).any(elder => @ancestors(language).has(elder)) { return true }
   }
 
@@ -90,10 +94,17 @@ fn Model.allows(self, actor: Int, step: Step) -> Bool {
     :restart => true
     _ if @disabled.has(actor) => false
     :set_disabled(player, _) => actor == staff and player != staff
-    :set_known(language, is_known) => is_known or language != actor
+    :set_known(language, is_known) => is_known or language != actor or not @is_invention[actor]
     :set_parent(parent) => not @ancestors(parent else return true).has(actor)
+    :withdraw_credit(language) => [language, staff].has(actor)
+      and @is_invention[language]
+      and (@has_ended or not @waiting.has(language))
+      and not @stops.any(it => it.player == language)
+    :credit(language) => [language, staff].has(actor)
+      and not @is_invention[language]
+      and @known.has((language, language))
     _ if @has_ended => false
-    :sign_up => not @stops.any(it => it.player == actor)
+    :sign_up => @is_invention[actor] and not @stops.any(it => it.player == actor)
     :remove(player) => [player, host].has(actor) and not @stops.any(it => it.player == player)
     :write(_) => @holder() == actor
     :pass_on(next) => {
@@ -126,9 +137,11 @@ fn Model.apply(edit self, actor: Int, step: Step) {
       if not @has_ended { @waiting.retain(it => it != player) }
     }
     :set_disabled(player, false) => @disabled.retain(it => it != player)
-    :set_known(language, true) => _ = @learned.add((actor, language))
-    :set_known(language, false) => _ = @learned.swap_remove((actor, language))
+    :set_known(language, true) => _ = @known.add((actor, language))
+    :set_known(language, false) => _ = @known.swap_remove((actor, language))
     :set_parent(parent) => @parents[actor] = parent
+    :withdraw_credit(language) => @is_invention[language] = false
+    :credit(language) => @is_invention[language] = true
     :sign_up => if not @waiting.has(actor) { @waiting.push(actor) }
     :remove(player) => @waiting.retain(it => it != player)
     :write(writing) => @writings[actor] = writing
@@ -175,6 +188,9 @@ fn Relay.send(edit self, model: Model, actor: Int, step: Step) {
         @members[player].client = signed_in(names[player])
       }
     }
+    :withdraw_credit(language) => withdraw_credit_as(me.client, @members[language].language_id)
+    :credit(language) =>
+      me.client.send(Server.languages.credit(@members[language].language_id, ids[language]))
     :sign_up => me.sign_up(@id)
     :remove(player) => me.client.send(Server.queue.remove(@id, ids[player]))
     :write(writing) => me.write(@id, writing)
@@ -198,6 +214,11 @@ fn Relay.compare(self, model: Model, viewer: Int) {
     model.stops.first_where(it => it.player == viewer)?.source.map(it => copy model.writings[it])
   received = source.map(it => Clue { text: it.text, word_list: it.word_list, notes: it.notes })
   expect me.desk(@id) == Desk { received, own: model.writings[viewer] }
+
+  entry = me.client.send(Server.languages.entry(me.language_id))
+  expect (entry.keeper, entry.is_invention) == (names[viewer], model.is_invention[viewer])
+  expect me.client.send(Server.knowledge.speakers(me.language_id)).any(it => it.is_me)
+    == model.known.has((viewer, viewer))
 
   progress = me.progress(@id)
   expect progress.waiting.map(it => @number_of(it.id)) == model.waiting
@@ -241,7 +262,7 @@ fn Model.random_step(self, edit rng: random.Rng, number: Int, is_late: Bool) -> 
   writing = (author, Step.write(random_writing(edit rng, number)))
   passing = (author, Step.pass_on(next))
   handing = (helper, Step.hand_on(author, next else other))
-  match rng.below(27) {
+  match rng.below(32) {
     0..=5 => (anyone, :sign_up)
     6 => (anyone, :remove(other))
     7..=8 => (anyone, :set_known(other, rng.below(3) == 0))
@@ -253,6 +274,8 @@ fn Model.random_step(self, edit rng: random.Rng, number: Int, is_late: Bool) -> 
     15 => (anyone, if is_late { :end } else { :restart })
     16 => (if rng.below(4) == 0 { anyone } else { staff }, :set_disabled(other, true))
     17..=18 => (staff, :set_disabled(@disabled.first() else other, false))
+    19..=20 => ([anyone, other, staff][rng.below(3)], :withdraw_credit(other))
+    21..=22 => ([anyone, staff][rng.below(2)], :credit(@is_invention.find(false) else other))
     _ if @holder() is none => handing
     _ if @writings[author] == Writing {} => writing
     else => passing

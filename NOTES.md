@@ -50,10 +50,10 @@ Secrets
 | Who | May see | May do |
 |-|-|-|
 | A visitor | The welcome page | Join, and sign in |
-| Anyone signed in | The catalog, who knows which language, each relay's players and progress, and ended relays in full | Add languages, correct those they keep, say which they know, sign up for a relay or leave its queue, and host one |
+| Anyone signed in | The catalog, who knows which language, each relay's players and progress, and ended relays in full | Add languages, correct those they keep, withdraw their own credit, say which they know, sign up for a relay or leave its queue, and host one |
 | The player who holds the text | The passage they received, with its word list and notes, and their own | Write their passage, pass it on, or give the turn up |
 | The host | No more than any other player | Write the opening, hand on a passage that nobody holds, take the text back from a player, remove someone from the queue, and end the relay |
-| Staff and admins | No more of a relay than anyone else. Accounts, at /people | Correct any language, invite or disable people, and end a relay while its host is disabled. Admins give roles |
+| Staff and admins | No more of a relay than anyone else. Accounts, at /people | Correct any language or withdraw its credit, invite or disable people, and end a relay while its host is disabled. Admins give roles |
 
 ## Other rules that you'd notice
 - A language can't be given a name that's already in the catalog, whatever its case, its spacing or
@@ -62,6 +62,9 @@ Secrets
   The form below keeps what was typed. A parent that was saved stays if that one is then canceled.
 - A language's *keeper* is whoever added it. If its inventor joins later, they say that they know
   it, and the keeper credits them.
+- A language's inventor, or staff, may withdraw that it's their invention. It becomes an ordinary
+  entry that they still keep and know, and can be credited again. That's refused if they've had a
+  turn in it, even one that was dropped, or are waiting with it. Nobody waits in an ended relay.
 - A language can be removed only if it's in no relay, is nobody's parent, and only its keeper knows it.
 - An ended relay shows each language by its current name.
 - The host writes the opening in a language that they invented, so the matching rule covers it too.

@@ -76,7 +76,7 @@ fn pry(outsiders: [TestClient], relay: Str, author_id: Str, language_id: Str) {
 }
 
 // two_worlds only tries a write for which it has seen a request that works. So this club has given
-// up a turn and set a password.
+// up a turn, set a password, and withdrawn and given a credit.
 fn practiced_club() -> Club {
   club = new_club()
   _ = invited("flo")
@@ -84,6 +84,8 @@ fn practiced_club() -> Club {
   club.cy.sign_up(other)
   club.ann.pass(other, dog, club.cy.id)
   club.ann.drop(other, club.cy.id)
+  club.di.client.send(Server.languages.withdraw_credit(club.di.language_id))
+  club.di.client.send(Server.languages.credit(club.di.language_id, club.di.id))
   club
 }
 
@@ -143,7 +145,6 @@ test "staff can't tell what a passage says while its host is disabled, short of 
         () => passing(bo, relay, fox, cy.id),
       )
       pry(outsiders, relay, cy.id, di.language_id)
-      _ = outsiders[0].post_call(Server.languages.credit(bo.language_id, cy.id))
       _ = outsiders[0].post_call(Server.people.withdraw(bo.id))
     },
     except: ["POST /_calls/turns/end_relay"],
@@ -231,6 +232,8 @@ fn play_relays(name: Str, host: Member, player: Member) {
   parent = add_natural(host.client, titled("Old", name))
   set_parent(host.client, host.language_id, parent)
   learn(host.client, parent)
+  host.client.send(Server.languages.credit(parent, host.id))
+  host.client.send(Server.languages.withdraw_credit(parent))
   host.client.send(Server.languages.credit(parent, host.id))
   remove_as(host.client, add_natural(host.client, titled("Mistaken", name)))
   writing = Writing { ..fox, text: titled("Sa", name), meaning: titled("The", name) }

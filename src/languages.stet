@@ -6,6 +6,7 @@ import ../share/names { name_key }
 import ./access
 import ./account
 import ./kinship
+import ./roles { Role }
 import ./state { Blurb, Language, State, Title }
 
 const max_languages_kept = 200
@@ -121,6 +122,45 @@ export mutation credit(user: User, edit db: State, id: Text, inventor_id: Text) 
   }
 
   db.languages.put(id, Language { ..saved, keeper_id: inventor_id, is_invention: true })
+  proof kinship.a_safe_move_makes_no_loop(old db.languages, db.languages, id)
+}
+
+// The language is the user's invention, or anyone's if they're staff. Its inventor has had no turn
+// in it, and isn't waiting with it in a running relay.
+spec fn may_withdraw_credit(db: State, user: User, id: Text) -> Bool {
+  language = db.languages.row(id) else return false
+  language.is_invention
+    and (user.id == language.keeper_id or user.role >= Role.staff.rank())
+    and every relay_id: Text {
+      db.turns.row((relay_id, language.keeper_id))?.language_id != id
+        and (db.has_ended(relay_id)
+          or db.waiting.row((relay_id, language.keeper_id))?.language_id != id)
+    }
+}
+
+// It becomes an ordinary entry, which its former inventor still keeps and knows.
+export mutation withdraw_credit(user: User, edit db: State, id: Text) {
+  claim succeeds == may_withdraw_credit(old db, user, id)
+  claim if succeeds and (old db).languages.row(id) is some(was) {
+    db.languages.row(id) == Language { ..was, is_invention: false }
+  }
+
+  claim identical(db.known, (old db).known)
+
+  saved = access.language_to_change(db, user, id)
+  if not saved.is_invention { fail calls.invalid("Nobody is credited with this language.") }
+  turns = db.turns.all_with_key(it => it.language, id).keys()
+  if turns.any(key => key.1 == saved.keeper_id) {
+    fail calls.invalid("The credit has to stay, since its inventor has had a turn in it.")
+  }
+
+  // A relay that has ended keeps its last queue, but nobody is waiting there.
+  places = db.waiting.all_with_key(it => it.language, id).keys()
+  if places.any(key => key.1 == saved.keeper_id and not db.has_ended(key.0)) {
+    fail calls.invalid("The credit has to stay while its inventor is waiting with it in a relay.")
+  }
+
+  db.languages.put(id, Language { ..saved, is_invention: false })
   proof kinship.a_safe_move_makes_no_loop(old db.languages, db.languages, id)
 }
 

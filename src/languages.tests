@@ -1,7 +1,7 @@
 import test_tabs { BrowserTab, css }
 import server/scenarios { TestClient }
 import ./account { joined, signed_in }
-import ./club { Club, Member, member, new_club }
+import ./club { Club, Member, fox, member, new_club }
 import ./knowledge { learn }
 import ./main { play }
 
@@ -102,11 +102,6 @@ test "a language is removed only by its keeper or staff, and only if nobody reli
   })
 }
 
-pub fn withdraw_credit_as(player: TestClient, id: Str) {
-  reply = player.post("/_calls/languages/withdraw_credit", "\{\"id\": \"{id}\"}")
-  if reply.status() != 200 { fail calls.invalid("It was refused.") }
-}
-
 test "nobody takes the credit for a language, or is given it without knowing it" {
   play(() => {
     Club { ann, bo, .. } = new_club()
@@ -118,6 +113,45 @@ test "nobody takes the credit for a language, or is given it without knowing it"
     learn(bo.client, ann.language_id)
     expect ann.client.send(Server.languages.credit(ann.language_id, bo.id)) fails e
       and e.message.contains("already has an inventor")
+  })
+}
+
+test "a credit is withdrawn by its inventor or by staff, and can then be given again" {
+  play(() => {
+    Club { ann, bo, cy, .. } = new_club()
+    english = add_natural(ann.client, "English")
+    for player in [copy bo, copy cy] { learn(player.client, english) }
+    ann.client.send(Server.languages.credit(english, cy.id))
+    withdrawing = Server.languages.withdraw_credit(english)
+    for other in [ann, copy bo] {
+      expect other.client.send(withdrawing) fails e and e.kind is :forbidden
+    }
+
+    signed_in(each("Cy", "admin")).send(withdrawing)
+    expect cy.client.send(Server.knowledge.mine()).learned.map(it => it.name) == ["English"]
+    expect cy.client.send(withdrawing) fails e and e.message.starts_with("Nobody is credited")
+
+    cy.client.send(Server.languages.credit(english, bo.id))
+    expect bo.client.send(Server.languages.entry(english)).is_my_invention
+  })
+}
+
+test "a credit stays while its inventor waits with the language, and for good after a turn in it" {
+  play(() => {
+    Club { ann, bo, cy, relay, .. } = new_club()
+    bo.sign_up(relay)
+    cy.sign_up(relay)
+    (caller, withdrawing) =
+      (signed_in(each("Cy", "admin")), Server.languages.withdraw_credit(cy.language_id))
+    expect caller.send(withdrawing) fails e and e.message.contains("is waiting with it")
+
+    ann.pass(relay, fox, bo.id)
+    ann.end(relay, bo.id)
+    caller.send(withdrawing)
+    for player in [ann, bo] {
+      expect player.client.send(Server.languages.withdraw_credit(player.language_id)) fails e
+        and e.message.contains("has had a turn in it")
+    }
   })
 }
 

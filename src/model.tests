@@ -6,7 +6,7 @@ import server/scenarios { kill, start }
 import ./access { Clue }
 import ./account { signed_in }
 import ./club { Member, member }
-import ./languages { set_parent, withdraw_credit_as }
+import ./languages { set_parent }
 import ./main { play }
 import ./passages { Desk, Writing }
 import ./state { TurnStatus }
@@ -188,7 +188,8 @@ fn Relay.send(edit self, model: Model, actor: Int, step: Step) {
         @members[player].client = signed_in(names[player])
       }
     }
-    :withdraw_credit(language) => withdraw_credit_as(me.client, @members[language].language_id)
+    :withdraw_credit(language) =>
+      me.client.send(Server.languages.withdraw_credit(@members[language].language_id))
     :credit(language) =>
       me.client.send(Server.languages.credit(@members[language].language_id, ids[language]))
     :sign_up => me.sign_up(@id)

@@ -138,7 +138,7 @@ view KeeperMenu(entry: Entry, speakers: [Speaker]) {
   action credit(speaker: Speaker) {
     skip if running
 
-    detail = "They'll keep its entry, and can play relays in it. This can't be undone."
+    detail = "They'll keep its entry, and can play relays in it. Only they or staff can undo this."
     if await dialog.confirm(
       "Did {speaker.name} invent {entry.details.name}?",
       detail,
@@ -148,11 +148,29 @@ view KeeperMenu(entry: Entry, speakers: [Speaker]) {
     }
   }
 
+  action withdraw_credit() {
+    skip if running
+
+    detail = "It becomes an ordinary entry, which {entry.keeper} still keeps and knows, but can't play relays in."
+    if await dialog.confirm(
+      "Withdraw that {entry.keeper} invented {entry.details.name}?",
+      detail,
+      accept: "Withdraw it",
+    ) {
+      await Server.languages.withdraw_credit(entry.id)
+    }
+  }
+
   <menus.Menu class="ghost icon" aria-label="More">
     view label() { <Icon name={icons.ellipsis}/> }
     for speaker in speakers if not entry.is_invention {
       <menus.MenuItem on.click={credit(speaker)}>
         "Credit {speaker.name} as its inventor"
+      </menus.MenuItem>
+    }
+    if entry.is_invention {
+      <menus.MenuItem on.click={withdraw_credit()}>
+        "Withdraw {entry.keeper}'s credit"
       </menus.MenuItem>
     }
     <menus.MenuItem on.click={remove()}>"Remove from the catalog"</menus.MenuItem>

@@ -52,6 +52,22 @@ test "a player reads what they received with its glosses, and never its meaning"
   })
 }
 
+test "a huge meaning is cut short in each gloss, and is whole in the word list" with test_tabs {
+  set_time_limit(2m)
+  play(() => {
+    Club { ann, bo, relay, .. } = new_club()
+    bo.sign_up(relay)
+    (huge, longest) = ("x".repeat(15_000), "y".repeat(200))
+    text = ShortText.of("{"a ".repeat(2_400)}b") else panic("too long")
+    word_list = WordList.of("a = {huge}\nb = {longest}") else panic("too long")
+    ann.pass(relay, Writing { ..fox, text, word_list }, bo.id)
+    tab = bo.client.open_tab("/relays/{relay}")
+    expect tab.texts(css("#received .gloss"))
+      == List.filled(2_400, "{"x".repeat(200)}…") + [longest]
+    expect tab.texts(css("#received td")) == ["a", huge, "b", longest]
+  })
+}
+
 test "a desk names the author of its passage, and not someone who dropped out" with test_tabs {
   play(() => {
     Club { ann, bo, cy, di, relay } = new_club()

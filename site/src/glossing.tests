@@ -97,3 +97,25 @@ test "a word that's built from the list gets the meaning of each part" (
   expect gloss(shown, entries)[0][0].gloss == parts.map(it => "<{it}>").join("-")
   expect unexplained(shown, entries).is_empty()
 }
+
+const meaning_lengths: List<Int> = [1, 66, 99, 100, 198, 199, 200, 201, 1_500]
+
+// A gloss may be long for any of these reasons, though none of its meanings is.
+type Building = alone | listed_twice | compound | affixed
+
+test "a gloss is whole up to 200 characters, and is otherwise its first 200 and an ellipsis" (
+  building: Building,
+  is_capitalized: Bool,
+) {
+  [a, b, c] = ["a", "ŋ", "𐑖"].map(letter => letter.repeat(sim.one_of(meaning_lengths))) else never
+  (word, list, whole) = match building {
+    :alone => ("ka", "ka = {c}", copy c)
+    :listed_twice => ("ka", "ka = {a}\nka = {b}\nka = {c}", "{a} / {b} / {c}")
+    :compound => ("ka-mi-ka", "ka = {b}\nmi = {c}", "{b}-{c}-{b}")
+    :affixed => ("sukani", "su- = {a}\nka = {b}\n-ni = {c}", "{a}-{b}-{c}")
+  }
+
+  shown = if is_capitalized { word.upper_ascii() } else { word }
+  expected = if whole.char_count() <= 200 { whole } else { "{whole.first_chars(200)}…" }
+  expect gloss(shown, word_list.parse(list))[0][0].gloss == expected
+}

@@ -79,6 +79,8 @@ Secrets
 - A line of a word list is divided at its first "=" that has space on both sides, or at an earlier
   tab that isn't just padding. With neither, it's divided at its first "=".
 - A mark next to a word is glossed as one of its letters, as in "!xa", if the word list spells it so.
+- A gloss of over 200 characters shows its first 200 and "…", even if it's made of several meanings.
+  The word list shows each meaning whole.
 - Words that a passage's word list leaves out are pointed out, but it can still be passed on.
 - A passage is locked with no next player only if nobody is eligible. It then waits until its author
   or the host hands it on, which never happens by itself.

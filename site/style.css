@@ -24,6 +24,9 @@ main.flow section { border-top: 1px solid var(--border) }
 /* What someone typed, with its line breaks. */
 .written { white-space: pre-wrap; overflow-wrap: anywhere }
 
+/* The cells of a word list, where a long meaning wraps and its word stays beside its first line. */
+.words td { overflow-wrap: anywhere; vertical-align: baseline; padding-block: .625rem }
+
 /* Something that's waiting for the reader to act. */
 .callout { display: flex; flex-wrap: wrap; gap: .75rem 1rem; align-items: center; padding: 1rem 1.25rem; border: 1px solid var(--paper-edge); border-radius: var(--radius); background: var(--paper) }
 .callout > svg { width: 1.5rem; height: 1.5rem; color: var(--torch) }

@@ -59,12 +59,14 @@ test "a huge meaning is cut short in each gloss, and is whole in the word list" 
     bo.sign_up(relay)
     (huge, longest) = ("x".repeat(15_000), "y".repeat(200))
     text = ShortText.of("{"a ".repeat(2_400)}b") else panic("too long")
-    word_list = WordList.of("a = {huge}\nb = {longest}") else panic("too long")
+    word_list = WordList.of("b = {longest}\na = {huge}") else panic("too long")
     ann.pass(relay, Writing { ..fox, text, word_list }, bo.id)
     tab = bo.client.open_tab("/relays/{relay}")
     expect tab.texts(css("#received .gloss"))
       == List.filled(2_400, "{"x".repeat(200)}…") + [longest]
-    expect tab.texts(css("#received td")) == ["a", huge, "b", longest]
+    expect tab.texts(css("#received td")) == ["b", longest, "a", huge]
+    meaning = css("#received td", text: huge)
+    expect not tab.overflows_horizontally(meaning) and tab.bounding_box(meaning).height > 1_000
   })
 }
 

@@ -17,10 +17,18 @@ fn token_of(shown: Str, exact: Lexicon, loose: Lexicon) -> Token {
   bare = without_punctuation(shown)
   for word in spellings(shown, bare) {
     meaning = exact.explain(word) else loose.explain(name_key(word)) else continue
-    return Token { shown, word, gloss: meaning }
+    return Token { shown, word, gloss: shortened(meaning) }
   }
 
   Token { shown, word: bare, gloss: none }
+}
+
+// A gloss is drawn each time that its word is used, so a long one could freeze the page.
+const max_gloss_length = 200
+
+fn shortened(meaning: Str) -> Text {
+  start = meaning.first_chars(max_gloss_length)
+  if start.size == meaning.size { meaning } else { "{start}…" }
 }
 
 // The mark next to a word may be one of its letters, as in "!xa" or "ka:", so that's tried first.
@@ -83,8 +91,10 @@ fn Lexicon.new(entries: [Entry]) -> Lexicon {
   lexicon
 }
 
+// It keeps only what a gloss could show, since a word's gloss may be built from thousands of these.
 fn add_meaning(edit meanings: Map<Text, Text>, word: Str, meaning: Str) {
-  meanings[word] = if meanings.get(word) is some(other) { "{other} / {meaning}" } else { meaning }
+  all = if meanings.get(word) is some(other) { "{other} / {meaning}" } else { meaning }
+  meanings[word] = shortened(all)
 }
 
 // Part of a word, with the glosses of the affixes that have been taken off each end.

@@ -46,7 +46,10 @@ data WordRow { position: Int, word: Text, meaning: Text }
 WordRow is fields.Fields
 
 view WordTable(words: Str) {
-  live columns = [data_table.column("word", "Word"), data_table.column("meaning", "Meaning")]
+  live columns = [
+    data_table.column("word", "Word"),
+    data_table.column("meaning", "Meaning", cell_class: "wrap"),
+  ]
   live table =
     data_table.table(word_rows(words), row => "{row.position}", @columns, is_paged: false)
 

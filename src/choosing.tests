@@ -40,6 +40,7 @@ test "if the chosen player leaves, the dialog says so, and waits for another cho
     expect ann.progress(relay).my_part is :writing and tab.is_visible("Choose who goes next.")
 
     tab.click("Bo")
+    expect not tab.is_visible("Choose who goes next.")
     tab.click("Pass it to Bo")
     expect bo.desk(relay).received?.text == fox.text
   })

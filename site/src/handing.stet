@@ -106,7 +106,7 @@ helper choosing(upcoming: Lineup) {
   }
 
   pub fn required_id() -> Text {
-    @selected?.id else fail calls.invalid("Choose who goes next.")
+    @selected?.id else fail calls.invalid("Choose who goes next.", field: "next")
   }
 }
 
@@ -126,7 +126,7 @@ view Choices(upcoming: Lineup, choice: choosing) {
     <p class="alert warning">{no_player_text(upcoming)}</p>
     return
   }
-  <fieldset class="choices">
+  <fieldset class="choices" name="next">
     <legend>"Who gets {upcoming.latest.language}?"</legend>
     for candidate in candidates(upcoming) key candidate.player.id {
       player = candidate.player

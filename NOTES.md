@@ -1,31 +1,22 @@
 # Notes
 
 ## Open questions
-- **How far back does "shares an ancestor" go?** As far as the catalog does. If someone records that
-  English and Latin both come from Proto-Indo-European, then nobody who knows English is handed a
-  daughter of Latin. The catalog starts empty, so each group chooses how deep to go.
-- **Can a language have two parents, as a creole might?** The brief says "any parent language", so it
-  has one or none.
-- **What if a player turns out to know a relative of a text that they already hold?** The rule is
-  applied at the moment of handing over. People may still correct the catalog afterward, and the
-  relay then warns the player and the host, either of whom can end that turn.
-- **May anyone join?** They may, and nobody approves a sign-up. So someone with a second account can
-  be handed a passage, and a host can take the text back and hand it to theirs. One account can also
-  fill the server's memory by starting, writing in and ending relays, which nobody can delete.
-  Invitations (share/joining.stet) would limit both, and a daily quota the second.
-- **Should a keeper be trusted with an entry that others rely on?** They are. Whoever added English
-  can rename it or change its parent, which changes who is eligible in every relay, and nobody is
-  told. They can also credit anyone who knows it as its inventor, which that person can't refuse and
-  staff can't undo. Such changes could be left to staff once someone else knows the language.
+- **Should a queue that an earlier release saved lose its disabled players?** It isn't repaired, as
+  the owner said. So someone who was disabled back then is still listed there, and may be suggested,
+  though handing them the passage is refused. The host can remove them, or staff can enable and
+  disable them again. A start could do that for every queue.
 
 ## Rules that always hold
 Matching
 1. Nobody is handed a passage in a language that shares an ancestor with one they know. A language
    counts as its own ancestor, so that covers the language itself, its parents and its daughters.
+   Ancestry goes as deep as the catalog does. This applies at the moment of handing over. A later
+   correction only warns the player and the host, either of whom can end that turn.
 2. Everyone knows the languages that they invented.
-3. No language is its own parent, grandparent and so on.
+3. A language has one parent at most, and is never its own parent, grandparent and so on.
 4. The app suggests only a player who is waiting and eligible, and says so when there is none.
-   Nobody is suggested or handed a passage while their account is disabled.
+   Nobody is suggested or handed a passage while their account is disabled. The open question has
+   the one exception, for a suggestion.
 
 Turns
 
@@ -56,12 +47,15 @@ Secrets
 | Staff and admins | No more of a relay than anyone else. Accounts, at /people | Correct any language or withdraw its credit, invite or disable people, and end a relay while its host is disabled. Admins give roles |
 
 ## Other rules that you'd notice
+- Anyone may join, and nobody approves a sign-up.
 - A language can't be given a name that's already in the catalog, whatever its case, its spacing or
   the shape of its apostrophes and hyphens.
 - Adding a parent from "Evolved from" opens a form for it, which asks what it evolved from in turn.
   The form below keeps what was typed. A parent that was saved stays if that one is then canceled.
 - A language's *keeper* is whoever added it. If its inventor joins later, they say that they know
   it, and the keeper credits them.
+- Keepers are trusted to rename and re-parent their entries, though that changes who is eligible in
+  every relay, and nobody is told.
 - A language's inventor, or staff, may withdraw that it's their invention. It becomes an ordinary
   entry that they still keep and know, and can be credited again. That's refused if they've had a
   turn in it, even one that was dropped, or are waiting with it. Nobody waits in an ended relay.

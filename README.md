@@ -21,10 +21,14 @@ The proofs are about the server's calls that return, and take the store's word f
 **No mutation can break these,** including any that's added later. Each save also checks them.
 - At the moment that someone is handed a passage, its language shares no ancestor with any that
   they're listed as knowing, at any depth of the catalog. Only they can add to that list.
+- Nobody is handed a passage while their account is disabled.
 - A turn goes only to a player who signed themselves up with a language of their own, and follows a
   passage that was passed on. Nobody has two turns in one relay, and at most 60 wait.
 - Only its author writes a passage or passes it on, and it never changes after that.
-- Only the host ends a relay, and its turns, queue and passages never change after that.
+- A relay is ended only by its host, or by staff while its host is disabled. Its turns, queue and
+  passages never change after that.
+- A relay isn't started by an account that has 20 starts counted in the last 24 hours. Counting them
+  is only tested.
 - Only its keeper or staff change a language.
 
 **These are true of the saved data at every moment.** No mutation can spoil them, and a release
@@ -50,9 +54,15 @@ won't start on data that breaks one. src/validity.stet has them all.
   aren't ruled out.
 
 **These requests are accepted exactly when they're fair:** signing up, passing a passage on, handing
-on one that nobody holds, and ending a relay. So any eligible player can be chosen, and then holds
-that passage, and the host can always show the story. What's locked is what its author saw. Whether
-a passage is ready is left to share/readiness.stet, which is only tested.
+on one that nobody holds, ending a relay, and withdrawing a credit. So any eligible player who isn't
+disabled can be chosen, and then holds that passage. The host can always show the story, and so can
+staff while the host is disabled. What's locked is what its author saw. A language whose credit is
+withdrawn keeps the rest of its entry, and is known by the same players. Whether a passage is ready
+is left to share/readiness.stet, which is only tested.
+
+**Once staff's request has left an account disabled, it's in no running relay's queue.** That the
+request disables it, and that it can't then sign up, are only tested. The suggestion goes by the
+queue alone, so that a disabled player isn't suggested rests on those.
 
 **The matcher goes by what people entered.** A new language is saved with the parent that was given.
 Saying that you know a language, or don't, changes that and nothing else on anyone's list. That a
@@ -71,7 +81,7 @@ A language isn't given a name that's already listed. Only staff set someone else
 - That the suggested order reaches the most players. The search is complete for up to 12 who are
   waiting, and is compared with a plain search that far. Past 12, it's the best that was found.
 - That no other reply gives a passage away, to the host, an admin or a visitor. The tests for leaks
-  try every export. One leaves out ending the relay and handing on, which are meant to show it.
+  try every export. Two leave out ending the relay, and one handing on, which are meant to show it.
 - That no request panics. A search sends generated requests from 128 seeds, which is about six
   minutes of `stet test --thorough`. It can't withdraw an invitation, so a scene tests that.
 - Accounts, races, lost replies, crashes and mail, and a relay of the largest size
@@ -79,11 +89,22 @@ A language isn't given a name that's already listed. Only staff set someone else
 - That matching a player, and a start's check for loops, cost only a few readings of the catalog,
   however deep it is.
 - Which names count as the same, and how a word list's lines are read.
-- All of the page, including the glosses and the drift chart.
+- All of the page, including the glosses, the drift chart, the forms for a new parent, and who stays
+  selected as a passage is handed over.
 
 The app can't tell whether people are honest about what they know, whether two accounts are one
 person, or whether two differently named entries are one language. Whoever runs the server can read
 its files, passages included.
+
+## Who can join
+Anyone may join, so **a second account can get around secrecy and the limits.** Its owner can be
+handed a passage that their first account may not see, as when a host takes the text back and hands
+it to their other account. Each account also gets its own 20 relays a day, and nobody can delete one.
+
+To require invitations, set `anyone_may_join` to false in share/joining.stet, and make a new release.
+Give it ADMIN_EMAIL and ADMIN_PASSWORD if there's no admin yet. Staff and admins then invite people
+at /people. Accounts that have already joined stay, and can be disabled there. test/full_relay.py
+has its players join by themselves, so it only passes while anyone may.
 
 ## Where things are
 - src/ is the server. Start at state.stet, which lists the rules, and access.stet, which says who may

@@ -263,7 +263,7 @@ fn Model.random_step(self, edit rng: random.Rng, number: Int, is_late: Bool) -> 
   writing = (author, Step.write(random_writing(edit rng, number)))
   passing = (author, Step.pass_on(next))
   handing = (helper, Step.hand_on(author, next else other))
-  match rng.below(32) {
+  match rng.below(35) {
     0..=5 => (anyone, :sign_up)
     6 => (anyone, :remove(other))
     7..=8 => (anyone, :set_known(other, rng.below(3) == 0))
@@ -304,13 +304,13 @@ test "the server agrees with a plain model of a relay" (seed: u32) with scenario
     signed_in("admin").send(Server.people.set_role(members[staff].id, :staff))
     var relay = Relay { id: members[host].start("The Fox"), members }
     var model = Model {}, rng = random.new(seed)
-    for number in 0..=70 {
+    for number in 0..=100 {
       (actor, step) = match number {
-        62 => (staff, Step.set_disabled(host, rng.below(2) == 0))
-        63 => (rng.below(players), Step.end)
-        64 => (staff, Step.end)
-        65 => (host, Step.end)
-        else => model.random_step(edit rng, number, number > 50)
+        92 => (staff, Step.set_disabled(host, rng.below(2) == 0))
+        93 => (rng.below(players), Step.end)
+        94 => (staff, Step.end)
+        95 => (host, Step.end)
+        else => model.random_step(edit rng, number, number > 75)
       }
 
       is_accepted = {

@@ -55,7 +55,10 @@ pub const store_options: saved_state.Options = saved_state.Options {
   },
 }
 
+// The rules and the code both call this, so only its own claim would notice a mistake in it.
 pub fn is_disabled(accounts: members.Members, user_id: Str) -> Bool {
+  claim result == (accounts.get(user_id) is some(member) and member.disabled)
+
   accounts.get(user_id)?.disabled == true
 }
 

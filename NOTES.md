@@ -1,10 +1,12 @@
 # Notes
 
 ## Open questions
-- **Should a queue that an earlier release saved lose its disabled players?** It isn't repaired, as
-  the owner said. So someone who was disabled back then is still listed there, and may be suggested,
-  though handing them the passage is refused. The host can remove them, or staff can enable and
-  disable them again. A start could do that for every queue.
+- **Should a reminder go out if the server was stopped at its time, but is back before the
+  deadline?** It does, once, as the server starts. "No late reminder" is taken to mean none from the
+  deadline on.
+- **Should a passage that was already stuck and then gained a player, all before this release, get a
+  mail?** It doesn't, since nothing recorded that it was stuck. One that's still stuck at the first
+  start does, once someone can take it.
 
 ## Rules that always hold
 Matching
@@ -15,8 +17,8 @@ Matching
 2. Everyone knows the languages that they invented.
 3. A language has one parent at most, and is never its own parent, grandparent and so on.
 4. The app suggests only a player who is waiting and eligible, and says so when there is none.
-   Nobody is suggested or handed a passage while their account is disabled. The open question has
-   the one exception, for a suggestion.
+   Nobody is suggested or handed a passage while their account is disabled, or while they're away for
+   that turn.
 
 Turns
 
@@ -35,15 +37,28 @@ Secrets
     for the host, staff and admins too.
 11. Until then, nobody sees what someone else's passage means, not even the player who received it.
 12. When it ends, everyone who is signed in sees every passage that was passed on, in order. A draft
-    that wasn't passed on stays with its author for good.
+    that wasn't passed on stays with its author for good, even if they ran out of time.
+13. No mail quotes a passage.
+14. Only a player sees or changes their absences. Others see that they're away for a turn, and the
+    first day on which they could take the text.
+
+Deadlines
+
+15. A turn's deadline is its hand-over plus the relay's turn length at that moment. The opening has
+    none, and nor has a turn that began while there was no length.
+16. A deadline never moves earlier. Only the host extends it, while the turn is open and before it
+    has come.
+17. No turn runs out before its deadline, and nothing is saved or passed on from then on.
+18. A passage is handed on by itself only as its holder runs out of time, and that keeps every rule
+    that a hand-over by hand does.
 
 ## Who may do what
 | Who | May see | May do |
 |-|-|-|
 | A visitor | The welcome page | Join, and sign in |
-| Anyone signed in | The catalog, who knows which language, each relay's players and progress, and ended relays in full | Add languages, correct those they keep, withdraw their own credit, say which they know, sign up for a relay or leave its queue, and host one |
+| Anyone signed in | The catalog, who knows which language, each relay's players and progress, and ended relays in full | Add languages, correct those they keep, withdraw their own credit, say which they know, list their own absences, sign up for a relay or leave its queue, and host one |
 | The player who holds the text | The passage they received, with its word list and notes, and their own | Write their passage, pass it on, or give the turn up |
-| The host | No more than any other player | Write the opening, hand on a passage that nobody holds, take the text back from a player, remove someone from the queue, and end the relay |
+| The host | No more than any other player | Write the opening, set the turn length, extend a deadline, hand on a passage that nobody holds, take the text back from a player, remove someone from the queue, and end the relay |
 | Staff and admins | No more of a relay than anyone else. Accounts, at /people | Correct any language or withdraw its credit, invite or disable people, and end a relay while its host is disabled. Admins give roles |
 
 ## Other rules that you'd notice
@@ -51,7 +66,8 @@ Secrets
 - A language can't be given a name that's already in the catalog, whatever its case, its spacing or
   the shape of its apostrophes and hyphens.
 - Adding a parent from "Evolved from" opens a form for it, which asks what it evolved from in turn.
-  The form below keeps what was typed. A parent that was saved stays if that one is then canceled.
+  Its heading names the daughter, once that has a name. The form below keeps what was typed. A parent
+  that was saved stays if that one is then canceled.
 - A language's *keeper* is whoever added it. If its inventor joins later, they say that they know
   it, and the keeper credits them.
 - Keepers are trusted to rename and re-parent their entries, though that changes who is eligible in
@@ -64,27 +80,51 @@ Secrets
 - The host writes the opening in a language that they invented, so the matching rule covers it too.
 - The suggestion is the first player in the order that reaches the most waiting players. Where
   several orders do, whoever is hardest to match goes first, and then whoever has waited longest.
-  With over 12 waiting, the order may leave out someone for whom there was a place. The author may
-  pick any other eligible player instead.
+  With over 12 waiting, the order may leave out someone for whom there was a place. Someone who is
+  away can't be first, but counts for the later places. The author may pick any other eligible player
+  who isn't away.
 - Both forms that hand a passage over start on the suggested player, and then only their user selects
-  anyone. If that player leaves or becomes ineligible, the form names them and selects nobody, even
-  if they come back. A "Pass it on" dialog that opened with nobody to offer selects nobody either.
-  The form for a locked passage first appears when someone is eligible, and so starts on them.
+  anyone. If that player leaves, becomes ineligible or is away, the form names them and selects
+  nobody, even if they come back. A "Pass it on" dialog that opened with nobody to offer selects
+  nobody either. The form for a locked passage first appears when someone can take it, and so starts
+  on them.
 - A line of a word list is divided at its first "=" that has space on both sides, or at an earlier
   tab that isn't just padding. With neither, it's divided at its first "=".
 - A mark next to a word is glossed as one of its letters, as in "!xa", if the word list spells it so.
 - A gloss of over 200 characters shows its first 200 and "…", even if it's made of several meanings.
   The word list shows each meaning whole.
 - Words that a passage's word list leaves out are pointed out, but it can still be passed on.
-- A passage is locked with no next player only if nobody is eligible. It then waits until its author
-  or the host hands it on, which never happens by itself.
-- Someone whose turn is given up or taken back can't rejoin that relay, since they've seen its
-  story. They can still read the passage that they received, and their own draft.
-- Disabling someone takes them out of every running relay's queue. Enabling them doesn't put them
-  back, but they may sign up again. A turn that they hold stays until it's taken back.
-- Ending a relay cuts short a turn that's still open.
-- Mail goes to a player who is handed the text, to the host when a player leaves it with nobody, and
-  to everyone in a relay when it ends. None of it quotes a passage.
+- A passage is locked with no next player only if nobody is eligible, or all who are eligible are
+  away. In that case the page says who is free first and when, and a tie goes to the longest wait.
+  The passage waits until its author or the host hands it on.
+- A turn length is 2 to 30 whole days, or none, which is the default. It's shown before sign-up. A
+  deadline is shown on the route, the holder's desk and their home page in the reader's time zone, and
+  in their mails in UTC.
+- The host extends a deadline by 1 to 30 whole days at a time, as often as they like.
+- The holder gets one reminder, 24 hours before each deadline. One that couldn't be sent at once is
+  dropped if the deadline has come or moved, or the turn has ended.
+- Within a minute of the deadline, or as a stopped server starts, the turn ends as if taken back, and
+  the route says that its player ran out of time. The passage that they received goes to the
+  suggested player, for a full turn. With no suggestion, it waits. From the deadline on, the turn
+  can't be given up or taken back instead.
+- A player lists up to ten current or future absences, which apply to every relay, and may overlap.
+  Each has a first and a last day, both included, in UTC. One that ends before it begins, or is
+  already over, is refused. A new absence doesn't end a turn that's already held.
+- A player is *away for a turn* if an absence overlaps the time from now until the deadline that it
+  would have, or with no turn length, the present moment. They keep their place in the queue. They're
+  *free from* the first day on which that isn't so, which skips a gap that's too short for a turn.
+- Someone whose turn is given up, taken back or runs out can't rejoin that relay, since they've seen
+  its story. They can still read the passage that they received, and their own draft.
+- Disabling someone takes them out of every running relay's queue, and so does each start of the
+  server. Enabling them doesn't put them back, but they may sign up again. A turn that they hold
+  stays until it's taken back or runs out.
+- Ending a relay cuts short a turn that's still open, and cancels its deadline and reminder.
+- Mail goes to a player who is handed the text or given more time, to the host when a player leaves
+  it with nobody, to the late player and the host when a turn runs out, and to everyone in a relay
+  when it ends.
+- When a locked passage that nobody could take gains someone who can, the host is mailed within an
+  hour, whatever the reason, and even if it was their own doing. That happens at most once between
+  hand-overs.
 - The drift chart counts the different words of the opening's meaning that a later meaning has,
   leaving out small English words such as "the".
 - An account may start 20 relays in any 24 hours, whether or not they've ended. A start stops

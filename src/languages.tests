@@ -264,6 +264,24 @@ fn open_form(tab: BrowserTab, form: Form, player: TestClient) -> Str {
   if form is :correction { "Save" } else { "Add to the catalog" }
 }
 
+test "a parent's form names its daughter, if that has a name yet" (form: Form) with test_tabs {
+  set_time_limit(2m)
+  play(() => {
+    ann = joined("ann")
+    tab = ann.open_tab("/my-languages")
+    _ = open_form(tab, form, ann)
+    add_parent(tab, "Old French")
+    expect tab.is_visible("Add the parent of Velish")
+    add_parent(tab, "Latin")
+    expect tab.is_visible("Add the parent of Old French")
+
+    tab.click("Cancel")
+    tab.type("Name", " ")
+    add_parent(tab, "Latin")
+    expect tab.is_visible("Add its parent")
+  })
+}
+
 type Depth = Int where 1 <= it <= 3
 
 test "the catalog gets just the descent that was entered, from any form and at any depth" (

@@ -9,10 +9,11 @@ import ../../share/names { name_key }
 import ../../src/languages { Details, Entry, Listed }
 import ./layout { Field }
 
+// `daughter` is given if this is a parent's form, and is blank if the daughter has no name yet.
 pub view NewLanguage(
   is_invention: Bool,
   name: languages.Name? = none,
-  is_parent: Bool = false,
+  daughter: Text? = none,
   on.add: Text,
   on.close,
 ) {
@@ -23,8 +24,8 @@ pub view NewLanguage(
   var new_parent = NewParent {}
   live heading = if is_invention {
     "Register your language"
-  } else if is_parent {
-    "Add its parent"
+  } else if daughter is some(typed) {
+    if typed.is_blank() { "Add its parent" } else { "Add the parent of {typed.trim()}" }
   } else {
     "Add a natural language"
   }
@@ -42,7 +43,7 @@ pub view NewLanguage(
       }
     >
       <h2>{@heading}</h2>
-      if is_parent {
+      if daughter is not none {
         <p class="muted">
           "Say what this one evolved from too, or it will look unrelated to its family."
         </p>
@@ -58,7 +59,7 @@ pub view NewLanguage(
       </footer>
     </form>
   </dialog.Dialog>
-  <ParentDialog new_parent={edit @new_parent} parent_id={edit @draft.parent_id}/>
+  <ParentDialog new_parent={edit @new_parent} daughter={edit @draft}/>
 }
 
 pub view EditLanguage(entry: Entry, on.close) {
@@ -82,21 +83,21 @@ pub view EditLanguage(entry: Entry, on.close) {
       </footer>
     </form>
   </dialog.Dialog>
-  <ParentDialog new_parent={edit @new_parent} parent_id={edit @draft.parent_id}/>
+  <ParentDialog new_parent={edit @new_parent} daughter={edit @draft}/>
 }
 
 // `name` is that of an unlisted parent while its own form is open, and `id` is the last one added.
 data NewParent { name: languages.Name? = none, id: Text? = none }
 
 // This opens over the daughter's form, which keeps what was typed in it.
-view ParentDialog(edit new_parent: NewParent, edit parent_id: Draft<Text?>) {
+view ParentDialog(edit new_parent: NewParent, edit daughter: Draft<Details>) {
   if @new_parent.name is some(name) {
     <NewLanguage
       is_invention={false}
       name={name}
-      is_parent={true}
+      daughter={Text(@daughter.name.text())}
       on.add={
-        @parent_id.set(value)
+        @daughter.parent_id.set(value)
         @new_parent.id = value
       }
       on.close={@new_parent.name = none}

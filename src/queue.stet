@@ -1,6 +1,7 @@
 // Signing up for a relay, and leaving its queue.
 import calls
 import server/backend { Now, User }
+import server/members { Members }
 import ./access
 import ./planner
 import ./state { Entrant, State }
@@ -41,4 +42,20 @@ export mutation remove(user: User, edit db: State, relay_id: Text, player_id: Te
   }
 
   db.waiting.remove((relay_id, player_id))
+}
+
+// For a start, since an earlier release left disabled players waiting.
+pub fn remove_disabled(edit db: State, accounts: Members) {
+  claim every key: (Text, Text) {
+    db.waiting.row(key)
+      == if not db.has_ended(key.0) and state.is_disabled(accounts, key.1) {
+        none
+      } else {
+        (old db).waiting.row(key)
+      }
+  }
+
+  for key in db.waiting.all().keys() {
+    if not db.has_ended(key.0) and state.is_disabled(accounts, key.1) { db.waiting.remove(key) }
+  }
 }

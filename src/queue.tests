@@ -1,8 +1,12 @@
-import server/scenarios
+import server/members
+import server/rules
+import server/saved_state
+import server/scenarios { kill, start }
 import ./account { signed_in }
 import ./club { Club, Member, fox, new_club }
 import ./languages { invent }
-import ./main { play }
+import ./main { play, play_with }
+import ./state { database }
 
 with scenarios
 
@@ -56,5 +60,40 @@ test "a disabled player leaves every queue, and has to sign up again once they'r
     back.sign_up(relay)
     ann.hand_on(relay, ann.id, bo.id)
     expect back.desk(relay).received?.text == fox.text
+  })
+}
+
+// `start(["DISABLE={id}"])` first leaves the data as an earlier release would have, with that
+// player disabled and still waiting.
+fn main_after_old_release() -> u8 {
+  if Env.get("DISABLE") is some(id) {
+    only_disable(id) catch e { panic("{e}") }
+  }
+
+  main.main()
+}
+
+fn only_disable(id: Str) {
+  with saved_state.Store = database.open(state.store_options) {
+    database.change(rules.no_caller(), (_, tx) => {
+      members.disable(edit tx, id, members.allowed_by_app(), database)
+    })
+
+    database.close()
+  }
+}
+
+test "a start takes a player whom an earlier release disabled out of running relays' queues" {
+  play_with(main_after_old_release, () => {
+    Club { ann, bo, cy, relay, .. } = new_club()
+    ended = cy.start("The Owl")
+    for id in [copy relay, copy ended] { bo.sign_up(id) }
+    cy.sign_up(relay)
+    cy.end(ended, cy.id)
+    kill()
+    start(["DISABLE={bo.id}"])
+    expect ann.progress(relay).waiting.map(it => it.name) == ["Cy"]
+    expect ann.lineup(relay).suggested_id == cy.id
+    expect ann.progress(ended).waiting.map(it => it.name) == ["Bo"]
   })
 }

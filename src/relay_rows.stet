@@ -245,6 +245,7 @@ fn players_sign_themselves_up(before: State, after: State, tx: saved_state.Tx) -
         or before.is_host(relay_id, user_id)
         or after.turns.has(key)
         or stands_in_for(tx, player_id)
+        or (user_id == "" and is_disabled(tx.members, player_id))  // as the server starts
     }
   })
 }

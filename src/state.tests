@@ -253,6 +253,16 @@ test "staff take a player out of a queue only while that player is disabled" {
     == if role is :staff and is_disabled { none } else { some(rule) }
 }
 
+test "a change with no caller takes a player out of a queue only while that player is disabled" {
+  rule = "players sign themselves up, with a language of their own"
+  is_disabled = each(true, false)
+  var tx = saved_state.fake_tx("", noon), db = sample()
+  ed = add_account(edit tx, is_disabled)
+  db.waiting.put(("r", ed), entrant("kethri"))
+  expect broken_in(tx, db, it => it.waiting.remove(("r", ed)))
+    == if is_disabled { none } else { some(rule) }
+}
+
 test "no more players wait than can be put in order" {
   rule = "no more players wait than can be put in order"
   var db = sample()

@@ -128,7 +128,7 @@ fn begin_turn(edit db: State, edit tx: Tx, relay_id: Str, source_id: Str, player
     fail calls.invalid("That player isn't waiting for a turn any more.")
   }
 
-  // Disabling takes a player out of the queue, but one that an earlier release saved may have them.
+  // Disabling and each start take a player out of the queue, but the rule doesn't rest on those.
   if state.is_disabled(tx.members, player_id) {
     name = account.name_of(db, player_id)
     fail calls.invalid("{name}'s account is disabled. The host can remove them from the queue.")

@@ -5,7 +5,8 @@
 //
 // Di also knows Spanish, and so can't be handed Velish.
 import calls { Edit, Seen }
-import server/scenarios { TestClient }
+import time
+import server/scenarios { TestClient, checkpoint, wait }
 import ./account { joined, signed_in }
 import ./knowledge { learn }
 import ./languages { add_natural, invent }
@@ -14,7 +15,7 @@ import ./passages { Desk, Writing }
 import ./people
 import ./queue
 import ./relays { Progress, RelayDetails }
-import ./state { Title }
+import ./state { Title, TurnDays }
 import ./turns
 
 pub const fox = Writing {
@@ -53,8 +54,35 @@ pub fn new_club() -> Club {
   Club { ann, bo, cy, di, relay }
 }
 
+// The same club at 10:00 UTC on March 1, whose relay has turns of 3 days.
+pub fn timed_club() -> Club {
+  club = new_club()
+  club.ann.set_turn_days(club.relay, 3)
+  wait_until(1, "10:00")
+  club
+}
+
+// Returns a time in March 2027, in UTC.
+pub fn march(day: Int, clock: Str) -> Moment {
+  time.parse("2027-03-{day.zero_pad(2)}T{clock}:00Z") else panic("there's no such time")
+}
+
+pub fn wait_until(day: Int, clock: Str) {
+  wait(march(day, clock) - Moment.from_ms(checkpoint().at) + 1ms)
+}
+
 pub fn Member.start(self, title: Title) -> Text {
   @client.send(Server.relays.start(RelayDetails { title }, @language_id))
+}
+
+pub fn Member.set_turn_days(self, relay: Str, turn_days: TurnDays?) {
+  was = @progress(relay).details
+  _ = @client.send(Server.relays.update(relay, Edit.of(was, RelayDetails { ..was, turn_days })))
+}
+
+// Returns the open turn's deadline, to the minute.
+pub fn Member.deadline(self, relay: Str) -> Moment? {
+  @progress(relay).turns.filter_map(it => it.deadline).first()?.round_down(1m)
 }
 
 pub fn Member.sign_up(self, relay: Str) { @client.send(Server.queue.sign_up(relay, @language_id)) }

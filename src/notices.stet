@@ -3,6 +3,7 @@
 import error
 import json { Json }
 import smtp
+import time
 import server/backend { Tx }
 import server/jobs
 import server/mail
@@ -17,7 +18,8 @@ pub table News | subject: Str                     | sentence: Str {
 
 News is Json { is_saved = true }
 
-data Notice { relay_id: Text, recipient_id: Text, news: News }
+// `deadline` is that of the recipient's turn, as it was when there was this news.
+data Notice { relay_id: Text, recipient_id: Text, news: News, deadline: Moment? = none }
 
 Notice is Json { is_saved = true }
 
@@ -29,9 +31,9 @@ Notices is jobs.Queue {
 }
 
 // The mail is sent if this change is saved. Nobody is told of what they did themselves.
-pub fn tell(edit tx: Tx, relay_id: Str, recipient_id: Str, news: News) {
+pub fn tell(edit tx: Tx, relay_id: Str, recipient_id: Str, news: News, deadline: Moment? = none) {
   if recipient_id == tx.user_id { return }
-  Notices {}.add(edit tx, relay_id, Notice { relay_id, recipient_id, news })
+  Notices {}.add(edit tx, relay_id, Notice { relay_id, recipient_id, news, deadline })
 }
 
 // Sends notices until the server stops. account_mail.stet logs what's wrong with the settings.
@@ -51,8 +53,22 @@ fn send(mailer: Mailer, site_url: Href, notice: Notice) {
     sender: smtp.Mailbox { name: "", address: mailer.sender },
     to: [smtp.Mailbox { name: "", address }],
     subject: notice.news.subject,
-    text: "{relay.title}\n\n{notice.news.sentence}\n\n{link}\n",
+    text: "{relay.title}\n\n{notice.words()}\n\n{link}\n",
   }
 
   with mail.Transport = mailer.relay { jobs.require_sent(mail.try_send("", message)) }
 }
+
+fn Notice.words(self) -> Text {
+  deadline = @deadline else return Text(@news.sentence)
+  "{@news.sentence} You have until {in_utc(deadline)}."
+}
+
+// The seconds are dropped, so that it's never later than the real deadline.
+fn in_utc(moment: Moment) -> Text {
+  (date, clock) = (time.date(moment), time.time_of_day(moment))
+  month = time.month_names[date.month - 1]
+  "{clock.hour.zero_pad(2)}:{clock.minute.zero_pad(2)} UTC on {month} {date.day}, {date.year}"
+}
+
+expect time.parse("2027-12-31T09:05:59.9Z").map(in_utc) == "09:05 UTC on December 31, 2027"

@@ -6,12 +6,12 @@ import ./main { play }
 with scenarios
 
 // Returns how many mails Ann, Bo, Cy and Di have each been sent.
-fn mail_counts(since: Checkpoint) -> List<Int> {
+pub fn mail_counts(since: Checkpoint) -> List<Int> {
   wait(20s)
   ["Ann", "Bo", "Cy", "Di"].map(name => Int(since.outgoing_calls("MAIL {name}@example.com").size))
 }
 
-fn last_mail(since: Checkpoint, name: Str) -> Text {
+pub fn last_mail(since: Checkpoint, name: Str) -> Text {
   last_as_reply(since.outgoing_calls("MAIL {name}@example.com")).body.lines().join("\n")
 }
 

@@ -1,6 +1,6 @@
 // A player's desk: the passage that they received, and the one that they write.
 import calls { Edit }
-import server/backend { User }
+import server/backend { Now, User }
 import server/private_rows { Private }
 import ./access { Clue }
 import ./state { LongText, Passage, ShortText, State }
@@ -57,10 +57,16 @@ pub fn own_writing(db: State, user: User, relay_id: Str) -> Writing {
   Writing(access.passage(db, user, relay_id, user.id) else return Writing {})
 }
 
-export mutation save(user: User, edit db: State, relay_id: Text, change: Edit<Writing>) -> Writing {
+export mutation save(
+  user: User,
+  edit db: State,
+  now: Now,
+  relay_id: Text,
+  change: Edit<Writing>,
+) -> Writing {
   claim if succeeds { result.is_saved_as(db, relay_id, user.id) }
 
-  _ = access.open_turn(db, user, relay_id)
+  _ = access.open_turn(db, user, now, relay_id)
   Writing { text, word_list, notes, meaning } = change.over(own_writing(db, user, relay_id))
   db.passages.put((relay_id, user.id), Private(user.id, Passage {
     text,

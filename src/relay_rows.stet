@@ -2,12 +2,22 @@
 // relay's id and then their own.
 part of state
 
+pub type TurnDays = Int where 2 <= it <= 30, "Enter 2 to 30 whole days, or leave this blank."
+
 pub data Relay {
   title: Title,
   about: Blurb = "",
   host_id: Text,
   began_at: Moment,
   ended_at: Moment? = none,
+  turn_days: TurnDays? = none,
+}
+
+// Returns the deadline of a turn that's handed over at `now`.
+pub fn Relay.deadline_from(self, now: ChangeTime) -> Moment? {
+  claim result?.micros() == @turn_days.map(days => now.micros() + days * 86_400_000_000)
+
+  now + 24h * (try @turn_days)
 }
 
 // A player who is waiting for a turn, and the language that they'll write in.
@@ -25,6 +35,14 @@ pub data Turn {
   began_at: Moment,
   status: TurnStatus = :writing,
   ended_at: Moment? = none,
+  deadline: Moment? = none,
+}
+
+// The rules and the code both call this, so only its own claim would notice a mistake in it.
+pub fn Turn.is_overdue(self, now: Moment) -> Bool {
+  claim result == (@status == :writing and @deadline is some(due) and not (now < due))
+
+  @status == :writing and @deadline is some(deadline) and deadline <= now
 }
 
 pub type ShortText = Text where it.char_count() <= 5_000, "Keep this to 5,000 characters."
@@ -313,4 +331,22 @@ fn passages_lock_when_passed_on(before: State, after: State, user_id: Str) -> Bo
   after.passages.all_changes(before.passages, (key, _, now) => {
     key.1 == user_id and now?.owner == user_id and before.turns.get(key)?.status == :writing
   })
+}
+
+fn deadlines_follow_the_turn_length(before: State, after: State, time: ChangeTime) -> Bool {
+  after.turns.all_changes(before.turns, (key, was, now) => {
+    if was is not none { return true }
+    turn = now else return true
+    if turn.source_id is none { return turn.deadline is none }
+    turn.deadline == before.relays.get(key.0)?.deadline_from(time)
+  })
+}
+
+fn late_turns_are_fixed(before: State, after: State, time: Moment) -> Bool {
+  after.turns.all_changes(before.turns, (_, was, now) => {
+    was?.is_overdue(time) != true or now?.status == :dropped
+  })
+    and after.passages.all_changes(before.passages, (key, _, _) => {
+      before.turns.get(key)?.is_overdue(time) != true
+    })
 }

@@ -3,12 +3,14 @@ import calls { Edit }
 import server/backend { Tx, User }
 import ./access
 import ./account
-import ./state { Blurb, Relay, State, Title, Turn, TurnStatus, database, max_starts_a_day }
+import ./state {
+  Blurb, Relay, State, Title, Turn, TurnDays, TurnStatus, database, max_starts_a_day,
+}
 
 const max_running_per_host = 10
 const page_size = 24
 
-pub data RelayDetails { title: Title, about: Blurb = "" }
+pub data RelayDetails { title: Title, about: Blurb = "", turn_days: TurnDays? = none }
 
 // A player in a relay, and the language that they write in.
 pub data Player { key id: Text, name: Text, language_id: Text, language: Text, is_me: Bool }
@@ -19,6 +21,7 @@ pub data ShownTurn {
   status: TurnStatus,
   began_at: Moment,
   ended_at: Moment?,
+  deadline: Moment?,  // This is none once the turn has ended.
 }
 
 // What the user has to do with a relay.
@@ -77,7 +80,7 @@ fn progress(user: User, db: State, id: Str, relay: Relay) -> Progress {
 }
 
 fn details_of(relay: Relay) -> RelayDetails {
-  RelayDetails { title: relay.title, about: relay.about }
+  RelayDetails { title: relay.title, about: relay.about, turn_days: relay.turn_days }
 }
 
 fn part_in(db: State, relay_id: Str, player_id: Str) -> Part {
@@ -97,6 +100,7 @@ fn shown_turn(user: User, db: State, player_id: Str, turn: Turn) -> ShownTurn {
     status,
     began_at,
     ended_at,
+    deadline: if status == :writing { turn.deadline } else { none },
   }
 }
 
@@ -125,8 +129,8 @@ export mutation start(
   }
 
   id = tx.new_id()
-  RelayDetails { title, about } = details
-  db.relays.insert(id, Relay { title, about, host_id: user.id, began_at: tx.now })
+  RelayDetails { title, about, turn_days } = details
+  db.relays.insert(id, Relay { title, about, host_id: user.id, began_at: tx.now, turn_days })
   db.turns.insert((id, user.id), Turn { number: 1, language_id, source_id: none, began_at: tx.now })
   id
 }
@@ -138,7 +142,7 @@ export mutation update(
   change: Edit<RelayDetails>,
 ) -> RelayDetails {
   saved = access.hosted_relay(db, user, id)
-  RelayDetails { title, about } = change.over(details_of(saved))
-  db.relays.put(id, Relay { ..saved, title, about })
-  RelayDetails { title, about }
+  RelayDetails { title, about, turn_days } = change.over(details_of(saved))
+  db.relays.put(id, Relay { ..saved, title, about, turn_days })
+  RelayDetails { title, about, turn_days }
 }

@@ -8,7 +8,7 @@ part proofs/chains
 
 import server/members
 import server/private_rows { Private }
-import server/saved_state
+import server/saved_state { ChangeTime }
 import server/store
 import ../share/names { name_key }
 import ./kinship
@@ -166,6 +166,18 @@ pub State is saved_state.Stored {
       passages_lock_when_passed_on(before, after, user_id),
     )
     proved require kept_locks
+
+    kept_lengths = tx.keeps_rule(
+      "a deadline is the hand-over plus the turn length, and the opening has none",
+      deadlines_follow_the_turn_length(before, after, tx.now),
+    )
+    proved require kept_lengths
+
+    kept_cutoffs = tx.keeps_rule(
+      "nothing is saved or passed on from the deadline on",
+      late_turns_are_fixed(before, after, tx.now),
+    )
+    proved require kept_cutoffs
 
     // No change spoils valid rows, and so none is ever refused by the guards in `invariants`.
     if not tx.skips_proof {

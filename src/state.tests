@@ -3,6 +3,7 @@
 // for it.
 import calls
 import server/backend
+import ./passages { Writing }
 import ./turns
 import ./matching { Reach, catalog_readings, large_club }
 
@@ -361,6 +362,63 @@ test "only its author changes a passage, and only until it's passed on" {
     == rule
   expect broken("cy", db => put_passage(edit db, "cy", "cy")) == rule
   expect broken("ann", db => db.passages.remove(("r", "ann"))) == rule
+}
+
+// ## Deadlines
+
+// The sample, in which Bo has until `deadline`.
+fn due_at(deadline: Moment) -> State {
+  var db = sample()
+  _ = db.turns.update(("r", "bo"), it => it.deadline = deadline)
+  db
+}
+
+test "a deadline is the hand-over plus the turn length, and the opening has none" {
+  rule = "a deadline is the hand-over plus the turn length, and the opening has none"
+  var db = after_bo_passes()
+  has_length = each(true, false)
+  if has_length { _ = db.relays.update("r", it => it.turn_days = 3) }
+  for deadline in [none, some(noon + 72h - 1us), some(noon + 72h), some(noon + 96h)] {
+    is_right = if has_length { deadline == noon + 72h } else { deadline is none }
+    next = Turn { ..turn(3, "kethri", "bo"), deadline }
+    expect broken_from(db, "bo", it => hand_to(edit it, "cy", next))
+      == if is_right { none } else { some(rule) }
+  }
+
+  expect broken("bo", it => {
+    it.relays.insert("owl", Relay { title: "Owl", host_id: "bo", began_at: noon, turn_days: 3 })
+    it.turns.insert(("owl", "bo"), Turn { ..turn(1, "oru", none), deadline: noon + 72h })
+  }) == rule
+}
+
+test "nothing is saved or passed on from the deadline on" {
+  rule = "nothing is saved or passed on from the deadline on"
+  left = each(1us, 0s, -1h)
+  var db = due_at(noon + left)
+  outcome = if left > 0s { none } else { some(rule) }
+  expect broken_from(db, "bo", it => put_passage(edit it, "bo", "bo")) == outcome
+  put_passage(edit db, "bo", "bo")
+  expect broken_from(db, "bo", it => set_status(edit it, "bo", :passed)) == outcome
+}
+
+test "a player is refused from the deadline on, even if their turn hasn't been ended yet" {
+  left = each(1us, 0s)
+  var tx = saved_state.fake_tx("bo", noon), db = due_at(noon + left)
+  (bo, writing) = (backend.fake_user("bo"), Writing(puka))
+  put_passage(edit db, "bo", "bo")
+  refusal = {
+    if each(true, false) {
+      _ = passages.save(bo, edit db, tx.now, "r", calls.Edit.of(writing, Writing {}))
+    } else {
+      turns.pass_on(bo, edit db, edit tx, "r", calls.Seen.of(writing), "cy")
+    }
+
+    ""
+  } catch e {
+    "{e}"
+  }
+
+  expect if left > 0s { refusal == "" } else { refusal.contains("You've run out of time.") }
 }
 
 // ## Invariants

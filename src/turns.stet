@@ -18,11 +18,12 @@ spec fn holds_passage(db: State, relay_id: Text, player_id: Text, source_id: Tex
     and turn.source_id == source_id
 }
 
-// The user holds the text, and has seen their passage, which is ready. They've chosen an eligible
-// player who isn't disabled, or nobody if none is eligible.
+// The user holds the text, is in time, and has seen their passage, which is ready. They've chosen
+// an eligible player who isn't disabled, or nobody if none is eligible.
 spec fn may_pass_on(
   db: State,
   accounts: Members,
+  now: Moment,
   user_id: Text,
   relay_id: Text,
   seen: Writing,
@@ -30,6 +31,7 @@ spec fn may_pass_on(
 ) -> Bool {
   turn = db.turns.row((relay_id, user_id)) else return false
   turn.status == :writing
+    and (if turn.deadline is some(deadline) { now < deadline })
     and seen.is_saved_as(db, relay_id, user_id)
     and readiness.problem(seen.text, seen.word_list, seen.meaning) is none
     and if next_id is some(player_id) {
@@ -53,7 +55,8 @@ export mutation pass_on(
   next_id: Text?,
 ) {
   claim if (old db).is_valid() {
-    succeeds == may_pass_on(old db, (old tx).members, user.id, relay_id, seen.value, next_id)
+    succeeds
+      == may_pass_on(old db, (old tx).members, tx.now, user.id, relay_id, seen.value, next_id)
   }
 
   claim if succeeds { db.turns.row((relay_id, user.id))?.status == :passed }
@@ -62,7 +65,7 @@ export mutation pass_on(
     holds_passage(db, relay_id, player_id, user.id)
   }
 
-  turn = access.open_turn(db, user, relay_id)
+  turn = access.open_turn(db, user, tx.now, relay_id)
   writing = passages.own_writing(db, user, relay_id)
   seen.check_unchanged(writing)
   proof state.only_the_newest_turn_is_open(db, relay_id)
@@ -142,15 +145,17 @@ fn begin_turn(edit db: State, edit tx: Tx, relay_id: Str, source_id: Str, player
   }
 
   entrant = db.waiting.get(key) else panic("they were just found")
+  deadline = db.relays.get(relay_id)?.deadline_from(tx.now)
   db.waiting.remove(key)
   db.turns.insert(key, Turn {
     number: source.number + 1,
     language_id: entrant.language_id,
     source_id,
     began_at: tx.now,
+    deadline,
   })
 
-  notices.tell(edit tx, relay_id, player_id, :your_turn)
+  notices.tell(edit tx, relay_id, player_id, :your_turn, deadline: deadline)
 }
 
 fn tell_host(db: State, edit tx: Tx, relay_id: Str) {

@@ -4,6 +4,7 @@ import ../../src/access { Clue }
 import ../../src/lineup { Lineup }
 import ../../src/passages { Desk, Writing }
 import ../../src/relays { Progress, ShownTurn }
+import ./deadlines { Due }
 import ./editor { Editor }
 import ./handing { PassOn }
 import ./passage_views { Aids, GlossSwitch, Manuscript }
@@ -21,6 +22,13 @@ pub view MyDesk(relay: Progress, turn: ShownTurn, desk: Desk, upcoming: Lineup?)
     <div class="card stack" id="own">
       if turn.status is :writing {
         <h2>"Your passage"</h2>
+        if turn.deadline is not none {
+          <p class="alert">
+            <span>
+              <Due deadline={turn.deadline}/> " After that, you can't save or pass it on."
+            </span>
+          </p>
+        }
         <Editor relay_id={relay.id} turn={turn} saved={desk.own} on.pass={@is_passing = true}/>
         if @is_passing and upcoming is some(next) {
           <PassOn

@@ -2,6 +2,7 @@
 import icons { Icon }
 import ../../src/knowledge
 import ../../src/relays { Progress }
+import ./deadlines { Due }
 import ./layout { Shell }
 import ./relay_forms { NewRelay }
 import ./relay_words { holder, passage_count }
@@ -33,7 +34,10 @@ view Home(before: Text? = none) at "/" in Shell {
   for relay in @running if relay.my_part is :writing {
     <div class="callout">
       <Icon name={icons.flame}/>
-      <p>"It's your turn in " <strong>{relay.details.title}</strong> "."</p>
+      <p>
+        "It's your turn in " <strong>{relay.details.title}</strong> "."
+        <Due deadline={holder(relay)?.deadline}/>
+      </p>
       <a class="button" href="/relays/{relay.id}">"Go to your desk"</a>
     </div>
   }

@@ -1,4 +1,4 @@
-// The dialogs that start a relay and retitle one.
+// The dialogs that start a relay and edit one.
 import editing { Draft }
 import router
 import widgets/dialog
@@ -59,6 +59,13 @@ view RelayFields(edit details: Draft<RelayDetails>) {
       "Note to players"
       <textarea rows="3" value={edit @details.about}></textarea>
       <small>"Everyone sees the title and this note, so don't give the story away."</small>
+    </label>
+  </div>
+  <div>
+    <label>
+      "Days for each turn"
+      <input aria-label="Days for each turn" inputmode="numeric" value={edit @details.turn_days}/>
+      <small>"2 to 30, or blank for no deadline. It applies from the next hand-over."</small>
     </label>
   </div>
 }

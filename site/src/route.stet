@@ -6,6 +6,7 @@ import ../../src/lineup { Candidate, Lineup }
 import ../../src/queue
 import ../../src/relays { Player, Progress, ShownTurn }
 import ../../src/turns
+import ./deadlines { Due }
 import ./relay_words { conflict_text }
 
 // `upcoming` is none once the relay has ended.
@@ -49,6 +50,7 @@ view TurnRow(relay: Progress, turn: ShownTurn) {
         " · "
         <RelativeTime at={@time} is_past={true}/>
       </small>
+      if turn.deadline is not none { <p class="due"><Due deadline={turn.deadline}/></p> }
     </div>
     if relay.is_host and turn.status is :writing and not turn.player.is_me {
       <button class="small" on.click={await take_back(relay.id, turn.player)}>

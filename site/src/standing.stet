@@ -3,6 +3,7 @@ import ../../src/languages { Listed }
 import ../../src/lineup { Lineup }
 import ../../src/queue
 import ../../src/relays { Player, Progress }
+import ./deadlines { TurnLength }
 import ./handing { HandOn }
 import ./relay_forms { LanguageChoice }
 import ./relay_words { no_player_text, suggested }
@@ -24,6 +25,7 @@ pub view Standing(relay: Progress, upcoming: Lineup, invented: [Listed]) {
     </div>
     <div class="card stack" id="my-part">
       <h2>"Your part"</h2>
+      if relay.my_part is :watching | :waiting { <TurnLength relay={relay}/> }
       match relay.my_part {
         :watching => <SignUp relay_id={relay.id} invented={invented}/>
         :waiting => if relay.waiting.first_where(player => player.is_me) is some(me) {

@@ -82,7 +82,7 @@ pub fn check_acts_for(db: State, user: User, relay_id: Str, player_id: Str) {
 pub fn open_turn(db: State, user: User, now: Moment, relay_id: Str) -> Turn {
   _ = running_relay(db, user, relay_id)
   turn = db.turns.get((relay_id, user.id)) else fail calls.forbidden("It isn't your turn.")
-  if turn.is_overdue(now) { fail calls.invalid("You've run out of time.") }
+  if turn.is_overdue(now) or turn.ran_out() { fail calls.invalid("You've run out of time.") }
   match turn.status {
     :writing => turn
     :passed => fail calls.invalid("You've passed your passage on, so it's locked.")

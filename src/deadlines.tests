@@ -1,10 +1,16 @@
 // A turn's deadline, from the hand-over until it runs out.
+import calls { Seen }
 import test_tabs { css, open_blank_tab }
-import server/scenarios { checkpoint }
-import ./club { Club, dog, fox, march, new_club, timed_club, wait_until }
+import server/scenarios { becomes_true, checkpoint, kill, start, wait }
+import ./club { Club, Member, dog, fox, march, member, new_club, timed_club, wait_until }
+import ./account { signed_in }
+import ./knowledge { learn }
 import ./main { play }
 import ./notices { last_mail, mail_counts }
-import ./state
+import ./passages { Writing }
+import ./state { TurnStatus }
+import ./story
+import ./turns
 
 with scenarios
 
@@ -51,6 +57,100 @@ test "a deadline goes by the length at its hand-over, and the opening has none" 
   })
 }
 
+// ## Running out of time
+
+fn route(viewer: Member, relay: Str) -> List<(Text, TurnStatus, Bool)> {
+  viewer.progress(relay).turns.map(it => (it.player.name, it.status, it.ran_out))
+}
+
+test "a silent player runs out of time, and what they received goes to the suggested player" {
+  play(() => {
+    Club { ann, bo, cy, di, relay } = timed_club()
+    for player in [copy di, copy bo, copy cy] { player.sign_up(relay) }
+    from_the_start = checkpoint()
+    ann.pass(relay, fox, bo.id)
+    bo.write(relay, dog)
+    wait_until(4, "09:59")
+    expect bo.progress(relay).my_part is :writing
+    since = checkpoint()
+    wait_until(4, "10:01")
+    expect route(di, relay)
+      == [("Ann", :passed, false), ("Bo", :dropped, true), ("Cy", :writing, false)]
+    expect cy.desk(relay).received?.text == fox.text and cy.deadline(relay) == march(7, "10:00")
+    expect di.progress(relay).my_part is :waiting
+
+    expect mail_counts(since) == [1, 1, 1, 0]
+    for name in ["Ann", "Bo"] {
+      expect last_mail(since, name).contains("ran out of time")
+        and last_mail(since, name)
+          .contains("Bo had until 10:00 UTC on March 4, 2027. The text has been handed to Cy.")
+    }
+
+    expect last_mail(since, "Cy").contains("You have until 10:00 UTC on March 7, 2027.")
+    expect bo.write(relay, fox) fails e and e.message == "You've run out of time."
+    expect bo.client.send(Server.turns.pass_on(relay, Seen.of(dog), di.id)) fails e
+      and e.message == "You've run out of time."
+    expect bo.sign_up(relay) fails e and e.message.contains("already been given your turn")
+
+    ann.end(relay, cy.id)
+    for reader in [copy ann, copy bo, cy, Member { ..di, client: signed_in("admin") }] {
+      expect reader.client.send(Server.story.chapters(relay)).map(it => it.writing) == [fox]
+      expect (reader.desk(relay).own == dog) == (reader.id == bo.id)
+    }
+
+    wait(1m)
+    ended = checkpoint()
+    wait_until(9, "10:00")
+    expect mail_counts(ended) == [0, 0, 0, 0] and route(ann, relay)[2] == ("Cy", :dropped, false)
+    expect ann.deadline(relay) is none
+    for secret in ["miren", "fox stole", "Puka", "dog took"] {
+      expect not from_the_start.outgoing_calls("MAIL").any(it => it.contains(secret))
+    }
+  })
+}
+
+test "a deadline's hand-over goes by the suggested order, and not by the queue's" {
+  play(() => {
+    Club { ann, bo, cy, relay, .. } = timed_club()
+    ed = member("Ed", "Yun")
+    learn(ed.client, cy.language_id)
+    for player in [copy bo, cy, copy ed] { player.sign_up(relay) }
+    ann.pass(relay, fox, bo.id)
+    wait_until(4, "10:05")
+    expect ed.desk(relay).received?.text == fox.text
+  })
+}
+
+test "a deadline that came while the server was stopped costs the next player nothing" {
+  play(() => {
+    Club { ann, bo, cy, relay, .. } = timed_club()
+    ed = member("Ed", "Yun")
+    for player in [copy bo, cy, copy ed] { player.sign_up(relay) }
+    ann.pass(relay, fox, bo.id)
+    wait_until(2, "10:00")
+    kill()
+    wait_until(20, "12:00")
+    since = checkpoint()
+    start([])
+    expect mail_counts(since) == [1, 1, 1, 0] and last_mail(since, "Bo").contains("ran out of time")
+    expect route(ann, relay)[1..] == [("Bo", :dropped, true), ("Cy", :writing, false)]
+    expect ann.deadline(relay) == march(23, "12:00") and ed.progress(relay).my_part is :waiting
+  })
+}
+
+test "a turn runs out and is handed on once, even if the server crashes meanwhile" {
+  play(() => {
+    Club { ann, bo, cy, relay, .. } = timed_club()
+    for player in [copy bo, cy, member("Ed", "Yun")] { player.sign_up(relay) }
+    ann.pass(relay, fox, bo.id)
+    wait_until(4, "09:59")
+    wait(58s)
+    simulate(() => wait(5s))
+    wait(2m)
+    expect route(ann, relay)[1..] == [("Bo", :dropped, true), ("Cy", :writing, false)]
+  })
+}
+
 // ## Through the page
 
 test "the host sets a length, which a player sees before signing up" with test_tabs {
@@ -90,5 +190,24 @@ test "the route, the desk and the home page give the deadline in the reader's ti
     expect tab.has_text(css("#own"), due)
     tab.click("Route")
     expect tab.has_text(css("#turns .writing"), due)
+  })
+}
+
+test "a late player's desk closes, and the route says why" with test_tabs {
+  play(() => {
+    Club { ann, bo, relay, .. } = timed_club()
+    bo.sign_up(relay)
+    ann.pass(relay, fox, bo.id)
+    bo.write(relay, dog)
+    wait_until(4, "09:59")
+    tab = bo.client.open_tab("/relays/{relay}?tab=desk")
+    expect becomes_true(
+      2m,
+      () => tab.is_visible("You ran out of time. Only you can see this draft."),
+    )
+    expect tab.has_text(css("#own"), dog.meaning) and tab.count(css("textarea")) == 0
+    tab.click("Route")
+    expect tab.has_text(css("#turns .dropped"), "Ran out of time")
+    expect not tab.screen().contains("Due by")
   })
 }

@@ -106,10 +106,10 @@ export query next(user: User, db: State, relay_id: Text) -> Lineup? {
   relay = access.relay(db, user, relay_id)
   if relay.ended_at is not none { return none }
   (latest_id, turn) = db.latest_turn(relay_id) else panic("the opening is only dropped at the end")
-  candidates = candidates_for(user, db, relay_id, turn.language_id)
+  candidates = candidates_for(user.id, db, relay_id, turn.language_id)
   planned = plan(db, candidates)
   Lineup {
-    latest: relays.player(user, db, latest_id, turn.language_id),
+    latest: relays.player(user.id, db, latest_id, turn.language_id),
     suggested_id: matching.suggestion(db, relay_id, turn.language_id, planned.first()?.player.id),
     planned,
     left_out: candidates.filter(candidate => not planned.has(candidate)),
@@ -118,11 +118,17 @@ export query next(user: User, db: State, relay_id: Text) -> Lineup? {
   }
 }
 
-fn candidates_for(user: User, db: State, relay_id: Str, language_id: Str) -> List<Candidate> {
+// Returns the player whom `next` would suggest for a passage in this language.
+pub fn suggested_id(db: State, relay_id: Str, language_id: Str) -> Text? {
+  planned = plan(db, candidates_for("", db, relay_id, language_id))
+  matching.suggestion(db, relay_id, language_id, planned.first()?.player.id)
+}
+
+fn candidates_for(viewer_id: Str, db: State, relay_id: Str, language_id: Str) -> List<Candidate> {
   claim lists_the_queue(result, db, relay_id, language_id)
 
   db.queue_of(relay_id).map(((id, entrant)) => Candidate {
-    player: relays.player(user, db, id, entrant.language_id),
+    player: relays.player(viewer_id, db, id, entrant.language_id),
     conflict: conflict(db, id, language_id),
   })
 }

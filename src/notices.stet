@@ -7,19 +7,27 @@ import time
 import server/backend { Tx }
 import server/jobs
 import server/mail
+import ./account
 import ./mail_settings { Mailer }
-import ./state { database }
+import ./state { State, database }
 
 pub table News | subject: Str                     | sentence: Str {
   your_turn    | "It's your turn"                 | "The text has been handed to you."
   stalled      | "Nobody holds your relay's text" | "You can hand the text on when someone is eligible, or end the relay."
   ended        | "The relay has ended"            | "See how the story changed along the way."
+  too_late | "You ran out of time" | "You ran out of time, so your turn has ended. Only you can see your draft."
+  lapsed | "A turn in your relay ran out" | "A player ran out of time, so their turn has ended."
 }
 
 News is Json { is_saved = true }
 
-// `deadline` is that of the recipient's turn, as it was when there was this news.
-data Notice { relay_id: Text, recipient_id: Text, news: News, deadline: Moment? = none }
+data Notice {
+  relay_id: Text,
+  recipient_id: Text,
+  news: News,
+  deadline: Moment? = none,  // of the recipient's open turn, as it was when there was this news
+  details: Text? = none,
+}
 
 Notice is Json { is_saved = true }
 
@@ -34,6 +42,22 @@ Notices is jobs.Queue {
 pub fn tell(edit tx: Tx, relay_id: Str, recipient_id: Str, news: News, deadline: Moment? = none) {
   if recipient_id == tx.user_id { return }
   Notices {}.add(edit tx, relay_id, Notice { relay_id, recipient_id, news, deadline })
+}
+
+// Tells a late player and their host what happened. `next_id` is whoever was handed the passage.
+pub fn tell_of_lapse(db: State, edit tx: Tx, relay_id: Str, late_id: Str, next_id: Text?) {
+  relay = db.relays.get(relay_id) else panic("a relay is never removed")
+  deadline = db.turns.get((relay_id, late_id))?.deadline else panic("they were late")
+  outcome = if next_id is some(id) {
+    "The text has been handed to {account.name_of(db, id)}."
+  } else {
+    "Nobody can take the text yet, so it waits to be handed on."
+  }
+
+  details = "{account.name_of(db, late_id)} had until {in_utc(deadline)}. {outcome}"
+  for (recipient_id, news) in [(Text(late_id), News.too_late), (relay.host_id, News.lapsed)] {
+    Notices {}.add(edit tx, relay_id, Notice { relay_id, recipient_id, news, details })
+  }
 }
 
 // Sends notices until the server stops. account_mail.stet logs what's wrong with the settings.
@@ -60,8 +84,10 @@ fn send(mailer: Mailer, site_url: Href, notice: Notice) {
 }
 
 fn Notice.words(self) -> Text {
-  deadline = @deadline else return Text(@news.sentence)
-  "{@news.sentence} You have until {in_utc(deadline)}."
+  var words = Text(@news.sentence)
+  if @deadline is some(deadline) { words += " You have until {in_utc(deadline)}." }
+  if @details is some(details) { words += "\n\n{details}" }
+  words
 }
 
 // The seconds are dropped, so that it's never later than the real deadline.

@@ -23,7 +23,7 @@ pub fn Relay.deadline_from(self, now: ChangeTime) -> Moment? {
 // A player who is waiting for a turn, and the language that they'll write in.
 pub data Entrant { language_id: Text, joined_at: Moment }
 
-// A turn is dropped if it's given up, taken back, or still open when the relay ends.
+// A turn is dropped if it's given up, taken back, runs out, or is still open when the relay ends.
 pub type TurnStatus = writing | passed | dropped
 
 // The host's opening is number 1, and is the only turn with no source. Any other received the
@@ -43,6 +43,10 @@ pub fn Turn.is_overdue(self, now: Moment) -> Bool {
   claim result == (@status == :writing and @deadline is some(due) and not (now < due))
 
   @status == :writing and @deadline is some(deadline) and deadline <= now
+}
+
+pub fn Turn.ran_out(self) -> Bool {
+  @status == :dropped and @deadline is some(deadline) and @ended_at is some(end) and deadline <= end
 }
 
 pub type ShortText = Text where it.char_count() <= 5_000, "Keep this to 5,000 characters."
@@ -76,7 +80,11 @@ pub EntrantIndexes is store.Indexes<(Text, Text), Entrant> {
   }
 }
 
-pub data TurnIndexes { place: store.Index<(Text, Int)>, language: store.Index<Text> }
+pub data TurnIndexes {
+  place: store.Index<(Text, Int)>,
+  language: store.Index<Text>,
+  due: store.Due,
+}
 
 pub TurnIndexes is store.Indexes<(Text, Text), Turn> {
   fn add_keys(edit self, key: (Text, Text), turn: Turn) {
@@ -84,6 +92,7 @@ pub TurnIndexes is store.Indexes<(Text, Text), Turn> {
     // forks, and only its last player can be writing.
     if turn.status != :dropped { @place.add_unique((key.0, turn.number)) }
     @language.add(turn.language_id)
+    if turn.status == :writing { @due.add(turn.deadline) }
   }
 }
 
@@ -294,7 +303,7 @@ fn nobody_disabled_is_handed_a_passage(
   })
 }
 
-fn turns_begin_in_order(before: State, after: State, user_id: Str) -> Bool {
+fn turns_begin_in_order(before: State, after: State, user_id: Str, time: Moment) -> Bool {
   after.turns.all_changes(before.turns, (key, was, now) => {
     (relay_id, player_id) = key
     if was is not none { return true }
@@ -306,8 +315,15 @@ fn turns_begin_in_order(before: State, after: State, user_id: Str) -> Bool {
       and turn.number == source.number + 1
       and before.waiting.get(key)?.language_id == turn.language_id
       and not after.waiting.has(key)
-      and (source_id == user_id or before.is_host(relay_id, user_id))
+      and (source_id == user_id
+        or before.is_host(relay_id, user_id)
+        or before.is_held_too_long(relay_id, source_id, time))
   })
+}
+
+// Whether whoever holds the passage of `source_id` has reached their deadline.
+fn State.is_held_too_long(self, relay_id: Str, source_id: Str, time: Moment) -> Bool {
+  @turns.all().under(relay_id).values().any(it => it.source_id == source_id and it.is_overdue(time))
 }
 
 fn State.is_opening(self, key: (Text, Text), turn: Turn) -> Bool {
@@ -315,12 +331,13 @@ fn State.is_opening(self, key: (Text, Text), turn: Turn) -> Bool {
   turn.number == 1 and @is_host(relay_id, player_id) and @is_inventor(turn.language_id, player_id)
 }
 
-fn turns_end_once(before: State, after: State, user_id: Str) -> Bool {
+fn turns_end_once(before: State, after: State, user_id: Str, time: Moment) -> Bool {
   after.turns.all_changes(before.turns, (key, was, now) => {
     (relay_id, player_id) = key
     open = was else return true
     ended = now else return false
-    may_cut_short = before.is_host(relay_id, user_id) or after.has_ended(relay_id)
+    may_cut_short =
+      before.is_host(relay_id, user_id) or after.has_ended(relay_id) or open.is_overdue(time)
     open.status == :writing
       and ended == Turn { ..open, status: ended.status, ended_at: ended.ended_at }
       and (player_id == user_id or (ended.status == :dropped and may_cut_short))
@@ -349,4 +366,10 @@ fn late_turns_are_fixed(before: State, after: State, time: Moment) -> Bool {
     and after.passages.all_changes(before.passages, (key, _, _) => {
       before.turns.get(key)?.is_overdue(time) != true
     })
+}
+
+fn no_turn_runs_out_early(before: State, after: State, time: Moment) -> Bool {
+  after.turns.all_changes(before.turns, (_, was, now) => {
+    now?.ran_out() != true or was?.is_overdue(time) == true
+  })
 }

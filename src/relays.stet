@@ -22,6 +22,7 @@ pub data ShownTurn {
   began_at: Moment,
   ended_at: Moment?,
   deadline: Moment?,  // This is none once the turn has ended.
+  ran_out: Bool,
 }
 
 // What the user has to do with a relay.
@@ -75,7 +76,7 @@ fn progress(user: User, db: State, id: Str, relay: Relay) -> Progress {
     ended_at: relay.ended_at,
     turns: db.turns_in(id).map(((player_id, turn)) => shown_turn(user, db, player_id, turn)),
     waiting: db.queue_of(id)
-      .map(((player_id, entrant)) => player(user, db, player_id, entrant.language_id)),
+      .map(((player_id, entrant)) => player(user.id, db, player_id, entrant.language_id)),
   }
 }
 
@@ -95,20 +96,21 @@ fn part_in(db: State, relay_id: Str, player_id: Str) -> Part {
 fn shown_turn(user: User, db: State, player_id: Str, turn: Turn) -> ShownTurn {
   Turn { number, status, began_at, ended_at, .. } = turn
   ShownTurn {
-    player: player(user, db, player_id, turn.language_id),
+    player: player(user.id, db, player_id, turn.language_id),
     number,
     status,
     began_at,
     ended_at,
     deadline: if status == :writing { turn.deadline } else { none },
+    ran_out: turn.ran_out(),
   }
 }
 
-pub fn player(user: User, db: State, id: Str, language_id: Str) -> Player {
+pub fn player(viewer_id: Str, db: State, id: Str, language_id: Str) -> Player {
   claim result.id == id and result.language_id == language_id
 
   language = db.language_name(language_id)
-  Player { id, name: account.name_of(db, id), language_id, language, is_me: id == user.id }
+  Player { id, name: account.name_of(db, id), language_id, language, is_me: id == viewer_id }
 }
 
 // The host's own turn begins at once, since they write the opening. Returns the relay's id.

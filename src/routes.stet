@@ -3,6 +3,7 @@ import server/backend
 import server/http
 import ./account
 import ./account_mail
+import ./deadlines
 import ./knowledge
 import ./languages
 import ./lineup
@@ -39,6 +40,7 @@ pub fn add(edit router: backend.Router) {
   backend.add_sign_out(edit router, database)
   router.background(() => account_mail.send_codes(database))
   router.background(() => account_mail.send_links(database))
+  router.background(() => deadlines.keep_all())
   router.background(() => notices.send_all())
 }
 

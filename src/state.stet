@@ -151,13 +151,13 @@ pub State is saved_state.Stored {
 
     kept_order = tx.keeps_rule(
       "a turn goes to a waiting player, after one that was passed on",
-      turns_begin_in_order(before, after, user_id),
+      turns_begin_in_order(before, after, user_id, tx.now),
     )
     proved require kept_order
 
     kept_turns = tx.keeps_rule(
       "a turn ends once, and only its player can pass it on",
-      turns_end_once(before, after, user_id),
+      turns_end_once(before, after, user_id, tx.now),
     )
     proved require kept_turns
 
@@ -178,6 +178,12 @@ pub State is saved_state.Stored {
       late_turns_are_fixed(before, after, tx.now),
     )
     proved require kept_cutoffs
+
+    kept_full_turns = tx.keeps_rule(
+      "no turn runs out before its deadline",
+      no_turn_runs_out_early(before, after, tx.now),
+    )
+    proved require kept_full_turns
 
     // No change spoils valid rows, and so none is ever refused by the guards in `invariants`.
     if not tx.skips_proof {

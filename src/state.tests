@@ -421,6 +421,49 @@ test "a player is refused from the deadline on, even if their turn hasn't been e
   expect if left > 0s { refusal == "" } else { refusal.contains("You've run out of time.") }
 }
 
+test "an overdue turn can't be given up or taken back, which would stop its hand-over" {
+  var tx = saved_state.fake_tx("ann", noon), db = due_at(noon)
+  expect turns.drop(
+    backend.fake_user(each("ann", "bo")),
+    edit db,
+    edit tx,
+    "r",
+    "bo",
+  ) fails calls.CallError(e) and e.message == "That turn has just run out of time."
+}
+
+fn drop_bo(edit db: State, ended_at: Moment) {
+  set_status(edit db, "bo", :dropped)
+  _ = db.turns.update(("r", "bo"), it => it.ended_at = ended_at)
+}
+
+test "no turn runs out before its deadline" {
+  expect broken_from(due_at(noon), "", db => drop_bo(edit db, noon)) is none
+  expect broken_from(due_at(noon + 1us), "", db => drop_bo(edit db, noon))
+    == "a turn ends once, and only its player can pass it on"
+  expect broken_from(due_at(noon + 1us), "ann", db => drop_bo(edit db, noon + 1us))
+    == "no turn runs out before its deadline"
+}
+
+test "a passage is handed on by itself only as its holder runs out of time, and by the same rules" {
+  var db = due_at(noon)
+  handing = turn(2, "kethri", "ann")
+  expect broken_from(db, "", it => {
+    drop_bo(edit it, noon)
+    hand_to(edit it, "cy", handing)
+  }) is none
+
+  db.known.put(("di", "velish"), noon)
+  expect broken_from(db, "", it => {
+    drop_bo(edit it, noon)
+    hand_to(edit it, "di", turn(2, "tal", "ann"))
+  }) == "nobody is handed a relative of a language that they know"
+
+  drop_bo(edit db, noon)
+  expect broken_from(db, "", it => hand_to(edit it, "cy", handing))
+    == "a turn goes to a waiting player, after one that was passed on"
+}
+
 // ## Invariants
 
 test "a running relay keeps its opening" {

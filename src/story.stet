@@ -49,7 +49,7 @@ export query chapters(user: User, db: State, relay_id: Text) -> List<Chapter> {
       else panic("it was saved before it was passed on")
     Chapter {
       number: turn.number,
-      player: relays.player(user, db, player_id, turn.language_id),
+      player: relays.player(user.id, db, player_id, turn.language_id),
       writing: Writing(passage),
     }
   })

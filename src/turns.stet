@@ -5,6 +5,7 @@ import server/members { Members }
 import ../share/readiness
 import ./access
 import ./account
+import ./lineup
 import ./matching
 import ./notices
 import ./passages { Writing }
@@ -211,8 +212,23 @@ export mutation drop(user: User, edit db: State, edit tx: Tx, relay_id: Text, pl
     fail calls.invalid("A relay can't go on without its opening. End the relay instead.")
   }
 
+  // This would keep `run_out` from handing the passage on.
+  if turn.is_overdue(tx.now) { fail calls.invalid("That turn has just run out of time.") }
   cut_short(edit db, tx.now, relay_id, player_id)
   tell_host(db, edit tx, relay_id)
+}
+
+// Ends a turn whose deadline has come, and hands what it received to the suggested player, if any.
+pub fn run_out(edit db: State, edit tx: Tx, relay_id: Str, player_id: Str) {
+  turn = db.turns.get((relay_id, player_id)) else return
+  if not turn.is_overdue(tx.now) or db.has_ended(relay_id) { return }
+  source_id = turn.source_id else panic("the opening has no deadline")
+  source = db.turns.get((relay_id, source_id)) else panic("a turn is never removed")
+
+  cut_short(edit db, tx.now, relay_id, player_id)
+  next_id = lineup.suggested_id(db, relay_id, source.language_id)
+  if next_id is some(id) { begin_turn(edit db, edit tx, relay_id, source_id, id) }
+  notices.tell_of_lapse(db, edit tx, relay_id, player_id, next_id)
 }
 
 // The relay is running, and the user is its host, or is staff while its host is disabled. They've

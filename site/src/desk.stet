@@ -77,7 +77,12 @@ view Closed(turn: ShownTurn, own: Writing) {
       if turn.status is :passed { "Locked" } else { "Not passed on" }
     </span>
   </div>
-  if turn.status is :dropped { <p class="muted">"Only you can see this draft."</p> }
+  if turn.status is :dropped {
+    <p class="muted">
+      if turn.ran_out { "You ran out of time. " }
+      "Only you can see this draft."
+    </p>
+  }
   if not own.text.is_blank() {
     <Manuscript text={own.text} words={own.word_list} shows_glosses={false}/>
   }

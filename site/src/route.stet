@@ -45,7 +45,7 @@ view TurnRow(relay: Progress, turn: ShownTurn) {
         match turn.status {
           :passed => "Passed it on"
           :writing => if turn.number == 1 { "Writing the opening" } else { "Holds the text" }
-          :dropped => "Turn ended without a passage"
+          :dropped => if turn.ran_out { "Ran out of time" } else { "Turn ended without a passage" }
         }
         " · "
         <RelativeTime at={@time} is_past={true}/>

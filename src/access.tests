@@ -75,14 +75,16 @@ fn pry(outsiders: [TestClient], relay: Str, author_id: Str, language_id: Str) {
   }
 }
 
-// two_worlds only tries a write for which it has seen a request that works. So this club has given
-// up a turn, set a password, and withdrawn and given a credit.
+// two_worlds only tries a write for which it has seen a request that works. So this club has
+// extended and given up a turn, set a password, and withdrawn and given a credit.
 fn practiced_club() -> Club {
   club = new_club()
   _ = invited("flo")
   other = club.ann.start("The Owl")
+  club.ann.set_turn_days(other, 3)
   club.cy.sign_up(other)
   club.ann.pass(other, dog, club.cy.id)
+  club.ann.extend(other, club.cy.id, 1)
   club.ann.drop(other, club.cy.id)
   club.di.client.send(Server.languages.withdraw_credit(club.di.language_id))
   club.di.client.send(Server.languages.credit(club.di.language_id, club.di.id))
@@ -248,6 +250,8 @@ fn play_relays(name: Str, host: Member, player: Member) {
   host.end(finished, none)
 
   running = host.start(titled("Running", name))
+  host.set_turn_days(running, 30)
   player.sign_up(running)
   host.pass(running, writing, player.id)
+  host.extend(running, player.id, 1)
 }

@@ -8,6 +8,7 @@ import calls { Edit, Seen }
 import time
 import server/scenarios { TestClient, checkpoint, wait }
 import ./account { joined, signed_in }
+import ./deadlines { ExtraDays }
 import ./knowledge { learn }
 import ./languages { add_natural, invent }
 import ./lineup { Lineup }
@@ -111,6 +112,10 @@ pub fn Member.hand_on(self, relay: Str, source_id: Str, next_id: Str) {
 
 pub fn Member.drop(self, relay: Str, player_id: Str) {
   @client.send(Server.turns.drop(relay, player_id))
+}
+
+pub fn Member.extend(self, relay: Str, player_id: Str, days: ExtraDays) {
+  @client.send(Server.deadlines.extend(relay, player_id, days))
 }
 
 pub fn Member.end(self, relay: Str, holder_id: Text?) {

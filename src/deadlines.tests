@@ -1,7 +1,7 @@
 // A turn's deadline, from the hand-over until it runs out.
 import calls { Seen }
 import test_tabs { css, open_blank_tab }
-import server/scenarios { becomes_true, checkpoint, kill, start, wait }
+import server/scenarios { becomes_true, checkpoint, kill, set_peer, start, wait }
 import ./club { Club, Member, dog, fox, march, member, new_club, timed_club, wait_until }
 import ./account { signed_in }
 import ./knowledge { learn }
@@ -10,7 +10,7 @@ import ./notices { last_mail, mail_counts }
 import ./passages { Writing }
 import ./state { TurnStatus }
 import ./story
-import ./turns
+import ./turns { race }
 
 with scenarios
 
@@ -54,6 +54,120 @@ test "a deadline goes by the length at its hand-over, and the opening has none" 
     wait_until(4, "10:05")
     expect mail_counts(later) == [0, 0, 0, 0]
     expect ann.progress(relay).turns.map(it => it.status) == [:passed, :passed, :writing]
+  })
+}
+
+// ## Reminders and more time
+
+// Bo is handed the opening at 10:00 on the 1st, and nobody else is waiting.
+fn club_waiting_for_bo() -> Club {
+  club = timed_club()
+  club.bo.sign_up(club.relay)
+  club.ann.pass(club.relay, fox, club.bo.id)
+  wait(20s)
+  club
+}
+
+test "the holder is reminded 24 hours before the deadline, and not again after a restart" {
+  play(() => {
+    _ = club_waiting_for_bo()
+    since = checkpoint()
+    wait_until(3, "09:59")
+    expect mail_counts(since) == [0, 0, 0, 0]
+    wait_until(3, "10:00")
+    expect mail_counts(since) == [0, 1, 0, 0]
+    expect last_mail(since, "Bo")
+      .contains("the text is still with you. You have until 10:00 UTC on March 4, 2027.")
+
+    wait_until(3, "20:00")
+    kill()
+    start([])
+    wait_until(4, "09:59")
+    expect mail_counts(since) == [0, 1, 0, 0]
+  })
+}
+
+test "a reminder that the server slept through is sent if there's still time" {
+  play(() => {
+    _ = club_waiting_for_bo()
+    kill()
+    wait_until(4, "08:00")
+    since = checkpoint()
+    start([])
+    expect mail_counts(since) == [0, 1, 0, 0] and last_mail(since, "Bo").contains("reminder")
+  })
+}
+
+type Overtaken = not_at_all | by_deadline | by_extension | by_passing | by_ending
+
+test "a reminder that waited for the mail relay is dropped if it's no longer true" {
+  play(() => {
+    Club { ann, bo, relay, .. } = club_waiting_for_bo()
+    set_peer("smtp", :down)
+    wait_until(3, "11:00")
+    overtaken: Overtaken = each(:not_at_all, :by_deadline, :by_extension, :by_passing, :by_ending)
+    match overtaken {
+      :not_at_all => {}
+      :by_deadline => wait_until(4, "10:05")
+      :by_extension => ann.extend(relay, bo.id, 1)
+      :by_passing => bo.pass(relay, dog, none)
+      :by_ending => ann.end(relay, bo.id)
+    }
+
+    since = checkpoint()
+    set_peer("smtp", :ok)
+    wait(1h)
+    expect since.outgoing_calls("MAIL Bo@example.com").count(it => it.contains("reminder"))
+      == if overtaken is :not_at_all { 1 } else { 0 }
+  })
+}
+
+test "only the host extends a deadline, which has its own reminder, and then runs out" {
+  play(() => {
+    Club { ann, bo, relay, .. } = club_waiting_for_bo()
+    wait_until(3, "12:00")
+    since = checkpoint()
+    for asker in [copy bo, Member { ..bo, client: signed_in("admin") }] {
+      expect asker.extend(relay, bo.id, 2) fails e and e.kind is :forbidden
+    }
+
+    ann.extend(relay, bo.id, 2)
+    expect mail_counts(since) == [0, 1, 0, 0] and bo.deadline(relay) == march(6, "10:00")
+    expect last_mail(since, "Bo")
+      .contains("extended your turn. You have until 10:00 UTC on March 6")
+    wait_until(5, "09:59")
+    expect mail_counts(since) == [0, 1, 0, 0]
+    wait_until(5, "10:00")
+    expect mail_counts(since) == [0, 2, 0, 0]
+    expect last_mail(since, "Bo").contains("still with you. You have until 10:00 UTC on March 6")
+
+    wait_until(6, "10:00")
+    expect mail_counts(since) == [1, 3, 0, 0]
+    expect last_mail(since, "Ann").contains("Bo had until 10:00 UTC on March 6, 2027. Nobody can")
+    expect route(ann, relay) == [("Ann", :passed, false), ("Bo", :dropped, true)]
+    expect ann.extend(relay, bo.id, 2) fails e and e.message == "They've run out of time."
+  })
+}
+
+test "an extension is 1 to 30 whole days, for an open turn that has a deadline" {
+  play(() => {
+    Club { ann, bo, cy, relay, .. } = club_waiting_for_bo()
+    for (days, status) in [
+      ("-1", 400), ("0", 400), ("1.5", 400), ("31", 400), ("30", 200), ("1", 200),
+    ] {
+      body = "\{\"relay_id\": \"{relay}\", \"player_id\": \"{bo.id}\", \"days\": {days}}"
+      expect (days, ann.client.post("/_calls/deadlines/extend", body).status()) == (days, status)
+    }
+
+    expect ann.deadline(relay) == march(4, "10:00") + 24h * 31
+    for id in [copy ann.id, copy cy.id] {
+      expect ann.extend(relay, id, 1) fails e and e.message == "They don't hold the text."
+    }
+
+    ann.set_turn_days(relay, none)
+    cy.sign_up(relay)
+    bo.pass(relay, dog, cy.id)
+    expect ann.extend(relay, cy.id, 1) fails e and e.message == "That turn has no deadline."
   })
 }
 
@@ -151,6 +265,28 @@ test "a turn runs out and is handed on once, even if the server crashes meanwhil
   })
 }
 
+test "if a turn is passed on or extended just as it runs out, only one of those happens" {
+  play(() => {
+    Club { ann, bo, cy, di, relay } = club_waiting_for_bo()
+    for player in [cy, copy di] { player.sign_up(relay) }
+    bo.write(relay, dog)
+    deadline = ann.progress(relay).turns[1].deadline else panic("it has one")
+    wait_until(4, "09:59")
+    wait(deadline - Moment.from_ms(checkpoint().at) + each(-50ms, -2ms, 0s, 2ms))
+    attempts = [
+      (copy bo, Server.turns.pass_on(relay, Seen.of(dog), di.id)),
+      (copy ann, Server.deadlines.extend(relay, bo.id, 1)),
+    ]
+    accepted = simulate(only: [], () => race(attempts))
+    wait(1m)
+    expect route(ann, relay)[1..] == match (accepted[0], accepted[1]) {
+      (true, _) => [("Bo", :passed, false), ("Di", :writing, false)]
+      (false, true) => [("Bo", :writing, false)]
+      (false, false) => [("Bo", :dropped, true), ("Cy", :writing, false)]
+    }
+  })
+}
+
 // ## Through the page
 
 test "the host sets a length, which a player sees before signing up" with test_tabs {
@@ -209,5 +345,21 @@ test "a late player's desk closes, and the route says why" with test_tabs {
     tab.click("Route")
     expect tab.has_text(css("#turns .dropped"), "Ran out of time")
     expect not tab.screen().contains("Due by")
+  })
+}
+
+test "the host gives more time from the route, and nobody else is offered that" with test_tabs {
+  play(() => {
+    Club { ann, bo, relay, .. } = club_waiting_for_bo()
+    expect not bo.client.open_tab("/relays/{relay}?tab=route").is_visible("Give more time")
+    tab = ann.client.open_tab("/relays/{relay}")
+    tab.click("Give more time")
+    for days in ["31", "2"] {
+      tab.type("Days to add", days)
+      tab.click("Extend the deadline")
+      expect tab.is_visible("Enter 1 to 30 whole days.") == (days == "31")
+    }
+
+    expect tab.has_text(css("#turns .writing"), "Due by Mar 6, 2027, 10:00 AM.")
   })
 }

@@ -15,6 +15,8 @@ pub table News | subject: Str                     | sentence: Str {
   your_turn    | "It's your turn"                 | "The text has been handed to you."
   stalled      | "Nobody holds your relay's text" | "You can hand the text on when someone is eligible, or end the relay."
   ended        | "The relay has ended"            | "See how the story changed along the way."
+  reminder | "Your turn ends soon" | "This is a reminder that the text is still with you."
+  more_time | "You have more time" | "The host has extended your turn."
   too_late | "You ran out of time" | "You ran out of time, so your turn has ended. Only you can see your draft."
   lapsed | "A turn in your relay ran out" | "A player ran out of time, so their turn has ended."
 }
@@ -68,7 +70,7 @@ pub fn send_all() {
 
 fn send(mailer: Mailer, site_url: Href, notice: Notice) {
   recipient = database.members().get(notice.recipient_id) else return
-  if recipient.disabled { return }
+  if recipient.disabled or notice.is_late_reminder(database.state(), Clock.now()) { return }
   address = smtp.Address.parse_international(recipient.name)
     else fail jobs.give_up(error.other("bad address"))
   relay = database.state().relays.get(notice.relay_id) else panic("a relay is never removed")
@@ -81,6 +83,13 @@ fn send(mailer: Mailer, site_url: Href, notice: Notice) {
   }
 
   with mail.Transport = mailer.relay { jobs.require_sent(mail.try_send("", message)) }
+}
+
+// A reminder may have waited for the mail relay, or for the server to start again.
+fn Notice.is_late_reminder(self, db: State, now: Moment) -> Bool {
+  turn = db.turns.get((@relay_id, @recipient_id)) else return false
+  @news is :reminder
+    and (turn.status != :writing or turn.deadline != @deadline or turn.is_overdue(now))
 }
 
 fn Notice.words(self) -> Text {

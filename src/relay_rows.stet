@@ -36,7 +36,10 @@ pub data Turn {
   status: TurnStatus = :writing,
   ended_at: Moment? = none,
   deadline: Moment? = none,
+  is_reminded: Bool = false,  // of the present deadline
 }
+
+pub const reminder_lead = 24h
 
 // The rules and the code both call this, so only its own claim would notice a mistake in it.
 pub fn Turn.is_overdue(self, now: Moment) -> Bool {
@@ -92,7 +95,9 @@ pub TurnIndexes is store.Indexes<(Text, Text), Turn> {
     // forks, and only its last player can be writing.
     if turn.status != :dropped { @place.add_unique((key.0, turn.number)) }
     @language.add(turn.language_id)
-    if turn.status == :writing { @due.add(turn.deadline) }
+    if turn.status == :writing and turn.deadline is some(deadline) {
+      @due.add(if turn.is_reminded { deadline } else { deadline - reminder_lead })
+    }
   }
 }
 
@@ -338,6 +343,10 @@ fn turns_end_once(before: State, after: State, user_id: Str, time: Moment) -> Bo
     ended = now else return false
     may_cut_short =
       before.is_host(relay_id, user_id) or after.has_ended(relay_id) or open.is_overdue(time)
+
+    // These two fields have their own rules.
+    retimed = Turn { ..open, deadline: ended.deadline, is_reminded: ended.is_reminded }
+    if open.status == :writing and ended == retimed { return true }
     open.status == :writing
       and ended == Turn { ..open, status: ended.status, ended_at: ended.ended_at }
       and (player_id == user_id or (ended.status == :dropped and may_cut_short))
@@ -356,6 +365,24 @@ fn deadlines_follow_the_turn_length(before: State, after: State, time: ChangeTim
     turn = now else return true
     if turn.source_id is none { return turn.deadline is none }
     turn.deadline == before.relays.get(key.0)?.deadline_from(time)
+  })
+}
+
+fn only_hosts_extend_deadlines(before: State, after: State, user_id: Str, time: Moment) -> Bool {
+  after.turns.all_changes(before.turns, (key, was, now) => {
+    if was is none or now?.deadline == was?.deadline { return true }
+    earlier = was?.deadline else return false
+    later = now?.deadline else return false
+    time < earlier < later and before.is_host(key.0, user_id)
+  })
+}
+
+fn each_deadline_has_one_reminder(before: State, after: State, time: Moment) -> Bool {
+  after.turns.all_changes(before.turns, (_, was, now) => {
+    turn = now else return true
+    deadline = turn.deadline else return true
+    if was?.deadline != deadline { return not turn.is_reminded }
+    was?.is_reminded == turn.is_reminded or (turn.is_reminded and deadline - 24h <= time < deadline)
   })
 }
 

@@ -27,6 +27,7 @@ pub fn config() -> http.Config {
 // A file's add_routes serves its queries and mutations.
 pub fn add(edit router: backend.Router) {
   account.add_routes(edit router)
+  deadlines.add_routes(edit router)
   knowledge.add_routes(edit router)
   languages.add_routes(edit router)
   lineup.add_routes(edit router)

@@ -173,6 +173,18 @@ pub State is saved_state.Stored {
     )
     proved require kept_lengths
 
+    kept_extensions = tx.keeps_rule(
+      "a deadline only moves later, by the host and before it has come",
+      only_hosts_extend_deadlines(before, after, user_id, tx.now),
+    )
+    proved require kept_extensions
+
+    kept_reminders = tx.keeps_rule(
+      "a deadline has one reminder, in its last 24 hours",
+      each_deadline_has_one_reminder(before, after, tx.now),
+    )
+    proved require kept_reminders
+
     kept_cutoffs = tx.keeps_rule(
       "nothing is saved or passed on from the deadline on",
       late_turns_are_fixed(before, after, tx.now),

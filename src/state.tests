@@ -391,6 +391,43 @@ test "a deadline is the hand-over plus the turn length, and the opening has none
   }) == rule
 }
 
+fn retime_bo(edit db: State, deadline: Moment?, is_reminded: Bool = false) {
+  _ = db.turns.update(("r", "bo"), it => {
+    it.deadline = deadline
+    it.is_reminded = is_reminded
+  })
+}
+
+test "a deadline only moves later, by the host and before it has come" {
+  rule = "a deadline only moves later, by the host and before it has come"
+  (db, later) = (due_at(noon + 1h), noon + 25h)
+  expect broken_from(db, "ann", it => retime_bo(edit it, later)) is none
+  for user_id in ["bo", ""] {
+    expect broken_from(db, user_id, Role.admin.rank(), it => retime_bo(edit it, later)) == rule
+  }
+
+  for deadline in [some(noon + 59m), none] {
+    expect broken_from(db, "ann", it => retime_bo(edit it, deadline)) == rule
+  }
+
+  for other in [due_at(noon), sample()] {
+    expect broken_from(other, "ann", it => retime_bo(edit it, later)) == rule
+  }
+}
+
+test "a deadline has one reminder, in its last 24 hours" {
+  rule = "a deadline has one reminder, in its last 24 hours"
+  for (left, is_time) in [(24h + 1us, false), (24h, true), (1us, true), (0s, false)] {
+    expect broken_from(due_at(noon + left), "", it => retime_bo(edit it, noon + left, true))
+      == if is_time { none } else { some(rule) }
+  }
+
+  var reminded = sample()
+  retime_bo(edit reminded, noon + 1h, true)
+  expect broken_from(reminded, "", it => retime_bo(edit it, noon + 1h, false)) == rule
+  expect broken_from(reminded, "ann", it => retime_bo(edit it, noon + 25h, true)) == rule
+}
+
 test "nothing is saved or passed on from the deadline on" {
   rule = "nothing is saved or passed on from the deadline on"
   left = each(1us, 0s, -1h)

@@ -188,7 +188,7 @@ test "staff can end a relay while its host is disabled, and can do nothing else 
 // ## At the same moment
 
 // Sends the calls together, in whichever order the simulation picks, and says which were accepted.
-fn race(attempts: [(Member, ExportCall<()>)]) -> List<Bool> {
+pub fn race(attempts: [(Member, ExportCall<()>)]) -> List<Bool> {
   tasks.map_index(attempts.size, i => attempts[i].0.client.post_call(attempts[i].1).status() == 200)
 }
 

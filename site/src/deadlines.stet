@@ -1,6 +1,10 @@
 // How long a turn lasts, and when one ends.
 import locale
-import ../../src/relays { Progress }
+import widgets/dialog
+import widgets/toasts
+import ../../src/deadlines
+import ../../src/relays { Progress, ShownTurn }
+import ./layout { Field }
 
 // This follows a sentence, and is in the reader's time zone. It's empty if there's no deadline.
 pub view Due(deadline: Moment?) {
@@ -17,4 +21,26 @@ pub view TurnLength(relay: Progress) {
       "There's no time limit on a turn."
     }
   </p>
+}
+
+// For the host.
+pub view MoreTime(relay_id: Text, turn: ShownTurn, on.close) {
+  <dialog.Dialog aria-label="Give more time" on.close={on.close()}>
+    <form
+      on.submit={
+        await Server.deadlines.extend(relay_id, turn.player.id, form)
+        form.reset()
+        toasts.show("{turn.player.name} has more time.", kind: :success)
+        on.close()
+      }
+    >
+      <h2>"Give {turn.player.name} more time"</h2>
+      <p class="muted"><Due deadline={turn.deadline}/> " A deadline can't be moved back again."</p>
+      <Field label="Days to add" name="days" inputmode="numeric" required autofocus/>
+      <footer>
+        <button class="primary">"Extend the deadline"</button>
+        <button type="button" on.click={on.close()}>"Cancel"</button>
+      </footer>
+    </form>
+  </dialog.Dialog>
 }

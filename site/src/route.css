@@ -4,6 +4,7 @@ li:last-child { padding-bottom: 0 }
 li > div { flex: 1; min-width: 0; overflow-wrap: anywhere }
 li p { margin: 0 }
 li small { color: var(--muted-foreground) }
+.actions { --gap: .375rem; flex-direction: column; align-items: stretch }
 hgroup { margin-top: .5rem; padding-top: 1rem; border-top: 1px solid var(--border) }
 
 /* The line from each stop to the next. */

@@ -6,7 +6,7 @@ import ../../src/lineup { Candidate, Lineup }
 import ../../src/queue
 import ../../src/relays { Player, Progress, ShownTurn }
 import ../../src/turns
-import ./deadlines { Due }
+import ./deadlines { Due, MoreTime }
 import ./relay_words { conflict_text }
 
 // `upcoming` is none once the relay has ended.
@@ -30,6 +30,7 @@ pub view Route(relay: Progress, upcoming: Lineup?) {
 
 view TurnRow(relay: Progress, turn: ShownTurn) {
   live time = turn.ended_at else turn.began_at
+  var is_extending = false
 
   <li class={turn.status.name}>
     <span class="stop">
@@ -53,11 +54,19 @@ view TurnRow(relay: Progress, turn: ShownTurn) {
       if turn.deadline is not none { <p class="due"><Due deadline={turn.deadline}/></p> }
     </div>
     if relay.is_host and turn.status is :writing and not turn.player.is_me {
-      <button class="small" on.click={await take_back(relay.id, turn.player)}>
-        "Take it back"
-      </button>
+      <span class="row actions">
+        if turn.deadline is not none {
+          <button class="small" on.click={@is_extending = true}>"Give more time"</button>
+        }
+        <button class="small" on.click={await take_back(relay.id, turn.player)}>
+          "Take it back"
+        </button>
+      </span>
     }
   </li>
+  if @is_extending and turn.deadline is not none {
+    <MoreTime relay_id={relay.id} turn={turn} on.close={@is_extending = false}/>
+  }
 }
 
 fn take_back(relay_id: Text, player: Player) {

@@ -12,6 +12,7 @@ import ./passages { Writing }
 import ./people { invited }
 import ./state { Title }
 import ./turns
+import ./absences
 import ./languages
 import ./people
 import ./queue
@@ -76,7 +77,8 @@ fn pry(outsiders: [TestClient], relay: Str, author_id: Str, language_id: Str) {
 }
 
 // two_worlds only tries a write for which it has seen a request that works. So this club has
-// extended and given up a turn, set a password, and withdrawn and given a credit.
+// extended and given up a turn, removed an absence, set a password, and withdrawn and given a
+// credit.
 fn practiced_club() -> Club {
   club = new_club()
   _ = invited("flo")
@@ -86,6 +88,7 @@ fn practiced_club() -> Club {
   club.ann.pass(other, dog, club.cy.id)
   club.ann.extend(other, club.cy.id, 1)
   club.ann.drop(other, club.cy.id)
+  club.di.client.send(Server.absences.remove(club.di.go_away(20, 21)))
   club.di.client.send(Server.languages.withdraw_credit(club.di.language_id))
   club.di.client.send(Server.languages.credit(club.di.language_id, club.di.id))
   club
@@ -238,6 +241,8 @@ fn play_relays(name: Str, host: Member, player: Member) {
   host.client.send(Server.languages.withdraw_credit(parent))
   host.client.send(Server.languages.credit(parent, host.id))
   remove_as(host.client, add_natural(host.client, titled("Mistaken", name)))
+  host.client.send(Server.absences.remove(host.go_away(20, 21)))
+  host.go_away(22, 23)
   writing = Writing { ..fox, text: titled("Sa", name), meaning: titled("The", name) }
 
   finished = host.start(titled("Finished", name))

@@ -7,6 +7,7 @@
 import calls { Edit, Seen }
 import time
 import server/scenarios { TestClient, checkpoint, wait }
+import ./absences
 import ./account { joined, signed_in }
 import ./deadlines { ExtraDays }
 import ./knowledge { learn }
@@ -68,6 +69,8 @@ pub fn march(day: Int, clock: Str) -> Moment {
   time.parse("2027-03-{day.zero_pad(2)}T{clock}:00Z") else panic("there's no such time")
 }
 
+pub fn march_day(day: Int) -> time.Date { time.date(march(day, "00:00")) }
+
 pub fn wait_until(day: Int, clock: Str) {
   wait(march(day, clock) - Moment.from_ms(checkpoint().at) + 1ms)
 }
@@ -116,6 +119,11 @@ pub fn Member.drop(self, relay: Str, player_id: Str) {
 
 pub fn Member.extend(self, relay: Str, player_id: Str, days: ExtraDays) {
   @client.send(Server.deadlines.extend(relay, player_id, days))
+}
+
+// Lists an absence in March, and returns its id.
+pub fn Member.go_away(self, first_day: Int, last_day: Int) -> ignorable Text {
+  @client.send(Server.absences.add(march_day(first_day), march_day(last_day)))
 }
 
 pub fn Member.end(self, relay: Str, holder_id: Text?) {

@@ -7,7 +7,6 @@ import ./account { signed_in }
 import ./knowledge { learn }
 import ./main { play }
 import ./notices { last_mail, mail_counts }
-import ./passages { Writing }
 import ./state { TurnStatus }
 import ./story
 import ./turns { race }

@@ -15,10 +15,10 @@ pub table News | subject: Str                     | sentence: Str {
   your_turn    | "It's your turn"                 | "The text has been handed to you."
   stalled      | "Nobody holds your relay's text" | "You can hand the text on when someone is eligible, or end the relay."
   ended        | "The relay has ended"            | "See how the story changed along the way."
-  reminder | "Your turn ends soon" | "This is a reminder that the text is still with you."
-  more_time | "You have more time" | "The host has extended your turn."
-  too_late | "You ran out of time" | "You ran out of time, so your turn has ended. Only you can see your draft."
-  lapsed | "A turn in your relay ran out" | "A player ran out of time, so their turn has ended."
+  reminder     | "Your turn ends soon"            | "This is a reminder that the text is still with you."
+  more_time    | "You have more time"             | "The host has extended your turn."
+  too_late     | "You ran out of time"            | "You ran out of time, so your turn has ended. Only you can see your draft."
+  lapsed       | "A turn in your relay ran out"   | "A player ran out of time, so their turn has ended."
 }
 
 News is Json { is_saved = true }

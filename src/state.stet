@@ -2,10 +2,12 @@
 // and each change is synced to a log on disk before the reply is sent.
 part catalog_rows
 part relay_rows
+part absence_rows
 part validity
 part validity_guards
 part proofs/chains
 
+import time
 import server/members
 import server/private_rows { Private }
 import server/saved_state { ChangeTime }
@@ -36,8 +38,9 @@ pub type State {
   pub relays: store.Table<Text, Relay, store.InMemory, RelayIndexes> = store.Table(),
   pub waiting: store.Table<(Text, Text), Entrant, store.InMemory, EntrantIndexes> = store.Table(),
   pub turns: store.Table<(Text, Text), Turn, store.InMemory, TurnIndexes> = store.Table(),
+  pub absences: store.Table<(Text, Text), Absence> = store.Table(),
 
-  // These are the only secrets. Each is owned by its author, and main.stet says who looks inside.
+  // These are secret. Each is owned by its author, and main.stet says who looks inside.
   pub passages: store.Table<(Text, Text), Private<Passage>> = store.Table(),
 }
 
@@ -71,7 +74,17 @@ pub State is saved_state.Stored {
   // nothing is saved.
   fn rules(before: State, after: State, edit tx: saved_state.Tx) {
     // A new table won't compile until it's listed here, as a reminder to give it a rule.
-    State { names, languages: _, known: _, relays: _, waiting: _, turns: _, passages: _ } = after
+    State {
+      names,
+      languages: _,
+      known: _,
+      relays: _,
+      waiting: _,
+      turns: _,
+      absences: _,
+      passages: _,
+    } = after
+
     user_id = copy tx.user_id
     is_staff = tx.role >= Role.staff.rank()
 
@@ -196,6 +209,18 @@ pub State is saved_state.Stored {
       no_turn_runs_out_early(before, after, tx.now),
     )
     proved require kept_full_turns
+
+    kept_absences = tx.keeps_rule(
+      "only a player changes their absences",
+      players_list_their_own_absences(before, after, user_id),
+    )
+    proved require kept_absences
+
+    kept_absence_limit = tx.keeps_rule(
+      "a player lists at most ten absences",
+      absences_are_within_the_limit(before, after),
+    )
+    proved require kept_absence_limit
 
     // No change spoils valid rows, and so none is ever refused by the guards in `invariants`.
     if not tx.skips_proof {

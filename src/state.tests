@@ -501,6 +501,35 @@ test "a passage is handed on by itself only as its holder runs out of time, and 
     == "a turn goes to a waiting player, after one that was passed on"
 }
 
+// ## Absences
+
+// Days are counted from the one that `noon` is on.
+fn absence(first: Int, last: Int) -> Absence {
+  require first <= last
+
+  Absence { first_day: time.date(noon + 24h * first), last_day: time.date(noon + 24h * last) }
+}
+
+test "only a player changes their absences" {
+  rule = "only a player changes their absences"
+  var db = sample()
+  db.absences.put(("cy", "1"), absence(1, 2))
+  for user_id in ["cy", "ann", ""] {
+    outcome = if user_id == "cy" { none } else { some(rule) }
+    expect broken_from(db, user_id, Role.admin.rank(), it => it.absences.remove(("cy", "1")))
+      == outcome
+    expect broken_from(db, user_id, it => it.absences.put(("cy", "2"), absence(3, 4))) == outcome
+  }
+}
+
+test "a player lists at most ten absences" {
+  var db = sample()
+  earlier = each(9, 10)
+  for number in 0..earlier { db.absences.put(("cy", "{number}"), absence(1, 2)) }
+  expect broken_from(db, "cy", it => it.absences.put(("cy", "new"), absence(3, 4)))
+    == if earlier == 9 { none } else { some("a player lists at most ten absences") }
+}
+
 // ## Invariants
 
 test "a running relay keeps its opening" {

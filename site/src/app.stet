@@ -3,6 +3,7 @@
 import calls { CallError }
 import site
 import ./layout { Layout }
+import ./absences_screen
 import ./account_screen
 import ./catalog_screen
 import ./home_screen

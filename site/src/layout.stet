@@ -45,6 +45,9 @@ pub view Shell(children: view()) in Layout {
         <a href="/languages" aria-current={if @section == "languages" { "page" }}>
           <Icon name={icons.network}/>"Catalog"
         </a>
+        <a href="/away" aria-current={if @section == "away" { "page" }}>
+          <Icon name={icons.calendar_off}/>"Away dates"
+        </a>
       </nav>
       <menus.Menu class="ghost" aria-label="Account menu">
         view label() {

@@ -8,7 +8,48 @@ pub const max_absences = 10
 
 pub fn Absence.is_over(self, now: Moment) -> Bool { @last_day.start_of_day() + 24h <= now }
 
+// Whether an absence overlaps the time from `now` until the deadline of a turn that began then.
+// With no turn length, that's just the moment itself.
+pub spec fn State.is_away(self, relay_id: Text, player_id: Text, now: Moment) -> Bool {
+  days = @relays.row(relay_id)?.turn_days else 0
+  any id: Text {
+    @absences.row((player_id, id)) is some(it)
+      and it.first_day.start_of_day().micros() <= now.micros() + days * 86_400_000_000
+      and now.micros() < it.last_day.start_of_day().micros() + 86_400_000_000
+  }
+}
+
+pub fn State.would_miss_turn(self, relay_id: Str, player_id: Str, now: ChangeTime) -> Bool {
+  claim result == @is_away(relay_id, player_id, now)
+
+  until = @relays.get(relay_id)?.deadline_from(now) else now
+  @absences.all()
+    .under(player_id)
+    .values()
+    .any(it => it.first_day.start_of_day() <= until and not it.is_over(now))
+}
+
+// Returns the first day, from `now` on, on which a player wouldn't be away for a turn in this
+// relay. There's none if they're away until the calendar ends.
+pub fn State.free_from(self, relay_id: Str, player_id: Str, now: Moment) -> time.Date? {
+  days = @relays.get(relay_id)?.turn_days else 0
+  var day = time.date(now)
+  for it in @absences.all().under(player_id).values().sorted_by(it => it.first_day.day_number()) {
+    if time.days_between(day, it.first_day) <= days and day <= it.last_day {
+      day = try it.last_day.plus_days(1)
+    }
+  }
+
+  day
+}
+
 // ## Rules
+
+fn nobody_away_is_handed_a_passage(before: State, after: State, moment: ChangeTime) -> Bool {
+  after.turns.all_changes(before.turns, (key, was, now) => {
+    was is not none or now?.source_id is none or not after.would_miss_turn(key.0, key.1, moment)
+  })
+}
 
 fn players_list_their_own_absences(before: State, after: State, user_id: Str) -> Bool {
   after.absences.all_changes(before.absences, (key, _, _) => key.0 == user_id)

@@ -1,8 +1,13 @@
+import random
 import test_tabs { css }
-import server/scenarios
+import server/scenarios { becomes_true, wait }
 import ./account { signed_in }
-import ./club { Club, Member, march_day, member, new_club, wait_until }
+import ./club { Club, Member, fox, march, march_day, member, new_club, timed_club, wait_until }
+import ./knowledge { learn }
+import ./lineup { Away, Candidate }
 import ./main { play }
+import ./queue
+import ./state { Absence, Relay, TurnDays }
 
 with scenarios
 
@@ -53,7 +58,162 @@ test "nobody else adds, removes or sees a player's absence" {
   })
 }
 
+// ## Being away for a turn
+
+fn names(candidates: [Candidate]) -> List<Text> { candidates.map(it => it.player.name) }
+
+test "a player whose absence overlaps the turn keeps their place, but can't be handed it" {
+  play(() => {
+    Club { ann, bo, cy, relay, .. } = timed_club()
+    other = ann.start("The Owl")
+    bo.sign_up(other)
+    for player in [copy bo, copy cy] { player.sign_up(relay) }
+    bo.go_away(4, 10)
+    cy.go_away(5, 10)
+    upcoming = ann.lineup(relay)
+    expect upcoming.suggested_id == cy.id and names(upcoming.planned) == ["Cy", "Bo"]
+    expect upcoming.planned.map(it => it.away) == [none, some(Away { free_from: march_day(11) })]
+    expect upcoming.free_first is none
+    expect ann.pass(relay, fox, bo.id) fails e and e.message == "Bo is away for this turn."
+    expect ann.pass(relay, fox, none) fails e and e.message.contains("Someone can take")
+
+    ann.pass(other, fox, bo.id)
+    bo.go_away(1, 1)
+    expect bo.progress(other).my_part is :writing
+    for it in bo.client.send(Server.absences.mine()) {
+      bo.client.send(Server.absences.remove(it.id))
+    }
+
+    expect ann.lineup(relay).suggested_id == bo.id
+  })
+}
+
+test "a player who is away can't be first in the order, but counts for its later places" {
+  play(() => {
+    Club { ann, bo, cy, relay, .. } = timed_club()
+    ed = member("Ed", "Yun")
+    for player in [bo, copy cy, copy ed] { player.sign_up(relay) }
+    learn(ed.client, cy.language_id)
+    learn(cy.client, ed.language_id)
+    ed.go_away(1, 1)
+    expect names(ann.lineup(relay).planned) == ["Cy", "Bo", "Ed"]
+    ed.client.send(Server.queue.remove(relay, ed.id))
+    expect names(ann.lineup(relay).planned) == ["Bo", "Cy"]
+  })
+}
+
+test "the eligible player who is free first is named, and a tie goes to the longest wait" {
+  play(() => {
+    Club { ann, bo, cy, di, relay } = timed_club()
+    ed = member("Ed", "Yun")
+    for player in [copy di, copy ed, copy cy, copy bo] { player.sign_up(relay) }
+    di.go_away(1, 2)
+    bo.go_away(1, 10)
+    cy.go_away(2, 10)
+    _ = ed.client.send(
+      Server.absences.add(march_day(1), time.date(Moment.from_ms(time.max_millis)))
+    )
+    upcoming = ann.lineup(relay)
+    expect upcoming.suggested_id is none and upcoming.free_first?.player.name == "Cy"
+    expect upcoming.left_out[1].away == Away { free_from: none }
+
+    // A turn that began on the 11th would run into this.
+    cy.go_away(14, 14)
+    expect ann.lineup(relay).free_first?.player.name == "Bo"
+    expect ann.lineup(relay).left_out[2].away == Away { free_from: march_day(15) }
+  })
+}
+
+test "a deadline's hand-over skips a player who is away by then" {
+  play(() => {
+    Club { ann, bo, cy, relay, .. } = timed_club()
+    ed = member("Ed", "Yun")
+    for player in [copy bo, copy cy, copy ed] { player.sign_up(relay) }
+    cy.go_away(7, 7)
+    is_ed_away = each(true, false)
+    if is_ed_away { ed.go_away(4, 4) }
+    ann.pass(relay, fox, bo.id)
+    wait_until(4, "10:01")
+    expect (ed.progress(relay).my_part is :writing) == not is_ed_away
+    expect bo.progress(relay).my_part is :dropped and cy.progress(relay).my_part is :waiting
+  })
+}
+
+test "being away and the first free day agree with trying each day" (days: TurnDays?, seed: u32) {
+  var db = State {}, rng = random.new(seed), absent = Set<Int>()
+  now = march(1, "00:00") + [0s, 10h, 24h - 1us][rng.below(3)]
+  db.relays.insert("r", Relay { title: "Fox", host_id: "ann", began_at: now, turn_days: days })
+  for number in 0..rng.below(11) {
+    first = rng.below(60) - 10
+    last = first + rng.below(8)
+    for day in first..=last { _ = absent.add(day) }
+    (first_day, last_day) = (time.date(now + 24h * first), time.date(now + 24h * last))
+    db.absences.insert(("bo", "{number}"), Absence { first_day, last_day })
+  }
+
+  var free = 0
+  while absent.any(day => free <= day <= free + (days else 0)) { free += 1 }
+  expect db.would_miss_turn("r", "bo", now) == (free > 0)
+  expect db.free_from("r", "bo", now) == time.date(now + 24h * free)
+  expect not db.would_miss_turn("r", "b", now)
+}
+
 // ## Through the page
+
+test "the page shows who is away and until when, and doesn't offer them" with test_tabs {
+  play(() => {
+    Club { ann, bo, cy, relay, .. } = timed_club()
+    for player in [copy bo, copy cy] { player.sign_up(relay) }
+    bo.go_away(4, 10)
+    cy.go_away(5, 10)
+    ann.write(relay, fox)
+    tab = ann.client.open_tab("/relays/{relay}?tab=route")
+    expect tab.texts(css("#planned small"))
+      == ["Could go next", "Away, and free from Mar 11, 2027 (UTC)"]
+    tab.click("Your desk")
+    tab.click("Pass it on…")
+    expect tab.is_checked("Cy") and tab.is_disabled("Bo")
+  })
+}
+
+test "a selected player who turns out to be away is lost, even if only midnight has come"
+    with test_tabs {
+  play(() => {
+    Club { ann, bo, cy, relay, .. } = timed_club()
+    for player in [copy bo, copy cy] { player.sign_up(relay) }
+    id = bo.go_away(5, 10)
+    ann.write(relay, fox)
+    wait_until(1, "23:59")
+    tab = ann.client.open_tab("/relays/{relay}")
+    tab.click("Pass it on…")
+    expect tab.is_checked("Bo")
+    expect becomes_true(75s, () => tab.is_visible("Bo can't take it, and is away."))
+    bo.client.send(Server.absences.remove(id))
+    expect becomes_true(
+      15s,
+      () => tab.is_visible("Bo couldn't take it for a while, so choose again."),
+    )
+    expect tab.count(css(".choices :checked")) == 0
+  })
+}
+
+test "if every eligible player is away, the page says who is free first, and the author can lock"
+    with test_tabs {
+  play(() => {
+    Club { ann, bo, di, relay, .. } = timed_club()
+    for player in [copy bo, di] { player.sign_up(relay) }
+    bo.go_away(1, 10)
+    ann.write(relay, fox)
+    words = "Every eligible player is away. Bo is free first, from Mar 11, 2027 (UTC)."
+    expect bo.client.open_tab("/relays/{relay}").is_visible(words)
+    tab = ann.client.open_tab("/relays/{relay}")
+    tab.click("Pass it on…")
+    expect tab.is_visible(words) and not tab.screen().contains("No eligible player remains")
+    tab.click("Lock my passage")
+    expect tab.is_visible(words) and not tab.screen().contains("No eligible player remains")
+    expect ann.progress(relay).my_part is :passed
+  })
+}
 
 test "a player adds an absence, is told why another won't do, and removes the first"
     with test_tabs {

@@ -1,10 +1,11 @@
 import calls { Edit, Seen }
+import time
 import server/access_test { Customer }
 import server/request_search
 import server/scenarios { Reply, TestClient, anonymous }
 import server/two_worlds
 import ./account { joined, signed_in }
-import ./club { Club, Member, dog, fox, member, new_club }
+import ./club { Club, Member, dog, fox, march_day, member, new_club }
 import ./knowledge { learn }
 import ./languages { add_natural, remove_as, set_parent }
 import ./main { play }
@@ -71,6 +72,7 @@ test "only staff can tell what a member's email address is" with scenarios {
 fn pry(outsiders: [TestClient], relay: Str, author_id: Str, language_id: Str) {
   for outsider in outsiders {
     _ = outsider.post_call(Server.queue.sign_up(relay, language_id))
+    _ = outsider.post_call(Server.queue.remove(relay, author_id))
     _ = outsider.post_call(Server.turns.drop(relay, author_id))
     _ = outsider.post_call(Server.reset.set_password(author_id, "another-password"))
   }
@@ -201,6 +203,22 @@ test "nobody can tell whether a draft is finished, even by taking its turn back"
     pry(outsiders, relay, bo.id, cy.language_id)
     expect bo.progress(relay).my_part is :dropped and cy.progress(relay).my_part is :waiting
     ann.hand_on(relay, ann.id, cy.id)
+  })
+}
+
+test "nobody can tell any more of an absence than when its player is free" with scenarios {
+  set_time_limit(5m)
+  two_worlds.run(play, worlds => {
+    Club { ann, bo, cy, relay, .. } = practiced_club()
+    bo.sign_up(relay)
+    outsiders: List<TestClient> = [copy ann.client, copy cy.client, signed_in("admin")]
+    _ = worlds.secretly_either(
+      owner: bo.client,
+      outsiders: outsiders,
+      () => bo.client.post_call(Server.absences.add(march_day(1), march_day(10))),
+      () => bo.client.post_call(Server.absences.add(time.date(Moment.epoch()), march_day(10))),
+    )
+    pry(outsiders, relay, ann.id, cy.language_id)
   })
 }
 

@@ -1,8 +1,9 @@
 // Who could go next in a relay, who can't and why, and whom the app suggests.
-import server/backend { User }
+import time
+import server/backend { Now, User }
 import ./access
 import ./kinship
-import ./matching { is_eligible, knows_a_relative }
+import ./matching { can_take, knows_a_relative }
 import ./planner
 import ./relays { Player }
 import ./state { State }
@@ -11,15 +12,21 @@ import ./state { State }
 // those three may be the same.
 pub data Conflict { known: Text, ancestor: Text }
 
-// A waiting player can take the next passage unless they have a conflict.
-pub data Candidate { player: Player, conflict: Conflict? }
+// This is all that others are told of someone's absences. The day is in UTC, and is none if they're
+// away until the calendar ends.
+pub data Away { free_from: time.Date? }
+
+// A waiting player can take the next passage unless they have a conflict or are away.
+pub data Candidate { player: Player, conflict: Conflict?, away: Away? = none }
 
 pub data Lineup {
   // The author of the passage that's to be handed on next, who may still be writing it.
   latest: Player,
-  suggested_id: Text?,       // This is none if no eligible player remains.
+  suggested_id: Text?,       // This is none if nobody can take it.
   planned: List<Candidate>,  // These are in the order that would reach the most of them.
   left_out: List<Candidate>,
+  // There's one just if some players are eligible, and all of them are away.
+  free_first: Candidate?,
   may_hand_on: Bool,  // The passage is locked, nobody holds it, and the user may choose who does.
 
   // For a text that's being held, if the catalog has changed since it was handed over.
@@ -34,23 +41,30 @@ spec fn Lineup.follows_the_newest(self, db: State, relay_id: Text) -> Bool {
     and db.link(relay_id, @latest.id)?.language_id == @latest.language_id
 }
 
-// The suggested player is waiting and eligible, and there's none only if nobody is.
-spec fn Lineup.suggests_fairly(self, db: State, relay_id: Text) -> Bool {
+// The suggested player is waiting, eligible and not away, and there's none only if nobody is.
+spec fn Lineup.suggests_fairly(self, db: State, relay_id: Text, now: Moment) -> Bool {
   if @suggested_id is some(player_id) {
-    is_eligible(db, relay_id, @latest.language_id, player_id)
+    can_take(db, relay_id, @latest.language_id, player_id, now)
   } else {
     every player_id: Text {
-      not is_eligible(db, relay_id, @latest.language_id, player_id)
+      not can_take(db, relay_id, @latest.language_id, player_id, now)
     }
   }
 }
 
 // Each waiting player is listed once with their language, and has a conflict just if they know a
-// relative of `language_id`. Nobody else is listed.
-spec fn lists_the_queue(listed: [Candidate], db: State, relay_id: Text, language_id: Text) -> Bool {
+// relative of `language_id`. They're shown as away just if they are. Nobody else is listed.
+spec fn lists_the_queue(
+  listed: [Candidate],
+  db: State,
+  relay_id: Text,
+  language_id: Text,
+  now: Moment,
+) -> Bool {
   (every it in listed {
     db.waiting.row((relay_id, it.player.id))?.language_id == it.player.language_id
       and (it.conflict is not none) == knows_a_relative(db, it.player.id, language_id)
+      and (it.away is not none) == db.is_away(relay_id, it.player.id, now)
   })
     and (every player_id: Text {
       if db.waiting.row((relay_id, player_id)) is not none {
@@ -82,17 +96,17 @@ spec fn holds_a_relative(db: State, relay_id: Text, player_id: Text) -> Bool {
 // ## Working it out
 
 // Returns none if the relay has ended.
-export query next(user: User, db: State, relay_id: Text) -> Lineup? {
+export query next(user: User, db: State, now: Now, relay_id: Text) -> Lineup? {
   claim succeeds == db.relays.has(relay_id)
   claim if succeeds { (result is none) == db.has_ended(relay_id) }
   claim if succeeds and result is some(lineup) { lineup.follows_the_newest(db, relay_id) }
-  claim if succeeds and result is some(lineup) { lineup.suggests_fairly(db, relay_id) }
+  claim if succeeds and result is some(lineup) { lineup.suggests_fairly(db, relay_id, now) }
   claim if succeeds and result is some(lineup) {
     lineup.suggested_id == lineup.planned.first()?.player.id
   }
 
   claim if succeeds and result is some(lineup) {
-    lists_the_queue(lineup.planned + lineup.left_out, db, relay_id, lineup.latest.language_id)
+    lists_the_queue(lineup.planned + lineup.left_out, db, relay_id, lineup.latest.language_id, now)
   }
 
   claim if succeeds and result is some(lineup) and db.is_valid() {
@@ -106,31 +120,56 @@ export query next(user: User, db: State, relay_id: Text) -> Lineup? {
   relay = access.relay(db, user, relay_id)
   if relay.ended_at is not none { return none }
   (latest_id, turn) = db.latest_turn(relay_id) else panic("the opening is only dropped at the end")
-  candidates = candidates_for(user.id, db, relay_id, turn.language_id)
+  candidates = candidates_for(user.id, db, relay_id, turn.language_id, now)
   planned = plan(db, candidates)
   Lineup {
     latest: relays.player(user.id, db, latest_id, turn.language_id),
-    suggested_id: matching.suggestion(db, relay_id, turn.language_id, planned.first()?.player.id),
+    suggested_id: matching.suggestion(
+      db,
+      relay_id,
+      turn.language_id,
+      now,
+      planned.first()?.player.id,
+    ),
     planned,
     left_out: candidates.filter(candidate => not planned.has(candidate)),
+    free_first: if planned.is_empty() { free_first(candidates) } else { none },
     may_hand_on: turn.status == :passed and access.acts_for(user, relay, latest_id),
     holder_conflict: holder_conflict(db, relay_id, latest_id, turn),
   }
 }
 
 // Returns the player whom `next` would suggest for a passage in this language.
-pub fn suggested_id(db: State, relay_id: Str, language_id: Str) -> Text? {
-  planned = plan(db, candidates_for("", db, relay_id, language_id))
-  matching.suggestion(db, relay_id, language_id, planned.first()?.player.id)
+pub fn suggested_id(db: State, relay_id: Str, language_id: Str, now: Now) -> Text? {
+  planned = plan(db, candidates_for("", db, relay_id, language_id, now))
+  matching.suggestion(db, relay_id, language_id, now, planned.first()?.player.id)
 }
 
-fn candidates_for(viewer_id: Str, db: State, relay_id: Str, language_id: Str) -> List<Candidate> {
-  claim lists_the_queue(result, db, relay_id, language_id)
+fn candidates_for(
+  viewer_id: Str,
+  db: State,
+  relay_id: Str,
+  language_id: Str,
+  now: Now,
+) -> List<Candidate> {
+  claim lists_the_queue(result, db, relay_id, language_id, now)
 
   db.queue_of(relay_id).map(((id, entrant)) => Candidate {
     player: relays.player(viewer_id, db, id, entrant.language_id),
     conflict: conflict(db, id, language_id),
+    away: if db.would_miss_turn(relay_id, id, now) {
+      Away { free_from: db.free_from(relay_id, id, now) }
+    } else {
+      none
+    },
   })
+}
+
+// The candidates are in the queue's order, so a tie goes to the longest wait.
+fn free_first(candidates: [Candidate]) -> Candidate? {
+  candidates
+    .filter(it => it.conflict is none)
+    .min_by(it => (it.away?.free_from is none, it.away?.free_from?.day_number() else 0))
 }
 
 fn conflict(db: State, player_id: Str, language_id: Str) -> Conflict? {
@@ -154,9 +193,9 @@ fn plan(db: State, candidates: [Candidate]) -> List<Candidate> {
   claim every it in result { candidates.has(it) }
   claim if repeats_nobody(candidates) { repeats_nobody(result) }
   claim if result.first() is some(first) {
-    first.conflict is none
+    first.conflict is none and first.away is none
   } else {
-    every it in candidates { it.conflict is not none }
+    every it in candidates { it.conflict is not none or it.away is not none }
   }
 
   claim if kinship.has_no_loop(db.languages) { can_be_followed(result, db) }
@@ -165,7 +204,7 @@ fn plan(db: State, candidates: [Candidate]) -> List<Candidate> {
   knows = candidates.map(it => families_known(db, it.player.id))
   order = planner.longest_order(
     candidates.size,
-    first => candidates[first].conflict is none,
+    first => candidates[first].conflict is none and candidates[first].away is none,
     (from, to) => not knows[to].has(writes_in[from]),
   )
 

@@ -210,6 +210,12 @@ pub State is saved_state.Stored {
     )
     proved require kept_full_turns
 
+    kept_holidays = tx.keeps_rule(
+      "nobody is handed a passage while they're away for that turn",
+      nobody_away_is_handed_a_passage(before, after, tx.now),
+    )
+    proved require kept_holidays
+
     kept_absences = tx.keeps_rule(
       "only a player changes their absences",
       players_list_their_own_absences(before, after, user_id),

@@ -510,6 +510,18 @@ fn absence(first: Int, last: Int) -> Absence {
   Absence { first_day: time.date(noon + 24h * first), last_day: time.date(noon + 24h * last) }
 }
 
+test "nobody is handed a passage while they're away for that turn" {
+  rule = "nobody is handed a passage while they're away for that turn"
+  for (first, last, is_away) in [(-2, -1, false), (-2, 0, true), (3, 9, true), (4, 9, false)] {
+    var db = after_bo_passes()
+    _ = db.relays.update("r", it => it.turn_days = 3)
+    db.absences.put(("cy", "1"), absence(first, last))
+    next = Turn { ..turn(3, "kethri", "bo"), deadline: noon + 72h }
+    expect broken_from(db, "bo", it => hand_to(edit it, "cy", next))
+      == if is_away { some(rule) } else { none }
+  }
+}
+
 test "only a player changes their absences" {
   rule = "only a player changes their absences"
   var db = sample()

@@ -19,8 +19,8 @@ spec fn holds_passage(db: State, relay_id: Text, player_id: Text, source_id: Tex
     and turn.source_id == source_id
 }
 
-// The user holds the text, is in time, and has seen their passage, which is ready. They've chosen
-// an eligible player who isn't disabled, or nobody if none is eligible.
+// The user holds the text, is in time, and has seen their passage, which is ready. They've chosen an
+// eligible player who isn't away or disabled, or nobody if all who are eligible are away.
 spec fn may_pass_on(
   db: State,
   accounts: Members,
@@ -36,17 +36,17 @@ spec fn may_pass_on(
     and seen.is_saved_as(db, relay_id, user_id)
     and readiness.problem(seen.text, seen.word_list, seen.meaning) is none
     and if next_id is some(player_id) {
-      matching.is_eligible(db, relay_id, turn.language_id, player_id)
+      matching.can_take(db, relay_id, turn.language_id, player_id, now)
         and not state.is_disabled(accounts, player_id)
     } else {
       every player_id: Text {
-        not matching.is_eligible(db, relay_id, turn.language_id, player_id)
+        not matching.can_take(db, relay_id, turn.language_id, player_id, now)
       }
     }
 }
 
-// Locks the user's passage, and hands it to `next_id`. That's none only if no eligible player
-// remains, and then the passage waits for one to sign up, or for the relay to end.
+// Locks the user's passage, and hands it to `next_id`. That's none only if nobody can take it,
+// and then the passage waits to be handed on, or for the relay to end.
 export mutation pass_on(
   user: User,
   edit db: State,
@@ -74,7 +74,8 @@ export mutation pass_on(
     fail calls.invalid(problem)
   }
 
-  if next_id is none and matching.suggestion(db, relay_id, turn.language_id, none) is not none {
+  if next_id is none
+      and matching.suggestion(db, relay_id, turn.language_id, tx.now, none) is not none {
     fail calls.invalid("Someone can take your passage now. Choose who goes next.")
   }
 
@@ -87,10 +88,11 @@ export mutation pass_on(
 }
 
 // The newest passage is locked, the user is its author or the host, and the player is eligible and
-// isn't disabled.
+// isn't away or disabled.
 spec fn may_hand_on(
   db: State,
   accounts: Members,
+  now: Moment,
   user_id: Text,
   relay_id: Text,
   source_id: Text,
@@ -101,7 +103,7 @@ spec fn may_hand_on(
     and db.is_newest(relay_id, source_id)
     and db.turns.row((relay_id, source_id)) is some(source)
     and source.status == :passed
-    and matching.is_eligible(db, relay_id, source.language_id, next_id)
+    and matching.can_take(db, relay_id, source.language_id, next_id, now)
     and not state.is_disabled(accounts, next_id)
 }
 
@@ -116,7 +118,7 @@ export mutation hand_on(
   next_id: Text,
 ) {
   claim if (old db).is_valid() {
-    succeeds == may_hand_on(old db, (old tx).members, user.id, relay_id, source_id, next_id)
+    succeeds == may_hand_on(old db, (old tx).members, tx.now, user.id, relay_id, source_id, next_id)
   }
 
   claim if succeeds { holds_passage(db, relay_id, next_id, source_id) }
@@ -143,6 +145,10 @@ fn begin_turn(edit db: State, edit tx: Tx, relay_id: Str, source_id: Str, player
     fail calls.invalid(
       "{name} knows {known}, and so can't be handed {db.language_name(source.language_id)}."
     )
+  }
+
+  if db.would_miss_turn(relay_id, player_id, tx.now) {
+    fail calls.invalid("{account.name_of(db, player_id)} is away for this turn.")
   }
 
   entrant = db.waiting.get(key) else panic("they were just found")
@@ -226,7 +232,7 @@ pub fn run_out(edit db: State, edit tx: Tx, relay_id: Str, player_id: Str) {
   source = db.turns.get((relay_id, source_id)) else panic("a turn is never removed")
 
   cut_short(edit db, tx.now, relay_id, player_id)
-  next_id = lineup.suggested_id(db, relay_id, source.language_id)
+  next_id = lineup.suggested_id(db, relay_id, source.language_id, tx.now)
   if next_id is some(id) { begin_turn(edit db, edit tx, relay_id, source_id, id) }
   notices.tell_of_lapse(db, edit tx, relay_id, player_id, next_id)
 }

@@ -7,7 +7,9 @@ import ../../src/passages { Writing }
 import ../../src/relays { Player }
 import ../../src/turns
 import ./passage_views { Manuscript }
-import ./relay_words { candidates, conflict_text, no_player_text, suggested }
+import ./relay_words {
+  away_text, can_go_next, candidates, conflict_text, no_player_text, suggested,
+}
 
 // For an author, whose passage this locks.
 pub view PassOn(relay_id: Text, own: Writing, upcoming: Lineup, on.close) {
@@ -29,7 +31,9 @@ pub view PassOn(relay_id: Text, own: Writing, upcoming: Lineup, on.close) {
       </p>
       <Manuscript text={own.text} words={own.word_list} shows_glosses={true}/>
       <Choices upcoming={upcoming} choice={@choice}/>
-      if upcoming.suggested_id is none {
+      if upcoming.free_first is not none {
+        <p>"You can lock it now. It waits until you or the host hand it on, or the relay ends."</p>
+      } else if upcoming.suggested_id is none {
         <p>
           "You can lock it now. It waits for someone eligible to sign up, or for the relay to end."
         </p>
@@ -50,7 +54,7 @@ pub view PassOn(relay_id: Text, own: Writing, upcoming: Lineup, on.close) {
   </dialog.Dialog>
 }
 
-// For a locked passage that nobody holds. Its form appears once someone is eligible, and then
+// For a locked passage that nobody holds. Its form appears once someone can take it, and then
 // stays, so that it doesn't start over on another suggestion.
 pub view HandOn(relay_id: Text, upcoming: Lineup) {
   var has_appeared = false
@@ -88,8 +92,7 @@ helper choosing(upcoming: Lineup) {
   var picked = suggested(upcoming)
   var was_lost = false
 
-  live can_take =
-    candidates(upcoming).any(it => it.player.id == @picked?.id and it.conflict is none)
+  live can_take = candidates(upcoming).any(it => it.player.id == @picked?.id and can_go_next(it))
 
   pub live selected: Player? = if @can_take and not @was_lost { @picked } else { none }
   pub live lost: Player? = if @selected is none { @picked } else { none }
@@ -113,8 +116,11 @@ helper choosing(upcoming: Lineup) {
 fn loss_text(upcoming: Lineup, player: Player) -> Text {
   candidate = candidates(upcoming).first_where(it => it.player.id == player.id)
     else return "{player.name} can't take it, and is no longer waiting."
-  conflict =
-    candidate.conflict else return "{player.name} couldn't take it for a while, so choose again."
+  if can_go_next(candidate) {
+    return "{player.name} couldn't take it for a while, so choose again."
+  }
+
+  conflict = candidate.conflict else return "{player.name} can't take it, and is away."
   "{player.name} can't take it, and knows {conflict_text(conflict, upcoming.latest.language)}."
 }
 
@@ -136,7 +142,7 @@ view Choices(upcoming: Lineup, choice: choosing) {
           name="next"
           aria-label={player.name}
           checked={player.id == choice.selected?.id}
-          disabled={candidate.conflict is not none}
+          disabled={not can_go_next(candidate)}
           on.change={choice.pick(player)}
         />
         <span>
@@ -147,6 +153,8 @@ view Choices(upcoming: Lineup, choice: choosing) {
           <small>
             if candidate.conflict is some(conflict) {
               "Knows {conflict_text(conflict, upcoming.latest.language)}"
+            } else if candidate.away is some(away) {
+              {away_text(away)}
             } else {
               "Will translate into {player.language}"
             }

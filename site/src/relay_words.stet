@@ -1,5 +1,6 @@
 // Facts about a relay that several screens show.
-import ../../src/lineup { Conflict, Lineup }
+import locale
+import ../../src/lineup { Away, Candidate, Conflict, Lineup }
 import ../../src/relays { Player, Progress, ShownTurn }
 
 // Returns the turn of whoever holds the text.
@@ -13,11 +14,23 @@ pub fn suggested(upcoming: Lineup) -> Player? {
   candidates(upcoming).first_where(it => it.player.id == upcoming.suggested_id)?.player
 }
 
-pub fn candidates(upcoming: Lineup) -> List<lineup.Candidate> {
-  upcoming.planned + upcoming.left_out
+pub fn candidates(upcoming: Lineup) -> List<Candidate> { upcoming.planned + upcoming.left_out }
+
+pub fn can_go_next(candidate: Candidate) -> Bool {
+  candidate.conflict is none and candidate.away is none
+}
+
+pub fn away_text(away: Away) -> Text {
+  day = away.free_from else return "Away"
+  "Away, and free from {locale.date(day)} (UTC)"
 }
 
 pub fn no_player_text(upcoming: Lineup) -> Text {
+  if upcoming.free_first is some(first) {
+    day = first.away?.free_from else return "Every eligible player is away."
+    return "Every eligible player is away. {first.player.name} is free first, from {locale.date(day)} (UTC)."
+  }
+
   if upcoming.left_out.is_empty() { return "No eligible player remains. Nobody is waiting." }
   "No eligible player remains. Everyone who is waiting knows {upcoming.latest.language} or a relative of it."
 }

@@ -7,7 +7,7 @@ import ../../src/queue
 import ../../src/relays { Player, Progress, ShownTurn }
 import ../../src/turns
 import ./deadlines { Due, MoreTime }
-import ./relay_words { conflict_text }
+import ./relay_words { away_text, conflict_text }
 
 // `upcoming` is none once the relay has ended.
 pub view Route(relay: Progress, upcoming: Lineup?) {
@@ -100,7 +100,13 @@ view Plan(relay: Progress, upcoming: Lineup) {
   if not upcoming.left_out.is_empty() {
     <hgroup>
       <h2>"No place yet"</h2>
-      <p class="muted">"A newcomer with an unrelated language could make room for them."</p>
+      <p class="muted">
+        if upcoming.free_first is none {
+          "A newcomer with an unrelated language could make room for them."
+        } else {
+          "There's no order until someone is free to go next."
+        }
+      </p>
     </hgroup>
     <ul id="left-out">
       for candidate in upcoming.left_out key candidate.player.id {
@@ -123,6 +129,9 @@ view CandidateRow(relay: Progress, candidate: Candidate, language: Str, children
       <small>
         if candidate.conflict is some(conflict) {
           "Can't go next: knows {conflict_text(conflict, language)}"
+          if candidate.away is some(away) { " · {away_text(away)}" }
+        } else if candidate.away is some(away) {
+          {away_text(away)}
         } else {
           "Could go next"
         }

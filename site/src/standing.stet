@@ -50,7 +50,8 @@ view SignUp(relay_id: Text, invented: [Listed]) {
     <form on.submit={await Server.queue.sign_up(relay_id, form)}>
       <LanguageChoice label="You'll translate into" invented={invented}/>
       <p class="muted">
-        "First check " <a href="/my-languages">"the languages that you know"</a> "."
+        "First check " <a href="/my-languages">"the languages that you know"</a> " and "
+        <a href="/away">"your away dates"</a> "."
       </p>
       <button class="primary">"Sign up"</button>
     </form>

@@ -19,6 +19,7 @@ import ./people
 import ./queue
 import ./routes
 import ./secrecy
+import ./stalls
 import ./state { database }
 import ./story
 
@@ -44,7 +45,10 @@ fn main() {
     // After a deploy, a returning visitor then downloads only what has changed in the scripts.
     earlier_pages.remember(edit page, database.upload_folder().path)
     people.add_first_admin()
-    database.change(rules.no_caller(), (db, tx) => queue.remove_disabled(edit db, tx.members))
+    database.change(rules.no_caller(), (db, tx) => {
+      queue.remove_disabled(edit db, tx.members)
+      stalls.add_missing(edit db, tx.now)
+    })
 
     // Up to four cores serve requests. They share what's provided above, and each has its own
     // copy of anything that's created inside this call (stet doc SERVICE.cores).

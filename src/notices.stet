@@ -11,14 +11,15 @@ import ./account
 import ./mail_settings { Mailer }
 import ./state { State, database }
 
-pub table News | subject: Str                     | sentence: Str {
-  your_turn    | "It's your turn"                 | "The text has been handed to you."
-  stalled      | "Nobody holds your relay's text" | "You can hand the text on when someone is eligible, or end the relay."
-  ended        | "The relay has ended"            | "See how the story changed along the way."
-  reminder     | "Your turn ends soon"            | "This is a reminder that the text is still with you."
-  more_time    | "You have more time"             | "The host has extended your turn."
-  too_late     | "You ran out of time"            | "You ran out of time, so your turn has ended. Only you can see your draft."
-  lapsed       | "A turn in your relay ran out"   | "A player ran out of time, so their turn has ended."
+pub table News | subject: Str                         | sentence: Str {
+  your_turn    | "It's your turn"                     | "The text has been handed to you."
+  stalled      | "Nobody holds your relay's text"     | "You can hand the text on when someone is eligible, or end the relay."
+  ended        | "The relay has ended"                | "See how the story changed along the way."
+  reminder     | "Your turn ends soon"                | "This is a reminder that the text is still with you."
+  more_time    | "You have more time"                 | "The host has extended your turn."
+  unstuck      | "Someone can take your relay's text" | "Nobody could take the text, but now someone can. It's waiting to be handed on."
+  too_late     | "You ran out of time"                | "You ran out of time, so your turn has ended. Only you can see your draft."
+  lapsed       | "A turn in your relay ran out"       | "A player ran out of time, so their turn has ended."
 }
 
 News is Json { is_saved = true }
@@ -46,6 +47,10 @@ pub fn tell(edit tx: Tx, relay_id: Str, recipient_id: Str, news: News, deadline:
   Notices {}.add(edit tx, relay_id, Notice { relay_id, recipient_id, news, deadline })
 }
 
+pub fn tell_host(db: State, edit tx: Tx, relay_id: Str, news: News) {
+  if db.relays.get(relay_id) is some(relay) { tell(edit tx, relay_id, relay.host_id, news) }
+}
+
 // Tells a late player and their host what happened. `next_id` is whoever was handed the passage.
 pub fn tell_of_lapse(db: State, edit tx: Tx, relay_id: Str, late_id: Str, next_id: Text?) {
   relay = db.relays.get(relay_id) else panic("a relay is never removed")
@@ -70,7 +75,7 @@ pub fn send_all() {
 
 fn send(mailer: Mailer, site_url: Href, notice: Notice) {
   recipient = database.members().get(notice.recipient_id) else return
-  if recipient.disabled or notice.is_late_reminder(database.state(), Clock.now()) { return }
+  if recipient.disabled or notice.is_stale(database.state(), Clock.now()) { return }
   address = smtp.Address.parse_international(recipient.name)
     else fail jobs.give_up(error.other("bad address"))
   relay = database.state().relays.get(notice.relay_id) else panic("a relay is never removed")
@@ -85,8 +90,9 @@ fn send(mailer: Mailer, site_url: Href, notice: Notice) {
   with mail.Transport = mailer.relay { jobs.require_sent(mail.try_send("", message)) }
 }
 
-// A reminder may have waited for the mail relay, or for the server to start again.
-fn Notice.is_late_reminder(self, db: State, now: Moment) -> Bool {
+// A notice may have waited for the mail relay, or for the server to start again.
+fn Notice.is_stale(self, db: State, now: Moment) -> Bool {
+  if @news is :unstuck { return db.stalls.get(@relay_id)?.stage != :told }
   turn = db.turns.get((@relay_id, @recipient_id)) else return false
   @news is :reminder
     and (turn.status != :writing or turn.deadline != @deadline or turn.is_overdue(now))

@@ -75,10 +75,11 @@ pub RelayIndexes is store.Indexes<Text, Relay> {
   }
 }
 
-pub data EntrantIndexes { language: store.Index<Text> }
+pub data EntrantIndexes { language: store.Index<Text>, player: store.Index<Text> }
 
 pub EntrantIndexes is store.Indexes<(Text, Text), Entrant> {
-  fn add_keys(edit self, _key: (Text, Text), entrant: Entrant) {
+  fn add_keys(edit self, key: (Text, Text), entrant: Entrant) {
+    @player.add(key.1)
     @language.add(entrant.language_id)
   }
 }

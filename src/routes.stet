@@ -14,6 +14,7 @@ import ./people
 import ./queue
 import ./relays
 import ./reset
+import ./stalls
 import ./state { database }
 import ./story
 import ./turns
@@ -44,6 +45,7 @@ pub fn add(edit router: backend.Router) {
   router.background(() => account_mail.send_codes(database))
   router.background(() => account_mail.send_links(database))
   router.background(() => deadlines.keep_all())
+  router.background(() => stalls.review_all())
   router.background(() => notices.send_all())
 }
 

@@ -3,6 +3,7 @@
 part catalog_rows
 part relay_rows
 part absence_rows
+part stall_rows
 part validity
 part validity_guards
 part proofs/chains
@@ -17,6 +18,7 @@ import ./kinship
 import ./matching
 import ./planner
 import ./roles { Role }
+import ./stalls
 
 // A form shows the message that follows each `where`.
 pub type UserName = Text
@@ -39,6 +41,7 @@ pub type State {
   pub waiting: store.Table<(Text, Text), Entrant, store.InMemory, EntrantIndexes> = store.Table(),
   pub turns: store.Table<(Text, Text), Turn, store.InMemory, TurnIndexes> = store.Table(),
   pub absences: store.Table<(Text, Text), Absence> = store.Table(),
+  pub stalls: store.Table<Text, Stall, store.InMemory, StallIndexes> = store.Table(),
 
   // These are secret. Each is owned by its author, and main.stet says who looks inside.
   pub passages: store.Table<(Text, Text), Private<Passage>> = store.Table(),
@@ -70,6 +73,10 @@ pub State is saved_state.Stored {
   keeps_jobs = true
   staff_role = Role.staff.rank()  // The lowest rank for an export that takes `Staff`.
 
+  fn add_to_change(before: State, edit after: State, edit tx: saved_state.Tx) {
+    stalls.follow(before, edit after, tx.now)
+  }
+
   // This runs after every change, whichever mutation, job or sign-up made it. If a rule is broken,
   // nothing is saved.
   fn rules(before: State, after: State, edit tx: saved_state.Tx) {
@@ -82,6 +89,7 @@ pub State is saved_state.Stored {
       waiting: _,
       turns: _,
       absences: _,
+      stalls: _,
       passages: _,
     } = after
 
@@ -227,6 +235,11 @@ pub State is saved_state.Stored {
       absences_are_within_the_limit(before, after),
     )
     proved require kept_absence_limit
+
+    tx.guard_rule(
+      "a host is told of a stuck passage at most once between hand-overs",
+      hosts_are_told_once(before, after),
+    )
 
     // No change spoils valid rows, and so none is ever refused by the guards in `invariants`.
     if not tx.skips_proof {

@@ -542,6 +542,31 @@ test "a player lists at most ten absences" {
     == if earlier == 9 { none } else { some("a player lists at most ten absences") }
 }
 
+// ## Stalls
+
+test "a host is told of a stuck passage at most once between hand-overs" {
+  rule = "a host is told of a stuck passage at most once between hand-overs"
+  var db = after_bo_passes()
+  db.stalls.put("r", Stall { stage: :told, review_at: noon })
+  expect broken_from(db, "", it => it.stalls.put("r", Stall { stage: :stuck, review_at: noon }))
+    == rule
+  expect broken_from(db, "", it => it.stalls.remove("r")) == rule
+  expect broken_from(db, "bo", it => {
+    hand_to(edit it, "cy", turn(3, "kethri", "bo"))
+    it.stalls.remove("r")
+  }) is none
+}
+
+test "a start watches each passage that an earlier release left with nobody" {
+  var held = sample(), takeable = after_bo_passes(), stuck = after_bo_passes()
+  stuck.waiting.remove(("r", "cy"))
+  stalls.add_missing(edit held, noon)
+  stalls.add_missing(edit takeable, noon)
+  stalls.add_missing(edit stuck, noon)
+  expect [held, takeable, stuck].map(it => it.stalls.get("r")?.stage)
+    == [none, some(:takeable), some(:stuck)]
+}
+
 // ## Invariants
 
 test "a running relay keeps its opening" {

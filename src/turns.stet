@@ -19,8 +19,8 @@ spec fn holds_passage(db: State, relay_id: Text, player_id: Text, source_id: Tex
     and turn.source_id == source_id
 }
 
-// The user holds the text, is in time, and has seen their passage, which is ready. They've chosen an
-// eligible player who isn't away or disabled, or nobody if all who are eligible are away.
+// The user holds the text, is in time, and has seen their passage, which is ready. They've chosen
+// an eligible player who isn't away or disabled, or nobody if all who are eligible are away.
 spec fn may_pass_on(
   db: State,
   accounts: Members,
@@ -83,7 +83,7 @@ export mutation pass_on(
   if next_id is some(player_id) {
     begin_turn(edit db, edit tx, relay_id, user.id, player_id)
   } else {
-    tell_host(db, edit tx, relay_id)
+    notices.tell_host(db, edit tx, relay_id, :stalled)
   }
 }
 
@@ -165,12 +165,6 @@ fn begin_turn(edit db: State, edit tx: Tx, relay_id: Str, source_id: Str, player
   notices.tell(edit tx, relay_id, player_id, :your_turn, deadline: deadline)
 }
 
-fn tell_host(db: State, edit tx: Tx, relay_id: Str) {
-  if db.relays.get(relay_id) is some(relay) {
-    notices.tell(edit tx, relay_id, relay.host_id, :stalled)
-  }
-}
-
 // Returns the turn whose passage is to be handed on, unless it's unfinished or someone has it.
 fn free_passage(db: State, relay_id: Str, source_id: Str) -> Turn {
   claim if db.is_valid() {
@@ -221,7 +215,7 @@ export mutation drop(user: User, edit db: State, edit tx: Tx, relay_id: Text, pl
   // This would keep `run_out` from handing the passage on.
   if turn.is_overdue(tx.now) { fail calls.invalid("That turn has just run out of time.") }
   cut_short(edit db, tx.now, relay_id, player_id)
-  tell_host(db, edit tx, relay_id)
+  notices.tell_host(db, edit tx, relay_id, :stalled)
 }
 
 // Ends a turn whose deadline has come, and hands what it received to the suggested player, if any.

@@ -1,15 +1,19 @@
 // Plays random steps, fair and unfair, on the server and on a plain model of NOTES.md. They have to
-// agree on which are accepted, and on all that each player then sees.
+// agree on which are accepted, and on all that each player then sees. The model counts whole days
+// of March, since every step is taken just after 09:00 UTC.
 import calls { Edit, Seen }
 import random
-import server/scenarios { kill, start }
+import time
+import server/scenarios { Checkpoint, checkpoint, kill, start, wait }
 import ./access { Clue }
 import ./account { signed_in }
-import ./club { Member, member }
+import ./club { Member, march_day, member }
+import ./deadlines { ExtraDays }
 import ./languages { set_parent }
 import ./main { play }
 import ./passages { Desk, Writing }
-import ./state { TurnStatus }
+import ./state { TurnDays, TurnStatus }
+import ./absences
 import ./knowledge
 import ./languages
 import ./lineup
@@ -37,8 +41,21 @@ type Step =
   | end
   | set_disabled(player: Int, is_disabled: Bool)
   | restart
+  | set_turn_days(TurnDays?)
+  | extend(player: Int, days: ExtraDays)
+  | go_away(first: Int, last: Int)
+  | stay_home
+  | next_day
 
-data Stop { player: Int, source: Int?, status: TurnStatus = :writing }
+data Stop {
+  player: Int,
+  source: Int?,
+  status: TurnStatus = :writing,
+  deadline: Int? = none,
+  ran_out: Bool = false,
+}
+
+data Absence { player: Int, first: Int, last: Int }
 
 data Model {
   parents: List<Int?> = List.filled(players, none),
@@ -49,6 +66,16 @@ data Model {
   stops: List<Stop> = [Stop { player: host, source: none }],
   has_ended: Bool = false,
   disabled: List<Int> = [],
+  today: Int = 1,
+  turn_days: TurnDays? = none,
+  absences: List<Absence> = [],
+
+  // These two start afresh at each hand-over.
+  was_stuck: Bool = false,
+  was_host_told: Bool = false,
+
+  unstuck_mails: Int = 0,
+  reminders: Int = 0,
 }
 
 fn Model.ancestors(self, language: Int) -> List<Int> {
@@ -70,6 +97,26 @@ fn Model.eligible(self, language: Int) -> List<Int> {
   @waiting.filter(player => not @knows_a_relative(player, language))
 }
 
+fn Model.is_away(self, player: Int, day: Int) -> Bool {
+  for turn_day in day..=day + (@turn_days else 0) {
+    if @absences.any(it => it.player == player and it.first <= turn_day <= it.last) { return true }
+  }
+
+  false
+}
+
+fn Model.free_from(self, player: Int) -> Int {
+  var day = @today
+  while @is_away(player, day) { day += 1 }
+  day
+}
+
+fn Model.takers(self, language: Int) -> List<Int> {
+  @eligible(language).filter(player => not @is_away(player, @today))
+}
+
+fn Model.deadline(self) -> Int? { @stops.first_where(it => it.status == :writing)?.deadline }
+
 fn Model.with_status(self, status: TurnStatus) -> List<Int> {
   @stops.filter(stop => stop.status == status).map(stop => stop.player)
 }
@@ -86,13 +133,41 @@ fn Model.close_turn(edit self, status: TurnStatus) {
 
 fn Model.begin_turn(edit self, source: Int, player: Int) {
   @waiting.retain(it => it != player)
-  @stops.push(Stop { player, source })
+  @stops.push(Stop { player, source, deadline: @turn_days.map(days => @today + days) })
+  (@was_stuck, @was_host_told) = (false, false)
+}
+
+// The model doesn't break ties, so it's told whom the server has chosen, and tests that choice.
+fn Model.keep_deadline(edit self, chosen: Int?) {
+  if @deadline() == @today + 1 and not @disabled.has(@newest()) { @reminders += 1 }
+  if @deadline() != @today { return }
+  for edit stop in @stops { stop.ran_out = stop.ran_out or stop.status == :writing }
+  @close_turn(:dropped)
+  source = @newest()
+  expect (chosen is none) == @takers(source).is_empty()
+  player = chosen else return
+  expect @takers(source).has(player) and @reach_from(player, @waiting) == @longest_order(source)
+  @begin_turn(source, player)
+}
+
+fn Model.watch_passage(edit self) {
+  if @has_ended or @holder() is not none { return }
+  if @takers(@newest()).is_empty() {
+    @was_stuck = true
+  } else if @was_stuck and not @was_host_told {
+    @was_host_told = true
+    if not @disabled.has(host) { @unstuck_mails += 1 }
+  }
 }
 
 fn Model.allows(self, actor: Int, step: Step) -> Bool {
   match step {
-    :restart => true
+    :restart | :next_day => true
     _ if @disabled.has(actor) => false
+    :go_away(first, last) => first <= last
+      and @today <= last
+      and @absences.count(it => it.player == actor and @today <= it.last) < 10
+    :stay_home => true
     :set_disabled(player, _) => actor == staff and player != staff
     :set_known(language, is_known) => is_known or language != actor or not @is_invention[actor]
     :set_parent(parent) => not @ancestors(parent else return true).has(actor)
@@ -106,22 +181,20 @@ fn Model.allows(self, actor: Int, step: Step) -> Bool {
     _ if @has_ended => false
     :sign_up => @is_invention[actor] and not @stops.any(it => it.player == actor)
     :remove(player) => [player, host].has(actor) and not @stops.any(it => it.player == player)
+    :set_turn_days(_) => actor == host
+    :extend(player, _) => actor == host and @holder() == player and @deadline() is not none
     :write(_) => @holder() == actor
     :pass_on(next) => {
       own = @writings[actor]
       is_ready = own.text != "" and own.meaning != "" and own.word_list != ""
-      is_fair = if next is some(it) {
-        @eligible(actor).has(it)
-      } else {
-        @eligible(actor).is_empty()
-      }
+      is_fair = if next is some(it) { @takers(actor).has(it) } else { @takers(actor).is_empty() }
 
       @holder() == actor and is_ready and is_fair
     }
     :hand_on(source, next) => [source, host].has(actor)
       and @holder() is none
       and @newest() == source
-      and @eligible(source).has(next)
+      and @takers(source).has(next)
     :drop(player) => [player, host].has(actor)
       and player != host
       and (@holder() == player or @with_status(:dropped).has(player))
@@ -132,6 +205,13 @@ fn Model.allows(self, actor: Int, step: Step) -> Bool {
 fn Model.apply(edit self, actor: Int, step: Step) {
   match step {
     :restart => {}
+    :next_day => @today += 1
+    :set_turn_days(days) => @turn_days = days
+    :extend(_, days) => for edit stop in @stops {
+      if stop.status == :writing { stop.deadline = stop.deadline.map(it => it + days) }
+    }
+    :go_away(first, last) => @absences.push(Absence { player: actor, first, last })
+    :stay_home => @absences.retain(it => it.player != actor)
     :set_disabled(player, true) => {
       @disabled.push(player)
       if not @has_ended { @waiting.retain(it => it != player) }
@@ -161,14 +241,23 @@ fn Model.apply(edit self, actor: Int, step: Step) {
 // Tries every order.
 fn Model.most_reached(self, language: Int, left: [Int]) -> Int {
   takers = left.filter(player => not @knows_a_relative(player, language))
-  takers.map(player => 1 + @most_reached(player, left.filter(it => it != player))).max() else 0
+  takers.map(player => @reach_from(player, left)).max() else 0
+}
+
+fn Model.reach_from(self, player: Int, left: [Int]) -> Int {
+  1 + @most_reached(player, left.filter(it => it != player))
+}
+
+// Only the first player has to be at home.
+fn Model.longest_order(self, language: Int) -> Int {
+  @takers(language).map(player => @reach_from(player, @waiting)).max() else 0
 }
 
 // ## The real relay
 
 const names: List<Text> = ["Ann", "Bo", "Cy", "Di", "Ed"]
 
-data Relay { id: Text, members: List<Member> }
+data Relay { id: Text, members: List<Member>, since: Checkpoint }
 
 // Fails if the server refuses the step.
 fn Relay.send(edit self, model: Model, actor: Int, step: Step) {
@@ -177,6 +266,13 @@ fn Relay.send(edit self, model: Model, actor: Int, step: Step) {
     :restart => {
       kill()
       start([])
+    }
+    :next_day => wait(24h)
+    :set_turn_days(days) => me.set_turn_days(@id, days)
+    :extend(player, days) => me.extend(@id, ids[player], days)
+    :go_away(first, last) => me.go_away(first, last)
+    :stay_home => for it in me.client.send(Server.absences.mine()) {
+      me.client.send(Server.absences.remove(it.id))
     }
     :set_known(language, is_known) =>
       me.client.send(Server.knowledge.set_known(@members[language].language_id, is_known))
@@ -208,7 +304,18 @@ fn Relay.number_of(self, id: Str) -> Int {
   @members.find_where(it => it.id == id) else panic("a stranger")
 }
 
+fn day_of(date: time.Date) -> Int { 1 + time.days_between(march_day(1), date) }
+
+fn Relay.holder(self) -> Int? {
+  open = @members[staff].progress(@id).turns.first_where(it => it.status is :writing)
+  open.map(it => @number_of(it.player.id))
+}
+
 fn Relay.compare(self, model: Model, viewer: Int) {
+  mails = @since.outgoing_calls("MAIL")
+  expect mails.count(it => it.contains("This is a reminder")) == model.reminders
+  expect mails.count(it => it.contains("but now someone can")) == model.unstuck_mails
+
   if model.disabled.has(viewer) { return }
   me = @members[viewer]
   source =
@@ -223,8 +330,9 @@ fn Relay.compare(self, model: Model, viewer: Int) {
 
   progress = me.progress(@id)
   expect progress.waiting.map(it => @number_of(it.id)) == model.waiting
-  expect progress.turns.map(it => (@number_of(it.player.id), it.status))
-    == model.stops.map(it => (it.player, it.status))
+  expect progress.turns.map(it => (@number_of(it.player.id), it.status, it.ran_out))
+    == model.stops.map(it => (it.player, it.status, it.ran_out))
+  expect me.deadline(@id).map(it => day_of(time.date(it))) == model.deadline()
 
   revealed = model.with_status(:passed).filter(_ => model.has_ended)
   expect me.client.send(Server.story.chapters(@id))
@@ -243,7 +351,15 @@ fn Relay.compare_lineup(self, model: Model, viewer: Int, upcoming: lineup.Lineup
   )
   expect listed.sorted() == model.waiting.sorted().map(it => (it, model.eligible(newest).has(it)))
   expect @number_of(upcoming.latest.id) == newest
-  expect upcoming.planned.size == model.most_reached(newest, model.waiting)
+  expect upcoming.planned.size == model.longest_order(newest)
+  for it in upcoming.planned + upcoming.left_out {
+    free_from = it.away?.free_from.map(day_of) else model.today
+    expect free_from == model.free_from(@number_of(it.player.id))
+  }
+
+  by_freedom = model.eligible(newest).sorted_by(it => model.free_from(it))
+  expect upcoming.free_first.map(it => @number_of(it.player.id))
+    == if model.takers(newest).is_empty() { by_freedom.first() } else { none }
   expect upcoming.suggested_id == upcoming.planned.first()?.player.id
   expect upcoming.may_hand_on == (model.holder() is none and [newest, host].has(viewer))
 
@@ -258,12 +374,13 @@ fn Relay.compare_lineup(self, model: Model, viewer: Int, upcoming: lineup.Lineup
 fn Model.random_step(self, edit rng: random.Rng, number: Int, is_late: Bool) -> (Int, Step) {
   (anyone, other) = (rng.below(players), rng.below(players))
   author = if rng.below(4) == 0 { anyone } else { @newest() }
-  next = if rng.below(3) == 0 { some(other) } else { @eligible(author).first() }
+  next = if rng.below(3) == 0 { some(other) } else { @takers(author).first() }
+  first_day = max(1, @today + rng.below(6) - 2)
   helper = [anyone, author, host][rng.below(3)]
   writing = (author, Step.write(random_writing(edit rng, number)))
   passing = (author, Step.pass_on(next))
   handing = (helper, Step.hand_on(author, next else other))
-  match rng.below(35) {
+  match rng.below(52) {
     0..=5 => (anyone, :sign_up)
     6 => (anyone, :remove(other))
     7..=8 => (anyone, :set_known(other, rng.below(3) == 0))
@@ -277,6 +394,11 @@ fn Model.random_step(self, edit rng: random.Rng, number: Int, is_late: Bool) -> 
     17..=18 => (staff, :set_disabled(@disabled.first() else other, false))
     19..=20 => ([anyone, other, staff][rng.below(3)], :withdraw_credit(other))
     21..=22 => ([anyone, staff][rng.below(2)], :credit(@is_invention.find(false) else other))
+    23..=24 => (helper, :set_turn_days(TurnDays.of(rng.below(4) + 1)))
+    25..=26 => (helper, :extend(author, if rng.below(3) == 0 { 2 } else { 1 }))
+    27..=29 => (anyone, :go_away(first_day, max(1, first_day + rng.below(5) - 1)))
+    30 => (anyone, :stay_home)
+    31..=39 if @today < 24 => (anyone, :next_day)
     _ if @holder() is none => handing
     _ if @writings[author] == Writing {} => writing
     else => passing
@@ -302,15 +424,16 @@ test "the server agrees with a plain model of a relay" (seed: u32) with scenario
       member("Ed", "Yun"),
     ]
     signed_in("admin").send(Server.people.set_role(members[staff].id, :staff))
-    var relay = Relay { id: members[host].start("The Fox"), members }
+    var relay = Relay { id: members[host].start("The Fox"), members, since: checkpoint() }
     var model = Model {}, rng = random.new(seed)
-    for number in 0..=100 {
+    for number in 0..=150 {
       (actor, step) = match number {
-        92 => (staff, Step.set_disabled(host, rng.below(2) == 0))
-        93 => (rng.below(players), Step.end)
-        94 => (staff, Step.end)
-        95 => (host, Step.end)
-        else => model.random_step(edit rng, number, number > 75)
+        0 => (host, Step.set_turn_days(TurnDays.of(rng.below(3) + 1)))
+        142 => (staff, Step.set_disabled(host, rng.below(2) == 0))
+        143 => (rng.below(players), Step.end)
+        144 => (staff, Step.end)
+        145 => (host, Step.end)
+        else => model.random_step(edit rng, number, number > 115)
       }
 
       is_accepted = {
@@ -324,6 +447,13 @@ test "the server agrees with a plain model of a relay" (seed: u32) with scenario
 
       expect (number, actor, step, is_accepted) == (number, actor, step, model.allows(actor, step))
       if is_accepted { model.apply(actor, step) }
+      wait(3s)  // for the server's own steps and mail
+      model.watch_passage()
+      if step is :next_day {
+        model.keep_deadline(relay.holder())
+        model.watch_passage()
+      }
+
       relay.compare(model, number % players)
     }
 

@@ -23,10 +23,9 @@ pub fn State.would_miss_turn(self, relay_id: Str, player_id: Str, now: ChangeTim
   claim result == @is_away(relay_id, player_id, now)
 
   until = @relays.get(relay_id)?.deadline_from(now) else now
-  @absences.all()
-    .under(player_id)
-    .values()
-    .any(it => it.first_day.start_of_day() <= until and not it.is_over(now))
+  @absences.all().under(player_id).keys().any(key => {
+    @absences.get(key) is some(it) and it.first_day.start_of_day() <= until and not it.is_over(now)
+  })
 }
 
 // Returns the first day, from `now` on, on which a player wouldn't be away for a turn in this

@@ -122,6 +122,10 @@ export query next(user: User, db: State, now: Now, relay_id: Text) -> Lineup? {
   (latest_id, turn) = db.latest_turn(relay_id) else panic("the opening is only dropped at the end")
   candidates = candidates_for(user.id, db, relay_id, turn.language_id, now)
   planned = plan(db, candidates)
+  prove if planned.is_empty() {
+    every player_id: Text { not can_take(db, relay_id, turn.language_id, player_id, now) }
+  }
+
   Lineup {
     latest: relays.player(user.id, db, latest_id, turn.language_id),
     suggested_id: matching.suggestion(
@@ -141,6 +145,12 @@ export query next(user: User, db: State, now: Now, relay_id: Text) -> Lineup? {
 
 // Returns the player whom `next` would suggest for a passage in this language.
 pub fn suggested_id(db: State, relay_id: Str, language_id: Str, now: Now) -> Text? {
+  claim if result is some(player_id) {
+    can_take(db, relay_id, language_id, player_id, now)
+  } else {
+    every player_id: Text { not can_take(db, relay_id, language_id, player_id, now) }
+  }
+
   planned = plan(db, candidates_for("", db, relay_id, language_id, now))
   matching.suggestion(db, relay_id, language_id, now, planned.first()?.player.id)
 }

@@ -55,7 +55,20 @@ pub fn remove_disabled(edit db: State, accounts: Members) {
       }
   }
 
-  for key in db.waiting.all().keys() {
+  keys = db.waiting.all().keys()
+  for done, key in keys {
+    invariant identical(db.relays, (old db).relays)
+    invariant every other: (Text, Text) {
+      db.waiting.row(other)
+        == if keys[..done].has(other)
+            and not db.has_ended(other.0)
+            and state.is_disabled(accounts, other.1) {
+              none
+            } else {
+              (old db).waiting.row(other)
+            }
+    }
+
     if not db.has_ended(key.0) and state.is_disabled(accounts, key.1) { db.waiting.remove(key) }
   }
 }

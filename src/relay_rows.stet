@@ -48,6 +48,7 @@ pub fn Turn.is_overdue(self, now: Moment) -> Bool {
   @status == :writing and @deadline is some(deadline) and deadline <= now
 }
 
+// It was cut short when it was already overdue.
 pub fn Turn.ran_out(self) -> Bool {
   @status == :dropped and @deadline is some(deadline) and @ended_at is some(end) and deadline <= end
 }
@@ -383,7 +384,8 @@ fn each_deadline_has_one_reminder(before: State, after: State, time: Moment) -> 
     turn = now else return true
     deadline = turn.deadline else return true
     if was?.deadline != deadline { return not turn.is_reminded }
-    was?.is_reminded == turn.is_reminded or (turn.is_reminded and deadline - 24h <= time < deadline)
+    was?.is_reminded == turn.is_reminded
+      or if turn.is_reminded { deadline - 24h <= time < deadline } else { time < deadline - 24h }
   })
 }
 

@@ -128,6 +128,16 @@ export mutation hand_on(
 }
 
 fn begin_turn(edit db: State, edit tx: Tx, relay_id: Str, source_id: Str, player_id: Str) {
+  // Nobody comes home to find that their time was running on a day that they'd listed.
+  claim if succeeds and db.turns.row((relay_id, player_id)) is some(turn) {
+    every id: Text, moment: Moment {
+      if db.absences.row((player_id, id)) is some(absence)
+          and turn.began_at <= moment <= (turn.deadline else turn.began_at) {
+        moment < absence.first_day.start_of_day() or absence.last_day.start_of_day() + 24h <= moment
+      }
+    }
+  }
+
   source = free_passage(db, relay_id, source_id)
   key = (relay_id, player_id)
   if not db.waiting.has(key) or db.turns.has(key) {
@@ -220,6 +230,23 @@ export mutation drop(user: User, edit db: State, edit tx: Tx, relay_id: Text, pl
 
 // Ends a turn whose deadline has come, and hands what it received to the suggested player, if any.
 pub fn run_out(edit db: State, edit tx: Tx, relay_id: Str, player_id: Str) {
+  spec late = (old db).turns.row((relay_id, player_id))
+  claim if late?.is_overdue(tx.now) != true { identical(db, old db) }
+  claim if succeeds and (old db).is_valid() and late?.is_overdue(tx.now) == true {
+    db.turns.row((relay_id, player_id))?.ran_out() == true
+  }
+
+  // The passage waits only if nobody could take it.
+  claim if succeeds
+      and (old db).is_valid()
+      and late?.is_overdue(tx.now) == true
+      and late?.source_id is some(source_id)
+      and (old db).turns.row((relay_id, source_id)) is some(source) {
+    (any next_id: Text { holds_passage(db, relay_id, next_id, source_id) }) or every next_id: Text {
+      not matching.can_take(old db, relay_id, source.language_id, next_id, tx.now)
+    }
+  }
+
   turn = db.turns.get((relay_id, player_id)) else return
   if not turn.is_overdue(tx.now) or db.has_ended(relay_id) { return }
   source_id = turn.source_id else panic("the opening has no deadline")

@@ -3,7 +3,7 @@ import time
 import server/backend { Now, User }
 import ./access
 import ./kinship
-import ./matching { can_take, knows_a_relative }
+import ./matching { can_take, is_eligible, knows_a_relative }
 import ./planner
 import ./relays { Player }
 import ./state { State }
@@ -48,6 +48,17 @@ spec fn Lineup.suggests_fairly(self, db: State, relay_id: Text, now: Moment) -> 
   } else {
     every player_id: Text {
       not can_take(db, relay_id, @latest.language_id, player_id, now)
+    }
+  }
+}
+
+// With no suggestion, it names an eligible player to wait for, unless there's none.
+spec fn Lineup.tells_away_from_ineligible(self, db: State, relay_id: Text) -> Bool {
+  if @free_first is some(it) {
+    @suggested_id is none and is_eligible(db, relay_id, @latest.language_id, it.player.id)
+  } else {
+    @suggested_id is not none or every player_id: Text {
+      not is_eligible(db, relay_id, @latest.language_id, player_id)
     }
   }
 }
@@ -117,6 +128,8 @@ export query next(user: User, db: State, now: Now, relay_id: Text) -> Lineup? {
     (lineup.holder_conflict is not none) == holds_a_relative(db, relay_id, lineup.latest.id)
   }
 
+  claim if succeeds and result is some(lineup) { lineup.tells_away_from_ineligible(db, relay_id) }
+
   relay = access.relay(db, user, relay_id)
   if relay.ended_at is not none { return none }
   (latest_id, turn) = db.latest_turn(relay_id) else panic("the opening is only dropped at the end")
@@ -177,6 +190,12 @@ fn candidates_for(
 
 // The candidates are in the queue's order, so a tie goes to the longest wait.
 fn free_first(candidates: [Candidate]) -> Candidate? {
+  claim if result is some(first) {
+    candidates.has(first) and first.conflict is none
+  } else {
+    every it in candidates { it.conflict is not none }
+  }
+
   candidates
     .filter(it => it.conflict is none)
     .min_by(it => (it.away?.free_from is none, it.away?.free_from?.day_number() else 0))

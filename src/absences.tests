@@ -219,7 +219,7 @@ test "a player adds an absence, is told why another won't do, and removes the fi
     with test_tabs {
   play(() => {
     tab = member("Bo", "Oru").client.open_tab("/")
-    tab.click("Away dates")
+    tab.click("Away")
     expect tab.screen().contains("Both days are included, and are in UTC.")
     for (first_day, last_day) in [(4, 10), (9, 8)] {
       tab.type("First day", "{march_day(first_day)}")

@@ -35,7 +35,7 @@ pub view MoreTime(relay_id: Text, turn: ShownTurn, on.close) {
       }
     >
       <h2>"Give {turn.player.name} more time"</h2>
-      <p class="muted"><Due deadline={turn.deadline}/> " A deadline can't be moved back again."</p>
+      <p class="muted"><Due deadline={turn.deadline}/> " An extension can't be undone."</p>
       <Field label="Days to add" name="days" inputmode="numeric" required autofocus/>
       <footer>
         <button class="primary">"Extend the deadline"</button>

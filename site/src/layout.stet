@@ -46,7 +46,7 @@ pub view Shell(children: view()) in Layout {
           <Icon name={icons.network}/>"Catalog"
         </a>
         <a href="/away" aria-current={if @section == "away" { "page" }}>
-          <Icon name={icons.calendar_off}/>"Away dates"
+          <Icon name={icons.calendar_off}/>"Away"
         </a>
       </nav>
       <menus.Menu class="ghost" aria-label="Account menu">

@@ -63,10 +63,10 @@ view TurnRow(relay: Progress, turn: ShownTurn) {
         </button>
       </span>
     }
+    if @is_extending and turn.deadline is not none {
+      <MoreTime relay_id={relay.id} turn={turn} on.close={@is_extending = false}/>
+    }
   </li>
-  if @is_extending and turn.deadline is not none {
-    <MoreTime relay_id={relay.id} turn={turn} on.close={@is_extending = false}/>
-  }
 }
 
 fn take_back(relay_id: Text, player: Player) {

@@ -2,8 +2,10 @@
 """Plays the largest relay on the built server: a full queue, and passages of the greatest length.
 
 It follows each suggestion, and checks it against its own idea of who is related. Then it asks for
-a suggestion from the deepest catalog that those players can make.
+a suggestion from the deepest catalog that those players can make, and leaves a passage stuck there.
+Every player lists all the absences that they may.
 """
+import datetime
 import http.client
 import json
 import os
@@ -14,6 +16,8 @@ import time
 PORT = int(os.environ["PORT"])
 MAX_WAITING = 60
 MAX_KEPT, MAX_KNOWN = 200, 300
+MAX_ABSENCES, MAX_DAYS = 10, 30
+TODAY = datetime.datetime.now(datetime.timezone.utc).date()
 LONGEST = {
     "text": "ŋa " * 1_666,
     "meaning": "é" * 5_000,
@@ -67,8 +71,21 @@ def register(players):
         player.language = player.call("languages/add", is_invention=True, details=details)
 
 
+def day(number):
+    return str(TODAY + datetime.timedelta(days=number))
+
+
+def list_absences(players):
+    """The first is too far off for any turn, and no turn would fit between two of them."""
+    for player in players:
+        for number in range(MAX_ABSENCES):
+            first = 40 + 20 * number
+            player.absence = player.call("absences/add", first_day=day(first), last_day=day(first + 5))
+
+
 def play(host, waiting, latecomer):
-    relay = host.call("relays/start", details={"title": "Largest"}, language_id=host.language)
+    details = {"title": "Largest", "turn_days": MAX_DAYS}
+    relay = host.call("relays/start", details=details, language_id=host.language)
     for player in waiting:
         player.call("queue/sign_up", relay_id=relay, language_id=player.language)
     try:
@@ -88,6 +105,8 @@ def play(host, waiting, latecomer):
         slowest = max(slowest, time.monotonic() - began)
         holder.call("turns/pass_on", relay_id=relay, seen=LONGEST, next_id=lineup.get("suggested_id"))
         following = by_name.pop(lineup["planned"][0]["player"]["name"]) if lineup["planned"] else None
+        if following:
+            host.call("deadlines/extend", relay_id=relay, player_id=lineup["suggested_id"], days=MAX_DAYS)
         assert not (following and following.is_romance and holder.is_romance)
         holder = following
 
@@ -120,7 +139,8 @@ def deepen(players):
 
 
 def suggest_from_deep_catalog(host, waiting):
-    relay = host.call("relays/start", details={"title": "Deepest"}, language_id=host.language)
+    details = {"title": "Deepest", "turn_days": MAX_DAYS}
+    relay = host.call("relays/start", details=details, language_id=host.language)
     for player, language in zip(waiting, deepen(waiting)):
         player.call("queue/sign_up", relay_id=relay, language_id=language)
     began = time.monotonic()
@@ -129,6 +149,24 @@ def suggest_from_deep_catalog(host, waiting):
     # Anyone can take the host's language, but after that they all know the family.
     assert (len(lineup["planned"]), len(lineup["left_out"])) == (1, MAX_WAITING - 1), lineup
     print(f"the deepest catalog's suggestion took {(time.monotonic() - began) * 1000:.0f} ms")
+    return relay
+
+
+def unstick(host, waiting, relay):
+    """Everyone is away, until the last in the queue changes their mind."""
+    for player in waiting:
+        player.call("absences/remove", id=player.absence)
+        player.absence = player.call("absences/add", first_day=day(0), last_day=day(20))
+    blank = host.call("passages/desk", relay_id=relay)["own"]
+    host.call("passages/save", relay_id=relay, change={"was": blank, "now": LONGEST})
+    host.call("turns/pass_on", relay_id=relay, seen=LONGEST, next_id=None)
+    first = host.call("lineup/next", relay_id=relay)["free_first"]
+    assert (first["player"]["name"], first["away"]["free_from"]) == (waiting[0].name, day(206)), first
+
+    began = time.monotonic()
+    waiting[-1].call("absences/remove", id=waiting[-1].absence)
+    wait_for_log("but now someone can")
+    print(f"the host heard that it was unstuck after {(time.monotonic() - began) * 1000:.0f} ms")
 
 
 def main():
@@ -143,8 +181,10 @@ def main():
         for player in players:
             player.join()
         register(players)
+        list_absences(players)
         play(players[0], players[1:-1], players[-1])
-        suggest_from_deep_catalog(players[0], players[1:-1])
+        relay = suggest_from_deep_catalog(players[0], players[1:-1])
+        unstick(players[0], players[1:-1], relay)
     finally:
         server.terminate()
         server.wait()

@@ -7,6 +7,9 @@
 - **Should a passage that was already stuck and then gained a player, all before this release, get a
   mail?** It doesn't, since nothing recorded that it was stuck. One that's still stuck at the first
   start does, once someone can take it.
+- **Does it matter that a host can work out when a waiting player's absence begins?** Changing the
+  turn length changes who is shown as away, up to 30 days ahead. That follows from the rule for being
+  away, so it's left.
 
 ## Rules that always hold
 Matching
@@ -119,12 +122,14 @@ Deadlines
   server. Enabling them doesn't put them back, but they may sign up again. A turn that they hold
   stays until it's taken back or runs out.
 - Ending a relay cuts short a turn that's still open, and cancels its deadline and reminder.
+- Deadlines are kept, and the text moves on, even while the host is disabled. Nobody is mailed while
+  they're disabled.
 - Mail goes to a player who is handed the text or given more time, to the host when a player leaves
   it with nobody, to the late player and the host when a turn runs out, and to everyone in a relay
   when it ends.
 - When a locked passage that nobody could take gains someone who can, the host is mailed within an
   hour, whatever the reason, and even if it was their own doing. That happens at most once between
-  hand-overs.
+  hand-overs. The mail is dropped if the passage is handed on, or the relay ends, before it's sent.
 - The drift chart counts the different words of the opening's meaning that a later meaning has,
   leaving out small English words such as "the".
 - An account may start 20 relays in any 24 hours, whether or not they've ended. A start stops

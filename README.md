@@ -6,6 +6,10 @@ suggests who goes next, so that nobody gets a relative of a language they know, 
 that as few as possible are stranded. When the host ends the relay, everyone sees how the story
 drifted.
 
+A host can give each turn a deadline. Its player is reminded a day before, and if they stay silent
+the text moves on by itself. Players list the days that they're away, and keep their place
+meanwhile.
+
     stet run --watch    # serves it at http://127.0.0.1:8081, and prints the mail that it would send
     stet test           # checks the code and runs its tests, which need Node 22.15 and Chromium
     stet prove          # proves the claims
@@ -21,7 +25,14 @@ The proofs are about the server's calls that return, and take the store's word f
 **No mutation can break these,** including any that's added later. Each save also checks them.
 - At the moment that someone is handed a passage, its language shares no ancestor with any that
   they're listed as knowing, at any depth of the catalog. Only they can add to that list.
-- Nobody is handed a passage while their account is disabled.
+- Nobody is handed a passage while their account is disabled, or if an absence of theirs overlaps the
+  time from then until that turn's deadline. Only they can change their absences, and they can't add
+  an eleventh.
+- A turn's deadline is its hand-over plus the relay's turn length at that moment, and the opening has
+  none. It never moves earlier, and only the host moves it, before it has come.
+- No turn runs out before its deadline, and nothing is saved or passed on from then on.
+- A passage is handed on only by its author or the host, or as its holder's deadline has come. Every
+  rule here covers that hand-over too.
 - A turn goes only to a player who signed themselves up with a language of their own, and follows a
   passage that was passed on. Nobody has two turns in one relay, and at most 60 wait.
 - Only its author writes a passage or passes it on, and it never changes after that.
@@ -43,9 +54,13 @@ won't start on data that breaks one. src/validity.stet has them all.
 **The queries give these answers** from such data.
 - The lineup is for the newest passage's language. It lists each waiting player once, with a
   conflict exactly when they know a relative of that language, and warns exactly when the holder
-  knows a relative of what they were handed. Which languages a conflict names is only tested.
-- The suggested player is waiting and eligible, and there's no suggestion only if nobody is. They're
-  first in the suggested order, in which nobody knows a relative of the language before theirs.
+  knows a relative of what they were handed. It shows a player as away exactly when they are. Which
+  languages a conflict names, and the day that someone is free from, are only tested.
+- The suggested player is waiting, eligible and not away, and there's no suggestion only if nobody
+  is. They're first in the suggested order, in which nobody knows a relative of the language before
+  theirs.
+- The lineup names an eligible player to wait for exactly when there are some and all are away. That
+  it's the one who is free first is only tested.
 - A desk has exactly the text, word list and notes that its player was handed, and what they've
   saved. It has nothing of any other passage, and nothing of what anyone else's means.
 - The story is empty until the relay has ended. Then it has every passage that was passed on and no
@@ -54,15 +69,21 @@ won't start on data that breaks one. src/validity.stet has them all.
   aren't ruled out.
 
 **These requests are accepted exactly when they're fair:** signing up, passing a passage on, handing
-on one that nobody holds, ending a relay, and withdrawing a credit. So any eligible player who isn't
-disabled can be chosen, and then holds that passage. The host can always show the story, and so can
-staff while the host is disabled. What's locked is what its author saw. A language whose credit is
-withdrawn keeps the rest of its entry, and is known by the same players. Whether a passage is ready
-is left to share/readiness.stet, which is only tested.
+on one that nobody holds, extending a deadline, ending a relay, and withdrawing a credit. So any
+eligible player who isn't away or disabled can be chosen, and then holds that passage. An extension
+adds just the days that were asked for. The host can always show the story, and so can staff while
+the host is disabled. What's locked is what its author saw. A language whose credit is withdrawn
+keeps the rest of its entry, and is known by the same players. Whether a passage is ready is left to
+share/readiness.stet, which is only tested.
 
-**Once staff's request has left an account disabled, it's in no running relay's queue.** That the
-request disables it, and that it can't then sign up, are only tested. The suggestion goes by the
-queue alone, so that a disabled player isn't suggested rests on those.
+**The step that ends an overdue turn** changes nothing if the turn isn't overdue. Otherwise, if it
+succeeds, that turn has run out, and its passage is left waiting only if nobody could take it. That
+the step runs on time and succeeds, and picks the player whom the page suggests, are only tested.
+
+**Once staff's request has left an account disabled, it's in no running relay's queue.** The clean-up
+at a start removes just such players. That the request disables it, that it can't then sign up, and
+that a start runs the clean-up are only tested. The suggestion doesn't look at accounts, so that a
+disabled player isn't suggested rests on those.
 
 **The matcher goes by what people entered.** A new language is saved with the parent that was given.
 Saying that you know a language, or don't, changes that and nothing else on anyone's list. That a
@@ -73,7 +94,8 @@ from the check that a locked one isn't blank. That check is proved never to refu
 It doesn't follow a copy that the desk or the story has returned.
 
 ## What's only checked on every save, and tested
-A language isn't given a name that's already listed. Only staff set someone else's name.
+A language isn't given a name that's already listed. Only staff set someone else's name. Once a host
+has been told that a stuck passage can be taken, that isn't forgotten until the next hand-over.
 
 ## What's only tested
 - That other fair requests are accepted, and that a draft is saved as it was typed. src/model.tests
@@ -84,6 +106,9 @@ A language isn't given a name that's already listed. Only staff set someone else
   try every export. Two leave out ending the relay, and one handing on, which are meant to show it.
 - That no request panics. A search sends generated requests from 128 seeds, which is about six
   minutes of `stet test --thorough`. It can't withdraw an invitation, so a scene tests that.
+- Reminders, what each mail says and that none quotes a passage, and noticing that a stuck passage
+  has gained a player. The model counts reminders and that mail too.
+- Which absences are refused, and that others learn no more of one than when its player is free.
 - Accounts, races, lost replies, crashes and mail, and a relay of the largest size
   (test/full_relay.py).
 - That matching a player, and a start's check for loops, cost only a few readings of the catalog,
@@ -109,19 +134,22 @@ has its players join by themselves, so it only passes while anyone may.
 ## Where things are
 - src/ is the server. Start at state.stet, which lists the rules, and access.stet, which says who may
   see and do what. kinship.stet, matching.stet and planner.stet are the matcher, and src/proofs/ has
-  lemmas.
+  lemmas. deadlines.stet and stalls.stet have the work that happens by itself.
 - site/ is the page, which starts in site/src/app.stet. share/ has what both sides use.
 - The .tests files are the tests, and src/club.tests has the players that they share.
 - Admins give roles at /people, and can demote or disable each other. Staff can invite members and
   disable them.
 
-The page uses Stet's look, tree_view, data_table, diff_view, combobox, dialog, menus, tabs and toasts.
-The route is an ordered list of stops and the drift chart is a list of bars, so neither is a
-data_table. It leaves extra/sortable, since the order is worked out and not dragged, and extra/panes,
-since the desk's two halves scroll with the page and stack on a phone.
+The page uses Stet's look, tree_view, data_table, diff_view, combobox, dialog, menus, tabs and
+toasts. The route is an ordered list of stops, the drift chart is a list of bars, and a player's
+absences are ten lines at most, so none is a data_table. It leaves extra/sortable, since the order
+is worked out and not dragged, and extra/panes, since the desk's two halves scroll with the page and
+stack on a phone.
 
 ## Putting it online
 Stet's pages are experimental. After a change to the saved types, run `stet accept`. A new release may test the saved data as it first starts. If a row breaks a rule, it says so in its log, changes nothing and doesn't start (`stet doc STORE-RULES.invariants`).
+
+Back up before you first start the release that has deadlines, since earlier releases refuse its data. Deadlines go by the server's clock, and keep running while it's stopped.
 
 For a hosting service, run `stet release --verify --target x86_64-linux-gnu` and then `stet deploy docker`, which adds a Dockerfile and out/backup. Ship everything in out/, and give it these settings. `stet doc DEPLOY BACKUPS` has the rest.
 - HOST=0.0.0.0 serves other machines, and PORT is 8080 by default. HOSTS lists the names that people call it by, separated by commas, such as notes.example.com or a router's nas.lan or nas.fritz.box. The server refuses any other, apart from an address or a local name such as localhost.

@@ -104,7 +104,7 @@ has been told that a stuck passage can be taken, that isn't forgotten until the 
   waiting, and is compared with a plain search that far. Past 12, it's the best that was found.
 - That no other reply gives a passage away, to the host, an admin or a visitor. The tests for leaks
   try every export. Two leave out ending the relay, and one handing on, which are meant to show it.
-- That no request panics. A search sends generated requests from 128 seeds, which is about six
+- That no request panics. A search sends generated requests from 128 seeds, which is about ten
   minutes of `stet test --thorough`. It can't withdraw an invitation, so a scene tests that.
 - Reminders, what each mail says and that none quotes a passage, and noticing that a stuck passage
   has gained a player. The model counts reminders and that mail too.

@@ -72,15 +72,14 @@ test "only staff can tell what a member's email address is" with scenarios {
 fn pry(outsiders: [TestClient], relay: Str, author_id: Str, language_id: Str) {
   for outsider in outsiders {
     _ = outsider.post_call(Server.queue.sign_up(relay, language_id))
-    _ = outsider.post_call(Server.queue.remove(relay, author_id))
     _ = outsider.post_call(Server.turns.drop(relay, author_id))
     _ = outsider.post_call(Server.reset.set_password(author_id, "another-password"))
   }
 }
 
 // two_worlds only tries a write for which it has seen a request that works. So this club has
-// extended and given up a turn, removed an absence, set a password, and withdrawn and given a
-// credit.
+// extended and given up a turn, left a queue, removed an absence, set a password, and withdrawn and
+// given a credit.
 fn practiced_club() -> Club {
   club = new_club()
   _ = invited("flo")
@@ -90,6 +89,8 @@ fn practiced_club() -> Club {
   club.ann.pass(other, dog, club.cy.id)
   club.ann.extend(other, club.cy.id, 1)
   club.ann.drop(other, club.cy.id)
+  club.di.sign_up(other)
+  club.di.client.send(Server.queue.remove(other, club.di.id))
   club.di.client.send(Server.absences.remove(club.di.go_away(20, 21)))
   club.di.client.send(Server.languages.withdraw_credit(club.di.language_id))
   club.di.client.send(Server.languages.credit(club.di.language_id, club.di.id))

@@ -1,15 +1,10 @@
 # Notes
 
 ## Open questions
-- **Should a reminder go out if the server was stopped at its time, but is back before the
-  deadline?** It does, once, as the server starts. "No late reminder" is taken to mean none from the
-  deadline on.
-- **Should a passage that was already stuck and then gained a player, all before this release, get a
-  mail?** It doesn't, since nothing recorded that it was stuck. One that's still stuck at the first
-  start does, once someone can take it.
-- **Does it matter that a host can work out when a waiting player's absence begins?** Changing the
-  turn length changes who is shown as away, up to 30 days ahead. That follows from the rule for being
-  away, so it's left.
+- **Should a language's words include drafts and running relays?** The ticket leaves out no passage,
+  but rules 10 and 12 keep those secret. So each reader gets the words of just the passages that they
+  may already read: those that were revealed, their own, drafts included, and those they were handed.
+  Two readers can therefore see different words. The other choice is to show only revealed ones.
 
 ## Rules that always hold
 Matching
@@ -55,11 +50,19 @@ Deadlines
 18. A passage is handed on by itself only as its holder runs out of time, and that keeps every rule
     that a hand-over by hand does.
 
+A language's words
+
+19. Each word and meaning on a language's page is a line of a word list in that very language, in the
+    relay that's linked. None comes from a parent, a daughter, or its inventor's other languages.
+20. A passage that someone may not see makes no difference to the words that they're shown, nor to
+    their count, their order or what a search finds.
+21. Reading or searching the words changes nothing, not even who is listed as knowing the language.
+
 ## Who may do what
 | Who | May see | May do |
 |-|-|-|
 | A visitor | The welcome page | Join, and sign in |
-| Anyone signed in | The catalog, who knows which language, each relay's players and progress, and ended relays in full | Add languages, correct those they keep, withdraw their own credit, say which they know, list their own absences, sign up for a relay or leave its queue, and host one |
+| Anyone signed in | The catalog, who knows which language, the words of passages that they may see, each relay's players and progress, and ended relays in full | Add languages, correct those they keep, withdraw their own credit, say which they know, list their own absences, sign up for a relay or leave its queue, and host one |
 | The player who holds the text | The passage they received, with its word list and notes, and their own | Write their passage, pass it on, or give the turn up |
 | The host | No more than any other player | Write the opening, set the turn length, extend a deadline, hand on a passage that nobody holds, take the text back from a player, remove someone from the queue, and end the relay |
 | Staff and admins | No more of a relay than anyone else. Accounts, at /people | Correct any language or withdraw its credit, invite or disable people, and end a relay while its host is disabled. Admins give roles |
@@ -96,6 +99,14 @@ Deadlines
 - A mark next to a word is glossed as one of its letters, as in "!xa", if the word list spells it so.
 - A gloss of over 200 characters shows its first 200 and "…", even if it's made of several meanings.
   The word list shows each meaning whole.
+- An invented language's page has its words, and no other language's does. Each word has one row,
+  with each of its meanings once, whole, and beside each the relays that used it, once each. Words or
+  meanings are the same only if they're spelled exactly alike. With none, it says "No words yet."
+- Meanings and relays are in order of *first use*, which goes by when the relay was started, and then
+  by the line of the list. Rows are sorted by word, ignoring case and one leading hyphen of any shape,
+  and a tie goes to the first use. Accents count, in Unicode's order, so "á" comes after "z".
+- The words are shown 100 rows at a time. A search keeps the rows whose word or any meaning contains
+  just what's typed, spaces and accents included, ignoring case. The heading still counts all rows.
 - Words that a passage's word list leaves out are pointed out, but it can still be passed on.
 - A passage is locked with no next player only if nobody is eligible, or all who are eligible are
   away. In that case the page says who is free first and when, and a tie goes to the longest wait.
@@ -105,7 +116,8 @@ Deadlines
   in their mails in UTC.
 - The host extends a deadline by 1 to 30 whole days at a time, as often as they like.
 - The holder gets one reminder, 24 hours before each deadline. One that couldn't be sent at once is
-  dropped if the deadline has come or moved, or the turn has ended.
+  dropped if the deadline has come or moved, or the turn has ended. Otherwise, if the server was
+  stopped at its time, it goes as the server starts.
 - Within a minute of the deadline, or as a stopped server starts, the turn ends as if taken back, and
   the route says that its player ran out of time. The passage that they received goes to the
   suggested player, for a full turn. With no suggestion, it waits. From the deadline on, the turn
@@ -116,6 +128,7 @@ Deadlines
 - A player is *away for a turn* if an absence overlaps the time from now until the deadline that it
   would have, or with no turn length, the present moment. They keep their place in the queue. They're
   *free from* the first day on which that isn't so, which skips a gap that's too short for a turn.
+  By changing the turn length, a host can work out when an absence begins, up to 30 days ahead.
 - Someone whose turn is given up, taken back or runs out can't rejoin that relay, since they've seen
   its story. They can still read the passage that they received, and their own draft.
 - Disabling someone takes them out of every running relay's queue, and so does each start of the
@@ -130,6 +143,7 @@ Deadlines
 - When a locked passage that nobody could take gains someone who can, the host is mailed within an
   hour, whatever the reason, and even if it was their own doing. That happens at most once between
   hand-overs. The mail is dropped if the passage is handed on, or the relay ends, before it's sent.
+  There's none for a passage that was stuck and gained a player before the release that has deadlines.
 - The drift chart counts the different words of the opening's meaning that a later meaning has,
   leaving out small English words such as "the".
 - An account may start 20 relays in any 24 hours, whether or not they've ended. A start stops

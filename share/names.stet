@@ -13,6 +13,12 @@ pub fn name_key(name: Str) -> Text {
   unicode.name_key(unicode.words(visible).join(" "))
 }
 
+// Takes off one, whatever its shape.
+pub fn without_leading_hyphen(word: Str) -> Str {
+  first = word.first_chars(1)
+  if first.chars.any(c => plain_form(c) == '-') { word[first.size..] } else { word }
+}
+
 // A phone or a word processor puts these in for the plain ones.
 fn plain_form(c: Char) -> Char {
   match c {

@@ -91,7 +91,7 @@ pub fn open_turn(db: State, user: User, now: Moment, relay_id: Str) -> Turn {
 }
 
 // ## Passages
-// These two functions are the only ways for a reply to get at a passage, as main.stet claims.
+// These three functions are the only ways for a reply to get at a passage, as main.stet claims.
 
 // Returns a whole passage, if it's the user's own or has been revealed.
 pub fn passage(db: State, user: User, relay_id: Str, author_id: Str) -> Passage? {
@@ -123,4 +123,13 @@ pub fn received(db: State, user: User, relay_id: Str) -> Clue? {
   stored = try db.passages.get((relay_id, source_id))
   source = try stored.read(private_rows.read_as(source_id))
   Clue { text: source.text, word_list: source.word_list, notes: source.notes }
+}
+
+// Returns a passage's word list, if the user can read it at their desk or in the story.
+pub fn word_list(db: State, user: User, relay_id: Str, author_id: Str) -> Text? {
+  if db.turns.get((relay_id, user.id))?.source_id == author_id {
+    received(db, user, relay_id)?.word_list
+  } else {
+    passage(db, user, relay_id, author_id)?.word_list
+  }
 }

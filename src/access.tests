@@ -17,7 +17,9 @@ import ./absences
 import ./languages
 import ./people
 import ./queue
+import ./relays
 import ./reset
+import ./words
 
 // This fails if a user can see or change what's another's, or use what's only for staff. It finds
 // each export by itself. What the app is meant to share is listed here.
@@ -36,6 +38,7 @@ test "each route keeps users apart" with scenarios {
     :shared("/_calls/relays/running"),
     :shared("/_calls/relays/ended"),
     :shared("/_calls/story/chapters"),
+    :shared("/_calls/words/page"),
     :shared_input("/_calls/queue/sign_up", "relay_id"),
     :shared_input("/_calls/queue/remove", "relay_id"),
     :shared_input("/_calls/languages/add", "parent_id"),
@@ -67,10 +70,17 @@ test "only staff can tell what a member's email address is" with scenarios {
   })
 }
 
-// Sends the writes that two_worlds can't make up by itself, aimed at the turn of `author_id`. It
-// compares whatever each outsider gets back.
+// Sends the calls that two_worlds can't make up by itself, aimed at the turn of `author_id` and at
+// the words of the relay's languages. It compares whatever each outsider gets back.
 fn pry(outsiders: [TestClient], relay: Str, author_id: Str, language_id: Str) {
+  route = outsiders[0].send(Server.relays.one(relay)).turns
   for outsider in outsiders {
+    for turn in route {
+      for search in ["", "moon", "water"] {
+        _ = outsider.post_call(Server.words.page(turn.player.language_id, search, 1))
+      }
+    }
+
     _ = outsider.post_call(Server.queue.sign_up(relay, language_id))
     _ = outsider.post_call(Server.turns.drop(relay, author_id))
     _ = outsider.post_call(Server.reset.set_password(author_id, "another-password"))
@@ -185,6 +195,32 @@ test "a draft that wasn't passed on stays secret after the relay ends" with scen
     ann.end(relay, bo.id)
     pry(outsiders, relay, bo.id, ann.language_id)
   })
+}
+
+// One of the secret lists repeats a line that's already shown, and the other has a new word.
+test "a language's words, their count and a search give away nothing of a secret passage"
+    with scenarios {
+  set_time_limit(5m)
+  two_worlds.run(
+    play,
+    worlds => {
+      Club { ann, bo, cy, di, relay } = practiced_club()
+      earlier = bo.start("The Well")
+      bo.pass(earlier, dog, none)
+      bo.end(earlier, none)
+      for player in [copy bo, copy cy] { player.sign_up(relay) }
+      ann.pass(relay, fox, bo.id)
+      outsiders: List<TestClient> = [copy ann.client, copy di.client, signed_in("admin")]
+      _ = worlds.secretly_either(
+        owner: bo.client,
+        outsiders: outsiders,
+        () => passing(bo, relay, Writing { ..dog, word_list: "hemi = moon" }, cy.id),
+        () => passing(bo, relay, Writing { ..dog, word_list: "ama = water" }, cy.id),
+      )
+      pry(outsiders, relay, bo.id, di.language_id)
+    },
+    except: ["POST /_calls/turns/end_relay", "POST /_calls/turns/hand_on"],
+  )
 }
 
 // The invariants look inside a passage to see whether it's finished.

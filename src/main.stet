@@ -22,6 +22,7 @@ import ./secrecy
 import ./stalls
 import ./state { database }
 import ./story
+import ./words
 
 // Nothing else can look inside a saved passage. This doesn't cover a copy that they've returned.
 // The invariants only test that a locked one is finished, and are proved never to refuse a request.
@@ -32,8 +33,10 @@ claim never uses private_rows.read_as except [
 ]
 
 // Only these queries send anything that those two return. secrecy.stet has their proofs.
-claim never uses access.received except [passages.desk]
-claim never uses access.passage except [passages.own_writing, story.chapters]
+claim never uses access.received except [passages.desk, access.word_list]
+claim never uses access.passage except [passages.own_writing, story.chapters, access.word_list]
+claim never uses access.word_list except [words.sources_of]
+claim never uses words.sources_of except [words.page]
 
 fn main() {
   system.private_file_modes()  // so that this machine's other users can't read what it saves

@@ -18,6 +18,7 @@ import ./stalls
 import ./state { database }
 import ./story
 import ./turns
+import ./words
 
 // To keep one user from filling the server, add `calls_per_tenant` (`stet doc OVERLOAD`).
 pub fn config() -> http.Config {
@@ -41,6 +42,7 @@ pub fn add(edit router: backend.Router) {
   reset.add_routes(edit router)
   story.add_routes(edit router)
   turns.add_routes(edit router)
+  words.add_routes(edit router)
   backend.add_sign_out(edit router, database)
   router.background(() => account_mail.send_codes(database))
   router.background(() => account_mail.send_links(database))

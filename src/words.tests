@@ -1,0 +1,198 @@
+import calls { Edit }
+import server/scenarios { anonymous, kill, start, wait }
+import ./account { signed_in }
+import ./club { Club, Member, dog, fox, new_club, timed_club }
+import ./languages { Details, invent }
+import ./main { play }
+import ./passages { WordList, Writing }
+
+with scenarios
+
+fn listing(list: Str) -> Writing {
+  Writing { ..dog, word_list: WordList.of(list) else panic("too long") }
+}
+
+// Bo plays in Oru in two of Ann's relays. The Fox is started first, but his turn in it comes later,
+// and so does its end. Returns the club, whose relay is The Fox, and the id of The Well.
+fn after_two_relays() -> (Club, Text) {
+  club = new_club()
+  well = club.ann.start("The Well")
+  play_out(
+    club.ann,
+    club.bo,
+    well,
+    "hemi = month\nPuka = Dog Star\npuka = dog\nama\twater\nama = water",
+  )
+  play_out(club.ann, club.bo, club.relay, "puka = dog\nnawa = took\nhemi = moon\n-ta = plural")
+  (club, well)
+}
+
+fn play_out(host: Member, player: Member, relay: Str, list: Str) {
+  player.sign_up(relay)
+  host.pass(relay, fox, player.id)
+  player.pass(relay, listing(list), none)
+  host.end(relay, none)
+}
+
+fn read_page(reader: Member, language_id: Str, search: Str = "", number: Int = 1) -> WordPage {
+  reader.client.send(Server.words.page(language_id, search, number))
+}
+
+fn WordPage.words(self) -> List<Text> { @rows.map(row => copy row.word) }
+
+fn WordPage.lines(self) -> List<Text> {
+  @rows.map(row => {
+    meanings = row.meanings.map(it => "{it.text} ({it.relays.map(link => link.title).join(", ")})")
+    "{row.word}: {meanings.join("; ")}"
+  })
+}
+
+const oru_lines: List<Text> = [
+  "ama: water (The Well)",
+  "hemi: moon (The Fox); month (The Well)",
+  "nawa: took (The Fox)",
+  "puka: dog (The Fox, The Well)",
+  "Puka: Dog Star (The Well)",
+  "-ta: plural (The Fox)",
+]
+
+test "a language's words are gathered from its relays, in the order that those were started" {
+  play(() => {
+    (Club { bo, di, .. }, _) = after_two_relays()
+    shown = read_page(di, bo.language_id)
+    expect shown.lines() == oru_lines and shown.word_count == 6
+    expect anonymous().send(Server.words.page(bo.language_id, "", 1)) fails e
+      and e.kind is :signed_out
+    expect read_page(di, "nothing") fails e and e.kind is :not_found
+  })
+}
+
+test "no word comes from a parent, a daughter, or its inventor's other languages" {
+  play(() => {
+    (Club { ann, bo, di, .. }, _) = after_two_relays()
+    orunic = Member { ..bo, language_id: invent(bo.client, "Orunic", bo.language_id) }
+    expect read_page(di, orunic.language_id).word_count == 0
+    play_out(ann, orunic, ann.start("The Owl"), "hem = moon")
+    expect read_page(di, orunic.language_id).lines() == ["hem: moon (The Owl)"]
+    expect read_page(bo, bo.language_id).lines() == oru_lines
+    expect read_page(bo, ann.language_id).words() == ["-ek", "ketha", "miren", "sa", "tolu"]
+  })
+}
+
+test "a language keeps its words when it's renamed, and the server is restarted" {
+  play(() => {
+    (Club { bo, di, .. }, _) = after_two_relays()
+    was = bo.client.send(Server.languages.entry(bo.language_id)).details
+    renaming = Edit.of(was, Details { ..was, name: "Old Oru" })
+    _ = bo.client.send(Server.languages.update(bo.language_id, renaming))
+    kill()
+    start([])
+    expect read_page(di, bo.language_id).lines() == oru_lines
+  })
+}
+
+// ## Secrets
+
+// Returns whether Bo's words are shown to Ann, Bo, Cy, Di and an admin. It's all of them or none.
+fn who_sees_oru(club: Club) -> List<Bool> {
+  admin = Member { ..club.di, client: signed_in("admin") }
+  [copy club.ann, copy club.bo, copy club.cy, copy club.di, admin].map(reader => {
+    shown = read_page(reader, club.bo.language_id)
+    found = read_page(reader, club.bo.language_id, "moon")
+    expect (shown.words(), shown.word_count, found.match_count) == ([], 0, 0)
+      or (shown.words(), shown.word_count, found.match_count) == (["hemi", "nawa", "puka"], 3, 1)
+    shown.word_count > 0
+  })
+}
+
+test "until a relay ends, a passage's words are shown only to its author and whoever was handed it" {
+  play(() => {
+    club = new_club()
+    Club { ann, bo, cy, di, relay } = copy club
+    for player in [copy bo, copy cy, copy di] { player.sign_up(relay) }
+    ann.pass(relay, fox, bo.id)
+    bo.write(relay, dog)
+    expect who_sees_oru(club) == [false, true, false, false, false]
+    bo.pass(relay, dog, cy.id)
+    expect who_sees_oru(club) == [false, true, true, false, false]
+    cy.pass(relay, fox, di.id)
+    expect who_sees_oru(club) == [false, true, true, false, false]
+    ann.end(relay, di.id)
+    expect who_sees_oru(club) == [true, true, true, true, true]
+  })
+}
+
+type Ending = given_up | ran_out | cut_short
+
+test "a draft's words stay with its author after the relay ends" {
+  play(() => {
+    club = timed_club()
+    Club { ann, bo, cy, relay, .. } = copy club
+    for player in [copy bo, copy cy] { player.sign_up(relay) }
+    ann.pass(relay, fox, bo.id)
+    bo.write(relay, dog)
+    match each(Ending.given_up, Ending.ran_out, Ending.cut_short) {
+      :given_up => {
+        bo.drop(relay, bo.id)
+        ann.end(relay, none)
+      }
+      :ran_out => {
+        wait(73h)
+        ann.end(relay, cy.id)
+      }
+      :cut_short => ann.end(relay, bo.id)
+    }
+
+    expect who_sees_oru(club) == [false, true, false, false, false]
+  })
+}
+
+// ## Order, search and pages
+
+// Each list is from its own relay, and they all have one title.
+fn sources_with(lists: [Str]) -> List<Source> {
+  List.filled_by(lists.size, i => Source {
+    relay: RelayLink { id: "{i}", title: "Tale" },
+    began_at: Moment.epoch(),
+    word_list: lists[i],
+  })
+}
+
+fn found_in(list: Str, search: Str) -> List<Text> {
+  page_of(sources_with([list]), search, 1).words()
+}
+
+expect found_in("b = x\n-A = x\na = x\n\u{2011}a = x\n--b = x\n=c = x\na- = x", "")
+  == ["--b", "=c", "-A", "a", "\u{2011}a", "a-", "b"]
+
+expect found_in("Ŋo = x\nŋa = x\nŊa = x\nz = x\ná = x", "") == ["z", "á", "ŋa", "Ŋa", "Ŋo"]
+
+expect found_in("Ŋa = x\nb = ÉTÉ", "ŋ") == ["Ŋa"] and found_in("Ŋa = x\nb = ÉTÉ", "été") == ["b"]
+expect found_in("a = dog\nb = Dog Star\nc = star dog", "dog s") == ["b"]
+expect found_in("-ta = plural\nta = sun", "-t") == ["-ta"]
+expect found_in("má = sun\nma = moon", each("tale", "ma moon", "mamoon", "=", "mà")).is_empty()
+
+test "meanings that differ in case are both given, and so are two relays with one title" {
+  expect page_of(sources_with(["a = sun\na = Sun\na = sun", "a = sun\nunfinished ="]), "", 1)
+      .lines()
+    == ["a: sun (Tale, Tale); Sun (Tale)"]
+}
+
+fn numbered(first: Int, last: Int) -> List<Text> {
+  List.filled_by(last - first + 1, i => "w{(first + i).zero_pad(3)}")
+}
+
+fn numbered_list(count: Int) -> Text { numbered(1, count).map(it => "{it} = one thing").join("\n") }
+
+test "a page that isn't there gives the nearest one" {
+  (count, asked, number, first, last) = each(
+    (250, 0, 1, 1, 100),
+    (250, Int.min_value(), 1, 1, 100),
+    (250, Int.max_value(), 3, 201, 250),
+    (200, 3, 2, 101, 200),
+    (101, 2, 2, 101, 101),
+    (0, 2, 1, 1, 0),
+  )
+  shown = page_of(sources_with([numbered_list(count)]), "", asked)
+  expect (shown.number, shown.words()) == (number, numbered(first, last))
+}

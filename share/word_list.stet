@@ -1,6 +1,8 @@
 // A word list is typed or pasted as text, with a line for each word, such as "miren = fox".
 import unicode
 
+pub const words_per_page = 100  // in the table of a language's words
+
 pub data Entry { word: Text, meaning: Text }
 
 // Returns the position of the sign or tab that ends a line's word. A tab is what a spreadsheet

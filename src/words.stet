@@ -1,19 +1,20 @@
 // A language's words, gathered from the word lists that the reader may see.
+import fields
 import unicode
 import server/backend { User }
 import ../share/names
-import ../share/word_list
+import ../share/word_list { words_per_page }
 import ./access
 import ./state { State }
-
-const page_size = 100
 
 pub data RelayLink { key id: Text, title: Text }
 pub data Meaning { key text: Text, relays: List<RelayLink> }
 pub data Row { key word: Text, meanings: List<Meaning> }
 
-// `rows` is the page `number` of the words that match. `word_count` counts the others too.
-pub data WordPage { rows: List<Row>, number: Int, match_count: Size, word_count: Size }
+pub Row is fields.Fields
+
+// `rows` is one page of the words that match. `word_count` counts the others too.
+pub data WordPage { rows: List<Row>, match_count: Size, word_count: Size }
 
 // The word list of one passage.
 pub data Source { relay: RelayLink, began_at: Moment, word_list: Text }
@@ -46,10 +47,10 @@ fn source(db: State, user: User, relay_id: Str, author_id: Str) -> Source? {
 // A language may have a great many words, so only those on the page get rows.
 fn page_of(sources: [Source], search: Str, asked: Int) -> WordPage {
   (found, word_count) = matching_words(sources, search)
-  number = asked.clamp(1, max(1, found.size.ceil_div(page_size)))
-  start = (number - 1) * page_size
-  shown = found[start..min(start + page_size, found.size)]
-  WordPage { rows: rows_of(shown, sources), number, match_count: found.size, word_count }
+  number = asked.clamp(1, max(1, found.size.ceil_div(words_per_page)))
+  start = (number - 1) * words_per_page
+  shown = found[start..min(start + words_per_page, found.size)]
+  WordPage { rows: rows_of(shown, sources), match_count: found.size, word_count }
 }
 
 // Returns the words that match, in order, and how many there are in all.

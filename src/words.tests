@@ -1,5 +1,6 @@
 import calls { Edit }
-import server/scenarios { anonymous, kill, start, wait }
+import test_tabs { BrowserTab, css }
+import server/scenarios { anonymous, becomes_true, kill, start, wait }
 import ./account { signed_in }
 import ./club { Club, Member, dog, fox, new_club, timed_club }
 import ./languages { Details, invent }
@@ -14,7 +15,7 @@ fn listing(list: Str) -> Writing {
 
 // Bo plays in Oru in two of Ann's relays. The Fox is started first, but his turn in it comes later,
 // and so does its end. Returns the club, whose relay is The Fox, and the id of The Well.
-fn after_two_relays() -> (Club, Text) {
+pub fn after_two_relays() -> (Club, Text) {
   club = new_club()
   well = club.ann.start("The Well")
   play_out(
@@ -27,7 +28,7 @@ fn after_two_relays() -> (Club, Text) {
   (club, well)
 }
 
-fn play_out(host: Member, player: Member, relay: Str, list: Str) {
+pub fn play_out(host: Member, player: Member, relay: Str, list: Str) {
   player.sign_up(relay)
   host.pass(relay, fox, player.id)
   player.pass(relay, listing(list), none)
@@ -182,17 +183,113 @@ fn numbered(first: Int, last: Int) -> List<Text> {
   List.filled_by(last - first + 1, i => "w{(first + i).zero_pad(3)}")
 }
 
-fn numbered_list(count: Int) -> Text { numbered(1, count).map(it => "{it} = one thing").join("\n") }
+pub fn numbered_list(count: Int) -> Text {
+  numbered(1, count).map(it => "{it} = one thing").join("\n")
+}
 
 test "a page that isn't there gives the nearest one" {
-  (count, asked, number, first, last) = each(
-    (250, 0, 1, 1, 100),
-    (250, Int.min_value(), 1, 1, 100),
-    (250, Int.max_value(), 3, 201, 250),
-    (200, 3, 2, 101, 200),
-    (101, 2, 2, 101, 101),
-    (0, 2, 1, 1, 0),
+  (count, asked, first, last) = each(
+    (250, 0, 1, 100),
+    (250, Int.min_value(), 1, 100),
+    (250, Int.max_value(), 201, 250),
+    (200, 3, 101, 200),
+    (101, 2, 101, 101),
+    (0, 2, 1, 0),
   )
-  shown = page_of(sources_with([numbered_list(count)]), "", asked)
-  expect (shown.number, shown.words()) == (number, numbered(first, last))
+  expect page_of(sources_with([numbered_list(count)]), "", asked).words() == numbered(first, last)
+}
+
+// ## Through the page
+
+fn open_language(reader: Member, language_id: Str) -> BrowserTab {
+  reader.client.open_tab("/languages/{language_id}")
+}
+
+fn heading(tab: BrowserTab) -> Text { tab.texts(css("#words h3")).join("") }
+
+fn words_in(tab: BrowserTab) -> List<Text> { tab.texts(css("#words td:first-child")) }
+
+fn meanings_in(tab: BrowserTab) -> List<Text> { tab.texts(css("#words .meanings li")) }
+
+test "someone who played in neither relay reads Oru's words, and follows their links"
+    with test_tabs {
+  play(() => {
+    (Club { bo, di, relay, .. }, well) = after_two_relays()
+    tab = open_language(di, bo.language_id)
+    expect heading(tab) == "Words (6)"
+    expect words_in(tab) == ["ama", "hemi", "nawa", "puka", "Puka", "-ta"]
+    expect meanings_in(tab) == [
+      "water The Well", "moon The Fox", "month The Well", "took The Fox", "dog The Fox, The Well",
+      "Dog Star The Well", "plural The Fox",
+    ]
+
+    (title, id) = each(("The Fox", relay), ("The Well", well))
+    tab.click(css("#words tr:nth-child(4) a", text: title))
+    expect tab.address() == "/relays/{id}" and tab.texts(css("h1")) == [title]
+  })
+}
+
+test "a search keeps whole rows, and doesn't count as knowing the language" with test_tabs {
+  play(() => {
+    (Club { bo, di, .. }, _) = after_two_relays()
+    tab = open_language(di, bo.language_id)
+    tab.type("Search the words", "MOON")
+    expect words_in(tab) == ["hemi"] and meanings_in(tab) == ["moon The Fox", "month The Well"]
+    tab.type("Search the words", "dog")
+    expect words_in(tab) == ["puka", "Puka"] and heading(tab) == "Words (6)"
+    tab.type("Search the words", "dog ")
+    expect words_in(tab) == ["Puka"]
+    tab.type("Search the words", "fox")
+    expect words_in(tab).is_empty() and tab.is_visible("No word matches.")
+    expect tab.is_focused("Search the words") and not tab.is_visible("No words yet.")
+    tab.type("Search the words", "")
+    expect words_in(tab).size == 6
+
+    tab.reload()
+    expect tab.texts(css(".speakers li")) == ["Bo"] and not tab.is_checked("I know this language")
+  })
+}
+
+test "a daughter has no words yet, and a language that's nobody's invention has no such section"
+    with test_tabs {
+  play(() => {
+    (Club { ann, bo, di, .. }, _) = after_two_relays()
+    tab = open_language(di, invent(bo.client, "Orunic", bo.language_id))
+    expect tab.is_visible("No words yet.") and words_in(tab).is_empty()
+    tab.click(css(".descent a", text: "Oru"))
+    tab.type("Search the words", "moon")
+    tab.click(css("[role=treeitem]", text: "Velish Ann"))
+    expect words_in(tab) == ["-ek", "ketha", "miren", "sa", "tolu"]
+    tab.click(css("[role=treeitem]", text: "Proto-Oru"))
+    expect tab.texts(css("article h2")) == ["Proto-Oru"] and tab.count(css("#words")) == 0
+  })
+}
+
+test "250 words are shown 100 at a time, and a search looks through them all" with test_tabs {
+  play(() => {
+    Club { ann, cy, di, relay, .. } = new_club()
+    play_out(ann, cy, relay, numbered_list(250))
+    tab = open_language(di, cy.language_id)
+    expect heading(tab) == "Words (250)" and words_in(tab) == numbered(1, 100)
+    tab.type("Search the words", "w250")
+    expect words_in(tab) == ["w250"]
+    tab.type("Search the words", "")
+    tab.click("Next page")
+    expect words_in(tab) == numbered(101, 200)
+    tab.click("Next page")
+    expect words_in(tab) == numbered(201, 250) and tab.is_disabled("Next page")
+    tab.type("Search the words", "THING")
+    expect words_in(tab) == numbered(1, 100)
+  })
+}
+
+test "a page that's open gains a relay's words as it ends, and not before" with test_tabs {
+  play(() => {
+    Club { ann, di, relay, .. } = new_club()
+    ann.pass(relay, fox, none)
+    tab = open_language(di, ann.language_id)
+    expect tab.is_visible("No words yet.") and not tab.received_text().contains("miren")
+    ann.end(relay, none)
+    expect becomes_true(15s, () => heading(tab) == "Words (5)")
+  })
 }

@@ -9,6 +9,7 @@ import widgets/menus
 import ../../src/knowledge { Speaker }
 import ../../src/languages { Entry, Listed }
 import ./language_forms { EditLanguage, NewLanguage, matching }
+import ./language_words { Words }
 import ./layout { Shell }
 
 view Catalog(children: view()) in Shell {
@@ -113,6 +114,7 @@ view LanguageScreen(id: Text) at "/languages/{id}" in Catalog {
         "Did you invent it? Say that you know it, and ask {@entry.keeper} to credit you."
       </p>
     }
+    if @entry.is_invention { <Words language_id={id}/> }
   </article>
   if @is_editing {
     <EditLanguage entry={@entry} on.close={@is_editing = false}/>

@@ -21,6 +21,7 @@ import ./people
 import ./queue
 import ./story
 import ./turns
+import ./words
 
 // A player and their language have the same number.
 const players = 5
@@ -238,6 +239,15 @@ fn Model.apply(edit self, actor: Int, step: Step) {
   }
 }
 
+// A word list here has one line, or none.
+fn Model.lines_shown(self, viewer: Int, author: Int) -> List<Text> {
+  list = @writings[author].word_list
+  may_read = viewer == author
+    or @stops.any(it => it.player == viewer and it.source == author)
+    or (@has_ended and @with_status(:passed).has(author))
+  if may_read and list != "" { [list] } else { [] }
+}
+
 // Tries every order.
 fn Model.most_reached(self, language: Int, left: [Int]) -> Int {
   takers = left.filter(player => not @knows_a_relative(player, language))
@@ -338,6 +348,12 @@ fn Relay.compare(self, model: Model, viewer: Int) {
   expect me.client.send(Server.story.chapters(@id))
       .map(it => (@number_of(it.player.id), it.writing))
     == revealed.map(it => (it, copy model.writings[it]))
+
+  for author, member in @members {
+    rows = me.client.send(Server.words.page(member.language_id, "", 1)).rows
+    expect rows.flat_map(row => row.meanings.map(it => "{row.word} = {it.text}"))
+      == model.lines_shown(viewer, author)
+  }
 
   upcoming = me.client.send(Server.lineup.next(@id))
   expect (upcoming is none) == model.has_ended

@@ -1,4 +1,5 @@
 import calls { Edit }
+import random
 import test_tabs { BrowserTab, css }
 import server/scenarios { anonymous, becomes_true, kill, start, wait }
 import ./account { signed_in }
@@ -197,6 +198,72 @@ test "a page that isn't there gives the nearest one" {
     (0, 2, 1, 0),
   )
   expect page_of(sources_with([numbered_list(count)]), "", asked).words() == numbered(first, last)
+}
+
+// ## A plain model
+
+// A line of the list in the relay that has this number.
+data Use { relay: Int, word: Text, meaning: Text }
+
+fn once_each(texts: [Text]) -> List<Text> {
+  var found = List<Text>()
+  for text in texts {
+    if not found.has(text) { found.push(text) }
+  }
+
+  found
+}
+
+fn plain_rows(uses: [Use]) -> List<Row> {
+  var left = once_each(uses.map(it => copy it.word)), rows = List<Row>()
+  while left.min_by(it => (it.strip_prefix("-") else it).lower_ascii()) is some(word) {
+    own = uses.filter(it => it.word == word)
+    meanings = once_each(own.map(it => copy it.meaning)).map(text => {
+      ids = once_each(own.filter(it => it.meaning == text).map(it => "{it.relay}"))
+      Meaning { text, relays: ids.map(id => RelayLink { id, title: "Tale" }) }
+    })
+
+    rows.push(Row { word, meanings })
+    left = left.filter(it => it != word)
+  }
+
+  rows
+}
+
+// There are few letters, so that spellings often repeat or tie.
+fn random_spelling(edit rng: random.Rng, longest: Int) -> Text {
+  letters = ["a", "A", "b", "B", "c", "-"]
+  List.filled_by(1 + rng.below(longest), _ => letters[rng.below(letters.size)]).join("")
+}
+
+test "the pages of words agree with a plain model" (seed: u32) {
+  var rng = random.new(seed), uses = List<Use>(), lists = List<Text>()
+  for relay in 0..rng.below(5) {
+    lines = List.filled_by(rng.below(150), _ => Use {
+      relay,
+      word: random_spelling(edit rng, 4),
+      meaning: random_spelling(edit rng, 2),
+    })
+
+    lists.push(lines.map(it => "{it.word} = {it.meaning}").join("\n"))
+    uses.extend(lines)
+  }
+
+  rows = plain_rows(uses)
+  for search in ["", random_spelling(edit rng, 3)] {
+    kept = rows.filter(row => {
+      spellings = row.meanings.map(it => copy it.text) + [copy row.word]
+      spellings.any(it => it.lower_ascii().contains(search.lower_ascii()))
+    })
+
+    for number in 1..=max(1, kept.size.ceil_div(100)) {
+      expect page_of(sources_with(lists.map(it => it[..])), search, number) == WordPage {
+        rows: kept[100 * (number - 1)..min(100 * number, kept.size)],
+        match_count: kept.size,
+        word_count: rows.size,
+      }
+    }
+  }
 }
 
 // ## Through the page

@@ -3,7 +3,8 @@
 
 It follows each suggestion, and checks it against its own idea of who is related. Then it asks for
 a suggestion from the deepest catalog that those players can make, and leaves a passage stuck there.
-Every player lists all the absences that they may.
+Every player lists all the absences that they may. One starts all the relays that a day allows,
+each with the most words that fit in its list, and another reads them.
 """
 import datetime
 import http.client
@@ -17,6 +18,7 @@ PORT = int(os.environ["PORT"])
 MAX_WAITING = 60
 MAX_KEPT, MAX_KNOWN = 200, 300
 MAX_ABSENCES, MAX_DAYS = 10, 30
+MAX_STARTS, MAX_LINES = 20, 4_000
 TODAY = datetime.datetime.now(datetime.timezone.utc).date()
 LONGEST = {
     "text": "ŋa " * 1_666,
@@ -118,6 +120,35 @@ def play(host, waiting, latecomer):
     print(f"{len(chain)} turns; the slowest suggestion took {slowest * 1000:.0f} ms")
 
 
+def gather_words(author, reader):
+    """Each line has a new word of two letters, in no order, and they all have one meaning."""
+    words = [
+        chr(0x4E00 + number * 7 % 283) + chr(0x4E00 + number // 283) for number in range(MAX_STARTS * MAX_LINES)
+    ]
+    relay_of = {}
+    for number in range(MAX_STARTS):
+        own = words[number::MAX_STARTS]
+        relay = author.call("relays/start", details={"title": "é" * 80}, language_id=author.language)
+        relay_of |= dict.fromkeys(own, relay)
+        writing = LONGEST | {"word_list": "".join(f"{word}=É\n" for word in own)}
+        blank = author.call("passages/desk", relay_id=relay)["own"]
+        author.call("passages/save", relay_id=relay, change={"was": blank, "now": writing})
+        author.call("turns/pass_on", relay_id=relay, seen=writing, next_id=None)
+        author.call("turns/end_relay", relay_id=relay, seen_holder=None)
+
+    in_order, slowest = sorted(words), 0
+    for search, number, matches in [("", 1, in_order), ("é", 800, in_order), (words[-1], 1, words[-1:])]:
+        began = time.monotonic()
+        page = reader.call("words/page", language_id=author.language, search=search, number=number)
+        slowest = max(slowest, time.monotonic() - began)
+        assert (page["word_count"], page["match_count"]) == (len(words), len(matches))
+        assert page["rows"] == [
+            {"word": word, "meanings": [{"text": "É", "relays": [{"id": relay_of[word], "title": "é" * 80}]}]}
+            for word in matches[100 * (number - 1) : 100 * number]
+        ]
+    print(f"the slowest page of {len(words)} words took {slowest * 1000:.0f} ms")
+
+
 def deepen(players):
     """Each player invents all that they may, in one long line, and knows as much as they may."""
     lines = []
@@ -183,6 +214,7 @@ def main():
         register(players)
         list_absences(players)
         play(players[0], players[1:-1], players[-1])
+        gather_words(players[-1], players[0])
         relay = suggest_from_deep_catalog(players[0], players[1:-1])
         unstick(players[0], players[1:-1], relay)
     finally:

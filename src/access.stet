@@ -125,8 +125,24 @@ pub fn received(db: State, user: User, relay_id: Str) -> Clue? {
   Clue { text: source.text, word_list: source.word_list, notes: source.notes }
 }
 
+// The passage is the user's own, was handed to them, or has been revealed.
+pub spec fn may_read(db: State, user_id: Text, relay_id: Text, author_id: Text) -> Bool {
+  author_id == user_id
+    or db.turns.row((relay_id, user_id))?.source_id == author_id
+    or (db.has_ended(relay_id) and db.turns.row((relay_id, author_id))?.status == :passed)
+}
+
 // Returns a passage's word list, if the user can read it at their desk or in the story.
 pub fn word_list(db: State, user: User, relay_id: Str, author_id: Str) -> Text? {
+  claim if result is not none {
+    may_read(db, user.id, relay_id, author_id)
+      and result == db.written(relay_id, author_id)?.word_list
+  }
+
+  claim if db.is_valid() and may_read(db, user.id, relay_id, author_id) {
+    result == db.written(relay_id, author_id)?.word_list
+  }
+
   if db.turns.get((relay_id, user.id))?.source_id == author_id {
     received(db, user, relay_id)?.word_list
   } else {

@@ -32,7 +32,8 @@ claim never uses private_rows.read_as except [
   state.State.invariants,
 ]
 
-// Only these queries send anything that those two return. secrecy.stet has their proofs.
+// Only these queries send anything that those two return, or that `access.word_list` takes from
+// them. secrecy.stet has their proofs.
 claim never uses access.received except [passages.desk, access.word_list]
 claim never uses access.passage except [passages.own_writing, story.chapters, access.word_list]
 claim never uses access.word_list except [words.sources_of]

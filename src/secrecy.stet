@@ -2,6 +2,7 @@
 // with the passage replaced in between. Nothing calls these.
 import server/backend { User }
 import server/private_rows { Private }
+import ./access
 import ./passages
 import ./state { Passage, ShortText, State }
 
@@ -54,5 +55,28 @@ pub fn desk_hides_meanings(
   }))
 
   after = outcome(() => passages.desk(user, db, asked_id))
+  proof_only(identical(before, after))
+}
+
+// A language's words get at passages only by `access.word_list`. That has nothing of one that the
+// user may not read, and nothing but the word list of any other.
+pub fn words_hide_other_passages(
+  edit db: State,
+  user: User,
+  asked: (Text, Text),
+  relay_id: Text,
+  author_id: Text,
+  passage: Passage,
+  other: Passage,
+) -> ProofOnly<Bool> fails nothing {
+  claim if not access.may_read(old db, user.id, relay_id, author_id)
+      or passage.word_list == other.word_list {
+    result
+  }
+
+  db.passages.put((relay_id, author_id), Private(author_id, passage))
+  before = access.word_list(db, user, asked.0, asked.1)
+  db.passages.put((relay_id, author_id), Private(author_id, other))
+  after = access.word_list(db, user, asked.0, asked.1)
   proof_only(identical(before, after))
 }

@@ -10,6 +10,9 @@ A host can give each turn a deadline. Its player is reminded a day before, and i
 the text moves on by itself. Players list the days that they're away, and keep their place
 meanwhile.
 
+An invented language's page gathers its words from the word lists of its passages, with links to the
+relays that used them. A reader gets only those of passages that they may already see.
+
     stet run --watch    # serves it at http://127.0.0.1:8081, and prints the mail that it would send
     stet test           # checks the code and runs its tests, which need Node 22.15 and Chromium
     stet prove          # proves the claims
@@ -65,6 +68,10 @@ won't start on data that breaks one. src/validity.stet has them all.
   saved. It has nothing of any other passage, and nothing of what anyone else's means.
 - The story is empty until the relay has ended. Then it has every passage that was passed on and no
   other, as its author left it, and each follows the one that it was translated from.
+- Each word and meaning that's sent for a language's page is a line of a word list in that very
+  language, in each relay that's linked. That list is the reader's own, was handed to them, or has
+  been revealed. Every such list is gathered and no other, in the order that their relays were
+  started. That each of their lines then reaches a row is only tested.
 - The lineup always finds a newest turn, and the story always finds its passages. Other panics
   aren't ruled out.
 
@@ -89,9 +96,11 @@ disabled player isn't suggested rests on those.
 Saying that you know a language, or don't, changes that and nothing else on anyone's list. That a
 later correction to a parent is saved is only tested.
 
-The compiler checks that only the desk and the story can look inside someone else's passage, apart
-from the check that a locked one isn't blank. That check is proved never to refuse a request.
-It doesn't follow a copy that the desk or the story has returned.
+The compiler checks that only the desk, the story and a language's words can look inside someone
+else's passage, apart from the check that a locked one isn't blank. That check is proved never to
+refuse a request. It doesn't follow a copy that those three have returned. They're queries, so
+reading or searching the words can't change the saved data. What the words get from a passage is
+proved to be its word list at most, and nothing if the reader may not see it.
 
 ## What's only checked on every save, and tested
 A language isn't given a name that's already listed. Only staff set someone else's name. Once a host
@@ -103,7 +112,7 @@ has been told that a stuck passage can be taken, that isn't forgotten until the 
 - That the suggested order reaches the most players. The search is complete for up to 12 who are
   waiting, and is compared with a plain search that far. Past 12, it's the best that was found.
 - That no other reply gives a passage away, to the host, an admin or a visitor. The tests for leaks
-  try every export. Two leave out ending the relay, and one handing on, which are meant to show it.
+  try every export. Three leave out ending the relay, and two handing on, which are meant to show it.
 - That no request panics. A search sends generated requests from 128 seeds, which is about ten
   minutes of `stet test --thorough`. It can't withdraw an invitation, so a scene tests that.
 - Reminders, what each mail says and that none quotes a passage, and noticing that a stuck passage
@@ -113,6 +122,8 @@ has been told that a stuck passage can be taken, that isn't forgotten until the 
   (test/full_relay.py).
 - That matching a player, and a start's check for loops, cost only a few readings of the catalog,
   however deep it is.
+- The order of a language's words, their count, the search and the pages, which src/words.tests
+  compares with a plain model.
 - Which names count as the same, and how a word list's lines are read.
 - All of the page, including the glosses, the drift chart, the forms for a new parent, and who stays
   selected as a passage is handed over.
@@ -120,6 +131,11 @@ has been told that a stuck passage can be taken, that isn't forgotten until the 
 The app can't tell whether people are honest about what they know, whether two accounts are one
 person, or whether two differently named entries are one language. Whoever runs the server can read
 its files, passages included.
+
+A language's words are gathered afresh for each request, and after each save while its page is open.
+That took 30 ms for 1,000 lists of 100 lines, and under a second for 100 lists of the greatest length.
+With 300 of those, a request ran out of memory. The Words section then says so, and the rest of the
+page doesn't depend on it.
 
 ## Who can join
 Anyone may join, so **a second account can get around secrecy and the limits.** Its owner can be
@@ -134,7 +150,8 @@ has its players join by themselves, so it only passes while anyone may.
 ## Where things are
 - src/ is the server. Start at state.stet, which lists the rules, and access.stet, which says who may
   see and do what. kinship.stet, matching.stet and planner.stet are the matcher, and src/proofs/ has
-  lemmas. deadlines.stet and stalls.stet have the work that happens by itself.
+  lemmas. deadlines.stet and stalls.stet have the work that happens by itself, and words.stet gathers
+  a language's words.
 - site/ is the page, which starts in site/src/app.stet. share/ has what both sides use.
 - The .tests files are the tests, and src/club.tests has the players that they share.
 - Admins give roles at /people, and can demote or disable each other. Staff can invite members and
@@ -144,7 +161,8 @@ The page uses Stet's look, tree_view, data_table, diff_view, combobox, dialog, m
 toasts. The route is an ordered list of stops, the drift chart is a list of bars, and a player's
 absences are ten lines at most, so none is a data_table. It leaves extra/sortable, since the order
 is worked out and not dragged, and extra/panes, since the desk's two halves scroll with the page and
-stack on a phone.
+stack on a phone. A language's words have data_table's page buttons without its footer, which would
+offer pages of other sizes than 100.
 
 ## Putting it online
 Stet's pages are experimental. After a change to the saved types, run `stet accept`. A new release may test the saved data as it first starts. If a row breaks a rule, it says so in its log, changes nothing and doesn't start (`stet doc STORE-RULES.invariants`).

@@ -134,8 +134,8 @@ its files, passages included.
 
 A language's words are gathered afresh for each request, and after each save while its page is open.
 That took 30 ms for 1,000 lists of 100 lines, and under a second for 100 lists of the greatest length.
-With 300 of those, a request ran out of memory. The Words section then says so, and the rest of the
-page doesn't depend on it.
+With 300 of those, a request ran out of memory. The Words section then shows an error, and the rest of
+the page still works.
 
 ## Who can join
 Anyone may join, so **a second account can get around secrecy and the limits.** Its owner can be

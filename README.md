@@ -23,29 +23,31 @@ built server on your own machine, set SMTP=log, and it prints that code. NOTES.m
 the open questions.
 
 ## What's proved
-The proofs are about the server's calls that return, and take the store's word for what it saves.
+The proofs are about what the server saves and sends. What the page does with that is only tested.
+They trust Stet's store to keep what it's given, and don't rule out that a request panics.
 
-**No mutation can break these,** including any that's added later. Each save also checks them.
+**No request can break these,** including any kind that's added later. Each save also checks them.
 - At the moment that someone is handed a passage, its language shares no ancestor with any that
-  they're listed as knowing, at any depth of the catalog. Only they can add to that list.
-- Nobody is handed a passage while their account is disabled, or if an absence of theirs overlaps the
-  time from then until that turn's deadline. Only they can change their absences, and they can't add
-  an eleventh.
+  they're listed as knowing, at any depth of the catalog. Only they can add to that list. This goes by
+  the catalog's entries, so a language that's listed under two spellings counts as two.
+- Nobody is handed a passage while their account is disabled, or if they've listed an absence for
+  that day or for any up to the turn's deadline. An extension may still run into one. Only they can
+  change their absences, and they can't add an eleventh.
 - A turn's deadline is its hand-over plus the relay's turn length at that moment, and the opening has
   none. It never moves earlier, and only the host moves it, before it has come.
 - No turn runs out before its deadline, and nothing is saved or passed on from then on.
-- A passage is handed on only by its author or the host, or as its holder's deadline has come. Every
+- A passage is handed on only by its author or the host, or when its holder runs out of time. Every
   rule here covers that hand-over too.
 - A turn goes only to a player who signed themselves up with a language of their own, and follows a
   passage that was passed on. Nobody has two turns in one relay, and at most 60 wait.
 - Only its author writes a passage or passes it on, and it never changes after that.
 - A relay is ended only by its host, or by staff while its host is disabled. Its turns, queue and
   passages never change after that.
-- A relay isn't started by an account that has 20 starts counted in the last 24 hours. Counting them
-  is only tested.
-- Only its keeper or staff change a language.
+- An account can't start a relay once it has started 20 in the last 24 hours. Counting them is only
+  tested.
+- A language is changed only by staff or by its keeper, who added it or was credited with it.
 
-**These are true of the saved data at every moment.** No mutation can spoil them, and a release
+**These are true of the saved data at every moment.** No request can spoil them, and a release
 won't start on data that breaks one. src/validity.stet has them all.
 - A running relay has its opening, and an ended one has no open turn.
 - The chain never forks. One player holds the text at a time, and what they were handed is the
@@ -54,60 +56,61 @@ won't start on data that breaks one. src/validity.stet has them all.
   line of the list is a word and its meaning is only tested.
 - No language descends from itself, inventors know their own, and one that's in use stays listed.
 
-**The queries give these answers** from such data.
-- The lineup is for the newest passage's language. It lists each waiting player once, with a
-  conflict exactly when they know a relative of that language, and warns exactly when the holder
-  knows a relative of what they were handed. It shows a player as away exactly when they are. Which
-  languages a conflict names, and the day that someone is free from, are only tested.
+**The server gives these answers.**
+- The list of who could go next is for the newest passage's language, and has each waiting player
+  once. It marks exactly those who know a relative of that language, and exactly those who are away.
+  It warns exactly when the holder knows a relative of what they were handed. Which languages it
+  names as the reason, and the day that someone is free from, are only tested.
 - The suggested player is waiting, eligible and not away, and there's no suggestion only if nobody
   is. They're first in the suggested order, in which nobody knows a relative of the language before
   theirs.
-- The lineup names an eligible player to wait for exactly when there are some and all are away. That
-  it's the one who is free first is only tested.
-- A desk has exactly the text, word list and notes that its player was handed, and what they've
+- It names an eligible player to wait for exactly when there are some and all are away. That it's the
+  one who is free first is only tested.
+- A player's desk has exactly the text, word list and notes that they were handed, and what they've
   saved. It has nothing of any other passage, and nothing of what anyone else's means.
-- The story is empty until the relay has ended. Then it has every passage that was passed on and no
-  other, as its author left it, and each follows the one that it was translated from.
-- Each word and meaning that's sent for a language's page is a line of a word list in that very
-  language, in each relay that's linked. That list is the reader's own, was handed to them, or has
-  been revealed. Every such list is gathered and no other, in the order that their relays were
-  started. That each of their lines then reaches a row is only tested.
-- The lineup always finds a newest turn, and the story always finds its passages. Other panics
-  aren't ruled out.
+- A relay's story is empty until the relay has ended. Then it has every passage that was passed on
+  and no other, as its author left it, and each follows the one that it was translated from.
+- A language's words are gathered from every word list in that very language that the reader wrote or
+  was handed, or that has been revealed, and from no other. Wherever a word is given a meaning, the
+  two are a line of such a list in each relay that's linked. Choosing the rows is only tested: that no
+  word or meaning is left out, that no word appears without a meaning, and their order. So is
+  dividing a line into its word and its meaning.
 
-**These requests are accepted exactly when they're fair:** signing up, passing a passage on, handing
-on one that nobody holds, extending a deadline, ending a relay, and withdrawing a credit. So any
-eligible player who isn't away or disabled can be chosen, and then holds that passage. An extension
-adds just the days that were asked for. The host can always show the story, and so can staff while
-the host is disabled. What's locked is what its author saw. A language whose credit is withdrawn
-keeps the rest of its entry, and is known by the same players. Whether a passage is ready is left to
-share/readiness.stet, which is only tested.
+**These requests are accepted exactly when the rules in NOTES.md allow them:** signing up, passing a
+passage on, handing on one that nobody holds, extending a deadline, ending a relay, and withdrawing
+the credit for a language. That the checks on each save then let them through is partly just tested,
+and so is judging whether a passage is ready.
+- Any eligible player who isn't away or disabled can be chosen, and then holds that passage.
+- What's locked is what its author saw.
+- An extension adds just the days that were asked for.
+- The host can always end the relay, and so can staff while the host is disabled.
+- A language whose credit is withdrawn keeps the rest of its entry, and is known by the same players.
 
-**The step that ends an overdue turn** changes nothing if the turn isn't overdue. Otherwise, if it
-succeeds, that turn has run out, and its passage is left waiting only if nobody could take it. That
-the step runs on time and succeeds, and picks the player whom the page suggests, are only tested.
+**When the server ends an overdue turn,** the turn is marked as having run out, and its passage is
+left waiting only if nobody could take it. A turn that isn't overdue is left alone. That this happens
+on time and succeeds, and picks the player whom the page suggests, are only tested.
 
-**Once staff's request has left an account disabled, it's in no running relay's queue.** The clean-up
-at a start removes just such players. That the request disables it, that it can't then sign up, and
-that a start runs the clean-up are only tested. The suggestion doesn't look at accounts, so that a
-disabled player isn't suggested rests on those.
+**A player whom staff have just disabled is in no running relay's queue.** The clean-up as the server
+starts removes disabled players, and nobody else. That staff's request does disable the account, that
+it can't then sign up, and that a start runs the clean-up are only tested. So it's only tested that a
+disabled player is never suggested.
 
 **The matcher goes by what people entered.** A new language is saved with the parent that was given.
 Saying that you know a language, or don't, changes that and nothing else on anyone's list. That a
 later correction to a parent is saved is only tested.
 
-The compiler checks that only the desk, the story and a language's words can look inside someone
-else's passage, apart from the check that a locked one isn't blank. That check is proved never to
-refuse a request. It doesn't follow a copy that those three have returned. They're queries, so
-reading or searching the words can't change the saved data. What the words get from a passage is
-proved to be its word list at most, and nothing if the reader may not see it.
+**Only the desk, the story and a language's words can read someone else's passage.** The compiler
+checks that, but doesn't follow a copy that those three have returned. None of them can change the
+saved data, so nor can reading or searching the words. The words get a passage's word list at most,
+and nothing if the reader may not see it. Apart from those, each save checks that a locked passage
+isn't blank, and is proved never to refuse a request for that.
 
 ## What's only checked on every save, and tested
 A language isn't given a name that's already listed. Only staff set someone else's name. Once a host
 has been told that a stuck passage can be taken, that isn't forgotten until the next hand-over.
 
 ## What's only tested
-- That other fair requests are accepted, and that a draft is saved as it was typed. src/model.tests
+- That other allowed requests are accepted, and that a draft is saved as it was typed. src/model.tests
   plays random steps on the server and on a plain model, and compares what's accepted and shown.
 - That the suggested order reaches the most players. The search is complete for up to 12 who are
   waiting, and is compared with a plain search that far. Past 12, it's the best that was found.

@@ -1,6 +1,7 @@
 import test_tabs { css }
 import server/scenarios { TestClient }
 import ./account { joined }
+import ./club { member }
 import ./languages { add_natural, invent }
 import ./main { play }
 
@@ -82,5 +83,21 @@ test "a language is found with the apostrophe that a phone types, and isn't offe
     tab = ann.open_tab("/my-languages")
     tab.type("Languages that you know", "na’vi")
     expect tab.texts(css("[role=option]")) == ["Na'vi"]
+  })
+}
+
+test "someone who types Na´vi picks Na'vi, and so isn't eligible for its daughter" with test_tabs {
+  play(() => {
+    ann = member("Ann", "Velish", add_natural(joined("Scholar"), "Na'vi"))
+    bo = member("Bo", "Oru")
+    tab = bo.client.open_tab("/my-languages")
+    tab.type("Languages that you know", "Na\u{b4}vi")
+    expect tab.texts(css("[role=option]")) == ["Na'vi"]
+    tab.click(css("[role=option]"))
+
+    relay = ann.start("The Fox")
+    bo.sign_up(relay)
+    expect ann.lineup(relay).suggested_id is none
+    expect ann.lineup(relay).left_out.map(it => it.conflict?.ancestor else "") == ["Na'vi"]
   })
 }

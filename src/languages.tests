@@ -40,6 +40,35 @@ test "a name isn't listed again with another space or apostrophe" {
   })
 }
 
+fn rename(player: TestClient, id: Str, name: Title) {
+  seen = player.send(Server.languages.entry(id)).details
+  _ = player.send(Server.languages.update(id, Edit.of(seen, Details { ..seen, name })))
+}
+
+const lookalikes: List<(Title, Title)> = [
+  ("Na'vi", "Na\u{b4}vi"), ("Na'vi", "Na`vi"), ("Na'vi", "Na\u{2032}vi"), ("Na'vi", "Na\u{a78c}vi"),
+  ("Na'vi", "Na\u{ff07}vi"), ("Proto-Oru", "Proto\u{2013}Oru"), ("Proto-Oru", "Proto\u{ff0d}Oru"),
+  ("Proto-Oru", "Proto - Oru"), ("Proto-Oru", "Proto Oru"), ("Toki Pona", "TokiPona"),
+]
+
+test "no language is added or renamed as another with other spaces, dashes or apostrophes" {
+  play(() => {
+    (ann, bo) = (joined("ann"), joined("bo"))
+    _ = (add_natural(ann, "Na'vi"), add_natural(ann, "Proto-Oru"))
+    (toki_pona, kethri) = (add_natural(ann, "Toki Pona"), invent(bo, "Kethri"))
+    for (listed, typed) in lookalikes {
+      refusal = "{listed} is already in the catalog."
+      expect add_natural(bo, typed) fails e and e.message == refusal
+      expect rename(bo, kethri, typed) fails e and e.message == refusal
+    }
+
+    _ = add_natural(bo, "Navi")
+    rename(ann, toki_pona, "Toki-Pona")
+    expect bo.send(Server.languages.catalog()).map(it => it.name)
+      == ["Kethri", "Na'vi", "Navi", "Proto-Oru", "Toki-Pona"]
+  })
+}
+
 test "a name can't be invisible" {
   play(() => {
     expect invent(joined("ann"), "\u{ad}") fails e and e.message == "Enter a name that can be seen."

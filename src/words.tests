@@ -167,6 +167,9 @@ fn found_in(list: Str, search: Str) -> List<Text> {
 expect found_in("b = x\n-A = x\na = x\n\u{2011}a = x\n--b = x\n=c = x\na- = x", "")
   == ["--b", "=c", "-A", "a", "\u{2011}a", "a-", "b"]
 
+expect found_in("zu = x\n\u{2013}ka = x\n\u{ff0d}ma = x\n-ta = x\nama = x\n\u{fe63}ba = x", "")
+  == ["ama", "\u{fe63}ba", "\u{2013}ka", "\u{ff0d}ma", "-ta", "zu"]
+
 expect found_in("Ŋo = x\nŋa = x\nŊa = x\nz = x\ná = x", "") == ["z", "á", "ŋa", "Ŋa", "Ŋo"]
 
 expect found_in("Ŋa = x\nb = ÉTÉ", "ŋ") == ["Ŋa"] and found_in("Ŋa = x\nb = ÉTÉ", "été") == ["b"]

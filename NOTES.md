@@ -1,10 +1,7 @@
 # Notes
 
 ## Open questions
-- **Should a language's words include drafts and running relays?** The ticket leaves out no passage,
-  but rules 10 and 12 keep those secret. So each reader gets the words of just the passages that they
-  may already read: those that were revealed, their own, drafts included, and those they were handed.
-  Two readers can therefore see different words. The other choice is to show only revealed ones.
+None.
 
 ## Rules that always hold
 Matching
@@ -58,6 +55,12 @@ A language's words
     their count, their order or what a search finds.
 21. Reading or searching the words changes nothing, not even who is listed as knowing the language.
 
+Names
+
+22. No language is added or renamed so that its name is the same as another's. Names are compared
+    without their case, spaces, hyphens, dashes or invisible characters, and every mark that looks
+    like an apostrophe counts as one.
+
 ## Who may do what
 | Who | May see | May do |
 |-|-|-|
@@ -69,8 +72,9 @@ A language's words
 
 ## Other rules that you'd notice
 - Anyone may join, and nobody approves a sign-up.
-- A language can't be given a name that's already in the catalog, whatever its case, its spacing or
-  the shape of its apostrophes and hyphens.
+- A search for a language compares names as rule 22 does, and ignores accents too. Names are shown as
+  typed. Two of the same name that an earlier release saved both stay, and can be edited. Either can
+  be renamed only to a name that's free.
 - Adding a parent from "Evolved from" opens a form for it, which asks what it evolved from in turn.
   Its heading names the daughter, once that has a name. The form below keeps what was typed. A parent
   that was saved stays if that one is then canceled.
@@ -102,6 +106,8 @@ A language's words
 - An invented language's page has its words, and no other language's does. Each word has one row,
   with each of its meanings once, whole, and beside each the relays that used it, once each. Words or
   meanings are the same only if they're spelled exactly alike. With none, it says "No words yet."
+- Those words come from all the passages that the reader may see: revealed ones, their own, drafts
+  included, and those they were handed. So two readers can see different words.
 - Meanings and relays are in order of *first use*, which goes by when the relay was started, and then
   by the line of the list. Rows are sorted by word, ignoring case and one leading hyphen of any shape,
   and a tie goes to the first use. Accents count, in Unicode's order, so "á" comes after "z".

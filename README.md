@@ -10,6 +10,10 @@ A host can give each turn a deadline. Its player is reminded a day before, and i
 the text moves on by itself. Players list the days that they're away, and keep their place
 meanwhile.
 
+The catalog lists each name once, whatever its case, spaces, hyphens and dashes, and whichever mark was
+typed for an apostrophe. So "Na´vi" is Na'vi, and "TokiPona" is Toki Pona. **Any other spelling, such
+as "Navi", counts as another language,** which is unrelated until it's given a parent.
+
 An invented language's page gathers its words from the word lists of its passages, with links to the
 relays that used them. A reader gets only those of passages that they may already see.
 
@@ -127,7 +131,7 @@ has been told that a stuck passage can be taken, that isn't forgotten until the 
   however deep it is.
 - The order of a language's words, their count, the search and the pages, which src/words.tests
   compares with a plain model.
-- Which names count as the same, and how a word list's lines are read.
+- Which names count as the same, which is tried with every character of Unicode, and how a word list's lines are read.
 - All of the page, including the glosses, the drift chart, the forms for a new parent, and who stays
   selected as a passage is handed over.
 

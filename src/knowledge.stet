@@ -1,7 +1,7 @@
 // Which languages each player knows. Everyone can see this, since it explains who is eligible.
 import calls
 import server/backend { Now, User }
-import ../share/names { name_key }
+import ../share/names { plain_spelling }
 import ./access
 import ./account
 import ./languages { Listed }
@@ -28,7 +28,7 @@ export query speakers(user: User, db: State, language_id: Text) -> List<Speaker>
   _ = access.language(db, user, language_id)
   db.speakers_of(language_id)
     .map(id => Speaker { id, name: account.name_of(db, id), is_me: id == user.id })
-    .sorted_by(speaker => name_key(speaker.name))
+    .sorted_by(speaker => plain_spelling(speaker.name))
 }
 
 export mutation set_known(user: User, edit db: State, now: Now, language_id: Text, is_known: Bool) {

@@ -2,7 +2,7 @@
 import calls { Edit, Seen }
 import unicode
 import server/backend { Tx, User }
-import ../share/names { name_key }
+import ../share/names { name_key, plain_spelling }
 import ./access
 import ./account
 import ./kinship
@@ -33,7 +33,7 @@ pub data Entry {
 export query catalog(user: User, db: State) -> List<Listed> {
   access.catalog(db, user)
     .map(((id, language)) => listed(db, id, language))
-    .sorted_by(language => name_key(language.name))
+    .sorted_by(language => plain_spelling(language.name))
 }
 
 pub fn listed(db: State, id: Str, language: Language) -> Listed {
@@ -186,12 +186,11 @@ fn check_parent(db: State, id: Str, parent_id: Str) {
 fn free_name(db: State, id: Str, typed: Title) -> Title {
   name = Title.of(unicode.trim(typed)) else panic("a title isn't blank")
   if db.languages.get(id)?.name == name { return name }
-  key = name_key(name)
-  if key.is_empty() {
+  if plain_spelling(name).is_empty() {
     fail calls.invalid("Enter a name that can be seen.", field: "name")
   }
 
-  for other_id in db.languages.all_with_key(it => it.name, key).keys() {
+  for other_id in db.languages.all_with_key(it => it.name, name_key(name)).keys() {
     if other_id != id {
       fail calls.invalid("{db.language_name(other_id)} is already in the catalog.", field: "name")
     }

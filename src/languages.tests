@@ -69,6 +69,15 @@ test "no language is added or renamed as another with other spaces, dashes or ap
   })
 }
 
+test "the catalog is in order word by word, and a name may be just a dash" {
+  play(() => {
+    ann = joined("ann")
+    _ = (add_natural(ann, "Oldan"), add_natural(ann, "Old Norse"), add_natural(ann, "-"))
+    expect ann.send(Server.languages.catalog()).map(it => it.name) == ["-", "Old Norse", "Oldan"]
+    expect add_natural(ann, "—") fails e and e.message == "- is already in the catalog."
+  })
+}
+
 test "a name can't be invisible" {
   play(() => {
     expect invent(joined("ann"), "\u{ad}") fails e and e.message == "Enter a name that can be seen."
@@ -197,6 +206,8 @@ test "the catalog shows each language under its parent, and can be searched" wit
     expect tab.texts(css("[role=treeitem]")) == ["Latin", "Norman", "Velish ann", "oru bo"]
     expect tab.texts(css("[role=treeitem][aria-level='3']")) == ["Velish ann"]
 
+    tab.type("Search", "nor \u{2013}man")
+    expect tab.texts(css("[role=treeitem]")) == ["Norman"]
     tab.type("Search", "vel")
     tab.click(css("[role=treeitem]"))
     expect tab.texts(css(".descent li")) == ["Latin", "Norman", "Velish"]

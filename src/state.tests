@@ -3,6 +3,7 @@
 // for it.
 import calls
 import server/backend
+import ./languages { Details }
 import ./passages { Writing }
 import ./turns
 import ./matching { Reach, catalog_readings, large_club }
@@ -100,6 +101,29 @@ test "a language isn't given a name that's already listed" {
   expect broken_from(twins, "ann", db => {
     _ = db.languages.update("twin", it => it.parent_id = "proto")
   }) is none
+}
+
+fn save_twins(edit db: State) {
+  db.languages.insert("first", natural("Na'vi", "ann"))
+  db.languages.insert("second", natural("Na\u{b4}vi", "bo"))
+}
+
+test "a release starts on two of one name and lists both, and one can be made the other's parent" {
+  expect would_start(db => save_twins(edit db))
+  var twins = sample()
+  save_twins(edit twins)
+  (bo, was) = (backend.fake_user("bo"), Details { name: "Na\u{b4}vi" })
+  expect languages.catalog(bo, twins).map(it => it.name)[1..3] == ["Na'vi", "Na\u{b4}vi"]
+
+  var edited = copy twins
+  renaming = calls.Edit.of(was, Details { name: "Na`vi" })
+  expect languages.update(bo, edit edited, "second", renaming) fails calls.CallError(e)
+    and e.message == "Na'vi is already in the catalog."
+  adopting = calls.Edit.of(was, Details { ..was, parent_id: "first" })
+  _ = languages.update(bo, edit edited, "second", adopting)
+  expect edited.languages.get("second")
+    == Language { ..natural(was.name, "bo"), parent_id: "first" }
+  expect broken_from(twins, "bo", db => db = copy edited) is none
 }
 
 test "a parent is in the catalog, and no language descends from itself" {

@@ -1,5 +1,5 @@
 // Lines a passage's words up with its word list. "-an" in the list is a suffix, and "ka-" a prefix.
-import ../../share/names { name_key }
+import ../../share/names { plain_spelling }
 import ../../share/word_list { Entry }
 
 // `shown` is `word` with the punctuation around it. `gloss` is none if the list doesn't explain it.
@@ -8,7 +8,7 @@ pub data Token { shown: Text, word: Text, gloss: Text? }
 // Returns the tokens on each line of a passage.
 pub fn gloss(text: Str, entries: [Entry]) -> List<List<Token>> {
   exact = Lexicon(entries)
-  loose = Lexicon(entries.map(entry => Entry { ..entry, word: name_key(entry.word) }))
+  loose = Lexicon(entries.map(entry => Entry { ..entry, word: plain_spelling(entry.word) }))
   text.lines().map(line => line.words().list().map(shown => token_of(shown, exact, loose)))
 }
 
@@ -16,7 +16,7 @@ pub fn gloss(text: Str, entries: [Entry]) -> List<List<Token>> {
 fn token_of(shown: Str, exact: Lexicon, loose: Lexicon) -> Token {
   bare = without_punctuation(shown)
   for word in spellings(shown, bare) {
-    meaning = exact.explain(word) else loose.explain(name_key(word)) else continue
+    meaning = exact.explain(word) else loose.explain(plain_spelling(word)) else continue
     return Token { shown, word, gloss: shortened(meaning) }
   }
 
@@ -46,7 +46,9 @@ pub fn unexplained(text: Str, entries: [Entry]) -> List<Text> {
   var seen = Set<Text>(), words = List<Text>()
   for line in gloss(text, entries) {
     for token in line {
-      if token.gloss is none and not token.word.is_empty() and seen.add(name_key(token.word)) {
+      if token.gloss is none
+          and not token.word.is_empty()
+          and seen.add(plain_spelling(token.word)) {
         words.push(token.word)
       }
     }

@@ -5,7 +5,7 @@ import text_search
 import widgets/combobox { Option }
 import widgets/dialog
 import widgets/toasts
-import ../../share/names { name_key }
+import ../../share/names { name_key, plain_spelling }
 import ../../src/languages { Details, Entry, Listed }
 import ./layout { Field }
 
@@ -169,7 +169,8 @@ pub fn options_for(catalog: [Listed], search: Str) -> List<Option> {
 
 // Returns what was typed, if it could be the name of a new language.
 pub fn unlisted_name(catalog: [Listed], search: Str) -> languages.Name? {
+  if plain_spelling(search).is_empty() { return none }
   key = name_key(search)
-  if key.is_empty() or catalog.any(language => name_key(language.name) == key) { return none }
+  if catalog.any(language => name_key(language.name) == key) { return none }
   languages.Name.of(search.trim())
 }

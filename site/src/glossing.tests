@@ -14,9 +14,14 @@ const words = """
   =ka = and
   """
 
-fn glosses(text: Str) -> List<Text> {
-  gloss(text, word_list.parse(words)).flat_map(line => line.map(token => token.gloss else "?"))
+// In `list`, a semicolon ends a line too.
+fn entries_of(list: Str) -> List<Entry> { word_list.parse(list.replace(";", "\n")) }
+
+pub fn glosses(text: Str, list: Str = words) -> List<Text> {
+  gloss(text, entries_of(list)).flat_map(line => line.map(token => token.gloss else "?"))
 }
+
+fn missing(text: Str, list: Str) -> List<Text> { unexplained(text, entries_of(list)) }
 
 test "punctuation and a sentence's capital don't hide a word" {
   expect glosses("“Sa miren!”\n(ke'a)…") == ["the", "fox", "moon"]
@@ -35,6 +40,29 @@ test "a word that's listed twice has both meanings" { expect glosses("tolu") == 
 test "affixes are found in order, with hyphens or without" {
   expect glosses(each("namirenanek", "na-miren-an-ek")) == ["not-fox-PL-PAST"]
   expect glosses("miren=ka qa-miren-an") == ["fox-and", "fire-fox-PL"]
+}
+
+const lookalikes = "tolu = steal; miren = fox; an = in; -an = PAST; ka = and; ka- = not; e = of;"
+  + "-s = PL; -es = ACC; tolu-miren = thief"
+
+test "an affix isn't taken for a word that's spelled like it, or split into others" {
+  text = each("tolu-an ka-tolu miren-es", "toluan katolu mirenes", "Tolu-an Ka-tolu Miren-es")
+  expect glosses(text, lookalikes) == ["steal-PAST", "not-steal", "fox-ACC"]
+  expect missing(text, lookalikes).is_empty()
+}
+
+test "a word that's spelled like an affix is still found, and a listed compound is one part" {
+  text = "ka an miren-tolu tolu-miren-es"
+  expect glosses(text, lookalikes) == ["and", "in", "fox-steal", "thief-ACC"]
+  expect missing(text, lookalikes).is_empty()
+}
+
+test "an affix may be inside a compound, and be listed with a sign or any hyphen" {
+  list = "miren = fox; ketha = moon; -an = GEN; ka= = and; tol- = steal; \u{2013}ek = PAST"
+  text = "miren-an-ketha ka=miren tol-ek tolek"
+  expect glosses(text, list) == ["fox-GEN-moon", "and-fox", "steal-PAST", "steal-PAST"]
+  expect missing(text, list).is_empty()
+  expect missing("miren-vorl-ketha an", list) == ["miren-vorl-ketha", "an"]
 }
 
 test "a mark that the list uses as a letter isn't taken for punctuation" {

@@ -61,6 +61,11 @@ Names
     without their case, spaces, hyphens, dashes or invisible characters, and every mark that looks
     like an apostrophe counts as one.
 
+Glosses
+
+23. A word that the list doesn't explain is pointed out, and gets no meaning.
+24. Glosses never drop, add or reorder a letter or a mark of the passage.
+
 ## Who may do what
 | Who | May see | May do |
 |-|-|-|
@@ -101,6 +106,9 @@ Names
 - A line of a word list is divided at its first "=" that has space on both sides, or at an earlier
   tab that isn't just padding. With neither, it's divided at its first "=".
 - A mark next to a word is glossed as one of its letters, as in "!xa", if the word list spells it so.
+- An entry such as "tol-" is a prefix, or a stem if a suffix follows it and "tol" isn't listed as a
+  word too. By itself, "tol" is pointed out. An entry such as "-an-" is a suffix. Two stems are joined
+  only by a hyphen.
 - A gloss of over 200 characters shows its first 200 and "…", even if it's made of several meanings.
   The word list shows each meaning whole.
 - An invented language's page has its words, and no other language's does. Each word has one row,

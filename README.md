@@ -26,6 +26,19 @@ It starts with no settings and no data. Anyone can join, with a code that's mail
 built server on your own machine, set SMTP=log, and it prints that code. NOTES.md has the rules and
 the open questions.
 
+## How a passage is glossed
+A word list has a suffix as "-an" or "=an", a prefix as "ka-" or "ka=", and a stem as "miren". A stem
+may also be listed as "tol-", and then needs a suffix. The list's hyphens may have any shape.
+
+A hyphen in the passage ends a *part*, and a listed compound counts as one part. Where a word can be
+read in several ways, these decide, in order.
+1. A part that's listed isn't split further, unless the word can't be read otherwise.
+2. A part is read as an affix and not as a separate word, so long as a stem is left.
+3. The word is read in as few pieces as it can be.
+4. **A tie is settled from the end of the word,** at the first piece where the readings differ. A
+   suffix beats a prefix, which beats a word, which beats a stem such as "tol-". Between two of a
+   kind, the longer wins. So if "ka", "ka-", "an" and "-an" are all listed, "ka-an" is "ka" and "-an".
+
 ## What's proved
 The proofs are about what the server saves and sends. What the page does with that is only tested.
 They trust Stet's store to keep what it's given, and don't rule out that a request panics.

@@ -29,8 +29,15 @@ pub fn without_leading_hyphen(word: Str) -> Str {
   if first.chars.any(is_hyphen_or_dash) { word[first.size..] } else { word }
 }
 
+// Leaves dashes as they are.
+pub fn with_plain_hyphens(text: Str) -> Text {
+  var plain = ""
+  for c in text.chars { plain.push_char(if is_hyphen(c) { '-' } else { c }) }
+  plain
+}
+
 fn plain_form(c: Char) -> Char {
-  if is_apostrophe(c) { '\'' } else if is_hyphen_or_dash(c) and not is_dash(c) { '-' } else { c }
+  if is_apostrophe(c) { '\'' } else if is_hyphen(c) { '-' } else { c }
 }
 
 // Keyboards, phones and word processors put any of these for an apostrophe.
@@ -51,7 +58,9 @@ fn is_hyphen_or_dash(c: Char) -> Bool {
   unicode.category(c) is :dash_punctuation or c is '\u{2d7}' | '\u{2043}' | '\u{2212}'
 }
 
+fn is_hyphen(c: Char) -> Bool { is_hyphen_or_dash(c) and not is_dash(c) }
+
 // These are the long ones.
-fn is_dash(c: Char) -> Bool {
+pub fn is_dash(c: Char) -> Bool {
   c is '‒'..='―' | '⸺' | '⸻' | '〜' | '〰' | '︱' | '︲' | '﹘'
 }

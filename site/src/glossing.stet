@@ -1,13 +1,14 @@
 // Lines a passage's words up with its word list. "-an" in the list is a suffix, and "ka-" a prefix.
-import ../../share/names { plain_spelling }
+import ../../share/names { plain_spelling, with_plain_hyphens }
 import ../../share/word_list { Entry }
+import ./lexicon { Lexicon }
 
 // `shown` is `word` with the punctuation around it. `gloss` is none if the list doesn't explain it.
 pub data Token { shown: Text, word: Text, gloss: Text? }
 
 // Returns the tokens on each line of a passage.
 pub fn gloss(text: Str, entries: [Entry]) -> List<List<Token>> {
-  exact = Lexicon(entries)
+  exact = Lexicon(entries.map(entry => Entry { ..entry, word: with_plain_hyphens(entry.word) }))
   loose = Lexicon(entries.map(entry => Entry { ..entry, word: plain_spelling(entry.word) }))
   text.lines().map(line => line.words().list().map(shown => token_of(shown, exact, loose)))
 }
@@ -16,19 +17,12 @@ pub fn gloss(text: Str, entries: [Entry]) -> List<List<Token>> {
 fn token_of(shown: Str, exact: Lexicon, loose: Lexicon) -> Token {
   bare = without_punctuation(shown)
   for word in spellings(shown, bare) {
-    meaning = exact.explain(word) else loose.explain(plain_spelling(word)) else continue
-    return Token { shown, word, gloss: shortened(meaning) }
+    meaning =
+      exact.explain(with_plain_hyphens(word)) else loose.explain(plain_spelling(word)) else continue
+    return Token { shown, word, gloss: meaning }
   }
 
   Token { shown, word: bare, gloss: none }
-}
-
-// A gloss is drawn each time that its word is used, so a long one could freeze the page.
-const max_gloss_length = 200
-
-fn shortened(meaning: Str) -> Text {
-  start = meaning.first_chars(max_gloss_length)
-  if start.size == meaning.size { meaning } else { "{start}…" }
 }
 
 // The mark next to a word may be one of its letters, as in "!xa" or "ka:", so that's tried first.
@@ -70,96 +64,4 @@ fn without_punctuation(shown: Str) -> Text {
   }
 
   word
-}
-
-type Lexicon {
-  stems: Map<Text, Text> = Map(),
-  prefixes: Map<Text, Text> = Map(),
-  suffixes: Map<Text, Text> = Map(),
-}
-
-fn Lexicon.new(entries: [Entry]) -> Lexicon {
-  var lexicon = Lexicon {}
-  for Entry { word, meaning } in entries {
-    if (word.strip_prefix("-") else word.strip_prefix("=")) is some(suffix) {
-      add_meaning(edit lexicon.suffixes, suffix, meaning)
-    } else if word.strip_suffix("-") is some(prefix) {
-      add_meaning(edit lexicon.prefixes, prefix, meaning)
-    } else {
-      add_meaning(edit lexicon.stems, word, meaning)
-    }
-  }
-
-  lexicon
-}
-
-// It keeps only what a gloss could show, since a word's gloss may be built from thousands of these.
-fn add_meaning(edit meanings: Map<Text, Text>, word: Str, meaning: Str) {
-  all = if meanings.get(word) is some(other) { "{other} / {meaning}" } else { meaning }
-  meanings[word] = shortened(all)
-}
-
-// Part of a word, with the glosses of the affixes that have been taken off each end.
-data Reading { before: Text = "", stem: Text, after: Text = "" }
-
-// A list with many short affixes could otherwise keep the page busy.
-const max_readings = 64
-
-// Takes off as few affixes as it can. What's left is tried once, in whichever order they came off.
-fn Lexicon.explain(self, word: Str) -> Text? {
-  var readings: List<Reading> = [Reading { stem: word }]
-  var stems = Set<Text>()
-  (prefixes, suffixes) = (found_in(word, @prefixes), found_in(word, @suffixes))
-  for tried in 0..max_readings {
-    reading = copy (try readings.get(tried))
-    if @meaning_of(reading.stem) is some(meaning) {
-      return "{reading.before}{meaning}{reading.after}"
-    }
-
-    if readings.size >= max_readings { continue }
-    for shorter in shorter_readings(reading, prefixes, suffixes) {
-      if stems.add(shorter.stem) { readings.push(shorter) }
-    }
-  }
-
-  none
-}
-
-// So that a long list is gone through once for a word, and not for each of its readings.
-fn found_in(word: Str, affixes: Map<Text, Text>) -> List<Entry> {
-  var found = List<Entry>()
-  for affix, meaning in affixes {
-    if word.contains(affix) { found.push(Entry { word: affix, meaning }) }
-  }
-
-  found
-}
-
-// A compound such as "sun-dog" is explained if each of its parts is.
-fn Lexicon.meaning_of(self, stem: Str) -> Text? {
-  if @stems.get(stem) is some(meaning) { return meaning }
-  var meanings = List<Text>()
-  for part in stem.split('-') { meanings.push(try @stems.get(part)) }
-  meanings.join("-")
-}
-
-// An affix may be written with its hyphen or without.
-fn shorter_readings(reading: Reading, prefixes: [Entry], suffixes: [Entry]) -> List<Reading> {
-  var found = List<Reading>()
-  for Entry { word: suffix, meaning } in suffixes {
-    rest = reading.stem.strip_suffix(suffix) else continue
-    stem = rest.strip_suffix("-") else rest.strip_suffix("=") else rest
-    found.push(Reading { ..reading, stem, after: "-{meaning}{reading.after}" })
-  }
-
-  for Entry { word: prefix, meaning } in prefixes {
-    rest = reading.stem.strip_prefix(prefix) else continue
-    found.push(Reading {
-      ..reading,
-      stem: rest.strip_prefix("-") else rest,
-      before: "{reading.before}{meaning}-",
-    })
-  }
-
-  found
 }

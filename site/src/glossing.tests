@@ -65,6 +65,34 @@ test "an affix may be inside a compound, and be listed with a sign or any hyphen
   expect missing("miren-vorl-ketha an", list) == ["miren-vorl-ketha", "an"]
 }
 
+test "where readings tie, an affix wins and then the longer piece, going from the word's end" {
+  expect glosses("ka-an", lookalikes) == ["and-PAST"]
+  expect glosses("tol-an", "tol- = steal; an = in; -an = PAST") == ["steal-PAST"]
+  expect glosses("sa-e-sa", "sa = the; e- = not; -e = GEN; e = of") == ["the-GEN-the"]
+  expect glosses("mirenes", "mirene = vixen; -s = PL; miren = fox; -es = ACC") == ["fox-ACC"]
+}
+
+test "a listed part stays whole, even beside a compound that would save a piece" {
+  expect glosses("tolu-mirenes", lookalikes) == ["thief-ACC"]
+  expect glosses("tolu-mirenes", "{lookalikes}; mirenes = den") == ["steal-den"]
+}
+
+test "a stem is listed as a word or with a hyphen, and is joined to another only by a hyphen" {
+  list = "miren = fox; ketha = moon; -an- = GEN; ka= = and; tol- = steal; -ek = PAST"
+  expect glosses("miren-an-ketha miren-tol-ek", list) == ["fox-GEN-moon", "fox-steal-PAST"]
+  for word in [
+    "tol", "miren-tol", "ka-ek", "mirenketha", "miren=ketha", "mi-ren", "miren-anketha",
+  ] {
+    expect missing(word, list) == [word]
+  }
+}
+
+test "a dash in the list is found as it's written, or as a hyphen" {
+  list = "miren = fox; \u{2013}an = PL; ka\u{2013}mu = sky"
+  expect glosses("miren-an miren\u{2013}an ka-mu ka\u{2013}mu", list)
+    == ["fox-PL", "fox-PL", "sky", "sky"]
+}
+
 test "a mark that the list uses as a letter isn't taken for punctuation" {
   entries = word_list.parse("ka = fire\nka: = water\n!xa = dog")
   expect gloss("ka: ka, (!xa).", entries)[0].map(it => it.gloss else "?")
@@ -90,7 +118,9 @@ test "each unexplained word is listed once, and bare punctuation isn't a word" {
 }
 
 test "affixes that match in endless ways don't stall it" {
-  expect unexplained("a".repeat(500), word_list.parse("-a = x\na- = y\n- = z")).size == 1
+  (word, list) = ("a".repeat(500), "-a = x; a- = y; - = z")
+  expect missing("{word}b", list).size == 1
+  expect glosses(word, list) == ["{"y{"-x".repeat(499)}".first_chars(200)}…"]
 }
 
 test "glossing keeps every word of any passage" (text: Text, list: Text) {

@@ -99,6 +99,20 @@ test "a mark that the list uses as a letter isn't taken for punctuation" {
     == ["water", "fire", "dog"]
 }
 
+const marked = "sa = the; miren = fox; tolu = steal; ketha = moon; ke = sky; a = of; 'sa = not"
+
+test "any punctuation may be around a word, and any space, dash or comma between two" {
+  first = "„sa miren“ ‘tolu’ miren—ketha sa\u{a0}ketha"
+  second = "[sa] sa。 miren,tolu 'sa"
+  expect glosses(first, marked) == ["the", "fox", "steal", "fox", "moon", "the", "moon"]
+  expect glosses(second, marked) == ["the", "the", "fox", "steal", "not"]
+  expect missing("{first}\n{second}", marked).is_empty()
+}
+
+test "an unlisted word is pointed out without its punctuation, and an apostrophe doesn't divide it" {
+  expect missing("„vorl“ ke'a", marked) == ["vorl", "ke'a"]
+}
+
 test "a word with three affixes at each end is explained" {
   list = "na- = A\nki- = B\nsu- = C\nmiren = fox\n-an = D\n-ek = E\n-ul = F"
   expect gloss("nakisumirenanekul", word_list.parse(list))[0][0].gloss == "A-B-C-fox-D-E-F"

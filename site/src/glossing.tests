@@ -1,4 +1,5 @@
 import sim
+import ./punctuation { expect_whole }
 
 const words = """
   sa = the
@@ -137,10 +138,8 @@ test "affixes that match in endless ways don't stall it" {
   expect glosses(word, list) == ["{"y{"-x".repeat(499)}".first_chars(200)}…"]
 }
 
-test "glossing keeps every word of any passage" (text: Text, list: Text) {
-  shown = gloss(text, word_list.parse(list)).flat_map(line => line.map(token => token.shown))
-  unmarked = text.strip_prefix("\u{feff}") else text
-  expect shown.join(" ") == unmarked.words().list().join(" ")
+test "glossing keeps every letter and mark of any passage" (text: Text, list: Text) {
+  expect_whole(text, list)
 }
 
 test "a pasted file's byte order mark isn't part of its first word" {

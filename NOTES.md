@@ -105,7 +105,11 @@ Glosses
   on them.
 - A line of a word list is divided at its first "=" that has space on both sides, or at an earlier
   tab that isn't just padding. With neither, it's divided at its first "=".
-- A mark next to a word is glossed as one of its letters, as in "!xa", if the word list spells it so.
+- Punctuation before or after a word doesn't hide it, and isn't pointed out with it. Any space divides
+  two words, and so does a dash, "--" or a comma. An apostrophe never does. Symbols such as "˩" are
+  letters, apart from < > | ~, and so is an apostrophe that Unicode calls one, such as the okina.
+- A mark is glossed as a letter if the word list spells the word so, as in "!xa", "'sa" or "ka,mu".
+  So an affix that's written alone, as "-an", gets its own meaning.
 - An entry such as "tol-" is a prefix, or a stem if a suffix follows it and "tol" isn't listed as a
   word too. By itself, "tol" is pointed out. An entry such as "-an-" is a suffix. Two stems are joined
   only by a hyphen.

@@ -41,7 +41,7 @@ fn plain_form(c: Char) -> Char {
 }
 
 // Keyboards, phones and word processors put any of these for an apostrophe.
-fn is_apostrophe(c: Char) -> Bool {
+pub fn is_apostrophe(c: Char) -> Bool {
   match c {
     '\'' | '＇' | '‘' | '’' | '‛' | '❛' | '❜' | '′' | '\u{2035}' => true  // quotes and primes
     '`' | '´' | '\u{ff40}' | '\u{2ca}' | '\u{2cb}' | '\u{2f4}' => true  // accents with no letter
@@ -54,7 +54,7 @@ fn is_apostrophe(c: Char) -> Bool {
 }
 
 // Unicode files the minus signs and the hyphen bullet apart from the rest.
-fn is_hyphen_or_dash(c: Char) -> Bool {
+pub fn is_hyphen_or_dash(c: Char) -> Bool {
   unicode.category(c) is :dash_punctuation or c is '\u{2d7}' | '\u{2043}' | '\u{2212}'
 }
 

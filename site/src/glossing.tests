@@ -114,6 +114,11 @@ test "an unlisted word is pointed out without its punctuation, and an apostrophe
   expect missing("„vorl“ ke'a", marked) == ["vorl", "ke'a"]
 }
 
+test "an affix that's written alone keeps its meaning, and a mark may be a word" {
+  expect glosses("ka- tolu -an miren- (&)", "{lookalikes}; & = with")
+    == ["not", "steal", "PAST", "fox", "with"]
+}
+
 test "a word with three affixes at each end is explained" {
   list = "na- = A\nki- = B\nsu- = C\nmiren = fox\n-an = D\n-ek = E\n-ul = F"
   expect gloss("nakisumirenanekul", word_list.parse(list))[0][0].gloss == "A-B-C-fox-D-E-F"

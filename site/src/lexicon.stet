@@ -1,6 +1,7 @@
 // Reads a word as the stems and affixes of a word list. README.md gives the rules.
-import ../../share/names { is_dash }
+import ../../share/names { is_dash, plain_spelling, with_plain_hyphens }
 import ../../share/word_list { Entry }
+import ./dividing { Word }
 import ./finder { Finder, Match }
 
 // What a line of the list lets a spelling be, in the order in which these win a tie.
@@ -9,7 +10,8 @@ type Role =
   | prefix      // as "ka-" or "ka="
   | word        // as "miren"
   | bound_stem  // as "tol-", so it needs a suffix
-  | margin      // This isn't listed, but is what every reading starts from.
+  | lone_affix  // an affix that's written by itself, just as it's listed
+  | margin      // the punctuation that a reading starts after, if any
 
 // What's written between two pieces of a word.
 type Joint = nothing | hyphen | equals_sign
@@ -21,34 +23,44 @@ table joint_of(letter: Char?) -> Joint {
 }
 
 table can_follow(last: Role, joint: Joint, next: Role) -> Bool {
-  :margin or :prefix | _        | :suffix => false
-  _                  | _        | :suffix => true
-  :margin            | :nothing | _       => true
-  :prefix            | _        | _       => true
-  :word or :suffix   | :hyphen  | _       => true  // A compound goes on to its next stem.
-  _                  | _        | _       => false
+  :word or :bound_stem or :suffix | _        | :suffix                => true
+  _                               | _        | :suffix                => false
+  :margin                         | :nothing | _                      => true
+  _                               | _        | :lone_affix            => false
+  :prefix                         | _        | _                      => true
+  :word or :suffix                | :hyphen  | _                      => true  // in a compound
+  _                               | _        | _                      => false
 }
 
 table can_end(last: Role) -> Bool {
-  :word or :suffix => true
-  else             => false
+  :word or :suffix or :lone_affix => true
+  else => false
 }
 
 data Sense { role: Role, meaning: Text }
 
+// How closely a passage has to match the list. The shape of a hyphen never matters.
+pub type Matching = exact | loose
+
+fn Matching.key(self, text: Str) -> Text {
+  if self is :exact { with_plain_hyphens(text) } else { plain_spelling(text) }
+}
+
 // `senses` has those of each of the finder's spellings.
-pub type Lexicon { finder: Finder, senses: List<List<Sense>> }
+pub type Lexicon { matching: Matching, finder: Finder, senses: List<List<Sense>> }
 
 const joints = ascii_set("-=")
 
-// The entries' hyphens have to be plain ones already.
-pub fn Lexicon.new(entries: [Entry]) -> Lexicon {
+pub fn Lexicon.new(entries: [Entry], matching: Matching) -> Lexicon {
   var listed = Map<Text, List<Sense>>()
   for Entry { word, meaning } in entries {
-    hyphenated = dashes_as_hyphens(word)
-    for spelling in Set.of([copy word, copy hyphenated]) {
-      edit senses = listed.get_or_insert(spelling.trim_chars(joints), [])
-      for role in roles_of(hyphenated) { add_sense(edit senses, role, meaning) }
+    key = matching.key(word)
+    hyphenated = dashes_as_hyphens(key)
+    for spelling in Set.of([key, copy hyphenated]) {
+      for role in roles_of(hyphenated) {
+        found_as = if role is :lone_affix { spelling[..] } else { spelling.trim_chars(joints) }
+        add_sense(edit listed.get_or_insert(found_as, []), role, meaning)
+      }
     }
   }
 
@@ -57,13 +69,13 @@ pub fn Lexicon.new(entries: [Entry]) -> Lexicon {
     all.filter(it => it.role is not :bound_stem or not all.any(other => other.role is :word))
   })
 
-  Lexicon { finder: Finder(listed.keys()), senses }
+  Lexicon { matching, finder: Finder(listed.keys()), senses }
 }
 
 fn roles_of(word: Str) -> List<Role> {
-  if word.starts_with("-") or word.starts_with("=") { return [:suffix] }
-  if word.ends_with("-") { return [:prefix, :bound_stem] }
-  if word.ends_with("=") { [:prefix] } else { [:word] }
+  if word.starts_with("-") or word.starts_with("=") { return [:suffix, :lone_affix] }
+  if word.ends_with("-") { return [:prefix, :bound_stem, :lone_affix] }
+  if word.ends_with("=") { [:prefix, :lone_affix] } else { [:word] }
 }
 
 // A word processor makes a dash of a hyphen, so an entry is found with either.
@@ -96,6 +108,7 @@ fn shortened(meaning: Str) -> Text {
 // What counts against a reading, with the worst first. A *part* is what lies between the writer's
 // hyphens, or several of those if they're listed as a compound.
 data Cost {
+  marks_skipped: Int = 0,   // before its first piece
   splits: Int = 0,          // places where it divides a part that's listed
   separate_words: Int = 0,  // parts that it takes for a word, and not for an affix
   pieces: Int = 0,
@@ -108,25 +121,34 @@ data Piece { sense: Sense, start: Size = 0, cost: Cost = Cost {}, previous: Froz
 
 fn Piece.rank(self) -> (Cost, Int, Size) { (@cost, Int(@sense.role), @start) }
 
+// How many of the marks on each side of a word are read as its letters.
+pub data Marks { before: Int, after: Int }
+
+pub fn Marks.count(self) -> Int { @before + @after }
+
+pub data Reading { gloss: Text, marks: Marks }
+
 // Goes through the word once. Wherever a piece can end, it keeps the best reading for each role.
-pub fn Lexicon.explain(self, word: Str) -> Text? {
-  letters = word.char_list()
+pub fn Lexicon.explain(self, word: Word) -> Reading? {
+  var letters = List<Char>()
+  Span { first, last, .. } = @spell(word, edit letters)
   var ending_at = List.filled(letters.size + 1, List<Piece>())
-  ending_at[0].push(Piece { sense: Sense { role: :margin, meaning: "" } })
+  for at in 0..=first { ending_at[at].push(margin(at)) }
   var listed_until = 0
   for start, matches in @finder.matches_in(letters) {
     if matches.is_empty() { continue }
     joint = joint_of(letters.get(start - 1))
-    begins_part = start == 0 or joint is not :nothing
+    begins_part = start <= first or joint is not :nothing
     leads = Role.all.map(role => best_lead(ending_at, start, joint, role))
     splits = if start < listed_until { 1 } else { 0 }
     for Match { end, index } in matches {
-      is_part = begins_part and (end == letters.size or joint_of(letters[end]) is not :nothing)
+      is_part = begins_part and (end >= last or joint_of(letters[end]) is not :nothing)
       if is_part { listed_until = max(listed_until, end) }
       for sense in @senses[index] {
         lead = leads[Int(sense.role)] else continue
         is_separate = is_part and sense.role is :word
         cost = Cost {
+          marks_skipped: lead.cost.marks_skipped,
           splits: lead.cost.splits + splits,
           separate_words: lead.cost.separate_words + if is_separate { 1 } else { 0 },
           pieces: lead.cost.pieces + 1,
@@ -137,7 +159,34 @@ pub fn Lexicon.explain(self, word: Str) -> Text? {
     }
   }
 
-  ending_at[letters.size].filter(it => can_end(it.sense.role)).min_by(it => it.rank())?.gloss()
+  var readings = List<(Marks, Piece)>()
+  for end in last..=letters.size {
+    for piece in ending_at[end] {
+      marks = Marks { before: first - piece.cost.marks_skipped, after: end - last }
+      if can_end(piece.sense.role) { readings.push((marks, piece)) }
+    }
+  }
+
+  (marks, piece) = try readings.min_by(((marks, piece)) => (-marks.count(), piece.rank()))
+  Reading { gloss: piece.gloss(), marks }
+}
+
+// A reading of a word starts from `start` to `first`, and ends from `last` to `end`.
+data Span { start: Size, first: Size, last: Size, end: Size }
+
+// Adds a word to `letters` as the finder would have it, and returns where it is.
+fn Lexicon.spell(self, word: Word, edit letters: List<Char>) -> Span {
+  start = letters.size
+  letters.extend(@matching.key(word.before).char_list())
+  first = letters.size
+  letters.extend(@matching.key(word.letters).char_list())
+  last = if word.letters.is_empty() { start } else { letters.size }
+  letters.extend(@matching.key(word.after).char_list())
+  Span { start, first, last, end: letters.size }
+}
+
+fn margin(marks_skipped: Int) -> Piece {
+  Piece { sense: Sense { role: :margin, meaning: "" }, cost: Cost { marks_skipped } }
 }
 
 // Returns the best reading that a piece at `start` could go on from. `joint` is what's before it.

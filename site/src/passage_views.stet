@@ -16,7 +16,7 @@ pub view Manuscript(text: Str, words: Str, shows_glosses: Bool) {
             <span>
               <span class="foreign">{token.shown}</span>
               <small class="gloss" class.unknown={token.gloss is none}>
-                if not token.word.is_empty() { {token.gloss else "?"} }
+                if token.gloss is some(gloss) { {gloss} } else if not token.word.is_empty() { "?" }
               </small>
             </span>
           }

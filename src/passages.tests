@@ -52,6 +52,33 @@ test "a player reads what they received with its glosses, and never its meaning"
   })
 }
 
+test "the author's preview, the desk and the story all read affixes, punctuation and phrases alike"
+    with test_tabs {
+  play(() => {
+    Club { ann, bo, relay, .. } = new_club()
+    bo.sign_up(relay)
+    writing = Writing {
+      ..fox,
+      text: "„Toki pona“—ka-tolu, miren-an-ketha & ‘vorl’.",
+      word_list: "toki pona = good speech\nka = and\nka- = not\ntolu = steal\nmiren = fox\n-an = GEN\nketha = moon\n& = with",
+    }
+
+    ann.write(relay, writing)
+    expect ann.client.open_tab("/relays/{relay}").texts(css("#missing strong")) == ["vorl"]
+    ann.pass(relay, writing, bo.id)
+    tab = bo.client.open_tab("/relays/{relay}")
+    if each(false, true) {
+      ann.end(relay, bo.id)
+      tab.reload()
+      tab.click("Glosses")
+    }
+
+    expect tab.texts(css(".glossed .foreign"))
+      == ["„Toki pona“—", "ka-tolu,", "miren-an-ketha", "&", "‘vorl’."]
+    expect tab.texts(css(".gloss")) == ["good speech", "not-steal", "fox-GEN-moon", "with", "?"]
+  })
+}
+
 test "a huge meaning is cut short in each gloss, and is whole in the word list" with test_tabs {
   set_time_limit(2m)
   play(() => {

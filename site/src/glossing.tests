@@ -119,6 +119,20 @@ test "an affix that's written alone keeps its meaning, and a mark may be a word"
     == ["not", "steal", "PAST", "fox", "with"]
 }
 
+const phrases = "sa = the; toki pona = good speech; ka mu = because; ka = I; mu = eat"
+
+test "a listed phrase is glossed as one, and then word by word if that could be meant too" {
+  expect gloss("Sa toki pona.", entries_of(phrases))[0].map(it => (it.shown, it.gloss else "?"))
+    == [("Sa", "the"), ("toki pona.", "good speech")]
+  expect missing("Sa toki pona.", phrases).is_empty()
+  expect glosses("ka mu", phrases) == ["because / I eat"]
+}
+
+test "a phrase's words have to stand together on a line, with only spaces between" {
+  expect glosses(each("ka, mu", "ka,mu", "ka\nmu", "ka (mu)", "ka—mu"), phrases) == ["I", "eat"]
+  expect missing("sa toki", phrases) == ["toki"]
+}
+
 test "a word with three affixes at each end is explained" {
   list = "na- = A\nki- = B\nsu- = C\nmiren = fox\n-an = D\n-ek = E\n-ul = F"
   expect gloss("nakisumirenanekul", word_list.parse(list))[0][0].gloss == "A-B-C-fox-D-E-F"

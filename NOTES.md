@@ -110,6 +110,9 @@ Glosses
   letters, apart from < > | ~, and so is an apostrophe that Unicode calls one, such as the okina.
 - A mark is glossed as a letter if the word list spells the word so, as in "!xa", "'sa" or "ka,mu".
   So an affix that's written alone, as "-an", gets its own meaning.
+- A listed phrase is glossed as one where its words stand together on a line, with only spaces between
+  or the very marks that it's listed with. It takes no affixes. The earliest phrase wins, and then the
+  longest. If the list explains each of its words too, their glosses follow after " / ".
 - An entry such as "tol-" is a prefix, or a stem if a suffix follows it and "tol" isn't listed as a
   word too. By itself, "tol" is pointed out. An entry such as "-an-" is a suffix. Two stems are joined
   only by a hyphen.

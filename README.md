@@ -30,6 +30,9 @@ the open questions.
 A word list has a suffix as "-an" or "=an", a prefix as "ka-" or "ka=", and a stem as "miren". A stem
 may also be listed as "tol-", and then needs a suffix. The list's hyphens may have any shape.
 
+A phrase such as "toki pona" may be listed too. Punctuation around a word doesn't hide it, and a mark
+is a letter wherever the list spells the word with it.
+
 A hyphen in the passage ends a *part*, and a listed compound counts as one part. Where a word can be
 read in several ways, these decide, in order.
 1. A part that's listed isn't split further, unless the word can't be read otherwise.
@@ -145,7 +148,9 @@ has been told that a stuck passage can be taken, that isn't forgotten until the 
 - The order of a language's words, their count, the search and the pages, which src/words.tests
   compares with a plain model.
 - Which names count as the same, which is tried with every character of Unicode, and how a word list's lines are read.
-- All of the page, including the glosses, the drift chart, the forms for a new parent, and who stays
+- The glosses. A word's reading and a line's phrases are compared with plain models, and each of
+  Unicode's punctuation marks is tried around a word. Drawn passages check that no letter or mark is lost.
+- All the rest of the page, including the drift chart, the forms for a new parent, and who stays
   selected as a passage is handed over.
 
 The app can't tell whether people are honest about what they know, whether two accounts are one

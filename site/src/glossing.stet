@@ -1,41 +1,64 @@
-// Lines a passage's words up with its word list.
+// Lines a passage's words and phrases up with its word list.
 import unicode
 import ../../share/names { plain_spelling }
 import ../../share/word_list { Entry }
 import ./dividing { Word }
-import ./lexicon { Lexicon, Reading }
+import ./lexicon { Lexicon, Placed }
 
 // `shown` is `word` with the punctuation around it. `gloss` is none if the list doesn't explain it.
 pub data Token { shown: Text, word: Text, gloss: Text? }
 
 // Returns the tokens on each line of a passage.
 pub fn gloss(text: Str, entries: [Entry]) -> List<List<Token>> {
-  (exact, loose) = (Lexicon(entries, :exact), Lexicon(entries, :loose))
-  text.lines().map(line => unicode.words(line).flat_map(run => tokens_in(run, exact, loose)))
+  lexicons = Lexicons { exact: Lexicon(entries, :exact), loose: Lexicon(entries, :loose) }
+  text.lines()
+    .map(line => lexicons.tokens_of(unicode.words(line).flat_map(run => lexicons.words_in(run))))
 }
+
+// What's written exactly as it's listed comes first, since some languages tell "q" from "Q". That
+// gives way only to a match that takes in more of the passage.
+data Lexicons { exact: Lexicon, loose: Lexicon }
 
 // A dash or a comma is a letter too, if the list spells the word with it.
-fn tokens_in(run: Str, exact: Lexicon, loose: Lexicon) -> List<Token> {
-  whole = token_of(Word(run), exact, loose)
-  if whole.gloss is not none { return [whole] }
+fn Lexicons.words_in(self, run: Str) -> List<Placed> {
+  whole = @placed(Word(run), " ")
+  if whole.reading is not none { return [whole] }
   words = dividing.divided(run)
-  if words.size == 1 { [whole] } else { words.map(word => token_of(word, exact, loose)) }
+  if words.size == 1 { return [whole] }
+  List.filled_by(words.size, i => @placed(words[i], if i == 0 { " " } else { "" }))
 }
 
-fn token_of(word: Word, exact: Lexicon, loose: Lexicon) -> Token {
-  Token { shown: word.shown(), word: word.letters, gloss: reading_of(word, exact, loose)?.gloss }
+fn Lexicons.placed(self, word: Word, gap: Str) -> Placed {
+  exact = @exact.explain(word)
+  has_marks = not word.before.is_empty() or not word.after.is_empty()
+  loose = if exact is none or has_marks { @loose.explain(word) } else { none }
+  reading = [exact, loose].filter_map(it => it).max_by(it => it.marks.count())
+  Placed { gap, word, reading }
 }
 
-// A word is read as it's written first, since some languages tell "q" from "Q". That gives way only
-// to a reading that takes more of the marks beside it for letters.
-fn reading_of(word: Word, exact: Lexicon, loose: Lexicon) -> Reading? {
-  first = exact.explain(word) else return loose.explain(word)
-  if word.before.is_empty() and word.after.is_empty() { return first }
-  if loose.explain(word) is some(other) and other.marks.count() > first.marks.count() {
-    other
-  } else {
-    first
+fn Lexicons.tokens_of(self, line: [Placed]) -> List<Token> {
+  (exact, loose) = (@exact.phrases_in(line), @loose.phrases_in(line))
+  var tokens = List<Token>(), at: Size = 0
+  while line.get(at) is some(Placed { word, reading, .. }) {
+    if (exact[at] + loose[at]).max_by(it => (it.word_count, it.marks.count())) is some(phrase) {
+      tokens.push(phrase_token(line[at..at + phrase.word_count], phrase.meaning))
+      at += phrase.word_count
+    } else {
+      tokens.push(Token { shown: word.shown(), word: word.letters, gloss: reading?.gloss })
+      at += 1
+    }
   }
+
+  tokens
+}
+
+// If the list explains each of its words too, either could be meant.
+fn phrase_token(words: [Placed], meaning: Str) -> Token {
+  shown = words.map(it => "{it.gap}{it.word.shown()}").join("").trim_start()
+  singly = words.filter_map(it => it.reading?.gloss)
+  is_ambiguous = shown.has(' ') and singly.size == words.size
+  gloss = if is_ambiguous { lexicon.shortened("{meaning} / {singly.join(" ")}") } else { meaning }
+  Token { shown, word: Word(shown).letters, gloss }
 }
 
 // Returns each word that the list doesn't explain, once.

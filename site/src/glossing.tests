@@ -133,6 +133,23 @@ test "a phrase's words have to stand together on a line, with only spaces betwee
   expect missing("sa toki", phrases) == ["toki"]
 }
 
+test "phrases that differ in case are kept apart, but the longest wins whatever its case" {
+  list = "toki pona = good speech; Toki Pona = Toki Pona; toki pona mute = eloquence"
+  expect glosses("toki pona Toki Pona Toki Pona mute", list)
+    == ["good speech", "Toki Pona", "eloquence"]
+}
+
+test "a phrase may be listed with punctuation, and takes no affixes" {
+  list = "{phrases}; ka mu? = why; sa, sa = so-so; -an = PAST"
+  expect glosses("ka mu? sa, sa", list) == ["why / I eat", "so-so / the the"]
+  expect glosses("ka mu-an", list) == ["I", "eat-PAST"]
+}
+
+test "a word that's listed with a comma is one word, and may have affixes" {
+  list = "{phrases}; ka,mu = sky; -an = PL"
+  expect glosses("ka,mu ka,mu-an sa—ka,mu,sa", list) == ["sky", "sky-PL", "the", "sky", "the"]
+}
+
 test "a word with three affixes at each end is explained" {
   list = "na- = A\nki- = B\nsu- = C\nmiren = fox\n-an = D\n-ek = E\n-ul = F"
   expect gloss("nakisumirenanekul", word_list.parse(list))[0][0].gloss == "A-B-C-fox-D-E-F"
@@ -191,7 +208,7 @@ test "a word that's built from the list gets the meaning of each part" (
 const meaning_lengths: List<Int> = [1, 66, 99, 100, 198, 199, 200, 201, 1_500]
 
 // A gloss may be long for any of these reasons, though none of its meanings is.
-type Building = alone | listed_twice | compound | affixed
+type Building = alone | listed_twice | compound | affixed | phrase
 
 test "a gloss is whole up to 200 characters, and is otherwise its first 200 and an ellipsis" (
   building: Building,
@@ -203,6 +220,7 @@ test "a gloss is whole up to 200 characters, and is otherwise its first 200 and 
     :listed_twice => ("ka", "ka = {a}\nka = {b}\nka = {c}", "{a} / {b} / {c}")
     :compound => ("ka-mi-ka", "ka = {b}\nmi = {c}", "{b}-{c}-{b}")
     :affixed => ("sukani", "su- = {a}\nka = {b}\n-ni = {c}", "{a}-{b}-{c}")
+    :phrase => ("ka mi", "ka mi = {a}\nka = {b}\nmi = {c}", "{a} / {b} {c}")
   }
 
   shown = if is_capitalized { word.upper_ascii() } else { word }

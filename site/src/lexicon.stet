@@ -1,4 +1,4 @@
-// Reads a word as the stems and affixes of a word list. README.md gives the rules.
+// Finds the stems, affixes and phrases of a word list in a passage. README.md gives the rules.
 import ../../share/names { is_dash, plain_spelling, with_plain_hyphens }
 import ../../share/word_list { Entry }
 import ./dividing { Word }
@@ -100,7 +100,7 @@ fn add_sense(edit senses: List<Sense>, role: Role, meaning: Str) {
 // A gloss is drawn each time that its word is used, so a long one could freeze the page.
 const max_gloss_length = 200
 
-fn shortened(meaning: Str) -> Text {
+pub fn shortened(meaning: Str) -> Text {
   start = meaning.first_chars(max_gloss_length)
   if start.size == meaning.size { meaning } else { "{start}…" }
 }
@@ -154,7 +154,11 @@ pub fn Lexicon.explain(self, word: Word) -> Reading? {
           pieces: lead.cost.pieces + 1,
         }
 
-        keep_if_best(edit ending_at[end], Piece { sense, start, cost, previous: lead })
+        // In a tie, the piece that's already there is the longer.
+        edit rivals = ending_at[end]
+        if rivals.any(it => it.sense.role == sense.role and it.cost <= cost) { continue }
+        rivals.retain(it => it.sense.role != sense.role)
+        rivals.push(Piece { sense, start, cost, previous: lead })
       }
     }
   }
@@ -199,12 +203,6 @@ fn best_lead(ending_at: [List<Piece>], start: Size, joint: Joint, role: Role) ->
   Frozen.of(try leads.min_by(it => it.rank()))
 }
 
-// In a tie, the one that came first is the longer.
-fn keep_if_best(edit pieces: List<Piece>, take piece: Piece) {
-  at = pieces.find_where(it => it.sense.role == piece.sense.role) else return pieces.push(piece)
-  if piece.cost < pieces[at].cost { pieces[at] = piece }
-}
-
 fn Piece.gloss(self) -> Text {
   var meanings = List<Text>(), piece = copy self
   while piece.previous is some(previous) {
@@ -213,4 +211,42 @@ fn Piece.gloss(self) -> Text {
   }
 
   shortened(meanings.reversed().join("-"))
+}
+
+// ## Phrases
+
+// A word on its line, and how it reads by itself. `gap` is the space before it, if it has one.
+pub data Placed { gap: Text, word: Word, reading: Reading? }
+
+// `marks` are those that it takes as letters, beyond what its words would.
+pub data Phrase { word_count: Size, meaning: Text, marks: Marks }
+
+// Returns, for each word of a line, the entries that begin there and take in later words too.
+pub fn Lexicon.phrases_in(self, line: [Placed]) -> List<List<Phrase>> {
+  var letters = List<Char>(), spans = List<Span>(), word_ending_at = Map<Size, Size>()
+  for i, Placed { gap, word, reading } in line {
+    letters.extend(gap.char_list())
+    span = @spell(word, edit letters)
+
+    // A phrase can't take for punctuation a mark that's a letter of its word.
+    (before, after) = (reading?.marks.before else 0, reading?.marks.after else 0)
+    spans.push(Span { ..span, first: span.first - before, last: span.last + after })
+    for end in span.last + after..=span.end { word_ending_at[end] = i }
+  }
+
+  matches = @finder.matches_in(letters)
+  var phrases = List.filled(line.size, List<Phrase>())
+  for i, span in spans {
+    for start in span.start..=span.first {
+      for Match { end, index } in matches.get(start) else [] {
+        last = word_ending_at.get(end) else continue
+        if last <= i { continue }
+        sense = @senses[index].first_where(it => it.role is :word | :lone_affix) else continue
+        marks = Marks { before: span.first - start, after: end - spans[last].last }
+        phrases[i].push(Phrase { word_count: last - i + 1, meaning: sense.meaning, marks })
+      }
+    }
+  }
+
+  phrases
 }

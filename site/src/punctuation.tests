@@ -48,6 +48,7 @@ const list = """
   ka = fire
   ka:: = water
   *'xa = dog
+  xe,lu = star
   """
 
 // Each word, with its gloss.
@@ -62,6 +63,7 @@ const words: List<(Text, Text)> = [
   ("ka", "fire"),
   ("Ka::", "water"),
   ("*'xa", "dog"),
+  ("xe,lu", "star"),
   ("vorl", "?"),
   ("sa'ke", "?"),
   ("a´a", "?"),

@@ -97,6 +97,29 @@ test "a huge meaning is cut short in each gloss, and is whole in the word list" 
   })
 }
 
+test "on a phone, long words are whole in the word list, on the desk and in the story"
+    with test_tabs {
+  play(() => {
+    Club { ann, bo, relay, .. } = new_club()
+    bo.sign_up(relay)
+    (first, second) = ("tusaatsiarunnanngittunga", "tusaatsiarunnanngittutit")
+    list = "{first} = I can't hear well\n{second} = you can't hear well"
+    ann.pass(relay, Writing { ..fox, word_list: WordList.of(list) else panic("too long") }, bo.id)
+    tab = bo.client.open_tab("/relays/{relay}")
+    tab.resize(390, 800)
+    if each(false, true) {
+      ann.end(relay, bo.id)
+      tab.reload()
+      tab.click("Word list and notes for Velish")
+    }
+
+    expect tab.texts(css(".words td:first-child")) == [first, second]
+    expect not tab.overflows_horizontally(css(".words td"))
+    expect not tab.overflows_horizontally(css(".words"))
+    expect not tab.overflows_horizontally(css("html"))
+  })
+}
+
 test "a desk names the author of its passage, and not someone who dropped out" with test_tabs {
   play(() => {
     Club { ann, bo, cy, di, relay } = new_club()

@@ -117,7 +117,7 @@ Glosses
   word too. By itself, "tol" is pointed out. An entry such as "-an-" is a suffix. Two stems are joined
   only by a hyphen.
 - A gloss of over 200 characters shows its first 200 and "…", even if it's made of several meanings.
-  The word list shows each meaning whole.
+  A word list shows each word and meaning whole, on any screen.
 - An invented language's page has its words, and no other language's does. Each word has one row,
   with each of its meanings once, whole, and beside each the relays that used it, once each. Words or
   meanings are the same only if they're spelled exactly alike. With none, it says "No words yet."

@@ -24,7 +24,8 @@ main.flow section { border-top: 1px solid var(--border) }
 /* What someone typed, with its line breaks. */
 .written { white-space: pre-wrap; overflow-wrap: anywhere }
 
-/* The cells of a word list, where a long meaning wraps and its word stays beside its first line. */
+/* In a word list, a long word or meaning wraps, and doesn't squeeze the other. */
+.words table { table-layout: fixed; width: 100% }
 .words td { overflow-wrap: anywhere; vertical-align: baseline; padding-block: .625rem }
 
 /* Something that's waiting for the reader to act. */

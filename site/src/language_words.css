@@ -1,5 +1,3 @@
-/* A long word wraps, and doesn't squeeze the meanings. */
-.words :global(table) { table-layout: fixed; width: 100% }
 .words :global(th:first-child) { width: 33% }
 
 .meanings { display: grid; gap: .25rem; margin: 0; padding: 0; list-style: none }

@@ -8,6 +8,8 @@
 .gloss { max-width: 11rem; color: var(--primary-text); line-height: 1.2 }
 .gloss.unknown { color: var(--torch); font-weight: 700 }
 
+.words :global(th:first-child) { width: 45% }
+
 @media screen {
   .words { max-height: 24rem }
 }

@@ -47,7 +47,7 @@ WordRow is fields.Fields
 
 view WordTable(words: Str) {
   live columns = [
-    data_table.column("word", "Word"),
+    data_table.column("word", "Word", cell_class: "wrap"),
     data_table.column("meaning", "Meaning", cell_class: "wrap"),
   ]
   live table =

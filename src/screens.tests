@@ -2,8 +2,11 @@
 import test_tabs { BrowserTab, css }
 import server/scenarios
 import ./club { Club, fox, new_club }
+import ./languages { add_natural }
 import ./main { play }
 import ./passages { WordList, Writing }
+import ./state { Title }
+import ./words { numbered_list, play_out }
 
 with scenarios
 
@@ -42,5 +45,49 @@ test "every word list shows each word and meaning whole, however long" with test
     expect_whole_cells(tab, "article")
     tab.visit("/languages/{ann.language_id}")
     expect_whole_cells(tab, "#words")
+  })
+}
+
+// Oru has 60 words, from the club's relay, and comes after 20 more languages in the catalog.
+fn club_with_long_catalog() -> Club {
+  club = new_club()
+  play_out(club.ann, club.bo, club.relay, numbered_list(60))
+  for number in 0..20 {
+    _ = add_natural(club.cy.client, Title.of("A{number}") else never)
+  }
+
+  club
+}
+
+// The name has to be clear of the bar at the top, and of the one at a phone's foot.
+fn expect_name_in_view(tab: BrowserTab, name: Str, height: Int) {
+  heading = tab.bounding_box(css("article h2", text: name))
+  expect 0.0 <= heading.y and heading.y + heading.height <= F64(height)
+  expect not tab.bounding_boxes(css(".shell > header, .shell nav")).any(it => it.overlaps(heading))
+}
+
+fn tap_in_catalog(tab: BrowserTab, row: Str) {
+  tab.scroll_by(css(".families"), 0.0, 2_000.0)
+  tab.tap(css("[role=treeitem]", text: row))
+}
+
+test "on a phone, a language's page opens at its name, by its address, a link or the catalog"
+    with test_tabs {
+  play(() => {
+    Club { bo, di, relay, .. } = club_with_long_catalog()
+    tab = di.client.open_tab("/")
+    tab.resize(390, 800)
+    tab.visit("/languages/{bo.language_id}")
+    expect_name_in_view(tab, "Oru", 800)
+    tab.visit("/relays/{relay}")
+    tab.tap(css("article h3 a", text: "Oru"))
+    expect_name_in_view(tab, "Oru", 800)
+    tab.visit("/languages")
+    tap_in_catalog(tab, "Oru Bo")
+    expect_name_in_view(tab, "Oru", 800)
+
+    tab.resize(1280, 700)
+    (catalog, entry) = (tab.bounding_box(css(".families")), tab.bounding_box(css("article")))
+    expect catalog.x + catalog.width <= entry.x and catalog.y < entry.y + entry.height
   })
 }

@@ -1,6 +1,6 @@
 // What has to be in sight on a screen of any size. These run in Chromium.
 import test_tabs { BrowserTab, css }
-import server/scenarios
+import server/scenarios { wait }
 import ./club { Club, fox, new_club }
 import ./languages { add_natural }
 import ./main { play }
@@ -10,7 +10,7 @@ import ./words { numbered_list, play_out }
 
 with scenarios
 
-const screens: List<(Int, Int)> = [(320, 568), (390, 800), (768, 1024), (1280, 700)]
+const screens: List<(Int, Int)> = [(320, 568), (390, 800), (844, 390), (768, 1024), (1280, 700)]
 
 // Neither column may be cut short, or be squeezed by the other.
 fn expect_whole_cells(tab: BrowserTab, list: Str) {
@@ -89,5 +89,36 @@ test "on a phone, a language's page opens at its name, by its address, a link or
     tab.resize(1280, 700)
     (catalog, entry) = (tab.bounding_box(css(".families")), tab.bounding_box(css("article")))
     expect catalog.x + catalog.width <= entry.x and catalog.y < entry.y + entry.height
+  })
+}
+
+test "a language's name is in view on any screen, however its page was reached" with test_tabs {
+  set_time_limit(3m)
+  play(() => {
+    Club { bo, cy, relay, .. } = club_with_long_catalog()
+    (width, height) = screens[each(0..screens.size)]
+    tab = bo.client.open_tab("/my-languages")
+    tab.resize(width, height)
+    tab.tap(css(".tile"))
+    expect_name_in_view(tab, "Oru", height)
+    tab.reload()
+    expect_name_in_view(tab, "Oru", height)
+    tab.tap(css(".descent a"))
+    expect_name_in_view(tab, "Proto-Oru", height)
+    tab.visit("/relays/{relay}")
+    tab.tap(css("article h3 a", text: "Oru"))
+    expect_name_in_view(tab, "Oru", height)
+
+    // The second time, it's already open.
+    for _ in 0..2 {
+      tap_in_catalog(tab, "Tal Di")
+      expect_name_in_view(tab, "Tal", height)
+      expect tab.texts(css("[role=treeitem][aria-selected=true]")) == ["Tal Di"]
+    }
+
+    // Nor does the page jump when someone else moves its row.
+    _ = add_natural(cy.client, "Basque")
+    wait(15s)
+    expect_name_in_view(tab, "Tal", height)
   })
 }

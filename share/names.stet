@@ -32,7 +32,10 @@ pub fn without_leading_hyphen(word: Str) -> Str {
 // Leaves dashes as they are.
 pub fn with_plain_hyphens(text: Str) -> Text {
   var plain = ""
-  for c in text.chars { plain.push_char(if is_hyphen(c) { '-' } else { c }) }
+  for c in text.chars {
+    plain.push_char(if is_hyphen(c) { '-' } else { c })
+  }
+
   plain
 }
 

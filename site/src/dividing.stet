@@ -47,4 +47,6 @@ fn is_mark(c: Char) -> Bool {
 const commas = ",،、，､﹐﹑︐︑߸፣᠂᠈⹁꓾꘍꛵"
 const zero_width_space = '\u{200b}'
 
-fn divides(c: Char) -> Bool { is_dash(c) or commas.chars.any(it => it == c) or c == zero_width_space }
+fn divides(c: Char) -> Bool {
+  is_dash(c) or commas.chars.any(it => it == c) or c == zero_width_space
+}

@@ -23,18 +23,18 @@ table joint_of(letter: Char?) -> Joint {
 }
 
 table can_follow(last: Role, joint: Joint, next: Role) -> Bool {
-  :word or :bound_stem or :suffix | _        | :suffix                => true
-  _                               | _        | :suffix                => false
-  :margin                         | :nothing | _                      => true
-  _                               | _        | :lone_affix            => false
-  :prefix                         | _        | _                      => true
-  :word or :suffix                | :hyphen  | _                      => true  // in a compound
-  _                               | _        | _                      => false
+  :word or :bound_stem or :suffix | _        | :suffix     => true
+  _                               | _        | :suffix     => false
+  :margin                         | :nothing | _           => true
+  _                               | _        | :lone_affix => false
+  :prefix                         | _        | _           => true
+  :word or :suffix                | :hyphen  | _           => true  // in a compound
+  _                               | _        | _           => false
 }
 
 table can_end(last: Role) -> Bool {
   :word or :suffix or :lone_affix => true
-  else => false
+  else                            => false
 }
 
 data Sense { role: Role, meaning: Text }

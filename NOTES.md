@@ -118,6 +118,8 @@ Glosses
   only by a hyphen.
 - A gloss of over 200 characters shows its first 200 and "…", even if it's made of several meanings.
   A word list shows each word and meaning whole, on any screen.
+- A language's page opens with its name in view. On a narrow screen the catalog is below it, and marks
+  that language's row without scrolling to it.
 - An invented language's page has its words, and no other language's does. Each word has one row,
   with each of its meanings once, whole, and beside each the relays that used it, once each. Words or
   meanings are the same only if they're spelled exactly alike. With none, it says "No words yet."

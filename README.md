@@ -150,6 +150,7 @@ has been told that a stuck passage can be taken, that isn't forgotten until the 
 - Which names count as the same, which is tried with every character of Unicode, and how a word list's lines are read.
 - The glosses. A word's reading and a line's phrases are compared with plain models, and each of
   Unicode's punctuation marks is tried around a word. Drawn passages check that no letter or mark is lost.
+- That word lists are whole and a language's name is in view, at five sizes of screen in Chromium.
 - All the rest of the page, including the drift chart, the forms for a new parent, and who stays
   selected as a passage is handed over.
 

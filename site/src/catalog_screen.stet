@@ -1,7 +1,9 @@
 // The catalog: every language in its family tree, beside the entry of the one that's chosen.
 import calls
 import icons { Icon }
+import page { Window }
 import router
+import viewport
 import extra/tree_view
 import extra/viewers/trees
 import widgets/dialog
@@ -12,17 +14,31 @@ import ./language_forms { EditLanguage, NewLanguage, matching }
 import ./language_words { Words }
 import ./layout { Shell }
 
+// On any other screen, the style sheet puts the catalog below the entry.
+const wide_screen = "(width >= 50rem)"
+
 view Catalog(children: view()) in Shell {
   live catalog = await Server.languages.catalog()
   var search = ""
   var is_adding = false
+  var is_wide = Window.matches_media(wide_screen)
+  live chosen_id = router.segments().get(1)
   live outline = family_trees(@catalog, @search)
+
+  // The tree scrolls the page to its selected row. Below the entry, it's told of none, and that row
+  // is only marked as it's drawn.
   live tree = tree_view.tree(
     @outline,
-    selected: router.segments().get(1),
+    selected: if @is_wide { @chosen_id } else { none },
     selects_branches: true,
     on.select: router.push("/languages/{value}"),
   )
+
+  task follow_width {
+    restart on viewport.width
+
+    @is_wide = Window.matches_media(wide_screen)
+  }
 
   <title>"Catalog"</title>
   <header>
@@ -36,7 +52,14 @@ view Catalog(children: view()) in Shell {
     <div class="card stack">
       <input type="search" aria-label="Search" placeholder="Search" value={edit @search}/>
       if not matching(@catalog, @search).is_empty() {
-        <tree_view.Rows tree={@tree} label="Language families" class="families"/>
+        <tree_view.Rows tree={@tree} label="Language families" class="families">
+          view row(it) {
+            marked = tree_view.Row { ..it, is_selected: it.id == @chosen_id }
+            <tree_view.TreeRow tree={@tree} row={marked}>
+              <tree_view.Label row={marked}/>
+            </tree_view.TreeRow>
+          }
+        </tree_view.Rows>
       } else {
         <p class="muted">
           if @catalog.is_empty() { "There are no languages yet." } else { "No language matches." }

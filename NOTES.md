@@ -1,7 +1,9 @@
 # Notes
 
 ## Open questions
-None.
+- **Should a list be able to say whether "tol-" is a stem or a prefix?** Both are written alike, so such
+  an entry may be either. With "na- = not" and "-an = PL", "na-an" is therefore glossed "not-PL", and
+  isn't pointed out. Listing the prefix as "na=" avoids that.
 
 ## Rules that always hold
 Matching

@@ -147,9 +147,11 @@ has been told that a stuck passage can be taken, that isn't forgotten until the 
   however deep it is.
 - The order of a language's words, their count, the search and the pages, which src/words.tests
   compares with a plain model.
-- Which names count as the same, which is tried with every character of Unicode, and how a word list's lines are read.
+- Which names count as the same, which is tried with every character of Unicode, and how a word list's
+  lines are read.
 - The glosses. A word's reading and a line's phrases are compared with plain models, and each of
-  Unicode's punctuation marks is tried around a word. Drawn passages check that no letter or mark is lost.
+  Unicode's punctuation marks is tried around a word. Drawn passages check that no letter or mark is
+  lost, and that just the unlisted words are pointed out.
 - That word lists are whole and a language's name is in view, at five sizes of screen in Chromium.
 - All the rest of the page, including the drift chart, the forms for a new parent, and who stays
   selected as a passage is handed over.
@@ -178,7 +180,8 @@ has its players join by themselves, so it only passes while anyone may.
   see and do what. kinship.stet, matching.stet and planner.stet are the matcher, and src/proofs/ has
   lemmas. deadlines.stet and stalls.stet have the work that happens by itself, and words.stet gathers
   a language's words.
-- site/ is the page, which starts in site/src/app.stet. share/ has what both sides use.
+- site/ is the page, which starts in site/src/app.stet. Glosses start in site/src/glossing.stet, and
+  lexicon.stet reads each word. share/ has what both sides use.
 - The .tests files are the tests, and src/club.tests has the players that they share.
 - Admins give roles at /people, and can demote or disable each other. Staff can invite members and
   disable them.

@@ -155,7 +155,7 @@ def deepen(players):
     for player in players:
         line = [None]
         for number in range(MAX_KEPT - 1):
-            details = {"name": f"{player.name} {number}", "parent_id": line[-1]}
+            details = {"name": f"{player.name} stage {number}", "parent_id": line[-1]}
             line.append(player.call("languages/add", is_invention=True, details=details))
         lines.append(line[1:])
 

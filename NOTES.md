@@ -1,9 +1,7 @@
 # Notes
 
 ## Open questions
-- **Should a list be able to say whether "tol-" is a stem or a prefix?** Both are written alike, so such
-  an entry may be either. With "na- = not" and "-an = PL", "na-an" is therefore glossed "not-PL", and
-  isn't pointed out. Listing the prefix as "na=" avoids that.
+None.
 
 ## Rules that always hold
 Matching
@@ -116,8 +114,8 @@ Glosses
   or the very marks that it's listed with. It takes no affixes. The earliest phrase wins, and then the
   longest. If the list explains each of its words too, their glosses follow after " / ".
 - An entry such as "tol-" is a prefix, or a stem if a suffix follows it and "tol" isn't listed as a
-  word too. By itself, "tol" is pointed out. An entry such as "-an-" is a suffix. Two stems are joined
-  only by a hyphen.
+  word too. "na=" lists only a prefix. By itself, "tol" is pointed out. An entry such as "-an-" is a
+  suffix. Two stems are joined only by a hyphen.
 - A gloss of over 200 characters shows its first 200 and "…", even if it's made of several meanings.
   A word list shows each word and meaning whole, on any screen.
 - A language's page opens with its name in view. On a narrow screen the catalog is below it, and marks

@@ -176,6 +176,27 @@ test "the page shows who is away and until when, and doesn't offer them" with te
   })
 }
 
+test "for a player who knows a relative and is away too, the route gives both, and the dialog one"
+    with test_tabs {
+  play(() => {
+    Club { ann, bo, di, relay, .. } = timed_club()
+    for player in [copy di, bo] { player.sign_up(relay) }
+    di.go_away(2, 10)
+    ann.write(relay, fox)
+    tab = ann.client.open_tab("/relays/{relay}?tab=route")
+    expect tab.texts(css("#planned .who")) == ["Bo in Oru", "Di in Tal"]
+    expect tab.texts(css("#planned small")) == [
+      "Could go next",
+      "Can't go next: knows Spanish, which shares the ancestor Latin with Velish · Away, and free from Mar 11, 2027 (UTC)",
+    ]
+
+    tab.click("Your desk")
+    tab.click("Pass it on…")
+    expect tab.texts(css(".choices small"))
+      == ["Will translate into Oru", "Knows Spanish, which shares the ancestor Latin with Velish"]
+  })
+}
+
 test "a selected player who turns out to be away is lost, even if only midnight has come"
     with test_tabs {
   play(() => {

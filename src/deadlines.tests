@@ -234,6 +234,26 @@ test "a deadline's hand-over goes by the suggested order, and not by the queue's
   })
 }
 
+test "the text moves on while its host is disabled, and only the two players are mailed" {
+  play(() => {
+    Club { ann, bo, cy, relay, .. } = timed_club()
+    ed = member("Ed", "Yun")
+    learn(ed.client, cy.language_id)
+    for player in [copy bo, cy, copy ed] { player.sign_up(relay) }
+    ann.pass(relay, fox, bo.id)
+    ann.set_disabled(true)
+    wait_until(4, "09:59")
+    since = checkpoint()
+    wait_until(4, "10:01")
+    expect route(ed, relay)[1..] == [("Bo", :dropped, true), ("Ed", :writing, false)]
+    expect ed.deadline(relay) == march(7, "10:00")
+    expect mail_counts(since) == [0, 1, 0, 0]
+    expect since.outgoing_calls("MAIL Ed@example.com").size == 1
+    expect last_mail(since, "Bo").contains("The text has been handed to Ed.")
+    expect last_mail(since, "Ed").contains("You have until 10:00 UTC on March 7, 2027.")
+  })
+}
+
 test "a deadline that came while the server was stopped costs the next player nothing" {
   play(() => {
     Club { ann, bo, cy, relay, .. } = timed_club()

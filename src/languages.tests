@@ -217,6 +217,18 @@ test "the catalog shows each language under its parent, and can be searched" wit
   })
 }
 
+test "names that differ by an accent are both listed, and a search finds both" with test_tabs {
+  play(() => {
+    ann = joined("ann")
+    _ = (add_natural(ann, "Kêlen"), add_natural(ann, "Kelen"), add_natural(ann, "Latin"))
+    tab = ann.open_tab("/languages")
+    tab.type("Search", "ke len")
+    expect tab.texts(css("[role=treeitem]")) == ["Kelen", "Kêlen"]
+    tab.type("Search", "zzz")
+    expect tab.is_visible("No language matches.") and tab.count(css("[role=treeitem]")) == 0
+  })
+}
+
 test "a language is added along with a parent that wasn't listed" with test_tabs {
   play(() => {
     tab = joined("ann").open_tab("/languages")

@@ -2,7 +2,7 @@ import test_tabs { css }
 import server/scenarios { becomes_true }
 import ./club { Club, fox, member, new_club }
 import ./knowledge { learn }
-import ./languages { set_parent }
+import ./languages { invent, set_parent }
 import ./main { play }
 import ./matching { Reach, catalog_readings, large_club }
 
@@ -90,6 +90,19 @@ test "a player signs up, sees where they stand, and leaves" with test_tabs {
     expect not tab.is_visible("Remove Bo") and not tab.is_visible("Edit")
     tab.click("Leave the queue")
     expect tab.texts(css("#planned .who")) == ["Bo in Oru"]
+  })
+}
+
+test "a waiting player changes their language, and keeps their place in the order" with test_tabs {
+  play(() => {
+    Club { bo, cy, relay, .. } = new_club()
+    for player in [copy cy, bo] { player.sign_up(relay) }
+    _ = invent(cy.client, "High Kethri")
+    tab = cy.client.open_tab("/relays/{relay}")
+    expect tab.texts(css("#planned .who")) == ["Cy (you) in Kethri", "Bo in Oru"]
+    tab.type("Translate into", "High Kethri")
+    tab.click("Change language")
+    expect tab.texts(css("#planned .who")) == ["Cy (you) in High Kethri", "Bo in Oru"]
   })
 }
 

@@ -151,3 +151,16 @@ test "a writer is helped to finish their word list, and their draft is kept" wit
       == Writing { text: "Sa miren, sa ketha.", word_list: "sa = the\nmiren = \nketha = " }
   })
 }
+
+test "a word list that has no room for the missing words is left as it was" with test_tabs {
+  play(() => {
+    Club { ann, relay, .. } = new_club()
+    word_list = WordList.of("sa = {"x".repeat(19_990)}") else panic("too long")
+    ann.write(relay, Writing { text: "Sa miren.", word_list })
+    tab = ann.client.open_tab("/relays/{relay}")
+    expect tab.texts(css("#missing strong")) == ["miren"]
+    tab.click("Add them")
+    expect tab.is_visible("The word list has no room for them.")
+    expect tab.value("Your word list") == word_list
+  })
+}

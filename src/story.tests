@@ -68,6 +68,19 @@ test "the host ends the relay, and a player's page shows how the story changed" 
   })
 }
 
+test "the drift chart says so if no word of the opening was kept" with test_tabs {
+  play(() => {
+    Club { ann, bo, relay, .. } = new_club()
+    bo.sign_up(relay)
+    ann.pass(relay, fox, bo.id)
+    bo.pass(relay, Writing { ..dog, meaning: "A dog took a lamp." }, none)
+    ann.end(relay, none)
+    tab = bo.client.open_tab("/relays/{relay}")
+    expect tab.texts(css("#drift .number")) == ["100%", "0%"]
+    expect tab.texts(css("#survivors")) == ["Not one word made it all the way."]
+  })
+}
+
 test "the host is told how many won't get a turn, and the route then names them" with test_tabs {
   play(() => {
     Club { ann, bo, cy, relay, .. } = new_club()

@@ -88,6 +88,23 @@ test "a stem is listed as a word or with a hyphen, and is joined to another only
   }
 }
 
+test "an entry that ends in a hyphen may be a stem or a prefix, and one that ends in a sign is a prefix" {
+  expect glosses("na-an", "na- = not; -an = PL") == ["not-PL"]
+  expect missing("na-an", "na= = not; -an = PL") == ["na-an"]
+}
+
+test "an apostrophe at a word's edge is punctuation, unless it's listed or is a letter" {
+  (text, list) = ("na-an qa' qa\u{2bc}", "na- = not; -an = PL; qa = spirit")
+  expect glosses(text, list) == ["not-PL", "spirit", "?"]
+  expect missing(text, list) == ["qa\u{2bc}"]
+  expect glosses("qa' qa", "qa = spirit; qa' = ghost") == ["ghost", "spirit"]
+}
+
+test "affixes that differ only in case are kept apart, and a third case gets both meanings" {
+  expect glosses("ka-tolu Ka-tolu KA-TOLU", "ka- = not; Ka- = again; tolu = steal")
+    == ["not-steal", "again-steal", "not / again-steal"]
+}
+
 test "a dash in the list is found as it's written, or as a hyphen" {
   list = "miren = fox; \u{2013}an = PL; ka\u{2013}mu = sky"
   expect glosses("miren-an miren\u{2013}an ka-mu ka\u{2013}mu", list)

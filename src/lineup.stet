@@ -3,7 +3,7 @@ import time
 import server/backend { Now, User }
 import ./access
 import ./kinship
-import ./matching { can_take, is_eligible, knows_a_relative }
+import ./matching { Clash, can_take, is_eligible, knows_a_relative }
 import ./planner
 import ./relays { Player }
 import ./state { State }
@@ -104,7 +104,7 @@ spec fn holds_a_relative(db: State, relay_id: Text, player_id: Text) -> Bool {
   turn.status == :writing and knows_a_relative(db, player_id, source.language_id)
 }
 
-// ## Working it out
+// ## Choosing the next player
 
 // Returns none if the relay has ended.
 export query next(user: User, db: State, now: Now, relay_id: Text) -> Lineup? {
@@ -133,24 +133,20 @@ export query next(user: User, db: State, now: Now, relay_id: Text) -> Lineup? {
   relay = access.relay(db, user, relay_id)
   if relay.ended_at is not none { return none }
   (latest_id, turn) = db.latest_turn(relay_id) else panic("the opening is only dropped at the end")
-  candidates = candidates_for(user.id, db, relay_id, turn.language_id, now)
-  planned = plan(db, candidates)
-  prove if planned.is_empty() {
+  queue = prospects(db, relay_id, turn.language_id, now)
+  order = plan(db, queue)
+  prove if order.is_empty() {
     every player_id: Text { not can_take(db, relay_id, turn.language_id, player_id, now) }
   }
 
+  planned = order.map(it => candidate(user, db, relay_id, it, now))
+  left_out = queue.filter(it => not order.has(it)).map(it => candidate(user, db, relay_id, it, now))
   Lineup {
     latest: relays.player(user.id, db, latest_id, turn.language_id),
-    suggested_id: matching.suggestion(
-      db,
-      relay_id,
-      turn.language_id,
-      now,
-      planned.first()?.player.id,
-    ),
+    suggested_id: order.first()?.id,
     planned,
-    left_out: candidates.filter(candidate => not planned.has(candidate)),
-    free_first: if planned.is_empty() { free_first(candidates) } else { none },
+    free_first: if order.is_empty() { free_first(left_out) } else { none },
+    left_out,
     may_hand_on: turn.status == :passed and access.acts_for(user, relay, latest_id),
     holder_conflict: holder_conflict(db, relay_id, latest_id, turn),
   }
@@ -164,80 +160,68 @@ pub fn suggested_id(db: State, relay_id: Str, language_id: Str, now: Now) -> Tex
     every player_id: Text { not can_take(db, relay_id, language_id, player_id, now) }
   }
 
-  planned = plan(db, candidates_for("", db, relay_id, language_id, now))
-  matching.suggestion(db, relay_id, language_id, now, planned.first()?.player.id)
+  plan(db, prospects(db, relay_id, language_id, now)).first()?.id
 }
 
-fn candidates_for(
-  viewer_id: Str,
-  db: State,
-  relay_id: Str,
-  language_id: Str,
-  now: Now,
-) -> List<Candidate> {
-  claim lists_the_queue(result, db, relay_id, language_id, now)
+// A waiting player, the language that they'd write in, and what keeps them from taking a passage.
+data Prospect { id: Text, language_id: Text, clash: Clash?, is_away: Bool }
 
-  db.queue_of(relay_id).map(((id, entrant)) => Candidate {
-    player: relays.player(viewer_id, db, id, entrant.language_id),
-    conflict: conflict(db, id, language_id),
-    away: if db.would_miss_turn(relay_id, id, now) {
-      Away { free_from: db.free_from(relay_id, id, now) }
-    } else {
-      none
-    },
+fn Prospect.can_go_next(self) -> Bool { @clash is none and not @is_away }
+
+// Returns the queue, longest wait first, for a passage in this language.
+fn prospects(db: State, relay_id: Str, language_id: Str, now: Now) -> List<Prospect> {
+  claim every it in result {
+    db.waiting.row((relay_id, it.id))?.language_id == it.language_id
+      and (it.clash is not none) == knows_a_relative(db, it.id, language_id)
+      and it.is_away == db.is_away(relay_id, it.id, now)
+  }
+
+  claim every player_id: Text {
+    if db.waiting.row((relay_id, player_id)) is not none {
+      any it in result { it.id == player_id }
+    }
+  }
+
+  claim are_different(result)
+
+  db.queue_of(relay_id).map(((id, entrant)) => Prospect {
+    id,
+    language_id: entrant.language_id,
+    clash: matching.clash(db, id, language_id),
+    is_away: db.would_miss_turn(relay_id, id, now),
   })
 }
 
-// The candidates are in the queue's order, so a tie goes to the longest wait.
-fn free_first(candidates: [Candidate]) -> Candidate? {
-  claim if result is some(first) {
-    candidates.has(first) and first.conflict is none
-  } else {
-    every it in candidates { it.conflict is not none }
-  }
-
-  candidates
-    .filter(it => it.conflict is none)
-    .min_by(it => (it.away?.free_from is none, it.away?.free_from?.day_number() else 0))
+spec fn are_different(players: [Prospect]) -> Bool {
+  every i in 0..players.size, j in 0..i { players[j].id != players[i].id }
 }
 
-fn conflict(db: State, player_id: Str, language_id: Str) -> Conflict? {
-  claim (result is not none) == knows_a_relative(db, player_id, language_id)
-
-  clash = try matching.clash(db, player_id, language_id)
-  Conflict {
-    known: db.language_name(clash.known_id),
-    ancestor: db.language_name(clash.ancestor_id),
-  }
-}
-
-fn holder_conflict(db: State, relay_id: Str, player_id: Str, turn: state.Turn) -> Conflict? {
-  if turn.status != :writing { return none }
-  source = try db.turns.get((relay_id, try turn.source_id))
-  conflict(db, player_id, source.language_id)
-}
-
-// The plan compares every two players, so it finds each one's families just once.
-fn plan(db: State, candidates: [Candidate]) -> List<Candidate> {
-  claim every it in result { candidates.has(it) }
-  claim if repeats_nobody(candidates) { repeats_nobody(result) }
+// Returns the suggested order. Its first player can take the passage, and so is the suggestion.
+fn plan(db: State, queue: [Prospect]) -> List<Prospect> {
+  claim every it in result { queue.has(it) }
+  claim if are_different(queue) { are_different(result) }
   claim if result.first() is some(first) {
-    first.conflict is none and first.away is none
+    first.can_go_next()
   } else {
-    every it in candidates { it.conflict is not none or it.away is not none }
+    every it in queue { not it.can_go_next() }
   }
 
-  claim if kinship.has_no_loop(db.languages) { can_be_followed(result, db) }
+  claim if kinship.has_no_loop(db.languages) {
+    every i in 1..result.size {
+      not knows_a_relative(db, result[i].id, result[i - 1].language_id)
+    }
+  }
 
-  writes_in = candidates.map(it => kinship.family(db.languages, it.player.language_id))
-  knows = candidates.map(it => families_known(db, it.player.id))
+  // The planner compares every two players, so each one's families are found just once.
+  writes_in = queue.map(it => kinship.family(db.languages, it.language_id))
+  knows = queue.map(it => families_known(db, it.id))
   order = planner.longest_order(
-    candidates.size,
-    first => candidates[first].conflict is none and candidates[first].away is none,
+    queue.size,
+    first => queue[first].can_go_next(),
     (from, to) => not knows[to].has(writes_in[from]),
   )
 
-  order.map(position => candidates[position])
+  order.map(position => queue[position])
 }
 
 // A player knows a relative of a language just if its root is among these.
@@ -258,4 +242,45 @@ fn families_known(db: State, player_id: Str) -> Map<Text, Text> {
   }
 
   matching.ancestors_known(db, player_id)
+}
+
+// ## What the page is sent
+
+fn candidate(viewer: User, db: State, relay_id: Str, prospect: Prospect, now: Now) -> Candidate {
+  claim result.player.id == prospect.id and result.player.language_id == prospect.language_id
+  claim (result.conflict is none) == (prospect.clash is none)
+  claim (result.away is not none) == prospect.is_away
+
+  Prospect { id, language_id, clash, is_away } = prospect
+  Candidate {
+    player: relays.player(viewer.id, db, id, language_id),
+    conflict: clash.map(it => conflict(db, it)),
+    away: if is_away { Away { free_from: db.free_from(relay_id, id, now) } } else { none },
+  }
+}
+
+// The candidates are in the queue's order, so a tie goes to the longest wait.
+fn free_first(candidates: [Candidate]) -> Candidate? {
+  claim if result is some(first) {
+    candidates.has(first) and first.conflict is none
+  } else {
+    every it in candidates { it.conflict is not none }
+  }
+
+  candidates
+    .filter(it => it.conflict is none)
+    .min_by(it => (it.away?.free_from is none, it.away?.free_from?.day_number() else 0))
+}
+
+fn conflict(db: State, clash: Clash) -> Conflict {
+  Conflict {
+    known: db.language_name(clash.known_id),
+    ancestor: db.language_name(clash.ancestor_id),
+  }
+}
+
+fn holder_conflict(db: State, relay_id: Str, player_id: Str, turn: state.Turn) -> Conflict? {
+  if turn.status != :writing { return none }
+  source = try db.turns.get((relay_id, try turn.source_id))
+  conflict(db, try matching.clash(db, player_id, source.language_id))
 }

@@ -62,9 +62,8 @@ test "placing a player costs a few readings of the catalog, whatever its shape" 
   seed: u32,
 ) {
   db = large_club(reach, seed)
-  bo = Player { id: "bo", name: "Bo", language_id: "a399", language: "a399", is_me: false }
-  expect catalog_readings(db, () => { _ = plan(db, [Candidate { player: bo, conflict: none }]) })
-    <= 5
+  bo = Prospect { id: "bo", language_id: "a399", clash: none, is_away: false }
+  expect catalog_readings(db, () => { _ = plan(db, [bo]) }) <= 5
 }
 
 // ## Through the page

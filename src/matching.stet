@@ -60,40 +60,10 @@ pub spec fn can_take(
   is_eligible(db, relay_id, language_id, player_id) and not db.is_away(relay_id, player_id, now)
 }
 
-// Returns whom to hand a passage in this language to, which is `preferred` if they can take it.
-pub fn suggestion(
-  db: State,
-  relay_id: Text,
-  language_id: Text,
-  now: Now,
-  preferred: Text?,
-) -> Text? {
-  claim if result is some(player_id) {
-    can_take(db, relay_id, language_id, player_id, now)
-  } else {
-    every player_id: Text { not can_take(db, relay_id, language_id, player_id, now) }
-  }
+pub fn anyone_can_take(db: State, relay_id: Text, language_id: Text, now: Now) -> Bool {
+  claim result == any player_id: Text { can_take(db, relay_id, language_id, player_id, now) }
 
-  claim if preferred is some(player_id) and can_take(db, relay_id, language_id, player_id, now) {
-    result == player_id
-  }
-
-  var found: Text? = none
-  keys = db.waiting.all().under(relay_id).keys()
-  for done, (_, player_id) in keys {
-    invariant if found is some(id) { can_take(db, relay_id, language_id, id, now) }
-    invariant every (_, id) in keys[..done] {
-      if can_take(db, relay_id, language_id, id, now) {
-        found is not none and (id != preferred or found == id)
-      }
-    }
-
-    if (found is none or player_id == preferred)
-        and not db.would_miss_turn(relay_id, player_id, now)
-        and clash(db, player_id, language_id) is none {
-      found = player_id
-    }
-  }
-
-  found
+  db.waiting.all().under(relay_id).keys().any(((_, player_id)) => {
+    not db.would_miss_turn(relay_id, player_id, now) and clash(db, player_id, language_id) is none
+  })
 }

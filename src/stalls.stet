@@ -61,7 +61,7 @@ pub fn add_missing(edit db: State, now: Now) {
 // Left alone, who is away only changes at midnight UTC.
 fn as_it_stands(db: State, now: Now, relay_id: Str) -> Stall {
   (_, turn) = db.latest_turn(relay_id) else panic("a stalled relay has a passage")
-  is_stuck = matching.suggestion(db, relay_id, turn.language_id, now, none) is none
+  is_stuck = not matching.anyone_can_take(db, relay_id, turn.language_id, now)
   Stall { stage: if is_stuck { :stuck } else { :takeable }, review_at: now.round_down(24h) + 24h }
 }
 

@@ -74,8 +74,7 @@ export mutation pass_on(
     fail calls.invalid(problem)
   }
 
-  if next_id is none
-      and matching.suggestion(db, relay_id, turn.language_id, tx.now, none) is not none {
+  if next_id is none and matching.anyone_can_take(db, relay_id, turn.language_id, tx.now) {
     fail calls.invalid("Someone can take your passage now. Choose who goes next.")
   }
 

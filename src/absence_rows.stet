@@ -44,12 +44,6 @@ pub fn State.free_from(self, relay_id: Str, player_id: Str, now: Moment) -> time
 
 // ## Rules
 
-fn nobody_away_is_handed_a_passage(before: State, after: State, moment: ChangeTime) -> Bool {
-  after.turns.all_changes(before.turns, (key, was, now) => {
-    was is not none or now?.source_id is none or not after.would_miss_turn(key.0, key.1, moment)
-  })
-}
-
 fn players_list_their_own_absences(before: State, after: State, user_id: Str) -> Bool {
   after.absences.all_changes(before.absences, (key, _, _) => key.0 == user_id)
 }

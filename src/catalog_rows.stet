@@ -46,6 +46,16 @@ pub fn State.speakers_of(self, language_id: Str) -> List<Text> {
   @known.all_with_key(it => it.language, language_id).keys().map(key => key.0)
 }
 
+// The rules and the code both call this, so only its own claim would notice a mistake in it.
+pub fn State.is_inventor(self, language_id: Str, player_id: Str) -> Bool {
+  claim result
+    == (@languages.row(language_id) is some(row)
+      and row.is_invention
+      and row.keeper_id == player_id)
+
+  @languages.get(language_id) is some(language) and language.is_invention_of(player_id)
+}
+
 // Returns whether a language is another's parent, or has a part in any relay.
 pub fn State.is_in_use(self, language_id: Str) -> Bool {
   claim if not result {

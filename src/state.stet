@@ -2,6 +2,11 @@
 // and each change is synced to a log on disk before the reply is sent.
 part catalog_rows
 part relay_rows
+part queue_rows
+part turn_rows
+part passage_rows
+part hand_over_rules
+part deadline_rules
 part absence_rows
 part stall_rows
 part validity

@@ -1,0 +1,16 @@
+// What players write. A row has the key of its author's turn.
+part of state
+
+pub type ShortText = Text where it.char_count() <= 5_000, "Keep this to 5,000 characters."
+pub type LongText = Text where it.char_count() <= 20_000, "Keep this to 20,000 characters."
+
+// `text` is in the author's language, and `meaning` says the same in plain words.
+pub data Passage { text: ShortText, word_list: LongText, notes: LongText, meaning: ShortText }
+
+// ## Rules
+
+fn passages_lock_when_passed_on(before: State, after: State, user_id: Str) -> Bool {
+  after.passages.all_changes(before.passages, (key, _, now) => {
+    key.1 == user_id and now?.owner == user_id and before.turns.get(key)?.status == :writing
+  })
+}

@@ -49,7 +49,7 @@ fn players_list_their_own_absences(before: State, after: State, user_id: Str) ->
 }
 
 fn absences_are_within_the_limit(before: State, after: State) -> Bool {
-  after.absences.all_changes(before.absences, (key, was, _) => {
-    was is not none or after.absences.count_under(key.0) <= max_absences
+  after.absences.all_changes(before.absences, (key, old_row, _) => {
+    old_row is not none or after.absences.count_under(key.0) <= max_absences
   })
 }

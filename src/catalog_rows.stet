@@ -78,8 +78,8 @@ pub fn State.is_in_use(self, language_id: Str) -> Bool {
 // ## Rules
 
 fn only_keepers_change_languages(before: State, after: State, user_id: Str) -> Bool {
-  after.languages.all_changes(before.languages, (_, was, now) => {
-    (was else now else return true).keeper_id == user_id
+  after.languages.all_changes(before.languages, (_, old_row, new_row) => {
+    (old_row else new_row else return true).keeper_id == user_id
   })
 }
 
@@ -92,21 +92,22 @@ fn new_names_are_free(before: State, after: State) -> Bool {
 }
 
 fn families_are_trees(before: State, after: State) -> Bool {
-  after.languages.all_changes(before.languages, (id, _, now) => {
-    parent_id = now?.parent_id else return true
+  after.languages.all_changes(before.languages, (id, _, new_row) => {
+    parent_id = new_row?.parent_id else return true
     after.languages.has(parent_id) and not kinship.lineage(after.languages, parent_id).has(id)
   })
 }
 
 fn used_languages_stay(before: State, after: State) -> Bool {
-  after.languages.all_changes(before.languages, (id, _, now) => {
-    now is not none or not (after.is_in_use(id) or after.known.count_by(it => it.language, id) > 0)
+  after.languages.all_changes(before.languages, (id, _, new_row) => {
+    new_row is not none
+      or not (after.is_in_use(id) or after.known.count_by(it => it.language, id) > 0)
   })
 }
 
 fn players_say_what_they_know(before: State, after: State, user_id: Str) -> Bool {
-  after.known.all_changes(before.known, (key, _, now) => {
-    key.0 == user_id or (now is none and not after.languages.has(key.1))
+  after.known.all_changes(before.known, (key, _, new_row) => {
+    key.0 == user_id or (new_row is none and not after.languages.has(key.1))
   })
 }
 

@@ -2,10 +2,10 @@
 part of state
 
 fn nobody_is_handed_a_relative(before: State, after: State) -> Bool {
-  after.turns.all_changes(before.turns, (key, was, now) => {
+  after.turns.all_changes(before.turns, (key, old_row, new_row) => {
     (relay_id, player_id) = key
-    if was is not none { return true }
-    source_id = now?.source_id else return true
+    if old_row is not none { return true }
+    source_id = new_row?.source_id else return true
     source = after.turns.get((relay_id, source_id)) else return false
     matching.clash(after, player_id, source.language_id) is none
   })
@@ -16,22 +16,24 @@ fn nobody_disabled_is_handed_a_passage(
   after: State,
   accounts: members.Members,
 ) -> Bool {
-  after.turns.all_changes(before.turns, (key, was, now) => {
-    was is not none or now?.source_id is none or not is_disabled(accounts, key.1)
+  after.turns.all_changes(before.turns, (key, old_row, new_row) => {
+    old_row is not none or new_row?.source_id is none or not is_disabled(accounts, key.1)
   })
 }
 
-fn nobody_away_is_handed_a_passage(before: State, after: State, moment: ChangeTime) -> Bool {
-  after.turns.all_changes(before.turns, (key, was, now) => {
-    was is not none or now?.source_id is none or not after.would_miss_turn(key.0, key.1, moment)
+fn nobody_away_is_handed_a_passage(before: State, after: State, now: ChangeTime) -> Bool {
+  after.turns.all_changes(before.turns, (key, old_row, new_row) => {
+    old_row is not none
+      or new_row?.source_id is none
+      or not after.would_miss_turn(key.0, key.1, now)
   })
 }
 
-fn turns_begin_in_order(before: State, after: State, user_id: Str, time: Moment) -> Bool {
-  after.turns.all_changes(before.turns, (key, was, now) => {
+fn turns_begin_in_order(before: State, after: State, user_id: Str, now: Moment) -> Bool {
+  after.turns.all_changes(before.turns, (key, old_row, new_row) => {
     (relay_id, player_id) = key
-    if was is not none { return true }
-    turn = now else return true
+    if old_row is not none { return true }
+    turn = new_row else return true
     if turn.status != :writing { return false }
     source_id = turn.source_id else return player_id == user_id and after.is_opening(key, turn)
     source = after.turns.get((relay_id, source_id)) else return false
@@ -41,13 +43,13 @@ fn turns_begin_in_order(before: State, after: State, user_id: Str, time: Moment)
       and not after.waiting.has(key)
       and (source_id == user_id
         or before.is_host(relay_id, user_id)
-        or before.is_held_too_long(relay_id, source_id, time))
+        or before.is_held_too_long(relay_id, source_id, now))
   })
 }
 
 // Whether whoever holds the passage of `source_id` has reached their deadline.
-fn State.is_held_too_long(self, relay_id: Str, source_id: Str, time: Moment) -> Bool {
-  @turns.all().under(relay_id).values().any(it => it.source_id == source_id and it.is_overdue(time))
+fn State.is_held_too_long(self, relay_id: Str, source_id: Str, now: Moment) -> Bool {
+  @turns.all().under(relay_id).values().any(it => it.source_id == source_id and it.is_overdue(now))
 }
 
 fn State.is_opening(self, key: (Text, Text), turn: Turn) -> Bool {

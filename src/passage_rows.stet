@@ -10,7 +10,7 @@ pub data Passage { text: ShortText, word_list: LongText, notes: LongText, meanin
 // ## Rules
 
 fn passages_lock_when_passed_on(before: State, after: State, user_id: Str) -> Bool {
-  after.passages.all_changes(before.passages, (key, _, now) => {
-    key.1 == user_id and now?.owner == user_id and before.turns.get(key)?.status == :writing
+  after.passages.all_changes(before.passages, (key, _, new_row) => {
+    key.1 == user_id and new_row?.owner == user_id and before.turns.get(key)?.status == :writing
   })
 }

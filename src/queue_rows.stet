@@ -35,9 +35,9 @@ pub fn State.queue_of(self, relay_id: Str) -> List<(Text, Entrant)> {
 
 fn players_sign_themselves_up(before: State, after: State, tx: saved_state.Tx) -> Bool {
   user_id = tx.user_id
-  after.waiting.all_changes(before.waiting, (key, _, now) => {
+  after.waiting.all_changes(before.waiting, (key, _, new_row) => {
     (relay_id, player_id) = key
-    if now is some(entrant) {
+    if new_row is some(entrant) {
       player_id == user_id
         and after.is_inventor(entrant.language_id, player_id)
         and not after.turns.has(key)
@@ -52,7 +52,7 @@ fn players_sign_themselves_up(before: State, after: State, tx: saved_state.Tx) -
 }
 
 fn queues_fit_the_planner(before: State, after: State) -> Bool {
-  after.waiting.all_changes(before.waiting, (key, was, _) => {
-    was is not none or after.waiting.count_under(key.0) <= planner.max_players
+  after.waiting.all_changes(before.waiting, (key, old_row, _) => {
+    old_row is not none or after.waiting.count_under(key.0) <= planner.max_players
   })
 }

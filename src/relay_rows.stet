@@ -62,23 +62,23 @@ fn stands_in_for(tx: saved_state.Tx, player_id: Str) -> Bool {
 }
 
 fn only_hosts_change_relays(before: State, after: State, tx: saved_state.Tx) -> Bool {
-  after.relays.all_changes(before.relays, (id, was, now) => {
-    if was is some(relay)
-        and now == Relay { ..relay, ended_at: tx.now }
+  after.relays.all_changes(before.relays, (id, old_row, new_row) => {
+    if old_row is some(relay)
+        and new_row == Relay { ..relay, ended_at: tx.now }
         and stands_in_for(tx, relay.host_id) {
       return true
     }
 
-    after.is_host(id, tx.user_id) and (was is none or before.is_host(id, tx.user_id))
+    after.is_host(id, tx.user_id) and (old_row is none or before.is_host(id, tx.user_id))
   })
 }
 
-fn starts_are_within_the_limit(before: State, after: State, time: Moment) -> Bool {
-  after.relays.all_changes(before.relays, (_, was, now) => {
-    relay = now else return true
-    if was is some(earlier) { return relay.began_at == earlier.began_at }
-    relay.began_at == time
-      and before.recent_starts(relay.host_id, time) < max_starts_a_day
+fn starts_are_within_the_limit(before: State, after: State, now: Moment) -> Bool {
+  after.relays.all_changes(before.relays, (_, old_row, new_row) => {
+    relay = new_row else return true
+    if old_row is some(earlier) { return relay.began_at == earlier.began_at }
+    relay.began_at == now
+      and before.recent_starts(relay.host_id, now) < max_starts_a_day
       and after.relays.size() == before.relays.size() + 1
   })
 }

@@ -23,7 +23,9 @@ pub fn State.is_stalled(self, relay_id: Str) -> Bool {
 // ## Rules
 
 fn hosts_are_told_once(before: State, after: State) -> Bool {
-  after.stalls.all_changes(before.stalls, (relay_id, was, now) => {
-    was?.stage != :told or now?.stage == :told or (now is none and not after.is_stalled(relay_id))
+  after.stalls.all_changes(before.stalls, (relay_id, old_row, new_row) => {
+    old_row?.stage != :told
+      or new_row?.stage == :told
+      or (new_row is none and not after.is_stalled(relay_id))
   })
 }

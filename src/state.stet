@@ -83,7 +83,8 @@ pub State is saved_state.Stored {
   }
 
   // This runs after every change, whichever mutation, job or sign-up made it. If a rule is broken,
-  // nothing is saved.
+  // nothing is saved. In a rule, `old_row` is none for a row that's being added, and `new_row` for
+  // one that's being removed.
   fn rules(before: State, after: State, edit tx: saved_state.Tx) {
     // A new table won't compile until it's listed here, as a reminder to give it a rule.
     State {

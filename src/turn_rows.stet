@@ -132,13 +132,13 @@ pub fn State.holder_of(self, relay_id: Str) -> Text? {
 
 // ## Rules
 
-fn turns_end_once(before: State, after: State, user_id: Str, time: Moment) -> Bool {
-  after.turns.all_changes(before.turns, (key, was, now) => {
+fn turns_end_once(before: State, after: State, user_id: Str, now: Moment) -> Bool {
+  after.turns.all_changes(before.turns, (key, old_row, new_row) => {
     (relay_id, player_id) = key
-    open = was else return true
-    ended = now else return false
+    open = old_row else return true
+    ended = new_row else return false
     may_cut_short =
-      before.is_host(relay_id, user_id) or after.has_ended(relay_id) or open.is_overdue(time)
+      before.is_host(relay_id, user_id) or after.has_ended(relay_id) or open.is_overdue(now)
 
     // These two fields have their own rules.
     retimed = Turn { ..open, deadline: ended.deadline, is_reminded: ended.is_reminded }

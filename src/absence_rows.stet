@@ -44,6 +44,20 @@ pub fn State.free_from(self, relay_id: Str, player_id: Str, now: Moment) -> time
 
 // ## Rules
 
+fn guard_absences(before: State, after: State, edit tx: saved_state.Tx) {
+  kept_players_list_their_own_absences = tx.keeps_rule(
+    "only a player changes their absences",
+    players_list_their_own_absences(before, after, tx.user_id),
+  )
+  proved require kept_players_list_their_own_absences
+
+  kept_absences_are_within_the_limit = tx.keeps_rule(
+    "a player lists at most ten absences",
+    absences_are_within_the_limit(before, after),
+  )
+  proved require kept_absences_are_within_the_limit
+}
+
 fn players_list_their_own_absences(before: State, after: State, user_id: Str) -> Bool {
   after.absences.all_changes(before.absences, (key, _, _) => key.0 == user_id)
 }

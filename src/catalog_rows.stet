@@ -77,6 +77,38 @@ pub fn State.is_in_use(self, language_id: Str) -> Bool {
 
 // ## Rules
 
+fn guard_catalog(before: State, after: State, edit tx: saved_state.Tx) {
+  is_staff = tx.role >= Role.staff.rank()
+  kept_only_keepers_change_languages = tx.keeps_rule(
+    "only its keeper or staff can change a language",
+    is_staff or only_keepers_change_languages(before, after, tx.user_id),
+  )
+  proved require kept_only_keepers_change_languages
+
+  tx.guard_rule(
+    "a language isn't given a name that's already listed",
+    new_names_are_free(before, after),
+  )
+
+  tx.guard_rule(
+    "a parent is in the catalog, and no language descends from itself",
+    families_are_trees(before, after),
+  )
+
+  tx.guard_rule("a language that's in use isn't removed", used_languages_stay(before, after))
+
+  kept_players_say_what_they_know = tx.keeps_rule(
+    "only a player says which languages they know",
+    players_say_what_they_know(before, after, tx.user_id),
+  )
+  proved require kept_players_say_what_they_know
+
+  tx.guard_rule(
+    "everyone knows the languages that they invented",
+    inventors_know_their_languages(before, after),
+  )
+}
+
 fn only_keepers_change_languages(before: State, after: State, user_id: Str) -> Bool {
   after.languages.all_changes(before.languages, (_, old_row, new_row) => {
     (old_row else new_row else return true).keeper_id == user_id

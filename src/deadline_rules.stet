@@ -1,6 +1,38 @@
 // The rules about a turn's deadline.
 part of state
 
+fn guard_deadlines(before: State, after: State, edit tx: saved_state.Tx) {
+  kept_deadlines_follow_the_turn_length = tx.keeps_rule(
+    "a deadline is the hand-over plus the turn length, and the opening has none",
+    deadlines_follow_the_turn_length(before, after, tx.now),
+  )
+  proved require kept_deadlines_follow_the_turn_length
+
+  kept_only_hosts_extend_deadlines = tx.keeps_rule(
+    "a deadline only moves later, by the host and before it has come",
+    only_hosts_extend_deadlines(before, after, tx.user_id, tx.now),
+  )
+  proved require kept_only_hosts_extend_deadlines
+
+  kept_each_deadline_has_one_reminder = tx.keeps_rule(
+    "a deadline has one reminder, in its last 24 hours",
+    each_deadline_has_one_reminder(before, after, tx.now),
+  )
+  proved require kept_each_deadline_has_one_reminder
+
+  kept_late_turns_are_fixed = tx.keeps_rule(
+    "nothing is saved or passed on from the deadline on",
+    late_turns_are_fixed(before, after, tx.now),
+  )
+  proved require kept_late_turns_are_fixed
+
+  kept_no_turn_runs_out_early = tx.keeps_rule(
+    "no turn runs out before its deadline",
+    no_turn_runs_out_early(before, after, tx.now),
+  )
+  proved require kept_no_turn_runs_out_early
+}
+
 fn deadlines_follow_the_turn_length(before: State, after: State, now: ChangeTime) -> Bool {
   after.turns.all_changes(before.turns, (key, old_row, new_row) => {
     if old_row is not none { return true }

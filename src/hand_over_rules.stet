@@ -1,6 +1,32 @@
 // The rules about who may be handed a passage, and when.
 part of state
 
+fn guard_hand_overs(before: State, after: State, edit tx: saved_state.Tx) {
+  kept_nobody_is_handed_a_relative = tx.keeps_rule(
+    "nobody is handed a relative of a language that they know",
+    nobody_is_handed_a_relative(before, after),
+  )
+  proved require kept_nobody_is_handed_a_relative
+
+  kept_nobody_disabled_is_handed_a_passage = tx.keeps_rule(
+    "nobody is handed a passage while their account is disabled",
+    nobody_disabled_is_handed_a_passage(before, after, tx.members),
+  )
+  proved require kept_nobody_disabled_is_handed_a_passage
+
+  kept_nobody_away_is_handed_a_passage = tx.keeps_rule(
+    "nobody is handed a passage while they're away for that turn",
+    nobody_away_is_handed_a_passage(before, after, tx.now),
+  )
+  proved require kept_nobody_away_is_handed_a_passage
+
+  kept_turns_begin_in_order = tx.keeps_rule(
+    "a turn goes to a waiting player, after one that was passed on",
+    turns_begin_in_order(before, after, tx.user_id, tx.now),
+  )
+  proved require kept_turns_begin_in_order
+}
+
 fn nobody_is_handed_a_relative(before: State, after: State) -> Bool {
   after.turns.all_changes(before.turns, (key, old_row, new_row) => {
     (relay_id, player_id) = key

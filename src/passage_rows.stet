@@ -9,6 +9,14 @@ pub data Passage { text: ShortText, word_list: LongText, notes: LongText, meanin
 
 // ## Rules
 
+fn guard_passages(before: State, after: State, edit tx: saved_state.Tx) {
+  kept_passages_lock_when_passed_on = tx.keeps_rule(
+    "only its author changes a passage, and only until it's passed on",
+    passages_lock_when_passed_on(before, after, tx.user_id),
+  )
+  proved require kept_passages_lock_when_passed_on
+}
+
 fn passages_lock_when_passed_on(before: State, after: State, user_id: Str) -> Bool {
   after.passages.all_changes(before.passages, (key, _, new_row) => {
     key.1 == user_id and new_row?.owner == user_id and before.turns.get(key)?.status == :writing

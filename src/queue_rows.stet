@@ -33,6 +33,20 @@ pub fn State.queue_of(self, relay_id: Str) -> List<(Text, Entrant)> {
 
 // ## Rules
 
+fn guard_queues(before: State, after: State, edit tx: saved_state.Tx) {
+  kept_players_sign_themselves_up = tx.keeps_rule(
+    "players sign themselves up, with a language of their own",
+    players_sign_themselves_up(before, after, tx),
+  )
+  proved require kept_players_sign_themselves_up
+
+  kept_queues_fit_the_planner = tx.keeps_rule(
+    "no more players wait than can be put in order",
+    queues_fit_the_planner(before, after),
+  )
+  proved require kept_queues_fit_the_planner
+}
+
 fn players_sign_themselves_up(before: State, after: State, tx: saved_state.Tx) -> Bool {
   user_id = tx.user_id
   after.waiting.all_changes(before.waiting, (key, _, new_row) => {

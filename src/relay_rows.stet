@@ -52,6 +52,26 @@ pub fn State.has_ended(self, relay_id: Str) -> Bool {
 
 // ## Rules
 
+fn guard_relays(before: State, after: State, edit tx: saved_state.Tx) {
+  kept_only_hosts_change_relays = tx.keeps_rule(
+    "only its host changes a relay, though staff may end a disabled host's",
+    only_hosts_change_relays(before, after, tx),
+  )
+  proved require kept_only_hosts_change_relays
+
+  kept_starts_are_within_the_limit = tx.keeps_rule(
+    "an account starts at most 20 relays in any 24 hours",
+    starts_are_within_the_limit(before, after, tx.now),
+  )
+  proved require kept_starts_are_within_the_limit
+
+  kept_ended_relays_are_fixed = tx.keeps_rule(
+    "nothing changes in a relay that has ended",
+    ended_relays_are_fixed(before, after),
+  )
+  proved require kept_ended_relays_are_fixed
+}
+
 fn State.is_host(self, relay_id: Str, player_id: Str) -> Bool {
   @relays.get(relay_id) is some(relay) and relay.host_id == player_id
 }

@@ -22,6 +22,13 @@ pub fn State.is_stalled(self, relay_id: Str) -> Bool {
 
 // ## Rules
 
+fn guard_stalls(before: State, after: State, edit tx: saved_state.Tx) {
+  tx.guard_rule(
+    "a host is told of a stuck passage at most once between hand-overs",
+    hosts_are_told_once(before, after),
+  )
+}
+
 fn hosts_are_told_once(before: State, after: State) -> Bool {
   after.stalls.all_changes(before.stalls, (relay_id, old_row, new_row) => {
     old_row?.stage != :told

@@ -3,9 +3,9 @@
 part catalog_rows
 part relay_rows
 part queue_rows
+part hand_over_rules
 part turn_rows
 part passage_rows
-part hand_over_rules
 part deadline_rules
 part absence_rows
 part stall_rows
@@ -83,8 +83,8 @@ pub State is saved_state.Stored {
   }
 
   // This runs after every change, whichever mutation, job or sign-up made it. If a rule is broken,
-  // nothing is saved. In a rule, `old_row` is none for a row that's being added, and `new_row` for
-  // one that's being removed.
+  // nothing is saved. Each part of this module names its own rules. In those, `old_row` is none for
+  // a row that's being added, and `new_row` for one that's being removed.
   fn rules(before: State, after: State, edit tx: saved_state.Tx) {
     // A new table won't compile until it's listed here, as a reminder to give it a rule.
     State {
@@ -99,153 +99,19 @@ pub State is saved_state.Stored {
       passages: _,
     } = after
 
-    user_id = copy tx.user_id
     is_staff = tx.role >= Role.staff.rank()
-
-    only_own_name = names.all_changes(before.names, (member_id, _, _) => member_id == user_id)
+    only_own_name = names.all_changes(before.names, (member_id, _, _) => member_id == tx.user_id)
     tx.guard_rule("only staff can set someone else's name", only_own_name or is_staff)
 
-    kept_keepers = tx.keeps_rule(
-      "only its keeper or staff can change a language",
-      is_staff or only_keepers_change_languages(before, after, user_id),
-    )
-    proved require kept_keepers
-
-    tx.guard_rule(
-      "a language isn't given a name that's already listed",
-      new_names_are_free(before, after),
-    )
-
-    tx.guard_rule(
-      "a parent is in the catalog, and no language descends from itself",
-      families_are_trees(before, after),
-    )
-
-    tx.guard_rule("a language that's in use isn't removed", used_languages_stay(before, after))
-
-    kept_knowledge = tx.keeps_rule(
-      "only a player says which languages they know",
-      players_say_what_they_know(before, after, user_id),
-    )
-    proved require kept_knowledge
-
-    tx.guard_rule(
-      "everyone knows the languages that they invented",
-      inventors_know_their_languages(before, after),
-    )
-
-    kept_hosts = tx.keeps_rule(
-      "only its host changes a relay, though staff may end a disabled host's",
-      only_hosts_change_relays(before, after, tx),
-    )
-    proved require kept_hosts
-
-    kept_starts = tx.keeps_rule(
-      "an account starts at most 20 relays in any 24 hours",
-      starts_are_within_the_limit(before, after, tx.now),
-    )
-    proved require kept_starts
-
-    kept_endings = tx.keeps_rule(
-      "nothing changes in a relay that has ended",
-      ended_relays_are_fixed(before, after),
-    )
-    proved require kept_endings
-
-    kept_sign_ups = tx.keeps_rule(
-      "players sign themselves up, with a language of their own",
-      players_sign_themselves_up(before, after, tx),
-    )
-    proved require kept_sign_ups
-
-    kept_queues = tx.keeps_rule(
-      "no more players wait than can be put in order",
-      queues_fit_the_planner(before, after),
-    )
-    proved require kept_queues
-
-    kept_matches = tx.keeps_rule(
-      "nobody is handed a relative of a language that they know",
-      nobody_is_handed_a_relative(before, after),
-    )
-    proved require kept_matches
-
-    kept_accounts = tx.keeps_rule(
-      "nobody is handed a passage while their account is disabled",
-      nobody_disabled_is_handed_a_passage(before, after, tx.members),
-    )
-    proved require kept_accounts
-
-    kept_order = tx.keeps_rule(
-      "a turn goes to a waiting player, after one that was passed on",
-      turns_begin_in_order(before, after, user_id, tx.now),
-    )
-    proved require kept_order
-
-    kept_turns = tx.keeps_rule(
-      "a turn ends once, and only its player can pass it on",
-      turns_end_once(before, after, user_id, tx.now),
-    )
-    proved require kept_turns
-
-    kept_locks = tx.keeps_rule(
-      "only its author changes a passage, and only until it's passed on",
-      passages_lock_when_passed_on(before, after, user_id),
-    )
-    proved require kept_locks
-
-    kept_lengths = tx.keeps_rule(
-      "a deadline is the hand-over plus the turn length, and the opening has none",
-      deadlines_follow_the_turn_length(before, after, tx.now),
-    )
-    proved require kept_lengths
-
-    kept_extensions = tx.keeps_rule(
-      "a deadline only moves later, by the host and before it has come",
-      only_hosts_extend_deadlines(before, after, user_id, tx.now),
-    )
-    proved require kept_extensions
-
-    kept_reminders = tx.keeps_rule(
-      "a deadline has one reminder, in its last 24 hours",
-      each_deadline_has_one_reminder(before, after, tx.now),
-    )
-    proved require kept_reminders
-
-    kept_cutoffs = tx.keeps_rule(
-      "nothing is saved or passed on from the deadline on",
-      late_turns_are_fixed(before, after, tx.now),
-    )
-    proved require kept_cutoffs
-
-    kept_full_turns = tx.keeps_rule(
-      "no turn runs out before its deadline",
-      no_turn_runs_out_early(before, after, tx.now),
-    )
-    proved require kept_full_turns
-
-    kept_holidays = tx.keeps_rule(
-      "nobody is handed a passage while they're away for that turn",
-      nobody_away_is_handed_a_passage(before, after, tx.now),
-    )
-    proved require kept_holidays
-
-    kept_absences = tx.keeps_rule(
-      "only a player changes their absences",
-      players_list_their_own_absences(before, after, user_id),
-    )
-    proved require kept_absences
-
-    kept_absence_limit = tx.keeps_rule(
-      "a player lists at most ten absences",
-      absences_are_within_the_limit(before, after),
-    )
-    proved require kept_absence_limit
-
-    tx.guard_rule(
-      "a host is told of a stuck passage at most once between hand-overs",
-      hosts_are_told_once(before, after),
-    )
+    guard_catalog(before, after, edit tx)
+    guard_relays(before, after, edit tx)
+    guard_queues(before, after, edit tx)
+    guard_hand_overs(before, after, edit tx)
+    guard_turns(before, after, edit tx)
+    guard_passages(before, after, edit tx)
+    guard_deadlines(before, after, edit tx)
+    guard_absences(before, after, edit tx)
+    guard_stalls(before, after, edit tx)
 
     // No change spoils valid rows, and so none is ever refused by the guards in `invariants`.
     if not tx.skips_proof {

@@ -132,6 +132,14 @@ pub fn State.holder_of(self, relay_id: Str) -> Text? {
 
 // ## Rules
 
+fn guard_turns(before: State, after: State, edit tx: saved_state.Tx) {
+  kept_turns_end_once = tx.keeps_rule(
+    "a turn ends once, and only its player can pass it on",
+    turns_end_once(before, after, tx.user_id, tx.now),
+  )
+  proved require kept_turns_end_once
+}
+
 fn turns_end_once(before: State, after: State, user_id: Str, now: Moment) -> Bool {
   after.turns.all_changes(before.turns, (key, old_row, new_row) => {
     (relay_id, player_id) = key

@@ -1,4 +1,6 @@
 import sim
+import unicode
+import ./characters { without_leading_hyphen }
 
 // What Unicode lists as confusable with an apostrophe, apart from ordinary letters such as the
 // Hebrew yod, and with the half ring, the ornaments and the capital that pair with those.

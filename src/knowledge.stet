@@ -1,7 +1,7 @@
 // Which languages each player knows. Everyone can see this, since it explains who is eligible.
 import calls
 import server/backend { Now, User }
-import ../share/names { plain_spelling }
+import ../share/characters { plain_spelling }
 import ./access
 import ./account
 import ./languages { Listed }

@@ -2,7 +2,8 @@
 import calls { Edit, Seen }
 import unicode
 import server/backend { Tx, User }
-import ../share/names { name_key, plain_spelling }
+import ../share/names { name_key }
+import ../share/characters { plain_spelling }
 import ./access
 import ./account
 import ./kinship

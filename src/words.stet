@@ -2,7 +2,7 @@
 import fields
 import unicode
 import server/backend { User }
-import ../share/names
+import ../share/characters
 import ../share/word_list { words_per_page }
 import ./access
 import ./state { State }
@@ -117,7 +117,7 @@ fn matching_words(sources: [Source], search: Str) -> (List<Text>, Size) {
     if is_match { found.push(word) }
   }
 
-  found.sort_by(word => unicode.fold_simple(names.without_leading_hyphen(word)))
+  found.sort_by(word => unicode.fold_simple(characters.without_leading_hyphen(word)))
   (found, matches.size)
 }
 

@@ -1,6 +1,6 @@
 // Divides a passage's words from each other, and from their punctuation.
 import unicode
-import ../../share/names { is_apostrophe, is_dash, is_hyphen_or_dash }
+import ../../share/characters { is_apostrophe, is_dash, is_hyphen_or_dash }
 
 // `before` and `after` are the marks around it, some of which the list may use as letters. If it's
 // nothing but marks, they're all in `before`.

@@ -1,6 +1,6 @@
 // Lines a passage's words and phrases up with its word list.
 import unicode
-import ../../share/names { plain_spelling }
+import ../../share/characters { plain_spelling }
 import ../../share/word_list { Entry }
 import ./dividing { Word }
 import ./lexicon { Lexicon, Placed }

@@ -5,7 +5,8 @@ import text_search
 import widgets/combobox { Option }
 import widgets/dialog
 import widgets/toasts
-import ../../share/names { name_key, plain_spelling }
+import ../../share/names { name_key }
+import ../../share/characters { plain_spelling }
 import ../../src/languages { Details, Entry, Listed }
 import ./layout { Field }
 

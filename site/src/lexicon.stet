@@ -1,5 +1,5 @@
 // Finds the stems, affixes and phrases of a word list in a passage. README.md gives the rules.
-import ../../share/names { is_dash, plain_spelling, with_plain_hyphens }
+import ../../share/characters { is_dash, is_hyphen, plain_spelling, with_plain_hyphens }
 import ../../share/word_list { Entry }
 import ./dividing { Word }
 import ./finder { Finder, Match }
@@ -43,7 +43,7 @@ data Sense { role: Role, meaning: Text }
 pub type Matching = exact | loose
 
 fn Matching.key(self, text: Str) -> Text {
-  if self is :exact { with_plain_hyphens(text) } else { plain_spelling(text) }
+  if self is :exact { with_plain_hyphens(text, is_hyphen) } else { plain_spelling(text) }
 }
 
 // `senses` has those of each of the finder's spellings.
@@ -55,7 +55,9 @@ pub fn Lexicon.new(entries: [Entry], matching: Matching) -> Lexicon {
   var listed = Map<Text, List<Sense>>()
   for Entry { word, meaning } in entries {
     key = matching.key(word)
-    hyphenated = dashes_as_hyphens(key)
+
+    // A word processor makes a dash of a hyphen, so an entry is found with either.
+    hyphenated = with_plain_hyphens(key, is_dash)
     for spelling in Set.of([key, copy hyphenated]) {
       for role in roles_of(hyphenated) {
         found_as = if role is :lone_affix { spelling[..] } else { spelling.trim_chars(joints) }
@@ -76,16 +78,6 @@ fn roles_of(word: Str) -> List<Role> {
   if word.starts_with("-") or word.starts_with("=") { return [:suffix, :lone_affix] }
   if word.ends_with("-") { return [:prefix, :bound_stem, :lone_affix] }
   if word.ends_with("=") { [:prefix, :lone_affix] } else { [:word] }
-}
-
-// A word processor makes a dash of a hyphen, so an entry is found with either.
-fn dashes_as_hyphens(word: Str) -> Text {
-  var plain = ""
-  for c in word.chars {
-    plain.push_char(if is_dash(c) { '-' } else { c })
-  }
-
-  plain
 }
 
 // It keeps only what a gloss could show, since a word's gloss may be built from thousands of these.

@@ -3,7 +3,10 @@ import unicode
 import ../../share/characters { plain_spelling }
 import ../../share/word_list { Entry }
 import ./dividing { Word }
-import ./lexicon { Lexicon, Placed }
+import ./lexicon { Lexicon }
+import ./phrases { Placed, phrases_in }
+import ./readings { explain }
+import ./shortening { shortened }
 
 // `shown` is `word` with the punctuation around it. `gloss` is none if the list doesn't explain it.
 pub data Token { shown: Text, word: Text, gloss: Text? }
@@ -29,15 +32,15 @@ fn Lexicons.words_in(self, run: Str) -> List<Placed> {
 }
 
 fn Lexicons.placed(self, word: Word, gap: Str) -> Placed {
-  exact = @exact.explain(word)
+  exact = explain(@exact, word)
   has_marks = not word.before.is_empty() or not word.after.is_empty()
-  loose = if exact is none or has_marks { @loose.explain(word) } else { none }
+  loose = if exact is none or has_marks { explain(@loose, word) } else { none }
   reading = [exact, loose].filter_map(it => it).max_by(it => it.marks.count())
   Placed { gap, word, reading }
 }
 
 fn Lexicons.tokens_of(self, line: [Placed]) -> List<Token> {
-  (exact, loose) = (@exact.phrases_in(line), @loose.phrases_in(line))
+  (exact, loose) = (phrases_in(@exact, line), phrases_in(@loose, line))
   var tokens = List<Token>(), at: Size = 0
   while line.get(at) is some(Placed { word, reading, .. }) {
     if (exact[at] + loose[at]).max_by(it => (it.word_count, it.marks.count())) is some(phrase) {
@@ -57,7 +60,7 @@ fn phrase_token(words: [Placed], meaning: Str) -> Token {
   shown = words.map(it => "{it.gap}{it.word.shown()}").join("").trim_start()
   singly = words.filter_map(it => it.reading?.gloss)
   is_ambiguous = shown.has(' ') and singly.size == words.size
-  gloss = if is_ambiguous { lexicon.shortened("{meaning} / {singly.join(" ")}") } else { meaning }
+  gloss = if is_ambiguous { shortened("{meaning} / {singly.join(" ")}") } else { meaning }
   Token { shown, word: Word(shown).letters, gloss }
 }
 

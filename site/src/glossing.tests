@@ -136,18 +136,18 @@ test "an affix that's written alone keeps its meaning, and a mark may be a word"
     == ["not", "steal", "PAST", "fox", "with"]
 }
 
-const phrases = "sa = the; toki pona = good speech; ka mu = because; ka = I; mu = eat"
+const phrase_list = "sa = the; toki pona = good speech; ka mu = because; ka = I; mu = eat"
 
 test "a listed phrase is glossed as one, and then word by word if that could be meant too" {
-  expect gloss("Sa toki pona.", entries_of(phrases))[0].map(it => (it.shown, it.gloss else "?"))
+  expect gloss("Sa toki pona.", entries_of(phrase_list))[0].map(it => (it.shown, it.gloss else "?"))
     == [("Sa", "the"), ("toki pona.", "good speech")]
-  expect missing("Sa toki pona.", phrases).is_empty()
-  expect glosses("ka mu", phrases) == ["because / I eat"]
+  expect missing("Sa toki pona.", phrase_list).is_empty()
+  expect glosses("ka mu", phrase_list) == ["because / I eat"]
 }
 
 test "a phrase's words have to stand together on a line, with only spaces between" {
-  expect glosses(each("ka, mu", "ka,mu", "ka\nmu", "ka (mu)", "ka—mu"), phrases) == ["I", "eat"]
-  expect missing("sa toki", phrases) == ["toki"]
+  expect glosses(each("ka, mu", "ka,mu", "ka\nmu", "ka (mu)", "ka—mu"), phrase_list) == ["I", "eat"]
+  expect missing("sa toki", phrase_list) == ["toki"]
 }
 
 test "phrases that differ in case are kept apart, but the longest wins whatever its case" {
@@ -157,13 +157,13 @@ test "phrases that differ in case are kept apart, but the longest wins whatever 
 }
 
 test "a phrase may be listed with punctuation, and takes no affixes" {
-  list = "{phrases}; ka mu? = why; sa, sa = so-so; -an = PAST"
+  list = "{phrase_list}; ka mu? = why; sa, sa = so-so; -an = PAST"
   expect glosses("ka mu? sa, sa", list) == ["why / I eat", "so-so / the the"]
   expect glosses("ka mu-an", list) == ["I", "eat-PAST"]
 }
 
 test "a word that's listed with a comma is one word, and may have affixes" {
-  list = "{phrases}; ka,mu = sky; -an = PL"
+  list = "{phrase_list}; ka,mu = sky; -an = PL"
   expect glosses("ka,mu ka,mu-an sa—ka,mu,sa", list) == ["sky", "sky-PL", "the", "sky", "the"]
 }
 

@@ -1,8 +1,27 @@
-// Reads a word as the stems and affixes of a word list. README.md gives the rules.
+// Reads a word as the stems and affixes of a word list.
 import ./dividing { Word }
 import ./finder { Match }
 import ./lexicon { Lexicon, Role, Sense, Span }
 import ./shortening { shortened }
+
+// How many of the marks on each side of a word are read as its letters.
+pub data Marks { before: Int, after: Int }
+
+pub fn Marks.count(self) -> Int { @before + @after }
+
+pub data Reading { gloss: Text, marks: Marks }
+
+// Returns the best reading of a word, or none if the list doesn't explain it.
+pub fn explain(lexicon: Lexicon, word: Word) -> Reading? {
+  var letters = List<Char>()
+  span = lexicon.spell(word, edit letters)
+  choose(search(lexicon, letters, span), span)
+}
+
+// The last piece of a reading that has come this far, with the rank of all of it.
+data Piece { sense: Sense, rank: Rank, previous: Frozen<Piece>? = none }
+
+// ## Which readings there are
 
 // What's written between two pieces of a word.
 type Joint = nothing | hyphen | equals_sign
@@ -28,88 +47,53 @@ table can_end(last: Role) -> Bool {
   else                            => false
 }
 
-// What counts against a reading, with the worst first. A *part* is what lies between the writer's
-// hyphens, or several of those if they're listed as a compound.
-data Cost {
-  marks_skipped: Int = 0,   // before its first piece
-  splits: Int = 0,          // places where it divides a part that's listed
-  separate_words: Int = 0,  // parts that it takes for a word, and not for an affix
-  pieces: Int = 0,
+// ## Which is best
+
+// The lower rank wins, so the first field that differs decides. The numbered rules are README.md's.
+// A *part* is what lies between the writer's hyphens, or several of those if they're listed as a
+// compound.
+data Rank {
+  marks_skipped: Int,       // before the first piece
+  splits: Int = 0,          // Rule 1: a part that's listed isn't split.
+  separate_words: Int = 0,  // Rule 2: a part is an affix, and not a separate word.
+  pieces: Int = 0,          // Rule 3: there are as few as can be.
+
+  // Rule 4: a tie goes by the last piece's role, and then to the longer piece. `best_lead` has
+  // settled what comes before that piece in the same way.
+  last_role: Int = Int(Role.margin),
+  last_start: Size = 0,
 }
 
-Cost is Ordered
+Rank is Ordered
 
-// The last piece of a reading that has come this far.
-data Piece { sense: Sense, start: Size = 0, cost: Cost = Cost {}, previous: Frozen<Piece>? = none }
+// Where a piece lies among the parts of its word.
+data Place { start: Size, is_whole_part: Bool, splits_listed_part: Bool }
 
-fn Piece.rank(self) -> (Cost, Int, Size) { (@cost, Int(@sense.role), @start) }
-
-// How many of the marks on each side of a word are read as its letters.
-pub data Marks { before: Int, after: Int }
-
-pub fn Marks.count(self) -> Int { @before + @after }
-
-pub data Reading { gloss: Text, marks: Marks }
-
-// Goes through the word once. Wherever a piece can end, it keeps the best reading for each role.
-pub fn explain(lexicon: Lexicon, word: Word) -> Reading? {
-  var letters = List<Char>()
-  Span { latest_start, earliest_end, .. } = lexicon.spell(word, edit letters)
-  var ending_at = List.filled(letters.size + 1, List<Piece>())
-  for at in 0..=latest_start { ending_at[at].push(margin(at)) }
-  var listed_until = 0
-  for start, matches in lexicon.finder.matches_in(letters) {
-    if matches.is_empty() { continue }
-    joint = joint_of(letters.get(start - 1))
-    begins_part = start <= latest_start or joint is not :nothing
-    leads = Role.all.map(role => best_lead(ending_at, start, joint, role))
-    splits = if start < listed_until { 1 } else { 0 }
-    for Match { end, index } in matches {
-      is_part = begins_part and (end >= earliest_end or joint_of(letters[end]) is not :nothing)
-      if is_part { listed_until = max(listed_until, end) }
-      for sense in lexicon.senses[index] {
-        lead = leads[Int(sense.role)] else continue
-        is_separate = is_part and sense.role is :word
-        cost = Cost {
-          marks_skipped: lead.cost.marks_skipped,
-          splits: lead.cost.splits + splits,
-          separate_words: lead.cost.separate_words + if is_separate { 1 } else { 0 },
-          pieces: lead.cost.pieces + 1,
-        }
-
-        // In a tie, the piece that's already there is the longer.
-        edit rivals = ending_at[end]
-        if rivals.any(it => it.sense.role == sense.role and it.cost <= cost) { continue }
-        rivals.retain(it => it.sense.role != sense.role)
-        rivals.push(Piece { sense, start, cost, previous: lead })
-      }
-    }
+// Returns the rank of a reading that goes on from this one by a piece.
+fn Rank.followed_by(self, role: Role, place: Place) -> Rank {
+  Rank {
+    marks_skipped: @marks_skipped,
+    splits: @splits + if place.splits_listed_part { 1 } else { 0 },
+    separate_words: @separate_words + if place.is_whole_part and role is :word { 1 } else { 0 },
+    pieces: @pieces + 1,
+    last_role: Int(role),
+    last_start: place.start,
   }
+}
 
-  var readings = List<(Marks, Piece)>()
-  for end in earliest_end..=letters.size {
+// Of the readings that finish the word, those that take the most marks as letters come first.
+fn choose(ending_at: [List<Piece>], span: Span) -> Reading? {
+  var finished = List<(Marks, Piece)>()
+  for end in span.earliest_end..=span.latest_end {
     for piece in ending_at[end] {
-      marks = Marks { before: latest_start - piece.cost.marks_skipped, after: end - earliest_end }
-      if can_end(piece.sense.role) { readings.push((marks, piece)) }
+      before = span.latest_start - piece.rank.marks_skipped
+      marks = Marks { before, after: end - span.earliest_end }
+      if can_end(piece.sense.role) { finished.push((marks, piece)) }
     }
   }
 
-  (marks, piece) = try readings.min_by(((marks, piece)) => (-marks.count(), piece.rank()))
+  (marks, piece) = try finished.min_by(((marks, piece)) => (-marks.count(), piece.rank))
   Reading { gloss: piece.gloss(), marks }
-}
-
-fn margin(marks_skipped: Int) -> Piece {
-  Piece { sense: Sense { role: :margin, meaning: "" }, cost: Cost { marks_skipped } }
-}
-
-// Returns the best reading that a piece at `start` could go on from. `joint` is what's before it.
-fn best_lead(ending_at: [List<Piece>], start: Size, joint: Joint, role: Role) -> Frozen<Piece>? {
-  var leads = ending_at[start].filter(it => can_follow(it.sense.role, :nothing, role))
-  if joint is not :nothing {
-    leads.extend(ending_at[start - 1].filter(it => can_follow(it.sense.role, joint, role)))
-  }
-
-  Frozen.of(try leads.min_by(it => it.rank()))
 }
 
 fn Piece.gloss(self) -> Text {
@@ -120,4 +104,54 @@ fn Piece.gloss(self) -> Text {
   }
 
   shortened(meanings.reversed().join("-"))
+}
+
+// ## Finding them
+
+// Goes through the word once. Wherever a piece can end, it keeps the best reading for each role.
+fn search(lexicon: Lexicon, letters: [Char], span: Span) -> List<List<Piece>> {
+  var ending_at = List.filled(letters.size + 1, List<Piece>())
+  for at in 0..=span.latest_start { ending_at[at].push(margin(at)) }
+
+  var listed_until = 0  // the end of the furthest listed part so far
+  for start, matches in lexicon.finder.matches_in(letters) {
+    if matches.is_empty() { continue }
+    joint = joint_of(letters.get(start - 1))
+    begins_part = start <= span.latest_start or joint is not :nothing
+    splits_listed_part = start < listed_until
+    leads = Role.all.map(role => best_lead(ending_at, start, joint, role))
+    for Match { end, index } in matches {
+      is_whole_part =
+        begins_part and (end >= span.earliest_end or joint_of(letters[end]) is not :nothing)
+      if is_whole_part { listed_until = max(listed_until, end) }
+      place = Place { start, is_whole_part, splits_listed_part }
+      for sense in lexicon.senses[index] {
+        lead = leads[Int(sense.role)] else continue
+        keep_if_best(edit ending_at[end], lead, sense, lead.rank.followed_by(sense.role, place))
+      }
+    }
+  }
+
+  ending_at
+}
+
+fn margin(marks_skipped: Int) -> Piece {
+  Piece { sense: Sense { role: :margin, meaning: "" }, rank: Rank { marks_skipped } }
+}
+
+// Returns the best reading that a piece at `start` could go on from. `joint` is what's before it.
+fn best_lead(ending_at: [List<Piece>], start: Size, joint: Joint, role: Role) -> Frozen<Piece>? {
+  var leads = ending_at[start].filter(it => can_follow(it.sense.role, :nothing, role))
+  if joint is not :nothing {
+    leads.extend(ending_at[start - 1].filter(it => can_follow(it.sense.role, joint, role)))
+  }
+
+  Frozen.of(try leads.min_by(it => it.rank))
+}
+
+// `rivals` are the pieces that end where this one does.
+fn keep_if_best(edit rivals: List<Piece>, lead: Frozen<Piece>, sense: Sense, rank: Rank) {
+  if rivals.any(it => it.sense.role == sense.role and it.rank < rank) { return }
+  rivals.retain(it => it.sense.role != sense.role)
+  rivals.push(Piece { sense, rank, previous: lead })
 }

@@ -131,6 +131,12 @@ test "an unlisted word is pointed out without its punctuation, and an apostrophe
   expect missing("„vorl“ ke'a", marked) == ["vorl", "ke'a"]
 }
 
+test "a word that's listed with invisible characters before it is found anywhere on a line" {
+  (word, list) = ("\u{200f}\u{ad}ka", "sa = the; \u{200f}\u{ad}ka = fire")
+  expect glosses("sa {word}", list) == ["the", "fire"]
+  expect glosses("{word} sa", list) == ["fire", "the"]
+}
+
 test "an affix that's written alone keeps its meaning, and a mark may be a word" {
   expect glosses("ka- tolu -an miren- (&)", "{lookalikes}; & = with")
     == ["not", "steal", "PAST", "fox", "with"]

@@ -68,7 +68,7 @@ fn add_sense(edit senses: List<Sense>, role: Role, meaning: Str) {
 
 // Where a reading of a word may start and end. There's a choice if it has marks around it, since
 // the list may use those as letters.
-pub data Span { earliest_start: Size, latest_start: Size, earliest_end: Size, latest_end: Size }
+pub data Span { earliest_start: Int, latest_start: Int, earliest_end: Int, latest_end: Int }
 
 // Adds a word to `letters` as the finder would have it, and returns where it is.
 pub fn Lexicon.spell(self, word: Word, edit letters: List<Char>) -> Span {

@@ -17,7 +17,8 @@ pub fn phrases_in(lexicon: Lexicon, line: [Placed]) -> List<List<Phrase>> {
     letters.extend(gap.char_list())
     var span = lexicon.spell(word, edit letters)
 
-    // A phrase can't take for punctuation a mark that's a letter of its word.
+    // A phrase can't take for punctuation a mark that's a letter of its word. If this lexicon drops
+    // that mark as invisible, the span may be left with nowhere to start or end.
     span.latest_start -= reading?.marks.before else 0
     span.earliest_end += reading?.marks.after else 0
     for end in span.earliest_end..=span.latest_end { word_ending_at[end] = i }

@@ -18,8 +18,8 @@ pub fn explain(lexicon: Lexicon, word: Word) -> Reading? {
   choose(search(lexicon, letters, span), span)
 }
 
-// The last piece of a reading that has come this far, with the rank of all of it.
-data Piece { sense: Sense, rank: Rank, previous: Frozen<Piece>? = none }
+// The last piece of a reading that has come this far, with the cost of all of it.
+data Piece { sense: Sense, start: Size = 0, cost: Cost, previous: Frozen<Piece>? = none }
 
 // ## Which readings there are
 
@@ -49,35 +49,28 @@ table can_end(last: Role) -> Bool {
 
 // ## Which is best
 
-// The lower rank wins, so the first field that differs decides. The numbered rules are README.md's.
-// A *part* is what lies between the writer's hyphens, or several of those if they're listed as a
-// compound.
-data Rank {
+// What counts against a reading, by README.md's rules. The first field that differs decides. A
+// *part* is what lies between the writer's hyphens, or several of those that are listed as one.
+data Cost {
   marks_skipped: Int,       // before the first piece
   splits: Int = 0,          // Rule 1: a part that's listed isn't split.
   separate_words: Int = 0,  // Rule 2: a part is an affix, and not a separate word.
   pieces: Int = 0,          // Rule 3: there are as few as can be.
-
-  // Rule 4: a tie goes by the last piece's role, and then to the longer piece. `best_lead` has
-  // settled what comes before that piece in the same way.
-  last_role: Int = Int(Role.margin),
-  last_start: Size = 0,
 }
 
-Rank is Ordered
+Cost is Ordered
 
-// Where a piece lies among the parts of its word.
-data Place { start: Size, is_whole_part: Bool, splits_listed_part: Bool }
+// The lowest wins. Rule 4: a tie goes by the last piece's role, and then to the longer piece.
+// `best_lead` has settled what comes before that piece in the same way.
+fn Piece.rank(self) -> (Cost, Int, Size) { (@cost, Int(@sense.role), @start) }
 
-// Returns the rank of a reading that goes on from this one by a piece.
-fn Rank.followed_by(self, role: Role, place: Place) -> Rank {
-  Rank {
+// Returns the cost of a reading once it has one more piece.
+fn Cost.with_piece(self, role: Role, is_whole_part: Bool, splits_listed_part: Bool) -> Cost {
+  Cost {
     marks_skipped: @marks_skipped,
-    splits: @splits + if place.splits_listed_part { 1 } else { 0 },
-    separate_words: @separate_words + if place.is_whole_part and role is :word { 1 } else { 0 },
+    splits: @splits + if splits_listed_part { 1 } else { 0 },
+    separate_words: @separate_words + if is_whole_part and role is :word { 1 } else { 0 },
     pieces: @pieces + 1,
-    last_role: Int(role),
-    last_start: place.start,
   }
 }
 
@@ -86,13 +79,13 @@ fn choose(ending_at: [List<Piece>], span: Span) -> Reading? {
   var finished = List<(Marks, Piece)>()
   for end in span.earliest_end..=span.latest_end {
     for piece in ending_at[end] {
-      before = span.latest_start - piece.rank.marks_skipped
+      before = span.latest_start - piece.cost.marks_skipped
       marks = Marks { before, after: end - span.earliest_end }
       if can_end(piece.sense.role) { finished.push((marks, piece)) }
     }
   }
 
-  (marks, piece) = try finished.min_by(((marks, piece)) => (-marks.count(), piece.rank))
+  (marks, piece) = try finished.min_by(((marks, piece)) => (-marks.count(), piece.rank()))
   Reading { gloss: piece.gloss(), marks }
 }
 
@@ -124,10 +117,10 @@ fn search(lexicon: Lexicon, letters: [Char], span: Span) -> List<List<Piece>> {
       is_whole_part =
         begins_part and (end >= span.earliest_end or joint_of(letters[end]) is not :nothing)
       if is_whole_part { listed_until = max(listed_until, end) }
-      place = Place { start, is_whole_part, splits_listed_part }
       for sense in lexicon.senses[index] {
         lead = leads[Int(sense.role)] else continue
-        keep_if_best(edit ending_at[end], lead, sense, lead.rank.followed_by(sense.role, place))
+        cost = lead.cost.with_piece(sense.role, is_whole_part, splits_listed_part)
+        keep_if_best(edit ending_at[end], lead, sense, start, cost)
       }
     }
   }
@@ -136,7 +129,7 @@ fn search(lexicon: Lexicon, letters: [Char], span: Span) -> List<List<Piece>> {
 }
 
 fn margin(marks_skipped: Int) -> Piece {
-  Piece { sense: Sense { role: :margin, meaning: "" }, rank: Rank { marks_skipped } }
+  Piece { sense: Sense { role: :margin, meaning: "" }, cost: Cost { marks_skipped } }
 }
 
 // Returns the best reading that a piece at `start` could go on from. `joint` is what's before it.
@@ -146,12 +139,22 @@ fn best_lead(ending_at: [List<Piece>], start: Size, joint: Joint, role: Role) ->
     leads.extend(ending_at[start - 1].filter(it => can_follow(it.sense.role, joint, role)))
   }
 
-  Frozen.of(try leads.min_by(it => it.rank))
+  Frozen.of(try leads.min_by(it => it.rank()))
 }
 
-// `rivals` are the pieces that end where this one does.
-fn keep_if_best(edit rivals: List<Piece>, lead: Frozen<Piece>, sense: Sense, rank: Rank) {
-  if rivals.any(it => it.sense.role == sense.role and it.rank < rank) { return }
-  rivals.retain(it => it.sense.role != sense.role)
-  rivals.push(Piece { sense, rank, previous: lead })
+// `rivals` end where the new piece does. They began earlier, so they win a tie as the longer.
+fn keep_if_best(
+  edit rivals: List<Piece>,
+  lead: Frozen<Piece>,
+  sense: Sense,
+  start: Size,
+  cost: Cost,
+) {
+  for edit rival in rivals {
+    if rival.sense.role != sense.role { continue }
+    if cost < rival.cost { rival = Piece { sense, start, cost, previous: lead } }
+    return
+  }
+
+  rivals.push(Piece { sense, start, cost, previous: lead })
 }

@@ -1,7 +1,7 @@
 import sim
-import ./punctuation { expect_whole }
+import ./gloss_helpers { entries_of, expect_whole, glosses, missing }
 
-const words = """
+const sample_list = """
   sa = the
   miren = fox
   tolu = steal
@@ -15,32 +15,25 @@ const words = """
   =ka = and
   """
 
-// In `list`, a semicolon ends a line too.
-fn entries_of(list: Str) -> List<Entry> { word_list.parse(list.replace(";", "\n")) }
-
-pub fn glosses(text: Str, list: Str = words) -> List<Text> {
-  gloss(text, entries_of(list)).flat_map(line => line.map(token => token.gloss else "?"))
-}
-
-fn missing(text: Str, list: Str) -> List<Text> { unexplained(text, entries_of(list)) }
-
 test "punctuation and a sentence's capital don't hide a word" {
-  expect glosses("“Sa miren!”\n(ke'a)…") == ["the", "fox", "moon"]
+  expect glosses("“Sa miren!”\n(ke'a)…", sample_list) == ["the", "fox", "moon"]
 }
 
 test "words that differ only in case are kept apart" {
-  expect glosses("qa Qa") == ["fire", "water"]
+  expect glosses("qa Qa", sample_list) == ["fire", "water"]
 }
 
 test "a word is found if it's listed with a capital, or its accent was typed another way" {
   expect unexplained("kuri khu\u{302}m", word_list.parse("Kuri = dog\nkhûm = sky")).is_empty()
 }
 
-test "a word that's listed twice has both meanings" { expect glosses("tolu") == ["steal / borrow"] }
+test "a word that's listed twice has both meanings" {
+  expect glosses("tolu", sample_list) == ["steal / borrow"]
+}
 
 test "affixes are found in order, with hyphens or without" {
-  expect glosses(each("namirenanek", "na-miren-an-ek")) == ["not-fox-PL-PAST"]
-  expect glosses("miren=ka qa-miren-an") == ["fox-and", "fire-fox-PL"]
+  expect glosses(each("namirenanek", "na-miren-an-ek"), sample_list) == ["not-fox-PL-PAST"]
+  expect glosses("miren=ka qa-miren-an", sample_list) == ["fox-and", "fire-fox-PL"]
 }
 
 const lookalikes = "tolu = steal; miren = fox; an = in; -an = PAST; ka = and; ka- = not; e = of;"
@@ -183,12 +176,17 @@ test "an affix that's listed twice has both meanings" {
     == "fox-PL / ACC"
 }
 
-test "a word is found whichever apostrophe was typed" { expect glosses("ke’a") == ["moon"] }
+test "a word is found whichever apostrophe was typed" {
+  expect glosses("ke’a", sample_list) == ["moon"]
+}
 
-test "an affix alone doesn't explain a word" { expect glosses("vorlan an") == ["?", "?"] }
+test "an affix alone doesn't explain a word" {
+  expect glosses("vorlan an", sample_list) == ["?", "?"]
+}
 
 test "each unexplained word is listed once, and bare punctuation isn't a word" {
-  expect unexplained("Vorl sa — vorl, mirenan dun.", word_list.parse(words)) == ["Vorl", "dun"]
+  expect unexplained("Vorl sa — vorl, mirenan dun.", word_list.parse(sample_list))
+    == ["Vorl", "dun"]
 }
 
 test "affixes that match in endless ways don't stall it" {

@@ -1,8 +1,7 @@
 // Compares a passage's glosses with a plain model of how its phrases are found. There are few
 // words, so that phrases often overlap.
 import random
-import ./glossing { glosses }
-import ./punctuation { expect_whole }
+import ./gloss_helpers { expect_whole, glosses, pick }
 
 // The list always has the first three. Only a phrase can explain the others.
 const words: List<Text> = ["ka", "'ka", "mu", "vo", "!xa"]
@@ -11,8 +10,6 @@ const meanings: List<Text> = ["I", "not", "eat", "?", "?"]
 
 const spaces: List<Text> = [" ", " ", "  ", "\t", "\u{a0}", "\u{3000}"]
 const breaks: List<Text> = [", ", ",", ". ", "—", "\n", " „", "“ "]
-
-fn pick(edit rng: random.Rng, choices: [Text]) -> Text { choices[rng.below(choices.size)] }
 
 // A word is its position in `words`. `is_joined` says that only spaces come before it.
 data Written { word: Int, is_joined: Bool }

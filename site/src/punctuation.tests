@@ -2,7 +2,8 @@
 import sim
 import unicode
 import ../../share/word_list
-import ./glossing { glosses }
+import ./gloss_helpers { expect_whole, glosses }
+import ./glossing
 
 // Every character of Unicode that's of this kind.
 fn characters(is_wanted: fn(Char) -> Bool) -> List<Text> {
@@ -97,20 +98,4 @@ test "each word of a passage gets its own gloss or is pointed out, whatever is b
   expect Set.of(glossing.unexplained(text, word_list.parse(list)))
     == Set.of(chosen.filter(it => it.1 == "?").map(it => it.0))
   expect_whole(text, list)
-}
-
-// Each line's tokens, read in order, have to give back its every run of characters between spaces.
-pub fn expect_whole(text: Str, typed_list: Str) {
-  lines = glossing.gloss(text, word_list.parse(typed_list))
-  expect lines.size == text.lines().size
-  for i, line in text.lines() {
-    var shown = lines[i].flat_map(token => token.shown.split_text(" ").map(it => "{it}")).reversed()
-    for run in unicode.words(line) {
-      var rebuilt = ""
-      while rebuilt.size < run.size and shown.pop() is some(next) { rebuilt += next }
-      expect rebuilt == run
-    }
-
-    expect shown.is_empty()
-  }
 }

@@ -1,7 +1,7 @@
 // Compares a word's gloss with a plain model, which tries every way to build it from the list. The
 // words have just two letters, so that most can be read in several ways.
 import random
-import ./glossing { glosses }
+import ./gloss_helpers { glosses, pick }
 
 // `bound` is a stem that's listed as "tol-". They're in the order in which they win a tie.
 type Use = suffix | prefix | word | bound
@@ -22,8 +22,6 @@ const list_hyphens: List<Text> = [
 ]
 
 const text_hyphens: List<Text> = ["-", "-", "\u{2010}", "\u{2011}", "\u{ff0d}"]
-
-fn pick(edit rng: random.Rng, choices: [Text]) -> Text { choices[rng.below(choices.size)] }
 
 // Returns a list's lines, and what each lets its spelling be. A line's meaning is its number.
 fn random_list(edit rng: random.Rng) -> (List<Text>, List<Listed>) {

@@ -1,12 +1,12 @@
 import random
 import test_tabs { css }
 import server/scenarios { becomes_true, wait }
-import ./account { signed_in }
-import ./club { Club, Member, fox, march, march_day, member, new_club, timed_club, wait_until }
-import ./knowledge { learn }
-import ./lineup { Away, Candidate }
+import ./catalog_helpers { learn }
+import ./club {
+  Club, Member, fox, march, march_day, member, names, new_club, the_admin, timed_club, wait_until,
+}
+import ./lineup { Away }
 import ./main { play }
-import ./queue
 import ./state { Absence, Relay, TurnDays }
 
 with scenarios
@@ -50,7 +50,7 @@ test "nobody else adds, removes or sees a player's absence" {
   play(() => {
     Club { bo, cy, .. } = new_club()
     id = bo.go_away(4, 10)
-    for other in [Member { ..cy, client: signed_in("admin") }, cy] {
+    for other in [the_admin(), cy] {
       other.go_away(5, 10)
       expect other.client.send(Server.absences.remove(id)) fails e and e.kind is :not_found
       expect listed(other) == [(5, 10)] and listed(bo) == [(4, 10)]
@@ -59,8 +59,6 @@ test "nobody else adds, removes or sees a player's absence" {
 }
 
 // ## Being away for a turn
-
-fn names(candidates: [Candidate]) -> List<Text> { candidates.map(it => it.player.name) }
 
 test "a player whose absence overlaps the turn keeps their place, but can't be handed it" {
   play(() => {
@@ -97,7 +95,7 @@ test "a player who is away can't be first in the order, but counts for its later
     learn(cy.client, ed.language_id)
     ed.go_away(1, 1)
     expect names(ann.lineup(relay).planned) == ["Cy", "Bo", "Ed"]
-    ed.client.send(Server.queue.remove(relay, ed.id))
+    ed.leave(relay)
     expect names(ann.lineup(relay).planned) == ["Bo", "Cy"]
   })
 }

@@ -5,9 +5,8 @@ import server/request_search
 import server/scenarios { Reply, TestClient, anonymous }
 import server/two_worlds
 import ./account { joined, signed_in }
+import ./catalog_helpers { add_natural, learn, remove_as, set_parent }
 import ./club { Club, Member, dog, fox, march_day, member, new_club }
-import ./knowledge { learn }
-import ./languages { add_natural, remove_as, set_parent }
 import ./main { play }
 import ./passages { Writing }
 import ./people { invited }
@@ -52,8 +51,8 @@ test "no request breaks a rule or panics" (seed: request_search.Seed) with scena
 }
 
 // The first test lets a `:shared` route send anything. This one plays a scene twice, changing only
-// a secret, and fails if any route then sends an outsider something different. Copy it for each
-// thing that your app hides, such as a private title or a bid.
+// a secret, and fails if any route then sends an outsider something different. The tests after
+// it do the same for passages, drafts and absences.
 test "only staff can tell what a member's email address is" with scenarios {
   set_time_limit(5m)
   two_worlds.run(play, worlds => {
@@ -100,7 +99,7 @@ fn practiced_club() -> Club {
   club.ann.extend(other, club.cy.id, 1)
   club.ann.drop(other, club.cy.id)
   club.di.sign_up(other)
-  club.di.client.send(Server.queue.remove(other, club.di.id))
+  club.di.leave(other)
   club.di.client.send(Server.absences.remove(club.di.go_away(20, 21)))
   club.di.client.send(Server.languages.withdraw_credit(club.di.language_id))
   club.di.client.send(Server.languages.credit(club.di.language_id, club.di.id))
@@ -303,7 +302,7 @@ fn play_relays(name: Str, host: Member, player: Member) {
   finished = host.start(titled("Finished", name))
   host.pass(finished, writing, none)
   player.sign_up(finished)
-  host.client.send(Server.queue.remove(finished, player.id))
+  host.remove(finished, player.id)
   player.sign_up(finished)
   host.hand_on(finished, host.id, player.id)
   player.drop(finished, player.id)

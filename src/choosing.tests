@@ -2,11 +2,10 @@
 import random
 import test_tabs { BrowserTab, css, role }
 import server/scenarios { wait }
+import ./catalog_helpers { learn }
 import ./club { Club, Member, fox, member, new_club }
-import ./knowledge { learn }
 import ./main { play }
 import ./knowledge
-import ./queue
 
 with scenarios, test_tabs
 
@@ -20,8 +19,6 @@ fn open_pass_on(author: Member, relay: Str) -> BrowserTab {
   tab
 }
 
-fn leave(player: Member, relay: Str) { player.client.send(Server.queue.remove(relay, player.id)) }
-
 const submit = "form:has(.choices) button.primary"
 
 test "if the chosen player leaves, the dialog says so, and waits for another choice" {
@@ -32,7 +29,7 @@ test "if the chosen player leaves, the dialog says so, and waits for another cho
     tab = open_pass_on(ann, relay)
     expect tab.is_checked("Bo")
     tab.click("Cy")
-    leave(cy, relay)
+    cy.leave(relay)
     wait(catching_up)
     expect tab.count(css(".choices :checked")) == 0
     expect tab.is_visible("Cy can't take it, and is no longer waiting.")
@@ -83,7 +80,7 @@ test "the form for a locked passage doesn't start over when its only player leav
     ann.pass(relay, fox, none)
     bo.sign_up(relay)
     tab = ann.client.open_tab("/relays/{relay}")
-    leave(bo, relay)
+    bo.leave(relay)
     wait(catching_up)
     expect tab.is_visible("Bo can't take it, and is no longer waiting.")
 
@@ -122,7 +119,7 @@ fn Table.stir(self, edit rng: random.Rng) {
     is_known = player.client.send(Server.knowledge.speakers(other.language_id)).any(it => it.is_me)
     player.client.send(Server.knowledge.set_known(other.language_id, not is_known))
   } else if player.progress(@relay).my_part is :waiting {
-    leave(player, @relay)
+    player.leave(@relay)
   } else {
     player.sign_up(@relay)
   }

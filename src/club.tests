@@ -4,17 +4,18 @@
 //            └─ Velish (Ann)
 //
 // Di also knows Spanish, and so can't be handed Velish.
-import calls { Edit, Seen }
+import calls { Edit, ExportCall, Seen }
+import tasks
 import time
 import server/scenarios { TestClient, checkpoint, wait }
 import ./absences
 import ./account { joined, signed_in }
+import ./catalog_helpers { add_natural, invent, learn }
 import ./deadlines { ExtraDays }
-import ./knowledge { learn }
-import ./languages { add_natural, invent }
-import ./lineup { Lineup }
-import ./passages { Desk, Writing }
-import ./people
+import ./knowledge
+import ./lineup { Candidate, Lineup }
+import ./passages { Desk, WordList, Writing }
+import ./people { id_of }
 import ./queue
 import ./relays { Progress, RelayDetails }
 import ./state { Title, TurnDays }
@@ -33,6 +34,15 @@ pub const dog = Writing {
   meaning: "The dog took the moon.",
 }
 
+// Returns words such as "w007".
+pub fn numbered(first: Int, last: Int) -> List<Text> {
+  List.filled_by(last - first + 1, i => "w{(first + i).zero_pad(3)}")
+}
+
+pub fn numbered_list(count: Int) -> Text {
+  numbered(1, count).map(it => "{it} = one thing").join("\n")
+}
+
 pub data Member { client: TestClient, id: Text, language_id: Text }
 
 // `relay` is the id of one that Ann has just started.
@@ -43,6 +53,12 @@ pub fn member(name: Str, language: Title, parent_id: Text? = none) -> Member {
   language_id = invent(client, language, parent_id)
   id = client.send(Server.knowledge.speakers(language_id))[0].id
   Member { client, id, language_id }
+}
+
+// The admin has no language, and so can't play.
+pub fn the_admin() -> Member {
+  client = signed_in("admin")
+  Member { client, id: id_of(client, "admin"), language_id: "" }
 }
 
 pub fn new_club() -> Club {
@@ -75,6 +91,8 @@ pub fn wait_until(day: Int, clock: Str) {
   wait(march(day, clock) - Moment.from_ms(checkpoint().at) + 1ms)
 }
 
+// ## What a member does
+
 pub fn Member.start(self, title: Title) -> Text {
   @client.send(Server.relays.start(RelayDetails { title }, @language_id))
 }
@@ -91,6 +109,13 @@ pub fn Member.deadline(self, relay: Str) -> Moment? {
 
 pub fn Member.sign_up(self, relay: Str) { @client.send(Server.queue.sign_up(relay, @language_id)) }
 
+pub fn Member.leave(self, relay: Str) { @remove(relay, @id) }
+
+// Takes a player out of the queue.
+pub fn Member.remove(self, relay: Str, player_id: Str) {
+  @client.send(Server.queue.remove(relay, player_id))
+}
+
 pub fn Member.progress(self, relay: Str) -> Progress { @client.send(Server.relays.one(relay)) }
 
 pub fn Member.desk(self, relay: Str) -> Desk { @client.send(Server.passages.desk(relay)) }
@@ -102,6 +127,8 @@ pub fn Member.write(self, relay: Str, writing: Writing) {
 pub fn Member.lineup(self, relay: Str) -> Lineup {
   @client.send(Server.lineup.next(relay)) else panic("the relay has ended")
 }
+
+pub fn names(candidates: [Candidate]) -> List<Text> { candidates.map(it => it.player.name) }
 
 // Writes a passage and passes it on.
 pub fn Member.pass(self, relay: Str, writing: Writing, next_id: Text?) {
@@ -133,4 +160,19 @@ pub fn Member.end(self, relay: Str, holder_id: Text?) {
 // The admin does this. A player who is enabled has to sign in again.
 pub fn Member.set_disabled(self, is_disabled: Bool) {
   signed_in("admin").send(Server.people.set_disabled(@id, is_disabled))
+}
+
+// ## What several do
+
+// The host opens, the player follows with this word list, and the host ends the relay.
+pub fn play_out(host: Member, player: Member, relay: Str, list: Str) {
+  player.sign_up(relay)
+  host.pass(relay, fox, player.id)
+  player.pass(relay, Writing { ..dog, word_list: WordList.of(list) else panic("too long") }, none)
+  host.end(relay, none)
+}
+
+// Sends the calls together, in whichever order the simulation picks, and says which were accepted.
+pub fn race(attempts: [(Member, ExportCall<()>)]) -> List<Bool> {
+  tasks.map_index(attempts.size, i => attempts[i].0.client.post_call(attempts[i].1).status() == 200)
 }

@@ -2,14 +2,14 @@
 import calls { Seen }
 import test_tabs { css, open_blank_tab }
 import server/scenarios { becomes_true, checkpoint, kill, set_peer, start, wait }
-import ./club { Club, Member, dog, fox, march, member, new_club, timed_club, wait_until }
-import ./account { signed_in }
-import ./knowledge { learn }
+import ./catalog_helpers { learn }
+import ./club {
+  Club, Member, dog, fox, march, member, new_club, race, the_admin, timed_club, wait_until,
+}
+import ./mail_helpers { last_mail, mail_counts }
 import ./main { play }
-import ./notices { last_mail, mail_counts }
 import ./state { TurnStatus }
 import ./story
-import ./turns { race }
 
 with scenarios
 
@@ -126,7 +126,7 @@ test "only the host extends a deadline, which has its own reminder, and then run
     Club { ann, bo, relay, .. } = club_waiting_for_bo()
     wait_until(3, "12:00")
     since = checkpoint()
-    for asker in [copy bo, Member { ..bo, client: signed_in("admin") }] {
+    for asker in [copy bo, the_admin()] {
       expect asker.extend(relay, bo.id, 2) fails e and e.kind is :forbidden
     }
 
@@ -206,7 +206,7 @@ test "a silent player runs out of time, and what they received goes to the sugge
     expect bo.sign_up(relay) fails e and e.message.contains("already been given your turn")
 
     ann.end(relay, cy.id)
-    for reader in [copy ann, copy bo, cy, Member { ..di, client: signed_in("admin") }] {
+    for reader in [copy ann, copy bo, cy, the_admin()] {
       expect reader.client.send(Server.story.chapters(relay)).map(it => it.writing) == [fox]
       expect (reader.desk(relay).own == dog) == (reader.id == bo.id)
     }

@@ -1,15 +1,11 @@
 import test_tabs { css }
-import server/scenarios { TestClient }
+import server/scenarios
 import ./account { joined }
+import ./catalog_helpers { add_natural, invent, learn }
 import ./club { member }
-import ./languages { add_natural, invent }
 import ./main { play }
 
 with scenarios
-
-pub fn learn(player: TestClient, language_id: Str) {
-  player.send(Server.knowledge.set_known(language_id, true))
-}
 
 test "a player knows what they invented and what they say, but not all that they add" {
   play(() => {

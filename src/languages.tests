@@ -1,26 +1,12 @@
 import test_tabs { BrowserTab, css }
 import server/scenarios { TestClient }
 import ./account { joined, signed_in }
+import ./catalog_helpers { add_natural, invent, learn, remove_as, set_parent }
 import ./club { Club, Member, fox, member, new_club }
-import ./knowledge { learn }
 import ./main { play }
+import ./knowledge
 
 with scenarios
-
-// Registers a player's own language, and returns its id.
-pub fn invent(player: TestClient, name: Title, parent_id: Text? = none) -> Text {
-  player.send(Server.languages.add(true, Details { name, parent_id }))
-}
-
-// Adds a natural language, and returns its id.
-pub fn add_natural(player: TestClient, name: Title, parent_id: Text? = none) -> Text {
-  player.send(Server.languages.add(false, Details { name, parent_id }))
-}
-
-pub fn set_parent(player: TestClient, id: Str, parent_id: Text?) {
-  seen = player.send(Server.languages.entry(id)).details
-  _ = player.send(Server.languages.update(id, Edit.of(seen, Details { ..seen, parent_id })))
-}
 
 test "a language is listed once, however its name is typed" {
   play(() => {
@@ -115,10 +101,6 @@ test "a language is corrected by its keeper or by staff, and by nobody else" {
     corrected = ann.send(Server.languages.entry(french))
     expect corrected.details.parent_id == latin and corrected.keeper == "ann"
   })
-}
-
-pub fn remove_as(player: TestClient, id: Str) {
-  player.send(Server.languages.remove(id, Seen.of(player.send(Server.languages.entry(id)).details)))
 }
 
 test "a language is removed only by its keeper or staff, and only if nobody relies on it" {

@@ -1,14 +1,11 @@
 import test_tabs { css }
 import server/scenarios { becomes_true }
-import ./club { Club, fox, member, new_club }
-import ./knowledge { learn }
-import ./languages { invent, set_parent }
+import ./catalog_helpers { invent, learn, set_parent }
+import ./club { Club, fox, member, names, new_club }
 import ./main { play }
 import ./matching { Reach, catalog_readings, large_club }
 
 with scenarios
-
-fn names(candidates: [Candidate]) -> List<Text> { candidates.map(it => it.player.name) }
 
 test "a player who knows a relative waits for another language, and is told why" {
   play(() => {

@@ -7,9 +7,9 @@ import time
 import server/scenarios { Checkpoint, checkpoint, kill, start, wait }
 import ./access { Clue }
 import ./account { signed_in }
+import ./catalog_helpers { set_parent }
 import ./club { Member, march_day, member }
 import ./deadlines { ExtraDays }
-import ./languages { set_parent }
 import ./main { play }
 import ./passages { Desk, Writing }
 import ./state { TurnDays, TurnStatus }
@@ -18,7 +18,6 @@ import ./knowledge
 import ./languages
 import ./lineup
 import ./people
-import ./queue
 import ./story
 import ./turns
 import ./words
@@ -299,7 +298,7 @@ fn Relay.send(edit self, model: Model, actor: Int, step: Step) {
     :credit(language) =>
       me.client.send(Server.languages.credit(@members[language].language_id, ids[language]))
     :sign_up => me.sign_up(@id)
-    :remove(player) => me.client.send(Server.queue.remove(@id, ids[player]))
+    :remove(player) => me.remove(@id, ids[player])
     :write(writing) => me.write(@id, writing)
     :pass_on(next) => me.client.send(
       Server.turns.pass_on(@id, Seen.of(model.writings[actor]), next.map(it => copy ids[it]))

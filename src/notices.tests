@@ -1,19 +1,9 @@
-import server/scenarios { Checkpoint, checkpoint, last_as_reply, wait }
-import ./account { signed_in }
-import ./club { Club, Member, dog, fox, new_club }
+import server/scenarios { checkpoint, wait }
+import ./club { Club, dog, fox, new_club, the_admin }
+import ./mail_helpers { last_mail, mail_counts }
 import ./main { play }
 
 with scenarios
-
-// Returns how many mails Ann, Bo, Cy and Di have each been sent.
-pub fn mail_counts(since: Checkpoint) -> List<Int> {
-  wait(20s)
-  ["Ann", "Bo", "Cy", "Di"].map(name => Int(since.outgoing_calls("MAIL {name}@example.com").size))
-}
-
-pub fn last_mail(since: Checkpoint, name: Str) -> Text {
-  last_as_reply(since.outgoing_calls("MAIL {name}@example.com")).body.lines().join("\n")
-}
 
 test "the next player is sent a link, and none of the passage" {
   play(() => {
@@ -52,7 +42,7 @@ test "those who played or waited are told when the host or staff end the relay" 
       ann.end(relay, bo.id)
     } else {
       ann.set_disabled(true)
-      Member { ..ann, client: signed_in("admin") }.end(relay, bo.id)
+      the_admin().end(relay, bo.id)
     }
 
     expect mail_counts(since) == [0, 1, 1, 0]

@@ -3,8 +3,8 @@ import server/rules
 import server/saved_state
 import server/scenarios { kill, start }
 import ./account { signed_in }
+import ./catalog_helpers { invent }
 import ./club { Club, Member, fox, new_club }
-import ./languages { invent }
 import ./main { play, play_with }
 import ./state { database }
 
@@ -34,9 +34,9 @@ test "a player leaves the queue, or the host removes them, but nobody else can" 
   play(() => {
     Club { ann, bo, cy, relay, .. } = new_club()
     bo.sign_up(relay)
-    expect cy.client.send(Server.queue.remove(relay, bo.id)) fails e and e.kind is :forbidden
+    expect cy.remove(relay, bo.id) fails e and e.kind is :forbidden
     remover = if each(true, false) { ann } else { copy bo }
-    remover.client.send(Server.queue.remove(relay, bo.id))
+    remover.remove(relay, bo.id)
     expect bo.progress(relay).my_part is :watching
   })
 }

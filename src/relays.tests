@@ -5,8 +5,8 @@ import server/backend
 import server/saved_state
 import server/scenarios { anonymous, becomes_true, kill, wait }
 import ./account { joined }
+import ./catalog_helpers { invent }
 import ./club { Club, dog, fox, member, new_club }
-import ./languages { invent }
 import ./main { play }
 
 with scenarios

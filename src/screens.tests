@@ -1,12 +1,11 @@
 // What has to be in sight on a screen of any size. These run in Chromium.
 import test_tabs { BrowserTab, css }
 import server/scenarios { wait }
-import ./club { Club, fox, new_club }
-import ./languages { add_natural }
+import ./catalog_helpers { add_natural }
+import ./club { Club, fox, new_club, numbered_list, play_out }
 import ./main { play }
 import ./passages { WordList, Writing }
 import ./state { Title }
-import ./words { numbered_list, play_out }
 
 with scenarios
 

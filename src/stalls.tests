@@ -1,23 +1,20 @@
 import server/scenarios { Checkpoint, checkpoint, kill, set_peer, start, wait }
 import ./absences
 import ./account { signed_in }
-import ./club { Club, Member, dog, fox, march, member, new_club, timed_club, wait_until }
-import ./knowledge { learn }
-import ./languages { set_parent }
+import ./catalog_helpers { learn, set_parent }
+import ./club { Club, Member, dog, fox, march, member, new_club, race, timed_club, wait_until }
+import ./mail_helpers { mail_counts }
 import ./main { play }
-import ./notices { mail_counts }
 import ./queue
-import ./turns { race }
+import ./knowledge
 
 with scenarios
 
 // Counts the mails that have told Ann that someone can take the text now.
-pub fn times_told(since: Checkpoint) -> Int {
+fn times_told(since: Checkpoint) -> Int {
   wait(20s)
   since.outgoing_calls("MAIL Ann@example.com").count(it => it.contains("but now someone can"))
 }
-
-fn leave(player: Member, relay: Str) { player.client.send(Server.queue.remove(relay, player.id)) }
 
 test "the host is told once when someone eligible signs up, and no turn length means no deadline" {
   play(() => {
@@ -97,7 +94,7 @@ test "a passage counts only once it's stuck, and then once until the next hand-o
     wait(48h)
     expect times_told(since) == 0
     for _ in 0..2 {
-      leave(cy, relay)
+      cy.leave(relay)
       wait(1s)
       cy.sign_up(relay)
       expect times_told(since) == 1

@@ -8,7 +8,7 @@ import ./passages { Writing }
 import ./turns
 import ./matching { Reach, catalog_readings, large_club }
 
-const noon = Moment.epoch()
+const midnight = Moment.epoch()
 
 // Ann hosts the relay "r", and has passed her opening in Velish to Bo, who is writing in Oru. Cy
 // and Di are waiting, and Di knows Oru's parent.
@@ -17,12 +17,12 @@ fn sample() -> State {
   db.languages.insert("proto", natural("Proto-Oru", "bo"))
   for (id, inventor) in [("velish", "ann"), ("oru", "bo"), ("kethri", "cy"), ("tal", "di")] {
     db.languages.insert(id, invention(Title.of(id) else panic("too long"), inventor))
-    db.known.insert((inventor, id), noon)
+    db.known.insert((inventor, id), midnight)
   }
 
   _ = db.languages.update("oru", oru => oru.parent_id = "proto")
-  db.known.insert(("di", "proto"), noon)
-  db.relays.insert("r", Relay { title: "Fox", host_id: "ann", began_at: noon })
+  db.known.insert(("di", "proto"), midnight)
+  db.relays.insert("r", Relay { title: "Fox", host_id: "ann", began_at: midnight })
   db.turns.insert(("r", "ann"), Turn { ..turn(1, "velish", none), status: :passed })
   put_passage(edit db, "ann", "ann")
   db.turns.insert(("r", "bo"), turn(2, "oru", "ann"))
@@ -32,10 +32,10 @@ fn sample() -> State {
 }
 
 fn turn(number: Size, language_id: Str, source_id: Text?) -> Turn {
-  Turn { number, language_id, source_id, began_at: noon }
+  Turn { number, language_id, source_id, began_at: midnight }
 }
 
-fn entrant(language_id: Str) -> Entrant { Entrant { language_id, joined_at: noon } }
+fn entrant(language_id: Str) -> Entrant { Entrant { language_id, joined_at: midnight } }
 
 // Returns the name of the first rule that's broken if `user_id` makes this edit to the sample.
 fn broken(user_id: Str, role: Int = 0, make_edit: fn(edit State)) -> Text? {
@@ -43,7 +43,7 @@ fn broken(user_id: Str, role: Int = 0, make_edit: fn(edit State)) -> Text? {
 }
 
 fn broken_from(before: State, user_id: Str, role: Int = 0, make_edit: fn(edit State)) -> Text? {
-  broken_in(saved_state.fake_tx(user_id, noon, role), before, make_edit)
+  broken_in(saved_state.fake_tx(user_id, midnight, role), before, make_edit)
 }
 
 fn broken_in(change: saved_state.Tx, before: State, make_edit: fn(edit State)) -> Text? {
@@ -155,8 +155,8 @@ test "a language that's in use isn't removed" {
 
 test "only a player says which languages they know" {
   rule = "only a player says which languages they know"
-  expect broken("bo", current => current.known.put(("bo", "velish"), noon)) is none
-  expect broken("ann", current => current.known.put(("bo", "velish"), noon)) == rule
+  expect broken("bo", current => current.known.put(("bo", "velish"), midnight)) is none
+  expect broken("ann", current => current.known.put(("bo", "velish"), midnight)) == rule
 }
 
 test "everyone knows the languages that they invented" {
@@ -170,7 +170,9 @@ fn end_relay(edit db: State) {
   mark_ended(edit db)
 }
 
-fn mark_ended(edit db: State) { _ = db.relays.update("r", relay => relay.ended_at = noon) }
+fn mark_ended(edit db: State) {
+  _ = db.relays.update("r", relay => relay.ended_at = midnight)
+}
 
 fn set_status(edit db: State, player_id: Str, status: TurnStatus) {
   _ = db.turns.update(("r", player_id), it => it.status = status)
@@ -199,9 +201,10 @@ test "only its host can change or end a relay, while they aren't disabled" {
 test "staff can end a relay while its host is disabled, and change nothing else in it" {
   rule = "only its host changes a relay, though staff may end a disabled host's"
   (role, is_disabled) = (each(Role.member, Role.staff), each(true, false))
-  var tx = saved_state.fake_tx("flo", noon, role.rank()), db = sample()
+  var tx = saved_state.fake_tx("flo", midnight, role.rank()), db = sample()
   ed = add_account(edit tx, is_disabled)
-  (relay, opening) = (Relay { title: "Owl", host_id: ed, began_at: noon }, turn(1, "velish", none))
+  (relay, opening) =
+    (Relay { title: "Owl", host_id: ed, began_at: midnight }, turn(1, "velish", none))
   db.relays.insert("owl", relay)
   db.turns.insert(("owl", ed), opening)
 
@@ -209,7 +212,7 @@ test "staff can end a relay while its host is disabled, and change nothing else 
   expect broken_in(tx, db, it => it.turns.put(("owl", ed), cut_short))
     == "a turn ends once, and only its player can pass it on"
 
-  ended = Relay { ..relay, ended_at: noon }
+  ended = Relay { ..relay, ended_at: midnight }
   expect broken_in(tx, db, it => {
     it.turns.put(("owl", ed), cut_short)
     it.relays.put("owl", ended)
@@ -222,10 +225,10 @@ test "staff can end a relay while its host is disabled, and change nothing else 
 
 test "an account starts at most 20 relays in any 24 hours" {
   rule = "an account starts at most 20 relays in any 24 hours"
-  (relay, earlier) = (Relay { title: "Owl", host_id: "bo", began_at: noon }, each(19, 20))
+  (relay, earlier) = (Relay { title: "Owl", host_id: "bo", began_at: midnight }, each(19, 20))
   var db = sample()
   for number in 1..=earlier {
-    db.relays.insert("{number}", Relay { ..relay, ended_at: noon })
+    db.relays.insert("{number}", Relay { ..relay, ended_at: midnight })
   }
 
   expect broken_from(db, "bo", it => {
@@ -237,9 +240,10 @@ test "an account starts at most 20 relays in any 24 hours" {
     for id in ["owl", "hare"] { it.relays.insert(id, relay) }
   }) == rule
 
-  expect broken("bo", it => it.relays.insert("owl", Relay { ..relay, began_at: noon - 24h }))
+  expect broken("bo", it => it.relays.insert("owl", Relay { ..relay, began_at: midnight - 24h }))
     == rule
-  expect broken("ann", it => _ = it.relays.update("r", row => row.began_at = noon - 24h)) == rule
+  expect broken("ann", it => _ = it.relays.update("r", row => row.began_at = midnight - 24h))
+    == rule
 }
 
 test "nothing changes in a relay that has ended" {
@@ -271,7 +275,7 @@ test "players sign themselves up, with a language of their own" {
 test "staff take a player out of a queue only while that player is disabled" {
   rule = "players sign themselves up, with a language of their own"
   (role, is_disabled) = (each(Role.member, Role.staff), each(true, false))
-  var tx = saved_state.fake_tx("flo", noon, role.rank()), db = sample()
+  var tx = saved_state.fake_tx("flo", midnight, role.rank()), db = sample()
   ed = add_account(edit tx, is_disabled)
   db.waiting.put(("r", ed), entrant("kethri"))
   expect broken_in(tx, db, it => it.waiting.remove(("r", ed)))
@@ -281,7 +285,7 @@ test "staff take a player out of a queue only while that player is disabled" {
 test "a change with no caller takes a player out of a queue only while that player is disabled" {
   rule = "players sign themselves up, with a language of their own"
   is_disabled = each(true, false)
-  var tx = saved_state.fake_tx("", noon), db = sample()
+  var tx = saved_state.fake_tx("", midnight), db = sample()
   ed = add_account(edit tx, is_disabled)
   db.waiting.put(("r", ed), entrant("kethri"))
   expect broken_in(tx, db, it => it.waiting.remove(("r", ed)))
@@ -308,7 +312,7 @@ test "nobody is handed a relative of a language that they know" {
 test "nobody is handed a passage while their account is disabled" {
   rule = "nobody is handed a passage while their account is disabled"
   is_disabled = each(true, false)
-  var tx = saved_state.fake_tx("bo", noon), db = after_bo_passes()
+  var tx = saved_state.fake_tx("bo", midnight), db = after_bo_passes()
   ed = add_account(edit tx, is_disabled)
   db.waiting.put(("r", ed), entrant("kethri"))
   expect broken_in(tx, db, it => hand_to(edit it, ed, turn(3, "kethri", "bo")))
@@ -316,7 +320,7 @@ test "nobody is handed a passage while their account is disabled" {
 }
 
 test "a disabled player whom an earlier release left waiting is refused by name" {
-  var tx = saved_state.fake_tx("bo", noon), db = after_bo_passes()
+  var tx = saved_state.fake_tx("bo", midnight), db = after_bo_passes()
   ed = add_account(edit tx, true)
   db.names.put(ed, "Ed")
   db.waiting.put(("r", ed), entrant("kethri"))
@@ -402,16 +406,16 @@ test "a deadline is the hand-over plus the turn length, and the opening has none
   var db = after_bo_passes()
   has_length = each(true, false)
   if has_length { _ = db.relays.update("r", it => it.turn_days = 3) }
-  for deadline in [none, some(noon + 72h - 1us), some(noon + 72h), some(noon + 96h)] {
-    is_right = if has_length { deadline == noon + 72h } else { deadline is none }
+  for deadline in [none, some(midnight + 72h - 1us), some(midnight + 72h), some(midnight + 96h)] {
+    is_right = if has_length { deadline == midnight + 72h } else { deadline is none }
     next = Turn { ..turn(3, "kethri", "bo"), deadline }
     expect broken_from(db, "bo", it => hand_to(edit it, "cy", next))
       == if is_right { none } else { some(rule) }
   }
 
   expect broken("bo", it => {
-    it.relays.insert("owl", Relay { title: "Owl", host_id: "bo", began_at: noon, turn_days: 3 })
-    it.turns.insert(("owl", "bo"), Turn { ..turn(1, "oru", none), deadline: noon + 72h })
+    it.relays.insert("owl", Relay { title: "Owl", host_id: "bo", began_at: midnight, turn_days: 3 })
+    it.turns.insert(("owl", "bo"), Turn { ..turn(1, "oru", none), deadline: midnight + 72h })
   }) == rule
 }
 
@@ -424,17 +428,17 @@ fn retime_bo(edit db: State, deadline: Moment?, is_reminded: Bool = false) {
 
 test "a deadline only moves later, by the host and before it has come" {
   rule = "a deadline only moves later, by the host and before it has come"
-  (db, later) = (due_at(noon + 1h), noon + 25h)
+  (db, later) = (due_at(midnight + 1h), midnight + 25h)
   expect broken_from(db, "ann", it => retime_bo(edit it, later)) is none
   for user_id in ["bo", ""] {
     expect broken_from(db, user_id, Role.admin.rank(), it => retime_bo(edit it, later)) == rule
   }
 
-  for deadline in [some(noon + 59m), none] {
+  for deadline in [some(midnight + 59m), none] {
     expect broken_from(db, "ann", it => retime_bo(edit it, deadline)) == rule
   }
 
-  for other in [due_at(noon), sample()] {
+  for other in [due_at(midnight), sample()] {
     expect broken_from(other, "ann", it => retime_bo(edit it, later)) == rule
   }
 }
@@ -442,20 +446,20 @@ test "a deadline only moves later, by the host and before it has come" {
 test "a deadline has one reminder, in its last 24 hours" {
   rule = "a deadline has one reminder, in its last 24 hours"
   for (left, is_time) in [(24h + 1us, false), (24h, true), (1us, true), (0s, false)] {
-    expect broken_from(due_at(noon + left), "", it => retime_bo(edit it, noon + left, true))
+    expect broken_from(due_at(midnight + left), "", it => retime_bo(edit it, midnight + left, true))
       == if is_time { none } else { some(rule) }
   }
 
   var reminded = sample()
-  retime_bo(edit reminded, noon + 1h, true)
-  expect broken_from(reminded, "", it => retime_bo(edit it, noon + 1h, false)) == rule
-  expect broken_from(reminded, "ann", it => retime_bo(edit it, noon + 25h, true)) == rule
+  retime_bo(edit reminded, midnight + 1h, true)
+  expect broken_from(reminded, "", it => retime_bo(edit it, midnight + 1h, false)) == rule
+  expect broken_from(reminded, "ann", it => retime_bo(edit it, midnight + 25h, true)) == rule
 }
 
 test "nothing is saved or passed on from the deadline on" {
   rule = "nothing is saved or passed on from the deadline on"
   left = each(1us, 0s, -1h)
-  var db = due_at(noon + left)
+  var db = due_at(midnight + left)
   outcome = if left > 0s { none } else { some(rule) }
   expect broken_from(db, "bo", it => put_passage(edit it, "bo", "bo")) == outcome
   put_passage(edit db, "bo", "bo")
@@ -464,7 +468,7 @@ test "nothing is saved or passed on from the deadline on" {
 
 test "a player is refused from the deadline on, even if their turn hasn't been ended yet" {
   left = each(1us, 0s)
-  var tx = saved_state.fake_tx("bo", noon), db = due_at(noon + left)
+  var tx = saved_state.fake_tx("bo", midnight), db = due_at(midnight + left)
   (bo, writing) = (backend.fake_user("bo"), Writing(puka))
   put_passage(edit db, "bo", "bo")
   refusal = {
@@ -483,7 +487,7 @@ test "a player is refused from the deadline on, even if their turn hasn't been e
 }
 
 test "an overdue turn can't be given up or taken back, which would stop its hand-over" {
-  var tx = saved_state.fake_tx("ann", noon), db = due_at(noon)
+  var tx = saved_state.fake_tx("ann", midnight), db = due_at(midnight)
   expect turns.drop(
     backend.fake_user(each("ann", "bo")),
     edit db,
@@ -499,39 +503,42 @@ fn drop_bo(edit db: State, ended_at: Moment) {
 }
 
 test "no turn runs out before its deadline" {
-  expect broken_from(due_at(noon), "", db => drop_bo(edit db, noon)) is none
-  expect broken_from(due_at(noon + 1us), "", db => drop_bo(edit db, noon))
+  expect broken_from(due_at(midnight), "", db => drop_bo(edit db, midnight)) is none
+  expect broken_from(due_at(midnight + 1us), "", db => drop_bo(edit db, midnight))
     == "a turn ends once, and only its player can pass it on"
-  expect broken_from(due_at(noon + 1us), "ann", db => drop_bo(edit db, noon + 1us))
+  expect broken_from(due_at(midnight + 1us), "ann", db => drop_bo(edit db, midnight + 1us))
     == "no turn runs out before its deadline"
 }
 
 test "a passage is handed on by itself only as its holder runs out of time, and by the same rules" {
-  var db = due_at(noon)
+  var db = due_at(midnight)
   handing = turn(2, "kethri", "ann")
   expect broken_from(db, "", it => {
-    drop_bo(edit it, noon)
+    drop_bo(edit it, midnight)
     hand_to(edit it, "cy", handing)
   }) is none
 
-  db.known.put(("di", "velish"), noon)
+  db.known.put(("di", "velish"), midnight)
   expect broken_from(db, "", it => {
-    drop_bo(edit it, noon)
+    drop_bo(edit it, midnight)
     hand_to(edit it, "di", turn(2, "tal", "ann"))
   }) == "nobody is handed a relative of a language that they know"
 
-  drop_bo(edit db, noon)
+  drop_bo(edit db, midnight)
   expect broken_from(db, "", it => hand_to(edit it, "cy", handing))
     == "a turn goes to a waiting player, after one that was passed on"
 }
 
 // ## Absences
 
-// Days are counted from the one that `noon` is on.
+// Days are counted from the one that `midnight` is on.
 fn absence(first: Int, last: Int) -> Absence {
   require first <= last
 
-  Absence { first_day: time.date(noon + 24h * first), last_day: time.date(noon + 24h * last) }
+  Absence {
+    first_day: time.date(midnight + 24h * first),
+    last_day: time.date(midnight + 24h * last),
+  }
 }
 
 test "nobody is handed a passage while they're away for that turn" {
@@ -540,7 +547,7 @@ test "nobody is handed a passage while they're away for that turn" {
     var db = after_bo_passes()
     _ = db.relays.update("r", it => it.turn_days = 3)
     db.absences.put(("cy", "1"), absence(first, last))
-    next = Turn { ..turn(3, "kethri", "bo"), deadline: noon + 72h }
+    next = Turn { ..turn(3, "kethri", "bo"), deadline: midnight + 72h }
     expect broken_from(db, "bo", it => hand_to(edit it, "cy", next))
       == if is_away { some(rule) } else { none }
   }
@@ -571,8 +578,8 @@ test "a player lists at most ten absences" {
 test "a host is told of a stuck passage at most once between hand-overs" {
   rule = "a host is told of a stuck passage at most once between hand-overs"
   var db = after_bo_passes()
-  db.stalls.put("r", Stall { stage: :told, review_at: noon })
-  expect broken_from(db, "", it => it.stalls.put("r", Stall { stage: :stuck, review_at: noon }))
+  db.stalls.put("r", Stall { stage: :told, review_at: midnight })
+  expect broken_from(db, "", it => it.stalls.put("r", Stall { stage: :stuck, review_at: midnight }))
     == rule
   expect broken_from(db, "", it => it.stalls.remove("r")) == rule
   expect broken_from(db, "bo", it => {
@@ -584,9 +591,9 @@ test "a host is told of a stuck passage at most once between hand-overs" {
 test "a start watches each passage that an earlier release left with nobody" {
   var held = sample(), takeable = after_bo_passes(), stuck = after_bo_passes()
   stuck.waiting.remove(("r", "cy"))
-  stalls.add_missing(edit held, noon)
-  stalls.add_missing(edit takeable, noon)
-  stalls.add_missing(edit stuck, noon)
+  stalls.add_missing(edit held, midnight)
+  stalls.add_missing(edit takeable, midnight)
+  stalls.add_missing(edit stuck, midnight)
   expect [held, takeable, stuck].map(it => it.stalls.get("r")?.stage)
     == [none, some(:takeable), some(:stuck)]
 }
@@ -595,7 +602,7 @@ test "a start watches each passage that an earlier release left with nobody" {
 
 test "a running relay keeps its opening" {
   rule = "a running relay keeps its opening"
-  relay = Relay { title: "Owl", host_id: "ann", began_at: noon }
+  relay = Relay { title: "Owl", host_id: "ann", began_at: midnight }
   expect broken("ann", db => db.relays.insert("owl", relay)) == rule
 
   var begun = sample()
@@ -604,7 +611,7 @@ test "a running relay keeps its opening" {
   is_ended = each(true, false)
   expect broken_from(begun, "ann", db => {
     _ = db.turns.update(("owl", "ann"), it => it.status = :dropped)
-    if is_ended { _ = db.relays.update("owl", it => it.ended_at = noon) }
+    if is_ended { _ = db.relays.update("owl", it => it.ended_at = midnight) }
   }) == if is_ended { none } else { some(rule) }
 }
 
@@ -642,7 +649,7 @@ fn would_start(spoil: fn(edit State)) -> Bool {
 }
 
 test "a release starts only on valid rows" {
-  expect broken_from(State {}, "ann", db => db.known.put(("ann", "nothing"), noon))
+  expect broken_from(State {}, "ann", db => db.known.put(("ann", "nothing"), midnight))
     == "the rows that a release starts with are valid"
   expect would_start(_ => {}) and would_start(db => end_relay(edit db))
   expect not would_start(db => mark_ended(edit db))
@@ -660,7 +667,7 @@ test "a release doesn't start on a catalog with a loop or a hole" {
   parent_id = each("proto", "oru", "nothing")
   expect not would_start(db => _ = db.languages.update("proto", it => it.parent_id = parent_id))
   expect not would_start(db => db.known.remove(("ann", "velish")))
-  expect not would_start(db => db.known.put(("ann", "nothing"), noon))
+  expect not would_start(db => db.known.put(("ann", "nothing"), midnight))
 
   (id, inventor_id) = each(("velish", "ann"), ("kethri", "cy"))
   expect not would_start(db => {

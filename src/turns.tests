@@ -1,11 +1,9 @@
 import calls { Edit, ExportCall }
-import tasks
 import test_tabs { BrowserTab, css }
 import server/scenarios { kill, start, becomes_true, wait }
 import ./access { Clue }
-import ./account { signed_in }
-import ./club { Club, Member, dog, fox, new_club }
-import ./knowledge { learn }
+import ./catalog_helpers { learn }
+import ./club { Club, Member, dog, fox, new_club, race, the_admin }
 import ./main { play }
 import ./passages { Desk }
 import ./people { invited }
@@ -48,7 +46,7 @@ test "a suggestion that has gone out of date is refused" {
     bo.sign_up(relay)
     cy.sign_up(relay)
     learn(bo.client, ann.language_id)
-    cy.client.send(Server.queue.remove(relay, cy.id))
+    cy.leave(relay)
     expect ann.pass(relay, fox, bo.id) fails e and e.message.contains("Bo knows Velish")
     expect ann.pass(relay, fox, cy.id) fails e and e.message.contains("isn't waiting")
   })
@@ -80,7 +78,7 @@ test "a passage waits only while nobody can take it, and then its author or the 
     ann.pass(relay, fox, bo.id)
     cy.sign_up(relay)
     expect ann.hand_on(relay, bo.id, cy.id) fails e and e.message.contains("hasn't passed")
-    cy.client.send(Server.queue.remove(relay, cy.id))
+    cy.leave(relay)
     bo.pass(relay, dog, none)
 
     cy.sign_up(relay)
@@ -160,7 +158,7 @@ test "only the host ends a relay, knowing whose turn it cuts short, and then not
 test "staff can end a relay while its host is disabled, and can do nothing else in it" {
   play(() => {
     Club { ann, bo, cy, di, relay } = new_club()
-    admin = Member { client: signed_in("admin"), id: "", language_id: "" }
+    admin = the_admin()
     bo.sign_up(relay)
     di.sign_up(relay)
     ann.pass(relay, fox, bo.id)
@@ -173,7 +171,7 @@ test "staff can end a relay while its host is disabled, and can do nothing else 
     expect admin.client.send(Server.story.chapters(relay)).is_empty()
     expect admin.drop(relay, bo.id) fails e and e.kind is :forbidden
     expect admin.hand_on(relay, ann.id, di.id) fails e and e.kind is :forbidden
-    expect admin.client.send(Server.queue.remove(relay, di.id)) fails e and e.kind is :forbidden
+    expect admin.remove(relay, di.id) fails e and e.kind is :forbidden
     retitled = Edit.of(RelayDetails { title: "The Fox" }, RelayDetails { title: "Owl" })
     expect admin.client.send(Server.relays.update(relay, retitled)) fails e and e.kind is :forbidden
 
@@ -186,11 +184,6 @@ test "staff can end a relay while its host is disabled, and can do nothing else 
 }
 
 // ## At the same moment
-
-// Sends the calls together, in whichever order the simulation picks, and says which were accepted.
-pub fn race(attempts: [(Member, ExportCall<()>)]) -> List<Bool> {
-  tasks.map_index(attempts.size, i => attempts[i].0.client.post_call(attempts[i].1).status() == 200)
-}
 
 test "if the host and the author hand a passage on at once, one player gets it" {
   play(() => {
@@ -232,7 +225,7 @@ test "if a turn is taken back as it's passed on, just one of those happens" {
 test "a player who signs up as they're disabled isn't left waiting" {
   play(() => {
     Club { ann, bo, relay, .. } = new_club()
-    admin = Member { ..ann, client: signed_in("admin") }
+    admin = the_admin()
     attempts: List<(Member, ExportCall<()>)> = [
       (copy bo, Server.queue.sign_up(relay, bo.language_id)),
       (admin, Server.people.set_disabled(bo.id, true)),

@@ -2,21 +2,18 @@ import calls { Edit }
 import random
 import test_tabs { BrowserTab, css }
 import server/scenarios { anonymous, becomes_true, kill, start, wait }
-import ./account { signed_in }
-import ./club { Club, Member, dog, fox, new_club, timed_club }
-import ./languages { Details, invent }
+import ./catalog_helpers { invent }
+import ./club {
+  Club, Member, dog, fox, new_club, numbered, numbered_list, play_out, the_admin, timed_club,
+}
+import ./languages { Details }
 import ./main { play }
-import ./passages { WordList, Writing }
 
 with scenarios
 
-fn listing(list: Str) -> Writing {
-  Writing { ..dog, word_list: WordList.of(list) else panic("too long") }
-}
-
 // Bo plays in Oru in two of Ann's relays. The Fox is started first, but his turn in it comes later,
 // and so does its end. Returns the club, whose relay is The Fox, and the id of The Well.
-pub fn after_two_relays() -> (Club, Text) {
+fn after_two_relays() -> (Club, Text) {
   club = new_club()
   well = club.ann.start("The Well")
   play_out(
@@ -27,13 +24,6 @@ pub fn after_two_relays() -> (Club, Text) {
   )
   play_out(club.ann, club.bo, club.relay, "puka = dog\nnawa = took\nhemi = moon\n-ta = plural")
   (club, well)
-}
-
-pub fn play_out(host: Member, player: Member, relay: Str, list: Str) {
-  player.sign_up(relay)
-  host.pass(relay, fox, player.id)
-  player.pass(relay, listing(list), none)
-  host.end(relay, none)
 }
 
 fn read_page(reader: Member, language_id: Str, search: Str = "", number: Int = 1) -> WordPage {
@@ -97,8 +87,7 @@ test "a language keeps its words when it's renamed, and the server is restarted"
 
 // Returns whether Bo's words are shown to Ann, Bo, Cy, Di and an admin. It's all of them or none.
 fn who_sees_oru(club: Club) -> List<Bool> {
-  admin = Member { ..club.di, client: signed_in("admin") }
-  [copy club.ann, copy club.bo, copy club.cy, copy club.di, admin].map(reader => {
+  [copy club.ann, copy club.bo, copy club.cy, copy club.di, the_admin()].map(reader => {
     shown = read_page(reader, club.bo.language_id)
     found = read_page(reader, club.bo.language_id, "moon")
     expect (shown.words(), shown.word_count, found.match_count) == ([], 0, 0)
@@ -181,14 +170,6 @@ test "meanings that differ in case are both given, and so are two relays with on
   expect page_of(sources_with(["a = sun\na = Sun\na = sun", "a = sun\nunfinished ="]), "", 1)
       .lines()
     == ["a: sun (Tale, Tale); Sun (Tale)"]
-}
-
-fn numbered(first: Int, last: Int) -> List<Text> {
-  List.filled_by(last - first + 1, i => "w{(first + i).zero_pad(3)}")
-}
-
-pub fn numbered_list(count: Int) -> Text {
-  numbered(1, count).map(it => "{it} = one thing").join("\n")
 }
 
 test "a page that isn't there gives the nearest one" {

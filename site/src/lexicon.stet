@@ -24,7 +24,11 @@ fn Strictness.key(self, text: Str) -> Text {
 }
 
 // `senses` has those of each of the finder's spellings.
-pub type Lexicon { strictness: Strictness, pub readonly finder: Finder, pub readonly senses: List<List<Sense>> }
+pub type Lexicon {
+  strictness: Strictness,
+  pub readonly finder: Finder,
+  pub readonly senses: List<List<Sense>>,
+}
 
 const joints = ascii_set("-=")
 

@@ -2,11 +2,11 @@
 import ./word_list
 
 // Returns none if the passage is ready.
-pub fn problem(text: Str, words: Str, meaning: Str) -> Text? {
+pub fn problem(text: Str, list_text: Str, meaning: Str) -> Text? {
   if meaning.is_blank() {
     return "Say what your passage means, for when the relay ends."
   }
 
   if text.is_blank() { return "Write your passage before you pass it on." }
-  word_list.problem(words)
+  word_list.problem(list_text)
 }

@@ -10,7 +10,8 @@ import widgets/dialog
 import widgets/menus
 import ../../src/knowledge { Speaker }
 import ../../src/languages { Entry, Listed }
-import ./language_forms { EditLanguage, NewLanguage, matching }
+import ./catalog_search { search_catalog }
+import ./language_forms { EditLanguage, NewLanguage }
 import ./language_words { Words }
 import ./layout { Shell }
 
@@ -51,7 +52,7 @@ view Catalog(children: view()) in Shell {
   <div class="catalog">
     <div class="card stack">
       <input type="search" aria-label="Search" placeholder="Search" value={edit @search}/>
-      if not matching(@catalog, @search).is_empty() {
+      if not search_catalog(@catalog, @search).is_empty() {
         <tree_view.Rows tree={@tree} label="Language families" class="families">
           view row(it) {
             marked = tree_view.Row { ..it, is_selected: it.id == @chosen_id }
@@ -76,7 +77,7 @@ view Catalog(children: view()) in Shell {
 // A search gives a flat list, since a match's parent may not match.
 fn family_trees(catalog: [Listed], search: Str) -> trees.Tree {
   trees.from_records(
-    matching(catalog, search),
+    search_catalog(catalog, search),
     language => trees.Item {
       id: language.id,
       label: language.name,

@@ -53,8 +53,8 @@ view Received(clue: Clue, from: ShownTurn) {
       <h2>"From {from.player.name}, in {from.player.language}"</h2>
       <GlossSwitch is_on={edit @shows_glosses}/>
     </div>
-    <Manuscript text={clue.text} words={clue.word_list} shows_glosses={@shows_glosses}/>
-    <Aids words={clue.word_list} notes={clue.notes}/>
+    <Manuscript text={clue.text} list_text={clue.word_list} shows_glosses={@shows_glosses}/>
+    <Aids list_text={clue.word_list} notes={clue.notes}/>
   </div>
 }
 
@@ -84,13 +84,13 @@ view Closed(turn: ShownTurn, own: Writing) {
     </p>
   }
   if not own.text.is_blank() {
-    <Manuscript text={own.text} words={own.word_list} shows_glosses={false}/>
+    <Manuscript text={own.text} list_text={own.word_list} shows_glosses={false}/>
   }
   if not own.meaning.is_blank() {
     <h3>"What it means"</h3>
     <p class="written">{own.meaning}</p>
   }
   if not own.word_list.is_blank() or not own.notes.is_blank() {
-    <Aids words={own.word_list} notes={own.notes}/>
+    <Aids list_text={own.word_list} notes={own.notes}/>
   }
 }

@@ -48,7 +48,7 @@ pub view Editor(relay_id: Text, turn: ShownTurn, saved: Writing, on.pass) {
       autocapitalize="off"
       value={edit @draft.word_list}
     />
-    <MissingWords text={@draft.text.text()} words={edit @draft.word_list}/>
+    <MissingWords text={@draft.text.text()} list_draft={edit @draft.word_list}/>
     <Area
       label="Your grammar notes"
       hint="Word order, and anything else that they'll need."
@@ -97,16 +97,17 @@ view Area(label: Str, hint: Str = "", ...textarea) {
 }
 
 // Offers to begin a line of the word list for each word that it doesn't explain.
-view MissingWords(text: Str, edit words: Draft<passages.WordList>) {
-  live missing = glossing.unexplained(text, word_list.parse(@words.text()))
+view MissingWords(text: Str, edit list_draft: Draft<passages.WordList>) {
+  live missing = glossing.unexplained(text, word_list.parse(@list_draft.text()))
   live new_lines = @missing
     .map(word => "{word} =")
-    .filter(line => not @words.text().lines().any(it => it.trim() == line))
+    .filter(line => not @list_draft.text().lines().any(it => it.trim() == line))
 
   fn add_lines() {
     lines = @new_lines.map(line => "{line} ").join("\n")
-    longer = if @words.text().is_blank() { lines } else { "{@words.text().trim_end()}\n{lines}" }
-    @words.set(
+    list_text = @list_draft.text()
+    longer = if list_text.is_blank() { lines } else { "{list_text.trim_end()}\n{lines}" }
+    @list_draft.set(
       passages.WordList.of(longer) else fail calls.invalid("The word list has no room for them.")
     )
   }

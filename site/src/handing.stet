@@ -6,10 +6,9 @@ import ../../src/lineup { Lineup }
 import ../../src/passages { Writing }
 import ../../src/relays { Player }
 import ../../src/turns
+import ./lineup_sentences { away_text, conflict_text, no_player_text }
 import ./passage_views { Manuscript }
-import ./relay_words {
-  away_text, can_go_next, candidates, conflict_text, no_player_text, suggested,
-}
+import ./relay_facts { can_go_next, candidates, suggested }
 
 // For an author, whose passage this locks.
 pub view PassOn(relay_id: Text, own: Writing, upcoming: Lineup, on.close) {
@@ -29,7 +28,7 @@ pub view PassOn(relay_id: Text, own: Writing, upcoming: Lineup, on.close) {
       <p class="muted">
         "This locks your passage for good. Here's how the next player will see it."
       </p>
-      <Manuscript text={own.text} words={own.word_list} shows_glosses={true}/>
+      <Manuscript text={own.text} list_text={own.word_list} shows_glosses={true}/>
       <Choices upcoming={upcoming} choice={@choice}/>
       if upcoming.free_first is not none {
         <p>"You can lock it now. It waits until you or the host hand it on, or the relay ends."</p>

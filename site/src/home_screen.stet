@@ -4,8 +4,8 @@ import ../../src/knowledge
 import ../../src/relays { Progress }
 import ./deadlines { Due }
 import ./layout { Shell }
+import ./relay_facts { holder, passage_count }
 import ./relay_forms { NewRelay }
-import ./relay_words { holder, passage_count }
 
 view Home(before: Text? = none) at "/" in Shell {
   live running = await Server.relays.running()
@@ -87,7 +87,7 @@ view RelayTile(relay: Progress) {
         }
       </span>
       <span class="summary">{summary(relay)}</span>
-      if standing(relay) is some(words) { <span class="badge primary">{words}</span> }
+      if standing(relay) is some(label) { <span class="badge primary">{label}</span> }
     </a>
   </li>
 }

@@ -1,13 +1,11 @@
 // The dialogs that add a language to the catalog and correct one.
 import editing { Draft }
 import page
-import text_search
-import widgets/combobox { Option }
+import widgets/combobox
 import widgets/dialog
 import widgets/toasts
-import ../../share/names { name_key }
-import ../../share/characters { plain_spelling }
-import ../../src/languages { Details, Entry, Listed }
+import ../../src/languages { Details, Entry }
+import ./catalog_search { option_of, options_for, unlisted_name }
 import ./layout { Field }
 
 // `daughter` is given if this is a parent's form, and is blank if the daughter has no name yet.
@@ -148,30 +146,4 @@ view ParentField(edit parent_id: Draft<Text?>, on.new_parent: languages.Name) {
     </div>
     <small class="muted">"Its parent may be natural or invented, and anyone's."</small>
   </div>
-}
-
-const max_options = 50
-
-pub fn option_of(language: Listed) -> Option { Option { value: language.id, label: language.name } }
-
-pub fn matching(catalog: [Listed], search: Str) -> List<Listed> {
-  wanted = name_key(search)
-  catalog.filter(language => text_search.contains(name_key(language.name), wanted))
-}
-
-pub fn options_for(catalog: [Listed], search: Str) -> List<Option> {
-  var found = matching(catalog, search)
-
-  // Short names go first, so that one which is typed in full is never cut off.
-  if not search.is_blank() { found.sort_by(language => language.name.size) }
-  found.truncate(max_options)
-  found.map(option_of)
-}
-
-// Returns what was typed, if it could be the name of a new language.
-pub fn unlisted_name(catalog: [Listed], search: Str) -> languages.Name? {
-  if plain_spelling(search).is_empty() { return none }
-  key = name_key(search)
-  if catalog.any(language => name_key(language.name) == key) { return none }
-  languages.Name.of(search.trim())
 }

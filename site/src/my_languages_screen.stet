@@ -3,7 +3,8 @@ import icons { Icon }
 import widgets/combobox { Option }
 import ../../src/knowledge
 import ../../src/languages { Listed }
-import ./language_forms { NewLanguage, option_of, options_for, unlisted_name }
+import ./catalog_search { option_of, options_for, unlisted_name }
+import ./language_forms { NewLanguage }
 import ./layout { Shell }
 
 view MyLanguages() at "/my-languages" in Shell {

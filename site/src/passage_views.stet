@@ -5,8 +5,8 @@ import ../../share/word_list
 import ./glossing
 
 // A passage on paper, with what each word means under it if `shows_glosses`.
-pub view Manuscript(text: Str, words: Str, shows_glosses: Bool) {
-  live lines = if shows_glosses { glossing.gloss(text, word_list.parse(words)) } else { [] }
+pub view Manuscript(text: Str, list_text: Str, shows_glosses: Bool) {
+  live lines = if shows_glosses { glossing.gloss(text, word_list.parse(list_text)) } else { [] }
 
   <div class="manuscript" dir="auto">
     if shows_glosses {
@@ -33,25 +33,25 @@ pub view GlossSwitch(edit is_on: Bool) {
 }
 
 // What an author supplies to help with their passage.
-pub view Aids(words: Str, notes: Str) {
+pub view Aids(list_text: Str, notes: Str) {
   if not notes.is_blank() {
     <h3>"Grammar notes"</h3>
     <p class="written">{notes}</p>
   }
-  <WordTable words={words}/>
+  <WordTable list_text={list_text}/>
 }
 
 data WordRow { position: Int, word: Text, meaning: Text }
 
 WordRow is fields.Fields
 
-view WordTable(words: Str) {
+view WordTable(list_text: Str) {
   live columns = [
     data_table.column("word", "Word", cell_class: "wrap"),
     data_table.column("meaning", "Meaning", cell_class: "wrap"),
   ]
   live table =
-    data_table.table(word_rows(words), row => "{row.position}", @columns, is_paged: false)
+    data_table.table(word_rows(list_text), row => "{row.position}", @columns, is_paged: false)
 
   <div class="row">
     <h3>"Word list"</h3>
@@ -60,9 +60,9 @@ view WordTable(words: Str) {
   <data_table.Table table={@table} label="Word list" cards={false} class="words"/>
 }
 
-fn word_rows(words: Str) -> List<WordRow> {
+fn word_rows(list_text: Str) -> List<WordRow> {
   var rows = List<WordRow>()
-  for position, entry in word_list.parse(words) {
+  for position, entry in word_list.parse(list_text) {
     rows.push(WordRow { position, word: entry.word, meaning: entry.meaning })
   }
 

@@ -12,8 +12,9 @@ import ../../src/story
 import ../../src/turns
 import ./desk { MyDesk }
 import ./layout { Shell }
+import ./lineup_sentences { conflict_text }
+import ./relay_facts { holder }
 import ./relay_forms { EditRelay }
-import ./relay_words { conflict_text, holder }
 import ./reveal { Reveal }
 import ./route { Route }
 import ./standing { Standing }

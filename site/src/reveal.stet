@@ -102,7 +102,7 @@ view ChapterCard(chapter: Chapter, previous: Text?, shows_glosses: Bool) {
       <span class="muted">" by {chapter.player.name}"</span>
     </h3>
     <div class="pair">
-      <Manuscript text={@writing.text} words={@writing.word_list} shows_glosses={shows_glosses}/>
+      <Manuscript text={@writing.text} list_text={@writing.word_list} shows_glosses={shows_glosses}/>
       if previous is some(earlier) and earlier != @writing.meaning {
         <diff_view.Prose
           class="meaning"
@@ -118,7 +118,7 @@ view ChapterCard(chapter: Chapter, previous: Text?, shows_glosses: Bool) {
       "Word list and notes for {chapter.player.language}"
     </button>
     if @shows_aids {
-      <Aids words={@writing.word_list} notes={@writing.notes}/>
+      <Aids list_text={@writing.word_list} notes={@writing.notes}/>
     }
   </article>
 }

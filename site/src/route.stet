@@ -7,7 +7,7 @@ import ../../src/queue
 import ../../src/relays { Player, Progress, ShownTurn }
 import ../../src/turns
 import ./deadlines { Due, MoreTime }
-import ./relay_words { away_text, conflict_text }
+import ./lineup_sentences { away_text, conflict_text }
 
 // `upcoming` is none once the relay has ended.
 pub view Route(relay: Progress, upcoming: Lineup?) {

@@ -5,8 +5,9 @@ import ../../src/queue
 import ../../src/relays { Player, Progress }
 import ./deadlines { TurnLength }
 import ./handing { HandOn }
+import ./lineup_sentences { no_player_text }
+import ./relay_facts { suggested }
 import ./relay_forms { LanguageChoice }
-import ./relay_words { no_player_text, suggested }
 
 pub view Standing(relay: Progress, upcoming: Lineup, invented: [Listed]) {
   <aside class="stack">

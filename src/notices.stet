@@ -6,9 +6,9 @@ import smtp
 import time
 import server/backend { Tx }
 import server/jobs
-import server/mail
 import ./account
 import ./mail_settings { Mailer }
+import ./mailing
 import ./state { State, database }
 
 pub table News | subject: Str                         | sentence: Str {
@@ -42,9 +42,16 @@ Notices is jobs.Queue {
 }
 
 // The mail is sent if this change is saved. Nobody is told of what they did themselves.
-pub fn tell(edit tx: Tx, relay_id: Str, recipient_id: Str, news: News, deadline: Moment? = none) {
+pub fn tell(
+  edit tx: Tx,
+  relay_id: Str,
+  recipient_id: Str,
+  news: News,
+  deadline: Moment? = none,
+  details: Text? = none,
+) {
   if recipient_id == tx.user_id { return }
-  Notices {}.add(edit tx, relay_id, Notice { relay_id, recipient_id, news, deadline })
+  Notices {}.add(edit tx, relay_id, Notice { relay_id, recipient_id, news, deadline, details })
 }
 
 pub fn tell_host(db: State, edit tx: Tx, relay_id: Str, news: News) {
@@ -62,14 +69,13 @@ pub fn tell_of_lapse(db: State, edit tx: Tx, relay_id: Str, late_id: Str, next_i
   }
 
   details = "{account.name_of(db, late_id)} had until {in_utc(deadline)}. {outcome}"
-  for (recipient_id, news) in [(Text(late_id), News.too_late), (relay.host_id, News.lapsed)] {
-    Notices {}.add(edit tx, relay_id, Notice { relay_id, recipient_id, news, details })
-  }
+  tell(edit tx, relay_id, late_id, :too_late, details: details)
+  tell(edit tx, relay_id, relay.host_id, :lapsed, details: details)
 }
 
 // Sends notices until the server stops. account_mail.stet logs what's wrong with the settings.
 pub fn send_all() {
-  (mailer, site_url) = (mail_settings.mailer(), mail_settings.site_url()) catch _ { return }
+  (mailer, site_url) = mailing.read_settings() catch _ { return }
   Notices {}.run_calls(database, :one_peer, job => send(mailer, site_url, job.value))
 }
 
@@ -80,14 +86,8 @@ fn send(mailer: Mailer, site_url: Href, notice: Notice) {
     else fail jobs.give_up(error.other("bad address"))
   relay = database.state().relays.get(notice.relay_id) else panic("a relay is never removed")
   link: Href = "{site_url}/relays/{notice.relay_id}"
-  message = smtp.Mail {
-    sender: smtp.Mailbox { name: "", address: mailer.sender },
-    to: [smtp.Mailbox { name: "", address }],
-    subject: notice.news.subject,
-    text: "{relay.title}\n\n{notice.words()}\n\n{link}\n",
-  }
-
-  with mail.Transport = mailer.relay { jobs.require_sent(mail.try_send("", message)) }
+  text = "{relay.title}\n\n{notice.words()}\n\n{link}\n"
+  mailing.send(mailer, address, notice.news.subject, text)
 }
 
 // A notice may have waited for the mail relay, or for the server to start again.

@@ -102,7 +102,11 @@ view ChapterCard(chapter: Chapter, previous: Text?, shows_glosses: Bool) {
       <span class="muted">" by {chapter.player.name}"</span>
     </h3>
     <div class="pair">
-      <Manuscript text={@writing.text} list_text={@writing.word_list} shows_glosses={shows_glosses}/>
+      <Manuscript
+        text={@writing.text}
+        list_text={@writing.word_list}
+        shows_glosses={shows_glosses}
+      />
       if previous is some(earlier) and earlier != @writing.meaning {
         <diff_view.Prose
           class="meaning"
